@@ -1,0 +1,53 @@
+// A customer's service hours: the same each week, apart from the days when they're closed.
+import ./wall { Day, TimeOfDay, WallTime, Weekday, minutes_per_day, weekday_of }
+
+// Service on one weekday, from the minute `from` up to but not including `to`.
+pub data Opening { weekday: Weekday, from: TimeOfDay, to: Int } where from < to <= minutes_per_day
+
+// There's some service every week, so a running clock always reaches its deadline.
+pub data Hours { openings: List<Opening>, holidays: List<Day> = [] } where openings.size > 0
+
+// The openings for hours that begin on a weekday. If they end no later than they begin, as in
+// 22:00-06:00, they go on past midnight.
+pub fn openings_from(weekday: Weekday, from: TimeOfDay, to: TimeOfDay) -> List<Opening> {
+  if from < to { return [Opening { weekday, from, to }] }
+
+  evening = Opening { weekday, from, to: minutes_per_day }
+  if to == 0 {
+    [evening]
+  } else {
+    [evening, Opening { weekday: (weekday + 1) % 7, from: 0, to }]
+  }
+}
+
+fn Opening.covers(self, at: WallTime) -> Bool {
+  @weekday == weekday_of(at.day) and @from <= at.time < @to
+}
+
+pub fn Hours.is_open(self, at: WallTime) -> Bool {
+  not @holidays.has(at.day) and @openings.any(opening => opening.covers(at))
+}
+
+// How many minutes from `at` are sure to be all in service or all out of it. It never looks past
+// midnight.
+pub fn Hours.steady_for(self, at: WallTime) -> Int {
+  claim 0 < result <= minutes_per_day - at.time
+  claim every time: TimeOfDay {
+    if at.time <= time < at.time + result {
+      @is_open(WallTime { day: at.day, time }) == @is_open(at)
+    }
+  }
+
+  var end = minutes_per_day
+  for i, opening in @openings {
+    invariant at.time < end <= minutes_per_day
+    invariant every seen in @openings[..i] {
+      not (at.time < seen.from < end) and not (at.time < seen.to < end)
+    }
+
+    if at.time < opening.from < end { end = opening.from }
+    if at.time < opening.to < end { end = opening.to }
+  }
+
+  end - at.time
+}
