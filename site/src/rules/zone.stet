@@ -1,0 +1,35 @@
+// Converts between real minutes and the wall clock. The clocks change at night, so twice a year a
+// night shift is an hour longer or shorter than its notes make it look.
+import ./steps { Minute, Steps }
+import ./wall { WallTime, minutes_per_day }
+
+// How many minutes the wall clock is ahead of UTC.
+pub data Zone { offsets: Steps<Int> }
+
+pub fn Zone.fixed(offset: Int) -> Zone { Zone { offsets: Steps { first: offset } } }
+
+pub fn Zone.wall_time(self, minute: Minute) -> WallTime {
+  WallTime.from_minutes(minute + @offsets.at(minute))
+}
+
+// The minutes at which the wall clock shows this time, earliest first. There are two in the hour
+// that's repeated in autumn, and none in the hour that's skipped in spring.
+pub fn Zone.minutes_showing(self, at: WallTime) -> List<Minute> {
+  claim every minute in result { @wall_time(minute) == at }
+
+  by_old_offset = at.minutes() - @offsets.at(at.minutes() - minutes_per_day)
+  by_new_offset = at.minutes() - @offsets.at(at.minutes() + minutes_per_day)
+  var found = List<Minute>()
+  if @wall_time(by_old_offset) == at { found.push(by_old_offset) }
+  if by_new_offset != by_old_offset and @wall_time(by_new_offset) == at {
+    found.push(by_new_offset)
+  }
+
+  found
+}
+
+// The first minute that shows this time. A skipped time is read from a watch that hasn't been put
+// forward yet.
+pub fn Zone.minute_at(self, at: WallTime) -> Minute {
+  @minutes_showing(at).first() else (at.minutes() - @offsets.at(at.minutes() - minutes_per_day))
+}
