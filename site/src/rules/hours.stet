@@ -24,7 +24,17 @@ fn Opening.covers(self, at: WallTime) -> Bool {
   @weekday == weekday_of(at.day) and @from <= at.time < @to
 }
 
+// What it means to be in service, for the claims.
+pub spec fn Hours.includes(self, day: Int, time: Int) -> Bool {
+  is_holiday = any holiday in @holidays { holiday == day }
+  not is_holiday and any opening in @openings {
+    opening.weekday == (day + 3).floor_mod(7) and opening.from <= time < opening.to
+  }
+}
+
 pub fn Hours.is_open(self, at: WallTime) -> Bool {
+  claim result == @includes(at.day, at.time)
+
   not @holidays.has(at.day) and @openings.any(opening => opening.covers(at))
 }
 
@@ -32,10 +42,8 @@ pub fn Hours.is_open(self, at: WallTime) -> Bool {
 // midnight.
 pub fn Hours.steady_for(self, at: WallTime) -> Int {
   claim 0 < result <= minutes_per_day - at.time
-  claim every time: TimeOfDay {
-    if at.time <= time < at.time + result {
-      @is_open(WallTime { day: at.day, time }) == @is_open(at)
-    }
+  claim every time in at.time..at.time + result {
+    @includes(at.day, time) == @includes(at.day, at.time)
   }
 
   var end = minutes_per_day
