@@ -1,0 +1,61 @@
+// Untangles the night's notes into one timeline for each incident.
+import ./clock { State }
+import ./note { Note }
+import ./status { Goal, Status, status_after }
+import ./steps { Minute, Step, Steps }
+
+pub type Incident { pub readonly tag: Text, pub readonly notes: List<Note> }
+  claim @notes.size > 0
+  // A note's place is set by its stated time, and only then by where it was typed.
+  claim every later in 0..@notes.size {
+    every earlier in 0..later { is_in_order(@notes[earlier], @notes[later]) }
+  }
+
+spec fn is_in_order(first: Note, second: Note) -> Bool {
+  first.at < second.at or (first.at == second.at and first.line <= second.line)
+}
+
+pub fn untangle(notes: [Note]) -> List<Incident> {
+  // Each tag has one incident, which has all of that tag's notes and no others.
+  claim every tag: Text {
+    result.count(incident => incident.tag == tag) == Int(notes.any(note => note.tag == tag))
+  }
+
+  claim every incident in result {
+    is_permutation(incident.notes, notes.filter(note => note.tag == incident.tag))
+  }
+
+  var incidents = List<Incident>()
+  for first in notes {
+    if incidents.any(incident => incident.tag == first.tag) { continue }
+    var own = notes.filter(note => note.tag == first.tag)
+    own.sort_by(note => (note.at, note.line))
+    incidents.push(Incident { tag: first.tag, notes: own })
+  }
+
+  incidents
+}
+
+// The clocks start at the earliest note, even if that doesn't say "opened".
+pub fn Incident.started(self) -> Minute { @notes[0].at }
+
+pub fn Incident.status(self) -> Status { status_after(@notes) }
+
+// What one of the clocks is doing at every minute.
+pub fn Incident.states(self, goal: Goal) -> Steps<State> {
+  // From each note until the next, the clock is as the notes so far have left it.
+  claim every i in 0..@notes.size {
+    every minute: Minute {
+      if @notes[i].at <= minute and (i == @notes.size - 1 or minute < @notes[i + 1].at) {
+        result.at(minute) == status_after(@notes[..i + 1]).state_of(goal)
+      }
+    }
+  }
+
+  changes = List.filled_by(@notes.size, i => Step {
+    at: @notes[i].at,
+    value: status_after(@notes[..i + 1]).state_of(goal),
+  })
+
+  Steps { first: :stopped, changes }
+}
