@@ -1,0 +1,16 @@
+import ./clock { Target }
+import ./hours { Hours }
+import ./note { Priority }
+import ./status { Goal }
+
+// One target of a customer's. Without a priority, it's for any that has none of its own.
+pub data Term { priority: Priority?, goal: Goal, target: Target }
+
+// `handle` is the short name that notes use, and `hours_text` has the hours as they were typed.
+pub data Customer { name: Text, handle: Text, hours: Hours, hours_text: Text, terms: List<Term> }
+
+pub fn Customer.target(self, priority: Priority?, goal: Goal) -> Target? {
+  own = @terms.first_where(term => term.goal == goal and term.priority == priority)
+  general = @terms.first_where(term => term.goal == goal and term.priority is none)
+  if own is some(term) { term.target } else { general?.target }
+}

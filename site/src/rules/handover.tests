@@ -1,0 +1,87 @@
+import ./customer { Customer, Term }
+import ./hours { Hours, openings_from }
+import ./note { Event, Priority }
+import ./report { Standing }
+import ./zone { Zone }
+
+// Acme is served all day on day 0. A P1 is to be answered in 15 minutes and fixed in 240, and
+// anything else in 60 and 480.
+fn at_minute(now: Int) -> Context {
+  terms: List<Term> = [
+    Term { priority: none, goal: :response, target: 60 },
+    Term { priority: none, goal: :fix, target: 480 },
+    Term { priority: 1, goal: :response, target: 15 },
+    Term { priority: 1, goal: :fix, target: 240 },
+  ]
+  hours = Hours { openings: openings_from(3, 0, 0) }
+  acme = Customer { name: "Acme", handle: "acme", hours, hours_text: "", terms }
+  Context { customers: [acme], zone: Zone.fixed(0), now, warning: 30 }
+}
+
+fn note(at: Int, tag: Str, events: List<Event>, priority: Priority? = none) -> Note {
+  Note { line: 1, at, tag, events, customer: "acme", priority }
+}
+
+fn standings(handover: Handover) -> List<(Text, Standing)> {
+  handover.all().map(report => (report.incident.tag, report.standing))
+}
+
+test "the most urgent come first" {
+  notes = [
+    note(0, "fixed", [:fixed]),
+    note(280, "paused", [:waiting]),
+    note(290, "paused longer", []),
+    note(299, "paused longer", [:waiting]),
+    note(299, "on track", []),
+    Note { line: 1, at: 200, tag: "no customer" },
+    note(270, "soon", []),
+    note(295, "sooner", [], priority: 1),
+    note(0, "late and paused", []),
+    note(100, "late and paused", [:waiting]),
+    note(240, "just out", []),
+    note(301, "still to come", []),
+  ]
+  expect standings(Handover(notes, at_minute(300))) == [
+    ("late and paused", :overdue),
+    ("just out", :overdue),
+    ("sooner", :due_soon),
+    ("soon", :due_soon),
+    ("no customer", :untimed),
+    ("on track", :on_track),
+    ("paused longer", :paused),
+    ("paused", :paused),
+    ("fixed", :fixed),
+  ]
+}
+
+test "a response that was late doesn't keep an incident overdue" {
+  notes = [note(0, "A", [:opened]), note(90, "A", [:responded])]
+  report = Handover(notes, at_minute(100)).open[0]
+  expect report.readings.map(reading => reading.left()) == [-30, 380]
+  expect (report.standing, report.deadline()) == (:on_track, some(480))
+}
+
+test "a raised priority changes the fix target, but not a response that's been made" {
+  notes = [
+    note(0, "A", [:opened], priority: 3),
+    note(40, "A", [:responded]),
+    note(50, "A", [], priority: 1),
+  ]
+  report = Handover(notes, at_minute(100)).open[0]
+  expect report.readings.map(reading => reading.left()) == [20, 140]
+}
+
+test "the time between a fix and a reopening doesn't count" {
+  notes = [note(0, "A", [:opened]), note(20, "A", [:fixed]), note(200, "A", [:reopened])]
+  expect standings(Handover(notes, at_minute(199))) == [("A", :fixed)]
+  expect Handover(notes, at_minute(210)).open[0].deadline() == 660
+}
+
+test "the order that notes are typed in makes no difference" (steps: [(Bool, Event)]) {
+  var notes = List<Note>()
+  for i, (is_first, event) in steps {
+    notes.push(note(i * 7, if is_first { "A" } else { "B" }, [event]))
+  }
+
+  expect Handover(notes.reversed(), at_minute(300)) == Handover(notes, at_minute(300))
+}

@@ -1,0 +1,137 @@
+// How one incident stands at the moment of the handover.
+import ./calendar { Calendar }
+import ./clock { Clock, State }
+import ./customer { Customer }
+import ./incident { Incident }
+import ./note { Note, Priority }
+import ./status { Goal, status_after }
+import ./steps { Minute }
+import ./zone { Zone }
+
+// What an incident is judged by. A deadline within `warning` minutes of `now` is due soon.
+pub data Context { customers: List<Customer>, zone: Zone, now: Minute, warning: Int }
+
+// A clock, as read at `now`. Its figures can't be anything but the true counts.
+pub type Reading {
+  pub readonly goal: Goal,
+  pub readonly clock: Clock,
+  pub readonly now: Minute,
+  pub readonly used: Int,
+  pub readonly runs_out: Minute?,
+}
+  claim @used == @clock.counted_between(@clock.started, @now)
+  claim if @runs_out is some(end) {
+    @clock.counted_between(@clock.started, end) == @clock.target and @clock.counts(end - 1)
+  } else {
+    every end: Minute {
+      end < @clock.started or @clock.counted_between(@clock.started, end) < @clock.target
+    }
+  }
+
+fn Reading.new(goal: Goal, clock: Clock, now: Minute) -> Reading {
+  used = clock.used_between(clock.started, now)
+  Reading { goal, clock, now, used, runs_out: clock.runs_out() }
+}
+
+pub fn Reading.state(self) -> State { @clock.states.at(@now) }
+
+// It's negative once the target has been overrun.
+pub fn Reading.left(self) -> Int { @clock.target - @used }
+
+// These are in order of urgency. An incident without a clock comes before those known to be safe.
+pub type Standing = overdue | due_soon | untimed | on_track | paused | fixed
+
+pub data Report {
+  incident: Incident,
+  customer: Customer?,
+  priority: Priority?,
+  readings: List<Reading>,
+  standing: Standing,
+}
+
+pub fn Report.new(incident: Incident, context: Context) -> Report {
+  claim result.incident == incident
+  claim (result.standing == :fixed) == (incident.status().phase == :fixed)
+  claim every reading in result.readings {
+    reading.now == context.now
+      and reading.clock.started == incident.started()
+      and reading.clock.states == incident.states(reading.goal)
+  }
+
+  customer = customer_of(incident.notes, context.customers)
+  var readings = List<Reading>()
+  for goal in Goal.all {
+    known = customer else break
+    target = known.target(priority_for(incident.notes, goal), goal) else continue
+    calendar = Calendar { hours: known.hours, zone: context.zone }
+    clock = Clock { calendar, states: incident.states(goal), started: incident.started(), target }
+    readings.push(Reading(goal, clock, context.now))
+  }
+
+  is_fixed = incident.status().phase == :fixed
+  standing = if is_fixed { Standing.fixed } else { standing_of(readings, context) }
+  Report { incident, customer, priority: priority_for(incident.notes, :fix), readings, standing }
+}
+
+// If the notes name several, the latest is a correction.
+fn customer_of(notes: [Note], customers: [Customer]) -> Customer? {
+  handle = try notes.filter_map(note => note.customer).last()
+  customers.first_where(known => known.handle == handle)
+}
+
+// The latest priority sets the target. But a response that was in time doesn't become late because
+// the priority was raised afterward.
+fn priority_for(notes: [Note], goal: Goal) -> Priority? {
+  var priority: Priority? = none
+  for i, note in notes {
+    if note.priority is not none { priority = note.priority }
+    if goal == :response and priority is not none and status_after(notes[..i + 1]).is_answered {
+      break
+    }
+  }
+
+  priority
+}
+
+// A stopped clock has been met or missed already, so it has no deadline to warn of.
+pub fn Reading.deadline(self) -> Minute? {
+  if @state() == :stopped { none } else { @runs_out }
+}
+
+fn earliest_deadline(readings: [Reading]) -> Minute? {
+  readings.filter_map(reading => reading.deadline()).min()
+}
+
+fn standing_of(readings: [Reading], context: Context) -> Standing {
+  claim result != :fixed
+
+  // No deadline that has come, or is about to, goes without its warning.
+  claim every reading in readings {
+    if reading.deadline() is some(due) {
+      (due > context.now or result == :overdue)
+        and (due > context.now + context.warning or result is :overdue | :due_soon)
+    }
+  }
+
+  if earliest_deadline(readings) is some(due) {
+    if due <= context.now { return :overdue }
+    return if due <= context.now + context.warning { :due_soon } else { :on_track }
+  }
+
+  if readings.any(reading => reading.state() == :paused) { :paused } else { :untimed }
+}
+
+pub fn Report.deadline(self) -> Minute? { earliest_deadline(@readings) }
+
+// The clock that needs attention first, of those that haven't stopped.
+pub fn Report.pressing(self) -> Reading? {
+  live_ones = @readings.filter(reading => reading.state() != :stopped)
+  live_ones.min_by(reading => (reading.runs_out is none, reading.runs_out else reading.left()))
+}
+
+// Lower is more urgent. Within a standing it goes by the deadline, or for a paused clock by the
+// time that's left, and then by priority and age.
+pub fn Report.urgency(self) -> (Int, Int, Int, Minute) {
+  pressure = @deadline() else (@pressing()?.left() else 0)
+  (Int(@standing), pressure, @priority else 6, @incident.started())
+}
