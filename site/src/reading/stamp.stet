@@ -1,0 +1,44 @@
+// Reads the time at the start of a note, with the day before it if there is one.
+import time
+import ../rules/night { Night }
+import ../rules/steps { Minute }
+import ../rules/wall { Day, WallTime }
+import ./times { read_time, read_weekday }
+import ./words { Word }
+
+// A date that's further than this from the night is taken to be a slip of the finger.
+pub const max_days_away = 730
+
+// `size` is how many words it took. A `caution` is about a time that the clocks repeat or skip.
+pub data Stamp { at: Minute, size: Size, caution: Text? }
+
+pub fn read_stamp(words: [Word], night: Night) -> Stamp? {
+  day = read_day((try words.first()).key, night)
+  first = Int(day is not none)
+  typed = (try words.get(first)).key
+  digits = typed.strip_suffix("*") else typed
+  half_day = words.get(first + 1)?.key else ""
+  with_half = if half_day is "am" | "pm" { read_time("{digits}{half_day}") } else { none }
+  time_of_day = with_half else try read_time(digits)
+
+  on_wall = if day is some(named) {
+    WallTime { day: named, time: time_of_day }
+  } else {
+    night.place(time_of_day)
+  }
+
+  size = first + 1 + Int(with_half is not none)
+  at = night.zone.minute_at(on_wall)
+  match night.zone.minutes_showing(on_wall) {
+    [] => Stamp { at, size, caution: "The clocks skip {digits}, so this is read as an hour on." }
+    [_, second] if typed != digits => Stamp { at: second, size, caution: none }
+    [_, _] => Stamp { at, size, caution: "{digits} comes twice. For the second, write {digits}*." }
+    else => Stamp { at, size, caution: none }
+  }
+}
+
+fn read_day(word: Str, night: Night) -> Day? {
+  if read_weekday(word) is some(weekday) { return night.latest(weekday) }
+  day: Day = (try time.Date.parse(word)).day_number()
+  if (day - night.day).abs() <= max_days_away { day } else { none }
+}

@@ -1,0 +1,34 @@
+import ../rules/steps { Step, Steps }
+import ../rules/zone { Zone }
+import ./words { words_of }
+
+// The night of Thursday, January 8, 1970.
+const thursday = Night { day: 7, zone: Zone.fixed(0) }
+
+fn minute_of(text: Str, night: Night = thursday) -> Minute? {
+  read_stamp(words_of(text), night)?.at
+}
+
+test "a time is on the evening or the morning of the night" {
+  expect minute_of("23:59") == 8 * 1440 - 1
+  expect minute_of("00:00") == 8 * 1440
+  expect minute_of("12:00") == 7 * 1440 + 720
+  expect minute_of(each("10:14 pm", "22:14 pm report")) == 7 * 1440 + 22 * 60 + 14
+}
+
+test "a weekday or a date reaches back before the night" {
+  expect minute_of(each("Wed 09:00", "1970-01-07 09:00")) == 6 * 1440 + 540
+  expect minute_of("Fri 09:00") == 8 * 1440 + 540
+  expect minute_of("Sat 09:00") == 2 * 1440 + 540
+  expect minute_of(each("", "Wed", "2970-01-07 09:00", "1970-02-30 09:00")) is none
+}
+
+test "a star picks the second of a repeated time" {
+  change = 8 * 1440 + 60
+  offsets = Steps { first: 60, changes: [Step { at: change, value: 0 }] }
+  autumn = Night { day: 7, zone: Zone { offsets } }
+  expect minute_of("01:30", night: autumn) == change - 30
+  expect minute_of("01:30*", night: autumn) == change + 30
+  expect read_stamp(words_of("01:30"), autumn)?.caution
+    == "01:30 comes twice. For the second, write 01:30*."
+}

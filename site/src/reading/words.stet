@@ -1,0 +1,48 @@
+// Cuts a typed line into words, and notes where its clauses end.
+import unicode
+
+const separators = ascii_set(" \t,;")
+const punctuation = ascii_set(".:!?()[]\"-|>")
+
+// `start` and `end` are offsets in the line, and `key` is the word in lower case.
+pub data Word { key: Text, start: Size, end: Size, ends_clause: Bool, is_asked: Bool }
+
+pub fn words_of(line: Str) -> List<Word> {
+  bounds = word_bounds(line)
+  List.filled_by(bounds.size, i => {
+    (start, end) = bounds[i]
+    gap = line[end..(bounds.get(i + 1)?.0 else line.size)]
+    Word {
+      key: unicode.lower(line[start..end]),
+      start,
+      end,
+      ends_clause: i == bounds.size - 1 or not gap.is_blank(),
+      is_asked: gap.has('?'),
+    }
+  })
+}
+
+// Punctuation round a word is left out, but not what's inside one, as in 22:14 or INC-7.
+fn word_bounds(line: Str) -> List<(Size, Size)> {
+  var bounds = List<(Size, Size)>(), at = line.bytes.skip(0, separators)
+  while at < line.size {
+    limit = at + line.bytes[at..].find_in_or_end(separators)
+    start = min(line.bytes.skip(at, punctuation), limit)
+    var end = limit
+    while end > start and punctuation.has(line.bytes[end - 1]) { end -= 1 }
+    if start < end and line[start..end] is not "–" | "—" { bounds.push((start, end)) }
+    at = line.bytes.skip(limit, separators)
+  }
+
+  bounds
+}
+
+// Text pasted from a chat or an email often has spaces that don't break.
+pub fn tidy(line: Str) -> Text { line.replace("\u{a0}", " ").trim() }
+
+expect words_of("[22:14] INC-7: Café down,fixed?").map(word => word.key)
+  == ["22:14", "inc-7", "café", "down", "fixed"]
+
+expect words_of("a b, c — d e").map(word => word.ends_clause) == [false, true, true, false, true]
+expect words_of("fixed? yes").map(word => word.is_asked) == [true, false]
+expect words_of(" - ... ").is_empty()
