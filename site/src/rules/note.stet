@@ -11,9 +11,15 @@ pub data Note {
   at: Minute,
   tag: Text,
   events: List<Event> = [],
-  // The short name of a customer, in lower case.
+  // The short name of a customer that's given with an @, in lower case.
   customer: Text? = none,
+  // A customer whose short name is just one of the note's words.
+  mention: Text? = none,
   priority: Priority? = none,
-  // What's left of the line without its time, tag, customer and priority.
+  // The words after the time and the tag.
   text: Text = "",
+  // The same without the shorthand at either end, which makes a title.
+  subject: Text = "",
+  // What follows "next:".
+  next_step: Text? = none,
 }

@@ -73,9 +73,10 @@ pub fn Report.new(incident: Incident, context: Context) -> Report {
   Report { incident, customer, priority: priority_for(incident.notes, :fix), readings, standing }
 }
 
-// If the notes name several, the latest is a correction.
+// The latest @name holds, since it may be a correction. A mere mention never replaces a customer.
 fn customer_of(notes: [Note], customers: [Customer]) -> Customer? {
-  handle = try notes.filter_map(note => note.customer).last()
+  named = notes.filter_map(note => note.customer).last()
+  handle = named else try notes.filter_map(note => note.mention).first()
   customers.first_where(known => known.handle == handle)
 }
 

@@ -1,0 +1,158 @@
+// Works out what each word after a note's time means. A status word only counts at the start of a
+// clause, so "not fixed yet" and "should be fixed by 6" leave an incident open.
+import ../rules/note { Event, Priority }
+import ./words { Word }
+
+pub type Role =
+  | plain
+  | time
+  | tag(Text)
+  | event(Event)
+  // A status word that was passed over, which the person is told about.
+  | doubtful(Event)
+  | customer(Text)
+  | mention(Text)
+  | priority(Priority)
+  | next
+
+// A phrase that `stands_alone` has other everyday uses, as in "paused the backup", so it has to be
+// a whole clause.
+data Phrase { words: Text, event: Event, stands_alone: Bool = false }
+
+const phrases: List<Phrase> = [
+  Phrase { words: "opened", event: :opened },
+  Phrase { words: "responded", event: :responded },
+  Phrase { words: "replied", event: :responded },
+  Phrase { words: "acknowledged", event: :responded },
+  Phrase { words: "acked", event: :responded },
+  Phrase { words: "ack", event: :responded },
+  Phrase { words: "waiting on customer", event: :waiting },
+  Phrase { words: "waiting for customer", event: :waiting },
+  Phrase { words: "waiting on the customer", event: :waiting },
+  Phrase { words: "waiting for the customer", event: :waiting },
+  Phrase { words: "awaiting customer", event: :waiting },
+  Phrase { words: "woc", event: :waiting },
+  Phrase { words: "on hold", event: :waiting, stands_alone: true },
+  Phrase { words: "paused", event: :waiting, stands_alone: true },
+  Phrase { words: "customer replied", event: :resumed },
+  Phrase { words: "customer responded", event: :resumed },
+  Phrase { words: "customer called back", event: :resumed },
+  Phrase { words: "resumed", event: :resumed },
+  Phrase { words: "fixed", event: :fixed },
+  Phrase { words: "resolved", event: :fixed },
+  Phrase { words: "closed", event: :fixed, stands_alone: true },
+  Phrase { words: "reopened", event: :reopened },
+  Phrase { words: "re-opened", event: :reopened },
+]
+
+pub fn read_priority(key: Str) -> Priority? {
+  Priority.of(try (try key.strip_prefix("p")).parse_digits(10))
+}
+
+// Reads #4812, #vpn, INC-4812 or inc4812, and gives it in capitals.
+pub fn read_tag(key: Str) -> Text? {
+  name = key.strip_prefix("#") else key
+  (letters, digits) = split_letters(name)
+  if not letters.is_empty() and is_number(digits) and read_priority(key) is none {
+    return "{letters.upper_ascii()}-{digits}"
+  }
+
+  if name != key and not name.is_empty() { key.upper_ascii() } else { none }
+}
+
+fn split_letters(name: Str) -> (Str, Str) {
+  end = name.bytes.find_where(byte => byte is not 'a'..='z') else name.size
+  (name[..end], name[end..].strip_prefix("-") else name[end..])
+}
+
+fn is_number(text: Str) -> Bool {
+  not text.is_empty() and text.bytes.all(byte => byte.is_digit())
+}
+
+// Gives a role to each of the words. `handles` are the customers' short names.
+pub fn roles_of(words: [Word], handles: [Text]) -> List<Role> {
+  var roles = List<Role>(), is_clause_start = true
+  while roles.size < words.size and not roles.has(:next) {
+    rest = words[roles.size..]
+    if phrase_at(rest, handles) is some(phrase) {
+      size = phrase.words.words().list().size
+      counts = is_clause_start and is_meant(phrase, rest[size - 1..], roles)
+      roles.grow_by(size, if counts { :event(phrase.event) } else { :doubtful(phrase.event) })
+      is_clause_start = counts
+    } else {
+      role = role_of(rest[0], roles, handles, is_clause_start)
+      if role is :plain and not is_lead_in(rest) { is_clause_start = false }
+      roles.push(role)
+    }
+
+    if words[roles.size - 1].ends_clause { is_clause_start = true }
+  }
+
+  roles.grow_by(words.size - roles.size, :plain)
+  roles
+}
+
+fn role_of(word: Word, before: [Role], handles: [Text], is_clause_start: Bool) -> Role {
+  // Further along a note, a word such as SQL01 is more likely a server than a tag.
+  may_be_tag = before.is_empty() or word.key.starts_with("#") or word.key.starts_with("inc")
+  if may_be_tag and not before.any(role => role is :tag(_)) and not handles.has(word.key) {
+    if read_tag(word.key) is some(tag) { return :tag(tag) }
+  }
+
+  if word.key.strip_prefix("@") is some(handle) and not handle.is_empty() {
+    if is_clause_start or handles.has(handle) { return :customer(handle) }
+  }
+
+  if handles.has(word.key) { return :mention(word.key) }
+  if read_priority(word.key) is some(priority) and not word.is_asked {
+    if is_clause_start or before.has(:event(:opened)) { return :priority(priority) }
+  }
+
+  if word.key == "todo" or (word.key == "next" and word.ends_clause) {
+    if is_clause_start { return :next }
+  }
+
+  :plain
+}
+
+// The words that begin "now fixed" or "raised to P1" don't end a clause's shorthand.
+fn is_lead_in(words: [Word]) -> Bool {
+  match words[0].key {
+    "now" => true
+    "raised" | "escalated" | "lowered" | "downgraded" => words.size > 1 and is_lead_in(words[1..])
+    "to" => words.size > 1 and read_priority(words[1].key) is not none
+    else => false
+  }
+}
+
+fn phrase_at(words: [Word], handles: [Text]) -> Phrase? {
+  phrases.first_where(phrase => {
+    wanted = phrase.words.words().list()
+    for i, part in wanted {
+      word = words.get(i) else return false
+      if word.ends_clause and i < wanted.size - 1 { return false }
+      if word.key != part and not (part == "customer" and is_customer(word.key, handles)) {
+        return false
+      }
+    }
+
+    true
+  })
+}
+
+fn is_customer(key: Str, handles: [Text]) -> Bool {
+  key is "cust" | "client" | "user" or handles.has(key.strip_prefix("@") else key)
+}
+
+// `from_last` has the phrase's last word and all those after it. A wrong fix would take an open
+// incident out of the handover, so a fix gets the least benefit of the doubt.
+fn is_meant(phrase: Phrase, from_last: [Word], before: [Role]) -> Bool {
+  clause_end = from_last.find_where(word => word.ends_clause) else 0
+  if from_last[clause_end].is_asked { return false }
+  if phrase.stands_alone and clause_end > 0 { return false }
+  if phrase.event != :fixed { return true }
+
+  if from_last.any(word => word.key == "still") { return false }
+  is_first = not before.any(role => role is :plain | :event(_) | :doubtful(_))
+  is_first or clause_end == 0 or from_last[1].key is "by" | "after" | "with" | "via" | "now"
+}

@@ -1,0 +1,63 @@
+import ./words { words_of }
+
+fn roles(text: Str) -> List<Role> { roles_of(words_of(text), ["acme"]) }
+
+fn events(text: Str) -> List<Event> {
+  var found = List<Event>()
+  for role in roles(text) {
+    if role is :event(event) and found.last() != event { found.push(event) }
+  }
+
+  found
+}
+
+test "a tag is the same however it's spelled" {
+  expect read_tag(each("inc-4812", "inc4812", "#inc-4812")) == "INC-4812"
+  expect read_tag("#vpn") == "#VPN"
+  expect read_tag(each("p1", "#", "4812", "vpn", "e-mail", "")) is none
+}
+
+test "an opening note has its shorthand in any order" {
+  expect roles("#7 opened @acme P1 VPN down")
+    == [:tag("#7"), :event(:opened), :customer("acme"), :priority(1), :plain, :plain]
+  expect roles("acme P2 opened #7") == [:mention("acme"), :priority(2), :event(:opened), :tag("#7")]
+}
+
+test "a note can say several things" {
+  expect events("#7 opened acme P1, responded, waiting on acme") == [:opened, :responded, :waiting]
+  expect events("#7 customer replied, rebooted it - fixed") == [:resumed, :fixed]
+}
+
+test "these fix an incident" {
+  text = each("fixed", "Fixed replaced PSU", "now fixed", "closed.", "ack, resolved by a reboot")
+  expect events("#7 {text}").last() == :fixed
+}
+
+test "these only look like a fix" {
+  text = each(
+    "not fixed",
+    "should be fixed by 6",
+    "fixed?",
+    "fixed by the reboot?",
+    "fixed the typo, still failing",
+    "closed port 22",
+    "opened acme P2, fixed line is dead",
+    "opened fixed IP not routing",
+    "ISP needs to fixed",
+    "next: reboot, fixed",
+    "@acme to fixed",
+  )
+  expect not events("#7 {text}").has(:fixed)
+}
+
+test "these only look like a pause" {
+  text =
+    each("paused the backup", "on hold with ISP", "waiting on vendor", "not waiting on customer")
+  expect events("#7 {text}").is_empty()
+}
+
+test "a priority in passing doesn't change anything" {
+  expect roles("#7 raised to P1").last() == Role.priority(1)
+  expect roles(each("#7 moved the cable to P2", "#7 to be P1", "#7 not a P1", "#7 P1?")).last()
+    == Role.plain
+}
