@@ -1,0 +1,157 @@
+// Reads the night's notes a line at a time. No line is dropped: one that isn't a note on an
+// incident is an aside, or else says why it couldn't be read.
+import ../rules/night { Night }
+import ../rules/note { Event, Note }
+import ../rules/steps { Minute }
+import ./shorthand { Role, read_tag, roles_of }
+import ./stamp { Stamp, read_stamp }
+import ./words { Word, tidy, words_of }
+
+// An aside has a time but no tag, such as a note about the backups.
+pub type Meaning = note(Note) | aside(at: Minute, text: Text) | untimed
+
+// A part of a line, to be colored by its role.
+pub data Piece { text: Text, role: Role }
+
+// Lines are numbered from 1. Each caution is something that the writer may want to mend.
+pub data Line {
+  key number: Int,
+  text: Text,
+  pieces: List<Piece>,
+  meaning: Meaning,
+  cautions: List<Text>,
+}
+
+pub fn Line.note(self) -> Note? {
+  if @meaning is :note(note) { note } else { none }
+}
+
+pub fn Line.at(self) -> Minute? {
+  match @meaning {
+    :note(note) => note.at
+    :aside(at, _) => at
+    :untimed => none
+  }
+}
+
+// Blank lines are left out, but keep their numbers.
+pub fn read_lines(notes: Str, night: Night, handles: [Text]) -> List<Line> {
+  var lines = List<Line>()
+  for i, typed in notes.lines() {
+    text = tidy(typed)
+    if not text.is_empty() { lines.push(read_line(i + 1, text, night, handles)) }
+  }
+
+  lines
+}
+
+pub fn read_line(number: Int, text: Str, night: Night, handles: [Text]) -> Line {
+  words = words_of(text)
+  (lead, stamp) = find_stamp(words, night) else {
+    caution =
+      "This needs a time at its start, such as 23:40 or Thu 16:05. Until then it isn't counted."
+    pieces: List<Piece> = [Piece { text, role: :plain }]
+    return Line { number, text, pieces, meaning: :untimed, cautions: [caution] }
+  }
+
+  var roles = roles_of(words[..lead] + words[lead + stamp.size..], handles)
+  for _ in 0..stamp.size { roles.insert(lead, :time) }
+  meaning = meaning_of(number, stamp.at, text, words, roles)
+  var cautions = cautions_for(roles, meaning, handles)
+  if stamp.caution is some(caution) { cautions.push(caution) }
+  Line { number, text, pieces: pieces_of(text, words, roles), meaning, cautions }
+}
+
+// The time comes first, or straight after the tag. This also says how many words are before it.
+fn find_stamp(words: [Word], night: Night) -> (Size, Stamp)? {
+  lead: Size = if read_tag((try words.first()).key) is none { 0 } else { 1 }
+  (lead, try read_stamp(words[lead..], night))
+}
+
+fn meaning_of(line: Int, at: Minute, text: Str, words: [Word], roles: [Role]) -> Meaning {
+  body_start = roles.find_where(role => role is not :time | :tag(_))
+  body = if body_start is some(i) { text_from(text, words, i) } else { "" }
+  var note = Note { line, at, tag: "", text: body, subject: subject_of(text, words, roles) }
+  for i, role in roles {
+    match role {
+      :tag(tag) => note.tag = tag
+      :event(event) => if note.events.last() != event { note.events.push(event) }
+      :customer(handle) => note.customer = handle
+      :mention(handle) => if note.mention is none { note.mention = handle }
+      :priority(priority) => if note.priority is none { note.priority = priority }
+      :next => if i + 1 < words.size { note.next_step = text_from(text, words, i + 1) }
+      :plain | :time | :doubtful(_) => continue
+    }
+  }
+
+  if note.tag.is_empty() { :aside(at, body) } else { :note(note) }
+}
+
+// The line from one of its words on, with any bracket or quote that opens that word.
+fn text_from(text: Str, words: [Word], first: Size) -> Text {
+  var start = words[first].start
+  while start > 0 and text.bytes[start - 1] is '(' | '[' | '"' { start -= 1 }
+  text[start..]
+}
+
+// A title runs from the first ordinary word until any shorthand that isn't part of its sentence.
+fn subject_of(text: Str, words: [Word], roles: [Role]) -> Text {
+  first = roles.find_where(role => role is :plain | :doubtful(_) | :next) else return ""
+  size = roles[first..].find_where(role => role is :event(_) | :next) else (roles.size - first)
+  if size == 0 { return "" }
+  rest = text_from(text, words, first)
+  cut = words.get(first + size)?.start else text.size
+  var end = rest.size - (text.size - cut)
+  while end > 0 and rest.bytes[end - 1] is ' ' | ',' | ';' | '.' | '-' { end -= 1 }
+  rest[..end]
+}
+
+fn cautions_for(roles: [Role], meaning: Meaning, handles: [Text]) -> List<Text> {
+  var cautions = List<Text>()
+  for role in roles {
+    caution = caution_for(role, meaning is :note(_), handles) else continue
+    if not cautions.has(caution) { cautions.push(caution) }
+  }
+
+  cautions
+}
+
+fn caution_for(role: Role, has_tag: Bool, handles: [Text]) -> Text? {
+  match role {
+    :event(_) if not has_tag => "This has no tag, such as #4812 or INC-4812, so it moves no clock."
+    :doubtful(event) if has_tag => "This wasn't read as “{usual_words(event)}”. If you meant that, put it on its own, after a comma."
+    :customer(handle) if not handles.has(handle) => "There's no customer called @{handle}."
+    else => none
+  }
+}
+
+pub table usual_words(event: Event) -> Str {
+  :opened    => "opened"
+  :responded => "responded"
+  :waiting   => "waiting on customer"
+  :resumed   => "customer replied"
+  :fixed     => "fixed"
+  :reopened  => "reopened"
+}
+
+// The pieces join up to make the line again.
+fn pieces_of(text: Str, words: [Word], roles: [Role]) -> List<Piece> {
+  var pieces = List<Piece>(), done: Size = 0
+  for i, word in words {
+    if roles[i] is :plain { continue }
+    if i > 0 and roles[i - 1] == roles[i] {
+      pieces[pieces.size - 1].text.add(text[done..word.end])
+    } else {
+      if done < word.start {
+        pieces.push(Piece { text: text[done..word.start], role: :plain })
+      }
+
+      pieces.push(Piece { text: text[word.start..word.end], role: roles[i] })
+    }
+
+    done = word.end
+  }
+
+  if done < text.size { pieces.push(Piece { text: text[done..], role: :plain }) }
+  pieces
+}

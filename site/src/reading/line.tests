@@ -1,0 +1,54 @@
+import ../rules/zone { Zone }
+
+const first_night = Night { day: 0, zone: Zone.fixed(0) }
+
+fn line_of(text: Str) -> Line { read_line(1, text, first_night, ["acme"]) }
+
+test "a note has its time, tag, customer, priority and title" {
+  expect line_of("22:14 inc4812 opened @Acme P1 VPN down (again), responded. next: call ISP").note()
+    == Note {
+      line: 1,
+      at: 22 * 60 + 14,
+      tag: "INC-4812",
+      events: [:opened, :responded],
+      customer: "acme",
+      priority: 1,
+      text: "opened @Acme P1 VPN down (again), responded. next: call ISP",
+      subject: "VPN down (again)",
+      next_step: "call ISP",
+    }
+}
+
+test "the tag can come before the time, or later in the line" {
+  note = line_of(each("#7 00:05 fixed", "[00:05] #7: fixed", "00:05 fixed #7")).note()
+  expect note?.tag == "#7" and note?.at == 1445 and note?.events.first() == Event.fixed
+}
+
+test "a line without a tag is an aside, and one without a time says so" {
+  expect line_of("02:00 backups done").meaning == :aside(1560, "backups done")
+  expect line_of("02:00 backups done").cautions.is_empty()
+  expect line_of("02:00 fixed").cautions[0].starts_with("This has no tag")
+  expect line_of(each("25:10 #7 opened", "#7 opened", "...")).meaning == :untimed
+}
+
+test "a doubtful fix and an unknown customer each get a caution" {
+  expect line_of("02:00 #7 @acne not fixed").cautions == [
+    "There's no customer called @acne.",
+    "This wasn't read as “fixed”. If you meant that, put it on its own, after a comma.",
+  ]
+}
+
+test "blank lines keep their numbers" {
+  lines = read_lines("22:00 #1 opened\r\n\r\n  22:05\u{a0}#1 fixed\n", first_night, [])
+  expect lines.map(line => line.note()?.line) == [some(1), some(3)]
+}
+
+const fragments: List<Text> = [
+  " ", " ", ", ", " — ", "(", ")", "?", "#7", "@acme", "acme", "P1", "opened", "fixed", "next:",
+  "waiting on customer", "é", "İ", "pm", "-", "\"", "now",
+]
+
+test "any line's pieces join up to make it again" (choices: [u8], tail: Text) {
+  text = tidy("22:00 {choices.map(n => fragments[Int(n) % fragments.size]).join("")}{tail}")
+  expect line_of(text).pieces.map(piece => piece.text).join("") == text
+}
