@@ -1,0 +1,156 @@
+// Reads the typed list of customers. Each is a name, followed by lines such as these:
+//
+//     hours Mon-Fri 08:00-18:00
+//     closed 2027-12-27
+//     P1 respond 15m fix 4h
+import time
+import ../rules/clock { Target }
+import ../rules/customer { Customer, Term }
+import ../rules/hours { Hours, Opening }
+import ../rules/status { Goal }
+import ../rules/wall { Day }
+import ./service_hours { read_openings }
+import ./shorthand { read_priority }
+import ./times { read_length }
+import ./words { Word, tidy, words_of }
+
+pub data Mistake { line: Size, text: Text }
+
+// A customer with a mistake is left out of `customers`, since a wrong deadline is worse than none.
+// `handles` has the short names of those too.
+pub data Directory {
+  customers: List<Customer> = [],
+  handles: List<Text> = [],
+  mistakes: List<Mistake> = [],
+}
+
+data Draft {
+  line: Size,
+  name: Text,
+  handle: Text,
+  openings: List<Opening> = [],
+  hours_texts: List<Text> = [],
+  holidays: List<Day> = [],
+  terms: List<Term> = [],
+  mistakes: List<Mistake> = [],
+}
+
+type Unreadable { why: Text }
+
+pub fn read_customers(text: Str) -> Directory {
+  var drafts = List<Draft>(), is_after_gap = true
+  for i, typed in text.lines() {
+    line = tidy(typed)
+    words = words_of(line)
+    if words.is_empty() {
+      is_after_gap = true
+      continue
+    }
+
+    is_indented = not typed.starts_with(line)
+    is_name = if is_setting(words[0]) {
+      is_after_gap and not is_indented and not line.bytes.any(byte => byte.is_digit())
+    } else {
+      is_after_gap or not is_indented
+    }
+
+    if is_name or drafts.is_empty() {
+      drafts.push(named(i + 1, line, words))
+    } else {
+      edit draft = drafts[drafts.size - 1]
+      draft.read_setting(line, words) catch e {
+        draft.mistakes.push(Mistake { line: i + 1, text: e.why })
+      }
+    }
+
+    is_after_gap = false
+  }
+
+  var directory = Directory {}
+  for draft in drafts { directory.add(draft) }
+  directory
+}
+
+fn is_setting(word: Word) -> Bool {
+  word.key is "hours" | "closed"
+    or read_priority(word.key) is not none
+    or read_goal(word.key) is not none
+}
+
+// The short name is the one that's given with an @, or else the name's first word.
+fn named(line: Size, text: Str, words: [Word]) -> Draft {
+  if words.first_where(word => word.key.starts_with("@") and word.key.size > 1) is some(given) {
+    name = "{text[..given.start]}{text[given.end..]}".replace("()", "").trim()
+    return Draft { line, name: if name.is_empty() { text } else { name }, handle: given.key[1..] }
+  }
+
+  first = words.first_where(word => word.key != "the") else words[0]
+  Draft { line, name: text, handle: first.key }
+}
+
+fn Draft.read_setting(edit self, line: Str, words: [Word]) {
+  match words[0].key {
+    "hours" => {
+      typed = line[(words.get(1)?.start else line.size)..]
+      @openings.append(read_openings(typed) else fail Unreadable {
+        why: "Write hours as 24/7, or as Mon-Fri 08:00-18:00, Sat 09:00-13:00.",
+      })
+
+      @hours_texts.push(typed)
+    }
+    "closed" => for word in words[1..] {
+      date = time.Date.parse(word.key)
+        else fail Unreadable { why: "Write a closed day as 2027-12-27." }
+      @holidays.push(date.day_number())
+    }
+    else => @read_terms(words)
+  }
+}
+
+fn Draft.read_terms(edit self, words: [Word]) {
+  priority = read_priority(words[0].key)
+  pairs = words[Int(priority is not none)..].chunks(2)
+  how = Unreadable { why: "Write targets in hours and minutes, as in P1 respond 15m fix 1h30m." }
+  if words.size == 1 { fail how }
+
+  for pair in pairs {
+    [name, length] = pair else fail how
+    goal = read_goal(name.key) else fail how
+    target = Target.of(read_length(length.key) else fail how) else fail how
+    if @terms.any(term => term.priority == priority and term.goal == goal) {
+      fail Unreadable { why: "{@name} already has this {goal.name} target." }
+    }
+
+    @terms.push(Term { priority, goal, target })
+  }
+}
+
+fn read_goal(word: Str) -> Goal? {
+  match word {
+    "respond" | "response" => :response
+    "fix" | "resolve" => :fix
+    else => none
+  }
+}
+
+fn Directory.add(edit self, draft: Draft) {
+  (name, handle) = (draft.name, draft.handle)
+  if @handles.has(handle) {
+    // A note could mean either of the two, so neither is used.
+    @customers.retain(other => other.handle != handle)
+    text = "@{handle} is taken. Give {name} another short name, by adding one such as @{handle}2."
+    @mistakes.push(Mistake { line: draft.line, text })
+    return
+  }
+
+  @handles.push(handle)
+  if not draft.mistakes.is_empty() {
+    @mistakes.extend(draft.mistakes)
+  } else if draft.openings.is_empty() {
+    @mistakes.push(Mistake { line: draft.line, text: "{name} needs a line such as: hours 24/7" })
+  } else {
+    hours = Hours { openings: draft.openings, holidays: draft.holidays }
+    hours_text = draft.hours_texts.join(", ")
+    @customers.push(Customer { name, handle, hours, hours_text, terms: draft.terms })
+  }
+}

@@ -1,0 +1,49 @@
+// Reads service hours such as "24/7" or "Mon-Fri 08:00-18:00, Sat 09:00-13:00".
+import ../rules/hours { Opening, openings_from }
+import ../rules/wall { TimeOfDay, Weekday }
+import ./times { read_time, read_weekday }
+import ./words { words_of }
+
+pub fn read_openings(text: Str) -> List<Opening>? {
+  joined = text.replace("–", "-").replace(" - ", "-").replace(" to ", "-")
+  keys = words_of(joined).map(word => word.key)
+  if keys is ["24/7" | "24x7"] { return read_openings("daily 00:00-24:00") }
+
+  var openings = List<Opening>(), days = List<Weekday>(), has_times = false
+  for key in keys {
+    if read_days(key) is some(more) {
+      if has_times { days.clear() }
+      days.append(more)
+      has_times = false
+    } else {
+      (from, to) = try read_times(key)
+      if days.is_empty() { return none }
+      for day in days { openings.append(openings_from(day, from, to)) }
+      has_times = true
+    }
+  }
+
+  if has_times { openings } else { none }
+}
+
+// A range of days may pass the end of the week, as in Sun-Thu.
+fn read_days(word: Str) -> List<Weekday>? {
+  match word {
+    "daily" => return read_days("mon-sun")
+    "weekdays" => return read_days("mon-fri")
+    "weekends" => return read_days("sat-sun")
+    else => {}
+  }
+
+  (from, to) = word.cut('-')
+  first = try read_weekday(from)
+  last = try read_weekday(to else from)
+  var days: List<Weekday> = []
+  for i in 0..=(last - first).floor_mod(7) { days.push((first + i) % 7) }
+  days
+}
+
+fn read_times(word: Str) -> (TimeOfDay, TimeOfDay)? {
+  (from, some(to)) = word.cut('-') else return none
+  (try read_time(from), try read_time(to))
+}
