@@ -1,0 +1,40 @@
+// All that a person types for one night, and the handover that follows from it.
+import json { Json }
+import time
+import ./reading/customers { Directory, read_customers }
+import ./reading/line { Line, read_lines }
+import ./rules/handover { Handover }
+import ./rules/night { Night, noon }
+import ./rules/report { Context }
+import ./rules/steps { Minute }
+import ./rules/zone { Zone }
+
+pub type MorningTime = Int where 0 <= it < noon
+pub type WarningMinutes = Int where 0 <= it <= 1440
+
+// `date` is the evening on which the night begins.
+pub data Shift {
+  date: time.Date,
+  handover: MorningTime = 7 * 60,
+  warning: WarningMinutes = 60,
+  notes: Text = "",
+  customers: Text = "",
+  is_example: Bool = false,
+}
+
+pub Shift is Json
+
+// A shift once its text has been read.
+pub data Logbook { night: Night, directory: Directory, lines: List<Line>, warning: Int }
+
+pub fn Logbook.new(shift: Shift, zone: Zone) -> Logbook {
+  night = Night { day: shift.date.day_number(), zone }
+  directory = read_customers(shift.customers)
+  lines = read_lines(shift.notes, night, directory.handles)
+  Logbook { night, directory, lines, warning: shift.warning }
+}
+
+pub fn Logbook.handover(self, now: Minute) -> Handover {
+  context = Context { customers: @directory.customers, zone: @night.zone, now, warning: @warning }
+  Handover(@lines.filter_map(line => line.note()), context)
+}
