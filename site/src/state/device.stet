@@ -1,0 +1,48 @@
+// What the page asks of the device: the time, and the rules of its time zone.
+import locale
+import ../reading/stamp { max_days_away }
+import ../rules/steps { Minute, Step, Steps }
+import ../rules/wall { Day, minutes_per_day }
+import ../rules/zone { Zone }
+
+const ms_per_minute = 60_000
+const minutes_per_week = 7 * minutes_per_day
+
+pub fn current_minute() -> Minute { Clock.now().ms().floor_div(ms_per_minute) }
+
+// The browser only gives the offset at a given moment, so this looks once a week for changes, as
+// far each way as a note's date can reach.
+pub fn zone_around(day: Day) -> Zone {
+  var at = (day - max_days_away - 2) * minutes_per_day
+  var offsets = Steps { first: offset_at(at) }
+  while at < (day + max_days_away + 2) * minutes_per_day {
+    offset = offset_at(at + minutes_per_week)
+    if offset != offsets.at(at) {
+      offsets.changes.push(Step {
+        at: first_with(offset, at, at + minutes_per_week),
+        value: offset,
+      })
+    }
+
+    at += minutes_per_week
+  }
+
+  Zone { offsets }
+}
+
+// Bisects for the first minute that has `offset`, which `after` has and `before` doesn't.
+fn first_with(offset: Int, before: Minute, after: Minute) -> Minute {
+  var low = before, high = after
+  while high - low > 1 {
+    middle = low + (high - low) / 2
+    if offset_at(middle) == offset { high = middle } else { low = middle }
+  }
+
+  high
+}
+
+fn offset_at(minute: Minute) -> Int {
+  offset = locale.utc_offset(Moment.from_ms(minute * ms_per_minute))
+    else panic("the browser doesn't know its own time zone")
+  offset.ms() / ms_per_minute
+}

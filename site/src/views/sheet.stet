@@ -1,0 +1,24 @@
+// The handover, as the morning's team reads it.
+import ../state/desk
+import ../state/moment
+import ../wording/format { night_text, time_text }
+import ../wording/verdict { summary_text }
+import ./card { Card }
+
+pub view Sheet() {
+  <div class="sheet">
+    <hgroup>
+      <p>"{night_text(desk.night)}, as of {time_text(moment.now, desk.night)}"</p>
+      <h2 class="summary">{summary_text(moment.handover)}</h2>
+    </hgroup>
+    <section class="open-incidents" aria-label="Open incidents">
+      for report in moment.handover.open key report.incident.tag { <Card report={report}/> }
+    </section>
+    if not moment.handover.fixed.is_empty() {
+      <section class="fixed-incidents">
+        <h2>"Fixed"</h2>
+        for report in moment.handover.fixed key report.incident.tag { <Card report={report}/> }
+      </section>
+    }
+  </div>
+}
