@@ -4,6 +4,7 @@ import ../state/desk
 import ../wording/format { time_text }
 import ../wording/statements { Statement, next_step_of, story_of, title_of }
 import ../wording/verdict { goal_label, remainder_text, used_text, verdict_of }
+import ./citation { Citation }
 
 pub view Card(report: Report) {
   <article class="incident" data-standing={report.standing}>
@@ -47,7 +48,7 @@ pub view Heading(report: Report) {
 }
 
 pub view Sourced(statement: Statement) {
-  <span class="statement">{statement.text}</span>
+  <span><span class="statement">{statement.text}</span><Citation line={statement.note.line}/></span>
 }
 
 view Gauge(reading: Reading) {
