@@ -9,6 +9,8 @@
   --paper: light-dark(#faf7f1, #17171d);
 }
 
+h1, h2, h3, p { margin: 0 }
+
 /* An incident's standing colors all that's drawn for it. */
 [data-standing] { --tone: var(--muted-foreground); --tone-soft: var(--secondary) }
 [data-standing=overdue] { --tone: var(--destructive); --tone-soft: var(--destructive-soft) }

@@ -7,6 +7,6 @@ h1 :global(svg) { color: #f7c66b }
 
 .night, .morning { display: flex; flex-direction: column; height: 100%; min-height: 0; color: var(--foreground) }
 .night { --background: #14172e; --card: #1c2040; --popover: #23284d; --border: #2d3258; --accent: #2d3258; --secondary: #262b50; background: var(--background) }
-.morning { background: var(--paper) }
+.morning { --margin: max(1.5rem, (100% - 60rem) / 2); background: var(--paper) }
 
-.reader { flex: 1; min-height: 0; padding: 1.25rem max(1.5rem, (100% - 60rem) / 2) 3rem; overflow-y: auto }
+.reader { flex: 1; min-height: 0; padding: 1.25rem var(--margin) 3rem; overflow-y: auto }

@@ -1,7 +1,10 @@
 // The night's notes on one side, and the morning's handover on the other.
 import icons { Icon }
 import extra/panes { Pane, Panes }
+import widgets/toasts
 import widgets/tooltips
+import ./state/moment
+import ./views/as_of { AsOf }
 import ./views/log { Log }
 import ./views/sheet { Sheet }
 
@@ -12,6 +15,9 @@ const layout = [
 
 view Page() {
   <div class="app">
+    <title>
+      "{if moment.urgent_count > 0 { "({moment.urgent_count}) " } else { "" }}Night Shift Handover"
+    </title>
     <header class="top dark">
       <h1><Icon name={icons.moon_star}/>"Night Shift Handover"</h1>
     </header>
@@ -23,6 +29,7 @@ view Page() {
       </Panes>
     </main>
     <tooltips.Tooltips/>
+    <toasts.ToastList/>
   </div>
 }
 
@@ -32,6 +39,7 @@ view NightSide() {
 
 view MorningSide() {
   <section class="morning" aria-label="Morning">
+    <AsOf/>
     <div class="reader"><Sheet/></div>
   </section>
 }

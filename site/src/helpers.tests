@@ -1,5 +1,7 @@
 import json
 import test_tabs { BrowserTab, css, open_blank_tab }
+import time
+import ./example { example_shift }
 import ./shift { Shift }
 
 pub fn open_shift(shift: Shift, zone: Str = "UTC") -> BrowserTab {
@@ -14,3 +16,9 @@ pub fn open_shift(shift: Shift, zone: Str = "UTC") -> BrowserTab {
 pub fn open_tags(tab: BrowserTab) -> List<Text> { tab.texts(css(".open-incidents .tag")) }
 
 pub fn verdicts(tab: BrowserTab) -> List<Text> { tab.texts(css(".verdict strong")) }
+
+// A test's clock starts at 09:00 on Monday, March 1, when Sunday's night is still being worked.
+pub fn open_live(notes: Str) -> BrowserTab {
+  date = time.Date { year: 2027, month: 2, day: 28 }
+  open_shift(Shift { date, notes, customers: example_shift.customers })
+}

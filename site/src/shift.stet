@@ -34,6 +34,18 @@ pub fn Logbook.new(shift: Shift, zone: Zone) -> Logbook {
   Logbook { night, directory, lines, warning: shift.warning }
 }
 
+// Notes may run a little ahead of the device's clock and still be about the present.
+const clock_slack = 15
+
+// Whether the night is being worked now. It isn't if all its notes are hours ahead, as when someone
+// tries the page out in the afternoon.
+pub fn Logbook.is_under_way(self, clock: Minute) -> Bool {
+  first = @lines.filter_map(line => line.at()).filter(at => @night.holds(at)).min() else clock
+  @night.holds(clock) and first <= clock + clock_slack
+}
+
+pub fn Logbook.last_noted(self) -> Minute? { @lines.filter_map(line => line.at()).max() }
+
 pub fn Logbook.handover(self, now: Minute) -> Handover {
   context = Context { customers: @directory.customers, zone: @night.zone, now, warning: @warning }
   Handover(@lines.filter_map(line => line.note()), context)

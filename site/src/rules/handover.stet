@@ -57,3 +57,9 @@ spec fn may_precede(first: Report, second: Report) -> Bool {
 }
 
 pub fn Handover.all(self) -> List<Report> { @open + @fixed }
+
+// The incidents that have become due soon, or overdue, since an earlier handover.
+pub fn Handover.newly_urgent(self, before: Handover) -> List<Report> {
+  was = before.open.map(report => (report.incident.tag, report.standing))
+  @open.filter(report => report.is_urgent() and not was.has((report.incident.tag, report.standing)))
+}

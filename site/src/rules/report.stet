@@ -122,6 +122,8 @@ fn standing_of(readings: [Reading], context: Context) -> Standing {
   if readings.any(reading => reading.state() == :paused) { :paused } else { :untimed }
 }
 
+pub fn Report.is_urgent(self) -> Bool { @standing is :overdue | :due_soon }
+
 pub fn Report.deadline(self) -> Minute? { earliest_deadline(@readings) }
 
 // The clock that needs attention first, of those that haven't stopped.

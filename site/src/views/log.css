@@ -1,6 +1,7 @@
 .log { flex: 1; min-height: 0; margin: 0; padding: .5rem 0; overflow-y: auto; list-style: none; outline: none }
 li { display: grid; grid-template-columns: 1.6rem minmax(0, 1fr) auto; gap: .6rem; align-items: start; margin: 0; padding: .2rem .5rem; outline: none }
 li.cited { background: #f7c66b26; box-shadow: inset 3px 0 #f7c66b }
+li.later .shorthand { opacity: .55 }
 
 .line-number { color: var(--muted-foreground); font: .72rem/1.4rem var(--font-code); text-align: end }
 .cited .line-number { color: #f7c66b }

@@ -2,6 +2,7 @@
 import icons { Icon }
 import ../reading/line { Line, Piece }
 import ../state/desk
+import ../state/moment
 import ../state/screen
 
 pub view Log() {
@@ -11,7 +12,12 @@ pub view Log() {
 }
 
 view Row(typed: Line) {
-  <li id="line-{typed.number}" tabindex="-1" class.cited={screen.cited_line == typed.number}>
+  <li
+    id="line-{typed.number}"
+    tabindex="-1"
+    class.later={(typed.at() else moment.now) > moment.now}
+    class.cited={screen.cited_line == typed.number}
+  >
     <span class="line-number">"{typed.number}"</span>
     <div>
       <Shorthand pieces={typed.pieces}/>
