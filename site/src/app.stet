@@ -5,6 +5,7 @@ import widgets/toasts
 import widgets/tooltips
 import ./state/moment
 import ./views/as_of { AsOf }
+import ./views/composer { Composer }
 import ./views/log { Log }
 import ./views/sheet { Sheet }
 
@@ -34,7 +35,7 @@ view Page() {
 }
 
 view NightSide() {
-  <section class="night dark" aria-label="Night"><Log/></section>
+  <section class="night dark" aria-label="Night"><Log/><Composer/></section>
 }
 
 view MorningSide() {

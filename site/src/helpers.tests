@@ -22,3 +22,10 @@ pub fn open_live(notes: Str) -> BrowserTab {
   date = time.Date { year: 2027, month: 2, day: 28 }
   open_shift(Shift { date, notes, customers: example_shift.customers })
 }
+
+pub fn add_note(tab: BrowserTab, text: Str) {
+  tab.type("New note", text)
+  tab.press("enter")
+}
+
+pub fn notes(tab: BrowserTab) -> List<Text> { tab.texts(css(".log .shorthand")) }

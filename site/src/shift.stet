@@ -5,7 +5,8 @@ import ./reading/customers { Directory, read_customers }
 import ./reading/line { Line, read_lines }
 import ./rules/handover { Handover }
 import ./rules/night { Night, noon }
-import ./rules/report { Context }
+import ./rules/note { Note }
+import ./rules/report { Context, Report }
 import ./rules/steps { Minute }
 import ./rules/zone { Zone }
 
@@ -23,6 +24,12 @@ pub data Shift {
 }
 
 pub Shift is Json
+
+pub fn Shift.next_line(self) -> Int { @notes.lines().size + 1 }
+
+pub fn Shift.add_notes(edit self, texts: List<Text>) {
+  @notes = (@notes.lines() + texts).join("\n")
+}
 
 // A shift once its text has been read.
 pub data Logbook { night: Night, directory: Directory, lines: List<Line>, warning: Int }
@@ -46,7 +53,16 @@ pub fn Logbook.is_under_way(self, clock: Minute) -> Bool {
 
 pub fn Logbook.last_noted(self) -> Minute? { @lines.filter_map(line => line.at()).max() }
 
-pub fn Logbook.handover(self, now: Minute) -> Handover {
-  context = Context { customers: @directory.customers, zone: @night.zone, now, warning: @warning }
-  Handover(@lines.filter_map(line => line.note()), context)
+pub fn Logbook.handover(self, now: Minute) -> Handover { Handover(@notes(), @context(now)) }
+
+// How a note's incident would stand if the note were added.
+pub fn Logbook.with_note(self, added: Note, now: Minute) -> Report? {
+  own = @notes().filter(note => note.tag == added.tag) + [added]
+  Handover(own, @context(max(now, added.at))).all().first()
+}
+
+fn Logbook.notes(self) -> List<Note> { @lines.filter_map(line => line.note()) }
+
+fn Logbook.context(self, now: Minute) -> Context {
+  Context { customers: @directory.customers, zone: @night.zone, now, warning: @warning }
 }

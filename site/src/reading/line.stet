@@ -64,7 +64,10 @@ pub fn read_line(number: Int, text: Str, night: Night, handles: [Text]) -> Line 
 
 // The time comes first, or straight after the tag. This also says how many words are before it.
 fn find_stamp(words: [Word], night: Night) -> (Size, Stamp)? {
-  lead: Size = if read_tag((try words.first()).key) is none { 0 } else { 1 }
+  // After a tag a bare number isn't a time, or "#7 2000 users affected" would be at 20:00.
+  is_tag_first =
+    words is [tag, next, ..] and read_tag(tag.key) is not none and next.key.to_float() is none
+  lead: Size = if is_tag_first { 1 } else { 0 }
   (lead, try read_stamp(words[lead..], night))
 }
 

@@ -14,3 +14,5 @@ live zone = device.zone_around(@day)
 
 pub live book = Logbook(@shift, @zone)
 pub live night = @book.night
+
+pub fn add_notes(texts: List<Text>) { @store.change(it => it.add_notes(texts)) }

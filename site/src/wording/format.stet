@@ -28,9 +28,15 @@ pub fn night_text(night: Night) -> Text {
 }
 
 // A time as a note would have it, with a star on the second of two that the clocks repeat.
-pub fn typed_time(minute: Minute, night: Night) -> Text {
+fn typed_time(minute: Minute, night: Night) -> Text {
   on_wall = night.zone.wall_time(minute)
   "{clock_text(on_wall.time)}{if night.zone.minute_at(on_wall) == minute { "" } else { "*" }}"
+}
+
+// The start of a note that's read as this minute on this night.
+pub fn stamp_text(minute: Minute, night: Night) -> Text {
+  clock = typed_time(minute, night)
+  if night.holds(minute) { clock } else { "{date_of(night.zone.wall_time(minute).day)} {clock}" }
 }
 
 // A time gets as much of its date as it needs to be unmistakable in the morning.

@@ -1,0 +1,71 @@
+import test_tabs { css, open_tab, wait }
+import ../helpers { add_note, notes, open_live, open_tags, verdicts }
+
+with test_tabs
+
+test "a note with no time gets the present, and is there after a reload" {
+  tab = open_live("")
+  wait(7m)
+  add_note(tab, "#1 opened kestrel P1 Lift phone dead")
+  expect tab.value("New note") == ""
+  tab.press_in("New note", "enter")
+  tab.reload()
+  expect notes(tab) == ["09:07 #1 opened kestrel P1 Lift phone dead"]
+  expect verdicts(tab) == ["Response due 09:22"]
+}
+
+test "late notes on both sides of midnight move the deadline" {
+  tab = open_live("23:00 #1 opened @northgate P3, responded")
+  add_note(tab, "00:20 #1 customer replied")
+  add_note(tab, "23:45 #1 waiting on customer")
+  expect tab.texts(css(".story time")) == ["23:00", "23:45", "00:20"]
+  expect verdicts(tab) == ["Fix due Mon 23:35"]
+  expect tab.texts(css(".gauge .used")) == ["0m of 2h", "9h 25m of 24h"]
+}
+
+test "the preview says what a note will do, and changes nothing yet" {
+  tab = open_tab("/")
+  tab.type("New note", "INC-4815 waiting on customer")
+  expect tab.texts(css(".effect")) == ["INC-4815: Fix clock paused, 1h left"]
+  expect verdicts(tab).has("Fix due 08:00")
+  tab.type("New note", "INC-4851 fixed")
+  expect tab.texts(css(".effect")) == ["New incident: Fixed, not timed"]
+}
+
+test "a mistyped time is refused, and stays to be mended" {
+  tab = open_live("")
+  add_note(tab, "25:10 #1 opened")
+  expect tab.is_visible("Not added, since its time can't be read.")
+  expect notes(tab).is_empty() and tab.value("New note") == "25:10 #1 opened"
+}
+
+test "tags, status words and customers are completed" {
+  tab = open_tab("/")
+  for (typed, whole) in [
+    ("#18", "INC-4818 "),
+    ("#9 wa", "#9 waiting on customer "),
+    ("#9 @k", "#9 @kestrel "),
+  ] {
+    tab.type("New note", typed)
+    tab.press("enter")
+    expect tab.value("New note") == whole
+  }
+
+  expect notes(tab).size == 18
+}
+
+test "pasted lines are added as they are" {
+  tab = open_live("")
+  tab.paste("New note", "22:00 #1 opened\n\n#2 opened\n")
+  tab.click("Add note")
+  expect notes(tab) == ["22:00 #1 opened", "#2 opened"] and open_tags(tab) == ["#1"]
+}
+
+test "two tabs add to the same notes" {
+  first = open_live("")
+  second = open_tab("/")
+  first.type("New note", "01:00 #1 opened")
+  add_note(second, "02:00 #2 opened")
+  first.press_in("New note", "enter")
+  expect notes(first) == ["02:00 #2 opened", "01:00 #1 opened"] and notes(second) == notes(first)
+}
