@@ -1,10 +1,6 @@
 .app { display: grid; grid-template: auto minmax(0, 1fr) / minmax(0, 1fr); height: 100dvh }
 main { min-height: 0 }
 
-.top { display: flex; gap: .25rem; align-items: center; padding: .5rem 1rem; background: linear-gradient(100deg, #0e1024 35%, #2c2555 70%, #6b3f5e); color: var(--foreground) }
-h1 { display: flex; gap: .55rem; align-items: center; margin-inline-end: auto; font-size: 1.2rem; white-space: nowrap }
-h1 :global(svg) { color: #f7c66b }
-
 .night, .morning { display: flex; flex-direction: column; height: 100%; min-height: 0; color: var(--foreground) }
 .night { --background: #14172e; --card: #1c2040; --popover: #23284d; --border: #2d3258; --accent: #2d3258; --secondary: #262b50; background: var(--background) }
 .morning { --margin: max(1.5rem, (100% - 60rem) / 2); background: var(--paper) }

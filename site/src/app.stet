@@ -1,5 +1,4 @@
 // The night's notes on one side, and the morning's handover on the other.
-import icons { Icon }
 import extra/panes { Pane, Panes }
 import widgets/toasts
 import widgets/tooltips
@@ -8,6 +7,7 @@ import ./views/as_of { AsOf }
 import ./views/composer { Composer }
 import ./views/log { Log }
 import ./views/sheet { Sheet }
+import ./views/top_bar { TopBar }
 
 const layout = [
   Pane { label: "Night", size: 520, least: 340 },
@@ -19,9 +19,7 @@ view Page() {
     <title>
       "{if moment.urgent_count > 0 { "({moment.urgent_count}) " } else { "" }}Night Shift Handover"
     </title>
-    <header class="top dark">
-      <h1><Icon name={icons.moon_star}/>"Night Shift Handover"</h1>
-    </header>
+    <TopBar/>
     <main>
       <Panes panes={layout}>
         view pane(index) {

@@ -3,6 +3,7 @@ import json { Json }
 import time
 import ./reading/customers { Directory, read_customers }
 import ./reading/line { Line, read_lines }
+import ./reading/words { tidy }
 import ./rules/handover { Handover }
 import ./rules/night { Night, noon }
 import ./rules/note { Note }
@@ -29,6 +30,20 @@ pub fn Shift.next_line(self) -> Int { @notes.lines().size + 1 }
 
 pub fn Shift.add_notes(edit self, texts: List<Text>) {
   @notes = (@notes.lines() + texts).join("\n")
+}
+
+// Replaces the line that read `was`, or removes it if `text` is empty. Another tab may have moved
+// that line, or removed it, in which case the new text goes at the end.
+pub fn Shift.rewrite_note(edit self, number: Int, was: Text, text: Text) {
+  var lines = @notes.lines().map(typed => tidy(typed))
+  found = if lines.get(number - 1) == was { number - 1 } else { lines.find(was) }
+  if found is some(i) {
+    if text.is_empty() { _ = lines.remove(i) } else { lines[i] = text }
+  } else if not text.is_empty() {
+    lines.push(text)
+  }
+
+  @notes = lines.join("\n")
 }
 
 // A shift once its text has been read.

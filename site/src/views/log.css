@@ -1,10 +1,22 @@
 .log { flex: 1; min-height: 0; margin: 0; padding: .5rem 0; overflow-y: auto; list-style: none; outline: none }
-li { display: grid; grid-template-columns: 1.6rem minmax(0, 1fr) auto; gap: .6rem; align-items: start; margin: 0; padding: .2rem .5rem; outline: none }
+li { position: relative; display: grid; grid-template-columns: 1.6rem minmax(0, 1fr); gap: .6rem; align-items: start; margin: 0; padding: .2rem .5rem; outline: none }
+li:hover { background: var(--card) }
 li.cited { background: #f7c66b26; box-shadow: inset 3px 0 #f7c66b }
 li.later .shorthand { opacity: .55 }
 
 .line-number { color: var(--muted-foreground); font: .72rem/1.4rem var(--font-code); text-align: end }
 .cited .line-number { color: #f7c66b }
+
+input { min-height: 1.9rem; padding: 0 .4rem; font: .84rem var(--font-code) }
+
+.row-tools { position: absolute; inset: 0 .4rem auto auto; display: flex; border-radius: var(--radius); background: var(--card); opacity: 0 }
+li:hover .row-tools, .row-tools:focus-within { opacity: 1 }
+
+@media (hover: none) {
+  li { grid-template-columns: 1.6rem minmax(0, 1fr) auto }
+  .row-tools { position: static; background: none; color: var(--muted-foreground); opacity: 1 }
+  input { font-size: 16px }
+}
 
 .shorthand { color: #d5d8ee; font: .84rem/1.4rem var(--font-code); overflow-wrap: anywhere; white-space: pre-wrap }
 .as-time { color: #9aa0cf }

@@ -1,0 +1,57 @@
+import test_tabs { css, open_tab }
+import ../helpers { add_note, notes, open_live, open_tags }
+
+with test_tabs
+
+const two_notes = "01:00 #1 opened\n02:00 #1 fixed"
+
+test "a correction is kept at Enter or on leaving the field, and dropped at Escape" {
+  tab = open_live(two_notes)
+  tab.click("Edit note 2")
+  tab.type("Text of note 2", "02:00 #1 not fixed")
+  tab.press("escape")
+  expect open_tags(tab).is_empty()
+
+  tab.click("Edit note 2")
+  tab.type("Text of note 2", "02:00 #1 not fixed")
+  if each(true, false) { tab.press("enter") } else { tab.focus("New note") }
+  expect notes(tab) == ["01:00 #1 opened", "02:00 #1 not fixed"] and open_tags(tab) == ["#1"]
+  expect tab.count(css(".log .caution")) == 1
+
+  tab.click("Undo")
+  expect notes(tab).join("\n") == two_notes and tab.is_disabled("Undo")
+}
+
+test "a deleted note can be brought back, and deleted again" {
+  tab = open_live(two_notes)
+  tab.click("Delete note 1")
+  expect notes(tab) == ["02:00 #1 fixed"]
+  tab.click("Undo")
+  expect notes(tab).join("\n") == two_notes
+  tab.click("Redo")
+  expect notes(tab) == ["02:00 #1 fixed"]
+}
+
+test "Undo never erases another tab's note" {
+  first = open_live(two_notes)
+  first.click("Delete note 2")
+  add_note(open_tab("/"), "03:00 #2 opened")
+  expect first.is_disabled("Undo")
+}
+
+test "a correction goes to its own note when another tab has moved it" {
+  first = open_live(two_notes)
+  first.click("Edit note 2")
+  first.type("Text of note 2", "02:30 #1 fixed")
+  open_tab("/").click("Delete note 1")
+  first.press("enter")
+  expect notes(first) == ["02:30 #1 fixed"]
+}
+
+test "the highlight doesn't pass to another note" {
+  tab = open_live("{two_notes}\n03:00 #2 opened")
+  tab.click(css(".fixed-incidents .citation", text: "2"))
+  expect tab.count(css(".cited")) == 1
+  tab.click("Delete note 1")
+  expect tab.count(css(".cited")) == 0
+}
