@@ -6,3 +6,7 @@ main { min-height: 0 }
 .morning { --margin: max(1.5rem, (100% - 60rem) / 2); background: var(--paper) }
 
 .reader { flex: 1; min-height: 0; padding: 1.25rem var(--margin) 3rem; overflow-y: auto }
+
+.tab-bar { display: flex; gap: .25rem; align-items: center; padding: 0 1rem; border-bottom: 1px solid var(--border) }
+.tab-bar :global([role=tablist]) { margin: 0 auto 0 0; border: 0; box-shadow: none }
+.night-panel { display: flex; flex: 1; flex-direction: column; min-height: 0; margin: 0; padding: 0 }

@@ -1,12 +1,16 @@
 // The night's notes on one side, and the morning's handover on the other.
 import extra/panes { Pane, Panes }
+import widgets/tabs
 import widgets/toasts
 import widgets/tooltips
 import ./state/moment
+import ./state/screen { NightTab }
 import ./views/as_of { AsOf }
 import ./views/composer { Composer }
+import ./views/guide { Guide }
 import ./views/log { Log }
 import ./views/sheet { Sheet }
+import ./views/text_fields { Customers, NotesText }
 import ./views/top_bar { TopBar }
 
 const layout = [
@@ -33,7 +37,39 @@ view Page() {
 }
 
 view NightSide() {
-  <section class="night dark" aria-label="Night"><Log/><Composer/></section>
+  <section class="night dark" aria-label="Night">
+    <header class="tab-bar">
+      <tabs.Tabs
+        id="night"
+        aria-label="Night"
+        items={NightTab.all}
+        selected={screen.night_tab}
+        on.select={screen.show_night_tab(value)}
+      >
+        view label(tab) { {tab.label} }
+      </tabs.Tabs>
+      if screen.night_tab == :notes {
+        <button
+          class="ghost small"
+          aria-pressed={screen.is_editing_text}
+          on.click={screen.toggle_text_editing()}
+        >
+          "Edit as text"
+        </button>
+      }
+    </header>
+    <tabs.Panel id="night" class="night-panel">
+      match screen.night_tab {
+        :notes if screen.is_editing_text => <NotesText/>
+        :notes => {
+          <Log/>
+          <Composer/>
+        }
+        :customers => <Customers/>
+        :guide => <Guide/>
+      }
+    </tabs.Panel>
+  </section>
 }
 
 view MorningSide() {

@@ -5,6 +5,9 @@ import ../example { example_shift }
 import ../shift { Logbook, Shift }
 import ./device
 
+type Field = notes | customers
+
+var last_typed_in: Field? = none
 var history = undo.History<Shift>.new(max_steps: 100)
 
 // Undoing past another tab's change would erase it.
@@ -23,15 +26,27 @@ pub live night = @book.night
 pub live can_undo = @history.can_undo()
 pub live can_redo = @history.can_redo()
 
-fn change(make_change: pure fn(edit Shift)) {
+// `typed_in` names the field, if the change is a key. A run of keys in one field is one step.
+fn change(make_change: pure fn(edit Shift), typed_in: Field? = none) {
   before = @store.change(it => {
     was = copy it
     make_change(edit it)
     was
   })
 
-  if before != @shift { @history.record(before) }
+  if before == @shift { return }
+  if typed_in is none or typed_in != @last_typed_in or not @history.can_undo() {
+    @history.record(before)
+  }
+
+  @last_typed_in = typed_in
 }
+
+pub fn type_notes(text: Text) { change(it => it.notes = copy text, typed_in: :notes) }
+
+pub fn type_customers(text: Text) { change(it => it.customers = copy text, typed_in: :customers) }
+
+pub fn stop_typing() { @last_typed_in = none }
 
 pub fn add_notes(texts: List<Text>) { change(it => it.add_notes(texts)) }
 
@@ -40,6 +55,7 @@ pub fn rewrite_note(number: Int, was: Text, text: Text) {
 }
 
 pub fn undo_change() {
+  stop_typing()
   var restored = copy @shift
   if @history.undo(edit restored) { @store.set(restored) }
 }

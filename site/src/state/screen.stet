@@ -2,12 +2,29 @@
 import ../reading/line { Line }
 import ./desk
 
+pub table NightTab | label: Str {
+  notes            | "Notes"
+  customers        | "Customers"
+  guide            | "Shorthand"
+}
+
+pub var night_tab = NightTab.notes
+
+// Whether the notes are one text to edit freely, and not a list.
+pub var is_editing_text = false
+
 var cited: Line? = none
 
 // The highlight goes if that line's number comes to mean another note.
 pub live cited_line: Int? = desk.book.lines.first_where(one => one == @cited)?.number
 
+pub fn show_night_tab(tab: NightTab) { @night_tab = tab }
+
+pub fn toggle_text_editing() { @is_editing_text = not @is_editing_text }
+
 pub fn show_note(number: Int) {
+  show_night_tab(:notes)
+  @is_editing_text = false
   @cited = desk.book.lines.first_where(one => one.number == number)
   Window.focus("line-{number}")
 }

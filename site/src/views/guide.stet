@@ -1,0 +1,60 @@
+// How to write notes and customers. The examples are colored by the same code that reads real
+// notes.
+import ../reading/line { read_line }
+import ../state/desk
+import ./log { Shorthand }
+
+pub const note_examples: List<(Text, Text)> = [
+  (
+    "22:14 #41 opened @acme P2 VPN is down",
+    "Starts the response and fix clocks. A tag looks like #41, #vpn or INC-41.",
+  ),
+  ("22:20 #41 responded", "Stops the response clock. So do replied and ack."),
+  (
+    "23:40 #41 waiting on customer",
+    "Pauses the clocks. So does woc, or on hold by itself. Waiting on anyone else doesn't.",
+  ),
+  ("00:05 #41 customer replied", "Starts them again. So does resumed."),
+  ("00:30 #41 raised to P1", "Changes the targets, and keeps the time that's been used."),
+  (
+    "01:10 #41 new cable, fixed",
+    "Stops the clocks. A status word counts after the tag or a comma, so “not fixed” is safe.",
+  ),
+  ("03:00 #41 reopened", "Carries the fix clock on from where it stopped."),
+  ("06:30 #41 next: call the ISP", "Tells the morning what to do."),
+  (
+    "Wed 16:05 #40 opened acme P3",
+    "A night runs from noon to noon. For an earlier time, add a weekday or a date such as 2027-01-06.",
+  ),
+  ("02:00 backups are done", "A line with no tag goes at the end of the handover."),
+]
+
+pub const customer_examples: List<(Text, Text)> = [
+  ("Acme Freight @acme", "A name starts a customer. With no @, its first word is the short name."),
+  (
+    "hours Mon-Fri 08:00-18:00, Sat 9am-1pm",
+    "In this device's time zone. 24/7 and daily 22:00-06:00 work too.",
+  ),
+  ("closed 2027-12-27 2027-12-28", "Days with no service."),
+  ("P1 respond 15m fix 1h30m", "Targets for one priority, from P1 to P5."),
+  ("respond 1h fix 8h", "Targets for any other."),
+]
+
+pub view Guide() {
+  <div class="guide">
+    <h2>"Notes"</h2>
+    <dl>
+      for (example, meaning) in note_examples key example {
+        <dt><Shorthand pieces={read_line(1, example, desk.night, ["acme"]).pieces}/></dt>
+        <dd>{meaning}</dd>
+      }
+    </dl>
+    <h2>"Customers"</h2>
+    <dl>
+      for (example, meaning) in customer_examples key example {
+        <dt>{example}</dt>
+        <dd>{meaning}</dd>
+      }
+    </dl>
+  </div>
+}
