@@ -1,15 +1,8 @@
-// All that a person types for one night, and the handover that follows from it.
+// All that a person types for one night. This is what the browser saves.
 import json { Json }
 import time
-import ./reading/customers { Directory, read_customers }
-import ./reading/line { Line, read_lines }
 import ./reading/words { tidy }
-import ./rules/handover { Handover }
-import ./rules/night { Night, noon }
-import ./rules/note { Note }
-import ./rules/report { Context, Report }
-import ./rules/steps { Minute }
-import ./rules/zone { Zone }
+import ./rules/night { noon }
 
 pub type MorningTime = Int where 0 <= it < noon
 pub type WarningMinutes = Int where 0 <= it <= 1440
@@ -44,40 +37,4 @@ pub fn Shift.rewrite_note(edit self, number: Int, was: Text, text: Text) {
   }
 
   @notes = lines.join("\n")
-}
-
-// A shift once its text has been read.
-pub data Logbook { night: Night, directory: Directory, lines: List<Line>, warning: Int }
-
-pub fn Logbook.new(shift: Shift, zone: Zone) -> Logbook {
-  night = Night { day: shift.date.day_number(), zone }
-  directory = read_customers(shift.customers)
-  lines = read_lines(shift.notes, night, directory.handles)
-  Logbook { night, directory, lines, warning: shift.warning }
-}
-
-// Notes may run a little ahead of the device's clock and still be about the present.
-const clock_slack = 15
-
-// Whether the night is being worked now. It isn't if all its notes are hours ahead, as when someone
-// tries the page out in the afternoon.
-pub fn Logbook.is_under_way(self, clock: Minute) -> Bool {
-  first = @lines.filter_map(line => line.at()).filter(at => @night.holds(at)).min() else clock
-  @night.holds(clock) and first <= clock + clock_slack
-}
-
-pub fn Logbook.last_noted(self) -> Minute? { @lines.filter_map(line => line.at()).max() }
-
-pub fn Logbook.handover(self, now: Minute) -> Handover { Handover(@notes(), @context(now)) }
-
-// How a note's incident would stand if the note were added.
-pub fn Logbook.with_note(self, added: Note, now: Minute) -> Report? {
-  own = @notes().filter(note => note.tag == added.tag) + [added]
-  Handover(own, @context(max(now, added.at))).all().first()
-}
-
-fn Logbook.notes(self) -> List<Note> { @lines.filter_map(line => line.note()) }
-
-fn Logbook.context(self, now: Minute) -> Context {
-  Context { customers: @directory.customers, zone: @night.zone, now, warning: @warning }
 }

@@ -2,7 +2,8 @@
 import storage
 import extra/undo
 import ../example { example_shift }
-import ../shift { Logbook, Shift }
+import ../logbook { Logbook }
+import ../shift { Shift }
 import ./device
 
 type Field = notes | customers

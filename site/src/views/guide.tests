@@ -1,6 +1,7 @@
 import ../example { example_shift }
+import ../logbook { Logbook }
 import ../rules/zone { Zone }
-import ../shift { Logbook, Shift }
+import ../shift { Shift }
 
 test "the guide's own examples can be read, and do what it says" {
   notes = note_examples.map(example => example.0).join("\n")

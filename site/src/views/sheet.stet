@@ -4,6 +4,7 @@ import ../state/moment
 import ../wording/format { night_text, time_text }
 import ../wording/verdict { summary_text }
 import ./card { Card }
+import ./loose_ends { Asides, Uncounted }
 
 pub view Sheet() {
   <div class="sheet">
@@ -11,6 +12,7 @@ pub view Sheet() {
       <p>"{night_text(desk.night)}, as of {time_text(moment.now, desk.night)}"</p>
       <h2 class="summary">{summary_text(moment.handover)}</h2>
     </hgroup>
+    <Uncounted/>
     <section class="open-incidents" aria-label="Open incidents">
       for report in moment.handover.open key report.incident.tag { <Card report={report}/> }
     </section>
@@ -20,5 +22,6 @@ pub view Sheet() {
         for report in moment.handover.fixed key report.incident.tag { <Card report={report}/> }
       </section>
     }
+    <Asides/>
   </div>
 }

@@ -1,6 +1,7 @@
 import ../example { example_shift }
+import ../logbook { Logbook }
 import ../rules/zone { Zone }
-import ../shift { Logbook, Shift }
+import ../shift { Shift }
 
 fn incident_in(notes: Str) -> Incident {
   book = Logbook(Shift { ..example_shift, notes }, Zone.fixed(0))

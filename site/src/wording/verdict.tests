@@ -1,6 +1,7 @@
 import ../example { example_shift }
+import ../logbook { Logbook }
 import ../rules/zone { Zone }
-import ../shift { Logbook, Shift }
+import ../shift { Shift }
 
 // The only incident in these notes, at 07:00 on Friday, with the example's customers.
 fn words_for(notes: Str) -> List<Text> {

@@ -1,0 +1,79 @@
+// A shift once its text has been read, from which the handover for any minute follows.
+import ./reading/customers { Directory, read_customers }
+import ./reading/line { Line, read_lines }
+import ./reading/sequence { sequence_cautions }
+import ./rules/handover { Handover }
+import ./rules/night { Night }
+import ./rules/note { Note }
+import ./rules/report { Context, Report }
+import ./rules/steps { Minute }
+import ./rules/zone { Zone }
+import ./shift { Shift }
+
+pub data Logbook { night: Night, directory: Directory, lines: List<Line>, warning: Int }
+
+pub fn Logbook.new(shift: Shift, zone: Zone) -> Logbook {
+  night = Night { day: shift.date.day_number(), zone }
+  directory = read_customers(shift.customers)
+  var lines = read_lines(shift.notes, night, directory.handles)
+  cautions = sequence_cautions(lines.filter_map(line => line.note()))
+  for edit typed in lines {
+    if cautions.get(typed.number) is some(caution) { typed.cautions.push(caution) }
+  }
+
+  Logbook { night, directory, lines, warning: shift.warning }
+}
+
+// Notes may run a little ahead of the device's clock and still be about the present.
+const clock_slack = 15
+
+// Whether the night is being worked now. It isn't if all its notes are hours ahead, as when someone
+// tries the page out in the afternoon.
+pub fn Logbook.is_under_way(self, clock: Minute) -> Bool {
+  first = @lines.filter_map(line => line.at()).filter(at => @night.holds(at)).min() else clock
+  @night.holds(clock) and first <= clock + clock_slack
+}
+
+pub fn Logbook.last_noted(self) -> Minute? { @lines.filter_map(line => line.at()).max() }
+
+pub fn Logbook.handover(self, now: Minute) -> Handover { Handover(@notes(), @context(now)) }
+
+// How a note's incident would stand if the note were added.
+pub fn Logbook.with_note(self, added: Note, now: Minute) -> Report? {
+  own = @notes().filter(note => note.tag == added.tag) + [added]
+  Handover(own, @context(max(now, added.at))).all().first()
+}
+
+fn Logbook.notes(self) -> List<Note> { @lines.filter_map(line => line.note()) }
+
+fn Logbook.context(self, now: Minute) -> Context {
+  Context { customers: @directory.customers, zone: @night.zone, now, warning: @warning }
+}
+
+// A line with no time, or one that has a status word and no tag.
+fn is_unplaced(typed: Line) -> Bool {
+  match typed.meaning {
+    :note(_) => false
+    :aside(_, _) => typed.pieces.any(piece => piece.role is :event(_))
+    :untimed => true
+  }
+}
+
+pub fn Logbook.unplaced(self) -> List<Line> { @lines.filter(is_unplaced) }
+
+pub fn Logbook.later_than(self, now: Minute) -> List<Line> {
+  @lines.filter(typed => not is_unplaced(typed) and (typed.at() else now) > now)
+}
+
+pub data Aside { line: Int, at: Minute, text: Text }
+
+pub fn Logbook.asides(self, now: Minute) -> List<Aside> {
+  var found = List<Aside>()
+  for typed in @lines {
+    if typed.meaning is :aside(at, text) and at <= now and not is_unplaced(typed) {
+      found.push(Aside { line: typed.number, at, text })
+    }
+  }
+
+  found.sorted_by(aside => aside.at)
+}

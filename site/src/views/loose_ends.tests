@@ -1,0 +1,34 @@
+import test_tabs { css, wait }
+import ../helpers { open_live, open_tags }
+
+with test_tabs
+
+test "a line that can't be placed is shown in the handover" {
+  tab = open_live("#1 opened\n01:00 opened printer jam\n03:00 quiet\n23:00 backups done")
+  expect tab.texts(css(".unplaced li")) == ["#1 opened1", "01:00 opened printer jam2"]
+  expect tab.texts(css(".asides li")) == ["23:00 Backups done4", "03:00 Quiet3"]
+}
+
+test "a fix that's dated ahead doesn't close an incident until its time comes" {
+  tab = open_live("08:50 #1 opened\n09:05 #1 fixed")
+  expect open_tags(tab) == ["#1"] and tab.texts(css(".uncounted.later li")) == ["09:05 #1 fixed2"]
+  wait(5m + 5s)
+  expect open_tags(tab).is_empty() and tab.count(css(".uncounted")) == 0
+}
+
+test "notes that don't fit their timeline get a caution" {
+  tab = open_live("""
+    01:00 #1 opened
+    01:10 #1 customer replied
+    01:20 #1 opened
+    01:30 #1 fixed
+    01:40 #1 waiting on customer
+    01:50 #11 fixed
+    """)
+  expect tab.texts(css(".log .caution")) == [
+    "#1 wasn't waiting on the customer at this time.",
+    "#1 was open already, from note 1.",
+    "#1 was fixed before this. If it's back, write “reopened”.",
+    "Nothing earlier opens #11, so its clocks start here. Check the tag and the time.",
+  ]
+}
