@@ -33,3 +33,5 @@ pub fn show_last_note() {
   @cited = none
   Window.scroll_into_view("line-{desk.book.lines.last()?.number else return}")
 }
+
+pub fn show_incident(tag: Str) { Window.focus("incident-{tag}") }

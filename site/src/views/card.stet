@@ -7,7 +7,12 @@ import ../wording/verdict { goal_label, remainder_text, used_text, verdict_of }
 import ./citation { Citation }
 
 pub view Card(report: Report) {
-  <article class="incident" data-standing={report.standing}>
+  <article
+    id="incident-{report.incident.tag}"
+    tabindex="-1"
+    class="incident"
+    data-standing={report.standing}
+  >
     <Heading report={report}/>
     <div class="body">
       <ol class="story">

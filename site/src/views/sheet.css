@@ -1,4 +1,4 @@
-.sheet { display: grid; grid-template-columns: minmax(0, 1fr); gap: 1.25rem }
+.sheet { container: reader / inline-size; display: grid; grid-template-columns: minmax(0, 1fr); gap: 1.25rem }
 section { display: grid; grid-template-columns: minmax(0, 1fr); gap: .75rem }
 section:empty { display: none }
 hgroup p { color: var(--muted-foreground); font-size: .9rem }

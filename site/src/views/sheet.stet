@@ -4,6 +4,7 @@ import ../state/moment
 import ../wording/format { night_text, time_text }
 import ../wording/verdict { summary_text }
 import ./card { Card }
+import ./lanes { Overview }
 import ./loose_ends { Asides, Uncounted }
 
 pub view Sheet() {
@@ -13,6 +14,7 @@ pub view Sheet() {
       <h2 class="summary">{summary_text(moment.handover)}</h2>
     </hgroup>
     <Uncounted/>
+    if not moment.handover.open.is_empty() { <Overview reports={moment.handover.open}/> }
     <section class="open-incidents" aria-label="Open incidents">
       for report in moment.handover.open key report.incident.tag { <Card report={report}/> }
     </section>

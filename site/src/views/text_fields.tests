@@ -30,6 +30,6 @@ test "the notes can be edited as one text, and a link goes back to the list" {
   tab = open_live("")
   tab.click("Edit as text")
   tab.type("All notes", "\n01:00 #1 opened\n02:00 #1 fixed")
-  tab.click("Note 3")
+  tab.click(css(".citation", text: "3"))
   expect notes(tab).size == 2 and tab.texts(css(".cited .shorthand")) == ["02:00 #1 fixed"]
 }
