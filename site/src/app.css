@@ -5,8 +5,9 @@ main { min-height: 0 }
 .night { --background: #14172e; --card: #1c2040; --popover: #23284d; --border: #2d3258; --accent: #2d3258; --secondary: #262b50; background: var(--background) }
 .morning { --margin: max(1.5rem, (100% - 60rem) / 2); background: var(--paper) }
 
-.reader { flex: 1; min-height: 0; padding: 1.25rem var(--margin) 3rem; overflow-y: auto }
+.reader { flex: 1; min-height: 0; margin: 0; padding: 1.25rem var(--margin) 3rem; overflow-y: auto }
 
 .tab-bar { display: flex; gap: .25rem; align-items: center; padding: 0 1rem; border-bottom: 1px solid var(--border) }
 .tab-bar :global([role=tablist]) { margin: 0 auto 0 0; border: 0; box-shadow: none }
+.morning .tab-bar { padding-inline: var(--margin); background: var(--card) }
 .night-panel { display: flex; flex: 1; flex-direction: column; min-height: 0; margin: 0; padding: 0 }

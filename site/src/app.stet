@@ -4,13 +4,14 @@ import widgets/tabs
 import widgets/toasts
 import widgets/tooltips
 import ./state/moment
-import ./state/screen { NightTab }
+import ./state/screen { MorningTab, NightTab }
 import ./views/as_of { AsOf }
 import ./views/composer { Composer }
 import ./views/guide { Guide }
 import ./views/log { Log }
 import ./views/sheet { Sheet }
 import ./views/text_fields { Customers, NotesText }
+import ./views/timelines { Timelines }
 import ./views/top_bar { TopBar }
 
 const layout = [
@@ -74,7 +75,23 @@ view NightSide() {
 
 view MorningSide() {
   <section class="morning" aria-label="Morning">
+    <header class="tab-bar">
+      <tabs.Tabs
+        id="morning"
+        aria-label="Morning"
+        items={MorningTab.all}
+        selected={screen.morning_tab}
+        on.select={screen.show_morning_tab(value)}
+      >
+        view label(tab) { {tab.label} }
+      </tabs.Tabs>
+    </header>
     <AsOf/>
-    <div class="reader"><Sheet/></div>
+    <tabs.Panel id="morning" class="reader" key={screen.morning_tab}>
+      match screen.morning_tab {
+        :handover => <Sheet/>
+        :timelines => <Timelines/>
+      }
+    </tabs.Panel>
   </section>
 }

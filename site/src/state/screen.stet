@@ -8,7 +8,13 @@ pub table NightTab | label: Str {
   guide            | "Shorthand"
 }
 
+pub table MorningTab | label: Str {
+  handover           | "Handover"
+  timelines          | "Timelines"
+}
+
 pub var night_tab = NightTab.notes
+pub var morning_tab = MorningTab.handover
 
 // Whether the notes are one text to edit freely, and not a list.
 pub var is_editing_text = false
@@ -19,6 +25,8 @@ var cited: Line? = none
 pub live cited_line: Int? = desk.book.lines.first_where(one => one == @cited)?.number
 
 pub fn show_night_tab(tab: NightTab) { @night_tab = tab }
+
+pub fn show_morning_tab(tab: MorningTab) { @morning_tab = tab }
 
 pub fn toggle_text_editing() { @is_editing_text = not @is_editing_text }
 

@@ -7,13 +7,7 @@ import ../wording/verdict { goal_label, remainder_text, used_text, verdict_of }
 import ./citation { Citation }
 
 pub view Card(report: Report) {
-  <article
-    id="incident-{report.incident.tag}"
-    tabindex="-1"
-    class="incident"
-    data-standing={report.standing}
-  >
-    <Heading report={report}/>
+  <Frame report={report}>
     <div class="body">
       <ol class="story">
         for statement in story_of(report.incident) key statement.note.line {
@@ -33,10 +27,22 @@ pub view Card(report: Report) {
         </div>
       }
     </div>
+  </Frame>
+}
+
+pub view Frame(report: Report, children: view()) {
+  <article
+    id="incident-{report.incident.tag}"
+    tabindex="-1"
+    class="incident"
+    data-standing={report.standing}
+  >
+    <Heading report={report}/>
+    children()
   </article>
 }
 
-pub view Heading(report: Report) {
+view Heading(report: Report) {
   verdict = verdict_of(report, desk.night)
 
   <header>
