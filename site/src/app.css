@@ -11,3 +11,10 @@ main { min-height: 0 }
 .tab-bar :global([role=tablist]) { margin: 0 auto 0 0; border: 0; box-shadow: none }
 .morning .tab-bar { padding-inline: var(--margin); background: var(--card) }
 .night-panel { display: flex; flex: 1; flex-direction: column; min-height: 0; margin: 0; padding: 0 }
+
+/* On paper there's only the morning's side, which runs on over as many sheets as it needs. */
+@media print {
+  .night, .tab-bar, main :global([role=separator]) { display: none }
+  .app, main, main :global(:has(.morning)), .morning, .reader { display: block !important; height: auto !important; overflow: visible !important }
+  .morning { --margin: 0; background: none; print-color-adjust: exact }
+}

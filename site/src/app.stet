@@ -9,6 +9,7 @@ import ./views/as_of { AsOf }
 import ./views/composer { Composer }
 import ./views/guide { Guide }
 import ./views/log { Log }
+import ./views/sharing { PrintedNotes, Sharing }
 import ./views/sheet { Sheet }
 import ./views/text_fields { Customers, NotesText }
 import ./views/timelines { Timelines }
@@ -85,6 +86,7 @@ view MorningSide() {
       >
         view label(tab) { {tab.label} }
       </tabs.Tabs>
+      <Sharing/>
     </header>
     <AsOf/>
     <tabs.Panel id="morning" class="reader" key={screen.morning_tab}>
@@ -92,6 +94,7 @@ view MorningSide() {
         :handover => <Sheet/>
         :timelines => <Timelines/>
       }
+      <PrintedNotes/>
     </tabs.Panel>
   </section>
 }

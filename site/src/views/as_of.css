@@ -8,3 +8,5 @@ input::-webkit-slider-runnable-track { height: .6rem; border-radius: .3rem; back
 input::-moz-range-track { height: .6rem; border-radius: .3rem; background: var(--sky) }
 input::-webkit-slider-thumb { width: 1.2rem; height: 1.2rem; margin-top: -.3rem; border: 2px solid #fff; border-radius: 50%; appearance: none; background: #f7c66b; box-shadow: 0 1px 4px #0007 }
 input::-moz-range-thumb { width: 1rem; height: 1rem; border: 2px solid #fff; border-radius: 50%; background: #f7c66b; box-shadow: 0 1px 4px #0007 }
+
+@media print { .as-of { display: none } }
