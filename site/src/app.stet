@@ -9,6 +9,7 @@ import ./views/as_of { AsOf }
 import ./views/composer { Composer }
 import ./views/guide { Guide }
 import ./views/log { Log }
+import ./views/night_form { NightForm }
 import ./views/sharing { PrintedNotes, Sharing }
 import ./views/sheet { Sheet }
 import ./views/text_fields { Customers, NotesText }
@@ -33,6 +34,9 @@ view Page() {
         }
       </Panes>
     </main>
+    if screen.form is some(form) {
+      <NightForm is_new={form == :new_night} on.close={screen.show_form(none)}/>
+    }
     <tooltips.Tooltips/>
     <toasts.ToastList/>
   </div>

@@ -3,7 +3,7 @@ import ./reading/customers { Directory, read_customers }
 import ./reading/line { Line, read_lines }
 import ./reading/sequence { sequence_cautions }
 import ./rules/handover { Handover }
-import ./rules/night { Night }
+import ./rules/night { Night, night_of }
 import ./rules/note { Note }
 import ./rules/report { Context, Report }
 import ./rules/steps { Minute }
@@ -27,11 +27,11 @@ pub fn Logbook.new(shift: Shift, zone: Zone) -> Logbook {
 // Notes may run a little ahead of the device's clock and still be about the present.
 const clock_slack = 15
 
-// Whether the night is being worked now. It isn't if all its notes are hours ahead, as when someone
-// tries the page out in the afternoon.
+// Whether the night is being worked now, or waited for. It isn't if all its notes are hours ahead,
+// as when someone tries the page out in the afternoon.
 pub fn Logbook.is_under_way(self, clock: Minute) -> Bool {
   first = @lines.filter_map(line => line.at()).filter(at => @night.holds(at)).min() else clock
-  @night.holds(clock) and first <= clock + clock_slack
+  night_of(@night.zone.wall_time(clock)) <= @night.day and first <= clock + clock_slack
 }
 
 pub fn Logbook.last_noted(self) -> Minute? { @lines.filter_map(line => line.at()).max() }
@@ -50,19 +50,10 @@ fn Logbook.context(self, now: Minute) -> Context {
   Context { customers: @directory.customers, zone: @night.zone, now, warning: @warning }
 }
 
-// A line with no time, or one that has a status word and no tag.
-fn is_unplaced(typed: Line) -> Bool {
-  match typed.meaning {
-    :note(_) => false
-    :aside(_, _) => typed.pieces.any(piece => piece.role is :event(_))
-    :untimed => true
-  }
-}
-
-pub fn Logbook.unplaced(self) -> List<Line> { @lines.filter(is_unplaced) }
+pub fn Logbook.unplaced(self) -> List<Line> { @lines.filter(typed => typed.is_unplaced()) }
 
 pub fn Logbook.later_than(self, now: Minute) -> List<Line> {
-  @lines.filter(typed => not is_unplaced(typed) and (typed.at() else now) > now)
+  @lines.filter(typed => not typed.is_unplaced() and (typed.at() else now) > now)
 }
 
 pub data Aside { line: Int, at: Minute, text: Text }
@@ -70,7 +61,7 @@ pub data Aside { line: Int, at: Minute, text: Text }
 pub fn Logbook.asides(self, now: Minute) -> List<Aside> {
   var found = List<Aside>()
   for typed in @lines {
-    if typed.meaning is :aside(at, text) and at <= now and not is_unplaced(typed) {
+    if typed.meaning is :aside(at, text) and at <= now and not typed.is_unplaced() {
       found.push(Aside { line: typed.number, at, text })
     }
   }

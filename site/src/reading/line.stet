@@ -34,6 +34,15 @@ pub fn Line.at(self) -> Minute? {
   }
 }
 
+// A line with no time, or one that has a status word and no tag.
+pub fn Line.is_unplaced(self) -> Bool {
+  match @meaning {
+    :note(_) => false
+    :aside(_, _) => @pieces.any(piece => piece.role is :event(_))
+    :untimed => true
+  }
+}
+
 // Blank lines are left out, but keep their numbers.
 pub fn read_lines(notes: Str, night: Night, handles: [Text]) -> List<Line> {
   var lines = List<Line>()

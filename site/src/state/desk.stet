@@ -1,9 +1,10 @@
 // The shift, which is saved in the browser, and what's read from it.
 import storage
+import time
 import extra/undo
 import ../example { example_shift }
 import ../logbook { Logbook }
-import ../shift { Shift }
+import ../shift { MorningTime, Shift, WarningMinutes }
 import ./device
 
 type Field = notes | customers
@@ -53,6 +54,25 @@ pub fn add_notes(texts: List<Text>) { change(it => it.add_notes(texts)) }
 
 pub fn rewrite_note(number: Int, was: Text, text: Text) {
   change(it => it.rewrite_note(number, was, text))
+}
+
+pub fn change_settings(date: time.Date, handover: MorningTime, warning: WarningMinutes) {
+  change(it => it = Shift { ..it, date, handover, warning })
+}
+
+pub fn start_night(
+  date: time.Date,
+  handover: MorningTime,
+  warning: WarningMinutes,
+  carried: List<Text>,
+) {
+  change(it => it = Shift {
+    date,
+    handover,
+    warning,
+    notes: carried.join("\n"),
+    customers: it.customers,
+  })
 }
 
 pub fn undo_change() {

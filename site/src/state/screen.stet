@@ -19,6 +19,10 @@ pub var morning_tab = MorningTab.handover
 // Whether the notes are one text to edit freely, and not a list.
 pub var is_editing_text = false
 
+pub type Form = new_night | settings
+
+pub var form: Form? = none
+
 var cited: Line? = none
 
 // The highlight goes if that line's number comes to mean another note.
@@ -30,9 +34,20 @@ pub fn show_morning_tab(tab: MorningTab) { @morning_tab = tab }
 
 pub fn toggle_text_editing() { @is_editing_text = not @is_editing_text }
 
-pub fn show_note(number: Int) {
+pub fn show_form(wanted: Form?) { @form = wanted }
+
+fn show_log() {
   show_night_tab(:notes)
   @is_editing_text = false
+}
+
+pub fn show_composer() {
+  show_log()
+  Window.focus("new-note")
+}
+
+pub fn show_note(number: Int) {
+  show_log()
   @cited = desk.book.lines.first_where(one => one.number == number)
   Window.focus("line-{number}")
 }

@@ -29,3 +29,10 @@ li:hover .row-tools, .row-tools:focus-within { opacity: 1 }
 
 .caution { display: flex; gap: .4rem; margin: .1rem 0 .2rem; color: #f7c66b; font-size: .8rem; line-height: 1.35 }
 .caution :global(svg) { flex: none; margin-top: .1em }
+
+.notice { display: flex; gap: .75rem; align-items: center; justify-content: space-between; padding: .45rem 1rem; background: #f7c66b1c; color: #f7dca8; font-size: .85rem }
+.notice button { flex: none }
+
+.first-steps { display: grid; gap: .5rem; justify-items: center; padding: 22vh 1.5rem 0; color: var(--muted-foreground); text-align: center }
+.first-steps > :global(svg) { width: 2.2rem; height: 2.2rem; color: #f7c66b }
+.first-steps h2 { color: var(--foreground); font: 1.3rem var(--font-heading) }

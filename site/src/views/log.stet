@@ -1,10 +1,12 @@
 // The night's notes in the order they were typed, colored by how they were read.
 import icons { Icon }
-import ../reading/line { Line, Piece }
+import ../reading/line { Line, Piece, read_line }
 import ../reading/words { tidy }
+import ../rules/night { night_of }
 import ../state/desk
 import ../state/moment
 import ../state/screen
+import ../wording/format { day_text }
 
 pub view Log() {
   var editing: Line? = none
@@ -15,6 +17,8 @@ pub view Log() {
     .filter(one => one.text == @editing?.text)
     .min_by(one => one.number != @editing?.number)?.number
 
+  <Notice/>
+  if desk.book.lines.is_empty() { <FirstSteps/> }
   <ol class="log" aria-label="Notes" tabindex="-1">
     for typed in desk.book.lines {
       <li
@@ -32,6 +36,36 @@ pub view Log() {
       </li>
     }
   </ol>
+}
+
+view Notice() {
+  if desk.shift.is_example {
+    <p class="notice">
+      "This is an example night. Try adding a note below."
+      <button class="small" on.click={screen.show_form(:new_night)}>"Start your own"</button>
+    </p>
+  } else if night_of(desk.night.zone.wall_time(moment.clock)) > desk.night.day {
+    <p class="notice">
+      "This night ended on {day_text(desk.night.day + 1)}."
+      <button class="small" on.click={screen.show_form(:new_night)}>"Start the next"</button>
+    </p>
+  }
+}
+
+view FirstSteps() {
+  handle = desk.book.directory.handles.first() else "acme"
+
+  <div class="first-steps">
+    <Icon name={icons.moon_star}/>
+    <h2>"A quiet night so far"</h2>
+    <p>"When something comes in, type a line such as"</p>
+    <Shorthand
+      pieces={
+        read_line(1, "22:14 #41 opened @{handle} P2 VPN is down", desk.night, [handle]).pieces
+      }
+    />
+    <button class="link" on.click={screen.show_night_tab(:guide)}>"See all the shorthand"</button>
+  </div>
 }
 
 view Row(typed: Line, on.edit) {

@@ -1,5 +1,6 @@
 import icons { Icon }
 import ../state/desk
+import ../state/screen
 
 pub view TopBar() {
   <header class="top dark">
@@ -21,6 +22,17 @@ pub view TopBar() {
       on.click={desk.redo_change()}
     >
       <Icon name={icons.redo_2}/>
+    </button>
+    <button
+      class="ghost icon"
+      aria-label="Settings"
+      data-tip="Date, handover time and warnings"
+      on.click={screen.show_form(:settings)}
+    >
+      <Icon name={icons.settings_2}/>
+    </button>
+    <button class="ghost" aria-label="New night" on.click={screen.show_form(:new_night)}>
+      <Icon name={icons.calendar_plus}/><span class="wide-only">"New night"</span>
     </button>
   </header>
 }
