@@ -12,9 +12,18 @@ main { min-height: 0 }
 .morning .tab-bar { padding-inline: var(--margin); background: var(--card) }
 .night-panel { display: flex; flex: 1; flex-direction: column; min-height: 0; margin: 0; padding: 0 }
 
+.sides { display: flex; background: #0e1024 }
+.sides button { flex: 1; justify-content: center; padding: .8rem 0; border-radius: 0; color: var(--muted-foreground); text-align: center }
+.sides [aria-pressed=true] { background: none; box-shadow: inset 0 2px #f7c66b; color: #f7c66b }
+
+@media screen {
+  [data-front] .morning { --margin: .75rem }
+  [data-front=night] .morning, [data-front=morning] .night { display: none }
+}
+
 /* On paper there's only the morning's side, which runs on over as many sheets as it needs. */
 @media print {
-  .night, .tab-bar, main :global([role=separator]) { display: none }
+  .night, .sides, .tab-bar, main :global([role=separator]) { display: none }
   .app, main, main :global(:has(.morning)), .morning, .reader { display: block !important; height: auto !important; overflow: visible !important }
   .morning { --margin: 0; background: none; print-color-adjust: exact }
 }

@@ -4,7 +4,7 @@ import widgets/tabs
 import widgets/toasts
 import widgets/tooltips
 import ./state/moment
-import ./state/screen { MorningTab, NightTab }
+import ./state/screen { MorningTab, NightTab, Side }
 import ./views/as_of { AsOf }
 import ./views/composer { Composer }
 import ./views/guide { Guide }
@@ -27,19 +27,35 @@ view Page() {
       "{if moment.urgent_count > 0 { "({moment.urgent_count}) " } else { "" }}Night Shift Handover"
     </title>
     <TopBar/>
-    <main>
-      <Panes panes={layout}>
-        view pane(index) {
-          if index == 0 { <NightSide/> } else { <MorningSide/> }
-        }
-      </Panes>
-    </main>
+    if screen.is_narrow { <OneSide/> } else { <BothSides/> }
     if screen.form is some(form) {
       <NightForm is_new={form == :new_night} on.close={screen.show_form(none)}/>
     }
     <tooltips.Tooltips/>
     <toasts.ToastList/>
   </div>
+}
+
+view BothSides() {
+  <main>
+    <Panes panes={layout}>
+      view pane(index) {
+        if index == 0 { <NightSide/> } else { <MorningSide/> }
+      }
+    </Panes>
+  </main>
+}
+
+// Both are drawn, so that the handover can be printed whichever is in front.
+view OneSide() {
+  <main data-front={screen.side}><NightSide/><MorningSide/></main>
+  <nav class="sides dark" aria-label="Side">
+    for side in Side.all {
+      <button class="plain" aria-pressed={screen.side == side} on.click={screen.show_side(side)}>
+        {side.label}
+      </button>
+    }
+  </nav>
 }
 
 view NightSide() {

@@ -60,3 +60,21 @@ test "the nights when London's clocks change are an hour shorter and longer" {
   tab = open_shift(Shift { ..example_shift, date, notes }, zone: "Europe/London")
   expect tab.texts(css(".gauge .used")) == ["0m of 30m", used]
 }
+
+test "a phone shows one side at a time, and a link crosses to the note" {
+  tab = open_tab("/")
+  tab.resize(360, 740)
+  expect open_tags(tab).size == 5 and not tab.is_visible("New note")
+  expect not tab.overflows_horizontally(css("html, .reader, .tab-bar"))
+
+  tab.click(css(".citation", text: "15"))
+  expect tab.is_visible(css(".cited")) and open_tags(tab).is_empty()
+  expect not tab.overflows_horizontally(css("html, .log, .tab-bar"))
+  tab.click("Morning handover")
+  expect open_tags(tab).size == 5
+}
+
+test "random use never breaks the page" {
+  set_time_limit(120s)
+  open_tab("/").run_random_steps(60)
+}

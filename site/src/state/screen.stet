@@ -13,6 +13,14 @@ pub table MorningTab | label: Str {
   timelines          | "Timelines"
 }
 
+pub table Side | label: Str {
+  night        | "Night notes"
+  morning      | "Morning handover"
+}
+
+// A narrow window has room for one side at a time.
+pub var is_narrow = is_window_narrow()
+pub var side = Side.morning
 pub var night_tab = NightTab.notes
 pub var morning_tab = MorningTab.handover
 
@@ -28,6 +36,17 @@ var cited: Line? = none
 // The highlight goes if that line's number comes to mean another note.
 pub live cited_line: Int? = desk.book.lines.first_where(one => one == @cited)?.number
 
+fn is_window_narrow() -> Bool { Window.matches_media("(max-width: 820px)") }
+
+task follow_width {
+  loop {
+    await Window.wait_for(["resize"])
+    @is_narrow = is_window_narrow()
+  }
+}
+
+pub fn show_side(wanted: Side) { @side = wanted }
+
 pub fn show_night_tab(tab: NightTab) { @night_tab = tab }
 
 pub fn show_morning_tab(tab: MorningTab) { @morning_tab = tab }
@@ -37,6 +56,7 @@ pub fn toggle_text_editing() { @is_editing_text = not @is_editing_text }
 pub fn show_form(wanted: Form?) { @form = wanted }
 
 fn show_log() {
+  show_side(:night)
   show_night_tab(:notes)
   @is_editing_text = false
 }

@@ -7,7 +7,8 @@ li.later .shorthand { opacity: .55 }
 .line-number { color: var(--muted-foreground); font: .72rem/1.4rem var(--font-code); text-align: end }
 .cited .line-number { color: #f7c66b }
 
-input { min-height: 1.9rem; padding: 0 .4rem; font: .84rem var(--font-code) }
+/* The editor lies over its row, so that no other row moves from under a click when it closes. */
+textarea { position: absolute; z-index: 1; top: 0; left: 2.35rem; width: calc(100% - 2.7rem); min-height: 100%; padding: .15rem .3rem; background: var(--popover); font: .84rem/1.4rem var(--font-code); resize: none }
 
 .row-tools { position: absolute; inset: 0 .4rem auto auto; display: flex; border-radius: var(--radius); background: var(--card); opacity: 0 }
 li:hover .row-tools, .row-tools:focus-within { opacity: 1 }
@@ -15,7 +16,7 @@ li:hover .row-tools, .row-tools:focus-within { opacity: 1 }
 @media (hover: none) {
   li { grid-template-columns: 1.6rem minmax(0, 1fr) auto }
   .row-tools { position: static; background: none; color: var(--muted-foreground); opacity: 1 }
-  input { font-size: 16px }
+  textarea { font-size: 16px }
 }
 
 .shorthand { color: #d5d8ee; font: .84rem/1.4rem var(--font-code); overflow-wrap: anywhere; white-space: pre-wrap }

@@ -28,10 +28,9 @@ pub view Log() {
         class.cited={screen.cited_line == typed.number}
       >
         <span class="line-number">"{typed.number}"</span>
+        <Row typed={typed} on.edit={(@editing, @correction) = (typed, typed.text)}/>
         if @edited_line == typed.number {
           <Editor typed={typed} text={edit @correction} on.close={@editing = none}/>
-        } else {
-          <Row typed={typed} on.edit={(@editing, @correction) = (typed, typed.text)}/>
         }
       </li>
     }
@@ -94,15 +93,15 @@ view Editor(typed: Line, edit text: Text, on.close) {
     desk.rewrite_note(typed.number, typed.text, tidy(@text))
   }
 
-  <input
+  <textarea
     aria-label="Text of note {typed.number}"
     autofocus
     spellcheck="false"
     value={edit @text}
     on.blur={save()}
-    on.keydown.enter={save()}
+    on.keydown.enter.prevent={save()}
     on.keydown.escape={on.close()}
-  />
+  ></textarea>
 }
 
 pub view Shorthand(pieces: [Piece]) {
