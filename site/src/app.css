@@ -2,7 +2,7 @@
 main { min-height: 0 }
 
 .night, .morning { display: flex; flex-direction: column; height: 100%; min-height: 0; color: var(--foreground) }
-.night { --background: #14172e; --card: #1c2040; --popover: #23284d; --border: #2d3258; --accent: #2d3258; --secondary: #262b50; background: var(--background) }
+.night { --background: #14172e; --card: #1c2040; --popover: #23284d; --border: #2d3258; --accent: #3d4380; --secondary: #343a6e; background: var(--background) }
 .morning { --margin: max(1.5rem, (100% - 60rem) / 2); background: var(--paper) }
 
 .reader { flex: 1; min-height: 0; margin: 0; padding: 1.25rem var(--margin) 3rem; overflow-y: auto }

@@ -131,7 +131,8 @@ fn cautions_for(roles: [Role], meaning: Meaning, handles: [Text]) -> List<Text> 
 fn caution_for(role: Role, has_tag: Bool, handles: [Text]) -> Text? {
   match role {
     :event(_) if not has_tag => "This has no tag, such as #4812 or INC-4812, so it moves no clock."
-    :doubtful(event) if has_tag => "This wasn't read as “{usual_words(event)}”. If you meant that, put it on its own, after a comma."
+    :doubtful(event) if has_tag =>
+      "This wasn't read as “{usual_words(event)}”. If you meant that, give it a note of its own."
     :customer(handle) if not handles.has(handle) => "There's no customer called @{handle}."
     else => none
   }

@@ -34,7 +34,7 @@ test "a line without a tag is an aside, and one without a time says so" {
 test "a doubtful fix and an unknown customer each get a caution" {
   expect line_of("02:00 #7 @acne not fixed").cautions == [
     "There's no customer called @acne.",
-    "This wasn't read as “fixed”. If you meant that, put it on its own, after a comma.",
+    "This wasn't read as “fixed”. If you meant that, give it a note of its own.",
   ]
 }
 

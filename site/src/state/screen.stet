@@ -31,6 +31,9 @@ pub type Form = new_night | settings
 
 pub var form: Form? = none
 
+// The list of notes scrolls to its end whenever this changes.
+pub var notes_added = 0
+
 var cited: Line? = none
 
 // The highlight goes if that line's number comes to mean another note.
@@ -72,9 +75,9 @@ pub fn show_note(number: Int) {
   Window.focus("line-{number}")
 }
 
-pub fn show_last_note() {
+pub fn show_added_note() {
   @cited = none
-  Window.scroll_into_view("line-{desk.book.lines.last()?.number else return}")
+  @notes_added += 1
 }
 
 pub fn show_incident(tag: Str) { Window.focus("incident-{tag}") }

@@ -4,7 +4,7 @@
   gap: .75rem;
   padding: .9rem 1.1rem 1rem;
   border: 1px solid var(--border);
-  border-inline-start: 4px solid var(--tone);
+  border-inline-start: 4px solid var(--mark);
   border-radius: var(--radius);
   background: var(--card);
   overflow-wrap: anywhere;
@@ -13,7 +13,7 @@
 
 header { display: flex; flex-wrap: wrap; gap: .5rem 1rem; align-items: start }
 header > div { flex: 1 1 14rem }
-h3 { font-size: 1.2rem; line-height: 1.25 }
+h3 { font-size: 1.3rem; line-height: 1.25 }
 
 .facts { display: flex; flex-wrap: wrap; gap: 0 .75rem; align-items: baseline; margin-top: .15rem; color: var(--muted-foreground); font-size: .87rem }
 .tag { padding: 0; background: none; color: var(--foreground); font: 600 .82rem var(--font-code) }
@@ -30,7 +30,7 @@ h3 { font-size: 1.2rem; line-height: 1.25 }
 
 .clocks { flex: 1 1 17rem; display: grid; gap: .55rem; font-size: .82rem }
 .hours { color: var(--muted-foreground); font-size: .78rem }
-.gauge { --fill: var(--tone); display: flex; flex-wrap: wrap; gap: .2rem .4rem; font-variant-numeric: tabular-nums }
+.gauge { --fill: var(--mark); display: flex; flex-wrap: wrap; gap: .2rem .4rem; font-variant-numeric: tabular-nums }
 .gauge[data-state=stopped] { --fill: var(--success-mark) }
 .gauge.over { --fill: var(--destructive) }
 .remainder { margin-inline-start: auto; color: var(--muted-foreground) }

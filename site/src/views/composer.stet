@@ -40,7 +40,7 @@ fn add() {
   desk.add_notes(@entries.map(one => one.text))
   @draft = ""
   if (latest else moment.now) > moment.now { moment.follow_usual() }
-  screen.show_last_note()
+  screen.show_added_note()
 }
 
 pub view Composer() {
@@ -89,7 +89,7 @@ pub view Composer() {
     </div>
     <div class="preview">
       match @entries {
-        [] => <p>"Leave out the time for {@stamp}. A late note finds its place by its own time."</p>
+        [] => <p>"A note with no time is put at {@stamp}. To add one late, begin with its time."</p>
         [only] => <Preview typed={only}/>
         else => <p>"{@entries.size} lines will be added."</p>
       }

@@ -12,7 +12,7 @@
 .track > * { position: absolute }
 .bar { top: 11px; height: 11px }
 .present { inset-block: 0; border-left: 1.5px solid var(--foreground); opacity: .55; pointer-events: none }
-.deadline { top: 12px; width: 9px; height: 9px; background: var(--tone, var(--foreground)); outline: 1.5px solid var(--card); rotate: 45deg }
+.deadline { top: 12px; width: 9px; height: 9px; background: var(--mark, var(--foreground)); outline: 1.5px solid var(--card); rotate: 45deg }
 .dot { top: 4px; width: 7px; height: 7px; border: 1.5px solid var(--foreground); border-radius: 50%; background: var(--card) }
 .track .deadline, .track .dot { translate: -50% }
 .track .dot::after { content: ""; position: absolute; inset: -5px -4px -2px }

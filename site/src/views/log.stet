@@ -19,7 +19,7 @@ pub view Log() {
 
   <Notice/>
   if desk.book.lines.is_empty() { <FirstSteps/> }
-  <ol class="log" aria-label="Notes" tabindex="-1">
+  <ol class="log" aria-label="Notes" tabindex="-1" follow={screen.notes_added}>
     for typed in desk.book.lines {
       <li
         id="line-{typed.number}"

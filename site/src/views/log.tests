@@ -55,3 +55,13 @@ test "the highlight doesn't pass to another note" {
   tab.click("Delete note 1")
   expect tab.count(css(".cited")) == 0
 }
+
+test "a long list opens at its end, and a link scrolls back to its note" {
+  tab = open_live(List.filled_by(50, i => "01:{i.zero_pad(2)} #1 checked").join("\n"))
+  list = tab.bounding_box(css(".log"))
+  expect tab.bounding_box(css("#line-50")).overlaps(list)
+  tab.click(css("h3 .citation"))
+  expect tab.bounding_box(css("#line-1")).overlaps(list)
+  add_note(tab, "#1 fixed")
+  expect tab.bounding_box(css("#line-51")).overlaps(list)
+}

@@ -81,9 +81,14 @@ pub view NightForm(is_new: Bool, on.close) {
       }
       if is_new {
         <p class="muted">
-          "Your customers stay, and the other notes are cleared. "
+          if @carries_over and not @unfinished.is_empty() {
+            "The other notes"
+          } else {
+            "This night's notes"
+          }
+          " will be cleared, and your customers will stay. "
           <button type="button" class="link" on.click={download_handover()}>
-            "Download them first"
+            "Download the notes first"
           </button>
         </p>
       }

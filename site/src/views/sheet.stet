@@ -1,4 +1,5 @@
 // The handover, as the morning's team reads it.
+import icons { Icon }
 import ../state/desk
 import ../state/moment
 import ../wording/format { night_text, time_text }
@@ -14,6 +15,12 @@ pub view Sheet() {
       <h2 class="summary">{summary_text(moment.handover)}</h2>
     </hgroup>
     <Uncounted/>
+    if moment.handover.all().is_empty() {
+      <div class="empty">
+        <Icon name={icons.sunrise}/>
+        <p>"The handover writes itself as you take notes, with the most urgent incident first."</p>
+      </div>
+    }
     if not moment.handover.open.is_empty() { <Overview reports={moment.handover.open}/> }
     <section class="open-incidents" aria-label="Open incidents">
       for report in moment.handover.open key report.incident.tag { <Card report={report}/> }

@@ -7,8 +7,8 @@ li > div { position: relative; padding: 0 0 .45rem 1.1rem }
 li > div::before { content: ""; position: absolute; inset: .7rem auto -.7rem 0; border-left: 2px solid var(--border) }
 li:last-child > div::before { bottom: .5rem }
 li > div::after { content: ""; position: absolute; top: .4rem; left: -4px; box-sizing: border-box; width: 10px; height: 10px; border: 2px solid var(--input); border-radius: 50%; background: var(--card) }
-.turning > div::after { border-color: var(--tone); background: var(--tone) }
+.turning > div::after { border-color: var(--primary-text); background: var(--primary-text) }
 
-.badge { margin-inline-start: .5rem }
+.badge { margin-inline-start: .5rem; font-size: .72rem }
 .then { display: block; color: var(--muted-foreground); font-size: .78rem }
 .then:empty { display: none }
