@@ -85,3 +85,8 @@ test "the order that notes are typed in makes no difference" (steps: [(Bool, Eve
 
   expect Handover(notes.reversed(), at_minute(300)) == Handover(notes, at_minute(300))
 }
+
+test "a colleague's @name doesn't take an incident's customer away" {
+  notes = [note(0, "A", [:opened]), Note { line: 2, at: 5, tag: "A", customer: "sam" }]
+  expect Handover(notes, at_minute(10)).open[0].deadline() == 60
+}

@@ -73,10 +73,15 @@ pub fn Report.new(incident: Incident, context: Context) -> Report {
   Report { incident, customer, priority: priority_for(incident.notes, :fix), readings, standing }
 }
 
-// The latest @name holds, since it may be a correction. A mere mention never replaces a customer.
+// The latest @name holds, since it may be a correction, but not a colleague's, as in "@sam is on it".
+// A mere mention only counts if no note has an @name.
 fn customer_of(notes: [Note], customers: [Customer]) -> Customer? {
-  named = notes.filter_map(note => note.customer).last()
-  handle = named else try notes.filter_map(note => note.mention).first()
+  named = notes.filter_map(note => note.customer)
+  handle = if named.is_empty() {
+    try notes.filter_map(note => note.mention).first()
+  } else {
+    try named.last_where(name => customers.any(known => known.handle == name))
+  }
   customers.first_where(known => known.handle == handle)
 }
 
