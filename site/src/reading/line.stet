@@ -87,7 +87,12 @@ fn meaning_of(line: Int, at: Minute, text: Str, words: [Word], roles: [Role]) ->
   for i, role in roles {
     match role {
       :tag(tag) => note.tag = tag
-      :event(event) => if note.events.last() != event { note.events.push(event) }
+      :event(event) => {
+        if note.events.last() != event { note.events.push(event) }
+
+        // A phrase may name the customer too, as in "waiting on @acme".
+        if words[i].key.strip_prefix("@") is some(handle) { note.customer = handle }
+      }
       :customer(handle) => note.customer = handle
       :mention(handle) => if note.mention is none { note.mention = handle }
       :priority(priority) => if note.priority is none { note.priority = priority }

@@ -38,6 +38,12 @@ test "a doubtful fix and an unknown customer each get a caution" {
   ]
 }
 
+test "a customer inside a phrase is still the note's customer" {
+  (text, event) = each(("@acme responded", Event.resumed), ("waiting on @acme", Event.waiting))
+  note = line_of("12:00 INC-2 {text}").note() else panic("it's not a note")
+  expect note.customer == "acme" and note.events == [event]
+}
+
 test "blank lines keep their numbers" {
   lines = read_lines("22:00 #1 opened\r\n\r\n  22:05\u{a0}#1 fixed\n", first_night, [])
   expect lines.map(line => line.note()?.line) == [some(1), some(3)]

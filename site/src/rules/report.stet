@@ -57,6 +57,16 @@ pub fn Report.new(incident: Incident, context: Context) -> Report {
       and reading.clock.started == incident.started()
       and reading.clock.states == incident.states(reading.goal)
   }
+  // Each clock keeps the customer's own hours, and there's one for every target that applies.
+  claim if result.customer is some(known) {
+    (every reading in result.readings {
+      reading.clock.calendar == Calendar { hours: known.hours, zone: context.zone }
+    }) and every goal: Goal {
+      result.readings.any(reading => reading.goal == goal)
+        == (known.target(priority_for(incident.notes, goal), goal) is not none)
+    }
+  }
+  claim result.standing == :fixed or is_warned(result.readings, result.standing, context)
 
   customer = customer_of(incident.notes, context.customers)
   var readings = List<Reading>()
@@ -108,16 +118,17 @@ fn earliest_deadline(readings: [Reading]) -> Minute? {
   readings.filter_map(reading => reading.deadline()).min()
 }
 
-fn standing_of(readings: [Reading], context: Context) -> Standing {
-  claim result != :fixed
-
-  // No deadline that has come, or is about to, goes without its warning.
-  claim every reading in readings {
-    if reading.deadline() is some(due) {
-      (due > context.now or result == :overdue)
-        and (due > context.now + context.warning or result is :overdue | :due_soon)
-    }
+// No deadline that has come, or is about to, goes without its warning, and no warning is false.
+spec fn is_warned(readings: [Reading], standing: Standing, context: Context) -> Bool {
+  has_come = any reading in readings { reading.deadline() is some(due) and due <= context.now }
+  is_near = any reading in readings {
+    reading.deadline() is some(due) and due <= context.now + context.warning
   }
+  (standing == :overdue) == has_come and (standing == :due_soon) == (is_near and not has_come)
+}
+
+fn standing_of(readings: [Reading], context: Context) -> Standing {
+  claim result != :fixed and is_warned(readings, result, context)
 
   if earliest_deadline(readings) is some(due) {
     if due <= context.now { return :overdue }

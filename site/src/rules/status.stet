@@ -19,6 +19,9 @@ table phase_after(phase: Phase, event: Event) -> Phase {
 }
 
 fn Status.after(self, event: Event) -> Status {
+  // Nothing but the customer's return, or a reopening, sets a paused clock going.
+  claim if @phase == :waiting { (result.phase == :active) == (event is :resumed | :reopened) }
+
   Status {
     phase: phase_after(@phase, event),
     is_answered: @is_answered or event is :responded | :fixed,
