@@ -57,15 +57,18 @@ pub fn Report.new(incident: Incident, context: Context) -> Report {
       and reading.clock.started == incident.started()
       and reading.clock.states == incident.states(reading.goal)
   }
+
   // Each clock keeps the customer's own hours, and there's one for every target that applies.
   claim if result.customer is some(known) {
     (every reading in result.readings {
       reading.clock.calendar == Calendar { hours: known.hours, zone: context.zone }
-    }) and every goal: Goal {
-      result.readings.any(reading => reading.goal == goal)
-        == (known.target(priority_for(incident.notes, goal), goal) is not none)
-    }
+    })
+      and every goal: Goal {
+        result.readings.any(reading => reading.goal == goal)
+          == (known.target(priority_for(incident.notes, goal), goal) is not none)
+      }
   }
+
   claim result.standing == :fixed or is_warned(result.readings, result.standing, context)
 
   customer = customer_of(incident.notes, context.customers)
@@ -83,8 +86,8 @@ pub fn Report.new(incident: Incident, context: Context) -> Report {
   Report { incident, customer, priority: priority_for(incident.notes, :fix), readings, standing }
 }
 
-// The latest @name holds, since it may be a correction, but not a colleague's, as in "@sam is on it".
-// A mere mention only counts if no note has an @name.
+// The latest @name holds, since it may be a correction, but not a colleague's, as in "@sam is on
+// it". A mere mention only counts if no note has an @name.
 fn customer_of(notes: [Note], customers: [Customer]) -> Customer? {
   named = notes.filter_map(note => note.customer)
   handle = if named.is_empty() {
@@ -92,6 +95,7 @@ fn customer_of(notes: [Note], customers: [Customer]) -> Customer? {
   } else {
     try named.last_where(name => customers.any(known => known.handle == name))
   }
+
   customers.first_where(known => known.handle == handle)
 }
 
@@ -124,6 +128,7 @@ spec fn is_warned(readings: [Reading], standing: Standing, context: Context) -> 
   is_near = any reading in readings {
     reading.deadline() is some(due) and due <= context.now + context.warning
   }
+
   (standing == :overdue) == has_come and (standing == :due_soon) == (is_near and not has_come)
 }
 
