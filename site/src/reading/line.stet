@@ -38,7 +38,7 @@ pub fn Line.at(self) -> Minute? {
 pub fn Line.is_unplaced(self) -> Bool {
   match @meaning {
     :note(_) => false
-    :aside(_, _) => @pieces.any(piece => piece.role is :event(_))
+    :aside(_, _) => @pieces.any(piece => piece.role is :event(_) | :doubtful(_))
     :untimed => true
   }
 }
@@ -135,8 +135,9 @@ fn cautions_for(roles: [Role], meaning: Meaning, handles: [Text]) -> List<Text> 
 
 fn caution_for(role: Role, has_tag: Bool, handles: [Text]) -> Text? {
   match role {
-    :event(_) if not has_tag => "This has no tag, such as #4812 or INC-4812, so it moves no clock."
-    :doubtful(event) if has_tag =>
+    :event(_) | :doubtful(_) if not has_tag =>
+      "This has no tag, such as #4812 or INC-4812, so it moves no clock."
+    :doubtful(event) =>
       "This wasn't read as “{usual_words(event)}”. If you meant that, give it a note of its own."
     :customer(handle) if not handles.has(handle) => "There's no customer called @{handle}."
     else => none

@@ -31,6 +31,11 @@ test "a line without a tag is an aside, and one without a time says so" {
   expect line_of(each("25:10 #7 opened", "#7 opened", "...")).meaning == :untimed
 }
 
+test "a status word with no proper tag isn't passed off as an aside" {
+  typed = line_of(each("22:00 4812 opened acme", "22:00 VPN waiting on customer"))
+  expect typed.is_unplaced() and typed.cautions[0].starts_with("This has no tag")
+}
+
 test "a doubtful fix and an unknown customer each get a caution" {
   expect line_of("02:00 #7 @acne not fixed").cautions == [
     "There's no customer called @acne.",
