@@ -61,6 +61,15 @@ test "the nights when London's clocks change are an hour shorter and longer" {
   expect tab.texts(css(".gauge .used")) == ["0m of 30m", used]
 }
 
+test "a pause across the minute that the clocks go back lasts two minutes" {
+  date = time.Date { year: 2027, month: 10, day: 30 }
+  notes = "01:50 #1 opened @kestrel\n01:59 #1 woc\n01:01* #1 resumed"
+  tab = open_shift(Shift { ..example_shift, date, notes }, zone: "Europe/London")
+  tab.click("Timelines")
+  expect tab.texts(css(".timeline time")) == ["01:50", "01:59", "01:01*"]
+  expect tab.texts(css(".then")) == ["9m counted", "2m paused", "5h 59m counted"]
+}
+
 test "a phone shows one side at a time, and a link crosses to the note" {
   tab = open_tab("/")
   tab.resize(360, 740)

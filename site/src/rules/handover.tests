@@ -90,3 +90,16 @@ test "a colleague's @name doesn't take an incident's customer away" {
   notes = [note(0, "A", [:opened]), Note { line: 2, at: 5, tag: "A", customer: "sam" }]
   expect Handover(notes, at_minute(10)).open[0].deadline() == 60
 }
+
+test "of two with one deadline, the higher priority comes first" {
+  notes = [note(0, "low", [:opened], priority: 3), note(45, "high", [:opened], priority: 1)]
+  expect standings(Handover(notes, at_minute(50))) == [("high", :due_soon), ("low", :due_soon)]
+}
+
+test "another customer's name in passing doesn't move an incident" {
+  notes = [
+    Note { line: 1, at: 0, tag: "A", mention: "acme" },
+    Note { line: 2, at: 5, tag: "A", mention: "bolt" },
+  ]
+  expect Handover(notes, at_minute(10)).open[0].customer?.name == "Acme"
+}

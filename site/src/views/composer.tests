@@ -69,3 +69,10 @@ test "two tabs add to the same notes" {
   first.press_in("New note", "enter")
   expect notes(first) == ["02:00 #2 opened", "01:00 #1 opened"] and notes(second) == notes(first)
 }
+
+test "adding a note brings the slider back, if the note would be out of sight" {
+  tab = open_live("01:00 #1 opened")
+  tab.click("Handover at 07:00")
+  add_note(tab, "#2 opened")
+  expect tab.texts(css(".as-of b")) == ["09:00"] and open_tags(tab) == ["#1", "#2"]
+}

@@ -49,3 +49,12 @@ test "a lane's tag goes to its card" {
   tab.click("Go to INC-4816")
   expect tab.is_focused(css(".incident[data-standing=paused]"))
 }
+
+test "a paused lane runs up to the present, and a fixed one ends at its fix" {
+  tab = open_tab("/")
+  expect bars(tab, 5, "data-tip")
+    == ["03:05 to 03:20: 15m counted", "03:20 to 07:00: 3h 40m paused"]
+  tab.click("Timelines")
+  expect tab.attribute(css("#incident-INC-4813 .bar"), "data-tip")
+    == "22:48 to 00:20: 1h 32m counted"
+}

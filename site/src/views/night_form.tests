@@ -64,3 +64,10 @@ test "a form that's canceled, half filled or out of range changes nothing" {
   tab.click("Cancel")
   expect notes(tab).size == 18 and tab.is_disabled("Undo")
 }
+
+test "a fixed incident is carried over if it has a note still to come" {
+  tab = open_live("01:00 #1 opened\n02:00 #1 fixed\n09:05 #1 reopened")
+  tab.click("New night")
+  tab.click("Start")
+  expect notes(tab).size == 3
+}
