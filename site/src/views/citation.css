@@ -1,13 +1,11 @@
+/* It's inline so that it wraps along with the last word of its statement. */
 .citation {
-  display: inline-block;
-  min-width: 1.35rem;
   margin-inline-start: .4rem;
-  padding: 0 .3rem;
+  padding: .15rem .45rem;
   border-radius: .6rem;
   background: var(--selected);
   color: var(--primary-text);
   font: 600 .7rem/1.15rem var(--font-sans);
-  text-align: center;
   text-decoration: none;
   vertical-align: .1em;
 }
