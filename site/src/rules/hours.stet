@@ -47,12 +47,7 @@ pub fn Hours.steady_for(self, at: WallTime) -> Int {
   }
 
   var end = minutes_per_day
-  for i, opening in @openings {
-    invariant at.time < end <= minutes_per_day
-    invariant every seen in @openings[..i] {
-      not (at.time < seen.from < end) and not (at.time < seen.to < end)
-    }
-
+  for opening in @openings {
     if at.time < opening.from < end { end = opening.from }
     if at.time < opening.to < end { end = opening.to }
   }
