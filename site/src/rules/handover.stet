@@ -21,6 +21,9 @@ pub fn Handover.new(notes: [Note], context: Context) -> Handover {
     is_permutation(report.incident.notes, so_far.filter(note => note.tag == report.incident.tag))
   }
 
+  // All that's proved of a report holds for those in the handover.
+  claim every report in result.open + result.fixed { report == Report(report.incident, context) }
+
   // Nothing that can wait is ever listed above something that can't.
   claim every later in 0..result.open.size {
     every earlier in 0..later { may_precede(result.open[earlier], result.open[later]) }
