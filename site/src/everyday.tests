@@ -1,0 +1,60 @@
+// Everyday wording must not close, pause, move or mistime an incident. These tests go from typed
+// text to the words of the handover, as of 07:00 after the night of Thursday, January 7, 2027.
+import ./example { example_shift }
+import ./logbook { Logbook }
+import ./rules/handover { Handover }
+import ./rules/zone { Zone }
+import ./shift { Shift }
+import ./wording/verdict { summary_text, used_text, verdict_of }
+
+const tills = "22:00 #1 opened @northgate P2 Tills down\n22:10 #1 responded"
+const not_fixed = "This wasn't read as “fixed”. If you meant that, give it a note of its own."
+
+fn book_of(notes: Str) -> Logbook { Logbook(Shift { ..example_shift, notes }, Zone.fixed(0)) }
+
+fn with_third(text: Str) -> Logbook { book_of("{tills}\n23:00 #1 {text}") }
+
+fn morning(book: Logbook) -> Handover { book.handover(book.night.minute_at(7 * 60)) }
+
+// The only incident's customer, its verdict, and what its fix clock has used.
+fn card(book: Logbook) -> Text {
+  [report] = morning(book).all() else panic("there isn't just one incident")
+  verdict = verdict_of(report, book.night)
+  used = report.readings.last().map(reading => used_text(reading)) else verdict.detail
+  "{report.customer?.name else "Nobody"}: {verdict.headline}, {used}"
+}
+
+// Each caution, with the number of its line.
+fn cautions(book: Logbook) -> List<(Int, Text)> {
+  book.lines.flat_map(line => line.cautions.map(caution => (line.number, caution)))
+}
+
+const still_overdue = "Northgate Logistics: Fix overdue by 1h, 9h of 8h"
+
+test "a fix that its clause goes on to qualify leaves the incident open" {
+  book = with_third(
+    each(
+      "fixed one of the three tills",
+      "ETA from ISP, fixed by 06:00",
+      "resolved hostname ok but no ping",
+      "fixed by a restart",
+    )
+  )
+  expect summary_text(morning(book)) == "1 open: 1 overdue."
+  expect card(book) == still_overdue and cautions(book) == [(3, not_fixed)]
+}
+
+test "a plain fix closes the incident" {
+  third = each(
+    "#1 fixed",
+    "#1 now fixed",
+    "#1 fixed now",
+    "#1 new cable, fixed",
+    "#1 fixed, renewed the certificate",
+    "#1 closed",
+    "fixed #1",
+  )
+  book = book_of("{tills}\n23:00 {third}")
+  expect summary_text(morning(book)) == "Nothing is open."
+  expect card(book) == "Northgate Logistics: Fixed, 1h of 8h" and cautions(book).is_empty()
+}
