@@ -58,3 +58,47 @@ test "a plain fix closes the incident" {
   expect summary_text(morning(book)) == "Nothing is open."
   expect card(book) == "Northgate Logistics: Fixed, 1h of 8h" and cautions(book).is_empty()
 }
+
+// What drawn notes are made of, and which of those are ordinary words.
+table Part       | text: Str    | is_ordinary: Bool {
+  now            | "now"        | false
+  at_name        | "@northgate" | false
+  bare_name      | "Northgate"  | false
+  priority       | "P2"         | false
+  status         | "responded"  | false
+  noun           | "tills"      | true
+  by             | "by"         | true
+  after          | "after"      | true
+  via            | "via"        | true
+  raised         | "raised"     | true
+  colleague      | "@sam"       | true
+  other_tag      | "#2"         | true
+  unmeant_status | "not acked"  | true
+}
+
+type Parts = List<Part> where it.size <= 3
+
+fn spelled(parts: [Part]) -> Text { parts.map(part => part.text).join(" ") }
+
+// Whether the third note was told that it wasn't read as `usual_words`.
+fn is_passed_over(book: Logbook, usual_words: Str) -> Bool {
+  book.lines[2].cautions.any(text => text.starts_with("This wasn't read as “{usual_words}”"))
+}
+
+test "a fix counts unless an ordinary word follows in its clause" (rest: Parts, later: Parts) {
+  word = each("fixed", "Resolved")
+  (lead, is_first) = each(
+    ("#1 {word}", true),
+    ("{word} #1", true),
+    ("#1 @northgate P2 {word}", true),
+    ("#1 now {word}", false),
+    ("#1 new cable, {word}", false),
+  )
+  book = book_of("{tills}\n23:00 {lead} {spelled(rest)}, {spelled(later)}")
+
+  // Further along a note, only "now" may come straight after it.
+  is_placed = is_first or rest.is_empty() or rest[0] == :now
+  is_fixed = is_placed and not rest.any(part => part.is_ordinary)
+  expect morning(book).open.is_empty() == is_fixed
+  expect is_passed_over(book, "fixed") == not is_fixed
+}

@@ -71,6 +71,17 @@ fn is_number(text: Str) -> Bool {
 
 // Gives a role to each of the words. `handles` are the customers' short names.
 pub fn roles_of(words: [Word], handles: [Text]) -> List<Role> {
+  claim result.size == words.size
+
+  // No fix counts if its clause goes on to qualify it.
+  claim every fix in 0..words.size {
+    every later in fix + 1..words.size {
+      if result[fix] == :event(:fixed) and is_ordinary(words[later], result[later], handles) {
+        any end in fix..later { words[end].ends_clause }
+      }
+    }
+  }
+
   var roles = List<Role>(), is_clause_start = true
   while roles.size < words.size and not roles.has(:next) {
     rest = words[roles.size..]
@@ -90,6 +101,16 @@ pub fn roles_of(words: [Word], handles: [Text]) -> List<Role> {
 
   roles.grow_by(words.size - roles.size, :plain)
   roles
+}
+
+// An @name that's no customer's is an ordinary word, and so is a status word that was passed over.
+fn is_ordinary(word: Word, role: Role, handles: [Text]) -> Bool {
+  match role {
+    :time | :tag(_) | :mention(_) | :priority(_) | :event(_) => false
+    :customer(handle) => not handles.has(handle)
+    :plain => word.key != "now"
+    :doubtful(_) | :next => true
+  }
 }
 
 fn role_of(word: Word, before: [Role], handles: [Text], is_clause_start: Bool) -> Role {
