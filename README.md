@@ -31,10 +31,26 @@ its note. **Timelines** accounts for the minutes between notes, and the slider s
 the night. While the page is open during the night, the clocks run and each incident raises a notice
 as it becomes due soon or overdue. **New night** carries the open incidents over.
 
+## How the wording is read
+
+A status word only counts at the start of a clause, and a clause ends at punctuation such as a comma,
+a colon, a dash or a bracket. One that's passed over gets a caution, in the preview and in the list of
+notes. Every word is *ordinary* except the tag, a customer's short name, a priority, "now" and a status
+word that counts. So a colleague's @name is ordinary, and so are the first two words of "raised to P1".
+
+- **"Fixed" and "resolved" count only when no ordinary word follows in their clause.** `new cable,
+  fixed` and `fixed, renewed the certificate` close an incident. `fixed one of the three tills`, `fixed
+  by a restart`, `not fixed`, `fixed?` and `fixed, still slow` don't. Unless one opens its note, only
+  "now" may come straight after it.
+
+Wording can't settle everything, and these rules have limits:
+
+- `DNS: resolved` still closes an incident, and so does `fixed (one of three)`.
+
 ## The rules, and what's proved
 
-The proofs are about site/src/rules, and start from notes and customers that have already been read.
-They cover every call that returns.
+The proofs cover every call that returns. Unless a row says otherwise, they're about site/src/rules,
+and start from notes and customers that have already been read.
 
 | Rule | What's proved |
 |-|-|
@@ -43,11 +59,12 @@ They cover every call that returns.
 | Every open incident is in the handover exactly once. | Each tag with a note up to the handover's minute is listed once, as open or as fixed. It's only listed as fixed if one of its notes says so. |
 | The most urgent come first. | The order is overdue, due soon, no clock, on track and paused, and by deadline within each. An open incident is overdue or due soon just when a clock that hasn't stopped says so. |
 | Each statement is linked to its note. | Each one carries a note of its own incident, and every note with a status word gets one. (This is in site/src/wording.) |
+| A qualified "fixed" doesn't close an incident. | No word is read as a fix if an ordinary word follows it in its clause. Where clauses end, which words are ordinary, and that a plain fix does count are only tested. (This is in site/src/reading.) |
 
 These are only tested:
 
-- Reading the text: times, tags, status words, hours and targets. A generated test compares the path
-  from typed text to time used and deadlines with a model that ticks through every minute.
+- The rest of reading the text: times, tags, status words, hours and targets. A generated test compares
+  the path from typed text to time used and deadlines with a model that ticks through every minute.
 - Choosing an incident's customer, priority and target, the order of paused incidents and of ties,
   and those changes of status that the table doesn't mention.
 - Finding the device's time zone, and turning a typed time into a real one when the clocks change.
@@ -61,8 +78,6 @@ These are only tested:
 - **There are two clocks,** to respond and to fix. Both start at the incident's earliest note. Only
   waiting on the customer, or a bare "on hold" or "paused", pauses them. Time between a fix and a
   reopening doesn't count.
-- **A status word only counts at the start of a clause.** "Not fixed", "fixed?" and "fixed, still slow"
-  leave an incident open, and the line says so.
 - **The latest priority sets the targets** for all the time used, except that a response that's been
   made is judged by the priority it had then.
 - **A clock that has used all of its target is overdue,** but one that stops on that minute has met it.

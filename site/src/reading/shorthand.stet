@@ -82,6 +82,31 @@ pub fn roles_of(words: [Word], handles: [Text]) -> List<Role> {
     }
   }
 
+  // This goes backward, since a fix that's passed over qualifies any before it in its clause.
+  var roles = roles_in_order(words, handles)
+  for i in reverse 0..words.size {
+    if roles[i] == :event(:fixed) and is_qualified(i, words, roles, handles) {
+      roles[i] = :doubtful(:fixed)
+    }
+  }
+
+  roles
+}
+
+// Whether an ordinary word follows the one at `at`, in its clause.
+fn is_qualified(at: Size, words: [Word], roles: [Role], handles: [Text]) -> Bool {
+  for later in at + 1..words.size {
+    if words[later - 1].ends_clause { return false }
+    if is_ordinary(words[later], roles[later], handles) { return true }
+  }
+
+  false
+}
+
+// The roles as they're read from left to right, before any fix is found to be qualified.
+fn roles_in_order(words: [Word], handles: [Text]) -> List<Role> {
+  claim result.size == words.size
+
   var roles = List<Role>(), is_clause_start = true
   while roles.size < words.size and not roles.has(:next) {
     rest = words[roles.size..]
@@ -175,5 +200,5 @@ fn is_meant(phrase: Phrase, from_last: [Word], before: [Role]) -> Bool {
 
   if from_last.any(word => word.key == "still") { return false }
   is_first = not before.any(role => role is :plain | :event(_) | :doubtful(_))
-  is_first or clause_end == 0 or from_last[1].key is "by" | "after" | "with" | "via" | "now"
+  is_first or clause_end == 0 or from_last[1].key == "now"
 }

@@ -29,7 +29,7 @@ test "a note can say several things" {
 }
 
 test "these fix an incident" {
-  text = each("fixed", "Fixed replaced PSU", "now fixed", "closed.", "ack, resolved by a reboot")
+  text = each("fixed", "Fixed, replaced PSU", "now fixed", "closed.", "ack, resolved")
   expect events("#7 {text}").last() == :fixed
 }
 
@@ -37,6 +37,10 @@ test "these only look like a fix" {
   text = each(
     "not fixed",
     "should be fixed by 6",
+    "Fixed replaced PSU",
+    "ack, resolved by a reboot",
+    "fixed resolved hostname",
+    "fixed next: the other two",
     "fixed?",
     "fixed by the reboot?",
     "fixed the typo, still failing",
@@ -48,6 +52,10 @@ test "these only look like a fix" {
     "@acme to fixed",
   )
   expect not events("#7 {text}").has(:fixed)
+}
+
+test "a fix that's passed over leaves the other status words as they were" {
+  expect events("#7 fixed waiting on customer to confirm") == [:waiting]
 }
 
 test "these only look like a pause" {

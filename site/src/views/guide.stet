@@ -49,6 +49,16 @@ pub view Guide() {
         <dd>{meaning}</dd>
       }
     </dl>
+    <h2>"Status words"</h2>
+    <p>
+      "Every word is ordinary except the tag, a customer's short name, a priority, “now” and a "
+      "status word that counts. A status word that's passed over gets a caution."
+    </p>
+    <p>
+      <b>"Fixed"</b> " and " <b>"resolved"</b>
+      " count only when no ordinary word follows in their clause. So write “fixed, restarted it”, "
+      "and not “fixed by a restart”."
+    </p>
     <h2>"Customers"</h2>
     <dl>
       for (example, meaning) in customer_examples key example {
