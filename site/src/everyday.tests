@@ -10,6 +10,9 @@ import ./wording/verdict { summary_text, used_text, verdict_of }
 const tills = "22:00 #1 opened @northgate P2 Tills down\n22:10 #1 responded"
 const not_fixed = "This wasn't read as “fixed”. If you meant that, give it a note of its own."
 
+const not_paused =
+  "This wasn't read as “waiting on customer”. If you meant that, give it a note of its own."
+
 fn book_of(notes: Str) -> Logbook { Logbook(Shift { ..example_shift, notes }, Zone.fixed(0)) }
 
 fn with_third(text: Str) -> Logbook { book_of("{tills}\n23:00 #1 {text}") }
@@ -57,6 +60,31 @@ test "a plain fix closes the incident" {
   book = book_of("{tills}\n23:00 {third}")
   expect summary_text(morning(book)) == "Nothing is open."
   expect card(book) == "Northgate Logistics: Fixed, 1h of 8h" and cautions(book).is_empty()
+}
+
+test "a remark about something else doesn't stop the clock" {
+  (third, caution) = each(
+    ("called ISP, on hold", not_paused),
+    ("backup job: paused", not_paused),
+    ("checked port 443: closed", not_fixed),
+  )
+  book = with_third(third)
+  expect summary_text(morning(book)) == "1 open: 1 overdue."
+  expect card(book) == still_overdue and cautions(book) == [(3, caution)]
+}
+
+test "a plain pause stops the clock" {
+  book = with_third(
+    each(
+      "on hold",
+      "responded, on hold",
+      "on hold, site is locked",
+      "asked for logs, waiting on customer",
+    )
+  )
+  expect card(book) == "Northgate Logistics: Fix clock paused, 1h of 8h"
+  expect verdict_of(morning(book).open[0], book.night).detail == "7h left"
+  expect cautions(book).is_empty()
 }
 
 // What drawn notes are made of, and which of those are ordinary words.
