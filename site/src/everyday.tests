@@ -3,6 +3,7 @@
 import ./example { example_shift }
 import ./logbook { Logbook }
 import ./rules/handover { Handover }
+import ./rules/report { Standing }
 import ./rules/zone { Zone }
 import ./shift { Shift }
 import ./wording/verdict { summary_text, used_text, verdict_of }
@@ -129,4 +130,21 @@ test "a fix counts unless an ordinary word follows in its clause" (rest: Parts, 
   is_fixed = is_placed and not rest.any(part => part.is_ordinary)
   expect morning(book).open.is_empty() == is_fixed
   expect is_passed_over(book, "fixed") == not is_fixed
+}
+
+test "a lone word counts unless an ordinary one is before it" (earlier: Parts, later: Parts) {
+  (word, usual_words, standing) = each(
+    ("on hold", "waiting on customer", Standing.paused),
+    ("Paused", "waiting on customer", Standing.paused),
+    ("closed", "fixed", Standing.fixed),
+  )
+  gap = each(", ", ": ", " - ", " ")
+
+  // A later "Northgate responded" would rightly start the clock again.
+  remark = spelled(later.filter(part => part != :status))
+  book = with_third("{spelled(earlier)}{gap}{word}, {remark}")
+
+  counts = not earlier.any(part => part.is_ordinary)
+  expect morning(book).all()[0].standing == if counts { standing } else { :overdue }
+  expect is_passed_over(book, usual_words) == not counts
 }
