@@ -42,6 +42,9 @@ word that counts. So a colleague's @name is ordinary, and so are the first two w
   fixed` and `fixed, renewed the certificate` close an incident. `fixed one of the three tills`, `fixed
   by a restart`, `not fixed`, `fixed?` and `fixed, still slow` don't. Unless one opens its note, only
   "now" may come straight after it.
+- **"On hold", "paused" and "closed" count only as a whole clause, with no ordinary word before them
+  in the note.** `responded, on hold` and `on hold, site is locked` pause the clocks. `called ISP, on
+  hold` doesn't, and `checked port 443: closed` doesn't close the incident.
 
 Wording can't settle everything, and these rules have limits:
 

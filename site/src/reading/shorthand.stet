@@ -15,8 +15,8 @@ pub type Role =
   | priority(Priority)
   | next
 
-// A phrase that `stands_alone` has other everyday uses, as in "paused the backup", so it has to be
-// a whole clause.
+// A phrase that `stands_alone` has other everyday uses, as in "paused the backup" or "called ISP,
+// on hold", so it has to be a whole clause with no ordinary word before it in the note.
 data Phrase { words: Text, event: Event, stands_alone: Bool = false }
 
 const phrases: List<Phrase> = [
@@ -112,7 +112,9 @@ fn roles_in_order(words: [Word], handles: [Text]) -> List<Role> {
     rest = words[roles.size..]
     if phrase_at(rest, handles) is some(phrase) {
       size = phrase.words.words().list().size
-      counts = is_clause_start and is_meant(phrase, rest[size - 1..], roles)
+      counts = is_clause_start
+        and is_meant(phrase, rest[size - 1..], roles)
+        and not (phrase.stands_alone and has_ordinary_word(words, roles, handles))
       roles.grow_by(size, if counts { :event(phrase.event) } else { :doubtful(phrase.event) })
       is_clause_start = counts
     } else {
@@ -126,6 +128,15 @@ fn roles_in_order(words: [Word], handles: [Text]) -> List<Role> {
 
   roles.grow_by(words.size - roles.size, :plain)
   roles
+}
+
+// Looks at those of the words that have a role so far.
+fn has_ordinary_word(words: [Word], roles: [Role], handles: [Text]) -> Bool {
+  for i, role in roles {
+    if is_ordinary(words[i], role, handles) { return true }
+  }
+
+  false
 }
 
 // An @name that's no customer's is an ordinary word, and so is a status word that was passed over.

@@ -58,6 +58,11 @@ test "a fix that's passed over leaves the other status words as they were" {
   expect events("#7 fixed waiting on customer to confirm") == [:waiting]
 }
 
+test "a status word that's passed over is an ordinary word to its neighbors" {
+  expect events(each("#7 fixed?, closed", "#7 new cable, fixed now closed")).is_empty()
+  expect events("#7 fixed closed") == [:fixed]
+}
+
 test "these only look like a pause" {
   text =
     each("paused the backup", "on hold with ISP", "waiting on vendor", "not waiting on customer")

@@ -59,6 +59,11 @@ pub view Guide() {
       " count only when no ordinary word follows in their clause. So write “fixed, restarted it”, "
       "and not “fixed by a restart”."
     </p>
+    <p>
+      <b>"On hold"</b> ", " <b>"paused"</b> " and " <b>"closed"</b>
+      " count only as a whole clause, with no ordinary word before them in the note. So “on hold, "
+      "site is locked” pauses the clocks, and “called ISP, on hold” doesn't."
+    </p>
     <h2>"Customers"</h2>
     <dl>
       for (example, meaning) in customer_examples key example {
