@@ -14,7 +14,11 @@ const not_fixed = "This wasn't read as “fixed”. If you meant that, give it a
 const not_paused =
   "This wasn't read as “waiting on customer”. If you meant that, give it a note of its own."
 
-fn book_of(notes: Str) -> Logbook { Logbook(Shift { ..example_shift, notes }, Zone.fixed(0)) }
+// The example's customers, and Acme, whose entry has a mistake unless it's given some hours.
+fn book_of(notes: Str, acme_hours: Str = "unknown") -> Logbook {
+  customers = "{example_shift.customers}\n\nAcme\n  hours {acme_hours}\n  respond 1h fix 4h"
+  Logbook(Shift { ..example_shift, notes, customers }, Zone.fixed(0))
+}
 
 fn with_third(text: Str) -> Logbook { book_of("{tills}\n23:00 #1 {text}") }
 
@@ -86,6 +90,47 @@ test "a plain pause stops the clock" {
   expect card(book) == "Northgate Logistics: Fix clock paused, 1h of 8h"
   expect verdict_of(morning(book).open[0], book.night).detail == "7h left"
   expect cautions(book).is_empty()
+}
+
+fn stays(tag: Str, keeper: Str, other: Str) -> Text {
+  "{tag} stays with {keeper}. To move it, add a note that says only “{tag} @{other}”."
+}
+
+test "another customer in passing doesn't take the incident" {
+  book = with_third(
+    each(
+      "looks like the outage @harbour had last week",
+      "@harbour had the same last week",
+      "@harbour?",
+      "@harbour @kestrel",
+      "next: ask @harbour what they did",
+    )
+  )
+  expect card(book) == still_overdue
+  expect cautions(book) == [(3, stays("#1", "Northgate Logistics", "harbour"))]
+}
+
+test "a note with only an @name moves the incident, for all the time used" {
+  book = with_third(each("@harbour", "@harbour P2", "P2 @Harbour."))
+  expect card(book) == "Harbour Dental: Fix due Fri 16:00, 0m of 8h" and cautions(book).is_empty()
+}
+
+test "the first @name in a note wins" {
+  book = book_of("22:00 #2 opened @kestrel P1 same fault as @northgate")
+  expect card(book) == "Kestrel Hotels: Response overdue by 8h 45m, 9h of 3h"
+  expect cautions(book) == [(1, stays("#2", "Kestrel Hotels", "northgate"))]
+}
+
+test "the first customer goes by stated time, and can be a bare name" {
+  book = book_of("23:00 #3 like the @harbour outage\n22:00 #3 opened kestrel P1")
+  expect card(book) == "Kestrel Hotels: Response overdue by 8h 45m, 9h of 3h"
+  expect cautions(book) == [(1, stays("#3", "Kestrel Hotels", "harbour"))]
+}
+
+test "a customer whose entry has a mistake keeps its incident" {
+  book = book_of("22:00 #1 opened @acme P2\n23:00 #1 like the @harbour outage")
+  expect card(book) == "Nobody: No clock, check the list of customers"
+  expect cautions(book) == [(2, stays("#1", "@acme", "harbour"))]
 }
 
 // What drawn notes are made of, and which of those are ordinary words.

@@ -32,6 +32,22 @@ test "the preview says what a note will do, and changes nothing yet" {
   expect tab.texts(css(".effect")) == ["New incident: Fixed, not timed"]
 }
 
+test "a note's caution is in the preview, and then in the list" {
+  (text, caution) = each(
+    ("fixed one till", "This wasn't read as “fixed”."),
+    ("called ISP, on hold", "This wasn't read as “waiting on customer”."),
+    ("like the @harbour outage", "#1 stays with Northgate Logistics."),
+  )
+  tab = open_live("00:00 #1 opened @northgate P2, responded")
+  tab.type("New note", "01:00 #1 {text}")
+  expect tab.texts(css(".effect")) == ["#1: Fix overdue by 1h, ran out 08:00"]
+  shown = tab.texts(css(".preview .caution"))
+  expect shown.size == 1 and shown[0].starts_with(caution)
+
+  tab.press("enter")
+  expect tab.texts(css(".log .caution")) == shown and verdicts(tab) == ["Fix overdue by 1h"]
+}
+
 test "a mistyped time is refused, and stays to be mended" {
   tab = open_live("")
   add_note(tab, "25:10 #1 opened")
