@@ -193,3 +193,90 @@ test "a lone word counts unless an ordinary one is before it" (earlier: Parts, l
   expect morning(book).all()[0].standing == if counts { standing } else { :overdue }
   expect is_passed_over(book, usual_words) == not counts
 }
+
+table Client | handle: Str | keeper: Str {
+  northgate  | "northgate" | "Northgate Logistics"
+  harbour    | "harbour"   | "Harbour Dental"
+  acme       | "acme"      | "@acme"
+}
+
+type Clause = at(Client) | bare(Client) | priority | remark | not_waiting_on(Client)
+type Clauses = List<Clause> where it.size <= 3
+type Hour = Int where 0 <= it < 4
+
+// A note on #1, so many hours after 22:00.
+data Drawn { hour: Hour, clauses: Clauses }
+type DrawnNotes = List<Drawn> where 1 <= it.size <= 5
+
+fn Drawn.typed(self) -> Text {
+  clauses = @clauses.map(clause => match clause {
+    :at(client) => "@{client.handle}"
+    :bare(client) => "{client.handle}"
+    :priority => "P2"
+    :remark => "same fault"
+    :not_waiting_on(client) => "not waiting on @{client.handle}"
+  })
+
+  "{(22 + @hour) % 24}:00 #1 {clauses.join(", ")}"
+}
+
+fn Drawn.at_names(self) -> List<Client> {
+  @clauses.filter_map(clause => match clause {
+    :at(client) | :not_waiting_on(client) => some(client)
+    else => none
+  })
+}
+
+fn Drawn.is_move(self) -> Bool {
+  @clauses[..] is [:at(_)] | [:at(_), :priority] | [:priority, :at(_)]
+}
+
+// Whose the incident is after these notes, which are in order of time.
+fn model_owner(notes: [Drawn]) -> Client? {
+  var owner: Client? = none
+  for note in notes {
+    if owner is none or note.is_move() { owner = note.at_names().first() }
+    for clause in note.clauses {
+      if owner is none and clause is :bare(client) { owner = client }
+    }
+  }
+
+  owner
+}
+
+test "an incident's customer and cautions agree with a plain model" (drawn: DrawnNotes) {
+  book = book_of(drawn.map(note => note.typed()).join("\n"))
+  order = List.filled_by(drawn.size, i => i).sorted_by(i => drawn[i].hour)
+  by_time = order.map(i => drawn[i])
+  owner = model_owner(by_time)
+  shown = morning(book).open[0].customer?.handle
+  expect shown
+    == if owner is some(client) and client != :acme { some(Text(client.handle)) } else { none }
+
+  for place, i in order {
+    owner_then = model_owner(by_time[..place + 1])
+    other = drawn[i].at_names().first_where(client => client != owner and client != owner_then)
+    given = book.lines[i].cautions.filter(text => text.contains("stays with"))
+    if other is some(named) and owner is some(client) {
+      expect given == [stays("#1", client.keeper, named.handle)]
+    } else {
+      expect given.is_empty()
+    }
+  }
+}
+
+// The order of the handover, with each incident's customer and clocks.
+fn figures(book: Logbook) -> List<(Text, Text?, Standing, List<(Int, Int?)>)> {
+  morning(book).all().map(report => {
+    clocks = report.readings.map(reading => (reading.used, reading.runs_out))
+    (report.incident.tag, report.customer?.name, report.standing, clocks)
+  })
+}
+
+test "a customer in passing changes nothing in the example night's handover" {
+  tag = each("INC-4807", "INC-4812", "INC-4813", "INC-4815", "INC-4816", "INC-4818")
+  name = each("@northgate", "@harbour", "@millers", "@kestrel", "@acme", "kestrel")
+  remark = each("{name} had this too", "same as {name}", "slow, {name}", "next: ask {name}")
+  expect figures(book_of("06:50 {tag} {remark}\n{example_shift.notes}"))
+    == figures(book_of(example_shift.notes))
+}
