@@ -45,10 +45,22 @@ word that counts. So a colleague's @name is ordinary, and so are the first two w
 - **"On hold", "paused" and "closed" count only as a whole clause, with no ordinary word before them
   in the note.** `responded, on hold` and `on hold, site is locked` pause the clocks. `called ISP, on
   hold` doesn't, and `checked port 443: closed` doesn't close the incident.
+- **An incident belongs to the first customer that its notes name,** by stated time, even one whose
+  entry has a mistake. Within a note the first customer's @name wins, or else the first bare name.
+- **A later note moves it only if it has nothing but its time, the tag, one customer's @name and
+  perhaps a priority,** as in `23:00 #1 @harbour`, with no question mark. The latest such note holds,
+  for all the time used. Any other note with a different customer's @name gets a caution that says who
+  keeps the incident and how to move it. A note from before a move isn't cautioned for naming the
+  customer of its own time.
+- **An @name that's no customer's** never takes an incident, and at the start of a clause it gets a
+  caution. It may be a slip for a customer, so a bare name that comes after it isn't taken instead.
 
 Wording can't settle everything, and these rules have limits:
 
 - `DNS: resolved` still closes an incident, and so does `fixed (one of three)`.
+- A status word or a priority is read the same whichever customer is named beside it. On Northgate's
+  incident, `waiting on @harbour` pauses the clocks and `@harbour P1 was the same` makes it a P1,
+  though both get the caution about @harbour.
 
 ## The rules, and what's proved
 
@@ -62,14 +74,15 @@ and start from notes and customers that have already been read.
 | Every open incident is in the handover exactly once. | Each tag with a note up to the handover's minute is listed once, as open or as fixed. It's only listed as fixed if one of its notes says so. |
 | The most urgent come first. | The order is overdue, due soon, no clock, on track and paused, and by deadline within each. An open incident is overdue or due soon just when a clock that hasn't stopped says so. |
 | Each statement is linked to its note. | Each one carries a note of its own incident, and every note with a status word gets one. (This is in site/src/wording.) |
+| Naming another customer doesn't take an incident over. | The latest move holds. With none, it's the first customer named, unless an @name that's no customer's comes earlier. Once an incident has a customer, no later note but a move changes that. Its clocks are that customer's, and it has none if that customer's entry was left out. Finding a note's names, and whether it's a move, is only tested. |
 | A qualified "fixed" doesn't close an incident. | No word is read as a fix if an ordinary word follows it in its clause. Where clauses end, which words are ordinary, and that a plain fix does count are only tested. (This is in site/src/reading.) |
 
 These are only tested:
 
 - The rest of reading the text: times, tags, status words, hours and targets. A generated test compares
   the path from typed text to time used and deadlines with a model that ticks through every minute.
-- Choosing an incident's customer, priority and target, the order of paused incidents and of ties,
-  and those changes of status that the table doesn't mention.
+- The cautions, choosing an incident's priority and target, the order of paused incidents and of
+  ties, and those changes of status that the table doesn't mention.
 - Finding the device's time zone, and turning a typed time into a real one when the clocks change.
 - All that's drawn, worded, saved, carried over, copied or printed.
 

@@ -133,6 +133,18 @@ test "a customer whose entry has a mistake keeps its incident" {
   expect cautions(book) == [(2, stays("#1", "@acme", "harbour"))]
 }
 
+test "an @name that's no customer's is pointed out, and takes no incident" {
+  book = book_of(
+    "22:00 #1 opened {each("@", "")}northgate P2, ack\n23:00 #1 @sam{each("", " is on it")}"
+  )
+  expect card(book) == still_overdue and cautions(book) == [(2, "There's no customer called @sam.")]
+}
+
+test "a bare name in passing isn't taken in place of a mistyped @name" {
+  book = book_of("22:00 #1 opened @nortgate P2{each(", ", "\n23:00 #1 ")}same as harbour")
+  expect card(book) == "Nobody: No clock, check the list of customers"
+}
+
 // What drawn notes are made of, and which of those are ordinary words.
 table Part       | text: Str    | is_ordinary: Bool {
   now            | "now"        | false

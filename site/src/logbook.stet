@@ -16,9 +16,9 @@ pub fn Logbook.new(shift: Shift, zone: Zone) -> Logbook {
   night = Night { day: shift.date.day_number(), zone }
   directory = read_customers(shift.customers)
   var lines = read_lines(shift.notes, night, directory.handles)
-  cautions = sequence_cautions(lines.filter_map(line => line.note()))
+  cautions = sequence_cautions(lines.filter_map(line => line.note()), directory.customers)
   for edit typed in lines {
-    if cautions.get(typed.number) is some(caution) { typed.cautions.push(caution) }
+    if cautions.get(typed.number) is some(more) { typed.cautions.extend(more) }
   }
 
   Logbook { night, directory, lines, warning: shift.warning }

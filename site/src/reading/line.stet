@@ -3,7 +3,7 @@
 import ../rules/night { Night }
 import ../rules/note { Event, Note }
 import ../rules/steps { Minute }
-import ./shorthand { Role, read_tag, roles_of }
+import ./shorthand { Role, is_bare_name, read_tag, roles_of }
 import ./stamp { Stamp, read_stamp }
 import ./words { Word, tidy, words_of }
 
@@ -65,7 +65,7 @@ pub fn read_line(number: Int, text: Str, night: Night, handles: [Text]) -> Line 
 
   var roles = roles_of(words[..lead] + words[lead + stamp.size..], handles)
   for _ in 0..stamp.size { roles.insert(lead, :time) }
-  meaning = meaning_of(number, stamp.at, text, words, roles)
+  meaning = meaning_of(number, stamp.at, text, words, roles, handles)
   var cautions = cautions_for(roles, meaning, handles)
   if stamp.caution is some(caution) { cautions.push(caution) }
   Line { number, text, pieces: pieces_of(text, words, roles), meaning, cautions }
@@ -80,28 +80,51 @@ fn find_stamp(words: [Word], night: Night) -> (Size, Stamp)? {
   (lead, try read_stamp(words[lead..], night))
 }
 
-fn meaning_of(line: Int, at: Minute, text: Str, words: [Word], roles: [Role]) -> Meaning {
+fn meaning_of(
+  line: Int,
+  at: Minute,
+  text: Str,
+  words: [Word],
+  roles: [Role],
+  handles: [Text],
+) -> Meaning {
   body_start = roles.find_where(role => role is not :time | :tag(_))
   body = if body_start is some(i) { text_from(text, words, i) } else { "" }
   var note = Note { line, at, tag: "", text: body, subject: subject_of(text, words, roles) }
   for i, role in roles {
     match role {
       :tag(tag) => note.tag = tag
-      :event(event) => {
-        if note.events.last() != event { note.events.push(event) }
-
-        // A phrase may name the customer too, as in "waiting on @acme".
-        if words[i].key.strip_prefix("@") is some(handle) { note.customer = handle }
-      }
-      :customer(handle) => note.customer = handle
-      :mention(handle) => if note.mention is none { note.mention = handle }
+      :event(event) => if note.events.last() != event { note.events.push(event) }
       :priority(priority) => if note.priority is none { note.priority = priority }
       :next => if i + 1 < words.size { note.next_step = text_from(text, words, i + 1) }
-      :plain | :time | :doubtful(_) => continue
+      :plain | :time | :doubtful(_) | :customer(_) | :mention(_) => continue
     }
   }
 
+  add_names(edit note, words, roles, handles)
+  note.moves_to = move_in(words, roles, handles)
   if note.tag.is_empty() { :aside(at, body) } else { :note(note) }
+}
+
+// A customer can be named anywhere, even in a phrase such as "waiting on @acme" or in a next step.
+fn add_names(edit note: Note, words: [Word], roles: [Role], handles: [Text]) {
+  for i, word in words {
+    if word.key.strip_prefix("@") is some(handle) {
+      if handles.has(handle) { note.customers.push(handle) }
+      if roles[i] is :customer(_) | :event(_) { note.has_at_name = true }
+    } else if note.mention is none and not note.has_at_name {
+      if is_bare_name(word, roles[i], handles) { note.mention = word.key }
+    }
+  }
+}
+
+// A question, as in "@acme?", moves nothing, just as "fixed?" fixes nothing.
+fn move_in(words: [Word], roles: [Role], handles: [Text]) -> Text? {
+  if words.any(word => word.is_asked) { return none }
+  if roles.count(role => role is :priority(_)) > 1 { return none }
+  [:customer(handle)] =
+    roles.filter(role => role is not :time | :tag(_) | :priority(_)) else return none
+  if handles.has(handle) { handle } else { none }
 }
 
 // The line from one of its words on, with any bracket or quote that opens that word.

@@ -11,7 +11,8 @@ test "a note has its time, tag, customer, priority and title" {
       at: 22 * 60 + 14,
       tag: "INC-4812",
       events: [:opened, :responded],
-      customer: "acme",
+      customers: ["acme"],
+      has_at_name: true,
       priority: 1,
       text: "opened @Acme P1 VPN down (again), responded. next: call ISP",
       subject: "VPN down (again)",
@@ -46,7 +47,20 @@ test "a doubtful fix and an unknown customer each get a caution" {
 test "a customer inside a phrase is still the note's customer" {
   (text, event) = each(("@acme responded", Event.resumed), ("waiting on @acme", Event.waiting))
   note = line_of("12:00 INC-2 {text}").note() else panic("it's not a note")
-  expect note.customer == "acme" and note.events == [event]
+  expect note.customers == ["acme"] and note.events == [event]
+}
+
+test "a bare name counts inside a phrase, but the phrase's own words and the time name nobody" {
+  handles: List<Text> = ["on", "thu", "acme"]
+  expect read_line(1, "Thu 22:00 #7 waiting on acme", first_night, handles).note()?.mention
+    == "acme"
+}
+
+test "only one customer's @name, with at most a priority, is a move" {
+  expect line_of(each("22:00 #7 @acme", "#7 22:00 P1 @acme", "22:00 @acme #7")).note()?.moves_to
+    == "acme"
+  text = each("acme", "@sam", "now @acme", "@acme @acme", "@acme P1 P2", "@acme ack", "@acme?")
+  expect line_of("22:00 #7 {text}").note()?.moves_to is none
 }
 
 test "blank lines keep their numbers" {

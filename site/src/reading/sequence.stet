@@ -1,19 +1,38 @@
 // Finds notes that read well alone but make little sense in their timeline. That's usually a slip
-// in a tag or a time.
-import ../rules/incident { untangle }
+// in a tag, a time or a customer.
+import ../rules/customer { Customer }
+import ../rules/incident { Incident, untangle }
 import ../rules/note { Note }
+import ../rules/owner { owner_of }
 import ../rules/status { status_after }
 
-// A caution for each such note, by its line number.
-pub fn sequence_cautions(notes: [Note]) -> Map<Int, Text> {
-  var cautions = Map<Int, Text>()
+// The cautions for each such note, by its line number.
+pub fn sequence_cautions(notes: [Note], customers: [Customer]) -> Map<Int, List<Text>> {
+  var cautions = Map<Int, List<Text>>()
   for incident in untangle(notes) {
     for i, note in incident.notes {
-      if caution_for(note, incident.notes[..i]) is some(caution) { cautions[note.line] = caution }
+      if caution_for(note, incident.notes[..i]) is some(caution) {
+        cautions.get_or_insert(note.line, []).push(caution)
+      }
+
+      if customer_caution(note, incident, customers) is some(caution) {
+        cautions.get_or_insert(note.line, []).push(caution)
+      }
     }
   }
 
   cautions
+}
+
+// For one of an incident's notes that has another customer's @name. A move doesn't make slips of
+// the notes before it, so those may name the customer of their own time too.
+pub fn customer_caution(note: Note, incident: Incident, customers: [Customer]) -> Text? {
+  if note.customers.is_empty() { return none }
+  owner = try owner_of(incident.notes)
+  owner_then = owner_of(incident.notes[..=(try incident.notes.find(note))])
+  other = try note.customers.first_where(handle => handle != owner and handle != owner_then)
+  keeper = customers.first_where(known => known.handle == owner)?.name else "@{owner}"
+  "{note.tag} stays with {keeper}. To move it, add a note that says only “{note.tag} @{other}”."
 }
 
 fn caution_for(note: Note, earlier: [Note]) -> Text? {

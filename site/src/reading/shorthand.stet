@@ -201,6 +201,20 @@ fn is_customer(key: Str, handles: [Text]) -> Bool {
   key is "cust" | "client" | "user" or handles.has(key.strip_prefix("@") else key)
 }
 
+// Whether a word is a customer's name without its @. In "waiting on acme" only the last word is,
+// even if another customer is called On Time.
+pub fn is_bare_name(word: Word, role: Role, handles: [Text]) -> Bool {
+  match role {
+    :mention(_) | :plain => handles.has(word.key)
+    :event(_) | :doubtful(_) => handles.has(word.key) and not is_phrase_word(word.key)
+    else => false
+  }
+}
+
+fn is_phrase_word(key: Str) -> Bool {
+  is_customer(key, []) or phrases.any(phrase => phrase.words.words().list().has(key))
+}
+
 // `from_last` has the phrase's last word and all those after it. A wrong fix would take an open
 // incident out of the handover, so a fix gets the least benefit of the doubt.
 fn is_meant(phrase: Phrase, from_last: [Word], before: [Role]) -> Bool {

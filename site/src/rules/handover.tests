@@ -19,7 +19,7 @@ fn at_minute(now: Int) -> Context {
 }
 
 fn note(at: Int, tag: Str, events: List<Event>, priority: Priority? = none) -> Note {
-  Note { line: 1, at, tag, events, customer: "acme", priority }
+  Note { line: 1, at, tag, events, customers: ["acme"], has_at_name: true, priority }
 }
 
 fn standings(handover: Handover) -> List<(Text, Standing)> {
@@ -87,7 +87,7 @@ test "the order that notes are typed in makes no difference" (steps: [(Bool, Eve
 }
 
 test "a colleague's @name doesn't take an incident's customer away" {
-  notes = [note(0, "A", [:opened]), Note { line: 2, at: 5, tag: "A", customer: "sam" }]
+  notes = [note(0, "A", [:opened]), Note { line: 2, at: 5, tag: "A", has_at_name: true }]
   expect Handover(notes, at_minute(10)).open[0].deadline() == 60
 }
 

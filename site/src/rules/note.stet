@@ -11,10 +11,14 @@ pub data Note {
   at: Minute,
   tag: Text,
   events: List<Event> = [],
-  // The short name of a customer that's given with an @, in lower case.
-  customer: Text? = none,
-  // A customer whose short name is just one of the note's words.
+  // The short names of the customers that it names with an @, in lower case and as they come.
+  customers: List<Text> = [],
+  // The first customer whose short name is just one of the note's words, before any @name.
   mention: Text? = none,
+  // Whether its shorthand has an @name, even one that's no customer's.
+  has_at_name: Bool = false,
+  // The customer of a note that has nothing but one customer's @name, and perhaps a priority.
+  moves_to: Text? = none,
   priority: Priority? = none,
   // The words after the time and the tag.
   text: Text = "",
@@ -22,4 +26,8 @@ pub data Note {
   subject: Text = "",
   // What follows "next:".
   next_step: Text? = none,
+}
+
+pub fn Note.has_name(self) -> Bool {
+  not @customers.is_empty() or @mention is not none or @has_at_name
 }

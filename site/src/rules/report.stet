@@ -4,6 +4,7 @@ import ./clock { Clock, State }
 import ./customer { Customer }
 import ./incident { Incident }
 import ./note { Note, Priority }
+import ./owner { owner_of }
 import ./status { Goal, status_after }
 import ./steps { Minute }
 import ./zone { Zone }
@@ -58,6 +59,14 @@ pub fn Report.new(incident: Incident, context: Context) -> Report {
       and reading.clock.states == incident.states(reading.goal)
   }
 
+  // No other customer stands in for one that's missing, as one with a mistake is.
+  claim if result.customer is some(known) {
+    context.customers.has(known) and known.handle == owner_of(incident.notes)
+  } else {
+    result.readings.is_empty()
+      and every known in context.customers { known.handle != owner_of(incident.notes) }
+  }
+
   // Each clock keeps the customer's own hours, and there's one for every target that applies.
   claim if result.customer is some(known) {
     (every reading in result.readings {
@@ -71,7 +80,8 @@ pub fn Report.new(incident: Incident, context: Context) -> Report {
 
   claim result.standing == :fixed or is_warned(result.readings, result.standing, context)
 
-  customer = customer_of(incident.notes, context.customers)
+  owner = owner_of(incident.notes)
+  customer = copy context.customers.first_where(known => known.handle == owner)
   var readings = List<Reading>()
   for goal in Goal.all {
     known = customer else break
@@ -84,19 +94,6 @@ pub fn Report.new(incident: Incident, context: Context) -> Report {
   is_fixed = incident.status().phase == :fixed
   standing = if is_fixed { Standing.fixed } else { standing_of(readings, context) }
   Report { incident, customer, priority: priority_for(incident.notes, :fix), readings, standing }
-}
-
-// The latest @name holds, since it may be a correction, but not a colleague's, as in "@sam is on
-// it". A mere mention only counts if no note has an @name.
-fn customer_of(notes: [Note], customers: [Customer]) -> Customer? {
-  named = notes.filter_map(note => note.customer)
-  handle = if named.is_empty() {
-    try notes.filter_map(note => note.mention).first()
-  } else {
-    try named.last_where(name => customers.any(known => known.handle == name))
-  }
-
-  customers.first_where(known => known.handle == handle)
 }
 
 // The latest priority sets the target. But a response that was in time doesn't become late because

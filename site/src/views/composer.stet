@@ -4,6 +4,7 @@ import widgets/combobox
 import widgets/floating
 import ../reading/entry { Suggestion, completed, suggestions, with_time }
 import ../reading/line { Line, read_line }
+import ../reading/sequence { customer_caution }
 import ../reading/words { tidy }
 import ../state/desk
 import ../state/moment
@@ -105,6 +106,9 @@ view Preview(typed: Line) {
     <p class="effect">
       "{if is_new { "New incident" } else { note.tag }}: {verdict.headline}, {verdict.detail}"
     </p>
+    if customer_caution(note, report.incident, desk.book.directory.customers) is some(caution) {
+      <Caution text={caution}/>
+    }
   }
   <div role="alert">
     if @was_refused { <Caution text="Not added, since its time can't be read."/> }

@@ -64,6 +64,18 @@ pub view Guide() {
       " count only as a whole clause, with no ordinary word before them in the note. So “on hold, "
       "site is locked” pauses the clocks, and “called ISP, on hold” doesn't."
     </p>
+    <h2>"Whose incident it is"</h2>
+    <p>
+      "An incident belongs to the first customer that its notes name, by stated time, even one "
+      "whose entry has a mistake. Within a note the first customer's @name wins, or else the first "
+      "bare name."
+    </p>
+    <p>
+      "To move it, write a note with nothing but its time, the tag, one customer's @name and "
+      "perhaps a priority, such as " <b>"23:00 #41 @acme"</b>
+      ". The latest such note holds, for all the time used. Any other note with a different "
+      "customer's @name gets a caution."
+    </p>
     <h2>"Customers"</h2>
     <dl>
       for (example, meaning) in customer_examples key example {

@@ -56,7 +56,7 @@ fn opening_text(note: Note) -> Text {
 }
 
 fn bears_on_clocks(note: Note) -> Bool {
-  not note.events.is_empty() or note.priority is not none or note.customer is not none
+  not note.events.is_empty() or note.priority is not none or note.has_at_name
 }
 
 fn is_remark(note: Note) -> Bool { not bears_on_clocks(note) and not note.subject.is_empty() }

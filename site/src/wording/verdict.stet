@@ -57,8 +57,7 @@ fn fixed_verdict(report: Report) -> Verdict {
 
 fn why_untimed(report: Report) -> Text {
   if report.customer is none {
-    has_name =
-      report.incident.notes.any(note => note.customer is not none or note.mention is not none)
+    has_name = report.incident.notes.any(note => note.has_name())
     return if has_name { "check the list of customers" } else { "needs a @customer" }
   }
 
