@@ -145,6 +145,31 @@ test "a bare name in passing isn't taken in place of a mistyped @name" {
   expect card(book) == "Nobody: No clock, check the list of customers"
 }
 
+const acme_opened = "22:00 #4 opened @acme"
+
+fn is_refused_as_unclear(book: Logbook) -> Bool {
+  [mistake] = book.directory.mistakes else return false
+  hours_line = example_shift.customers.lines().size + 3
+  mistake.line == hours_line and mistake.text.contains("09:00-17:00 or 9am-5pm")
+}
+
+test "hours that could be morning or evening are a mistake, and give no clock" {
+  hours = each("Mon-Fri 9:00-5:00", "Mon-Fri 09:00-12:00, 1:00-5:00")
+  book = book_of(acme_opened, acme_hours: hours)
+  expect card(book) == "Nobody: No clock, check the list of customers"
+  expect is_refused_as_unclear(book)
+}
+
+test "hours that can only mean one thing are counted" {
+  (hours, verdict) = each(
+    ("Mon-Fri 9am-5pm", "Response due 10:00, 0m of 4h"),
+    ("Mon-Fri 9:00-17:00", "Response due 10:00, 0m of 4h"),
+    ("daily 22:00-6:00", "Response overdue by 7h, 8h of 4h"),
+    ("daily 09:00-05:00", "Response overdue by 6h, 7h of 4h"),
+  )
+  expect card(book_of(acme_opened, acme_hours: hours)) == "Acme: {verdict}"
+}
+
 // What drawn notes are made of, and which of those are ordinary words.
 table Part       | text: Str    | is_ordinary: Bool {
   now            | "now"        | false
