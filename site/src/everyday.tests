@@ -317,3 +317,39 @@ test "a customer in passing changes nothing in the example night's handover" {
   expect figures(book_of("06:50 {tag} {remark}\n{example_shift.notes}"))
     == figures(book_of(example_shift.notes))
 }
+
+// A way to write a time. `hour` is the number as it's written.
+data Written { text: Text, hour: Int, is_short: Bool }
+
+type ClockHour = Int where 0 <= it <= 24
+type Style = short | dotted | padded | joined | am_pm | am_pm_with_minutes
+
+fn written(hour: ClockHour, style: Style) -> Written {
+  on_dial = (hour + 11) % 12 + 1
+  half = if hour % 24 < 12 { "am" } else { "PM" }
+  match style {
+    :short => Written { text: "{hour}:00", hour, is_short: hour < 10 }
+    :dotted => Written { text: "{hour}.00", hour, is_short: hour < 10 }
+    :padded => Written { text: "{hour.zero_pad(2)}:00", hour, is_short: false }
+    :joined => Written { text: "{hour.zero_pad(2)}00", hour, is_short: false }
+    :am_pm => Written { text: "{on_dial}{half}", hour: on_dial, is_short: false }
+    :am_pm_with_minutes => Written { text: "{on_dial}:00{half}", hour: on_dial, is_short: false }
+  }
+}
+
+test "hours are refused just when they need a guess" (
+  from: ClockHour,
+  to: ClockHour,
+  style: Style,
+) {
+  (start, end) = (written(from, style), written(to, each(Style.all)))
+  hours =
+    each("Mon {start.text}-{end.text}", "24/7\n  hours Sat 9am-1pm, {start.text} to {end.text}")
+  book = book_of(acme_opened, acme_hours: hours)
+
+  needs_guess = (start.is_short and end.hour < 13) or (end.is_short and start.hour < 13)
+  expect book.directory.mistakes.map(mistake => mistake.text.contains("09:00-17:00 or 9am-5pm"))
+    == List.filled(Int(needs_guess), true)
+  [report] = morning(book).all() else panic("#4 isn't listed once")
+  expect (report.deadline() is none) == needs_guess
+}
