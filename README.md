@@ -54,10 +54,15 @@ word that counts. So a colleague's @name is ordinary, and so are the first two w
   customer of its own time.
 - **An @name that's no customer's** never takes an incident, and at the start of a clause it gets a
   caution. It may be a slip for a customer, so a bare name that comes after it isn't taken instead.
+- **A span of hours is a mistake if either time has a one-digit hour without am or pm,** unless the
+  other is written with an hour from 13 to 24. So `9:00-5:00` is refused, and the customer's incidents
+  show "No clock" until it's `09:00-17:00` or `9am-5pm`. `9:00-17:00` and `22:00-6:00` are fine. In a
+  note, `5:00` is five in the morning.
 
 Wording can't settle everything, and these rules have limits:
 
 - `DNS: resolved` still closes an incident, and so does `fixed (one of three)`.
+- `09:00-05:00` still runs overnight.
 - A status word or a priority is read the same whichever customer is named beside it. On Northgate's
   incident, `waiting on @harbour` pauses the clocks and `@harbour P1 was the same` makes it a P1,
   though both get the caution about @harbour.

@@ -9,7 +9,7 @@ import ../rules/customer { Customer, Term }
 import ../rules/hours { Hours, Opening }
 import ../rules/status { Goal }
 import ../rules/wall { Day }
-import ./service_hours { read_openings }
+import ./service_hours { HoursMistake, read_openings }
 import ./shorthand { read_priority }
 import ./times { read_length }
 import ./words { Word, tidy, words_of }
@@ -92,10 +92,8 @@ fn Draft.read_setting(edit self, line: Str, words: [Word]) {
   match words[0].key {
     "hours" => {
       typed = line[(words.get(1)?.start else line.size)..]
-      @openings.append(read_openings(typed) else fail Unreadable {
-        why: "Write hours as 24/7, or as Mon-Fri 08:00-18:00, Sat 09:00-13:00.",
-      })
-
+      openings = read_openings(typed) catch e { fail Unreadable { why: hours_advice(e) } }
+      @openings.append(openings)
       @hours_texts.push(typed)
     }
     "closed" => for word in words[1..] {
@@ -105,6 +103,11 @@ fn Draft.read_setting(edit self, line: Str, words: [Word]) {
     }
     else => @read_terms(words)
   }
+}
+
+table hours_advice(mistake: HoursMistake) -> Str {
+  :unreadable => "Write hours as 24/7, or as Mon-Fri 08:00-18:00, Sat 09:00-13:00."
+  :unclear    => "A one-digit hour could be morning or evening. Write 09:00-17:00 or 9am-5pm."
 }
 
 fn Draft.read_terms(edit self, words: [Word]) {

@@ -1,10 +1,13 @@
 // Reads service hours such as "24/7" or "Mon-Fri 08:00-18:00, Sat 09:00-13:00".
 import ../rules/hours { Opening, openings_from }
 import ../rules/wall { TimeOfDay, Weekday }
-import ./times { read_time, read_weekday }
+import ./times { has_late_hour, has_short_hour, read_time, read_weekday }
 import ./words { words_of }
 
-pub fn read_openings(text: Str) -> List<Opening>? {
+// Hours are `unclear` if they'd need a guess between morning and evening, as 9:00-5:00 would.
+pub type HoursMistake = unreadable | unclear
+
+pub fn read_openings(text: Str) -> List<Opening> {
   joined = text.replace("–", "-").replace(" - ", "-").replace(" to ", "-")
   keys = words_of(joined).map(word => word.key)
   if keys is ["24/7" | "24x7"] { return read_openings("daily 00:00-24:00") }
@@ -16,14 +19,15 @@ pub fn read_openings(text: Str) -> List<Opening>? {
       days.append(more)
       has_times = false
     } else {
-      (from, to) = try read_times(key)
-      if days.is_empty() { return none }
+      if days.is_empty() { fail HoursMistake.unreadable }
+      (from, to) = read_times(key)
       for day in days { openings.append(openings_from(day, from, to)) }
       has_times = true
     }
   }
 
-  if has_times { openings } else { none }
+  if not has_times { fail HoursMistake.unreadable }
+  openings
 }
 
 // A range of days may pass the end of the week, as in Sun-Thu.
@@ -43,7 +47,13 @@ fn read_days(word: Str) -> List<Weekday>? {
   days
 }
 
-fn read_times(word: Str) -> (TimeOfDay, TimeOfDay)? {
-  (from, some(to)) = word.cut('-') else return none
-  (try read_time(from), try read_time(to))
+fn read_times(word: Str) -> (TimeOfDay, TimeOfDay) {
+  (from, some(to)) = word.cut('-') else fail HoursMistake.unreadable
+  if (has_short_hour(from) or has_short_hour(to))
+      and not (has_late_hour(from) or has_late_hour(to)) {
+    fail HoursMistake.unclear
+  }
+
+  (some(start), some(end)) = (read_time(from), read_time(to)) else fail HoursMistake.unreadable
+  (start, end)
 }

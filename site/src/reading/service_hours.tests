@@ -1,5 +1,6 @@
 fn read(text: Str) -> List<(Int, Int, Int)>? {
-  (try read_openings(text)).map(open => (Int(open.weekday), open.from / 60, open.to / 60))
+  openings = read_openings(text) catch _ { return none }
+  openings.map(open => (Int(open.weekday), open.from / 60, open.to / 60))
 }
 
 test "days share the times that follow them" {

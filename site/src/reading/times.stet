@@ -16,6 +16,15 @@ pub fn read_time(word: Str) -> TimeOfDay? {
   if hour == 24 and minute == 0 { 0 } else { TimeOfDay.of(hour * minutes_per_hour + minute) }
 }
 
+// Whether a time is written with a one-digit hour and no am or pm, as 5:00 is.
+pub fn has_short_hour(word: Str) -> Bool {
+  (hour, _) = word.replace(".", ":").cut(':')
+  hour.size == 1 and hour[0].is_digit() and not word.ends_with("am") and not word.ends_with("pm")
+}
+
+// Whether a time is written with an hour from 13 to 24, which only the 24-hour clock has.
+pub fn has_late_hour(word: Str) -> Bool { hour_and_minute(word) is some((13..=24, _)) }
+
 fn read_half_day(digits: Str) -> TimeOfDay? {
   (hour, minute) = hour_and_minute(digits) else (try read_number(digits), 0)
   if 1 <= hour <= 12 { TimeOfDay.of(hour % 12 * minutes_per_hour + minute) } else { none }

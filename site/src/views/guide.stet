@@ -83,5 +83,10 @@ pub view Guide() {
         <dd>{meaning}</dd>
       }
     </dl>
+    <p>
+      "A span of hours is a mistake if either time has a one-digit hour without am or pm, unless "
+      "the other is written with an hour from 13 to 24. So write " <b>"09:00-17:00"</b> " or "
+      <b>"9am-5pm"</b> ", and not 9:00-5:00. A customer with a mistake has no clocks."
+    </p>
   </div>
 }

@@ -26,6 +26,15 @@ test "a mistake in the hours is pointed out, and the incident stays in the hando
   expect verdicts(tab) == ["No clock"]
 }
 
+test "hours that could be morning or evening say how to write them" {
+  tab = open_live("02:00 #1 opened @kestrel")
+  tab.click("Customers")
+  tab.type(customers_field, "Kestrel\nhours Mon-Fri 9:00-5:00\nfix 2h")
+  expect tab.texts(css(".text-page .caution"))
+    == ["Line 2: A one-digit hour could be morning or evening. Write 09:00-17:00 or 9am-5pm."]
+  expect verdicts(tab) == ["No clock"]
+}
+
 test "the notes can be edited as one text, and a link goes back to the list" {
   tab = open_live("")
   tab.click("Edit as text")
