@@ -11,6 +11,15 @@ It's written in Stet, whose pages are experimental. It has only been tried in Ch
     stet prove          # proves the claims
     stet release        # writes the site to site/dist
 
+## Open questions
+
+- **Should shorthand beside another customer's name count?** Today it does, since only the rules for
+  "fixed", "resolved", "on hold", "paused" and "closed" were changed. On Northgate's incident, `waiting
+  on @harbour` pauses the clocks, and `@harbour P1 was the same` makes it a P1. Neither moves it, and
+  both get the caution about @harbour.
+- **Should a bare name count after an @name that's no customer's?** Today it doesn't, so `opened
+  @nortgate, same as harbour` has "No clock", and isn't given to Harbour. But so has `@sam opened kestrel`.
+
 ## Using it
 
 The first visit shows an example night. Choose **Start your own**, and type your **Customers**:
@@ -40,8 +49,8 @@ word that counts. So a colleague's @name is ordinary, and so are the first two w
 
 - **"Fixed" and "resolved" count only when no ordinary word follows in their clause.** `new cable,
   fixed` and `fixed, renewed the certificate` close an incident. `fixed one of the three tills`, `fixed
-  by a restart`, `not fixed`, `fixed?` and `fixed, still slow` don't. Unless one opens its note, only
-  "now" may come straight after it.
+  by a restart`, `not fixed`, `fixed?` and `fixed, still slow` don't. After a remark, a "now" or
+  another status word, one must also end its clause or have "now" straight after it.
 - **"On hold", "paused" and "closed" count only as a whole clause, with no ordinary word before them
   in the note.** `responded, on hold` and `on hold, site is locked` pause the clocks. `called ISP, on
   hold` doesn't, and `checked port 443: closed` doesn't close the incident.
@@ -59,13 +68,17 @@ word that counts. So a colleague's @name is ordinary, and so are the first two w
   show "No clock" until it's `09:00-17:00` or `9am-5pm`. `9:00-17:00` and `22:00-6:00` are fine. In a
   note, `5:00` is five in the morning.
 
+So these must always hold:
+
+- A "fixed" or "resolved" that its clause goes on to qualify never takes an incident out of the open list.
+- Mentioning another customer in passing never changes an incident's customer, clocks or place in the
+  handover.
+- Hours that are refused never give a deadline.
+
 Wording can't settle everything, and these rules have limits:
 
 - `DNS: resolved` still closes an incident, and so does `fixed (one of three)`.
 - `09:00-05:00` still runs overnight.
-- A status word or a priority is read the same whichever customer is named beside it. On Northgate's
-  incident, `waiting on @harbour` pauses the clocks and `@harbour P1 was the same` makes it a P1,
-  though both get the caution about @harbour.
 
 ## The rules, and what's proved
 
@@ -79,7 +92,7 @@ and start from notes and customers that have already been read.
 | Every open incident is in the handover exactly once. | Each tag with a note up to the handover's minute is listed once, as open or as fixed. It's only listed as fixed if one of its notes says so. |
 | The most urgent come first. | The order is overdue, due soon, no clock, on track and paused, and by deadline within each. An open incident is overdue or due soon just when a clock that hasn't stopped says so. |
 | Each statement is linked to its note. | Each one carries a note of its own incident, and every note with a status word gets one. (This is in site/src/wording.) |
-| Naming another customer doesn't take an incident over. | The latest move holds. With none, it's the first customer named, unless an @name that's no customer's comes earlier. Once an incident has a customer, no later note but a move changes that. Its clocks are that customer's, and it has none if that customer's entry was left out. Finding a note's names, and whether it's a move, is only tested. |
+| Naming another customer doesn't take an incident over. | The latest move holds. With none, it's the first customer named, unless an @name that's no customer's comes earlier. Once an incident has a customer, no later note but a move changes that. Its clocks are that customer's, and it has none if that customer's entry was left out. Finding a note's names, telling whether it's a move, and leaving out an entry with a mistake are only tested. |
 | A qualified "fixed" doesn't close an incident. | No word is read as a fix if an ordinary word follows it in its clause. Where clauses end, which words are ordinary, and that a plain fix does count are only tested. (This is in site/src/reading.) |
 
 These are only tested:

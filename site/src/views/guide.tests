@@ -1,3 +1,4 @@
+import test_tabs { css, open_tab }
 import ../example { example_shift }
 import ../logbook { Logbook }
 import ../rules/zone { Zone }
@@ -12,4 +13,18 @@ test "the guide's own examples can be read, and do what it says" {
   open = book.handover(book.night.minute_at(7 * 60)).open
   expect open.map(report => report.readings.map(reading => (reading.used, reading.clock.target)))
     == [[(715, 60), (715, 480)], [(0, 60), (0, 90)]]
+}
+
+test "the Shorthand tab gives the rules for everyday wording" with test_tabs {
+  tab = open_tab("/")
+  tab.click("Shorthand")
+  shown = tab.texts(css(".guide > p")).join(" ")
+  for rule in [
+    "Fixed and resolved count only when no ordinary word follows in their clause.",
+    "On hold, paused and closed count only as a whole clause, with no ordinary word before them",
+    "An incident belongs to the first customer that its notes name",
+    "So write 09:00-17:00 or 9am-5pm, and not 9:00-5:00.",
+  ] {
+    expect shown.contains(rule)
+  }
 }
