@@ -2,6 +2,7 @@
 import ./incident { untangle }
 import ./note { Note }
 import ./report { Context, Report }
+import ./status { ends_fixed, events_of }
 
 pub data Handover { open: List<Report>, fixed: List<Report> }
 
@@ -15,8 +16,8 @@ pub fn Handover.new(notes: [Note], context: Context) -> Handover {
       == Int(so_far.any(note => note.tag == tag))
   }
 
-  claim every report in result.open { report.incident.status().phase != :fixed }
-  claim every report in result.fixed { report.incident.status().phase == :fixed }
+  claim every report in result.open { not ends_fixed(events_of(report.incident.notes)) }
+  claim every report in result.fixed { ends_fixed(events_of(report.incident.notes)) }
   claim every report in result.open + result.fixed {
     is_permutation(report.incident.notes, so_far.filter(note => note.tag == report.incident.tag))
   }

@@ -37,7 +37,11 @@ pub fn untangle(notes: [Note]) -> List<Incident> {
 }
 
 // The clocks start at the earliest note, even if that doesn't say "opened".
-pub fn Incident.started(self) -> Minute { @notes[0].at }
+pub fn Incident.started(self) -> Minute {
+  claim result == @notes.map(note => note.at).min()
+
+  @notes[0].at
+}
 
 pub fn Incident.status(self) -> Status { status_after(@notes) }
 

@@ -5,7 +5,7 @@ import ./customer { Customer }
 import ./incident { Incident }
 import ./note { Note, Priority }
 import ./owner { owner_of }
-import ./status { Goal, status_after }
+import ./status { Goal, ends_fixed, events_of, status_after }
 import ./steps { Minute }
 import ./zone { Zone }
 
@@ -52,7 +52,7 @@ pub data Report {
 
 pub fn Report.new(incident: Incident, context: Context) -> Report {
   claim result.incident == incident
-  claim (result.standing == :fixed) == (incident.status().phase == :fixed)
+  claim (result.standing == :fixed) == ends_fixed(events_of(incident.notes))
   claim every reading in result.readings {
     reading.now == context.now
       and reading.clock.started == incident.started()

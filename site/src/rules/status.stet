@@ -28,8 +28,29 @@ fn Status.after(self, event: Event) -> Status {
   }
 }
 
+pub spec fn events_of(notes: [Note]) -> [Event] { notes.flat_map(note => note.events) }
+
+// There's a "fixed", and nothing after it opens the incident again.
+pub spec fn ends_fixed(events: [Event]) -> Bool {
+  events.last_where(event => event is :fixed | :opened | :reopened) == Event.fixed
+}
+
+// There's a "waiting" while the incident is open, and nothing after it ends the wait.
+pub spec fn ends_waiting(events: [Event]) -> Bool {
+  any i in 0..events.size {
+    events[i] == :waiting
+      and not ends_fixed(events[..i])
+      and every later in i..events.size { events[later] is not :resumed | :fixed | :reopened }
+  }
+}
+
 // The status once these notes have been taken in order.
 pub fn status_after(notes: [Note]) -> Status {
+  claim (result.phase == :fixed) == ends_fixed(events_of(notes))
+  claim (result.phase == :waiting) == ends_waiting(events_of(notes))
+  claim result.is_answered
+    == notes.any(note => note.events.has(:responded) or note.events.has(:fixed))
+
   // An incident never leaves the handover, or has its clocks paused, unless a note says so.
   claim if result.phase == :fixed {
     any note in notes { note.events.has(:fixed) }
@@ -39,21 +60,46 @@ pub fn status_after(notes: [Note]) -> Status {
     any note in notes { note.events.has(:waiting) }
   }
 
-  // Whatever came before, the last word on waiting or reopening is obeyed.
+  // Whatever came before, the last word on fixing, waiting or reopening is obeyed.
+  claim if notes.last()?.events.last() == :fixed { result.phase == :fixed }
   claim if notes.last()?.events.last() == :waiting { result.phase != :active }
   claim if notes.last()?.events.last() == :reopened { result.phase == :active }
 
   var status = Status {}
-  for note in notes {
-    for event in note.events { status = status.after(event) }
+  for i, note in notes {
+    invariant follows(status, events_of(notes[..i]))
+
+    for j, event in note.events {
+      invariant follows(status, events_of(notes[..i]) + note.events[..j])
+
+      proof one_more_event(status, events_of(notes[..i]) + note.events[..j], event)
+      status = status.after(event)
+    }
   }
 
   status
 }
 
+spec fn follows(status: Status, events: [Event]) -> Bool {
+  opaque
+  (status.phase == :fixed) == ends_fixed(events)
+    and (status.phase == :waiting) == ends_waiting(events)
+}
+
+proof fn one_more_event(status: Status, events: [Event], event: Event) {
+  require follows(status, events)
+  claim follows(status.after(event), events + [event])
+
+  prove (events + [event])[..events.size] == events
+  prove every i in 0..events.size { (events + [event])[..i] == events[..i] }
+  prove ends_fixed(events + [event]) == (status.after(event).phase == :fixed)
+  prove ends_waiting(events + [event]) == (status.after(event).phase == :waiting) by { cases event }
+}
+
 pub fn Status.state_of(self, goal: Goal) -> State {
   claim if @phase != :active { result != :running }
   claim if @phase == :active and (goal == :fix or not @is_answered) { result == :running }
+  claim (result == :stopped) == (@phase == :fixed or (goal == :response and @is_answered))
 
   if goal == :response and @is_answered { return :stopped }
 
