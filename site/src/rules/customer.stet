@@ -10,6 +10,14 @@ pub data Term { priority: Priority?, goal: Goal, target: Target }
 pub data Customer { name: Text, handle: Text, hours: Hours, hours_text: Text, terms: List<Term> }
 
 pub fn Customer.target(self, priority: Priority?, goal: Goal) -> Target? {
+  // It's the one for that priority, and only if there's none is it the one for any other.
+  spec has_own = any term in @terms { term.goal == goal and term.priority == priority }
+  claim if result is some(target) {
+    @terms.has(Term { priority: if has_own { priority } else { none }, goal, target })
+  } else {
+    not has_own and every term in @terms { term.goal != goal or term.priority is not none }
+  }
+
   own = @terms.first_where(term => term.goal == goal and term.priority == priority)
   general = @terms.first_where(term => term.goal == goal and term.priority is none)
   if own is some(term) { term.target } else { general?.target }

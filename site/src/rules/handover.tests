@@ -103,3 +103,22 @@ test "another customer's name in passing doesn't move an incident" {
   ]
   expect Handover(notes, at_minute(10)).open[0].customer?.name == "Acme"
 }
+
+test "a response made with no priority is still in time once a priority is given" {
+  notes = [note(0, "A", [:opened]), note(40, "A", [:responded]), note(50, "A", [], priority: 1)]
+  report = Handover(notes, at_minute(100)).open[0]
+  expect report.readings.map(reading => reading.left()) == [20, 140]
+}
+
+test "a priority given after the response sets its target, if it had none" {
+  var context = at_minute(100)
+  context.customers[0].terms.retain(term => term.priority is not none)
+  notes = [
+    note(0, "A", [:opened]),
+    note(10, "A", [:responded]),
+    note(50, "A", [], priority: 1),
+    note(60, "A", [], priority: 2),
+  ]
+  expect Handover(notes, context).open[0].readings.map(one => (one.goal, one.left()))
+    == [(:response, 5)]
+}

@@ -3,10 +3,11 @@ import ./calendar { Calendar }
 import ./clock { Clock, State }
 import ./customer { Customer }
 import ./incident { Incident }
-import ./note { Note, Priority }
+import ./note { Priority }
 import ./owner { owner_of }
-import ./status { Goal, ends_fixed, events_of, status_after }
+import ./status { Goal, ends_fixed, events_of }
 import ./steps { Minute }
+import ./target { latest_priority, priorities_in, target_for }
 import ./zone { Zone }
 
 // What an incident is judged by. A deadline within `warning` minutes of `now` is due soon.
@@ -52,6 +53,7 @@ pub data Report {
 
 pub fn Report.new(incident: Incident, context: Context) -> Report {
   claim result.incident == incident
+  claim result.priority == priorities_in(incident.notes).last()
   claim (result.standing == :fixed) == ends_fixed(events_of(incident.notes))
   claim every reading in result.readings {
     reading.now == context.now
@@ -67,14 +69,15 @@ pub fn Report.new(incident: Incident, context: Context) -> Report {
       and every known in context.customers { known.handle != owner_of(incident.notes) }
   }
 
-  // Each clock keeps the customer's own hours, and there's one for every target that applies.
+  // Each clock keeps the customer's own hours and target, and each target that applies has one.
   claim if result.customer is some(known) {
     (every reading in result.readings {
       reading.clock.calendar == Calendar { hours: known.hours, zone: context.zone }
+        and target_for(known, incident.notes, reading.goal) == reading.clock.target
     })
       and every goal: Goal {
-        result.readings.any(reading => reading.goal == goal)
-          == (known.target(priority_for(incident.notes, goal), goal) is not none)
+        result.readings.count(reading => reading.goal == goal)
+          == Int(target_for(known, incident.notes, goal) is not none)
       }
   }
 
@@ -85,7 +88,7 @@ pub fn Report.new(incident: Incident, context: Context) -> Report {
   var readings = List<Reading>()
   for goal in Goal.all {
     known = customer else break
-    target = known.target(priority_for(incident.notes, goal), goal) else continue
+    target = target_for(known, incident.notes, goal) else continue
     calendar = Calendar { hours: known.hours, zone: context.zone }
     clock = Clock { calendar, states: incident.states(goal), started: incident.started(), target }
     readings.push(Reading(goal, clock, context.now))
@@ -93,21 +96,7 @@ pub fn Report.new(incident: Incident, context: Context) -> Report {
 
   is_fixed = incident.status().phase == :fixed
   standing = if is_fixed { Standing.fixed } else { standing_of(readings, context) }
-  Report { incident, customer, priority: priority_for(incident.notes, :fix), readings, standing }
-}
-
-// The latest priority sets the target. But a response that was in time doesn't become late because
-// the priority was raised afterward.
-fn priority_for(notes: [Note], goal: Goal) -> Priority? {
-  var priority: Priority? = none
-  for i, note in notes {
-    if note.priority is not none { priority = note.priority }
-    if goal == :response and priority is not none and status_after(notes[..i + 1]).is_answered {
-      break
-    }
-  }
-
-  priority
+  Report { incident, customer, priority: latest_priority(incident.notes), readings, standing }
 }
 
 // A stopped clock has been met or missed already, so it has no deadline to warn of.
