@@ -38,7 +38,11 @@ fn Reading.new(goal: Goal, clock: Clock, now: Minute) -> Reading {
 pub fn Reading.state(self) -> State { @clock.states.at(@now) }
 
 // It's negative once the target has been overrun.
-pub fn Reading.left(self) -> Int { @clock.target - @used }
+pub fn Reading.left(self) -> Int {
+  claim result == @clock.target - @clock.counted_between(@clock.started, @now)
+
+  @clock.target - @used
+}
 
 // These are in order of urgency. An incident without a clock comes before those known to be safe.
 pub type Standing = overdue | due_soon | untimed | on_track | paused | fixed
@@ -81,7 +85,7 @@ pub fn Report.new(incident: Incident, context: Context) -> Report {
       }
   }
 
-  claim result.standing == :fixed or is_warned(result.readings, result.standing, context)
+  claim result.standing == :fixed or result.standing == deserved_standing(result.readings, context)
 
   owner = owner_of(incident.notes)
   customer = copy context.customers.first_where(known => known.handle == owner)
@@ -99,31 +103,50 @@ pub fn Report.new(incident: Incident, context: Context) -> Report {
   Report { incident, customer, priority: latest_priority(incident.notes), readings, standing }
 }
 
+// The clock hasn't stopped, and the minutes that count have used up its target by `minute`. The
+// claims use this and not a deadline, so that they share no slip with the code that finds one.
+spec fn Reading.is_out_by(self, minute: Int) -> Bool {
+  @clock.states.at(@now) != :stopped
+    and @clock.counted_between(@clock.started, minute) >= @clock.target
+}
+
+pub spec fn any_is_out_by(readings: [Reading], minute: Int) -> Bool {
+  any reading in readings { reading.is_out_by(minute) }
+}
+
 // A stopped clock has been met or missed already, so it has no deadline to warn of.
 pub fn Reading.deadline(self) -> Minute? {
+  claim every minute: Minute {
+    (result is some(due) and due <= minute) == @is_out_by(minute)
+  }
+
   if @state() == :stopped { none } else { @runs_out }
 }
 
 fn earliest_deadline(readings: [Reading]) -> Minute? {
+  claim every minute: Minute {
+    (result is some(due) and due <= minute) == any_is_out_by(readings, minute)
+  }
+
   readings.filter_map(reading => reading.deadline()).min()
 }
 
 // No deadline that has come, or is about to, goes without its warning, and no warning is false.
-spec fn is_warned(readings: [Reading], standing: Standing, context: Context) -> Bool {
-  has_come = any reading in readings { reading.deadline() is some(due) and due <= context.now }
-  is_near = any reading in readings {
-    reading.deadline() is some(due) and due <= context.now + context.warning
-  }
-
-  (standing == :overdue) == has_come and (standing == :due_soon) == (is_near and not has_come)
+spec fn deserved_standing(readings: [Reading], context: Context) -> Standing {
+  if any_is_out_by(readings, context.now) { return :overdue }
+  if any_is_out_by(readings, context.now + context.warning) { return :due_soon }
+  if any minute: Minute { any_is_out_by(readings, minute) } { return :on_track }
+  is_paused = any reading in readings { reading.clock.states.at(reading.now) == :paused }
+  if is_paused { :paused } else { :untimed }
 }
 
 fn standing_of(readings: [Reading], context: Context) -> Standing {
-  claim result != :fixed and is_warned(readings, result, context)
+  claim result == deserved_standing(readings, context)
 
+  soon = context.now + context.warning
   if earliest_deadline(readings) is some(due) {
     if due <= context.now { return :overdue }
-    return if due <= context.now + context.warning { :due_soon } else { :on_track }
+    return if due <= soon { :due_soon } else { :on_track }
   }
 
   if readings.any(reading => reading.state() == :paused) { :paused } else { :untimed }
@@ -131,10 +154,24 @@ fn standing_of(readings: [Reading], context: Context) -> Standing {
 
 pub fn Report.is_urgent(self) -> Bool { @standing is :overdue | :due_soon }
 
-pub fn Report.deadline(self) -> Minute? { earliest_deadline(@readings) }
+pub fn Report.deadline(self) -> Minute? {
+  claim every minute: Minute {
+    (result is some(due) and due <= minute) == any_is_out_by(@readings, minute)
+  }
+
+  earliest_deadline(@readings)
+}
 
 // The clock that needs attention first, of those that haven't stopped.
 pub fn Report.pressing(self) -> Reading? {
+  // A card's headline is this clock's, so it has to have the deadline that the card is sorted by.
+  claim result?.deadline() == @deadline()
+  claim if result is some(reading) {
+    @readings.has(reading) and reading.clock.states.at(reading.now) != :stopped
+  } else {
+    every reading in @readings { reading.clock.states.at(reading.now) == :stopped }
+  }
+
   live_ones = @readings.filter(reading => reading.state() != :stopped)
   live_ones.min_by(reading => (reading.runs_out is none, reading.runs_out else reading.left()))
 }

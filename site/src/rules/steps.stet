@@ -11,6 +11,13 @@ pub data Steps<T> { first: T, changes: List<Step<T>> = [] }
 
 // The value during a minute. Of several changes in that minute, the last one holds.
 pub fn Steps.at<T: Copy>(self, minute: Minute) -> T {
+  claim if every step in @changes { minute < step.at } { identical(result, @first) }
+  claim every i, step in @changes {
+    if step.at <= minute and every later in @changes[i + 1..] { minute < later.at } {
+      identical(result, step.value)
+    }
+  }
+
   @changes.last_where(step => step.at <= minute)?.value else @first
 }
 
