@@ -1,8 +1,9 @@
 // The morning's handover: every incident, with the most urgent first.
 import ./incident { untangle }
 import ./note { Note }
-import ./report { Context, Report }
+import ./report { Context, Reading, Report, Standing, any_is_out_by, deserved_standing }
 import ./status { ends_fixed, events_of }
+import ./steps { Minute }
 
 pub data Handover { open: List<Report>, fixed: List<Report> }
 
@@ -30,6 +31,15 @@ pub fn Handover.new(notes: [Note], context: Context) -> Handover {
     every earlier in 0..later { may_precede(result.open[earlier], result.open[later]) }
   }
 
+  // Whatever the standings say, all that have run out of time are at the top.
+  claim every later in 0..result.open.size {
+    every earlier in 0..later {
+      if any_is_out_by(result.open[later].readings, context.now) {
+        any_is_out_by(result.open[earlier].readings, context.now)
+      }
+    }
+  }
+
   incidents = untangle(notes.filter(note => note.at <= context.now))
   var open = List<Report>(), fixed = List<Report>()
   for i, incident in incidents {
@@ -43,6 +53,21 @@ pub fn Handover.new(notes: [Note], context: Context) -> Handover {
   }
 
   open.sort_by(report => report.urgency())
+  prove every report in open {
+    report.standing == deserved_standing(report.readings, context)
+  }
+
+  prove every later in 0..open.size {
+    every earlier in 0..later {
+      may_precede(open[earlier], open[later])
+        and if any_is_out_by(open[later].readings, context.now) {
+          any_is_out_by(open[earlier].readings, context.now)
+        }
+    }
+  } by {
+    urgency_is_sound(open[earlier], open[later], context)
+  }
+
   fixed.sort_by(report => report.incident.started())
   Handover { open, fixed }
 }
@@ -51,19 +76,76 @@ spec fn times_listed(reports: [Report], tag: Text) -> Int {
   reports.count(report => report.incident.tag == tag)
 }
 
+// This is written out here, since the sort takes its order from the type Standing.
+spec fn rank(standing: Standing) -> Int {
+  match standing {
+    :overdue => 1
+    :due_soon => 2
+    :untimed => 3
+    :on_track => 4
+    :paused => 5
+    :fixed => 6
+  }
+}
+
 spec fn may_precede(first: Report, second: Report) -> Bool {
-  if first.standing != second.standing { return Int(first.standing) < Int(second.standing) }
-  if first.deadline() is some(sooner) and second.deadline() is some(later) {
-    return sooner <= later
+  opaque
+  if first.standing != second.standing { return rank(first.standing) < rank(second.standing) }
+  if first.standing == :paused { return has_no_more_left(first.readings, second.readings) }
+  every minute: Minute {
+    if any_is_out_by(second.readings, minute) { any_is_out_by(first.readings, minute) }
+  }
+}
+
+// This compares the clocks that haven't stopped.
+spec fn has_no_more_left(first: [Reading], second: [Reading]) -> Bool {
+  every theirs in second {
+    theirs.clock.states.at(theirs.now) == :stopped or any ours in first {
+      ours.clock.states.at(ours.now) != :stopped and ours.left() <= theirs.left()
+    }
+  }
+}
+
+proof fn urgency_is_sound(first: Report, second: Report, context: Context) {
+  require first.standing == deserved_standing(first.readings, context)
+  require second.standing == deserved_standing(second.readings, context)
+  require first.urgency() <= second.urgency()
+  claim may_precede(first, second)
+  claim if any_is_out_by(second.readings, context.now) {
+    any_is_out_by(first.readings, context.now)
   }
 
-  true
+  deadline_goes_with_standing(first, context)
+  deadline_goes_with_standing(second, context)
+  prove if first.standing == :paused and second.standing == :paused {
+    first.pressing() is some(ours)
+      and second.pressing() is some(theirs)
+      and ours.left() <= theirs.left()
+  }
+}
+
+proof fn deadline_goes_with_standing(report: Report, context: Context) {
+  require report.standing == deserved_standing(report.readings, context)
+  claim (report.deadline() is not none) == (report.standing is :overdue | :due_soon | :on_track)
+  claim (report.standing == :overdue) == any_is_out_by(report.readings, context.now)
+  claim if report.standing == :paused { report.pressing() is not none }
+
+  prove if report.deadline() is some(due) { any_is_out_by(report.readings, due) }
 }
 
 pub fn Handover.all(self) -> List<Report> { @open + @fixed }
 
 // The incidents that have become due soon, or overdue, since an earlier handover.
 pub fn Handover.newly_urgent(self, before: Handover) -> List<Report> {
+  claim every report in result { @open.has(report) }
+  claim every report in @open {
+    spec is_known = any earlier in before.open {
+      earlier.incident.tag == report.incident.tag and earlier.standing == report.standing
+    }
+
+    result.has(report) == (report.standing is :overdue | :due_soon and not is_known)
+  }
+
   was = before.open.map(report => (report.incident.tag, report.standing))
   @open.filter(report => report.is_urgent() and not was.has((report.incident.tag, report.standing)))
 }

@@ -132,9 +132,14 @@ fn earliest_deadline(readings: [Reading]) -> Minute? {
 }
 
 // No deadline that has come, or is about to, goes without its warning, and no warning is false.
-spec fn deserved_standing(readings: [Reading], context: Context) -> Standing {
+pub spec fn deserved_standing(readings: [Reading], context: Context) -> Standing {
+  opaque
   if any_is_out_by(readings, context.now) { return :overdue }
-  if any_is_out_by(readings, context.now + context.warning) { return :due_soon }
+  is_near = any minute: Minute {
+    minute <= context.now + context.warning and any_is_out_by(readings, minute)
+  }
+
+  if is_near { return :due_soon }
   if any minute: Minute { any_is_out_by(readings, minute) } { return :on_track }
   is_paused = any reading in readings { reading.clock.states.at(reading.now) == :paused }
   if is_paused { :paused } else { :untimed }
@@ -143,10 +148,9 @@ spec fn deserved_standing(readings: [Reading], context: Context) -> Standing {
 fn standing_of(readings: [Reading], context: Context) -> Standing {
   claim result == deserved_standing(readings, context)
 
-  soon = context.now + context.warning
   if earliest_deadline(readings) is some(due) {
     if due <= context.now { return :overdue }
-    return if due <= soon { :due_soon } else { :on_track }
+    return if due <= context.now + context.warning { :due_soon } else { :on_track }
   }
 
   if readings.any(reading => reading.state() == :paused) { :paused } else { :untimed }
@@ -170,6 +174,13 @@ pub fn Report.pressing(self) -> Reading? {
     @readings.has(reading) and reading.clock.states.at(reading.now) != :stopped
   } else {
     every reading in @readings { reading.clock.states.at(reading.now) == :stopped }
+  }
+
+  // With no deadline, it's the one with least left.
+  claim if @deadline() is none and result is some(reading) {
+    every other in @readings {
+      other.clock.states.at(other.now) == :stopped or reading.left() <= other.left()
+    }
   }
 
   live_ones = @readings.filter(reading => reading.state() != :stopped)
