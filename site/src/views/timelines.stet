@@ -3,7 +3,7 @@ import ../rules/report { Report }
 import ../state/desk
 import ../state/moment
 import ../wording/format { time_text }
-import ../wording/statements { Statement, full_text }
+import ../wording/statements { in_full }
 import ../wording/timeline { entries_of }
 import ./card { Frame, Sourced }
 import ./lanes { Hours, Legend, Track }
@@ -29,7 +29,7 @@ view Timeline(report: Report) {
         <li class.turning={not entry.note.events.is_empty()}>
           <time>{time_text(entry.note.at, desk.night)}</time>
           <div>
-            <Sourced statement={Statement { text: full_text(entry.note), note: entry.note }}/>
+            <Sourced statement={in_full(entry.note)}/>
             if entry.is_late { <span class="badge">"added late"</span> }
             <small class="then">{entry.then}</small>
           </div>

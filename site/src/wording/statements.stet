@@ -4,10 +4,34 @@ import ../rules/incident { Incident }
 import ../rules/note { Event, Note }
 import ./format { capitalized }
 
-pub data Statement { text: Text, note: Note }
+// Only this file can make one, so no view can put one note's link on another's words.
+pub type Statement { pub readonly text: Text, pub readonly note: Note }
+  claim is_said_by(@text, @note)
+
+// A statement quotes its note, or sums up one that opens an incident, or says that it's empty.
+spec fn is_said_by(text: Str, note: Note) -> Bool {
+  is_quote(text, note.text)
+    or is_quote(text, note.subject)
+    or (note.next_step is some(step) and is_quote(text, step))
+    or (note.events.has(:opened) and is_opening(text, note))
+    or (note.text.is_empty() and text == "Noted")
+    or (note.subject.is_empty() and text == "No description")
+}
+
+// Only the case of the first letter may differ.
+spec fn is_quote(text: Str, words: Str) -> Bool {
+  text == words
+    or (words.bytes.first() is some('a'..='z')
+      and text.bytes == [words.bytes[0] - 32] + words.bytes[1..])
+}
+
+spec fn is_opening(text: Str, note: Note) -> Bool {
+  if note.priority is some(priority) { text == "Opened as P{priority}" } else { text == "Opened" }
+}
 
 pub fn title_of(incident: Incident) -> Statement {
   claim incident.notes.has(result.note)
+  claim result.note.subject.is_empty() or is_quote(result.text, result.note.subject)
 
   note = incident.notes.first_where(one => one.events.has(:opened) and not one.subject.is_empty())
     else incident.notes[0]
@@ -41,11 +65,23 @@ pub fn story_of(incident: Incident) -> List<Statement> {
 pub fn next_step_of(incident: Incident) -> Statement? {
   claim if result is some(statement) { incident.notes.has(statement.note) }
 
+  // It's the latest that any note gives.
+  claim result?.note == incident.notes.filter(note => note.next_step is not none).last()
+  claim if result is some(statement) {
+    statement.note.next_step is some(step) and is_quote(statement.text, step)
+  }
+
   note = try incident.notes.last_where(one => one.next_step is not none)
   Statement { text: capitalized(try note.next_step), note }
 }
 
-pub fn full_text(note: Note) -> Text {
+pub fn in_full(note: Note) -> Statement {
+  claim result.note == note and (note.text.is_empty() or is_quote(result.text, note.text))
+
+  Statement { text: full_text(note), note }
+}
+
+fn full_text(note: Note) -> Text {
   if note.text.is_empty() { "Noted" } else { capitalized(note.text) }
 }
 

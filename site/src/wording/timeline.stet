@@ -10,6 +10,8 @@ pub data Entry { note: Note, is_late: Bool, then: Text }
 
 // The account is the fix clock's, or the response clock's if that's the only one.
 pub fn entries_of(report: Report) -> List<Entry> {
+  claim result.map(entry => entry.note) == report.incident.notes
+
   notes = report.incident.notes
   List.filled_by(notes.size, i => {
     note = notes[i]
