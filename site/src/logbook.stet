@@ -2,7 +2,7 @@
 import ./reading/customers { Directory, read_customers }
 import ./reading/line { Line, read_lines }
 import ./reading/sequence { sequence_cautions }
-import ./rules/handover { Handover }
+import ./rules/handover { Handover, times_listed }
 import ./rules/night { Night, night_of }
 import ./rules/note { Note }
 import ./rules/report { Context, Report }
@@ -13,6 +13,14 @@ import ./shift { Shift }
 pub data Logbook { night: Night, directory: Directory, lines: List<Line>, warning: Int }
 
 pub fn Logbook.new(shift: Shift, zone: Zone) -> Logbook {
+  claim result.night.day == shift.date.day_number() and result.night.zone == zone
+  claim result.warning == shift.warning and result.directory == read_customers(shift.customers)
+
+  // Cautions are added to the lines, and nothing else about them changes.
+  spec as_read = read_lines(shift.notes, result.night, result.directory.handles)
+  claim result.lines.size == as_read.size
+  claim every i, typed in result.lines { typed == Line { ..as_read[i], cautions: typed.cautions } }
+
   night = Night { day: shift.date.day_number(), zone }
   directory = read_customers(shift.customers)
   var lines = read_lines(shift.notes, night, directory.handles)
@@ -36,7 +44,35 @@ pub fn Logbook.is_under_way(self, clock: Minute) -> Bool {
 
 pub fn Logbook.last_noted(self) -> Minute? { @lines.filter_map(line => line.at()).max() }
 
-pub fn Logbook.handover(self, now: Minute) -> Handover { Handover(@notes(), @context(now)) }
+pub fn Logbook.handover(self, now: Minute) -> Handover {
+  // An incident is listed once if a line has a note on it by now, and it has all such notes.
+  claim every tag: Text {
+    times_listed(result.open, tag) + times_listed(result.fixed, tag) == Int(
+      @lines.any(typed => typed.meaning is :note(note) and note.tag == tag and note.at <= now)
+    )
+  }
+
+  claim every report in result.open + result.fixed {
+    every note: Note {
+      report.incident.notes.has(note)
+        == (note.tag == report.incident.tag
+          and note.at <= now
+          and @lines.any(typed => typed.meaning == :note(note)))
+    }
+  }
+
+  // It's judged by this night's own customers, time zone and warning.
+  spec context = Context {
+    customers: @directory.customers,
+    zone: @night.zone,
+    now,
+    warning: @warning,
+  }
+
+  claim every report in result.open + result.fixed { report == Report(report.incident, context) }
+
+  Handover(@notes(), @context(now))
+}
 
 // How a note's incident would stand if the note were added.
 pub fn Logbook.with_note(self, added: Note, now: Minute) -> Report? {
@@ -59,6 +95,12 @@ pub fn Logbook.later_than(self, now: Minute) -> List<Line> {
 pub data Aside { line: Int, at: Minute, text: Text }
 
 pub fn Logbook.asides(self, now: Minute) -> List<Aside> {
+  claim every typed in @lines {
+    if typed.meaning is :aside(at, text) and at <= now and not typed.is_unplaced() {
+      result.has(Aside { line: typed.number, at, text })
+    }
+  }
+
   var found = List<Aside>()
   for typed in @lines {
     if typed.meaning is :aside(at, text) and at <= now and not typed.is_unplaced() {
@@ -67,4 +109,17 @@ pub fn Logbook.asides(self, now: Minute) -> List<Aside> {
   }
 
   found.sorted_by(aside => aside.at)
+}
+
+// A line that isn't in an incident's card is shown somewhere else, so none goes missing.
+pub proof fn every_line_is_shown(book: Logbook, now: Minute, typed: Line) {
+  require book.lines.has(typed)
+
+  spec is_in_card = typed.meaning is :note(note) and note.at <= now
+  spec is_aside = typed.meaning is :aside(at, text)
+    and book.asides(now).has(Aside { line: typed.number, at, text })
+  claim is_in_card or is_aside or book.unplaced().has(typed) or book.later_than(now).has(typed)
+  claim if is_in_card {
+    not book.unplaced().has(typed) and not book.later_than(now).has(typed)
+  }
 }

@@ -45,6 +45,20 @@ pub fn Line.is_unplaced(self) -> Bool {
 
 // Blank lines are left out, but keep their numbers.
 pub fn read_lines(notes: Str, night: Night, handles: [Text]) -> List<Line> {
+  // Each typed line is read once, under its own number.
+  claim every i, typed in notes.lines() {
+    result.count(line => line.number == i + 1) == Int(not tidy(typed).is_empty())
+  }
+
+  claim every line in result {
+    1 <= line.number <= notes.lines().size and line.text == tidy(notes.lines()[line.number - 1])
+  }
+
+  // A link to a note leads to the line that it was read from.
+  claim every line in result {
+    if line.meaning is :note(note) { note.line == line.number }
+  }
+
   var lines = List<Line>()
   for i, typed in notes.lines() {
     text = tidy(typed)
@@ -55,6 +69,9 @@ pub fn read_lines(notes: Str, night: Night, handles: [Text]) -> List<Line> {
 }
 
 pub fn read_line(number: Int, text: Str, night: Night, handles: [Text]) -> Line {
+  claim result.number == number and result.text == text
+  claim if result.meaning is :note(note) { note.line == number }
+
   words = words_of(text)
   (lead, stamp) = find_stamp(words, night) else {
     caution =
@@ -88,6 +105,8 @@ fn meaning_of(
   roles: [Role],
   handles: [Text],
 ) -> Meaning {
+  claim if result is :note(note) { note.line == line and note.at == at }
+
   body_start = roles.find_where(role => role is not :time | :tag(_))
   body = if body_start is some(i) { text_from(text, words, i) } else { "" }
   var note = Note { line, at, tag: "", text: body, subject: subject_of(text, words, roles) }

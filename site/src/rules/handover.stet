@@ -72,7 +72,7 @@ pub fn Handover.new(notes: [Note], context: Context) -> Handover {
   Handover { open, fixed }
 }
 
-spec fn times_listed(reports: [Report], tag: Text) -> Int {
+pub spec fn times_listed(reports: [Report], tag: Text) -> Int {
   reports.count(report => report.incident.tag == tag)
 }
 
