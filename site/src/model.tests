@@ -1,0 +1,224 @@
+// A slow model of the whole handover, written from README.md. It ticks through a drawn night a
+// minute at a time, and shares no code with the page.
+import random
+import ./drawn_night { Client, DrawnNight, Jotting }
+import ./logbook { Logbook }
+import ./rules/report { Report }
+
+pub data Gauge { is_fix: Bool, target: Int, used: Int, runs_out: Int?, is_stopped: Bool }
+
+// What the handover has to say of one incident. `lines` are its notes', in order.
+pub data Card {
+  tag: Text,
+  customer: Text?,
+  priority: Int,
+  standing: Text,
+  gauges: List<Gauge>,
+  lines: List<Int>,
+}
+
+// What an incident's notes have said so far.
+data Heard {
+  owner: Text? = none,
+  priority: Int = 0,
+  first_priority: Int = 0,
+  priority_when_answered: Int? = none,
+  is_waiting: Bool = false,
+  is_fixed: Bool = false,
+}
+
+fn Heard.hear(edit self, jotting: Jotting) {
+  match jotting.naming {
+    :move(name) => @owner = name
+    :at(name) | :bare(name) => if @owner is none { @owner = name }
+    :nobody => {}
+  }
+
+  if jotting.priority > 0 { @priority = jotting.priority }
+  if @first_priority == 0 { @first_priority = jotting.priority }
+  for word in jotting.words {
+    if word is :responded | :fixed and @priority_when_answered is none {
+      @priority_when_answered = @priority
+    }
+
+    match word {
+      :opened => @is_fixed = false
+      :responded => {}
+      :woc => @is_waiting = not @is_fixed
+      :resumed => @is_waiting = false
+      :fixed => (@is_fixed, @is_waiting) = (true, false)
+      :reopened => (@is_fixed, @is_waiting) = (false, false)
+    }
+  }
+}
+
+fn Heard.has_stopped(self, is_fix: Bool) -> Bool {
+  if is_fix { @is_fixed } else { @priority_when_answered is not none }
+}
+
+fn promised(client: Client, priority: Int, is_fix: Bool) -> Int? {
+  for wanted in [priority, 0] {
+    for promise in client.promises {
+      if promise.priority == wanted and promise.is_fix == is_fix { return promise.minutes }
+    }
+  }
+
+  none
+}
+
+fn Heard.target(self, client: Client, is_fix: Bool) -> Int? {
+  if is_fix { return promised(client, @priority, true) }
+  then = @priority_when_answered else @priority
+  if promised(client, then, false) is some(minutes) { return minutes }
+  if then == 0 { promised(client, @first_priority, false) } else { none }
+}
+
+fn serves(client: Client, on_wall: Int) -> Bool {
+  today = on_wall / 1440
+  if client.closed.has(today) { return false }
+  for span in client.spans {
+    for day in today - 1..=today {
+      begins = day * 1440 + span.from
+      is_listed = (day + 3 - span.first_day) % 7 < span.days
+      if is_listed and begins <= on_wall < begins + span.length { return true }
+    }
+  }
+
+  false
+}
+
+// Ticks up to `now`, and then on for as long as the clock is heading for its deadline.
+fn tick(
+  night: DrawnNight,
+  client: Client,
+  own: [Jotting],
+  is_fix: Bool,
+  target: Int,
+  now: Int,
+) -> Gauge {
+  var heard = Heard {}, next = 0, minute = own[0].at, counted = 0, used = 0
+  var runs_out: Int? = none
+  loop {
+    while next < own.size and own[next].at == minute {
+      heard.hear(own[next])
+      next += 1
+    }
+
+    is_stopped = heard.has_stopped(is_fix)
+    is_running = not is_stopped and not heard.is_waiting
+    if minute >= now and (runs_out is not none or not is_running) {
+      return Gauge { is_fix, target, used, runs_out, is_stopped }
+    }
+
+    if is_running and serves(client, night.on_wall(minute)) {
+      counted += 1
+      if minute < now { used += 1 }
+      if counted == target { runs_out = minute + 1 }
+    }
+
+    minute += 1
+  }
+}
+
+pub fn Card.deadline(self) -> Int? {
+  @gauges.filter(gauge => not gauge.is_stopped).filter_map(gauge => gauge.runs_out).min()
+}
+
+fn card_for(night: DrawnNight, own: [Jotting], now: Int) -> Card {
+  var heard = Heard {}
+  for jotting in own { heard.hear(jotting) }
+  client = night.clients.first_where(one => one.name == heard.owner and not one.has_mistake)
+  var gauges = List<Gauge>()
+  for is_fix in [false, true] {
+    if client is some(known) and heard.target(known, is_fix) is some(target) {
+      gauges.push(tick(night, known, own, is_fix, target, now))
+    }
+  }
+
+  (tag, lines) = (own[0].tag, own.map(jotting => jotting.line))
+  var card = Card {
+    tag,
+    customer: client?.name,
+    priority: heard.priority,
+    standing: "",
+    gauges,
+    lines,
+  }
+
+  card.standing = match card.deadline() {
+    _ if heard.is_fixed => "fixed"
+    some(due) if due <= now => "overdue"
+    some(due) if due - now <= night.warning => "due_soon"
+    some(_) => "on_track"
+    none => if gauges.all(gauge => gauge.is_stopped) { "untimed" } else { "paused" }
+  }
+
+  card
+}
+
+const order: List<Text> = ["overdue", "due_soon", "untimed", "on_track", "paused", "fixed"]
+
+// The handover at `now`: the open incidents by urgency, and then the fixed ones by age.
+pub fn model_cards(night: DrawnNight, now: Int) -> List<Card> {
+  so_far = night.jottings.filter(jotting => jotting.at <= now)
+  var cards = List<Card>()
+  for first in so_far {
+    if cards.any(card => card.tag == first.tag) { continue }
+    own = so_far.filter(jotting => jotting.tag == first.tag).sorted_by(jotting => jotting.at)
+    cards.push(card_for(night, own, now))
+  }
+
+  cards.sorted_by(card => {
+    (rank, began) = (order.find(card.standing) else 9, night.jottings[card.lines[0] - 1].at)
+    if card.standing == "fixed" { return (rank, 0, 0, began) }
+    left = card.gauges.filter(one => not one.is_stopped).map(one => one.target - one.used).min()
+    (
+      rank,
+      card.deadline() else (left else 0),
+      if card.priority == 0 { 9 } else { card.priority },
+      began,
+    )
+  })
+}
+
+// The page's own answer, in the model's terms.
+pub fn card_of(report: Report) -> Card {
+  Card {
+    tag: report.incident.tag,
+    customer: report.customer?.handle,
+    priority: report.priority else 0,
+    standing: report.standing.name,
+    gauges: report.readings.map(reading => Gauge {
+      is_fix: reading.goal == :fix,
+      target: reading.clock.target,
+      used: reading.used,
+      runs_out: reading.runs_out,
+      is_stopped: reading.state() == :stopped,
+    }),
+    lines: report.incident.notes.map(note => note.line),
+  }
+}
+
+test "a drawn night's handover agrees with the model" (seed: Int) {
+  night = DrawnNight(seed)
+  book = Logbook(night.shift(), night.zone())
+  var rng = random.stream(seed, 1)
+  for _ in 0..3 {
+    now = night.draw_minute(edit rng)
+    expect book.handover(now).all().map(card_of) == model_cards(night, now)
+  }
+}
+
+// The test above would pass just as well if the nights were all empty.
+test "the drawn nights reach every standing, and the minutes that the clocks repeat" {
+  var standings = List<Text>(), repeated = 0
+  for seed in 0..100 {
+    night = DrawnNight(seed)
+    var rng = random.stream(seed, 1)
+    standings.append(model_cards(night, night.draw_minute(edit rng)).map(card => card.standing))
+    repeated += night.jottings.count(jotting => jotting.text.contains("*"))
+  }
+
+  for standing in order { expect standings.count(one => one == standing) >= 5 }
+  expect repeated >= 5
+}
