@@ -77,6 +77,17 @@ pub fn DrawnNight.new(seed: Int) -> DrawnNight {
   night
 }
 
+// A busy night during which the place's clocks change.
+pub fn night_of_change(place: Place) -> DrawnNight {
+  var seed = 0
+  loop {
+    night = DrawnNight(seed)
+    is_that_night = night.day == (night.change + place.before - 720) / 1440
+    if night.place == place and is_that_night and night.jottings.size >= 15 { return night }
+    seed += 1
+  }
+}
+
 fn draw_client(edit rng: Rng, name: Text, day: Int) -> Client {
   var client = Client { name, spans: [], closed: [], promises: [], has_mistake: rng.chance(0.1) }
   for _ in 0..=rng.below(3) {
