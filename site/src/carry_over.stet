@@ -1,21 +1,70 @@
 // Takes what's unfinished into the next night.
 import ./logbook { Logbook }
 import ./reading/line { Line }
+import ./rules/handover { times_listed }
 import ./rules/night { Night }
 import ./rules/steps { Minute }
 import ./wording/format { stamp_text }
 
 // The notes of every incident that isn't over by `now`, and any lines that couldn't be placed.
 pub fn unfinished_lines(book: Logbook, now: Minute) -> List<Line> {
+  // An open incident takes all of its lines along, once each and in the order that they were typed.
+  claim every report in book.handover(now).open {
+    lines_on(result, report.incident.tag) == lines_on(book.lines, report.incident.tag)
+  }
+
+  // So does one that has a note still to come, and any other that's fixed is left behind.
+  claim every tag: Text {
+    if is_still_to_come(book, tag, now) { lines_on(result, tag) == lines_on(book.lines, tag) }
+  }
+
+  claim every report in book.handover(now).fixed {
+    is_still_to_come(book, report.incident.tag, now)
+      or lines_on(result, report.incident.tag).is_empty()
+  }
+
+  // An open incident could be hiding in a line that couldn't be placed.
+  claim every typed in book.lines { not typed.is_unplaced() or result.has(typed) }
+
   still_to_come = book.later_than(now).filter_map(typed => typed.note()?.tag)
   over = book.handover(now).fixed
     .map(report => report.incident.tag)
     .filter(tag => not still_to_come.has(tag))
-  book.lines.filter(typed => if typed.note() is some(note) {
-    not over.has(note.tag)
+  prove every tag: Text { still_to_come.has(tag) == is_still_to_come(book, tag, now) }
+  prove every report in book.handover(now).open { not over.has(report.incident.tag) } by {
+    prove times_listed(book.handover(now).fixed, report.incident.tag) == 0
+  }
+
+  lines_without(book.lines, over)
+}
+
+// The notes on any other tags, and the lines that couldn't be placed.
+fn lines_without(lines: [Line], tags: [Text]) -> List<Line> {
+  claim every tag: Text {
+    if tags.has(tag) {
+      lines_on(result, tag).is_empty()
+    } else {
+      lines_on(result, tag) == lines_on(lines, tag)
+    }
+  }
+
+  claim every typed in lines { not typed.is_unplaced() or result.has(typed) }
+
+  lines.filter(typed => if typed.note() is some(note) {
+    not tags.has(note.tag)
   } else {
     typed.is_unplaced()
   })
+}
+
+spec fn lines_on(lines: [Line], tag: Text) -> [Line] {
+  lines.filter(typed => typed.meaning is :note(note) and note.tag == tag)
+}
+
+spec fn is_still_to_come(book: Logbook, tag: Text, now: Minute) -> Bool {
+  any typed in book.lines {
+    typed.meaning is :note(note) and note.tag == tag and note.at > now
+  }
 }
 
 // A bare time would move to the new night, so each is given its date.

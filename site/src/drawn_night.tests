@@ -112,7 +112,12 @@ fn draw_client(edit rng: Rng, name: Text, day: Int) -> Client {
 pub fn DrawnNight.draw_minute(self, edit rng: Rng) -> Int {
   noon = @day * 1440 + 720 - @place.before
   is_near_change = noon < @change < noon + 1440 and rng.chance(0.3)
-  quarter = if is_near_change { @change + 15 * (rng.below(13) - 6) } else { noon + 15 * rng.below(96) }
+  quarter = if is_near_change {
+    @change + 15 * (rng.below(13) - 6)
+  } else {
+    noon + 15 * rng.below(96)
+  }
+
   quarter + pick(edit rng, [0, 0, 0, 0, 1, -1])
 }
 
@@ -214,4 +219,12 @@ pub fn DrawnNight.shift(self) -> Shift {
 pub fn DrawnNight.zone(self) -> Zone {
   changes: List<Step<Int>> = [Step { at: @change, value: @place.after }]
   Zone { offsets: Steps { first: @place.before, changes } }
+}
+
+// A night that's over is shown at 07:00, or at its last note if that's later.
+pub fn DrawnNight.end(self) -> Int {
+  seven = (@day + 1) * 1440 + 7 * 60
+  by_old_offset = seven - @place.before
+  handover = if by_old_offset < @change { by_old_offset } else { seven - @place.after }
+  max(handover, @jottings.map(jotting => jotting.at).max() else handover)
 }

@@ -7,6 +7,13 @@ import ./rules/report { Report }
 
 pub data Gauge { is_fix: Bool, target: Int, used: Int, runs_out: Int?, is_stopped: Bool }
 
+pub fn Gauge.shown(self) -> Text { "{spelled(@used)} of {spelled(@target)}" }
+
+fn spelled(minutes: Int) -> Text {
+  if minutes < 60 { return "{minutes}m" }
+  "{minutes / 60}h {minutes % 60}m".replace(" 0m", "")
+}
+
 // What the handover has to say of one incident. `lines` are its notes', in order.
 pub data Card {
   tag: Text,

@@ -1,6 +1,8 @@
 import test_tabs { css, open_tab }
+import ../drawn_night { DrawnNight, Place, date_on, night_of_change }
 import ../example { example_shift }
 import ../helpers { notes, open_live, open_shift, open_tags, verdicts }
+import ../model { model_cards }
 import ../shift { Shift }
 
 with test_tabs
@@ -70,4 +72,19 @@ test "a fixed incident is carried over if it has a note still to come" {
   tab.click("New night")
   tab.click("Start")
   expect notes(tab).size == 3
+}
+
+test "incidents from a night when the clocks changed show the model's figures the next morning" {
+  set_time_limit(120s)
+  night = night_of_change(each(Place.london_autumn, Place.london_spring))
+  tab = open_shift(night.shift(), zone: night.place.zone)
+  tab.click("New night")
+  tab.type("Evening of", "{date_on(night.day + 1)}")
+  tab.click("Start")
+
+  next_morning = DrawnNight { ..night, day: night.day + 1 }.end()
+  open = model_cards(night, next_morning).filter(card => card.standing != "fixed")
+  expect not open.is_empty() and tab.texts(css(".incident .tag")) == open.map(card => card.tag)
+  expect tab.texts(css(".gauge .used"))
+    == open.flat_map(card => card.gauges.map(gauge => gauge.shown()))
 }

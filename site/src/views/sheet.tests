@@ -2,36 +2,21 @@
 import test_tabs { BrowserTab, css }
 import ../drawn_night { DrawnNight, Place, night_of_change }
 import ../helpers { open_shift, open_tags }
-import ../model { Gauge, model_cards }
+import ../model { model_cards }
 
 with test_tabs
-
-fn spelled(minutes: Int) -> Text {
-  if minutes < 60 { return "{minutes}m" }
-  "{minutes / 60}h {minutes % 60}m".replace(" 0m", "")
-}
-
-// A night that's over is shown at 07:00, or at its last note if that's later.
-fn end_of(night: DrawnNight) -> Int {
-  seven = (night.day + 1) * 1440 + 7 * 60
-  by_old_offset = seven - night.place.before
-  handover = if by_old_offset < night.change { by_old_offset } else { seven - night.place.after }
-  max(handover, night.jottings.map(jotting => jotting.at).max() else handover)
-}
-
-fn used(gauge: Gauge) -> Text { "{spelled(gauge.used)} of {spelled(gauge.target)}" }
 
 test "a drawn night's cards show the model's order, figures and deadlines" {
   set_time_limit(120s)
   night = night_of_change(each(Place.all))
   tab = open_shift(night.shift(), zone: night.place.zone)
-  cards = model_cards(night, end_of(night))
+  cards = model_cards(night, night.end())
   expect open_tags(tab) == cards.filter(card => card.standing != "fixed").map(card => card.tag)
 
   for card in cards {
     within = "#incident-{card.tag}"
     expect tab.attribute(css(within), "data-standing") == card.standing
-    expect tab.texts(css("{within} .used")) == card.gauges.map(used)
+    expect tab.texts(css("{within} .used")) == card.gauges.map(gauge => gauge.shown())
     if card.deadline() is some(due) {
       wall = night.on_wall(due)
       clock = "{(wall % 1440 / 60).zero_pad(2)}:{(wall % 60).zero_pad(2)}"
@@ -57,7 +42,7 @@ test "each statement of a drawn night links to the note with its words" {
   set_time_limit(120s)
   night = DrawnNight(each(0..6))
   tab = open_shift(night.shift(), zone: night.place.zone)
-  cards = model_cards(night, end_of(night))
+  cards = model_cards(night, night.end())
   for card in cards { expect are_rightly_linked(tab, card) }
 
   tab.click("Timelines")

@@ -1,0 +1,48 @@
+import random
+import ./drawn_night { DrawnNight, date_on }
+import ./model { Card, card_of, model_cards }
+import ./rules/zone { Zone }
+import ./shift { Shift }
+import ./example { example_shift }
+
+// The night that's so many days on, started at `now` with what's unfinished.
+fn carried(shift: Shift, zone: Zone, now: Minute, days_on: Int) -> Shift {
+  night = Night { day: shift.date.day_number() + days_on, zone }
+  texts = unfinished_lines(Logbook(shift, zone), now).map(typed => redated(typed, night))
+  Shift { ..shift, date: date_on(night.day), notes: texts.join("\n") }
+}
+
+// The model's cards for these incidents, with each note numbered by its place among theirs.
+fn cards_for(night: DrawnNight, tags: [Text], now: Minute) -> List<Card> {
+  kept = night.jottings.filter(jotting => tags.has(jotting.tag))
+  model_cards(night, now).filter(card => tags.has(card.tag)).map(card => Card {
+    ..card,
+    lines: card.lines.map(line => kept.count(jotting => jotting.line <= line)),
+  })
+}
+
+test "each open incident arrives once, and goes on as if the night had never changed" (seed: Int) {
+  night = DrawnNight(seed)
+  var rng = random.stream(seed, 1)
+  now = night.draw_minute(edit rng)
+  open = model_cards(night, now).filter(card => card.standing != "fixed").map(card => card.tag)
+  unfinished = open + night.jottings.filter(one => one.at > now).map(one => one.tag)
+
+  next = carried(night.shift(), night.zone(), now, each(1, 0, -1, 7, 365))
+  after_that = carried(next, night.zone(), now, 1)
+  for shift in [next, after_that] {
+    book = Logbook(shift, night.zone())
+    for minute in [now, now + 1440] {
+      expect book.handover(minute).all().map(card_of) == cards_for(night, unfinished, minute)
+    }
+  }
+}
+
+test "a note that's carried over two years is listed as not counted, and isn't lost" {
+  shift = Shift { ..example_shift, notes: "22:00 #1 opened @kestrel" }
+  expect Logbook(carried(shift, Zone.fixed(0), 0, 730), Zone.fixed(0)).unplaced().is_empty()
+  expect Logbook(carried(shift, Zone.fixed(0), 0, 731), Zone.fixed(0))
+      .unplaced()
+      .map(one => one.text)
+    == ["2027-01-07 22:00 #1 opened @kestrel"]
+}
