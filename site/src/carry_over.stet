@@ -1,6 +1,7 @@
 // Takes what's unfinished into the next night.
 import ./logbook { Logbook }
 import ./reading/line { Line }
+import ./reading/stamp { stamped }
 import ./rules/handover { times_listed }
 import ./rules/night { Night }
 import ./rules/steps { Minute }
@@ -70,7 +71,7 @@ spec fn is_still_to_come(book: Logbook, tag: Text, now: Minute) -> Bool {
 // A bare time would move to the new night, so each is given its date.
 pub fn redated(typed: Line, night: Night) -> Text {
   at = typed.at() else return typed.text
-  typed.pieces
-    .map(piece => if piece.role is :time { stamp_text(at, night) } else { piece.text })
-    .join("")
+  i = typed.pieces.find_where(piece => piece.role is :time) else panic("a timed line has no time")
+  texts = typed.pieces.map(piece => piece.text)
+  texts[..i].join("") + stamped(stamp_text(at, night), texts[i + 1..].join(""))
 }

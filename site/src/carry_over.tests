@@ -38,6 +38,27 @@ test "each open incident arrives once, and goes on as if the night had never cha
   }
 }
 
+// What each line was read as, apart from its number.
+fn meanings(shift: Shift) -> List<(Minute?, Text?, Text?)> {
+  Logbook(shift, Zone.fixed(0)).lines
+    .map(typed => (typed.at(), typed.note()?.tag, typed.note()?.text))
+}
+
+test "a carried note keeps its time and its words, however it was typed" {
+  stamp =
+    each("9am", "9 am", "09:00", "9.00", "12:30pm", "10:14 PM", "24:00", "Wed 0900", "Wed, 9pm")
+  words =
+    each("opened", "PM wants a call", "am on it", "2000 users affected", "Thu is the deadline")
+  notes =
+    each("{stamp} #1 {words}", "#1 {stamp} {words}", "#1 [{stamp}] {words}", "{stamp}, {words} #1")
+  shift = Shift { ..example_shift, notes }
+
+  // After a tag a bare number isn't a time, and such a line is carried as one that has none.
+  has_no_time = notes.starts_with("#1") and stamp is "9 am" | "9.00"
+  expect (meanings(shift)[0].1 is none) == has_no_time
+  expect meanings(carried(shift, Zone.fixed(0), 0, each(0, 1))) == meanings(shift)
+}
+
 test "a note that's carried over two years is listed as not counted, and isn't lost" {
   shift = Shift { ..example_shift, notes: "22:00 #1 opened @kestrel" }
   expect Logbook(carried(shift, Zone.fixed(0), 0, 730), Zone.fixed(0)).unplaced().is_empty()

@@ -4,7 +4,7 @@ import ../rules/night { Night }
 import ../rules/note { Event }
 import ./line { read_line, usual_words }
 import ./shorthand { read_tag }
-import ./stamp { read_stamp }
+import ./stamp { read_stamp, stamped }
 import ./words { Word, words_of }
 
 // Puts `stamp` before a note that has no time. One whose time is mistyped is left to be mended.
@@ -13,7 +13,7 @@ pub fn with_time(text: Str, stamp: Str, night: Night) -> Text {
   words = words_of(text)
   is_botched = words.first().map(word => word.key.size > 2 and word.key[0].is_digit()) == true
     or words[..min(2, words.size)].any(word => word.key[0].is_digit() and word.key.has(':'))
-  if is_timed or is_botched { text } else { "{stamp} {text}" }
+  if is_timed or is_botched { text } else { stamped(stamp, " {text}") }
 }
 
 pub data Suggestion { text: Text, detail: Text = "" }

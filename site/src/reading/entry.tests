@@ -1,3 +1,4 @@
+import ../rules/wall { TimeOfDay }
 import ../rules/zone { Zone }
 
 const first_night = Night { day: 0, zone: Zone.fixed(0) }
@@ -7,6 +8,15 @@ test "only a note with no time is given one" {
   expect with_time(bare, "02:00", first_night) == "02:00 {bare}"
   kept = each("23:00 #7 fixed", "#7 23:00 fixed", "25:10 #7 fixed", "Thu 9:5 #7", "4812 fixed")
   expect with_time(kept, "02:00", first_night) == kept
+}
+
+test "a note that's given the present is read at the present, whatever it begins with" (
+  minute: TimeOfDay,
+) {
+  stamp = "{(minute / 60).zero_pad(2)}:{(minute % 60).zero_pad(2)}"
+  text = each("#7 fixed", "PM approved the change", "am on it #7", "(pm) called", "sat on hold")
+  expect read_line(1, with_time(text, stamp, first_night), first_night, []).at()
+    == first_night.minute_at(minute)
 }
 
 fn offered(text: Str) -> List<Text> {

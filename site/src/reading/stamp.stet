@@ -4,7 +4,7 @@ import ../rules/night { Night }
 import ../rules/steps { Minute }
 import ../rules/wall { Day, WallTime }
 import ./times { read_time, read_weekday }
-import ./words { Word }
+import ./words { Word, words_of }
 
 // A date that's further than this from the night is taken to be a slip of the finger.
 pub const max_days_away = 730
@@ -17,7 +17,7 @@ pub fn read_stamp(words: [Word], night: Night) -> Stamp? {
   first = Int(day is not none)
   typed = (try words.get(first)).key
   digits = typed.strip_suffix("*") else typed
-  half_day = words.get(first + 1)?.key else ""
+  half_day = if words[first].ends_clause { "" } else { words.get(first + 1)?.key else "" }
   with_half = if half_day is "am" | "pm" { read_time("{digits}{half_day}") } else { none }
   time_of_day = with_half else try read_time(digits)
 
@@ -35,6 +35,14 @@ pub fn read_stamp(words: [Word], night: Night) -> Stamp? {
     [_, _] => Stamp { at, size, caution: "{digits} comes twice. For the second, write {digits}*." }
     else => Stamp { at, size, caution: none }
   }
+}
+
+// Puts a time before the rest of a note. A comma keeps the "PM" of "PM called" out of the time.
+pub fn stamped(stamp: Str, rest: Str) -> Text {
+  would_join = words_of(rest).first() is some(word)
+    and word.key is "am" | "pm"
+    and rest[..word.start].is_blank()
+  "{stamp}{if would_join { "," } else { "" }}{rest}"
 }
 
 fn read_day(word: Str, night: Night) -> Day? {

@@ -32,3 +32,18 @@ test "a star picks the second of a repeated time" {
   expect read_stamp(words_of("01:30"), autumn)?.caution
     == "01:30 comes twice. For the second, write 01:30*."
 }
+
+test "a PM after punctuation isn't part of the time" {
+  expect minute_of(each("09:00, PM called", "[09:00] PM called", "09:00 - PM called"))
+    == 8 * 1440 + 540
+}
+
+test "a time that the clocks skip is read as an hour on, and says so" {
+  change = 8 * 1440 + 60
+  offsets = Steps { first: 0, changes: [Step { at: change, value: 60 }] }
+  expect read_stamp(words_of("01:30"), Night { day: 7, zone: Zone { offsets } }) == Stamp {
+    at: change + 30,
+    size: 1,
+    caution: "The clocks skip 01:30, so this is read as an hour on.",
+  }
+}
