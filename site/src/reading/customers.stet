@@ -38,6 +38,9 @@ data Draft {
 type Unreadable { why: Text }
 
 pub fn read_customers(text: Str) -> Directory {
+  // A short name never has two customers' hours and targets to choose from.
+  claim every handle: Text { result.customers.count(one => one.handle == handle) <= 1 }
+
   var drafts = List<Draft>(), is_after_gap = true
   for i, typed in text.lines() {
     line = tidy(typed)
@@ -67,7 +70,14 @@ pub fn read_customers(text: Str) -> Directory {
   }
 
   var directory = Directory {}
-  for draft in drafts { directory.add(draft) }
+  for draft in drafts {
+    invariant every handle: Text {
+      directory.customers.count(one => one.handle == handle) <= Int(directory.handles.has(handle))
+    }
+
+    directory.add(draft)
+  }
+
   directory
 }
 
@@ -137,6 +147,22 @@ fn read_goal(word: Str) -> Goal? {
 }
 
 fn Directory.add(edit self, draft: Draft) {
+  // Only a sound entry makes a customer, who has just what the entry says. Any other is pointed
+  // out.
+  spec is_sound = draft.mistakes.is_empty()
+    and not draft.openings.is_empty()
+    and not old @handles.has(draft.handle)
+  claim if is_sound {
+    @customers.last() is some(added)
+      and @customers == old @customers + [added]
+      and added.handle == draft.handle
+      and added.hours.openings == draft.openings
+      and added.hours.holidays == draft.holidays
+      and added.terms == draft.terms
+  } else {
+    @mistakes.size > old @mistakes.size and every one in @customers { old @customers.has(one) }
+  }
+
   (name, handle) = (draft.name, draft.handle)
   if @handles.has(handle) {
     // A note could mean either of the two, so neither is used.

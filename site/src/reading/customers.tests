@@ -40,3 +40,8 @@ test "neither of two customers with one short name is used" {
 }
 
 test "any text can be read" (text: Text) { _ = read_customers("Acme\n {text}\n{text}") }
+
+test "a target with no length is a mistake, even after a whole one" {
+  directory = read_customers("Acme\n  hours 24/7\n  P1 respond 15m fix")
+  expect directory.customers.is_empty() and directory.mistakes.map(one => one.line) == [3]
+}

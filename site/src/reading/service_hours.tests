@@ -17,3 +17,8 @@ test "hours can pass midnight, or never end" {
 test "hours that would need a guess are refused" {
   expect read(each("", "Mon-Fri", "08:00-18:00", "Mon-Fri 9-5", "Mon 08:00-18:00, Sat")) is none
 }
+
+test "the weekdays and the weekend have names" {
+  expect read("weekdays 08:00-18:00") == read("Mon-Fri 08:00-18:00")
+  expect read("weekends 09:00-13:00") == [(5, 9, 13), (6, 9, 13)]
+}

@@ -10,6 +10,15 @@ pub data Hours { openings: List<Opening>, holidays: List<Day> = [] } where openi
 // The openings for hours that begin on a weekday. If they end no later than they begin, as in
 // 22:00-06:00, they go on past midnight.
 pub fn openings_from(weekday: Weekday, from: TimeOfDay, to: TimeOfDay) -> List<Opening> {
+  // They cover one unbroken run of the week's minutes, from `from` until the clock next shows `to`.
+  spec length = (to - from - 1).floor_mod(minutes_per_day) + 1
+  claim every day: Weekday {
+    every time: TimeOfDay {
+      spec since = ((day - weekday) * minutes_per_day + time - from).floor_mod(7 * minutes_per_day)
+      result.any(one => one.weekday == day and one.from <= time < one.to) == (since < length)
+    }
+  }
+
   if from < to { return [Opening { weekday, from, to }] }
 
   evening = Opening { weekday, from, to: minutes_per_day }

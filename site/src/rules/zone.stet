@@ -31,5 +31,7 @@ pub fn Zone.minutes_showing(self, at: WallTime) -> List<Minute> {
 // The first minute that shows this time. A skipped time is read from a watch that hasn't been put
 // forward yet.
 pub fn Zone.minute_at(self, at: WallTime) -> Minute {
+  claim @minutes_showing(at).is_empty() or @wall_time(result) == at
+
   @minutes_showing(at).first() else (at.minutes() - @offsets.at(at.minutes() - minutes_per_day))
 }
