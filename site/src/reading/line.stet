@@ -107,6 +107,11 @@ fn meaning_of(
 ) -> Meaning {
   claim if result is :note(note) { note.line == line and note.at == at }
 
+  // A status word that was passed over never reaches the note, and one that counts always does.
+  claim if result is :note(note) {
+    every event: Event { note.events.has(event) == roles.has(:event(event)) }
+  }
+
   body_start = roles.find_where(role => role is not :time | :tag(_))
   body = if body_start is some(i) { text_from(text, words, i) } else { "" }
   var note = Note { line, at, tag: "", text: body, subject: subject_of(text, words, roles) }
