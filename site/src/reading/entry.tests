@@ -14,7 +14,14 @@ test "a note that's given the present is read at the present, whatever it begins
   minute: TimeOfDay,
 ) {
   stamp = "{(minute / 60).zero_pad(2)}:{(minute % 60).zero_pad(2)}"
-  text = each("#7 fixed", "PM approved the change", "am on it #7", "(pm) called", "sat on hold")
+  text = each(
+    "#7 fixed",
+    "PM approved the change",
+    "am on it #7",
+    "p.m. run failed",
+    "(pm) called",
+    "sat on hold",
+  )
   expect read_line(1, with_time(text, stamp, first_night), first_night, []).at()
     == first_night.minute_at(minute)
 }

@@ -17,8 +17,8 @@ pub fn read_stamp(words: [Word], night: Night) -> Stamp? {
   first = Int(day is not none)
   typed = (try words.get(first)).key
   digits = typed.strip_suffix("*") else typed
-  half_day = if words[first].ends_clause { "" } else { words.get(first + 1)?.key else "" }
-  with_half = if half_day is "am" | "pm" { read_time("{digits}{half_day}") } else { none }
+  half_day = if words[first].ends_clause { none } else { half_day_in(words[first + 1..]) }
+  with_half = if half_day is some(half) { read_time("{digits}{half}") } else { none }
   time_of_day = with_half else try read_time(digits)
 
   on_wall = if day is some(named) {
@@ -39,10 +39,15 @@ pub fn read_stamp(words: [Word], night: Night) -> Stamp? {
 
 // Puts a time before the rest of a note. A comma keeps the "PM" of "PM called" out of the time.
 pub fn stamped(stamp: Str, rest: Str) -> Text {
-  would_join = words_of(rest).first() is some(word)
-    and word.key is "am" | "pm"
-    and rest[..word.start].is_blank()
+  words = words_of(rest)
+  would_join = half_day_in(words) is not none and rest[..words[0].start].is_blank()
   "{stamp}{if would_join { "," } else { "" }}{rest}"
+}
+
+// Reads am, pm, a.m. or p.m. from the first of these words.
+fn half_day_in(words: [Word]) -> Text? {
+  key = (try words.first()).key
+  if key is "am" | "pm" | "a.m" | "p.m" { key.replace(".", "") } else { none }
 }
 
 fn read_day(word: Str, night: Night) -> Day? {

@@ -11,9 +11,9 @@ fn minute_of(text: Str, night: Night = thursday) -> Minute? {
 
 test "a time is on the evening or the morning of the night" {
   expect minute_of("23:59") == 8 * 1440 - 1
-  expect minute_of("00:00") == 8 * 1440
+  expect minute_of(each("00:00", "12:00 a.m.")) == 8 * 1440
   expect minute_of("12:00") == 7 * 1440 + 720
-  expect minute_of(each("10:14 pm", "22:14 pm report")) == 7 * 1440 + 22 * 60 + 14
+  expect minute_of(each("10:14 pm", "10:14 p.m.", "22:14 pm report")) == 7 * 1440 + 22 * 60 + 14
 }
 
 test "a weekday or a date reaches back before the night" {
