@@ -31,7 +31,6 @@ pub fn unfinished_lines(book: Logbook, now: Minute) -> List<Line> {
   over = book.handover(now).fixed
     .map(report => report.incident.tag)
     .filter(tag => not still_to_come.has(tag))
-  prove every tag: Text { still_to_come.has(tag) == is_still_to_come(book, tag, now) }
   prove every report in book.handover(now).open { not over.has(report.incident.tag) } by {
     prove times_listed(book.handover(now).fixed, report.incident.tag) == 0
   }

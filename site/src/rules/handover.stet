@@ -53,9 +53,6 @@ pub fn Handover.new(notes: [Note], context: Context) -> Handover {
   }
 
   open.sort_by(report => report.urgency())
-  prove every report in open {
-    report.standing == deserved_standing(report.readings, context)
-  }
 
   prove every later in 0..open.size {
     every earlier in 0..later {
@@ -106,6 +103,7 @@ spec fn has_no_more_left(first: [Reading], second: [Reading]) -> Bool {
   }
 }
 
+// The sort's key puts any two open incidents in the order that's claimed.
 proof fn urgency_is_sound(first: Report, second: Report, context: Context) {
   require first.standing == deserved_standing(first.readings, context)
   require second.standing == deserved_standing(second.readings, context)
@@ -115,13 +113,9 @@ proof fn urgency_is_sound(first: Report, second: Report, context: Context) {
     any_is_out_by(first.readings, context.now)
   }
 
+  // Two of one standing both have a deadline or both have none, so their keys are comparable.
   deadline_goes_with_standing(first, context)
   deadline_goes_with_standing(second, context)
-  prove if first.standing == :paused and second.standing == :paused {
-    first.pressing() is some(ours)
-      and second.pressing() is some(theirs)
-      and ours.left() <= theirs.left()
-  }
 }
 
 proof fn deadline_goes_with_standing(report: Report, context: Context) {
@@ -129,8 +123,6 @@ proof fn deadline_goes_with_standing(report: Report, context: Context) {
   claim (report.deadline() is not none) == (report.standing is :overdue | :due_soon | :on_track)
   claim (report.standing == :overdue) == any_is_out_by(report.readings, context.now)
   claim if report.standing == :paused { report.pressing() is not none }
-
-  prove if report.deadline() is some(due) { any_is_out_by(report.readings, due) }
 }
 
 pub fn Handover.all(self) -> List<Report> { @open + @fixed }

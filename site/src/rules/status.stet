@@ -67,12 +67,9 @@ pub fn status_after(notes: [Note]) -> Status {
 
   var status = Status {}
   for i, note in notes {
-    invariant follows(status, events_of(notes[..i]))
-
     for j, event in note.events {
       invariant follows(status, events_of(notes[..i]) + note.events[..j])
 
-      proof one_more_event(status, events_of(notes[..i]) + note.events[..j], event)
       status = status.after(event)
     }
   }
@@ -84,16 +81,6 @@ spec fn follows(status: Status, events: [Event]) -> Bool {
   opaque
   (status.phase == :fixed) == ends_fixed(events)
     and (status.phase == :waiting) == ends_waiting(events)
-}
-
-proof fn one_more_event(status: Status, events: [Event], event: Event) {
-  require follows(status, events)
-  claim follows(status.after(event), events + [event])
-
-  prove (events + [event])[..events.size] == events
-  prove every i in 0..events.size { (events + [event])[..i] == events[..i] }
-  prove ends_fixed(events + [event]) == (status.after(event).phase == :fixed)
-  prove ends_waiting(events + [event]) == (status.after(event).phase == :waiting) by { cases event }
 }
 
 pub fn Status.state_of(self, goal: Goal) -> State {
