@@ -15,8 +15,12 @@ It's written in Stet, whose pages are experimental. It has only been tried in Ch
 
 - **Should shorthand beside another customer's name count?** Today it does, since only the rules for
   "fixed", "resolved", "on hold", "paused" and "closed" were changed. On Northgate's incident, `waiting
-  on @harbour` pauses the clocks, and `@harbour P1 was the same` makes it a P1. Neither moves it, and
-  both get the caution about @harbour.
+  on @harbour` pauses the clocks, `@harbour P1 was the same` makes it a P1, and `same as last week,
+  @harbour fixed` closes it. None moves it, and all get the caution about @harbour. But `harbour
+  replied` ends its wait with no caution. If these are "in passing", they break the second rule below.
+- **Which target judges a response made before any priority was given?** Today it's the customer's
+  target for any priority, so raising the incident to P1 can't turn "met" into "missed". Only if
+  there's no such target is it the first priority that's given afterward.
 - **Should a bare name count after an @name that's no customer's?** Today it doesn't, so `opened
   @nortgate, same as harbour` has "No clock", and isn't given to Harbour. But so has `@sam opened kestrel`.
 
@@ -67,6 +71,9 @@ word that counts. So a colleague's @name is ordinary, and so are the first two w
   other is written with an hour from 13 to 24. So `9:00-5:00` is refused, and the customer's incidents
   show "No clock" until it's `09:00-17:00` or `9am-5pm`. `9:00-17:00` and `22:00-6:00` are fine. In a
   note, `5:00` is five in the morning.
+- **An am or pm straight after a note's time is part of it,** as in `10:14 pm` or `10:14 p.m.`, unless
+  punctuation comes between. So `09:00, PM called` is at nine in the morning. The page adds that comma
+  when it writes a time before such a word.
 
 So these must always hold:
 
@@ -82,31 +89,44 @@ Wording can't settle everything, and these rules have limits:
 
 ## The rules, and what's proved
 
-The proofs cover every call that returns. Unless a row says otherwise, they're about site/src/rules,
-and start from notes and customers that have already been read.
+The proofs cover every call that returns, and none says that a call can't panic. They take the time
+zone as given, and don't say that a line's words, or a customer's, were read rightly.
 
-| Rule | What's proved |
-|-|-|
-| Paused minutes, and minutes outside service hours, never count. | A clock's time used is exactly the number of minutes in which it was running and its customer was in service. Its deadline is the end of the minute that uses up the target. From each note to the next, a clock does what the notes so far say, and it never runs while an incident is waiting or fixed. |
-| A late note takes its place by its stated time, across midnight too. | Each incident has all of its own notes and no others, in order of time. A time before noon falls on the day after a time from noon on. |
-| Every open incident is in the handover exactly once. | Each tag with a note up to the handover's minute is listed once, as open or as fixed. It's only listed as fixed if one of its notes says so. |
-| The most urgent come first. | The order is overdue, due soon, no clock, on track and paused, and by deadline within each. An open incident is overdue or due soon just when a clock that hasn't stopped says so. |
-| Each statement is linked to its note. | Each one carries a note of its own incident, and every note with a status word gets one. (This is in site/src/wording.) |
-| Naming another customer doesn't take an incident over. | The latest move holds. With none, it's the first customer named, unless an @name that's no customer's comes earlier. Once an incident has a customer, no later note but a move changes that. Its clocks are that customer's, and it has none if that customer's entry was left out. Finding a note's names, telling whether it's a move, and leaving out an entry with a mistake are only tested. |
-| A qualified "fixed" doesn't close an incident. | No word is read as a fix if an ordinary word follows it in its clause. Where clauses end, which words are ordinary, and that a plain fix does count are only tested. (This is in site/src/reading.) |
+| Rule | What's proved | Where the proof stops |
+|-|-|-|
+| Paused minutes, and minutes outside service hours, never count. | A clock's time used is exactly the number of minutes in which it was running and its customer was in service. Its deadline is the end of the minute that uses up the target. From each note to the next, a clock does what the notes so far say, and it never runs while an incident is waiting or fixed. A span of hours covers just the minutes from its start to its end, past midnight too. | Reading the hours and closed days is only tested. |
+| The notes say when an incident is fixed or waiting. | It's fixed just when a "fixed" has no "opened" or "reopened" after it, so a last "fixed" closes it. It's waiting just when it was put on hold while open, and hasn't been resumed, fixed or reopened since. Its response clock stops at the first "responded" or "fixed". | Finding the status words in a line is only tested. |
+| Each clock has its customer's target. | There's one clock for each target that applies. It's the customer's target for the latest priority, or else the one for any priority. A response that's been made is judged by the priority it had then (for none, see the open questions), and once it has a target no later priority changes that. | Reading targets and priorities is only tested. |
+| A late note takes its place by its stated time, across midnight too. | Each incident has all of its own notes and no others, in order of time, and its clocks start at the earliest. A time before noon falls on the day after a time from noon on. | Reading a time, and finding its real minute when the clocks change, are only tested. |
+| Every open incident is in the handover exactly once. | Each line that isn't blank is read once. Each tag with a note up to the handover's minute is listed once, and as open unless it's fixed. A line that's in no incident is listed as not counted, or among the other notes. | Trimming a line, reading its tag and drawing the lists are only tested. |
+| Deadlines are warned of. | An open incident is overdue just when a clock that hasn't stopped has used up its target, and otherwise due soon just when one will within the warning time. Failing that it's on track if one ever will, or else paused if one is paused, or else has no clock. The clock chosen for its headline has its earliest deadline. Those picked for a notice are the ones that have become due soon or overdue. | The headline's words, and showing a notice as time passes, are only tested. |
+| The most urgent come first. | The order is overdue, due soon, no clock, on track and paused. Within each it's by deadline, or for paused ones by the least time left. None that has run out of time is below one that hasn't. | The order of ties, by priority and then age, and of fixed incidents is only tested. |
+| Each statement is linked to its note. | Each one quotes the note that it carries, or says that this note opened the incident, with its priority, or has no words. That note is one of its own incident's, and has the number of the line it was read from. Every note with a status word gets a statement, and "Next" is the latest next step. | Cutting a note's words, title and next step out of its line, and putting the number beside the words, are only tested. |
+| Open incidents are carried over. | The lines picked for a new night have all of each open incident's notes, once each and in order. So it is for an incident with a note still to come, and any other that's fixed is left behind. Lines that couldn't be placed are picked too. | Telling that a line couldn't be placed, and giving the lines their dates, are only tested. So is that each incident then has the same customer and time used. |
+| Naming another customer doesn't take an incident over. | The latest move holds. With none, it's the first customer named, unless an @name that's no customer's comes earlier. Once an incident has a customer, no later note but a move changes that. Its clocks are that customer's. | Finding a note's names, and telling whether it's a move, are only tested. So is that a name in passing leaves its clocks and its place alone. |
+| Hours that are refused never give a deadline. | An entry with a mistake or no hours makes no customer, and is pointed out. No two customers have one short name. An incident whose customer was left out has no clock. | Cutting the text into entries, and finding their mistakes, are only tested. |
+| A qualified "fixed" doesn't close an incident. | No word is read as a fix if an ordinary word follows it in its clause. A note has just the status words that were found to count. | Where clauses end, which words are ordinary, and that a plain "fixed" is found to count are only tested. |
 
-These are only tested:
+Most of what's only tested is checked against a model, in site/src/model.tests, that shares no code
+with the page and ticks through every minute. It's given drawn nights, typed out as text, with three
+customers, their hours, closed days and targets, and five incidents with priorities, pauses and moves.
+Most are near a real change of the clocks.
 
-- The rest of reading the text: times, tags, status words, hours and targets. A generated test compares
-  the path from typed text to time used and deadlines with a model that ticks through every minute.
-- The cautions, choosing an incident's priority and target, the order of paused incidents and of
-  ties, and those changes of status that the table doesn't mention.
-- Finding the device's time zone, and turning a typed time into a real one when the clocks change.
-- All that's drawn, worded, saved, carried over, copied or printed.
+- Each incident's customer, priority, targets, time used, deadlines, standing and place must be the model's.
+- After being carried over once or twice, each must still be the model's, as if the night had never changed.
+- A few such nights are read back from the page in Chromium, in their real time zones.
+
+Everyday wording, and the cautions about it, have drawn tests of their own. The other cautions, and
+the rest of what's drawn, worded, saved, copied or printed, have example tests.
+
+No rule above rests on a check at run time. An index or a sum that the compiler couldn't prove safe
+has a guard, which panics if it fails.
 
 ## Where the brief was silent
 
 - **A night runs from noon to noon.** Earlier notes take a weekday or a date, up to two years away.
+  A note that's carried further than that is listed as not counted.
+- **A closed day runs from midnight to midnight,** even where the hours run overnight.
 - **Times and service hours are in the device's time zone.** A night when the clocks change is counted
   in real minutes, and `01:30*` is the second 01:30.
 - **There are two clocks,** to respond and to fix. Both start at the incident's earliest note. Only
@@ -125,8 +145,8 @@ These are only tested:
 ## The code
 
 In site/src, rules/ has the clocks and the handover, reading/ reads typed text, and wording/ writes
-the answers. None of those has vars or views. state/ has what's saved and what's showing, and views/
-draws it.
+the answers. None of those has vars or views, and each claim is beside the code that it's about.
+state/ has what's saved and what's showing, and views/ draws it.
 
 The page uses Stet's look, icons, panes, code field, undo, tabs, dialog, toasts, tooltips and combobox.
 It leaves extra/data_table, since the handover is cards in one order that mustn't be sorted or filtered
