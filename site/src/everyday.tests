@@ -52,6 +52,20 @@ test "a fix that its clause goes on to qualify leaves the incident open" {
   expect card(book) == still_overdue and cautions(book) == [(3, not_fixed)]
 }
 
+test "a bracket or a quote doesn't hide what qualifies a fix" {
+  book = with_third(
+    each(
+      "ISP says \"resolved\" but the tills are down",
+      "not \"fixed\"",
+      "not (yet) fixed",
+      "fixed (one of three)",
+      "same as #2 [fixed]",
+      "closed (the port)",
+    )
+  )
+  expect card(book) == still_overdue and cautions(book) == [(3, not_fixed)]
+}
+
 test "a plain fix closes the incident" {
   third = each(
     "#1 fixed",
