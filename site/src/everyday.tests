@@ -228,6 +228,22 @@ test "a fix counts unless an ordinary word follows in its clause" (rest: Parts, 
   expect is_passed_over(book, "fixed") == not is_fixed
 }
 
+test "brackets or quotes never change whether a note is a fix" (earlier: Parts, later: Parts) {
+  word = each("fixed", "resolved", "closed")
+  parts = earlier.map(part => Text(part.text)) + [Text(word)] + later.map(part => Text(part.text))
+  (open, close) = each(("(", ")"), ("[", "]"), ("\"", "\""))
+  bare = morning(with_third(parts.join(" "))).open.size
+
+  for first in 0..parts.size {
+    for last in first..parts.size {
+      var marked = copy parts
+      marked[first] = "{open}{marked[first]}"
+      marked[last] = "{marked[last]}{close}"
+      expect morning(with_third(marked.join(" "))).open.size == bare
+    }
+  }
+}
+
 test "a lone word counts unless an ordinary one is before it" (earlier: Parts, later: Parts) {
   (word, usual_words, standing) = each(
     ("on hold", "waiting on customer", Standing.paused),
