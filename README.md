@@ -55,6 +55,8 @@ word that counts. So a colleague's @name is ordinary, and so are the first two w
   fixed` and `fixed, renewed the certificate` close an incident. `fixed one of the three tills`, `fixed
   by a restart`, `not fixed`, `fixed?` and `fixed, still slow` don't. After a remark, a "now" or
   another status word, one must also end its clause or have "now" straight after it.
+- **A bracket or a quote doesn't end the clause of a "fixed", "resolved" or "closed".** So `not (yet)
+  fixed`, `fixed (one of three)` and `ISP says "resolved"` leave an incident open.
 - **"On hold", "paused" and "closed" count only as a whole clause, with no ordinary word before them
   in the note.** `responded, on hold` and `on hold, site is locked` pause the clocks. `called ISP, on
   hold` doesn't, and `checked port 443: closed` doesn't close the incident.
@@ -84,7 +86,7 @@ So these must always hold:
 
 Wording can't settle everything, and these rules have limits:
 
-- `DNS: resolved` still closes an incident, and so does `fixed (one of three)`.
+- `DNS: resolved` still closes an incident, and so does `fixed, but only one till`.
 - `09:00-05:00` still runs overnight.
 
 ## The rules, and what's proved

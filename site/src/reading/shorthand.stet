@@ -73,11 +73,11 @@ fn is_number(text: Str) -> Bool {
 pub fn roles_of(words: [Word], handles: [Text]) -> List<Role> {
   claim result.size == words.size
 
-  // No fix counts if its clause goes on to qualify it.
+  // No fix counts if its clause goes on to qualify it, even in brackets.
   claim every fix in 0..words.size {
     every later in fix + 1..words.size {
       if result[fix] == :event(:fixed) and is_ordinary(words[later], result[later], handles) {
-        any end in fix..later { words[end].ends_clause }
+        any end in fix..later { words[end].has_stop }
       }
     }
   }
@@ -93,10 +93,10 @@ pub fn roles_of(words: [Word], handles: [Text]) -> List<Role> {
   roles
 }
 
-// Whether an ordinary word follows the one at `at`, in its clause.
+// Whether an ordinary word follows the one at `at`, before the next stop.
 fn is_qualified(at: Size, words: [Word], roles: [Role], handles: [Text]) -> Bool {
   for later in at + 1..words.size {
-    if words[later - 1].ends_clause { return false }
+    if words[later - 1].has_stop { return false }
     if is_ordinary(words[later], roles[later], handles) { return true }
   }
 
@@ -107,23 +107,28 @@ fn is_qualified(at: Size, words: [Word], roles: [Role], handles: [Text]) -> Bool
 fn roles_in_order(words: [Word], handles: [Text]) -> List<Role> {
   claim result.size == words.size
 
-  var roles = List<Role>(), is_clause_start = true
+  // A fix has to follow a stop, or "not (yet) fixed" would count.
+  var roles = List<Role>(), is_clause_start = true, follows_stop = true
   while roles.size < words.size and not roles.has(:next) {
     rest = words[roles.size..]
     if phrase_at(rest, handles) is some(phrase) {
       size = phrase.words.words().list().size
-      counts = is_clause_start
+      counts = (if phrase.event == :fixed { follows_stop } else { is_clause_start })
         and is_meant(phrase, rest[size - 1..], roles)
         and not (phrase.stands_alone and has_ordinary_word(words, roles, handles))
       roles.grow_by(size, if counts { :event(phrase.event) } else { :doubtful(phrase.event) })
-      is_clause_start = counts
+      if not counts { (is_clause_start, follows_stop) = (false, false) }
     } else {
       role = role_of(rest[0], roles, handles, is_clause_start)
-      if role is :plain and not is_lead_in(rest) { is_clause_start = false }
+      if role is :plain and not is_lead_in(rest) {
+        (is_clause_start, follows_stop) = (false, false)
+      }
+
       roles.push(role)
     }
 
     if words[roles.size - 1].ends_clause { is_clause_start = true }
+    if words[roles.size - 1].has_stop { follows_stop = true }
   }
 
   roles.grow_by(words.size - roles.size, :plain)
@@ -218,7 +223,12 @@ fn is_phrase_word(key: Str) -> Bool {
 // `from_last` has the phrase's last word and all those after it. A wrong fix would take an open
 // incident out of the handover, so a fix gets the least benefit of the doubt.
 fn is_meant(phrase: Phrase, from_last: [Word], before: [Role]) -> Bool {
-  clause_end = from_last.find_where(word => word.ends_clause) else 0
+  clause_end = from_last.find_where(word => if phrase.event == :fixed {
+    word.has_stop
+  } else {
+    word.ends_clause
+  }) else 0
+
   if from_last[clause_end].is_asked { return false }
   if phrase.stands_alone and clause_end > 0 { return false }
   if phrase.event != :fixed { return true }

@@ -3,9 +3,19 @@ import unicode
 
 const separators = ascii_set(" \t,;")
 const punctuation = ascii_set(".:!?()[]\"-|>")
+const wrapping = ascii_set(" \t()[]\"")
 
-// `start` and `end` are offsets in the line, and `key` is the word in lower case.
-pub data Word { key: Text, start: Size, end: Size, ends_clause: Bool, is_asked: Bool }
+// `start` and `end` are offsets in the line, and `key` is the word in lower case. It
+// `has_stop` if its clause is ended by more than a bracket or a quote, which a sentence can go
+// past.
+pub data Word {
+  key: Text,
+  start: Size,
+  end: Size,
+  ends_clause: Bool,
+  has_stop: Bool,
+  is_asked: Bool,
+}
 
 pub fn words_of(line: Str) -> List<Word> {
   bounds = word_bounds(line)
@@ -17,6 +27,7 @@ pub fn words_of(line: Str) -> List<Word> {
       start,
       end,
       ends_clause: i == bounds.size - 1 or not gap.is_blank(),
+      has_stop: i == bounds.size - 1 or not gap.bytes.all(byte => wrapping.has(byte)),
       is_asked: gap.has('?'),
     }
   })
@@ -44,5 +55,6 @@ expect words_of("[22:14] INC-7: Café down,fixed?").map(word => word.key)
   == ["22:14", "inc-7", "café", "down", "fixed"]
 
 expect words_of("a b, c — d e").map(word => word.ends_clause) == [false, true, true, false, true]
+expect words_of("a (b), c [d] e").map(word => word.has_stop) == [false, true, false, false, true]
 expect words_of("fixed? yes").map(word => word.is_asked) == [true, false]
 expect words_of(" - ... ").is_empty()

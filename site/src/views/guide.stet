@@ -57,7 +57,7 @@ pub view Guide() {
     <p>
       <b>"Fixed"</b> " and " <b>"resolved"</b>
       " count only when no ordinary word follows in their clause. So write “fixed, restarted it”, "
-      "and not “fixed by a restart”."
+      "and not “fixed by a restart” or “fixed (restarted it)”."
     </p>
     <p>
       <b>"On hold"</b> ", " <b>"paused"</b> " and " <b>"closed"</b>
