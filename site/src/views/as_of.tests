@@ -50,3 +50,10 @@ test "notes that are all hours ahead are shown, and not waited for" {
   tab = open_live("11:00 #1 opened @kestrel")
   expect tab.texts(css(".as-of b")) == ["11:00"] and open_tags(tab) == ["#1"]
 }
+
+test "a reminder for later doesn't stop the warnings for an incident that was carried over" {
+  tab = open_live("Sun 10:02 #1 opened @northgate P3, responded\n11:30 planned reboot")
+  expect tab.texts(css(".as-of b")) == ["09:00"]
+  wait(2m + 5s)
+  expect tab.count(css(".toast"), showing: "#1: Fix due 10:02") == 1
+}

@@ -14,6 +14,14 @@ test "a note with no time gets the present, and is there after a reload" {
   expect verdicts(tab) == ["Response due 09:22"]
 }
 
+test "a reminder for later in the night doesn't take the present from the next note" {
+  tab = open_live("")
+  add_note(tab, "11:30 planned reboot")
+  add_note(tab, "#1 opened kestrel P1")
+  expect notes(tab) == ["11:30 planned reboot", "09:00 #1 opened kestrel P1"]
+  expect verdicts(tab) == ["Response due 09:15"]
+}
+
 test "late notes on both sides of midnight move the deadline" {
   tab = open_live("23:00 #1 opened @northgate P3, responded")
   add_note(tab, "00:20 #1 customer replied")
