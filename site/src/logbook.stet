@@ -38,6 +38,13 @@ const clock_slack = 15
 // Whether the night is being worked now, or waited for. It isn't if all its notes are hours ahead,
 // as when someone tries the page out in the afternoon.
 pub fn Logbook.is_under_way(self, clock: Minute) -> Bool {
+  // Until the night is over, the clocks of an incident that has begun are always being watched.
+  claim if night_of(@night.zone.wall_time(clock)) <= @night.day {
+    every typed in @lines {
+      if typed.meaning is :note(note) and note.at <= clock { result }
+    }
+  }
+
   first = @lines.filter_map(line => line.at()).filter(at => @night.holds(at)).min() else clock
   night_of(@night.zone.wall_time(clock)) <= @night.day and first <= clock + clock_slack
 }

@@ -1,5 +1,7 @@
 import test_tabs { css, open_tab, wait }
-import ../helpers { add_note, notes, open_live, open_tags, verdicts }
+import time
+import ../helpers { add_note, notes, open_live, open_shift, open_tags, verdicts }
+import ../shift { Shift }
 
 with test_tabs
 
@@ -20,6 +22,17 @@ test "a reminder for later in the night doesn't take the present from the next n
   add_note(tab, "#1 opened kestrel P1")
   expect notes(tab) == ["11:30 planned reboot", "09:00 #1 opened kestrel P1"]
   expect verdicts(tab) == ["Response due 09:15"]
+}
+
+test "a note with no time gets the present, whichever night is open and whatever it has" {
+  (month, day, present) =
+    each((2, 27, "2027-03-01 09:00"), (2, 28, "09:00"), (3, 1, "2027-03-01 09:00"))
+  date = time.Date.of(2027, month, day) else panic("no such date")
+  earlier = each("", "22:00 #1 opened", "11:30 reboot", "Wed 09:00 #1 opened\n11:30 reboot")
+  tab = open_shift(Shift { date, notes: earlier })
+  if each(false, true) { tab.click("Handover at 07:00") }
+  add_note(tab, "#2 opened")
+  expect notes(tab).last() == "{present} #2 opened" and open_tags(tab).has("#2")
 }
 
 test "late notes on both sides of midnight move the deadline" {
