@@ -33,7 +33,8 @@ The first visit shows an example night. Choose **Start your own**, and type your
       closed 2027-12-27
       P1 respond 30m fix 4h
 
-Then add **Notes**, in any order. One with no time gets the present. **Shorthand** has all the words.
+Then add **Notes**, in any order. One with no time gets the present, or in the example night the
+minute that's showing. **Shorthand** has all the words.
 
     22:14 INC-4812 opened @harbour P1 X-ray viewer won't load
     22:21 INC-4812 responded, waiting on customer for a screenshot
@@ -128,6 +129,8 @@ has a guard, which panics if it fails.
 
 - **A night runs from noon to noon.** Earlier notes take a weekday or a date, up to two years away.
   A note that's carried further than that is listed as not counted.
+- **The handover follows the present until noon.** If the night is over, or all its notes are more than
+  15 minutes ahead, it's as of the handover time or the last note, and no notices are raised.
 - **A closed day runs from midnight to midnight,** even where the hours run overnight.
 - **Times and service hours are in the device's time zone.** A night when the clocks change is counted
   in real minutes, and `01:30*` is the second 01:30.

@@ -45,8 +45,9 @@ pub fn Logbook.is_under_way(self, clock: Minute) -> Bool {
     }
   }
 
-  first = @lines.filter_map(line => line.at()).filter(at => @night.holds(at)).min() else clock
-  night_of(@night.zone.wall_time(clock)) <= @night.day and first <= clock + clock_slack
+  times = @lines.filter_map(line => line.at())
+  is_trial = times.any(at => @night.holds(at)) and times.all(at => at > clock + clock_slack)
+  not is_trial and not @night.is_over(clock)
 }
 
 pub fn Logbook.last_noted(self) -> Minute? { @lines.filter_map(line => line.at()).max() }

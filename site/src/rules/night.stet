@@ -37,3 +37,5 @@ pub fn night_of(at: WallTime) -> Day {
 pub fn Night.minute_at(self, time: TimeOfDay) -> Minute { @zone.minute_at(@place(time)) }
 
 pub fn Night.holds(self, minute: Minute) -> Bool { night_of(@zone.wall_time(minute)) == @day }
+
+pub fn Night.is_over(self, minute: Minute) -> Bool { night_of(@zone.wall_time(minute)) > @day }

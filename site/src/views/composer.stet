@@ -18,7 +18,9 @@ import ./log { Caution, Shorthand }
 var draft = ""
 var was_refused = false
 
-live stamp = stamp_text(if moment.is_live { moment.clock } else { moment.now }, desk.night)
+// A note that's tried on the example belongs in that night, and not weeks after it.
+live is_in_example = desk.shift.is_example and not moment.is_live
+live stamp = stamp_text(if @is_in_example { moment.now } else { moment.clock }, desk.night)
 
 // A batch of pasted lines isn't about the present, so only a single note is given the time.
 live entries: List<Line> = {

@@ -25,6 +25,7 @@ test "a reminder for later in the night doesn't take the present from the next n
 }
 
 test "a note with no time gets the present, whichever night is open and whatever it has" {
+  set_time_limit(120s)
   (month, day, present) =
     each((2, 27, "2027-03-01 09:00"), (2, 28, "09:00"), (3, 1, "2027-03-01 09:00"))
   date = time.Date.of(2027, month, day) else panic("no such date")

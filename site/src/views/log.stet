@@ -2,7 +2,6 @@
 import icons { Icon }
 import ../reading/line { Line, Piece, read_line }
 import ../reading/words { tidy }
-import ../rules/night { night_of }
 import ../state/desk
 import ../state/moment
 import ../state/screen
@@ -43,7 +42,7 @@ view Notice() {
       "This is an example night. Try adding a note below."
       <button class="small" on.click={screen.show_form(:new_night)}>"Start your own"</button>
     </p>
-  } else if night_of(desk.night.zone.wall_time(moment.clock)) > desk.night.day {
+  } else if desk.night.is_over(moment.clock) {
     <p class="notice">
       "This night ended on {day_text(desk.night.day + 1)}."
       <button class="small" on.click={screen.show_form(:new_night)}>"Start the next"</button>
