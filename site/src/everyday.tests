@@ -124,6 +124,27 @@ test "another customer in passing doesn't take the incident" {
   expect cautions(book) == [(3, stays("#1", "Northgate Logistics", "harbour"))]
 }
 
+test "what another customer did doesn't close, pause or raise the incident" {
+  book = with_third(
+    each(
+      "same as last week, @harbour fixed",
+      "harbour fixed",
+      "waiting on @harbour",
+      "waiting on harbour",
+      "@harbour P1 was the same",
+    )
+  )
+  expect card(book) == still_overdue and not cautions(book).is_empty()
+}
+
+test "another customer's reply doesn't end the wait" {
+  book = book_of("{tills}\n22:30 #1 woc\n23:00 #1 harbour replied")
+  expect card(book) == "Northgate Logistics: Fix clock paused, 30m of 8h"
+  expect cautions(book) == [
+    (4, "This wasn't read as “customer replied”. If you meant that, give it a note of its own."),
+  ]
+}
+
 test "a note with only an @name moves the incident, for all the time used" {
   book = with_third(each("@harbour", "@harbour P2", "P2 @Harbour."))
   expect card(book) == "Harbour Dental: Fix due Fri 16:00, 0m of 8h" and cautions(book).is_empty()

@@ -58,6 +58,7 @@ test "a note's caution is in the preview, and then in the list" {
   (text, caution) = each(
     ("fixed one till", "This wasn't read as “fixed”."),
     ("called ISP, on hold", "This wasn't read as “waiting on customer”."),
+    ("harbour fixed", "This wasn't read as “fixed”."),
     ("like the @harbour outage", "#1 stays with Northgate Logistics."),
   )
   tab = open_live("00:00 #1 opened @northgate P2, responded")
