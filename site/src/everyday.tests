@@ -369,6 +369,32 @@ test "a customer in passing changes nothing in the example night's handover" {
     == figures(book_of(example_shift.notes))
 }
 
+// What may stand on either side of a name.
+table Beside | text: Str {
+  fixed      | "fixed"
+  closed     | "closed"
+  replied    | "replied"
+  waiting_on | "waiting on"
+  on_hold    | "on hold"
+  resumed    | "resumed"
+  reopened   | "reopened"
+  priority   | "P1"
+  own_name   | "@northgate"
+  comma      | ","
+}
+
+type Besides = List<Beside> where it.size <= 2
+
+test "another customer's name does no more than a vendor's" (earlier: Besides, later: Besides) {
+  name = each("@harbour", "Harbour", "acme")
+  so_far = "22:00 #1 opened @northgate P2\n22:30 #1 {each("checking", "woc", "fixed")}"
+  lead = "{so_far}\n23:00 #1 {earlier.map(one => one.text).join(" ")}"
+
+  // The remark keeps the note from being a move.
+  rest = "{later.map(one => one.text).join(" ")}, see above"
+  expect figures(book_of("{lead} {name} {rest}")) == figures(book_of("{lead} Cisco {rest}"))
+}
+
 // A way to write a time. `hour` is the number as it's written.
 data Written { text: Text, hour: Int, is_short: Bool }
 
