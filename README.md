@@ -13,11 +13,9 @@ It's written in Stet, whose pages are experimental. It has only been tried in Ch
 
 ## Open questions
 
-- **Should shorthand beside another customer's name count?** Today it does, since only the rules for
-  "fixed", "resolved", "on hold", "paused" and "closed" were changed. On Northgate's incident, `waiting
-  on @harbour` pauses the clocks, `@harbour P1 was the same` makes it a P1, and `same as last week,
-  @harbour fixed` closes it. None moves it, and all get the caution about @harbour. But `harbour
-  replied` ends its wait with no caution. If these are "in passing", they break the second rule below.
+- **Is only the incident's own customer exempt from being an ordinary word?** The wording rules exempt
+  "a customer's name", but then `harbour fixed` would close Northgate's incident, against the second
+  rule that must always hold. So today any other customer's name is ordinary.
 - **Which target judges a response made before any priority was given?** Today it's the customer's
   target for any priority, so raising the incident to P1 can't turn "met" into "missed". Only if
   there's no such target is it the first priority that's given afterward.
@@ -49,8 +47,9 @@ as it becomes due soon or overdue. **New night** carries the open incidents over
 
 A status word only counts at the start of a clause, and a clause ends at punctuation such as a comma,
 a colon, a dash or a bracket. One that's passed over gets a caution, in the preview and in the list of
-notes. Every word is *ordinary* except the tag, a customer's short name, a priority, "now" and a status
-word that counts. So a colleague's @name is ordinary, and so are the first two words of "raised to P1".
+notes. Every word is *ordinary* except the tag, the short name of the incident's customer, a priority,
+"now" and a status word that counts. So a colleague's @name is ordinary, and so are the first two words
+of "raised to P1".
 
 - **"Fixed" and "resolved" count only when no ordinary word follows in their clause.** `new cable,
   fixed` and `fixed, renewed the certificate` close an incident. `fixed one of the three tills`, `fixed
@@ -68,6 +67,8 @@ word that counts. So a colleague's @name is ordinary, and so are the first two w
   for all the time used. Any other note with a different customer's @name gets a caution that says who
   keeps the incident and how to move it. A note from before a move isn't cautioned for naming the
   customer of its own time.
+- **Another customer's name is an ordinary word.** On Northgate's incident, `harbour fixed`, `waiting on
+  @harbour` and `@harbour P1 was the same` change nothing.
 - **An @name that's no customer's** never takes an incident, and at the start of a clause it gets a
   caution. It may be a slip for a customer, so a bare name that comes after it isn't taken instead.
 - **A span of hours is a mistake if either time has a one-digit hour without am or pm,** unless the

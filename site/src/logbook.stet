@@ -1,8 +1,9 @@
 // A shift once its text has been read, from which the handover for any minute follows.
 import ./reading/customers { Directory, read_customers }
-import ./reading/line { Line, read_lines }
+import ./reading/line { Line, read_line, read_lines }
 import ./reading/sequence { sequence_cautions }
 import ./rules/handover { Handover, times_listed }
+import ./rules/incident { untangle }
 import ./rules/night { Night, night_of }
 import ./rules/note { Note }
 import ./rules/report { Context, Report }
@@ -82,10 +83,20 @@ pub fn Logbook.handover(self, now: Minute) -> Handover {
   Handover(@notes(), @context(now))
 }
 
+// How a line would be read if it were added.
+pub fn Logbook.read_added(self, number: Int, text: Str) -> Line {
+  alone = read_line(number, text, @night, @directory.handles)
+  added = alone.note() else return alone
+  alone.read_among(untangle(@notes_with(added)), @night, @directory.handles)
+}
+
 // How a note's incident would stand if the note were added.
 pub fn Logbook.with_note(self, added: Note, now: Minute) -> Report? {
-  own = @notes().filter(note => note.tag == added.tag) + [added]
-  Handover(own, @context(max(now, added.at))).all().first()
+  Handover(@notes_with(added), @context(max(now, added.at))).all().first()
+}
+
+fn Logbook.notes_with(self, added: Note) -> List<Note> {
+  @notes().filter(note => note.tag == added.tag) + [added]
 }
 
 fn Logbook.notes(self) -> List<Note> { @lines.filter_map(line => line.note()) }

@@ -1,9 +1,11 @@
 // Reads the night's notes a line at a time. No line is dropped: one that isn't a note on an
 // incident is an aside, or else says why it couldn't be read.
+import ../rules/incident { Incident, untangle }
 import ../rules/night { Night }
 import ../rules/note { Event, Note }
+import ../rules/owner { outsiders_at }
 import ../rules/steps { Minute }
-import ./shorthand { Role, is_bare_name, read_tag, roles_of }
+import ./shorthand { Role, is_bare_name, is_name_of, read_tag, roles_of }
 import ./stamp { Stamp, read_stamp }
 import ./words { Word, tidy, words_of }
 
@@ -65,10 +67,37 @@ pub fn read_lines(notes: Str, night: Night, handles: [Text]) -> List<Line> {
     if not text.is_empty() { lines.push(read_line(i + 1, text, night, handles)) }
   }
 
-  lines
+  incidents = untangle(lines.filter_map(line => line.note()))
+  lines.map(line => line.read_among(incidents, night, handles))
 }
 
-pub fn read_line(number: Int, text: Str, night: Night, handles: [Text]) -> Line {
+// Whose an incident is only shows once all its notes have been read. So a line that turns out to
+// name some other customer is read again, with that name as an ordinary word.
+pub fn Line.read_among(self, incidents: [Incident], night: Night, handles: [Text]) -> Line {
+  claim result.number == @number and result.text == @text
+  claim result == self or if result.meaning is :note(note) { note.line == @number }
+
+  note = @note() else return self
+  words = words_of(@text)
+  named = handles.filter(handle => words.any(word => is_name_of(word, [handle])))
+  if named.is_empty() { return self }
+
+  incident = incidents.first_where(one => one.tag == note.tag) else panic("a note has no incident")
+  outsiders = outsiders_at(note, incident.notes, named)
+  if outsiders.is_empty() {
+    self
+  } else {
+    read_line(@number, @text, night, handles, outsiders: outsiders)
+  }
+}
+
+pub fn read_line(
+  number: Int,
+  text: Str,
+  night: Night,
+  handles: [Text],
+  outsiders: [Text] = [],
+) -> Line {
   claim result.number == number and result.text == text
   claim if result.meaning is :note(note) { note.line == number }
 
@@ -80,7 +109,7 @@ pub fn read_line(number: Int, text: Str, night: Night, handles: [Text]) -> Line 
     return Line { number, text, pieces, meaning: :untimed, cautions: [caution] }
   }
 
-  var roles = roles_of(words[..lead] + words[lead + stamp.size..], handles)
+  var roles = roles_of(words[..lead] + words[lead + stamp.size..], handles, outsiders: outsiders)
   for _ in 0..stamp.size { roles.insert(lead, :time) }
   meaning = meaning_of(number, stamp.at, text, words, roles, handles)
   var cautions = cautions_for(roles, meaning, handles)

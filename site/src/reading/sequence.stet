@@ -3,7 +3,7 @@
 import ../rules/customer { Customer }
 import ../rules/incident { Incident, untangle }
 import ../rules/note { Note }
-import ../rules/owner { owner_of }
+import ../rules/owner { outsiders_at, owner_of }
 import ../rules/status { status_after }
 
 // The cautions for each such note, by its line number.
@@ -24,13 +24,11 @@ pub fn sequence_cautions(notes: [Note], customers: [Customer]) -> Map<Int, List<
   cautions
 }
 
-// For one of an incident's notes that has another customer's @name. A move doesn't make slips of
-// the notes before it, so those may name the customer of their own time too.
+// For one of an incident's notes that has another customer's @name.
 pub fn customer_caution(note: Note, incident: Incident, customers: [Customer]) -> Text? {
   if note.customers.is_empty() { return none }
   owner = try owner_of(incident.notes)
-  owner_then = owner_of(incident.notes[..=(try incident.notes.find(note))])
-  other = try note.customers.first_where(handle => handle != owner and handle != owner_then)
+  other = try outsiders_at(note, incident.notes, note.customers).first()
   keeper = customers.first_where(known => known.handle == owner)?.name else "@{owner}"
   "{note.tag} stays with {keeper}. To move it, add a note that says only “{note.tag} @{other}”."
 }

@@ -69,8 +69,9 @@ fn is_number(text: Str) -> Bool {
   not text.is_empty() and text.bytes.all(byte => byte.is_digit())
 }
 
-// Gives a role to each of the words. `handles` are the customers' short names.
-pub fn roles_of(words: [Word], handles: [Text]) -> List<Role> {
+// Gives a role to each of the words. `handles` are the customers' short names. Those in
+// `outsiders` have no part in the note's incident, so theirs are ordinary words.
+pub fn roles_of(words: [Word], handles: [Text], outsiders: [Text] = []) -> List<Role> {
   claim result.size == words.size
 
   // No fix counts if its clause goes on to qualify it, even in brackets.
@@ -83,7 +84,7 @@ pub fn roles_of(words: [Word], handles: [Text]) -> List<Role> {
   }
 
   // This goes backward, since a fix that's passed over qualifies any before it in its clause.
-  var roles = roles_in_order(words, handles)
+  var roles = roles_in_order(words, handles, outsiders)
   for i in reverse 0..words.size {
     if roles[i] == :event(:fixed) and is_qualified(i, words, roles, handles) {
       roles[i] = :doubtful(:fixed)
@@ -104,7 +105,7 @@ fn is_qualified(at: Size, words: [Word], roles: [Role], handles: [Text]) -> Bool
 }
 
 // The roles as they're read from left to right, before any fix is found to be qualified.
-fn roles_in_order(words: [Word], handles: [Text]) -> List<Role> {
+fn roles_in_order(words: [Word], handles: [Text], outsiders: [Text]) -> List<Role> {
   claim result.size == words.size
 
   // A fix has to follow a stop, or "not (yet) fixed" would count.
@@ -114,12 +115,18 @@ fn roles_in_order(words: [Word], handles: [Text]) -> List<Role> {
     if phrase_at(rest, handles) is some(phrase) {
       size = phrase.words.words().list().size
       counts = (if phrase.event == :fixed { follows_stop } else { is_clause_start })
+        and not rest[..size].any(word => is_name_of(word, outsiders))
         and is_meant(phrase, rest[size - 1..], roles)
         and not (phrase.stands_alone and has_ordinary_word(words, roles, handles))
       roles.grow_by(size, if counts { :event(phrase.event) } else { :doubtful(phrase.event) })
       if not counts { (is_clause_start, follows_stop) = (false, false) }
     } else {
-      role = role_of(rest[0], roles, handles, is_clause_start)
+      role = if is_name_of(rest[0], outsiders) {
+        Role.plain
+      } else {
+        role_of(rest[0], roles, handles, is_clause_start)
+      }
+
       if role is :plain and not is_lead_in(rest) {
         (is_clause_start, follows_stop) = (false, false)
       }
@@ -214,6 +221,12 @@ pub fn is_bare_name(word: Word, role: Role, handles: [Text]) -> Bool {
     :event(_) | :doubtful(_) => handles.has(word.key) and not is_phrase_word(word.key)
     else => false
   }
+}
+
+// Whether a word names one of these customers, with or without an @.
+pub fn is_name_of(word: Word, handles: [Text]) -> Bool {
+  if word.key.strip_prefix("@") is some(handle) { return handles.has(handle) }
+  handles.has(word.key) and not is_phrase_word(word.key)
 }
 
 fn is_phrase_word(key: Str) -> Bool {

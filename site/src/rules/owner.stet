@@ -29,6 +29,14 @@ pub fn owner_of(notes: [Note]) -> Text? {
 
 spec fn has_no_move(notes: [Note]) -> Bool { notes.all(note => note.moves_to is none) }
 
+// The customers that one of these notes can only be naming in passing. A move doesn't make an
+// outsider of the customer that the incident had at the note's own time.
+pub fn outsiders_at(note: Note, notes: [Note], handles: [Text]) -> List<Text> {
+  (some(owner), some(place)) = (owner_of(notes), notes.find(note)) else return []
+  owner_then = owner_of(notes[..=place])
+  handles.filter(handle => handle != owner and handle != owner_then)
+}
+
 // Once an incident has a customer, later notes that aren't moves can name anyone at all.
 pub proof fn names_in_passing_change_nothing(notes: [Note], so_far: Size) {
   require so_far <= notes.size and has_no_move(notes[so_far..])

@@ -3,7 +3,7 @@ import icons { Icon }
 import widgets/combobox
 import widgets/floating
 import ../reading/entry { Suggestion, completed, suggestions, with_time }
-import ../reading/line { Line, read_line }
+import ../reading/line { Line }
 import ../reading/sequence { customer_caution }
 import ../reading/words { tidy }
 import ../state/desk
@@ -26,9 +26,7 @@ live stamp = stamp_text(if @is_in_example { moment.now } else { moment.clock }, 
 live entries: List<Line> = {
   texts = @draft.lines().map(text => tidy(text)).filter(text => not text.is_empty())
   timed = if texts is [only] { [with_time(only, @stamp, desk.night)] } else { texts }
-  timed.map(
-    text => read_line(desk.shift.next_line(), text, desk.night, desk.book.directory.handles)
-  )
+  timed.map(text => desk.book.read_added(desk.shift.next_line(), text))
 }
 
 live tags = moment.handover.all()

@@ -51,8 +51,8 @@ pub view Guide() {
     </dl>
     <h2>"Status words"</h2>
     <p>
-      "Every word is ordinary except the tag, a customer's short name, a priority, “now” and a "
-      "status word that counts. A status word that's passed over gets a caution."
+      "Every word is ordinary except the tag, its own customer's short name, a priority, “now” and "
+      "a status word that counts. A status word that's passed over gets a caution."
     </p>
     <p>
       <b>"Fixed"</b> " and " <b>"resolved"</b>
