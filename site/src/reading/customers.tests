@@ -45,3 +45,14 @@ test "a target with no length is a mistake, even after a whole one" {
   directory = read_customers("Acme\n  hours 24/7\n  P1 respond 15m fix")
   expect directory.customers.is_empty() and directory.mistakes.map(one => one.line) == [3]
 }
+
+test "punctuation that changes a setting's meaning isn't dropped" {
+  bad = each(
+    "hours Mon — Fri 08:00-18:00",
+    "hours Mon -Fri 08:00-18:00",
+    "closed 2027-12-24 - 2027-12-28",
+    "respond .5h",
+  )
+  directory = read_customers("Acme\n  hours Sat 09:00-13:00\n  {bad}")
+  expect directory.customers.is_empty() and directory.mistakes.map(one => one.line) == [3]
+}
