@@ -56,3 +56,35 @@ test "punctuation that changes a setting's meaning isn't dropped" {
   directory = read_customers("Acme\n  hours Sat 09:00-13:00\n  {bad}")
   expect directory.customers.is_empty() and directory.mistakes.map(one => one.line) == [3]
 }
+
+table Mark | text: Str | suggests_range: Bool {
+  space    | " "       | false
+  tab      | "\t"      | false
+  comma    | ","       | false
+  hyphen   | "-"       | true
+  en_dash  | "–"       | true
+  em_dash  | "—"       | true
+  arrow    | ">"       | true
+  dots     | "..."     | true
+}
+
+type Marks = List<Mark> where 1 <= it.size <= 4
+
+test "what looks like a range has every day in it or is refused, and a list has just its own" (
+  marks: Marks,
+) {
+  gap = marks.map(mark => mark.text).join("")
+  is_range = marks.any(mark => mark.suggests_range)
+  setting = each("hours Mon{gap}Fri 08:00-18:00", "hours 24/7\n closed 2027-12-20{gap}2027-12-24")
+  if read_customers("Acme\n {setting}").customers is [acme] {
+    days = if setting.contains("closed") {
+      acme.hours.holidays.size
+    } else {
+      acme.hours.openings.size
+    }
+
+    expect days == if is_range { 5 } else { 2 }
+  } else {
+    expect is_range
+  }
+}
