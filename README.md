@@ -75,6 +75,8 @@ of "raised to P1".
   other is written with an hour from 13 to 24. So `9:00-5:00` is refused, and the customer's incidents
   show "No clock" until it's `09:00-17:00` or `9am-5pm`. `9:00-17:00` and `22:00-6:00` are fine. In a
   note, `5:00` is five in the morning.
+- **A range of weekdays is written `Mon-Fri`, and closed days are listed one by one.** `Mon -> Fri` and
+  `closed 2027-12-24 - 2027-12-28` are mistakes, and so is a target of `.5h`.
 - **An am or pm straight after a note's time is part of it,** as in `10:14 pm` or `10:14 p.m.`, unless
   punctuation comes between. So `09:00, PM called` is at nine in the morning. The page adds that comma
   when it writes a time before such a word.

@@ -12,7 +12,7 @@ import ../rules/wall { Day }
 import ./service_hours { HoursMistake, read_openings }
 import ./shorthand { read_priority }
 import ./times { read_length }
-import ./words { Word, tidy, words_of }
+import ./words { Word, may_start_range, tidy, words_of }
 
 pub data Mistake { line: Size, text: Text }
 
@@ -106,12 +106,16 @@ fn Draft.read_setting(edit self, line: Str, words: [Word]) {
       @openings.append(openings)
       @hours_texts.push(typed)
     }
-    "closed" => for word in words[1..] {
-      date = time.Date.parse(word.key)
+    "closed" => for i in 1..words.size {
+      if i > 1 and may_start_range(line, words[i - 1], words[i]) {
+        fail Unreadable { why: "List each closed day, as in 2027-12-27 2027-12-28." }
+      }
+
+      date = time.Date.parse(words[i].key)
         else fail Unreadable { why: "Write a closed day as 2027-12-27." }
       @holidays.push(date.day_number())
     }
-    else => @read_terms(words)
+    else => @read_terms(line, words)
   }
 }
 
@@ -120,7 +124,7 @@ table hours_advice(mistake: HoursMistake) -> Str {
   :unclear    => "A one-digit hour could be morning or evening. Write 09:00-17:00 or 9am-5pm."
 }
 
-fn Draft.read_terms(edit self, words: [Word]) {
+fn Draft.read_terms(edit self, line: Str, words: [Word]) {
   priority = read_priority(words[0].key)
   pairs = words[Int(priority is not none)..].chunks(2)
   how = Unreadable { why: "Write targets in hours and minutes, as in P1 respond 15m fix 1h30m." }
@@ -129,6 +133,7 @@ fn Draft.read_terms(edit self, words: [Word]) {
   for pair in pairs {
     [name, length] = pair else fail how
     goal = read_goal(name.key) else fail how
+    if line[..length.start].ends_with(".") { fail how }  // The word leaves out the point of .5h.
     target = Target.of(read_length(length.key) else fail how) else fail how
     if @terms.any(term => term.priority == priority and term.goal == goal) {
       fail Unreadable { why: "{@name} already has this {goal.name} target." }

@@ -2,19 +2,25 @@
 import ../rules/hours { Opening, openings_from }
 import ../rules/wall { TimeOfDay, Weekday }
 import ./times { has_late_hour, has_short_hour, read_time, read_weekday }
-import ./words { words_of }
+import ./words { may_start_range, words_of }
 
 // Hours are `unclear` if they'd need a guess between morning and evening, as 9:00-5:00 would.
 pub type HoursMistake = unreadable | unclear
 
 pub fn read_openings(text: Str) -> List<Opening> {
   joined = text.replace("–", "-").replace(" - ", "-").replace(" to ", "-")
-  keys = words_of(joined).map(word => word.key)
+  words = words_of(joined)
+  keys = words.map(word => word.key)
   if keys is ["24/7" | "24x7"] { return read_openings("daily 00:00-24:00") }
 
   var openings = List<Opening>(), days = List<Weekday>(), has_times = false
-  for key in keys {
+  for i, key in keys {
     if read_days(key) is some(more) {
+      follows_day = not has_times and i > 0
+      if follows_day and may_start_range(joined, words[i - 1], words[i]) {
+        fail HoursMistake.unreadable
+      }
+
       if has_times { days.clear() }
       days.append(more)
       has_times = false

@@ -48,6 +48,13 @@ fn word_bounds(line: Str) -> List<(Size, Size)> {
   bounds
 }
 
+// Whether the punctuation after one of a line's words could make a range of it and the next, as in
+// "Mon — Fri".
+pub fn may_start_range(line: Str, word: Word, next: Word) -> Bool {
+  gap = line[word.end..next.start]
+  ["-", "–", "—", ">", ".."].any(mark => gap.contains(mark))
+}
+
 // Text pasted from a chat or an email often has spaces that don't break.
 pub fn tidy(line: Str) -> Text { line.replace("\u{a0}", " ").trim() }
 
