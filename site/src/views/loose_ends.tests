@@ -16,6 +16,13 @@ test "a fix that's dated ahead doesn't close an incident until its time comes" {
   expect open_tags(tab).is_empty() and tab.count(css(".uncounted")) == 0
 }
 
+test "an incident that's opened after the handover time is still on its printout" {
+  tab = open_live("01:00 #1 opened\n07:10 #2 opened\n11:30 #3 opened")
+  tab.click("Handover at 07:00")
+  expect open_tags(tab) == ["#1"]
+  expect tab.texts(css(".uncounted.later li")) == ["07:10 #2 opened2", "11:30 #3 opened3"]
+}
+
 test "notes that don't fit their timeline get a caution" {
   tab = open_live("""
     01:00 #1 opened
