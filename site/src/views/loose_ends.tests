@@ -23,6 +23,16 @@ test "an incident that's opened after the handover time is still on its printout
   expect tab.texts(css(".uncounted.later li")) == ["07:10 #2 opened2", "11:30 #3 opened3"]
 }
 
+test "wherever the slider is, the handover accounts for every incident" {
+  tab = open_live("23:00 #1 opened\n01:00 #2 opened\n07:10 #3 opened\n11:30 #4 opened")
+  for hours_after_dusk in 0..18 {
+    tab.type("As of", "{hours_after_dusk * 60}")
+    left_out = 4 - open_tags(tab).size
+    summed_up = "Not counted yet: {left_out.with_noun("later note", "later notes")}"
+    expect tab.count(css(".uncounted.later li")) == left_out or tab.is_visible(summed_up)
+  }
+}
+
 test "notes that don't fit their timeline get a caution" {
   tab = open_live("""
     01:00 #1 opened
