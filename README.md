@@ -146,7 +146,8 @@ has a guard, which panics if it fails.
   "Due soon" is an hour ahead, unless the settings say otherwise.
 - **Nothing is guessed.** An incident with no customer or target, or whose customer's entry has a
   mistake, is listed with "No clock". Lines with no time, status words with no tag, and notes whose time
-  hasn't come are listed above the incidents, and aren't counted.
+  hasn't come are listed above the incidents, and aren't counted. While the slider is back in the night,
+  only the number of later notes is given.
 - **Only one night is kept.** Undo can bring back the last, until the page is reloaded or another tab
   changes it.
 

@@ -18,13 +18,17 @@ pub view Uncounted() {
     </div>
   }
 
-  // While the slider is back in the night, most notes are later, and the log shows which.
-  if not later.is_empty() and moment.now == moment.usual {
+  if not later.is_empty() {
     <div class="uncounted later">
-      <b>"Not counted yet, since their time hasn't come"</b>
-      <ul>
-        for typed in later { <li>{typed.text}<Citation line={typed.number}/></li> }
-      </ul>
+      // While the slider is back in the night, most notes are later, and the log shows which.
+      if moment.now < min(moment.usual, moment.handover_time) {
+        <b>"Not counted yet: {later.size.with_noun("later note", "later notes")}"</b>
+      } else {
+        <b>"Not counted yet, since their time hasn't come"</b>
+        <ul>
+          for typed in later { <li>{typed.text}<Citation line={typed.number}/></li> }
+        </ul>
+      }
     </div>
   }
 }
