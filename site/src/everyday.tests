@@ -106,6 +106,22 @@ test "a plain pause stops the clock" {
   expect cautions(book).is_empty()
 }
 
+fn not_read_as(words: Str) -> Text {
+  "This wasn't read as “{words}”. If you meant that, give it a note of its own."
+}
+
+test "a status word that's run into other text, or is in a next step, gets a caution" {
+  (fourth, words) = each(
+    ("reopened—tills down again", "reopened"),
+    ("re-opened/escalated", "reopened"),
+    ("waiting on customer's reply", "waiting on customer"),
+    ("next: check logs, waiting on customer", "waiting on customer"),
+  )
+  book = book_of("{tills}\n23:00 #1 fixed\n23:30 #1 {fourth}")
+  expect card(book) == "Northgate Logistics: Fixed, 1h of 8h"
+  expect cautions(book) == [(4, not_read_as(words))]
+}
+
 fn stays(tag: Str, keeper: Str, other: Str) -> Text {
   "{tag} stays with {keeper}. To move it, add a note that says only “{tag} @{other}”."
 }
