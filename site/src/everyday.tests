@@ -2,7 +2,9 @@
 // text to the words of the handover, as of 07:00 after the night of Thursday, January 7, 2027.
 import ./example { example_shift }
 import ./logbook { Logbook }
+import ./reading/line { usual_words }
 import ./rules/handover { Handover }
+import ./rules/note { Event }
 import ./rules/report { Standing }
 import ./rules/zone { Zone }
 import ./shift { Shift }
@@ -296,6 +298,19 @@ test "a lone word counts unless an ordinary one is before it" (earlier: Parts, l
   counts = not earlier.any(part => part.is_ordinary)
   expect morning(book).all()[0].standing == if counts { standing } else { :overdue }
   expect is_passed_over(book, usual_words) == not counts
+}
+
+test "a status word counts or is cautioned, whatever is next to it" (event: Event) {
+  lead = each("", "rang them", "next:", "next: ring them")
+  marks: List<Text> = [" ", ", ", "—", "…", "...", "/", "-", ":", ".", "(", "”", "'", "*"]
+  words = usual_words(event)
+  for opening in marks {
+    for closing in marks {
+      book = with_third("{lead}{opening}{words}{closing}see above")
+      counts = book.lines[2].note()?.events.has(event) == true
+      expect counts != is_passed_over(book, words)
+    }
+  }
 }
 
 table Client | handle: Str | keeper: Str {
