@@ -46,7 +46,8 @@ as it becomes due soon or overdue. **New night** carries the open incidents over
 ## How the wording is read
 
 A status word only counts at the start of a clause, and a clause ends at punctuation such as a comma,
-a colon, a dash or a bracket. One that's passed over gets a caution, in the preview and in the list of
+or a colon, a dash or a bracket with a space beside it. None counts after "next:", or inside a longer word
+such as `reopened/escalated`. One that's passed over gets a caution, in the preview and in the list of
 notes. Every word is *ordinary* except the tag, the short name of the incident's customer, a priority,
 "now" and a status word that counts. So a colleague's @name is ordinary, and so are the first two words
 of "raised to P1".

@@ -5,7 +5,7 @@ import ../rules/night { Night }
 import ../rules/note { Event, Note }
 import ../rules/owner { outsiders_at }
 import ../rules/steps { Minute }
-import ./shorthand { Role, is_bare_name, is_name_of, read_tag, roles_of }
+import ./shorthand { Role, is_bare_name, is_name_of, passed_over, read_tag, roles_of }
 import ./stamp { Stamp, read_stamp }
 import ./words { Word, tidy, words_of }
 
@@ -112,7 +112,7 @@ pub fn read_line(
   var roles = roles_of(words[..lead] + words[lead + stamp.size..], handles, outsiders: outsiders)
   for _ in 0..stamp.size { roles.insert(lead, :time) }
   meaning = meaning_of(number, stamp.at, text, words, roles, handles)
-  var cautions = cautions_for(roles, meaning, handles)
+  var cautions = cautions_for(words, roles, meaning, handles)
   if stamp.caution is some(caution) { cautions.push(caution) }
   Line { number, text, pieces: pieces_of(text, words, roles), meaning, cautions }
 }
@@ -199,22 +199,29 @@ fn subject_of(text: Str, words: [Word], roles: [Role]) -> Text {
   rest[..end]
 }
 
-fn cautions_for(roles: [Role], meaning: Meaning, handles: [Text]) -> List<Text> {
+fn cautions_for(words: [Word], roles: [Role], meaning: Meaning, handles: [Text]) -> List<Text> {
+  var found = roles.filter_map(role => caution_for(role, meaning is :note(_), handles))
+  if meaning is :note(_) {
+    for event in passed_over(words, roles, handles) { found.push(not_read_as(usual_words(event))) }
+  }
+
   var cautions = List<Text>()
-  for role in roles {
-    caution = caution_for(role, meaning is :note(_), handles) else continue
+  for caution in found {
     if not cautions.has(caution) { cautions.push(caution) }
   }
 
   cautions
 }
 
+fn not_read_as(words: Str) -> Text {
+  "This wasn't read as “{words}”. If you meant that, give it a note of its own."
+}
+
 fn caution_for(role: Role, has_tag: Bool, handles: [Text]) -> Text? {
   match role {
     :event(_) | :doubtful(_) if not has_tag =>
       "This has no tag, such as #4812 or INC-4812, so it moves no clock."
-    :doubtful(event) =>
-      "This wasn't read as “{usual_words(event)}”. If you meant that, give it a note of its own."
+    :doubtful(event) => not_read_as(usual_words(event))
     :customer(handle) if not handles.has(handle) => "There's no customer called @{handle}."
     else => none
   }

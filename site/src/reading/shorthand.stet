@@ -1,7 +1,7 @@
 // Works out what each word after a note's time means. A status word only counts at the start of a
 // clause, so "not fixed yet" and "should be fixed by 6" leave an incident open.
 import ../rules/note { Event, Priority }
-import ./words { Word }
+import ./words { Word, words_of }
 
 pub type Role =
   | plain
@@ -18,6 +18,8 @@ pub type Role =
 // A phrase that `stands_alone` has other everyday uses, as in "paused the backup" or "called ISP,
 // on hold", so it has to be a whole clause with no ordinary word before it in the note.
 data Phrase { words: Text, event: Event, stands_alone: Bool = false }
+
+fn Phrase.size(self) -> Size { @words.words().list().size }
 
 const phrases: List<Phrase> = [
   Phrase { words: "opened", event: :opened },
@@ -113,7 +115,7 @@ fn roles_in_order(words: [Word], handles: [Text], outsiders: [Text]) -> List<Rol
   while roles.size < words.size and not roles.has(:next) {
     rest = words[roles.size..]
     if phrase_at(rest, handles) is some(phrase) {
-      size = phrase.words.words().list().size
+      size = phrase.size()
       counts = (if phrase.event == :fixed { follows_stop } else { is_clause_start })
         and not rest[..size].any(word => is_name_of(word, outsiders))
         and is_meant(phrase, rest[size - 1..], roles)
@@ -207,6 +209,35 @@ fn phrase_at(words: [Word], handles: [Text]) -> Phrase? {
 
     true
   })
+}
+
+// The status words that didn't count, even those in a next step or run into other text, as in
+// "reopened/escalated". Cutting words so finely is only safe for a caution, or "not-fixed" would
+// be a fix.
+pub fn passed_over(words: [Word], roles: [Role], handles: [Text]) -> List<Event> {
+  var loosened = ""
+  for i, word in words {
+    if roles[i] is :time | :tag(_) | :event(_) {
+      loosened.add(",")
+      continue
+    }
+
+    for byte in word.key.replace("re-opened", "reopened").bytes {
+      loosened.push(if byte is 'a'..='z' | '0'..='9' { byte } else { ' ' })
+    }
+
+    loosened.add(if word.ends_clause { "," } else { " " })
+  }
+
+  parts = words_of(loosened)
+  var events = List<Event>(), at = 0
+  while at < parts.size {
+    phrase = phrase_at(parts[at..], handles)
+    if phrase is some(found) { events.push(found.event) }
+    at += phrase?.size() else 1
+  }
+
+  events
 }
 
 fn is_customer(key: Str, handles: [Text]) -> Bool {
