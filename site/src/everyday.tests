@@ -124,6 +124,17 @@ test "a status word that's run into other text, or is in a next step, gets a cau
   expect cautions(book) == [(4, not_read_as(words))]
 }
 
+test "a priority that's raised in the note that gives it is the new one" {
+  book = book_of("22:00 #1 opened @northgate P2{each(",", "")} raised to P1")
+  expect card(book) == "Northgate Logistics: Response overdue by 8h 45m, 9h of 4h"
+  expect cautions(book).is_empty()
+}
+
+test "a priority that's passed over gets a caution" {
+  book = with_third(each("raised from P2 to P1", "upgraded to P1", "P2 -> P1", "P1?"))
+  expect card(book) == still_overdue and cautions(book).has((3, not_read_as("P1")))
+}
+
 fn stays(tag: Str, keeper: Str, other: Str) -> Text {
   "{tag} stays with {keeper}. To move it, add a note that says only “{tag} @{other}”."
 }
