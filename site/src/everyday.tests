@@ -324,6 +324,29 @@ test "a status word counts or is cautioned, whatever is next to it" (event: Even
   }
 }
 
+type Level = Int where 1 <= it <= 3
+type Lead = bare | now | raised_to | moved_to | next
+type Levels = List<(Lead, Level)> where it.size <= 3
+
+test "each priority in a note holds, is raised from, or is cautioned" (levels: Levels) {
+  clauses = levels.map(((lead, level)) => match lead {
+    :bare => "P{level}"
+    :now => "now P{level}"
+    :raised_to => "raised to P{level}"
+    :moved_to => "cable moved to P{level}"
+    :next => "next: P{level}"
+  })
+
+  book = book_of("22:00 #1 {each("opened", "checked")}, {clauses.join(", ")}")
+  held = morning(book).open[0].priority
+  before_next = levels[..(levels.find_where(one => one.0 == :next) else levels.size)]
+  last_raise = before_next.find_last_where(one => one.0 == :raised_to)
+  if last_raise is some(i) { expect held == levels[i].1 }
+  for (_, level) in levels[(last_raise else 0)..] {
+    expect held == level or cautions(book).has((1, not_read_as("P{level}")))
+  }
+}
+
 table Client | handle: Str | keeper: Str {
   northgate  | "northgate" | "Northgate Logistics"
   harbour    | "harbour"   | "Harbour Dental"
