@@ -61,6 +61,8 @@ of "raised to P1".
 - **"On hold", "paused" and "closed" count only as a whole clause, with no ordinary word before them
   in the note.** `responded, on hold` and `on hold, site is locked` pause the clocks. `called ISP, on
   hold` doesn't, and `checked port 443: closed` doesn't close the incident.
+- **A priority counts at the start of a clause, or anywhere after "opened".** Only words such as
+  `raised to P1` replace one in the same note. Any other, as in `upgraded to P1`, gets a caution.
 - **An incident belongs to the first customer that its notes name,** by stated time, even one whose
   entry has a mistake. Within a note the first customer's @name wins, or else the first bare name.
 - **A later note moves it only if it has nothing but its time, the tag, one customer's @name and

@@ -5,7 +5,9 @@ import ../rules/night { Night }
 import ../rules/note { Event, Note }
 import ../rules/owner { outsiders_at }
 import ../rules/steps { Minute }
-import ./shorthand { Role, is_bare_name, is_name_of, passed_over, read_tag, roles_of }
+import ./shorthand {
+  Role, is_bare_name, is_name_of, passed_over, read_priority, read_tag, roles_of,
+}
 import ./stamp { Stamp, read_stamp }
 import ./words { Word, tidy, words_of }
 
@@ -148,7 +150,7 @@ fn meaning_of(
     match role {
       :tag(tag) => note.tag = tag
       :event(event) => if note.events.last() != event { note.events.push(event) }
-      :priority(priority) => if note.priority is none { note.priority = priority }
+      :priority(priority) => note.priority = priority
       :next => if i + 1 < words.size { note.next_step = text_from(text, words, i + 1) }
       :plain | :time | :doubtful(_) | :customer(_) | :mention(_) => continue
     }
@@ -201,8 +203,12 @@ fn subject_of(text: Str, words: [Word], roles: [Role]) -> Text {
 
 fn cautions_for(words: [Word], roles: [Role], meaning: Meaning, handles: [Text]) -> List<Text> {
   var found = roles.filter_map(role => caution_for(role, meaning is :note(_), handles))
-  if meaning is :note(_) {
+  if meaning is :note(note) {
     for event in passed_over(words, roles, handles) { found.push(not_read_as(usual_words(event))) }
+    for i, word in words {
+      priority = read_priority(word.key) else continue
+      if roles[i] is :plain and priority != note.priority { found.push(not_read_as("P{priority}")) }
+    }
   }
 
   var cautions = List<Text>()

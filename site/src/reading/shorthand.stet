@@ -126,7 +126,7 @@ fn roles_in_order(words: [Word], handles: [Text], outsiders: [Text]) -> List<Rol
       role = if is_name_of(rest[0], outsiders) {
         Role.plain
       } else {
-        role_of(rest[0], roles, handles, is_clause_start)
+        role_of(words, roles, handles, is_clause_start)
       }
 
       if role is :plain and not is_lead_in(rest) {
@@ -163,7 +163,10 @@ fn is_ordinary(word: Word, role: Role, handles: [Text]) -> Bool {
   }
 }
 
-fn role_of(word: Word, before: [Role], handles: [Text], is_clause_start: Bool) -> Role {
+// The role of the first of the words that has none yet.
+fn role_of(words: [Word], before: [Role], handles: [Text], is_clause_start: Bool) -> Role {
+  word = words[before.size]
+
   // Further along a note, a word such as SQL01 is more likely a server than a tag.
   may_be_tag = before.is_empty() or word.key.starts_with("#") or word.key.starts_with("inc")
   if may_be_tag and not before.any(role => role is :tag(_)) and not handles.has(word.key) {
@@ -176,7 +179,14 @@ fn role_of(word: Word, before: [Role], handles: [Text], is_clause_start: Bool) -
 
   if handles.has(word.key) { return :mention(word.key) }
   if read_priority(word.key) is some(priority) and not word.is_asked {
-    if is_clause_start or before.has(:event(:opened)) { return :priority(priority) }
+    held = before.last_where(role => role is :priority(_))
+    counts = if held is none or held == Role.priority(priority) {
+      is_clause_start or before.has(:event(:opened))
+    } else {
+      is_clause_start and ends_in_change(words[..=before.size])
+    }
+
+    if counts { return :priority(priority) }
   }
 
   if word.key == "todo" or (word.key == "next" and word.ends_clause) {
@@ -194,6 +204,11 @@ fn is_lead_in(words: [Word]) -> Bool {
     "to" => words.size > 1 and read_priority(words[1].key) is not none
     else => false
   }
+}
+
+// Only words such as "raised to P1" replace a priority that their own note has given.
+fn ends_in_change(words: [Word]) -> Bool {
+  words is [.., _, to, _] and to.key == "to" and is_lead_in(words[words.size - 3..])
 }
 
 fn phrase_at(words: [Word], handles: [Text]) -> Phrase? {
