@@ -14,6 +14,8 @@ test "hours can pass midnight, or never end" {
   expect read("24/7") == List.filled_by(7, day => (Int(day), 0, 24))
 }
 
+test "hours from 24:00 begin when their day ends" { expect read("Fri 24:00-06:00") == [(5, 0, 6)] }
+
 test "hours that would need a guess are refused" {
   expect read(each("", "Mon-Fri", "08:00-18:00", "Mon-Fri 9-5", "Mon 08:00-18:00, Sat")) is none
 }

@@ -23,6 +23,10 @@ test "a weekday or a date reaches back before the night" {
   expect minute_of(each("", "Wed", "2970-01-07 09:00", "1970-02-30 09:00")) is none
 }
 
+test "24:00 on a named day is the end of that day" {
+  expect minute_of(each("Thu 24:00", "1970-01-08 2400")) == 8 * 1440
+}
+
 test "a star picks the second of a repeated time" {
   change = 8 * 1440 + 60
   offsets = Steps { first: 60, changes: [Step { at: change, value: 0 }] }
