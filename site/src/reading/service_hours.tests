@@ -16,6 +16,13 @@ test "hours can pass midnight, or never end" {
 
 test "hours from 24:00 begin when their day ends" { expect read("Fri 24:00-06:00") == [(5, 0, 6)] }
 
+test "a span from 24:00 is one from 23:59 without its first minute" {
+  days = each("Mon", "Sun", "Fri-Mon", "Tue, Thu", "daily")
+  end = each("06:00", "1pm", "23:00")
+  expect read_openings("{days} 24:00-{end}")
+    == read_openings("{days} 23:59-{end}").filter(opening => opening.from == 0)
+}
+
 test "hours that would need a guess are refused" {
   expect read(each("", "Mon-Fri", "08:00-18:00", "Mon-Fri 9-5", "Mon 08:00-18:00, Sat")) is none
 }

@@ -27,6 +27,12 @@ test "24:00 on a named day is the end of that day" {
   expect minute_of(each("Thu 24:00", "1970-01-08 2400")) == 8 * 1440
 }
 
+test "24:00 is the minute after 23:59, however the day is given" {
+  day = each("", "Mon", "Thursday", "Fri", "Sat", "1970-01-01", "1970-12-31")
+  expect minute_of("{day} {each("24:00", "24.00", "2400")}")
+    == minute_of("{day} 23:59").map(minute => minute + 1)
+}
+
 test "a star picks the second of a repeated time" {
   change = 8 * 1440 + 60
   offsets = Steps { first: 60, changes: [Step { at: change, value: 0 }] }
