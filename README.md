@@ -77,7 +77,7 @@ of "raised to P1".
 - **A span of hours is a mistake if either time has a one-digit hour without am or pm,** unless the
   other is written with an hour from 13 to 24. So `9:00-5:00` is refused, and the customer's incidents
   show "No clock" until it's `09:00-17:00` or `9am-5pm`. `9:00-17:00` and `22:00-6:00` are fine. In a
-  note, `5:00` is five in the morning.
+  note, `5:00` is five in the morning. `Thu 24:00` is the end of Thursday.
 - **A range of weekdays is written `Mon-Fri`, and closed days are listed one by one.** `Mon -> Fri` and
   `closed 2027-12-24 - 2027-12-28` are mistakes, and so is a target of `.5h`.
 - **An am or pm straight after a note's time is part of it,** as in `10:14 pm` or `10:14 p.m.`, unless

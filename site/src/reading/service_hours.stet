@@ -1,7 +1,7 @@
 // Reads service hours such as "24/7" or "Mon-Fri 08:00-18:00, Sat 09:00-13:00".
 import ../rules/hours { Opening, openings_from }
 import ../rules/wall { TimeOfDay, Weekday }
-import ./times { has_late_hour, has_short_hour, read_time, read_weekday }
+import ./times { ends_day, has_late_hour, has_short_hour, read_time, read_weekday }
 import ./words { may_start_range, words_of }
 
 // Hours are `unclear` if they'd need a guess between morning and evening, as 9:00-5:00 would.
@@ -27,7 +27,11 @@ pub fn read_openings(text: Str) -> List<Opening> {
     } else {
       if days.is_empty() { fail HoursMistake.unreadable }
       (from, to) = read_times(key)
-      for day in days { openings.append(openings_from(day, from, to)) }
+      days_on = Int(ends_day(key.cut('-').0))
+      for day in days {
+        openings.append(openings_from((day + days_on) % 7, from, to))
+      }
+
       has_times = true
     }
   }

@@ -3,7 +3,7 @@ import time
 import ../rules/night { Night }
 import ../rules/steps { Minute }
 import ../rules/wall { Day, WallTime }
-import ./times { read_time, read_weekday }
+import ./times { ends_day, read_time, read_weekday }
 import ./words { Word, words_of }
 
 // A date that's further than this from the night is taken to be a slip of the finger.
@@ -22,7 +22,7 @@ pub fn read_stamp(words: [Word], night: Night) -> Stamp? {
   time_of_day = with_half else try read_time(digits)
 
   on_wall = if day is some(named) {
-    WallTime { day: named, time: time_of_day }
+    WallTime { day: named + Int(ends_day(digits)), time: time_of_day }
   } else {
     night.place(time_of_day)
   }

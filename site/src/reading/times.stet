@@ -16,6 +16,9 @@ pub fn read_time(word: Str) -> TimeOfDay? {
   if hour == 24 and minute == 0 { 0 } else { TimeOfDay.of(hour * minutes_per_hour + minute) }
 }
 
+// Whether a time is 24:00, which is the 00:00 of the day after the one that it's written with.
+pub fn ends_day(word: Str) -> Bool { hour_and_minute(word) is some((24, 0)) }
+
 // Whether a time is written with a one-digit hour and no am or pm, as 5:00 is.
 pub fn has_short_hour(word: Str) -> Bool {
   (hour, _) = word.replace(".", ":").cut(':')
