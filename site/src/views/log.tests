@@ -48,6 +48,17 @@ test "a correction goes to its own note when another tab has moved it" {
   expect notes(first) == ["02:30 #1 fixed"]
 }
 
+test "a correction that's half typed outlasts turning a tablet" {
+  tab = open_live(two_notes)
+  tab.resize(1024, 768)
+  tab.click("Edit note 2")
+  tab.type("Text of note 2", "02:30 #1 fixed")
+  tab.resize(768, 1024)
+  tab.click("Night notes")
+  tab.press_in("Text of note 2", "enter")
+  expect notes(tab) == ["01:00 #1 opened", "02:30 #1 fixed"]
+}
+
 test "the highlight doesn't pass to another note" {
   tab = open_live("{two_notes}\n03:00 #2 opened")
   tab.click(css(".fixed-incidents .citation", text: "2"))
