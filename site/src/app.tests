@@ -83,6 +83,23 @@ test "a phone shows one side at a time, and a link crosses to the note" {
   expect open_tags(tab).size == 5
 }
 
+test "what's in any field outlasts a change of layout, and the change back" {
+  (opener, field, text) = each(
+    ("Timelines", "New note", "#1 half typ"),
+    ("Edit note 18", "Text of note 18", "06:50 half typ"),
+    ("Edit as text", "All notes", "22:00 half typ"),
+    ("Customers", "Customers' hours and targets", "Half Typ"),
+    ("Settings", "Handover time", "06:30"),
+  )
+  tab = open_tab("/")
+  tab.resize(1024, 768)
+  tab.click(opener)
+  tab.type(field, text)
+  tab.resize(768, 1024)
+  tab.resize(1024, 768)
+  expect tab.value(field) == text
+}
+
 test "random use never breaks the page" {
   set_time_limit(120s)
   open_tab("/").run_random_steps(60)
