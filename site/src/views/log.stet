@@ -7,10 +7,11 @@ import ../state/moment
 import ../state/screen
 import ../wording/format { day_text }
 
-pub view Log() {
-  var editing: Line? = none
-  var correction = ""
+// These are outside the view, which is drawn afresh when the window becomes narrow or wide.
+var editing: Line? = none
+var correction = ""
 
+pub view Log() {
   // The editor follows its note if another tab moves that to a different line.
   live edited_line = desk.book.lines
     .filter(one => one.text == @editing?.text)
