@@ -45,7 +45,8 @@ pub fn time_text(minute: Minute, night: Night) -> Text {
   clock = typed_time(minute, night)
   if night.holds(minute) and not (noon <= on_wall.time < evening) { return clock }
   if -2 <= on_wall.day - night.day <= 4 { return "{weekday_text(on_wall.day)} {clock}" }
-  "{day_text(on_wall.day)} {clock}"
+  year = date_of(on_wall.day).year
+  "{day_text(on_wall.day)}{if year == date_of(night.day).year { "" } else { " {year}" }} {clock}"
 }
 
 pub fn capitalized(text: Str) -> Text {
