@@ -84,8 +84,8 @@ pub fn Line.read_among(self, incidents: [Incident], night: Night, handles: [Text
   named = handles.filter(handle => words.any(word => is_name_of(word, [handle])))
   if named.is_empty() { return self }
 
-  incident = incidents.first_where(one => one.tag == note.tag) else panic("a note has no incident")
-  outsiders = outsiders_at(note, incident.notes, named)
+  own = incidents.find_where(one => one.tag == note.tag) else panic("a note has no incident")
+  outsiders = outsiders_at(note, incidents[own].notes, named)
   if outsiders.is_empty() {
     self
   } else {

@@ -5,9 +5,8 @@ const separators = ascii_set(" \t,;")
 const punctuation = ascii_set(".:!?()[]\"-|>")
 const wrapping = ascii_set(" \t()[]\"")
 
-// `start` and `end` are offsets in the line, and `key` is the word in lower case. It
-// `has_stop` if its clause is ended by more than a bracket or a quote, which a sentence can go
-// past.
+// `start` and `end` are offsets in the line, and `key` is the word in lower case. A word
+// `has_stop` if more than a bracket or a quote ends its clause, since a sentence can go past those.
 pub data Word {
   key: Text,
   start: Size,
