@@ -22,6 +22,25 @@ It's written in Stet, whose pages are experimental. It has only been tried in Ch
 - **Should a bare name count after an @name that's no customer's?** Today it doesn't, so `opened
   @nortgate, same as harbour` has "No clock", and isn't given to Harbour. But so has `@sam opened kestrel`.
 
+Each of these gives its answer with no caution:
+
+- **Should more wording keep an incident open?** `fixed, but only one till` and `fixed... maybe` close
+  it, and so does `checking. #2: fixed` on #1. After a fix, `down again, reopening` leaves it fixed.
+  Any remark after a fix could get a caution, and "but" could work as "still" does.
+- **Should the other status words be as strict as "fixed"?** `fixed, opened port 443` opens the incident
+  again, and `ISP says "waiting on customer"` pauses it.
+- **Should a short name that's an everyday word need its @?** With a customer called New Forest Vets,
+  `opened new laptop for kestrel` is theirs. Giving them a name such as `@nfv` avoids that.
+- **Should later hours replace earlier ones?** `daily 08:00-18:00, Sun 10:00-14:00` is open all of 08:00
+  to 18:00 on Sunday, and `Sat 00:00-00:00` is open all day. They could be refused instead.
+- **Should a closed day cut an overnight shift at midnight?** Today it does. It could take out the
+  whole shift that begins on that day.
+- **Are these times and tags read as you'd want?** `#1 23.40, woc` gets the present, since after a tag
+  a bare number isn't a time. On Thursday night, `Fri 16:05` is tomorrow and not last week.
+  `office365 down, opened #5` opens OFFICE-365, since a first word of letters and digits is a tag.
+- **Should more be kept?** A reload drops a note that's half typed, and the night that Undo could have
+  brought back. Saved notes that can't be read are set aside, and the example is shown.
+
 ## Using it
 
 The first visit shows an example night. Choose **Start your own**, and type your **Customers**:
@@ -45,12 +64,14 @@ as it becomes due soon or overdue. **New night** carries the open incidents over
 
 ## How the wording is read
 
-A status word only counts at the start of a clause, and a clause ends at punctuation such as a comma,
-or a colon, a dash or a bracket with a space beside it. None counts after "next:", or inside a longer word
-such as `reopened/escalated`. One that's passed over gets a caution, in the preview and in the list of
-notes. Every word is *ordinary* except the tag, the short name of the incident's customer, a priority,
-"now" and a status word that counts. So a colleague's @name is ordinary, and so are the first two words
-of "raised to P1".
+A status word only counts at the start of a clause. A clause ends at a comma, or at punctuation such as
+a colon, a dash or a bracket that has a space beside it. No status word counts after "next:", or inside
+a longer word such as `reopened/escalated`. One that's passed over gets a caution, in the preview and
+in the list of notes.
+
+Every word is *ordinary* except the tag, the short name of the incident's customer, a priority, "now"
+and a status word that counts. So a colleague's @name is ordinary, and so are the first two words of
+"raised to P1".
 
 - **"Fixed" and "resolved" count only when no ordinary word follows in their clause.** `new cable,
   fixed` and `fixed, renewed the certificate` close an incident. `fixed one of the three tills`, `fixed
@@ -106,15 +127,15 @@ zone as given, and don't say that a line's words, or a customer's, were read rig
 | Paused minutes, and minutes outside service hours, never count. | A clock's time used is exactly the number of minutes in which it was running and its customer was in service. Its deadline is the end of the minute that uses up the target. From each note to the next, a clock does what the notes so far say, and it never runs while an incident is waiting or fixed. A span of hours covers just the minutes from its start to its end, past midnight too. | Reading the hours and closed days is only tested. |
 | The notes say when an incident is fixed or waiting. | It's fixed just when a "fixed" has no "opened" or "reopened" after it, so a last "fixed" closes it. It's waiting just when it was put on hold while open, and hasn't been resumed, fixed or reopened since. Its response clock stops at the first "responded" or "fixed". | Finding the status words in a line is only tested. |
 | Each clock has its customer's target. | There's one clock for each target that applies. It's the customer's target for the latest priority, or else the one for any priority. A response that's been made is judged by the priority it had then (for none, see the open questions), and once it has a target no later priority changes that. | Reading targets and priorities is only tested. |
-| A late note takes its place by its stated time, across midnight too. | Each incident has all of its own notes and no others, in order of time, and its clocks start at the earliest. A time before noon falls on the day after a time from noon on. | Reading a time, and finding its real minute when the clocks change, are only tested. |
-| Every open incident is in the handover exactly once. | Each line that isn't blank is read once. Each tag with a note up to the handover's minute is listed once, and as open unless it's fixed. A line that's in no incident is listed as not counted, or among the other notes. | Trimming a line, reading its tag and drawing the lists are only tested. |
-| Deadlines are warned of. | An open incident is overdue just when a clock that hasn't stopped has used up its target, and otherwise due soon just when one will within the warning time. Failing that it's on track if one ever will, or else paused if one is paused, or else has no clock. The clock chosen for its headline has its earliest deadline. Those picked for a notice are the ones that have become due soon or overdue. | The headline's words, and showing a notice as time passes, are only tested. |
+| A late note takes its place by its stated time, across midnight too. | Each incident has all of its own notes and no others, in order of time, and its clocks start at the earliest. A time before noon falls on the day after a time from noon on. | Reading a time, giving the present to a note with none, and finding the real minute when the clocks change are only tested. |
+| Every open incident is in the handover exactly once. | Each line that isn't blank is kept once, under its own number. Each tag with a note up to the handover's minute is listed once, and as open unless it's fixed. A line that's in no incident is listed as not counted, or among the other notes. | Trimming a line, reading its tag and drawing the lists are only tested. |
+| Deadlines are warned of. | An open incident is overdue just when a clock that hasn't stopped has used up its target, and otherwise due soon just when one will within the warning time. Failing that it's on track if one ever will, or else paused if one is paused, or else has no clock. The clock chosen for its headline has its earliest deadline. Those picked for a notice are the ones that have become due soon or overdue. Once any incident has begun, the night counts as under way until it's over. | The headline's words, and showing a notice while the night is under way, are only tested. |
 | The most urgent come first. | The order is overdue, due soon, no clock, on track and paused. Within each it's by deadline, or for paused ones by the least time left. None that has run out of time is below one that hasn't. | The order of ties, by priority and then age, and of fixed incidents is only tested. |
 | Each statement is linked to its note. | Each one quotes the note that it carries, or says that this note opened the incident, with its priority, or has no words. That note is one of its own incident's, and has the number of the line it was read from. Every note with a status word gets a statement, and "Next" is the latest next step. | Cutting a note's words, title and next step out of its line, and putting the number beside the words, are only tested. |
 | Open incidents are carried over. | The lines picked for a new night have all of each open incident's notes, once each and in order. So it is for an incident with a note still to come, and any other that's fixed is left behind. Lines that couldn't be placed are picked too. | Telling that a line couldn't be placed, and giving the lines their dates, are only tested. So is that each incident then has the same customer and time used. |
 | Naming another customer doesn't take an incident over. | The latest move holds. With none, it's the first customer named, unless an @name that's no customer's comes earlier. Once an incident has a customer, no later note but a move changes that. Its clocks are that customer's. | Finding a note's names, and telling whether it's a move, are only tested. So is that a name in passing leaves its clocks and its place alone. |
 | Hours that are refused never give a deadline. | An entry with a mistake or no hours makes no customer, and is pointed out. No two customers have one short name. An incident whose customer was left out has no clock. | Cutting the text into entries, and finding their mistakes, are only tested. |
-| A qualified "fixed" doesn't close an incident. | No word is read as a fix if an ordinary word follows it in its clause. A note has just the status words that were found to count. | Where clauses end, which words are ordinary, and that a plain "fixed" is found to count are only tested. |
+| A qualified "fixed" doesn't close an incident. | No word is read as a fix if an ordinary word follows it in its clause, even past a bracket or a quote. A note has just the status words that were found to count. | Where clauses end and which words are ordinary are only tested. So is that "not fixed" doesn't count, and that a plain "fixed" does. |
 
 Most of what's only tested is checked against a model, in site/src/model.tests, that shares no code
 with the page and ticks through every minute. It's given drawn nights, typed out as text, with three
