@@ -65,6 +65,11 @@ pub fn read_lines(notes: Str, night: Night, handles: [Text]) -> List<Line> {
 
   var lines = List<Line>()
   for i, typed in notes.lines() {
+    invariant every line in lines { line.number <= i }
+    invariant every j, done in notes.lines()[..i] {
+      lines.count(line => line.number == j + 1) == Int(not tidy(done).is_empty())
+    }
+
     text = tidy(typed)
     if not text.is_empty() { lines.push(read_line(i + 1, text, night, handles)) }
   }
