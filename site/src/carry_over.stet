@@ -2,7 +2,7 @@
 import ./logbook { Logbook }
 import ./reading/line { Line }
 import ./reading/stamp { stamped }
-import ./rules/handover { times_listed }
+import ./rules/handover { has_fix_from, times_listed }
 import ./rules/night { Night }
 import ./rules/steps { Minute }
 import ./wording/format { stamp_text }
@@ -22,6 +22,13 @@ pub fn unfinished_lines(book: Logbook, now: Minute) -> List<Line> {
   claim every report in book.handover(now).fixed {
     is_still_to_come(book, report.incident.tag, now)
       or lines_on(result, report.incident.tag).is_empty()
+  }
+
+  // No note is left behind unless its incident was fixed by that note or a later one.
+  claim every typed in book.lines {
+    if typed.meaning is :note(note) and not result.has(typed) {
+      has_fix_from(note, book.lines.filter_map(other => other.note()))
+    }
   }
 
   // An open incident could be hiding in a line that couldn't be placed.

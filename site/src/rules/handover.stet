@@ -23,6 +23,11 @@ pub fn Handover.new(notes: [Note], context: Context) -> Handover {
     is_permutation(report.incident.notes, so_far.filter(note => note.tag == report.incident.tag))
   }
 
+  // An incident is never shown as simply fixed if any note has followed its last fix.
+  claim every report in result.fixed {
+    every note in report.incident.notes { has_fix_from(note, report.incident.notes) }
+  }
+
   // All that's proved of a report holds for those in the handover.
   claim every report in result.open + result.fixed { report == Report(report.incident, context) }
 
@@ -71,6 +76,13 @@ pub fn Handover.new(notes: [Note], context: Context) -> Handover {
 
 pub spec fn times_listed(reports: [Report], tag: Text) -> Int {
   reports.count(report => report.incident.tag == tag)
+}
+
+// One of `notes` is a fix of this note's incident, and is this note or comes after it.
+pub spec fn has_fix_from(note: Note, notes: [Note]) -> Bool {
+  any fix in notes {
+    fix.tag == note.tag and fix.events.has(:fixed) and (note.at, note.line) <= (fix.at, fix.line)
+  }
 }
 
 // This is written out here, since the sort takes its order from the type Standing.
