@@ -60,7 +60,19 @@ minute that's showing. **Shorthand** has all the words.
 The **Handover** can be copied, downloaded or printed, and the number after each statement leads to
 its note. **Timelines** accounts for the minutes between notes, and the slider shows any minute of
 the night. While the page is open during the night, the clocks run and each incident raises a notice
-as it becomes due soon or overdue. **New night** carries the open incidents over.
+as it becomes due soon or overdue. **New night** carries over the open incidents and those to check,
+unless you clear its box, which starts cleared in the example night.
+
+## Incidents to check
+
+Words can't settle whether an incident has come back, so there's one rule: **a fixed incident is *to
+check* when its latest note, by stated time, has no fix that counts.** Of two notes in one minute, the
+later is the one that's typed further down. Any note will do it, even a next step, a priority or a move.
+
+- It's listed under "To check", between the open and the fixed, and the summary counts it. Several go
+  oldest first, as fixed incidents do.
+- Its clocks stay stopped, and it raises no notice. New night carries it over with all its notes.
+- A note of `reopened` opens it again, and one of `closed` puts it back among the fixed.
 
 ## How the wording is read
 
@@ -109,8 +121,12 @@ So these must always hold:
 
 - A "fixed" or "resolved" that its clause goes on to qualify never takes an incident out of the open list.
 - Mentioning another customer in passing never changes an incident's customer, clocks or place in the
-  handover.
+  handover. After a fix, the note that has the name makes it one to check, as it would without the name.
 - Hours that are refused never give a deadline.
+- Once a note has followed its last fix, an incident is never shown as simply fixed, or left behind by
+  New night.
+- Every incident appears in the handover exactly once: open, to check or fixed.
+- Being to check never changes an incident's time used.
 
 Wording can't settle everything, and these rules have limits:
 

@@ -19,4 +19,5 @@ dialog h2 { margin-bottom: 1rem; font-size: 1.4rem }
 [data-standing=due_soon] { --tone: var(--warning); --mark: var(--warning-mark); --tone-soft: var(--warning-soft) }
 [data-standing=on_track] { --tone: var(--primary-text); --tone-soft: var(--selected) }
 [data-standing=untimed] { --tone: var(--foreground) }
+[data-standing=to_check] { --tone: var(--warning); --mark: var(--warning-mark) }
 [data-standing=fixed] { --tone: var(--success); --tone-soft: var(--success-soft) }

@@ -9,8 +9,8 @@ import ./wording/format { stamp_text }
 
 // The notes of every incident that isn't over by `now`, and any lines that couldn't be placed.
 pub fn unfinished_lines(book: Logbook, now: Minute) -> List<Line> {
-  // An open incident takes all of its lines along, once each and in the order that they were typed.
-  claim every report in book.handover(now).open {
+  // One that's open or to check takes all its lines along, once each and in the order typed.
+  claim every report in book.handover(now).open + book.handover(now).to_check {
     lines_on(result, report.incident.tag) == lines_on(book.lines, report.incident.tag)
   }
 
@@ -38,7 +38,9 @@ pub fn unfinished_lines(book: Logbook, now: Minute) -> List<Line> {
   over = book.handover(now).fixed
     .map(report => report.incident.tag)
     .filter(tag => not still_to_come.has(tag))
-  prove every report in book.handover(now).open { not over.has(report.incident.tag) } by {
+  prove every report in book.handover(now).open + book.handover(now).to_check {
+    not over.has(report.incident.tag)
+  } by {
     prove times_listed(book.handover(now).fixed, report.incident.tag) == 0
   }
 

@@ -21,12 +21,14 @@ fn cards_for(night: DrawnNight, tags: [Text], now: Minute) -> List<Card> {
   })
 }
 
-test "each open incident arrives once, and goes on as if the night had never changed" (seed: Int) {
+test "each unfinished incident arrives once, and goes on as if the night never changed" (
+  seed: Int,
+) {
   night = DrawnNight(seed)
   var rng = random.stream(seed, 1)
   now = night.draw_minute(edit rng)
-  open = model_cards(night, now).filter(card => card.standing != "fixed").map(card => card.tag)
-  unfinished = open + night.jottings.filter(one => one.at > now).map(one => one.tag)
+  kept = model_cards(night, now).filter(card => card.standing != "fixed").map(card => card.tag)
+  unfinished = kept + night.jottings.filter(one => one.at > now).map(one => one.tag)
 
   next = carried(night.shift(), night.zone(), now, each(1, 0, -1, 7, 365))
   after_that = carried(next, night.zone(), now, 1)

@@ -120,7 +120,7 @@ test "a status word that's run into other text, or is in a next step, gets a cau
     ("next: check logs, waiting on customer", "waiting on customer"),
   )
   book = book_of("{tills}\n23:00 #1 fixed\n23:30 #1 {fourth}")
-  expect card(book) == "Northgate Logistics: Fixed, 1h of 8h"
+  expect card(book) == "Northgate Logistics: To check, 1h of 8h"
   expect cautions(book) == [(4, not_read_as(words))]
 }
 
@@ -430,8 +430,11 @@ test "a customer in passing changes nothing in the example night's handover" {
   tag = each("INC-4807", "INC-4812", "INC-4813", "INC-4815", "INC-4816", "INC-4818")
   name = each("@northgate", "@harbour", "@millers", "@kestrel", "@acme", "kestrel")
   remark = each("{name} had this too", "same as {name}", "slow, {name}", "next: ask {name}")
+
+  // INC-4813 was fixed earlier, so any note makes it one to check, even with no name in it.
+  nameless = if tag == "INC-4813" { "06:50 INC-4813 slow\n" } else { "" }
   expect figures(book_of("06:50 {tag} {remark}\n{example_shift.notes}"))
-    == figures(book_of(example_shift.notes))
+    == figures(book_of("{nameless}{example_shift.notes}"))
 }
 
 // What may stand on either side of a name.

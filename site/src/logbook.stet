@@ -56,12 +56,15 @@ pub fn Logbook.last_noted(self) -> Minute? { @lines.filter_map(line => line.at()
 pub fn Logbook.handover(self, now: Minute) -> Handover {
   // An incident is listed once if a line has a note on it by now, and it has all such notes.
   claim every tag: Text {
-    times_listed(result.open, tag) + times_listed(result.fixed, tag) == Int(
-      @lines.any(typed => typed.meaning is :note(note) and note.tag == tag and note.at <= now)
-    )
+    times_listed(result.open, tag)
+        + times_listed(result.to_check, tag)
+        + times_listed(result.fixed, tag)
+      == Int(
+        @lines.any(typed => typed.meaning is :note(note) and note.tag == tag and note.at <= now)
+      )
   }
 
-  claim every report in result.open + result.fixed {
+  claim every report in result.open + result.to_check + result.fixed {
     every note: Note {
       report.incident.notes.has(note)
         == (note.tag == report.incident.tag
@@ -78,7 +81,9 @@ pub fn Logbook.handover(self, now: Minute) -> Handover {
     warning: @warning,
   }
 
-  claim every report in result.open + result.fixed { report == Report(report.incident, context) }
+  claim every report in result.open + result.to_check + result.fixed {
+    report == Report(report.incident, context)
+  }
 
   Handover(@notes(), @context(now))
 }

@@ -127,6 +127,8 @@ fn tick(
   }
 }
 
+pub fn Card.is_open(self) -> Bool { @standing is not "to_check" | "fixed" }
+
 pub fn Card.deadline(self) -> Int? {
   @gauges.filter(gauge => not gauge.is_stopped).filter_map(gauge => gauge.runs_out).min()
 }
@@ -153,7 +155,7 @@ fn card_for(night: DrawnNight, own: [Jotting], now: Int) -> Card {
   }
 
   card.standing = match card.deadline() {
-    _ if heard.is_fixed => "fixed"
+    _ if heard.is_fixed => if own[own.size - 1].words.has(:fixed) { "fixed" } else { "to_check" }
     some(due) if due <= now => "overdue"
     some(due) if due - now <= night.warning => "due_soon"
     some(_) => "on_track"
@@ -163,9 +165,12 @@ fn card_for(night: DrawnNight, own: [Jotting], now: Int) -> Card {
   card
 }
 
-const order: List<Text> = ["overdue", "due_soon", "untimed", "on_track", "paused", "fixed"]
+const order: List<Text> = [
+  "overdue", "due_soon", "untimed", "on_track", "paused", "to_check", "fixed",
+]
 
-// The handover at `now`: the open incidents by urgency, and then the fixed ones by age.
+// The handover at `now`: the open incidents by urgency, then those to check by age, and then the
+// fixed ones by age.
 pub fn model_cards(night: DrawnNight, now: Int) -> List<Card> {
   so_far = night.jottings.filter(jotting => jotting.at <= now)
   var cards = List<Card>()
@@ -177,7 +182,7 @@ pub fn model_cards(night: DrawnNight, now: Int) -> List<Card> {
 
   cards.sorted_by(card => {
     (rank, began) = (order.find(card.standing) else 9, night.jottings[card.lines[0] - 1].at)
-    if card.standing == "fixed" { return (rank, 0, 0, began) }
+    if not card.is_open() { return (rank, 0, 0, began) }
     left = card.gauges.filter(one => not one.is_stopped).map(one => one.target - one.used).min()
     (
       rank,

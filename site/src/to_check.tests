@@ -1,8 +1,8 @@
 // An incident that has a note after its fix may be back, so it mustn't be lost. These tests read
 // the page as of 07:00 after the night of Thursday, January 7, 2027.
-import test_tabs { BrowserTab, css }
+import test_tabs { BrowserTab, css, wait }
 import ./example { example_shift }
-import ./helpers { notes, open_shift, verdicts }
+import ./helpers { notes, open_live, open_shift, verdicts }
 import ./shift { Shift }
 
 with test_tabs
@@ -39,4 +39,74 @@ test "an outage that came back goes into the new night with all its notes" {
   expect notes(tab).size == 5
   expect outline(tab) == ["Nothing is open. 1 to check.", "To check", "#1"]
   expect tab.texts(css(".gauge .used")) == ["10m of 15m", "1h of 4h"]
+}
+
+test "the form for a new night says that those to check are carried over" {
+  tab = open_night(down_again)
+  tab.click("New night")
+  expect tab.is_checked("Carry over the open incidents, and those to check")
+}
+
+test "once it's closed it's fixed, and a new night leaves it behind" {
+  tab = open_night("{down_again}\n03:00 #1 closed")
+  expect outline(tab) == ["Nothing is open.", "Fixed", "#1"]
+  expect tab.texts(css(".gauge .used")) == ["10m of 15m", "1h of 4h"]
+  start_new_night(tab)
+  expect notes(tab).is_empty()
+}
+
+test "once it's reopened it's open, and its fix clock goes on from then" {
+  tab = open_night("{down_again}\n01:00 #1 reopened")
+  expect outline(tab) == ["1 open: 1 overdue.", "#1"]
+  expect tab.texts(css(".verdict > *")) == ["Fix overdue by 3h", "ran out 04:00"]
+}
+
+test "a note that's typed last but comes before the fix leaves it fixed" {
+  tab = open_night("{fixed_tills}\n22:30 #1 swapped the switch")
+  expect outline(tab) == ["Nothing is open.", "Fixed", "#1"] and tab.count(css(".caution")) == 0
+}
+
+test "in the minute of the fix, the order of typing decides" {
+  tab = open_night("23:00 #1 fixed\n23:00 #1 down again\n23:00 #2 testing\n23:00 #2 fixed")
+  expect outline(tab) == ["Nothing is open. 1 to check.", "To check", "#1", "Fixed", "#2"]
+}
+
+test "those to check come between the open and the fixed, oldest first, on paper and as text" {
+  tab = open_night("""
+    20:00 #4 opened, fixed
+    {fixed_tills}
+    23:30 #1 down again
+    21:00 #2 opened, fixed
+    04:00 #2 next: watch it
+    05:00 #3 opened
+    """)
+  tab.click("Copy")
+  heads = (tab.copied() else "").lines().filter(one => not one.is_empty() and one[0] != ' ')
+  expect heads[2..11] == [
+    "1 open: 1 with no clock. 2 to check.",
+    "OPEN",
+    "#3: No description [8]",
+    "TO CHECK",
+    "#2: No description [6]",
+    "#1, Northgate Logistics, P1: Tills down [2]",
+    "FIXED",
+    "#4: No description [1]",
+    "THE NOTES AS TYPED",
+  ]
+
+  tab.click("Download")
+  expect tab.downloads()[0].text() == tab.copied()
+  tab.set_printing(true)
+  expect outline(tab) == [heads[2], "#3", "To check", "#2", "#1", "Fixed", "#4"]
+}
+
+test "an incident to check raises no notice, even if it was fixed with a minute left" {
+  tab = open_live("05:01 #1 opened @northgate P1, responded\n09:00 #1 fixed\n09:01 #1 down again")
+  for _ in 0..3 {
+    wait(1m + 5s)
+    expect verdicts(tab) == ["To check"] and tab.count(css(".toast")) == 0
+    expect tab.title() == "Night Shift Handover"
+  }
+
+  expect tab.texts(css(".gauge .used")) == ["0m of 15m", "3h 59m of 4h"]
 }

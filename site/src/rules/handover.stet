@@ -5,21 +5,30 @@ import ./report { Context, Reading, Report, Standing, any_is_out_by, deserved_st
 import ./status { ends_fixed, events_of }
 import ./steps { Minute }
 
-pub data Handover { open: List<Report>, fixed: List<Report> }
+pub data Handover { open: List<Report>, to_check: List<Report>, fixed: List<Report> }
 
 // Notes that are timed after `context.now` haven't happened yet, and are left out.
 pub fn Handover.new(notes: [Note], context: Context) -> Handover {
   spec so_far = notes.filter(note => note.at <= context.now)
 
-  // Every incident is in exactly one of the two lists, once, and its own notes say which.
+  // Every incident is in exactly one of the three lists, once, and its own notes say which.
   claim every tag: Text {
-    times_listed(result.open, tag) + times_listed(result.fixed, tag)
+    times_listed(result.open, tag)
+        + times_listed(result.to_check, tag)
+        + times_listed(result.fixed, tag)
       == Int(so_far.any(note => note.tag == tag))
   }
 
   claim every report in result.open { not ends_fixed(events_of(report.incident.notes)) }
-  claim every report in result.fixed { ends_fixed(events_of(report.incident.notes)) }
-  claim every report in result.open + result.fixed {
+  claim every report in result.to_check {
+    ends_fixed(events_of(report.incident.notes)) and not ends_with_fix(report.incident.notes)
+  }
+
+  claim every report in result.fixed {
+    ends_fixed(events_of(report.incident.notes)) and ends_with_fix(report.incident.notes)
+  }
+
+  claim every report in result.open + result.to_check + result.fixed {
     is_permutation(report.incident.notes, so_far.filter(note => note.tag == report.incident.tag))
   }
 
@@ -29,7 +38,9 @@ pub fn Handover.new(notes: [Note], context: Context) -> Handover {
   }
 
   // All that's proved of a report holds for those in the handover.
-  claim every report in result.open + result.fixed { report == Report(report.incident, context) }
+  claim every report in result.open + result.to_check + result.fixed {
+    report == Report(report.incident, context)
+  }
 
   // Nothing that can wait is ever listed above something that can't.
   claim every later in 0..result.open.size {
@@ -46,15 +57,19 @@ pub fn Handover.new(notes: [Note], context: Context) -> Handover {
   }
 
   incidents = untangle(notes.filter(note => note.at <= context.now))
-  var open = List<Report>(), fixed = List<Report>()
+  var open = List<Report>(), to_check = List<Report>(), fixed = List<Report>()
   for i, incident in incidents {
     invariant every tag: Text {
-      times_listed(open, tag) + times_listed(fixed, tag)
+      times_listed(open, tag) + times_listed(to_check, tag) + times_listed(fixed, tag)
         == incidents[..i].count(seen => seen.tag == tag)
     }
 
     report = Report(incident, context)
-    if report.standing == :fixed { fixed.push(report) } else { open.push(report) }
+    match report.standing {
+      :fixed => fixed.push(report)
+      :to_check => to_check.push(report)
+      else => open.push(report)
+    }
   }
 
   open.sort_by(report => report.urgency())
@@ -70,12 +85,17 @@ pub fn Handover.new(notes: [Note], context: Context) -> Handover {
     urgency_is_sound(open[earlier], open[later], context)
   }
 
+  to_check.sort_by(report => report.incident.started())
   fixed.sort_by(report => report.incident.started())
-  Handover { open, fixed }
+  Handover { open, to_check, fixed }
 }
 
 pub spec fn times_listed(reports: [Report], tag: Text) -> Int {
   reports.count(report => report.incident.tag == tag)
+}
+
+spec fn ends_with_fix(notes: [Note]) -> Bool {
+  notes.last() is some(latest) and latest.events.has(:fixed)
 }
 
 // One of `notes` is a fix of this note's incident, and is this note or comes after it.
@@ -93,7 +113,8 @@ spec fn rank(standing: Standing) -> Int {
     :untimed => 3
     :on_track => 4
     :paused => 5
-    :fixed => 6
+    :to_check => 6
+    :fixed => 7
   }
 }
 
@@ -137,7 +158,7 @@ proof fn deadline_goes_with_standing(report: Report, context: Context) {
   claim if report.standing == :paused { report.pressing() is not none }
 }
 
-pub fn Handover.all(self) -> List<Report> { @open + @fixed }
+pub fn Handover.all(self) -> List<Report> { @open + @to_check + @fixed }
 
 // The incidents that have become due soon, or overdue, since an earlier handover.
 pub fn Handover.newly_urgent(self, before: Handover) -> List<Report> {

@@ -1,7 +1,7 @@
 // Untangles the night's notes into one timeline for each incident.
 import ./clock { State }
 import ./note { Note }
-import ./status { Goal, Status, status_after }
+import ./status { Goal, Status, ends_fixed, events_of, status_after }
 import ./steps { Minute, Step, Steps }
 
 pub type Incident { pub readonly tag: Text, pub readonly notes: List<Note> }
@@ -44,6 +44,24 @@ pub fn Incident.started(self) -> Minute {
 }
 
 pub fn Incident.status(self) -> Status { status_after(@notes) }
+
+// How many notes have followed the last fix of an incident that's still fixed. Words can't settle
+// whether it's back, so with any of these it's to check.
+pub fn Incident.unchecked_count(self) -> Size {
+  claim result < @notes.size
+  claim every i in 0..@notes.size { (i >= @notes.size - result) == @is_unchecked(i) }
+
+  if @status().phase != :fixed { return 0 }
+  last_fix = @notes.find_last_where(note => note.events.has(:fixed))
+    else panic("a fixed incident has no fix")
+  @notes.size - 1 - last_fix
+}
+
+// The incident is fixed, but not by this one of its notes or any later.
+pub spec fn Incident.is_unchecked(self, place: Size) -> Bool {
+  ends_fixed(events_of(@notes))
+    and every later in place..@notes.size { not @notes[later].events.has(:fixed) }
+}
 
 // What one of the clocks is doing at every minute.
 pub fn Incident.states(self, goal: Goal) -> Steps<State> {

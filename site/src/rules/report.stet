@@ -45,7 +45,7 @@ pub fn Reading.left(self) -> Int {
 }
 
 // These are in order of urgency. An incident without a clock comes before those known to be safe.
-pub type Standing = overdue | due_soon | untimed | on_track | paused | fixed
+pub type Standing = overdue | due_soon | untimed | on_track | paused | to_check | fixed
 
 pub data Report {
   incident: Incident,
@@ -58,7 +58,8 @@ pub data Report {
 pub fn Report.new(incident: Incident, context: Context) -> Report {
   claim result.incident == incident
   claim result.priority == priorities_in(incident.notes).last()
-  claim (result.standing == :fixed) == ends_fixed(events_of(incident.notes))
+  claim (result.standing is :to_check | :fixed) == ends_fixed(events_of(incident.notes))
+  claim (result.standing == :to_check) == incident.is_unchecked(incident.notes.size - 1)
   claim every reading in result.readings {
     reading.now == context.now
       and reading.clock.started == incident.started()
@@ -85,7 +86,8 @@ pub fn Report.new(incident: Incident, context: Context) -> Report {
       }
   }
 
-  claim result.standing == :fixed or result.standing == deserved_standing(result.readings, context)
+  claim result.standing is :to_check | :fixed
+    or result.standing == deserved_standing(result.readings, context)
 
   owner = owner_of(incident.notes)
   customer = copy context.customers.first_where(known => known.handle == owner)
@@ -98,8 +100,11 @@ pub fn Report.new(incident: Incident, context: Context) -> Report {
     readings.push(Reading(goal, clock, context.now))
   }
 
-  is_fixed = incident.status().phase == :fixed
-  standing = if is_fixed { Standing.fixed } else { standing_of(readings, context) }
+  standing = match incident.status().phase {
+    :fixed => if incident.unchecked_count() > 0 { Standing.to_check } else { Standing.fixed }
+    :active | :waiting => standing_of(readings, context)
+  }
+
   Report { incident, customer, priority: latest_priority(incident.notes), readings, standing }
 }
 

@@ -28,6 +28,7 @@ pub view NightForm(is_new: Bool, on.close) {
 
   live chosen_night = @date.map(day => Night { day: day.day_number(), zone: desk.night.zone })
   live unfinished = unfinished_lines(desk.book, moment.usual)
+  live has_any_to_check = not desk.book.handover(moment.usual).to_check.is_empty()
 
   // The fields' own limits stop the form from being sent with anything else.
   fn submit() {
@@ -77,6 +78,7 @@ pub view NightForm(is_new: Bool, on.close) {
       if is_new and not @unfinished.is_empty() {
         <label>
           <input type="checkbox" checked={edit @carries_over}/>"Carry over the open incidents"
+          if @has_any_to_check { ", and those to check" }
         </label>
       }
       if is_new {

@@ -83,8 +83,8 @@ test "incidents from a night when the clocks changed show the model's figures th
   tab.click("Start")
 
   next_morning = DrawnNight { ..night, day: night.day + 1 }.end()
-  open = model_cards(night, next_morning).filter(card => card.standing != "fixed")
-  expect not open.is_empty() and tab.texts(css(".incident .tag")) == open.map(card => card.tag)
+  kept = model_cards(night, next_morning).filter(card => card.standing != "fixed")
+  expect not kept.is_empty() and tab.texts(css(".incident .tag")) == kept.map(card => card.tag)
   expect tab.texts(css(".gauge .used"))
-    == open.flat_map(card => card.gauges.map(gauge => gauge.shown()))
+    == kept.flat_map(card => card.gauges.map(gauge => gauge.shown()))
 }

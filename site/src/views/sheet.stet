@@ -25,6 +25,12 @@ pub view Sheet() {
     <section class="open-incidents" aria-label="Open incidents">
       for report in moment.handover.open key report.incident.tag { <Card report={report}/> }
     </section>
+    if not moment.handover.to_check.is_empty() {
+      <section class="incidents-to-check">
+        <h2>"To check"</h2>
+        for report in moment.handover.to_check key report.incident.tag { <Card report={report}/> }
+      </section>
+    }
     if not moment.handover.fixed.is_empty() {
       <section class="fixed-incidents">
         <h2>"Fixed"</h2>

@@ -11,7 +11,9 @@ test "a drawn night's cards show the model's order, figures and deadlines" {
   night = night_of_change(each(Place.all))
   tab = open_shift(night.shift(), zone: night.place.zone)
   cards = model_cards(night, night.end())
-  expect open_tags(tab) == cards.filter(card => card.standing != "fixed").map(card => card.tag)
+  expect open_tags(tab) == cards.filter(card => card.is_open()).map(card => card.tag)
+  expect tab.texts(css(".incidents-to-check .tag"))
+    == cards.filter(card => card.standing == "to_check").map(card => card.tag)
 
   for card in cards {
     within = "#incident-{card.tag}"

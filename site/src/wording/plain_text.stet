@@ -19,6 +19,7 @@ pub fn handover_text(book: Logbook, now: Minute) -> Text {
     section("NOT COUNTED, FOR WANT OF A TIME OR A TAG", book.unplaced().map(quoted), "\n"),
     section("NOT COUNTED YET", book.later_than(now).map(quoted), "\n"),
     section("OPEN", handover.open.map(report => report_text(report, book.night)), "\n\n"),
+    section("TO CHECK", handover.to_check.map(report => report_text(report, book.night)), "\n\n"),
     section("FIXED", handover.fixed.map(report => report_text(report, book.night)), "\n\n"),
     section("OTHER NOTES", asides, "\n"),
     section("THE NOTES AS TYPED", book.lines.map(typed => "[{typed.number}] {typed.text}"), "\n"),

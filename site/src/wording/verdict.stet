@@ -13,6 +13,7 @@ pub table standing_label(standing: Standing) -> Str {
   :untimed  => "No clock"
   :on_track => "On track"
   :paused   => "Paused"
+  :to_check => "To check"
   :fixed    => "Fixed"
 }
 
@@ -23,6 +24,11 @@ pub table goal_label(goal: Goal) -> Str {
 
 pub fn verdict_of(report: Report, night: Night) -> Verdict {
   if report.standing == :fixed { return fixed_verdict(report) }
+  if report.standing == :to_check {
+    since = report.incident.unchecked_count().with_noun("note", "notes")
+    return Verdict { headline: "To check", detail: "{since} since its fix" }
+  }
+
   reading = report.pressing()
     else return Verdict { headline: "No clock", detail: why_untimed(report) }
   goal = goal_label(reading.goal)
@@ -82,6 +88,11 @@ pub fn remainder_text(reading: Reading) -> Text {
 }
 
 pub fn summary_text(handover: Handover) -> Text {
+  open = open_summary(handover)
+  if handover.to_check.is_empty() { open } else { "{open} {handover.to_check.size} to check." }
+}
+
+fn open_summary(handover: Handover) -> Text {
   if handover.open.is_empty() { return "Nothing is open." }
 
   var parts = List<Text>()
