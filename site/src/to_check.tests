@@ -2,13 +2,15 @@
 // the page as of 07:00 after the night of Thursday, January 7, 2027.
 import test_tabs { BrowserTab, css, wait }
 import ./example { example_shift }
-import ./helpers { notes, open_live, open_shift, verdicts }
+import ./helpers { add_note, notes, open_live, open_shift, verdicts }
 import ./shift { Shift }
 
 with test_tabs
 
 const fixed_tills = "22:00 #1 opened @northgate P1 Tills down\n22:10 #1 responded\n23:00 #1 fixed"
 const down_again = "{fixed_tills}\n01:00 #1 down again\n02:00 #1 called ISP, ref 88213"
+
+const say_which = "#1 was fixed before this. Write “reopened” if it's back, and “closed” if not."
 
 fn open_night(typed: Str) -> BrowserTab {
   open_shift(Shift { ..example_shift, notes: typed, is_example: false })
@@ -109,4 +111,29 @@ test "an incident to check raises no notice, even if it was fixed with a minute 
   }
 
   expect tab.texts(css(".gauge .used")) == ["0m of 15m", "3h 59m of 4h"]
+}
+
+test "its card has every note since the fix" {
+  tab = open_night(down_again)
+  expect tab.texts(css(".story .statement"))
+    == ["Opened as P1", "Responded", "Fixed", "Down again", "Called ISP, ref 88213"]
+  expect tab.texts(css(".verdict span")) == ["2 notes since its fix"]
+  tab.click("Copy")
+  expect (tab.copied() else "").contains("01:00 Down again [4]\n  02:00 Called ISP, ref 88213 [5]")
+}
+
+test "each note since the fix is cautioned, in the preview too, until one says which it is" {
+  tab = open_night(fixed_tills)
+  for text in ["01:00 #1 down again", "02:00 #1 called ISP, ref 88213"] {
+    tab.type("New note", text)
+    expect tab.texts(css(".preview .caution")) == [say_which]
+    tab.press("enter")
+  }
+
+  expect tab.texts(css("#line-4 .caution, #line-5 .caution")) == [say_which, say_which]
+  tab.type("New note", "22:30 #1 swapped the switch")
+  expect tab.count(css(".preview .caution")) == 0
+
+  add_note(tab, each("03:00 #1 closed", "01:00 #1 reopened"))
+  expect notes(tab).size == 6 and tab.count(css(".caution")) == 0
 }
