@@ -234,3 +234,21 @@ test "the drawn nights reach every standing, and the minutes that the clocks rep
   for standing in order { expect standings.count(one => one == standing) >= 5 }
   expect repeated >= 5
 }
+
+test "just the notes since the fix of an incident to check are told to say which it is" (
+  seed: Int,
+) {
+  night = DrawnNight(seed)
+  var wanted = List<Int>()
+  for card in model_cards(night, night.end()) {
+    for line in reverse card.lines {
+      if card.standing != "to_check" or night.jottings[line - 1].words.has(:fixed) { break }
+      wanted.push(line)
+    }
+  }
+
+  told = Logbook(night.shift(), night.zone()).lines.filter(
+    line => line.cautions.any(text => text.contains("“reopened” if it's back, and “closed”"))
+  )
+  expect told.map(line => line.number) == wanted.sorted()
+}

@@ -48,6 +48,11 @@ pub fn story_of(incident: Incident) -> List<Statement> {
     note.events.is_empty() or result.any(statement => statement.note == note)
   }
 
+  // Any note since the fix may be the one that says it's back.
+  claim every i, note in incident.notes {
+    if incident.is_unchecked(i) { result.any(statement => statement.note == note) }
+  }
+
   latest_remark = incident.notes.find_last_where(note => is_remark(note))
   var story = List<Statement>()
   for i, note in incident.notes {
