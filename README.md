@@ -71,6 +71,8 @@ later is the one that's typed further down. Any note will do it, even a next ste
 
 - It's listed under "To check", between the open and the fixed, and the summary counts it. Several go
   oldest first, as fixed incidents do.
+- Its card shows every note since its last fix. Each of those gets a caution, in the preview and in
+  the list of notes. The list goes by the whole night, wherever the slider is.
 - Its clocks stay stopped, and it raises no notice. New night carries it over with all its notes.
 - A note of `reopened` opens it again, and one of `closed` puts it back among the fixed.
 

@@ -121,7 +121,8 @@ test "a status word that's run into other text, or is in a next step, gets a cau
   )
   book = book_of("{tills}\n23:00 #1 fixed\n23:30 #1 {fourth}")
   expect card(book) == "Northgate Logistics: To check, 1h of 8h"
-  expect cautions(book) == [(4, not_read_as(words))]
+  say_which = "#1 was fixed before this. Write “reopened” if it's back, and “closed” if not."
+  expect cautions(book) == [(4, not_read_as(words)), (4, say_which)]
 }
 
 test "a priority that's raised in the note that gives it is the new one" {

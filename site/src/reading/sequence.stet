@@ -11,7 +11,9 @@ pub fn sequence_cautions(notes: [Note], customers: [Customer]) -> Map<Int, List<
   var cautions = Map<Int, List<Text>>()
   for incident in untangle(notes) {
     for i, note in incident.notes {
-      if caution_for(note, incident.notes[..i]) is some(caution) {
+      if check_caution(note, incident) is some(caution) {
+        cautions.get_or_insert(note.line, []).push(caution)
+      } else if caution_for(note, incident.notes[..i]) is some(caution) {
         cautions.get_or_insert(note.line, []).push(caution)
       }
 
@@ -22,6 +24,12 @@ pub fn sequence_cautions(notes: [Note], customers: [Customer]) -> Map<Int, List<
   }
 
   cautions
+}
+
+// For one of the notes that make an incident one to check.
+pub fn check_caution(note: Note, incident: Incident) -> Text? {
+  if not incident.unchecked_notes().has(note) { return none }
+  "{note.tag} was fixed before this. Write “reopened” if it's back, and “closed” if not."
 }
 
 // For one of an incident's notes that has another customer's @name.

@@ -45,16 +45,16 @@ pub fn Incident.started(self) -> Minute {
 
 pub fn Incident.status(self) -> Status { status_after(@notes) }
 
-// How many notes have followed the last fix of an incident that's still fixed. Words can't settle
-// whether it's back, so with any of these it's to check.
-pub fn Incident.unchecked_count(self) -> Size {
-  claim result < @notes.size
-  claim every i in 0..@notes.size { (i >= @notes.size - result) == @is_unchecked(i) }
+// The notes since the last fix of an incident that's still fixed. Words can't settle whether it's
+// back, so with any of these it's to check.
+pub fn Incident.unchecked_notes(self) -> [Note] {
+  claim result.size < @notes.size and result == @notes[@notes.size - result.size..]
+  claim every i in 0..@notes.size { (i >= @notes.size - result.size) == @is_unchecked(i) }
 
-  if @status().phase != :fixed { return 0 }
+  if @status().phase != :fixed { return [] }
   last_fix = @notes.find_last_where(note => note.events.has(:fixed))
     else panic("a fixed incident has no fix")
-  @notes.size - 1 - last_fix
+  @notes[last_fix + 1..]
 }
 
 // The incident is fixed, but not by this one of its notes or any later.

@@ -101,7 +101,7 @@ pub fn Report.new(incident: Incident, context: Context) -> Report {
   }
 
   standing = match incident.status().phase {
-    :fixed => if incident.unchecked_count() > 0 { Standing.to_check } else { Standing.fixed }
+    :fixed => if incident.unchecked_notes().is_empty() { Standing.fixed } else { Standing.to_check }
     :active | :waiting => standing_of(readings, context)
   }
 

@@ -64,6 +64,12 @@ pub view Guide() {
       " count only as a whole clause, with no ordinary word before them in the note. So “on hold, "
       "site is locked” pauses the clocks, and “called ISP, on hold” doesn't."
     </p>
+    <h2>"After a fix"</h2>
+    <p>
+      "A fixed incident is listed under " <b>"To check"</b>
+      " when its latest note, by stated time, has no fix that counts. Its clocks stay stopped, and "
+      "it's carried into a new night. Write “reopened” if it's back, and “closed” if not."
+    </p>
     <h2>"Whose incident it is"</h2>
     <p>
       "An incident belongs to the first customer that its notes name, by stated time, even one "

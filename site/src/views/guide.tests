@@ -22,6 +22,7 @@ test "the Shorthand tab gives the rules for everyday wording" with test_tabs {
   for rule in [
     "Fixed and resolved count only when no ordinary word follows in their clause.",
     "On hold, paused and closed count only as a whole clause, with no ordinary word before them",
+    "A fixed incident is listed under To check when its latest note, by stated time, has no fix",
     "An incident belongs to the first customer that its notes name",
     "So write 09:00-17:00 or 9am-5pm, and not 9:00-5:00.",
   ] {

@@ -40,12 +40,15 @@ test "notes that don't fit their timeline get a caution" {
     01:20 #1 opened
     01:30 #1 fixed
     01:40 #1 waiting on customer
+    01:45 #1 closed
+    01:47 #1 waiting on customer
     01:50 #11 fixed
     """)
   expect tab.texts(css(".log .caution")) == [
     "#1 wasn't waiting on the customer at this time.",
     "#1 was open already, from note 1.",
     "#1 was fixed before this. If it's back, write “reopened”.",
+    "#1 was fixed before this. Write “reopened” if it's back, and “closed” if not.",
     "Nothing earlier opens #11, so its clocks start here. Check the tag and the time.",
   ]
 }

@@ -41,7 +41,8 @@ pub fn title_of(incident: Incident) -> Statement {
   }
 }
 
-// The first note, every note that bears on a clock, and the latest of the rest.
+// The first note, every note that bears on a clock or makes the incident one to check, and the
+// latest of the rest.
 pub fn story_of(incident: Incident) -> List<Statement> {
   claim every statement in result { incident.notes.has(statement.note) }
   claim every note in incident.notes {
@@ -54,9 +55,10 @@ pub fn story_of(incident: Incident) -> List<Statement> {
   }
 
   latest_remark = incident.notes.find_last_where(note => is_remark(note))
+  unchecked = incident.unchecked_notes()
   var story = List<Statement>()
   for i, note in incident.notes {
-    if i == 0 or bears_on_clocks(note) or i == latest_remark {
+    if i == 0 or bears_on_clocks(note) or i == latest_remark or unchecked.has(note) {
       story.push(Statement {
         text: if i == 0 { opening_text(note) } else { full_text(note) },
         note,

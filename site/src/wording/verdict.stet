@@ -25,7 +25,7 @@ pub table goal_label(goal: Goal) -> Str {
 pub fn verdict_of(report: Report, night: Night) -> Verdict {
   if report.standing == :fixed { return fixed_verdict(report) }
   if report.standing == :to_check {
-    since = report.incident.unchecked_count().with_noun("note", "notes")
+    since = report.incident.unchecked_notes().size.with_noun("note", "notes")
     return Verdict { headline: "To check", detail: "{since} since its fix" }
   }
 
