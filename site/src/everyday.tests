@@ -125,6 +125,16 @@ test "a status word that's run into other text, or is in a next step, gets a cau
   expect cautions(book) == [(4, not_read_as(words)), (4, say_which)]
 }
 
+test "what was opened to fix an incident doesn't open the incident again" {
+  notes =
+    "22:00 #1 opened @northgate P1 Tills down\n22:10 #1 responded\n23:00 #1 fixed, opened port 443"
+  book = book_of(notes)
+  expect card(book) == "Northgate Logistics: Fixed, 1h of 4h"
+  expect cautions(book) == [(3, not_read_as("opened"))]
+  expect card(book_of("{notes}\n01:00 #1 opened"))
+    == "Northgate Logistics: Fix overdue by 3h, 7h of 4h"
+}
+
 test "a priority that's raised in the note that gives it is the new one" {
   book = book_of("22:00 #1 opened @northgate P2{each(",", "")} raised to P1")
   expect card(book) == "Northgate Logistics: Response overdue by 8h 45m, 9h of 4h"
