@@ -322,6 +322,14 @@ test "a lone word counts unless an ordinary one is before it" (earlier: Parts, l
   expect is_passed_over(book, usual_words) == not counts
 }
 
+test "after a fix, “opened” does no more than any other verb" (between: Parts, rest: Parts) {
+  lead = "{each("fixed", "closed", "new cable, resolved")}, {spelled(between)}{each(",", "")}"
+  tail = "{spelled(rest)} {each("", "P1 ticket", "woc")}"
+  book = with_third("{lead} opened {tail}")
+  expect figures(book) == figures(with_third("{lead} unblocked {tail}"))
+  expect morning(book).fixed.size == 1 and is_passed_over(book, "opened")
+}
+
 test "a status word counts or is cautioned, whatever is next to it" (event: Event) {
   lead = each("", "rang them", "next:", "next: ring them")
   marks: List<Text> = [" ", ", ", "—", "…", "...", "/", "-", ":", ".", "(", "”", "'", "*"]

@@ -43,13 +43,13 @@ fn Heard.hear(edit self, jotting: Jotting) {
 
   if jotting.priority > 0 { @priority = jotting.priority }
   if @first_priority == 0 { @first_priority = jotting.priority }
-  for word in jotting.words {
+  for i, word in jotting.words {
     if word is :responded | :fixed and @priority_when_answered is none {
       @priority_when_answered = @priority
     }
 
     match word {
-      :opened => @is_fixed = false
+      :opened => if not jotting.words[..i].has(:fixed) { @is_fixed = false }
       :responded => {}
       :woc => @is_waiting = not @is_fixed
       :resumed => @is_waiting = false

@@ -85,6 +85,13 @@ pub fn roles_of(words: [Word], handles: [Text], outsiders: [Text] = []) -> List<
     }
   }
 
+  // Nothing but "reopened" undoes a fix in its own note.
+  claim every fix in 0..words.size {
+    every later in fix + 1..words.size {
+      if result[fix] == :event(:fixed) { result[later] != :event(:opened) }
+    }
+  }
+
   // This goes backward, since a fix that's passed over qualifies any before it in its clause.
   var roles = roles_in_order(words, handles, outsiders)
   for i in reverse 0..words.size {
