@@ -96,6 +96,8 @@ and a status word that counts. So a colleague's @name is ordinary, and so are th
 - **"On hold", "paused" and "closed" count only as a whole clause, with no ordinary word before them
   in the note.** `responded, on hold` and `on hold, site is locked` pause the clocks. `called ISP, on
   hold` doesn't, and `checked port 443: closed` doesn't close the incident.
+- **After a fix in the same note, "opened" is passed over.** So `fixed, opened port 443` closes an
+  incident. `fixed, reopened` leaves it open, and "opened" in a later note opens it again.
 - **A priority counts at the start of a clause, or anywhere after "opened".** Only words such as
   `raised to P1` replace one in the same note. Any other, as in `upgraded to P1`, gets a caution.
 - **An incident belongs to the first customer that its notes name,** by stated time, even one whose

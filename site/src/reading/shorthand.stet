@@ -127,6 +127,7 @@ fn roles_in_order(words: [Word], handles: [Text], outsiders: [Text]) -> List<Rol
         and not rest[..size].any(word => is_name_of(word, outsiders))
         and is_meant(phrase, rest[size - 1..], roles)
         and not (phrase.stands_alone and has_ordinary_word(words, roles, handles))
+        and not (phrase.event == :opened and has_fix(words[..roles.size], roles, handles))
       roles.grow_by(size, if counts { :event(phrase.event) } else { :doubtful(phrase.event) })
       if not counts { (is_clause_start, follows_stop) = (false, false) }
     } else {
@@ -149,6 +150,15 @@ fn roles_in_order(words: [Word], handles: [Text], outsiders: [Text]) -> List<Rol
 
   roles.grow_by(words.size - roles.size, :plain)
   roles
+}
+
+// Whether these words have a fix that none of them qualifies.
+fn has_fix(words: [Word], roles: [Role], handles: [Text]) -> Bool {
+  for i, role in roles {
+    if role == :event(:fixed) and not is_qualified(i, words, roles, handles) { return true }
+  }
+
+  false
 }
 
 // Looks at those of the words that have a role so far.

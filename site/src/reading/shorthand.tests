@@ -63,6 +63,16 @@ test "a status word that's passed over is an ordinary word to its neighbors" {
   expect events("#7 fixed closed") == [:fixed]
 }
 
+test "only a fix keeps a later “opened” from counting, and it doesn't keep “reopened”" {
+  expect events("#7 {each("fixed line is dead", "not fixed", "fixed?")}, opened P1") == [:opened]
+  expect events("#7 opened, fixed, opened port 443") == [:opened, :fixed]
+  expect events("#7 fixed, opened port 443, reopened") == [:fixed, :reopened]
+}
+
+test "an “opened” in a fix's own clause is an ordinary word, so neither counts" {
+  expect events(each("#7 fixed opened", "#7 fixed (opened port 443)")).is_empty()
+}
+
 test "these only look like a pause" {
   text =
     each("paused the backup", "on hold with ISP", "waiting on vendor", "not waiting on customer")

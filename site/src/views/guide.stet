@@ -60,6 +60,10 @@ pub view Guide() {
       "and not “fixed by a restart” or “fixed (restarted it)”."
     </p>
     <p>
+      <b>"Opened"</b>
+      " is passed over after a fix in the same note, so “fixed, opened port 443” is still a fix."
+    </p>
+    <p>
       <b>"On hold"</b> ", " <b>"paused"</b> " and " <b>"closed"</b>
       " count only as a whole clause, with no ordinary word before them in the note. So “on hold, "
       "site is locked” pauses the clocks, and “called ISP, on hold” doesn't."

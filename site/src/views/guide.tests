@@ -21,6 +21,7 @@ test "the Shorthand tab gives the rules for everyday wording" with test_tabs {
   shown = tab.texts(css(".guide > p")).join(" ")
   for rule in [
     "Fixed and resolved count only when no ordinary word follows in their clause.",
+    "Opened is passed over after a fix in the same note",
     "On hold, paused and closed count only as a whole clause, with no ordinary word before them",
     "A fixed incident is listed under To check when its latest note, by stated time, has no fix",
     "An incident belongs to the first customer that its notes name",
