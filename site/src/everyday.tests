@@ -146,6 +146,31 @@ test "a priority that's passed over gets a caution" {
   expect card(book) == still_overdue and cautions(book).has((3, not_read_as("P1")))
 }
 
+test "a server or a product doesn't become an incident" {
+  book = book_of("""
+    22:00 office365 down, opened #5 @northgate P1
+    22:10 #5 responded
+    23:00 #5 fixed
+    23:30 SQL01 rebooted
+    """)
+  expect morning(book).all().map(report => report.incident.tag) == ["#5"]
+  expect card(book) == "Northgate Logistics: Fixed, 1h of 4h" and cautions(book).is_empty()
+  expect book.asides(book.night.minute_at(7 * 60)).map(aside => aside.text) == ["SQL01 rebooted"]
+}
+
+test "a ticket's number with no hyphen isn't counted, and is cautioned" {
+  book = book_of("23:00 TKT55 opened @kestrel P1")
+  expect morning(book).all().is_empty() and book.unplaced().size == 1
+  expect cautions(book)
+    == [(1, "This has no tag, such as #4812 or INC-4812, so it moves no clock.")]
+}
+
+test "a ticket's number with a hyphen, a # or INC opens an incident" {
+  book = book_of("23:00 {each("TKT-55", "#TKT55", "inc55")} opened @kestrel P1")
+  expect card(book) == "Kestrel Hotels: Response overdue by 7h 45m, 8h of 3h"
+  expect verdict_of(morning(book).open[0], book.night).detail == "ran out 23:15"
+}
+
 fn stays(tag: Str, keeper: Str, other: Str) -> Text {
   "{tag} stays with {keeper}. To move it, add a note that says only “{tag} @{other}”."
 }
