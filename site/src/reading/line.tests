@@ -77,3 +77,19 @@ test "any line's pieces join up to make it again" (choices: [u8], tail: Text) {
   text = tidy("22:00 {choices.map(n => fragments[Int(n) % fragments.size]).join("")}{tail}")
   expect line_of(text).pieces.map(piece => piece.text).join("") == text
 }
+
+type Letter = u8 where 'a' <= it <= 'z'
+type Letters = List<Letter> where 2 <= it.size <= 8
+
+test "letters and digits are a tag only with a hyphen, a # or INC" (letters: Letters, number: u16) {
+  name = "{each("", "inc")}{letters.map(one => u8(one)).utf8_lossy()}"
+  (hash, hyphen) = (each("", "#"), each("", "-"))
+  word = "{hash}{name}{hyphen}{number}"
+  is_marked = hash == "#" or name.starts_with("inc")
+  tag = "{name.upper_ascii()}-{number}"
+  as_first: Text? = if is_marked or hyphen == "-" { tag } else { none }
+
+  expect line_of(each("22:00 {word} opened", "{word} 22:00 opened")).note()?.tag == as_first
+  expect line_of("22:00 {word} down, opened #5").note()?.tag == (as_first else "#5")
+  expect line_of("22:00 rebooted {word}").note()?.tag == if is_marked { as_first } else { none }
+}
