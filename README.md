@@ -87,6 +87,9 @@ Every word is *ordinary* except the tag, the short name of the incident's custom
 and a status word that counts. So a colleague's @name is ordinary, and so are the first two words of
 "raised to P1".
 
+- **A first word of letters and digits is a tag only if it has a hyphen,** as `TKT-55` does. So `SQL01
+  rebooted` is among the other notes, and `TKT55 opened` is listed as not counted. A tag that begins with
+  # or INC needs no hyphen, and can come later in the note.
 - **"Fixed" and "resolved" count only when no ordinary word follows in their clause.** `new cable,
   fixed` and `fixed, renewed the certificate` close an incident. `fixed one of the three tills`, `fixed
   by a restart`, `not fixed`, `fixed?` and `fixed, still slow` don't. After a remark, a "now" or
@@ -135,6 +138,7 @@ So these must always hold:
 Wording can't settle everything, and these rules have limits:
 
 - `DNS: resolved` still closes an incident, and so does `fixed, but only one till`.
+- `DC-01 rebooted` still makes an incident, and so does a server whose name begins with INC.
 - `09:00-05:00` still runs overnight.
 
 ## The rules, and what's proved

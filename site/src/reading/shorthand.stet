@@ -51,8 +51,10 @@ pub fn read_priority(key: Str) -> Priority? {
   Priority.of(try (try key.strip_prefix("p")).parse_digits(10))
 }
 
-// Reads #4812, #vpn, INC-4812 or inc4812, and gives it in capitals.
+// Reads #4812, #vpn, TKT-55 or inc4812, and gives it in capitals. With no #, INC or hyphen, a word
+// such as SQL01 is a server or a product.
 pub fn read_tag(key: Str) -> Text? {
+  if not is_marked_as_tag(key) and not key.has('-') { return none }
   name = key.strip_prefix("#") else key
   (letters, digits) = split_letters(name)
   if not letters.is_empty() and is_number(digits) and read_priority(key) is none {
@@ -61,6 +63,8 @@ pub fn read_tag(key: Str) -> Text? {
 
   if name != key and not name.is_empty() { key.upper_ascii() } else { none }
 }
+
+fn is_marked_as_tag(key: Str) -> Bool { key.starts_with("#") or key.starts_with("inc") }
 
 fn split_letters(name: Str) -> (Str, Str) {
   end = name.bytes.find_where(byte => byte is not 'a'..='z') else name.size
@@ -184,8 +188,8 @@ fn is_ordinary(word: Word, role: Role, handles: [Text]) -> Bool {
 fn role_of(words: [Word], before: [Role], handles: [Text], is_clause_start: Bool) -> Role {
   word = words[before.size]
 
-  // Further along a note, a word such as SQL01 is more likely a server than a tag.
-  may_be_tag = before.is_empty() or word.key.starts_with("#") or word.key.starts_with("inc")
+  // Further along a note, a word such as DC-01 is more likely a server than a tag.
+  may_be_tag = before.is_empty() or is_marked_as_tag(word.key)
   if may_be_tag and not before.any(role => role is :tag(_)) and not handles.has(word.key) {
     if read_tag(word.key) is some(tag) { return :tag(tag) }
   }

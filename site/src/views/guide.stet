@@ -49,6 +49,11 @@ pub view Guide() {
         <dd>{meaning}</dd>
       }
     </dl>
+    <h2>"Tags"</h2>
+    <p>
+      "A tag begins with # or INC, or else is a first word of letters and digits with a hyphen, such "
+      "as " <b>"TKT-55"</b> ". So “SQL01 rebooted” makes no incident, but “DC-01 rebooted” does."
+    </p>
     <h2>"Status words"</h2>
     <p>
       "Every word is ordinary except the tag, its own customer's short name, a priority, “now” and "

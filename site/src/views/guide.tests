@@ -20,6 +20,7 @@ test "the Shorthand tab gives the rules for everyday wording" with test_tabs {
   tab.click("Shorthand")
   shown = tab.texts(css(".guide > p")).join(" ")
   for rule in [
+    "a first word of letters and digits with a hyphen, such as TKT-55.",
     "Fixed and resolved count only when no ordinary word follows in their clause.",
     "Opened is passed over after a fix in the same note",
     "On hold, paused and closed count only as a whole clause, with no ordinary word before them",
