@@ -270,6 +270,27 @@ test "hours that can only mean one thing are counted" {
   expect card(book_of(acme_opened, acme_hours: hours)) == "Acme: {verdict}"
 }
 
+fn given_twice(weekday: Str) -> Text { "Two spans overlap on {weekday}. Give its hours once." }
+
+test "shorter hours for one day are a mistake, and give no clock" {
+  hours = "daily 08:00-18:00{each(",", "\n  hours")} Sun 10:00-14:00"
+  book = book_of(acme_opened, acme_hours: hours)
+  expect card(book) == "Nobody: No clock, check the list of customers"
+  expect book.directory.mistakes.map(mistake => mistake.text) == [given_twice("Sunday")]
+}
+
+test "spans that only meet, or that run into the next day's, are no mistake" {
+  hours = each(
+    "Mon-Sat 08:00-18:00, Sun 10:00-14:00",
+    "Mon-Fri 08:00-12:00, Mon-Fri 12:00-17:00",
+    "Mon-Fri 18:00-08:00, Sat-Sun 00:00-24:00",
+    "Mon 22:00-06:00, 04:00-08:00",
+    "Mon-Fri, Wed 08:00-18:00",
+  )
+  book = book_of(acme_opened, acme_hours: hours)
+  expect book.directory.mistakes.is_empty() and morning(book).open[0].deadline() is not none
+}
+
 // What drawn notes are made of, and which of those are ordinary words.
 table Part       | text: Str    | is_ordinary: Bool {
   now            | "now"        | false
