@@ -88,3 +88,51 @@ test "what looks like a range has every day in it or is refused, and a list has 
     expect is_range
   }
 }
+
+type DayCount = Int where 1 <= it <= 7
+type StartHour = Int where 0 <= it <= 24
+type HourCount = Int where 1 <= it <= 24
+
+// A span that's `is_early` begins a minute before its hour, so that it can share just that minute.
+data DrawnSpan {
+  first_day: u8,
+  days: DayCount,
+  hour: StartHour,
+  hours: HourCount,
+  is_early: Bool,
+  starts_line: Bool,
+}
+
+type DrawnSpans = List<DrawnSpan> where 1 <= it.size <= 4
+
+const day_names: List<Text> = [
+  "Monday", "Tuesday", "Wednesday", "Thursday", "Friday", "Saturday", "Sunday",
+]
+
+fn on_clock(minutes: Int) -> Text { "{(minutes / 60).zero_pad(2)}:{(minutes % 60).zero_pad(2)}" }
+
+test "hours are refused just when a weekday is given a minute twice" (spans: DrawnSpans) {
+  var text = "Acme", line = 1, given = Set<(Int, Int)>(), twice = List<(Int, Int)>()
+  for span in spans {
+    from = span.hour * 60 - Int(span.is_early and span.hour > 0 and span.hours < 24)
+    to = (span.hour + span.hours) * 60
+    days = List.filled_by(span.days, i => (Int(span.first_day) + i) % 7)
+    is_first_on_line = span.starts_line or line == 1
+    line += Int(is_first_on_line)
+    text.add(if is_first_on_line { "\n  hours " } else { ", " })
+    text.add("{day_names[days[0]]}-{day_names[days[span.days - 1]]} ")
+    text.add("{on_clock(from)}-{on_clock(to % 1440)}")
+    for day in days {
+      for minute in from..to {
+        if given.has((day, minute)) { twice.push((line, day)) }
+        _ = given.add((day, minute))
+      }
+    }
+  }
+
+  directory = read_customers(text)
+  expect directory.customers.size == Int(twice.is_empty())
+  expect directory.mistakes.first().map(mistake => (Int(mistake.line), mistake.text))
+    == twice.min()
+      .map(((at, day)) => (at, "Two spans overlap on {day_names[day]}. Give its hours once."))
+}
