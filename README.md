@@ -118,6 +118,10 @@ and a status word that counts. So a colleague's @name is ordinary, and so are th
   other is written with an hour from 13 to 24. So `9:00-5:00` is refused, and the customer's incidents
   show "No clock" until it's `09:00-17:00` or `9am-5pm`. `9:00-17:00` and `22:00-6:00` are fine. In a
   note, `5:00` is five in the morning. `Thu 24:00` is the end of Thursday.
+- **Two spans that are given for the same weekday and share a minute are a mistake,** even on separate
+  lines. So `daily 08:00-18:00, Sun 10:00-14:00` is refused until its first part is `Mon-Sat`. The
+  message is on the line with the later span, and names its first such weekday, counting from Monday.
+  A span that runs past midnight may overlap the next day's. `Mon-Fri, Wed 08:00-18:00` is only one span.
 - **A range of weekdays is written `Mon-Fri`, and closed days are listed one by one.** `Mon -> Fri` and
   `closed 2027-12-24 - 2027-12-28` are mistakes, and so is a target of `.5h`.
 - **An am or pm straight after a note's time is part of it,** as in `10:14 pm` or `10:14 p.m.`, unless

@@ -32,6 +32,18 @@ pub data Client {
   has_mistake: Bool,
 }
 
+// Whether two spans that are given for one weekday share a minute. All are on the half hour.
+pub fn Client.has_overlap(self) -> Bool {
+  for weekday in 0..7 {
+    given = @spans.filter(span => (weekday + 7 - span.first_day) % 7 < span.days)
+    for minute in 0..2 * 1440 by 30 {
+      if given.count(span => span.from <= minute < span.from + span.length) > 1 { return true }
+    }
+  }
+
+  false
+}
+
 pub type Word = opened | responded | woc | resumed | fixed | reopened
 pub type Naming = nobody | at(Text) | bare(Text) | move(Text)
 
@@ -90,9 +102,14 @@ pub fn night_of_change(place: Place) -> DrawnNight {
 
 fn draw_client(edit rng: Rng, name: Text, day: Int) -> Client {
   var client = Client { name, spans: [], closed: [], promises: [], has_mistake: rng.chance(0.1) }
-  for _ in 0..=rng.below(3) {
+  (span_count, may_overlap) = (1 + rng.below(3), rng.chance(0.15))
+  for _ in 0..20 {
+    if client.spans.size == span_count { break }
     (from, length) = (rng.below(48) * 30, min(1440, (6 + rng.below(50)) * 30))
     client.spans.push(Span { first_day: rng.below(7), days: 1 + rng.below(7), from, length })
+
+    // Most overlaps are drawn again, or too few customers would have clocks.
+    if client.has_overlap() and not may_overlap { _ = client.spans.pop() }
   }
 
   for _ in 0..rng.below(3) { client.closed.push(day - 1 + rng.below(5)) }

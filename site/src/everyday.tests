@@ -547,19 +547,24 @@ fn written(hour: ClockHour, style: Style) -> Written {
   }
 }
 
-test "hours are refused just when they need a guess" (
+test "hours are refused just when they need a guess, or overlap" (
   from: ClockHour,
   to: ClockHour,
   style: Style,
 ) {
   (start, end) = (written(from, style), written(to, each(Style.all)))
-  hours =
-    each("Mon {start.text}-{end.text}", "24/7\n  hours Sat 9am-1pm, {start.text} to {end.text}")
+  (hours, overlaps) = each(
+    ("Mon {start.text}-{end.text}", false),
+    ("Mon-Fri 00:00-24:00\n  hours Sat 9am-1pm, Sun {start.text} to {end.text}", false),
+    ("24/7\n  hours Sat 9am-1pm, {start.text} to {end.text}", true),
+  )
   book = book_of(acme_opened, acme_hours: hours)
 
   needs_guess = (start.is_short and end.hour < 13) or (end.is_short and start.hour < 13)
-  expect book.directory.mistakes.map(mistake => mistake.text.contains("09:00-17:00 or 9am-5pm"))
-    == List.filled(Int(needs_guess), true)
+  is_refused = needs_guess or overlaps
+  advice = if needs_guess { "09:00-17:00 or 9am-5pm" } else { given_twice("Saturday") }
+  expect book.directory.mistakes.map(mistake => mistake.text.contains(advice))
+    == List.filled(Int(is_refused), true)
   [report] = morning(book).all() else panic("#4 isn't listed once")
-  expect (report.deadline() is none) == needs_guess
+  expect (report.deadline() is none) == is_refused
 }

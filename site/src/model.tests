@@ -136,7 +136,9 @@ pub fn Card.deadline(self) -> Int? {
 fn card_for(night: DrawnNight, own: [Jotting], now: Int) -> Card {
   var heard = Heard {}
   for jotting in own { heard.hear(jotting) }
-  client = night.clients.first_where(one => one.name == heard.owner and not one.has_mistake)
+  client = night.clients.first_where(
+    one => one.name == heard.owner and not one.has_mistake and not one.has_overlap()
+  )
   var gauges = List<Gauge>()
   for is_fix in [false, true] {
     if client is some(known) and heard.target(known, is_fix) is some(target) {

@@ -6,12 +6,12 @@
 import time
 import ../rules/clock { Target }
 import ../rules/customer { Customer, Term }
-import ../rules/hours { Hours, Opening }
+import ../rules/hours { Hours, Span, first_overlap, overlap_on }
 import ../rules/status { Goal }
-import ../rules/wall { Day }
-import ./service_hours { HoursMistake, read_openings }
+import ../rules/wall { Day, Weekday }
+import ./service_hours { HoursMistake, read_spans }
 import ./shorthand { read_priority }
-import ./times { read_length }
+import ./times { read_length, weekday_names }
 import ./words { Word, may_start_range, tidy, words_of }
 
 pub data Mistake { line: Size, text: Text }
@@ -24,16 +24,18 @@ pub data Directory {
   mistakes: List<Mistake> = [],
 }
 
-data Draft {
+type Draft {
   line: Size,
   name: Text,
   handle: Text,
-  openings: List<Opening> = [],
+  spans: List<Span> = [],
   hours_texts: List<Text> = [],
   holidays: List<Day> = [],
   terms: List<Term> = [],
   mistakes: List<Mistake> = [],
 }
+  // Hours that overlap never reach a customer, since the shorter would be ignored.
+  claim every day: Weekday { not overlap_on(day, @spans) }
 
 type Unreadable { why: Text }
 
@@ -102,8 +104,13 @@ fn Draft.read_setting(edit self, line: Str, words: [Word]) {
   match words[0].key {
     "hours" => {
       typed = line[(words.get(1)?.start else line.size)..]
-      openings = read_openings(typed) catch e { fail Unreadable { why: hours_advice(e) } }
-      @openings.append(openings)
+      added = read_spans(typed) catch e { fail Unreadable { why: hours_advice(e) } }
+      spans = @spans + added
+      if first_overlap(spans, @spans.size) is some(day) {
+        fail Unreadable { why: overlap_advice(day) }
+      }
+
+      @spans = spans
       @hours_texts.push(typed)
     }
     "closed" => for i in 1..words.size {
@@ -122,6 +129,11 @@ fn Draft.read_setting(edit self, line: Str, words: [Word]) {
 table hours_advice(mistake: HoursMistake) -> Str {
   :unreadable => "Write hours as 24/7, or as Mon-Fri 08:00-18:00, Sat 09:00-13:00."
   :unclear    => "A one-digit hour could be morning or evening. Write 09:00-17:00 or 9am-5pm."
+}
+
+fn overlap_advice(day: Weekday) -> Text {
+  name = weekday_names[day]
+  "Two spans overlap on {name[..1].upper_ascii()}{name[1..]}. Give its hours once."
 }
 
 fn Draft.read_terms(edit self, line: Str, words: [Word]) {
@@ -154,14 +166,13 @@ fn read_goal(word: Str) -> Goal? {
 fn Directory.add(edit self, draft: Draft) {
   // Only a sound entry makes a customer, who has just what the entry says. Any other is pointed
   // out.
-  spec is_sound = draft.mistakes.is_empty()
-    and not draft.openings.is_empty()
-    and not old @handles.has(draft.handle)
+  spec is_sound =
+    draft.mistakes.is_empty() and not draft.spans.is_empty() and not old @handles.has(draft.handle)
   claim if is_sound {
     @customers.last() is some(added)
       and @customers == old @customers + [added]
       and added.handle == draft.handle
-      and added.hours.openings == draft.openings
+      and added.hours.openings == draft.spans.flat_map(span => span.openings())
       and added.hours.holidays == draft.holidays
       and added.terms == draft.terms
   } else {
@@ -180,10 +191,11 @@ fn Directory.add(edit self, draft: Draft) {
   @handles.push(handle)
   if not draft.mistakes.is_empty() {
     @mistakes.extend(draft.mistakes)
-  } else if draft.openings.is_empty() {
+  } else if draft.spans.is_empty() {
     @mistakes.push(Mistake { line: draft.line, text: "{name} needs a line such as: hours 24/7" })
   } else {
-    hours = Hours { openings: draft.openings, holidays: draft.holidays }
+    openings = draft.spans.flat_map(span => span.openings())
+    hours = Hours { openings, holidays: draft.holidays }
     hours_text = draft.hours_texts.join(", ")
     @customers.push(Customer { name, handle, hours, hours_text, terms: draft.terms })
   }

@@ -1,19 +1,19 @@
 // Reads service hours such as "24/7" or "Mon-Fri 08:00-18:00, Sat 09:00-13:00".
-import ../rules/hours { Opening, openings_from }
-import ../rules/wall { TimeOfDay, Weekday }
+import ../rules/hours { Span }
+import ../rules/wall { TimeOfDay, Weekday, minutes_per_day }
 import ./times { ends_day, has_late_hour, has_short_hour, read_time, read_weekday }
 import ./words { may_start_range, words_of }
 
 // Hours are `unclear` if they'd need a guess between morning and evening, as 9:00-5:00 would.
 pub type HoursMistake = unreadable | unclear
 
-pub fn read_openings(text: Str) -> List<Opening> {
+pub fn read_spans(text: Str) -> List<Span> {
   joined = text.replace("–", "-").replace(" - ", "-").replace(" to ", "-")
   words = words_of(joined)
   keys = words.map(word => word.key)
-  if keys is ["24/7" | "24x7"] { return read_openings("daily 00:00-24:00") }
+  if keys is ["24/7" | "24x7"] { return read_spans("daily 00:00-24:00") }
 
-  var openings = List<Opening>(), days = List<Weekday>(), has_times = false
+  var spans = List<Span>(), days = Set<Weekday>(), has_times = false
   for i, key in keys {
     if read_days(key) is some(more) {
       follows_day = not has_times and i > 0
@@ -22,22 +22,19 @@ pub fn read_openings(text: Str) -> List<Opening> {
       }
 
       if has_times { days.clear() }
-      days.append(more)
+      for day in more { _ = days.add(day) }
       has_times = false
     } else {
       if days.is_empty() { fail HoursMistake.unreadable }
       (from, to) = read_times(key)
-      days_on = Int(ends_day(key.cut('-').0))
-      for day in days {
-        openings.append(openings_from((day + days_on) % 7, from, to))
-      }
-
+      start = if ends_day(key.cut('-').0) { minutes_per_day } else { from }
+      for day in days { spans.push(Span(day, start, to)) }
       has_times = true
     }
   }
 
   if not has_times { fail HoursMistake.unreadable }
-  openings
+  spans
 }
 
 // A range of days may pass the end of the week, as in Sun-Thu.

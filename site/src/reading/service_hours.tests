@@ -1,3 +1,7 @@
+import ../rules/hours { Opening }
+
+fn read_openings(text: Str) -> List<Opening> { read_spans(text).flat_map(span => span.openings()) }
+
 fn read(text: Str) -> List<(Int, Int, Int)>? {
   openings = read_openings(text) catch _ { return none }
   openings.map(open => (Int(open.weekday), open.from / 60, open.to / 60))

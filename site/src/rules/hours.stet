@@ -29,6 +29,60 @@ pub fn openings_from(weekday: Weekday, from: TimeOfDay, to: TimeOfDay) -> List<O
   }
 }
 
+// Hours as they're given for one weekday, in minutes from its start, so that they can pass
+// midnight.
+pub data Span { weekday: Weekday, from: Int, to: Int }
+  where 0 <= from <= minutes_per_day and from < to <= from + minutes_per_day
+
+// It lasts until the clock next shows `until`.
+pub fn Span.new(weekday: Weekday, from: Int, until: TimeOfDay) -> Span {
+  require 0 <= from <= minutes_per_day
+  claim result.weekday == weekday and result.from == from and result.to % minutes_per_day == until
+
+  Span { weekday, from, to: from + (until - from - 1).floor_mod(minutes_per_day) + 1 }
+}
+
+pub fn Span.openings(self) -> List<Opening> {
+  weekday = (@weekday + @from / minutes_per_day) % 7
+  openings_from(weekday, @from % minutes_per_day, @to % minutes_per_day)
+}
+
+// Two of the spans are given for this weekday, and share a minute.
+pub spec fn overlap_on(weekday: Weekday, spans: [Span]) -> Bool {
+  any later in 0..spans.size {
+    any earlier in 0..later {
+      spans[earlier].weekday == weekday
+        and spans[later].weekday == weekday
+        and any minute in spans[later].from..spans[later].to {
+          spans[earlier].from <= minute < spans[earlier].to
+        }
+    }
+  }
+}
+
+// The first weekday, from Monday, on which two spans overlap. The first `known` of them don't.
+pub fn first_overlap(spans: [Span], known: Size) -> Weekday? {
+  proved require known <= spans.size and every day: Weekday { not overlap_on(day, spans[..known]) }
+  claim if result is some(day) { overlap_on(day, spans) }
+  claim every day: Weekday {
+    if overlap_on(day, spans) { result is some(first) and first <= day }
+  }
+
+  for day in 0..7 {
+    for i in known..spans.size {
+      if spans[i].weekday == day and spans[..i].any(other => other.overlaps(spans[i])) {
+        return day
+      }
+    }
+  }
+
+  none
+}
+
+fn Span.overlaps(self, other: Span) -> Bool {
+  @weekday == other.weekday and @from < other.to and other.from < @to
+}
+
 fn Opening.covers(self, at: WallTime) -> Bool {
   @weekday == weekday_of(at.day) and @from <= at.time < @to
 }

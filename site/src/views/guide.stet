@@ -103,5 +103,9 @@ pub view Guide() {
       "the other is written with an hour from 13 to 24. So write " <b>"09:00-17:00"</b> " or "
       <b>"9am-5pm"</b> ", and not 9:00-5:00. A customer with a mistake has no clocks."
     </p>
+    <p>
+      "Two spans that are given for the same weekday and share a minute are a mistake too. For a "
+      "shorter Sunday, write " <b>"Mon-Sat 08:00-18:00, Sun 10:00-14:00"</b> ", and not daily."
+    </p>
   </div>
 }

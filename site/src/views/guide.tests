@@ -27,6 +27,7 @@ test "the Shorthand tab gives the rules for everyday wording" with test_tabs {
     "A fixed incident is listed under To check when its latest note, by stated time, has no fix",
     "An incident belongs to the first customer that its notes name",
     "So write 09:00-17:00 or 9am-5pm, and not 9:00-5:00.",
+    "Two spans that are given for the same weekday and share a minute are a mistake",
   ] {
     expect shown.contains(rule)
   }
