@@ -44,6 +44,19 @@ pub fn unfinished_lines(book: Logbook, now: Minute) -> List<Line> {
     prove times_listed(book.handover(now).fixed, report.incident.tag) == 0
   }
 
+  prove every typed in book.lines {
+    if typed.meaning is :note(note) and over.has(note.tag) {
+      has_fix_from(note, book.lines.filter_map(other => other.note()))
+    }
+  } by {
+    if typed.meaning is :note(note) and over.has(note.tag) {
+      prove note.at <= now
+      prove any report in book.handover(now).fixed {
+        report.incident.notes.has(note) and has_fix_from(note, report.incident.notes)
+      }
+    }
+  }
+
   lines_without(book.lines, over)
 }
 
@@ -58,6 +71,9 @@ fn lines_without(lines: [Line], tags: [Text]) -> List<Line> {
   }
 
   claim every typed in lines { not typed.is_unplaced() or result.has(typed) }
+  claim every typed in lines {
+    if typed.meaning is :note(note) { tags.has(note.tag) or result.has(typed) }
+  }
 
   lines.filter(typed => if typed.note() is some(note) {
     not tags.has(note.tag)

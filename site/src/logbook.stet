@@ -2,7 +2,7 @@
 import ./reading/customers { Directory, read_customers }
 import ./reading/line { Line, read_line, read_lines }
 import ./reading/sequence { sequence_cautions }
-import ./rules/handover { Handover, times_listed }
+import ./rules/handover { Handover, has_fix_from, times_listed }
 import ./rules/incident { untangle }
 import ./rules/night { Night, night_of }
 import ./rules/note { Note }
@@ -71,6 +71,10 @@ pub fn Logbook.handover(self, now: Minute) -> Handover {
           and note.at <= now
           and @lines.any(typed => typed.meaning == :note(note)))
     }
+  }
+
+  claim every report in result.fixed {
+    every note in report.incident.notes { has_fix_from(note, report.incident.notes) }
   }
 
   // It's judged by this night's own customers, time zone and warning.

@@ -99,6 +99,8 @@ pub fn roles_of(words: [Word], handles: [Text], outsiders: [Text] = []) -> List<
   // This goes backward, since a fix that's passed over qualifies any before it in its clause.
   var roles = roles_in_order(words, handles, outsiders)
   for i in reverse 0..words.size {
+    invariant roles.size == words.size and opens_after_no_fix(words, roles, handles)
+
     if roles[i] == :event(:fixed) and is_qualified(i, words, roles, handles) {
       roles[i] = :doubtful(:fixed)
     }
@@ -119,11 +121,13 @@ fn is_qualified(at: Size, words: [Word], roles: [Role], handles: [Text]) -> Bool
 
 // The roles as they're read from left to right, before any fix is found to be qualified.
 fn roles_in_order(words: [Word], handles: [Text], outsiders: [Text]) -> List<Role> {
-  claim result.size == words.size
+  claim result.size == words.size and opens_after_no_fix(words, result, handles)
 
   // A fix has to follow a stop, or "not (yet) fixed" would count.
   var roles = List<Role>(), is_clause_start = true, follows_stop = true
   while roles.size < words.size and not roles.has(:next) {
+    invariant roles.size <= words.size and opens_after_no_fix(words, roles, handles)
+
     rest = words[roles.size..]
     if phrase_at(rest, handles) is some(phrase) {
       size = phrase.size()
@@ -156,8 +160,30 @@ fn roles_in_order(words: [Word], handles: [Text], outsiders: [Text]) -> List<Rol
   roles
 }
 
+// Each fix that has an "opened" after it is qualified.
+spec fn opens_after_no_fix(words: [Word], roles: [Role], handles: [Text]) -> Bool {
+  every fix in 0..roles.size {
+    every later in fix + 1..roles.size {
+      if roles[fix] == :event(:fixed) and roles[later] == :event(:opened) {
+        any at in fix + 1..later { qualifies(at, fix, words, roles[at], handles) }
+      }
+    }
+  }
+}
+
+spec fn qualifies(at: Int, fix: Int, words: [Word], role: Role, handles: [Text]) -> Bool {
+  is_ordinary(words[at], role, handles) and every end in fix..at { not words[end].has_stop }
+}
+
 // Whether these words have a fix that none of them qualifies.
 fn has_fix(words: [Word], roles: [Role], handles: [Text]) -> Bool {
+  require roles.size == words.size
+  claim result or every fix in 0..roles.size {
+    if roles[fix] == :event(:fixed) {
+      any at in fix + 1..words.size { qualifies(at, fix, words, roles[at], handles) }
+    }
+  }
+
   for i, role in roles {
     if role == :event(:fixed) and not is_qualified(i, words, roles, handles) { return true }
   }
@@ -186,6 +212,8 @@ fn is_ordinary(word: Word, role: Role, handles: [Text]) -> Bool {
 
 // The role of the first of the words that has none yet.
 fn role_of(words: [Word], before: [Role], handles: [Text], is_clause_start: Bool) -> Role {
+  claim result is not :event(_)
+
   word = words[before.size]
 
   // Further along a note, a word such as DC-01 is more likely a server than a tag.

@@ -81,3 +81,25 @@ pub fn Incident.states(self, goal: Goal) -> Steps<State> {
 
   Steps { first: :stopped, changes }
 }
+
+// Being to check never adds to the time used, since both clocks are stopped from the last fix on.
+pub proof fn unchecked_notes_start_no_clock(
+  incident: Incident,
+  fix: Size,
+  goal: Goal,
+  minute: Minute,
+) {
+  require fix < incident.notes.size and incident.is_unchecked(fix + 1)
+  require incident.notes[fix].at <= minute
+  claim incident.states(goal).at(minute) == :stopped
+
+  notes = incident.notes
+  if fix + 1 < notes.size and notes[fix + 1].at <= minute {
+    unchecked_notes_start_no_clock(incident, fix + 1, goal, minute)
+  } else {
+    prove events_of(notes) == events_of(notes[..fix + 1]) + events_of(notes[fix + 1..])
+    prove not events_of(notes[fix + 1..]).has(:fixed)
+    prove ends_fixed(events_of(notes[..fix + 1]))
+    prove status_after(notes[..fix + 1]).state_of(goal) == :stopped
+  }
+}
