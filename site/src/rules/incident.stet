@@ -97,9 +97,6 @@ pub proof fn unchecked_notes_start_no_clock(
   if fix + 1 < notes.size and notes[fix + 1].at <= minute {
     unchecked_notes_start_no_clock(incident, fix + 1, goal, minute)
   } else {
-    prove events_of(notes) == events_of(notes[..fix + 1]) + events_of(notes[fix + 1..])
-    prove not events_of(notes[fix + 1..]).has(:fixed)
     prove ends_fixed(events_of(notes[..fix + 1]))
-    prove status_after(notes[..fix + 1]).state_of(goal) == :stopped
   }
 }
