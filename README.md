@@ -11,36 +11,6 @@ It's written in Stet, whose pages are experimental. It has only been tried in Ch
     stet prove          # proves the claims
     stet release        # writes the site to site/dist
 
-## Open questions
-
-- **Is only the incident's own customer exempt from being an ordinary word?** The wording rules exempt
-  "a customer's name", but then `harbour fixed` would close Northgate's incident, against the second
-  rule that must always hold. So today any other customer's name is ordinary.
-- **Which target judges a response made before any priority was given?** Today it's the customer's
-  target for any priority, so raising the incident to P1 can't turn "met" into "missed". Only if
-  there's no such target is it the first priority that's given afterward.
-- **Should a bare name count after an @name that's no customer's?** Today it doesn't, so `opened
-  @nortgate, same as harbour` has "No clock", and isn't given to Harbour. But so has `@sam opened kestrel`.
-
-Each of these gives its answer with no caution:
-
-- **Should more wording keep an incident open?** `fixed, but only one till` and `fixed... maybe` close
-  it, and so does `checking. #2: fixed` on #1. After a fix, `down again, reopening` leaves it fixed.
-  Any remark after a fix could get a caution, and "but" could work as "still" does.
-- **Should the other status words be as strict as "fixed"?** `fixed, opened port 443` opens the incident
-  again, and `ISP says "waiting on customer"` pauses it.
-- **Should a short name that's an everyday word need its @?** With a customer called New Forest Vets,
-  `opened new laptop for kestrel` is theirs. Giving them a name such as `@nfv` avoids that.
-- **Should later hours replace earlier ones?** `daily 08:00-18:00, Sun 10:00-14:00` is open all of 08:00
-  to 18:00 on Sunday, and `Sat 00:00-00:00` is open all day. They could be refused instead.
-- **Should a closed day cut an overnight shift at midnight?** Today it does. It could take out the
-  whole shift that begins on that day.
-- **Are these times and tags read as you'd want?** `#1 23.40, woc` gets the present, since after a tag
-  a bare number isn't a time. On Thursday night, `Fri 16:05` is tomorrow and not last week.
-  `office365 down, opened #5` opens OFFICE-365, since a first word of letters and digits is a tag.
-- **Should more be kept?** A reload drops a note that's half typed, and the night that Undo could have
-  brought back. Saved notes that can't be read are set aside, and the example is shown.
-
 ## Using it
 
 The first visit shows an example night. Choose **Start your own**, and type your **Customers**:
@@ -88,8 +58,9 @@ and a status word that counts. So a colleague's @name is ordinary, and so are th
 "raised to P1".
 
 - **A first word of letters and digits is a tag only if it has a hyphen,** as `TKT-55` does. So `SQL01
-  rebooted` is among the other notes, and `TKT55 opened` is listed as not counted. A tag that begins with
-  # or INC needs no hyphen, and can come later in the note.
+  rebooted` is among the other notes, and `TKT55 opened` is listed as not counted. So is `SQL01 23:00
+  rebooted`, since only a tag may come before the time. A tag that begins with # or INC needs no hyphen,
+  and can come later in the note.
 - **"Fixed" and "resolved" count only when no ordinary word follows in their clause.** `new cable,
   fixed` and `fixed, renewed the certificate` close an incident. `fixed one of the three tills`, `fixed
   by a restart`, `not fixed`, `fixed?` and `fixed, still slow` don't. After a remark, a "now" or
@@ -114,6 +85,7 @@ and a status word that counts. So a colleague's @name is ordinary, and so are th
   @harbour` and `@harbour P1 was the same` change nothing.
 - **An @name that's no customer's** never takes an incident, and at the start of a clause it gets a
   caution. It may be a slip for a customer, so a bare name that comes after it isn't taken instead.
+  Both `opened @nortgate, same as harbour` and `@sam opened kestrel` have "No clock".
 - **A span of hours is a mistake if either time has a one-digit hour without am or pm,** unless the
   other is written with an hour from 13 to 24. So `9:00-5:00` is refused, and the customer's incidents
   show "No clock" until it's `09:00-17:00` or `9am-5pm`. `9:00-17:00` and `22:00-6:00` are fine. In a
@@ -141,9 +113,14 @@ So these must always hold:
 
 Wording can't settle everything, and these rules have limits:
 
-- `DNS: resolved` still closes an incident, and so does `fixed, but only one till`.
+- `DNS: resolved`, `fixed, but only one till` and `fixed... maybe` still close an incident, and so does
+  `checking. #2: fixed` on #1. `ISP says "waiting on customer"` still pauses one.
+- A short name that's an everyday word needs no @. With a customer called New Forest Vets, `opened new
+  laptop for kestrel` is theirs. Giving them a name such as `@nfv` avoids that.
+- `#1 23.40, woc` gets the present, since after a tag a bare number isn't a time. On Thursday night,
+  `Fri 16:05` is tomorrow and not last week.
 - `DC-01 rebooted` still makes an incident, and so does a server whose name begins with INC.
-- `09:00-05:00` still runs overnight.
+- `09:00-05:00` still runs overnight, and `00:00-00:00` is all day.
 
 ## The rules, and what's proved
 
@@ -154,16 +131,17 @@ zone as given, and don't say that a line's words, or a customer's, were read rig
 |-|-|-|
 | Paused minutes, and minutes outside service hours, never count. | A clock's time used is exactly the number of minutes in which it was running and its customer was in service. Its deadline is the end of the minute that uses up the target. From each note to the next, a clock does what the notes so far say, and it never runs while an incident is waiting or fixed. A span of hours covers just the minutes from its start to its end, past midnight too. | Reading the hours and closed days is only tested. |
 | The notes say when an incident is fixed or waiting. | It's fixed just when a "fixed" has no "opened" or "reopened" after it, so a last "fixed" closes it. It's waiting just when it was put on hold while open, and hasn't been resumed, fixed or reopened since. Its response clock stops at the first "responded" or "fixed". | Finding the status words in a line is only tested. |
-| Each clock has its customer's target. | There's one clock for each target that applies. It's the customer's target for the latest priority, or else the one for any priority. A response that's been made is judged by the priority it had then (for none, see the open questions), and once it has a target no later priority changes that. | Reading targets and priorities is only tested. |
+| Each clock has its customer's target. | There's one clock for each target that applies. It's the customer's target for the latest priority, or else the one for any priority. A response that's been made is judged by the priority it had then (for none, see below), and once it has a target no later priority changes that. | Reading targets and priorities is only tested. |
 | A late note takes its place by its stated time, across midnight too. | Each incident has all of its own notes and no others, in order of time, and its clocks start at the earliest. A time before noon falls on the day after a time from noon on. | Reading a time, giving the present to a note with none, and finding the real minute when the clocks change are only tested. |
-| Every open incident is in the handover exactly once. | Each line that isn't blank is kept once, under its own number. Each tag with a note up to the handover's minute is listed once, and as open unless it's fixed. A line that's in no incident is listed as not counted, or among the other notes. | Trimming a line, reading its tag and drawing the lists are only tested. |
+| Every incident is in the handover exactly once. | Each line that isn't blank is kept once, under its own number. Each tag with a note up to the handover's minute is listed once: as open unless it's fixed, and then as to check unless its latest note is a fix. A line that's in no incident is listed as not counted, or among the other notes. | Trimming a line, reading its tag and drawing the lists are only tested. |
+| An incident that may be back isn't lost. | None is listed as fixed if a note up to the handover's minute has followed its last fix. One that's to check has a statement for each such note, its clocks are stopped from that fix on, and it's never picked for a notice. | Its cautions, the summary, and drawing, printing and copying its card are only tested. |
 | Deadlines are warned of. | An open incident is overdue just when a clock that hasn't stopped has used up its target, and otherwise due soon just when one will within the warning time. Failing that it's on track if one ever will, or else paused if one is paused, or else has no clock. The clock chosen for its headline has its earliest deadline. Those picked for a notice are the ones that have become due soon or overdue. Once any incident has begun, the night counts as under way until it's over. | The headline's words, and showing a notice while the night is under way, are only tested. |
-| The most urgent come first. | The order is overdue, due soon, no clock, on track and paused. Within each it's by deadline, or for paused ones by the least time left. None that has run out of time is below one that hasn't. | The order of ties, by priority and then age, and of fixed incidents is only tested. |
+| The most urgent come first. | The order is overdue, due soon, no clock, on track and paused. Within each it's by deadline, or for paused ones by the least time left. None that has run out of time is below one that hasn't. | The order of ties, by priority and then age, and of those that are fixed or to check is only tested. |
 | Each statement is linked to its note. | Each one quotes the note that it carries, or says that this note opened the incident, with its priority, or has no words. That note is one of its own incident's, and has the number of the line it was read from. Every note with a status word gets a statement, and "Next" is the latest next step. | Cutting a note's words, title and next step out of its line, and putting the number beside the words, are only tested. |
-| Open incidents are carried over. | The lines picked for a new night have all of each open incident's notes, once each and in order. So it is for an incident with a note still to come, and any other that's fixed is left behind. Lines that couldn't be placed are picked too. | Telling that a line couldn't be placed, and giving the lines their dates, are only tested. So is that each incident then has the same customer and time used. |
+| Open incidents, and those to check, are carried over. | The lines picked for a new night have all of each such incident's notes, once each and in order. So it is for an incident with a note still to come, and any other that's fixed is left behind. No note is left behind unless it, or a later one, is a fix of its incident. Lines that couldn't be placed are picked too. | Telling that a line couldn't be placed, and giving the lines their dates, are only tested. So is that each incident then has the same customer and time used. |
 | Naming another customer doesn't take an incident over. | The latest move holds. With none, it's the first customer named, unless an @name that's no customer's comes earlier. Once an incident has a customer, no later note but a move changes that. Its clocks are that customer's. | Finding a note's names, and telling whether it's a move, are only tested. So is that a name in passing leaves its clocks and its place alone. |
-| Hours that are refused never give a deadline. | An entry with a mistake or no hours makes no customer, and is pointed out. No two customers have one short name. An incident whose customer was left out has no clock. | Cutting the text into entries, and finding their mistakes, are only tested. |
-| A qualified "fixed" doesn't close an incident. | No word is read as a fix if an ordinary word follows it in its clause, even past a bracket or a quote. A note has just the status words that were found to count. | Where clauses end and which words are ordinary are only tested. So is that "not fixed" doesn't count, and that a plain "fixed" does. |
+| Hours that are refused never give a deadline. | An entry with a mistake or no hours makes no customer, and is pointed out. No two customers have one short name. An incident whose customer was left out has no clock. No customer's hours come from two spans that share a minute of the weekday they're given for, and the search for such spans finds the first weekday that has them, and no false one. | Cutting the text into entries and spans, finding their other mistakes, and wording the message are only tested. |
+| A qualified "fixed" doesn't close an incident. | No word is read as a fix if an ordinary word follows it in its clause, even past a bracket or a quote. No word is read as "opened" after a fix in its note. A note has just the status words that were found to count. | Where clauses end and which words are ordinary are only tested. So is that "not fixed" doesn't count, and that a plain "fixed" does. |
 
 Most of what's only tested is checked against a model, in site/src/model.tests, that shares no code
 with the page and ticks through every minute. It's given drawn nights, typed out as text, with three
@@ -193,7 +171,9 @@ has a guard, which panics if it fails.
   waiting on the customer, or a bare "on hold" or "paused", pauses them. Time between a fix and a
   reopening doesn't count.
 - **The latest priority sets the targets** for all the time used, except that a response that's been
-  made is judged by the priority it had then.
+  made is judged by the priority it had then. If it had none, that's the customer's target for any
+  priority, so raising it to P1 can't turn "met" into "missed". Only if there's no such target is it
+  judged by the first priority that's given afterward.
 - **A clock that has used all of its target is overdue,** but one that stops on that minute has met it.
   "Due soon" is an hour ahead, unless the settings say otherwise.
 - **Nothing is guessed.** An incident with no customer or target, or whose customer's entry has a
@@ -202,6 +182,9 @@ has a guard, which panics if it fails.
   only the number of later notes is given.
 - **Only one night is kept.** Undo can bring back the last, until the page is reloaded or another tab
   changes it.
+- **A reload keeps the notes, the customers and the settings,** but not a note that's half typed. Saved
+  notes that can't be read are set aside, and the example is shown. A saved night is always read by
+  today's rules, including those for tags and hours.
 
 ## The code
 

@@ -83,6 +83,16 @@ test "a plain fix closes the incident" {
   expect card(book) == "Northgate Logistics: Fixed, 1h of 8h" and cautions(book).is_empty()
 }
 
+test "wording that README.md gives as a limit still counts" {
+  (third, verdict) = each(
+    ("fixed, but only one till", "Fixed"),
+    ("fixed... maybe", "Fixed"),
+    ("checking. #2: fixed", "Fixed"),
+    ("ISP says \"waiting on customer\"", "Fix clock paused"),
+  )
+  expect card(with_third(third)) == "Northgate Logistics: {verdict}, 1h of 8h"
+}
+
 test "a remark about something else doesn't stop the clock" {
   (third, caution) = each(
     ("called ISP, on hold", not_paused),
@@ -265,6 +275,7 @@ test "hours that can only mean one thing are counted" {
     ("Mon-Fri 9am-5pm", "Response due 10:00, 0m of 4h"),
     ("Mon-Fri 9:00-17:00", "Response due 10:00, 0m of 4h"),
     ("daily 22:00-6:00", "Response overdue by 7h, 8h of 4h"),
+    ("Fri 00:00-00:00", "Response overdue by 6h, 7h of 4h"),
     ("daily 09:00-05:00", "Response overdue by 6h, 7h of 4h"),
   )
   expect card(book_of(acme_opened, acme_hours: hours)) == "Acme: {verdict}"

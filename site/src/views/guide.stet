@@ -35,7 +35,7 @@ pub const customer_examples: List<(Text, Text)> = [
     "hours Mon-Fri 08:00-18:00, Sat 9am-1pm",
     "In this device's time zone. 24/7 and daily 22:00-06:00 work too.",
   ),
-  ("closed 2027-12-27 2027-12-28", "Days with no service."),
+  ("closed 2027-12-27 2027-12-28", "Days with no service, from midnight to midnight."),
   ("P1 respond 15m fix 1h30m", "Targets for one priority, from P1 to P5."),
   ("respond 1h fix 8h", "Targets for any other."),
 ]
