@@ -43,6 +43,15 @@ pub fn Span.new(weekday: Weekday, from: Int, until: TimeOfDay) -> Span {
 }
 
 pub fn Span.openings(self) -> List<Opening> {
+  // They cover just the span's own minutes of the week.
+  claim every day: Weekday {
+    every time: TimeOfDay {
+      spec since =
+        ((day - @weekday) * minutes_per_day + time - @from).floor_mod(7 * minutes_per_day)
+      result.any(one => one.weekday == day and one.from <= time < one.to) == (since < @to - @from)
+    }
+  }
+
   weekday = (@weekday + @from / minutes_per_day) % 7
   openings_from(weekday, @from % minutes_per_day, @to % minutes_per_day)
 }
