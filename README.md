@@ -33,6 +33,44 @@ the night. While the page is open during the night, the clocks run and each inci
 as it becomes due soon or overdue. **New night** carries over the open incidents and those to check,
 unless you clear its box, which starts cleared in the example night.
 
+## Hours for a priority, and a customer's time zone
+
+    Wattle Mining
+      zone Australia/Sydney
+      hours Mon-Fri 09:00-17:00
+      closed 2027-12-27
+      P1 hours 24/7
+      P1 closed 2027-12-25
+      respond 1h fix 12h
+
+- **`P1 hours` gives a priority, P1 to P5, its own hours** in place of the ordinary ones. It takes all
+  that `hours` takes, and several lines add up. Overlaps are a mistake within one priority's hours, but
+  not between different sets.
+- **The ordinary `hours` line is still required.** It serves every other priority, and the minutes
+  before an incident has one.
+- **`closed` applies only to the ordinary hours.** A priority with its own hours has its own closed
+  days. `P1 closed` is a mistake if there's no `P1 hours` anywhere in the entry.
+- **On both clocks, each minute is judged by the hours of the priority that the incident had in that
+  minute.** A priority applies from its note's stated time, even if the note was typed late, or falls in
+  a pause or after a fix. Of two in one minute, the one typed further down holds. After a move, every
+  minute is judged by the new customer's entry, with the priority of that minute.
+- **A coming deadline assumes that the priority at the handover's minute will stay.**
+- **`zone`, anywhere in an entry, puts all of its hours and closed days in that time zone,** following
+  its clock changes. Without it they're in the device's. Notes, the night, the slider and every time
+  that's shown stay in the device's zone.
+- **A zone's name is `UTC`, or one with a slash that the browser knows,** in upper or lower case.
+  Anything else is a mistake, including `EST` and `+11:00`, and so is a second `zone` line.
+- **A card gives the hours that apply at the handover's minute,** and so does the copied text. It adds
+  the priority if they're its own, and the zone as typed: `Hours: 24/7 (P1, Australia/Sydney)`.
+
+A mistake is shown on its line, and gives all the customer's incidents "No clock". These must always hold:
+
+- A minute counts only if, by the customer's own clock, it's within the hours of the priority that the
+  incident had then.
+- Changing only the priority never changes the time used before that note.
+- An entry with no `zone` line, and no hours or closed days for a priority, is counted by its one set of
+  hours in the device's zone, whatever the priority.
+
 ## Incidents to check
 
 Words can't settle whether an incident has come back, so there's one rule: **a fixed incident is *to
@@ -165,8 +203,8 @@ has a guard, which panics if it fails.
 - **The handover follows the present until noon.** If the night is over, or all its notes are more than
   15 minutes ahead, it's as of the handover time or the last note, and no notices are raised.
 - **A closed day runs from midnight to midnight,** even where the hours run overnight.
-- **Times and service hours are in the device's time zone.** A night when the clocks change is counted
-  in real minutes, and `01:30*` is the second 01:30.
+- **Times are in the device's time zone,** and so are service hours unless their entry has a `zone`. A
+  night when the clocks change is counted in real minutes, and `01:30*` is the second 01:30.
 - **There are two clocks,** to respond and to fix. Both start at the incident's earliest note. Only
   waiting on the customer, or a bare "on hold" or "paused", pauses them. Time between a fix and a
   reopening doesn't count.
