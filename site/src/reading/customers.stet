@@ -7,12 +7,12 @@ import time
 import ../rules/clock { Target }
 import ../rules/customer { Customer, Term }
 import ../rules/hours { Hours, Span, first_overlap, overlap_on }
-import ../rules/status { Goal }
 import ../rules/wall { Day, Weekday }
+import ./listing { Listing, listings_of, read_goal }
 import ./service_hours { HoursMistake, read_spans }
 import ./shorthand { read_priority }
 import ./times { read_length, weekday_names }
-import ./words { Word, may_start_range, tidy, words_of }
+import ./words { Word, may_start_range }
 
 pub data Mistake { line: Size, text: Text }
 
@@ -43,50 +43,27 @@ pub fn read_customers(text: Str) -> Directory {
   // A short name never has two customers' hours and targets to choose from.
   claim every handle: Text { result.customers.count(one => one.handle == handle) <= 1 }
 
-  var drafts = List<Draft>(), is_after_gap = true
-  for i, typed in text.lines() {
-    line = tidy(typed)
-    words = words_of(line)
-    if words.is_empty() {
-      is_after_gap = true
-      continue
-    }
-
-    is_indented = not typed.starts_with(line)
-    is_name = if is_setting(words[0]) {
-      is_after_gap and not is_indented and not line.bytes.any(byte => byte.is_digit())
-    } else {
-      is_after_gap or not is_indented
-    }
-
-    if is_name or drafts.is_empty() {
-      drafts.push(named(i + 1, line, words))
-    } else {
-      edit draft = drafts[drafts.size - 1]
-      draft.read_setting(line, words) catch e {
-        draft.mistakes.push(Mistake { line: i + 1, text: e.why })
-      }
-    }
-
-    is_after_gap = false
-  }
-
   var directory = Directory {}
-  for draft in drafts {
+  for listing in listings_of(text) {
     invariant every handle: Text {
       directory.customers.count(one => one.handle == handle) <= Int(directory.handles.has(handle))
     }
 
-    directory.add(draft)
+    directory.add(read_listing(listing))
   }
 
   directory
 }
 
-fn is_setting(word: Word) -> Bool {
-  word.key is "hours" | "closed"
-    or read_priority(word.key) is not none
-    or read_goal(word.key) is not none
+fn read_listing(listing: Listing) -> Draft {
+  var draft = named(listing.name.line, listing.name.text, listing.name.words)
+  for row in listing.settings {
+    draft.read_setting(row.text, row.words) catch e {
+      draft.mistakes.push(Mistake { line: row.line, text: e.why })
+    }
+  }
+
+  draft
 }
 
 // The short name is the one that's given with an @, or else the name's first word.
@@ -152,14 +129,6 @@ fn Draft.read_terms(edit self, line: Str, words: [Word]) {
     }
 
     @terms.push(Term { priority, goal, target })
-  }
-}
-
-fn read_goal(word: Str) -> Goal? {
-  match word {
-    "respond" | "response" => :response
-    "fix" | "resolve" => :fix
-    else => none
   }
 }
 

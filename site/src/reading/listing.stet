@@ -1,0 +1,62 @@
+// Cuts the typed list of customers into entries. Each is a name, followed by its settings.
+import ../rules/status { Goal }
+import ./shorthand { read_priority }
+import ./words { Word, tidy, words_of }
+
+// A line that has words. It `is_after_gap` if the line above has none.
+pub data Row { line: Size, text: Text, words: List<Word>, is_after_gap: Bool, is_indented: Bool }
+
+pub data Listing { name: Row, settings: List<Row> = [] }
+
+pub fn listings_of(text: Str) -> List<Listing> {
+  var listings = List<Listing>()
+  for row in rows_of(text) {
+    if listings.is_empty() or row.looks_like_name() {
+      listings.push(Listing { name: row })
+    } else {
+      listings[listings.size - 1].settings.push(row)
+    }
+  }
+
+  listings
+}
+
+fn rows_of(text: Str) -> List<Row> {
+  var rows = List<Row>(), is_after_gap = true
+  for i, typed in text.lines() {
+    line = tidy(typed)
+    words = words_of(line)
+    if words.is_empty() {
+      is_after_gap = true
+      continue
+    }
+
+    is_indented = not typed.starts_with(line)
+    rows.push(Row { line: i + 1, text: line, words, is_after_gap, is_indented })
+    is_after_gap = false
+  }
+
+  rows
+}
+
+fn Row.looks_like_name(self) -> Bool {
+  if is_setting(@words[0]) {
+    @is_after_gap and not @is_indented and not @text.bytes.any(byte => byte.is_digit())
+  } else {
+    @is_after_gap or not @is_indented
+  }
+}
+
+fn is_setting(word: Word) -> Bool {
+  word.key is "hours" | "closed"
+    or read_priority(word.key) is not none
+    or read_goal(word.key) is not none
+}
+
+pub fn read_goal(word: Str) -> Goal? {
+  match word {
+    "respond" | "response" => :response
+    "fix" | "resolve" => :fix
+    else => none
+  }
+}
