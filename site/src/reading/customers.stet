@@ -7,6 +7,7 @@ import time
 import ../rules/clock { Target }
 import ../rules/customer { Customer, Term }
 import ../rules/hours { Hours, Span, first_overlap, overlap_on }
+import ../rules/schedule { Schedule }
 import ../rules/wall { Day, Weekday }
 import ./listing { Listing, listings_of, read_goal }
 import ./service_hours { HoursMistake, read_spans }
@@ -141,8 +142,8 @@ fn Directory.add(edit self, draft: Draft) {
     @customers.last() is some(added)
       and @customers == old @customers + [added]
       and added.handle == draft.handle
-      and added.hours.openings == draft.spans.flat_map(span => span.openings())
-      and added.hours.holidays == draft.holidays
+      and added.schedule.ordinary.openings == draft.spans.flat_map(span => span.openings())
+      and added.schedule.ordinary.holidays == draft.holidays
       and added.terms == draft.terms
   } else {
     @mistakes.size > old @mistakes.size and every one in @customers { old @customers.has(one) }
@@ -164,8 +165,7 @@ fn Directory.add(edit self, draft: Draft) {
     @mistakes.push(Mistake { line: draft.line, text: "{name} needs a line such as: hours 24/7" })
   } else {
     openings = draft.spans.flat_map(span => span.openings())
-    hours = Hours { openings, holidays: draft.holidays }
-    hours_text = draft.hours_texts.join(", ")
-    @customers.push(Customer { name, handle, hours, hours_text, terms: draft.terms })
+    ordinary = Hours { openings, holidays: draft.holidays, text: draft.hours_texts.join(", ") }
+    @customers.push(Customer { name, handle, schedule: Schedule { ordinary }, terms: draft.terms })
   }
 }

@@ -15,8 +15,9 @@ test "a customer has a name, hours, holidays and targets" {
     == [("The Harbour Dental", "harbour"), ("Fix It Ltd", "fixit")]
 
   dental = directory.customers[0]
-  expect dental.hours_text == "Mon 08:00-18:00, Sat 09:00-13:00"
-  expect dental.hours.holidays == [4] and dental.hours.openings.size == 2
+  hours = dental.schedule.ordinary
+  expect hours.text == "Mon 08:00-18:00, Sat 09:00-13:00"
+  expect hours.holidays == [4] and hours.openings.size == 2
   expect (dental.target(1, :response), dental.target(1, :fix)) == (some(15), some(90))
   expect (dental.target(2, :response), dental.target(2, :fix)) == (none, some(480))
 }
@@ -78,9 +79,9 @@ test "what looks like a range has every day in it or is refused, and a list has 
   setting = each("hours Mon{gap}Fri 08:00-18:00", "hours 24/7\n closed 2027-12-20{gap}2027-12-24")
   if read_customers("Acme\n {setting}").customers is [acme] {
     days = if setting.contains("closed") {
-      acme.hours.holidays.size
+      acme.schedule.ordinary.holidays.size
     } else {
-      acme.hours.openings.size
+      acme.schedule.ordinary.openings.size
     }
 
     expect days == if is_range { 5 } else { 2 }

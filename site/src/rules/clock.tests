@@ -1,4 +1,6 @@
 import ./hours { Hours, Opening, openings_from }
+import ./note { Priority }
+import ./schedule { Schedule }
 import ./steps { Step }
 import ./wall { TimeOfDay, Weekday }
 import ./zone { Zone }
@@ -12,7 +14,8 @@ fn at(day: Int, hour: Int, minute: Int = 0) -> Minute { day * 1440 + hour * 60 +
 fn office_clock(started: Minute, target: Target, changes: List<Step<State>> = []) -> Clock {
   var openings = List<Opening>()
   for weekday in 0..5 { openings.append(openings_from(weekday, 8 * 60, 18 * 60)) }
-  calendar = Calendar { hours: Hours { openings }, zone: Zone.fixed(0) }
+  schedule = Schedule { ordinary: Hours { openings } }
+  calendar = Calendar { schedule, priorities: Steps { first: none }, zone: Zone.fixed(0) }
   Clock { calendar, states: Steps { first: :running, changes }, started, target }
 }
 
@@ -43,11 +46,23 @@ test "a clock that stays paused has no deadline" {
   expect office_clock(at(friday, 9), 60, changes: [pause]).runs_out() == at(friday, 10)
 }
 
+test "a priority's own hours count from the minute that it's given, until it's taken away" {
+  var clock = office_clock(at(friday, 17), 180)
+  clock.calendar.schedule.own[1] = Hours { openings: openings_from(4, 20 * 60, 6 * 60) }
+  clock.calendar.priorities.changes.push(Step { at: at(friday, 23, minute: 10), value: 1 })
+  expect clock.used_between(clock.started, at(friday, 23, minute: 30)) == 80
+  expect clock.runs_out() == at(friday + 1, 1, minute: 10)
+
+  clock.calendar.priorities.changes.push(Step { at: at(friday, 23, minute: 40), value: 2 })
+  expect clock.runs_out() == at(monday, 9, minute: 30)
+}
+
 test "the stretches have each minute once, with its own use" (
   weekday: Weekday,
   from: TimeOfDay,
   to: TimeOfDay,
   turns: [(u8, State)],
+  raises: [(u8, Priority)],
   zone_change: TimeOfDay,
 ) {
   start = at(4 + weekday, 0)
@@ -57,9 +72,16 @@ test "the stretches have each minute once, with its own use" (
     changes.push(Step { at: minute, value: state })
   }
 
+  var priorities = Steps<Priority?> { first: none }
+  for (gap, priority) in raises {
+    since = priorities.changes.last()?.at else start
+    priorities.changes.push(Step { at: since + gap, value: priority })
+  }
+
   offsets = Steps { first: 60, changes: [Step { at: start + zone_change, value: 0 }] }
-  hours = Hours { openings: openings_from(weekday, from, to) }
-  calendar = Calendar { hours, zone: Zone { offsets } }
+  var schedule = Schedule { ordinary: Hours { openings: openings_from(weekday, from, to) } }
+  schedule.own[1] = Hours { openings: openings_from(weekday, to / 2, from) }
+  calendar = Calendar { schedule, priorities, zone: Zone { offsets } }
   clock = Clock { calendar, states: Steps { first: :running, changes }, started: start, target: 1 }
 
   var drawn = List<Use>()

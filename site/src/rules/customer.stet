@@ -1,13 +1,13 @@
 import ./clock { Target }
-import ./hours { Hours }
 import ./note { Priority }
+import ./schedule { Schedule }
 import ./status { Goal }
 
 // One target of a customer's. Without a priority, it's for any that has none of its own.
 pub data Term { priority: Priority?, goal: Goal, target: Target }
 
-// `handle` is the short name that notes use, and `hours_text` has the hours as they were typed.
-pub data Customer { name: Text, handle: Text, hours: Hours, hours_text: Text, terms: List<Term> }
+// `handle` is the short name that notes use.
+pub data Customer { name: Text, handle: Text, schedule: Schedule, terms: List<Term> }
 
 pub fn Customer.target(self, priority: Priority?, goal: Goal) -> Target? {
   // It's the one for that priority, and only if there's none is it the one for any other.

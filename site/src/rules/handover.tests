@@ -2,6 +2,7 @@ import ./customer { Customer, Term }
 import ./hours { Hours, openings_from }
 import ./note { Event, Priority }
 import ./report { Standing }
+import ./schedule { Schedule }
 import ./zone { Zone }
 
 // Acme is served all day on day 0. A P1 is to be answered in 15 minutes and fixed in 240, and
@@ -13,8 +14,8 @@ fn at_minute(now: Int) -> Context {
     Term { priority: 1, goal: :response, target: 15 },
     Term { priority: 1, goal: :fix, target: 240 },
   ]
-  hours = Hours { openings: openings_from(3, 0, 0) }
-  acme = Customer { name: "Acme", handle: "acme", hours, hours_text: "", terms }
+  schedule = Schedule { ordinary: Hours { openings: openings_from(3, 0, 0) } }
+  acme = Customer { name: "Acme", handle: "acme", schedule, terms }
   Context { customers: [acme], zone: Zone.fixed(0), now, warning: 30 }
 }
 

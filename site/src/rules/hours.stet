@@ -4,8 +4,10 @@ import ./wall { Day, TimeOfDay, WallTime, Weekday, minutes_per_day, weekday_of }
 // Service on one weekday, from the minute `from` up to but not including `to`.
 pub data Opening { weekday: Weekday, from: TimeOfDay, to: Int } where from < to <= minutes_per_day
 
-// There's some service every week, so a running clock always reaches its deadline.
-pub data Hours { openings: List<Opening>, holidays: List<Day> = [] } where openings.size > 0
+// There's some service every week, so a running clock always reaches its deadline. `text` has the
+// hours as they were typed.
+pub data Hours { openings: List<Opening>, holidays: List<Day> = [], text: Text = "" }
+  where openings.size > 0
 
 // The openings for hours that begin on a weekday. If they end no later than they begin, as in
 // 22:00-06:00, they go on past midnight.

@@ -1,6 +1,6 @@
 // Untangles the night's notes into one timeline for each incident.
 import ./clock { State }
-import ./note { Note }
+import ./note { Note, Priority }
 import ./status { Goal, Status, ends_fixed, events_of, status_after }
 import ./steps { Minute, Step, Steps }
 
@@ -80,6 +80,14 @@ pub fn Incident.states(self, goal: Goal) -> Steps<State> {
   })
 
   Steps { first: :stopped, changes }
+}
+
+// Its priority at every minute. The last stays for good, which is what a coming deadline assumes.
+pub fn Incident.priorities(self) -> Steps<Priority?> {
+  changes = @notes
+    .filter(note => note.priority is not none)
+    .map(note => Step { at: note.at, value: note.priority })
+  Steps { first: none, changes }
 }
 
 // Being to check never adds to the time used, since both clocks are stopped from the last fix on.

@@ -77,7 +77,7 @@ pub fn Report.new(incident: Incident, context: Context) -> Report {
   // Each clock keeps the customer's own hours and target, and each target that applies has one.
   claim if result.customer is some(known) {
     (every reading in result.readings {
-      reading.clock.calendar == Calendar { hours: known.hours, zone: context.zone }
+      reading.clock.calendar == Calendar { schedule: known.schedule, priorities: incident.priorities(), zone: context.zone }
         and target_for(known, incident.notes, reading.goal) == reading.clock.target
     })
       and every goal: Goal {
@@ -95,7 +95,7 @@ pub fn Report.new(incident: Incident, context: Context) -> Report {
   for goal in Goal.all {
     known = customer else break
     target = target_for(known, incident.notes, goal) else continue
-    calendar = Calendar { hours: known.hours, zone: context.zone }
+    calendar = Calendar { schedule: known.schedule, priorities: incident.priorities(), zone: context.zone }
     clock = Clock { calendar, states: incident.states(goal), started: incident.started(), target }
     readings.push(Reading(goal, clock, context.now))
   }

@@ -23,7 +23,7 @@ pub view Card(report: Report) {
       if report.customer is some(customer) {
         <div class="clocks">
           for reading in report.readings key reading.goal { <Gauge reading={reading}/> }
-          <small class="hours">"Hours: {customer.hours_text}"</small>
+          <small class="hours">"Hours: {customer.schedule.ordinary.text}"</small>
         </div>
       }
     </div>
