@@ -24,16 +24,18 @@ pub data Span { first_day: Int, days: Int, from: Int, length: Int }
 // A priority of 0 stands for none, here and in a note.
 pub data Promise { priority: Int, is_fix: Bool, minutes: Int }
 
+// The hours of one priority, or with 0 the ordinary ones.
+pub data Cover { priority: Int, spans: List<Span> = [], closed: List<Int> = [] }
+
 pub data Client {
   name: Text,
-  spans: List<Span>,
-  closed: List<Int>,
+  covers: List<Cover>,
   promises: List<Promise>,
   has_mistake: Bool,
 }
 
 // Whether two spans that are given for one weekday share a minute. All are on the half hour.
-pub fn Client.has_overlap(self) -> Bool {
+pub fn Cover.has_overlap(self) -> Bool {
   for weekday in 0..7 {
     given = @spans.filter(span => (weekday + 7 - span.first_day) % 7 < span.days)
     for minute in 0..2 * 1440 by 30 {
@@ -100,26 +102,33 @@ pub fn night_of_change(place: Place) -> DrawnNight {
   }
 }
 
-fn draw_client(edit rng: Rng, name: Text, day: Int) -> Client {
-  var client = Client { name, spans: [], closed: [], promises: [], has_mistake: rng.chance(0.1) }
+fn draw_cover(edit rng: Rng, priority: Int, day: Int) -> Cover {
+  var cover = Cover { priority }
   (span_count, may_overlap) = (1 + rng.below(3), rng.chance(0.15))
   for _ in 0..20 {
-    if client.spans.size == span_count { break }
+    if cover.spans.size == span_count { break }
     (from, length) = (rng.below(48) * 30, min(1440, (6 + rng.below(50)) * 30))
-    client.spans.push(Span { first_day: rng.below(7), days: 1 + rng.below(7), from, length })
+    cover.spans.push(Span { first_day: rng.below(7), days: 1 + rng.below(7), from, length })
 
     // Most overlaps are drawn again, or too few customers would have clocks.
-    if client.has_overlap() and not may_overlap { _ = client.spans.pop() }
+    if cover.has_overlap() and not may_overlap { _ = cover.spans.pop() }
   }
 
-  for _ in 0..rng.below(3) { client.closed.push(day - 1 + rng.below(5)) }
+  for _ in 0..rng.below(3) { cover.closed.push(day - 1 + rng.below(5)) }
+  cover
+}
+
+fn draw_client(edit rng: Rng, name: Text, day: Int) -> Client {
+  var client = Client { name, covers: [], promises: [], has_mistake: rng.chance(0.1) }
   for priority in 0..=3 {
+    if priority == 0 or rng.chance(0.3) { client.covers.push(draw_cover(edit rng, priority, day)) }
     for is_fix in [false, true] {
       minutes = 15 * (1 + rng.below(if is_fix { 48 } else { 12 }))
       if rng.chance(0.7) { client.promises.push(Promise { priority, is_fix, minutes }) }
     }
   }
 
+  rng.shuffle(edit client.covers)
   rng.shuffle(edit client.promises)
   client
 }
@@ -206,17 +215,23 @@ fn padded(minutes: Int) -> Text {
   "{(minutes % 1440 / 60).zero_pad(2)}:{(minutes % 60).zero_pad(2)}"
 }
 
+pub fn Span.typed(self) -> Text {
+  days = "{weekdays[@first_day]}-{weekdays[(@first_day + @days - 1) % 7]}"
+  "{days} {padded(@from)}-{padded(@from + @length)}"
+}
+
+fn prefix_for(priority: Int) -> Text { if priority == 0 { "" } else { "P{priority} " } }
+
 fn Client.typed(self) -> Text {
   var lines: List<Text> = ["{@name} Ltd"]
-  for span in @spans {
-    days = "{weekdays[span.first_day]}-{weekdays[(span.first_day + span.days - 1) % 7]}"
-    lines.push("hours {days} {padded(span.from)}-{padded(span.from + span.length)}")
+  for cover in @covers {
+    for span in cover.spans { lines.push("{prefix_for(cover.priority)}hours {span.typed()}") }
+    for day in cover.closed { lines.push("{prefix_for(cover.priority)}closed {date_on(day)}") }
   }
 
-  for day in @closed { lines.push("closed {date_on(day)}") }
   if @has_mistake { lines.push("hours Sat 9:00-5:00") }
   for promise in @promises {
-    priority = if promise.priority == 0 { "" } else { "P{promise.priority} " }
+    priority = prefix_for(promise.priority)
     goal = if promise.is_fix { "fix" } else { "respond" }
     lines.push("{priority}{goal} {promise.minutes / 60}h{promise.minutes % 60}m")
   }

@@ -1,7 +1,7 @@
 // A slow model of the whole handover, written from README.md. It ticks through a drawn night a
 // minute at a time, and shares no code with the page.
 import random
-import ./drawn_night { Client, DrawnNight, Jotting }
+import ./drawn_night { Client, Cover, DrawnNight, Jotting }
 import ./logbook { Logbook }
 import ./rules/report { Report }
 
@@ -80,10 +80,20 @@ fn Heard.target(self, client: Client, is_fix: Bool) -> Int? {
   if then == 0 { promised(client, @first_priority, false) } else { none }
 }
 
-fn serves(client: Client, on_wall: Int) -> Bool {
+fn cover_of(client: Client, priority: Int) -> Cover {
+  for wanted in [priority, 0] {
+    for cover in client.covers {
+      if cover.priority == wanted { return cover }
+    }
+  }
+
+  panic("a client has no ordinary hours")
+}
+
+fn serves(cover: Cover, on_wall: Int) -> Bool {
   today = on_wall / 1440
-  if client.closed.has(today) { return false }
-  for span in client.spans {
+  if cover.closed.has(today) { return false }
+  for span in cover.spans {
     for day in today - 1..=today {
       begins = day * 1440 + span.from
       is_listed = (day + 3 - span.first_day) % 7 < span.days
@@ -104,10 +114,11 @@ fn tick(
   now: Int,
 ) -> Gauge {
   var heard = Heard {}, next = 0, minute = own[0].at, counted = 0, used = 0
-  var runs_out: Int? = none
+  var runs_out: Int? = none, cover = cover_of(client, 0)
   loop {
     while next < own.size and own[next].at == minute {
       heard.hear(own[next])
+      cover = cover_of(client, heard.priority)
       next += 1
     }
 
@@ -117,7 +128,7 @@ fn tick(
       return Gauge { is_fix, target, used, runs_out, is_stopped }
     }
 
-    if is_running and serves(client, night.on_wall(minute)) {
+    if is_running and serves(cover, night.on_wall(minute)) {
       counted += 1
       if minute < now { used += 1 }
       if counted == target { runs_out = minute + 1 }
@@ -137,7 +148,9 @@ fn card_for(night: DrawnNight, own: [Jotting], now: Int) -> Card {
   var heard = Heard {}
   for jotting in own { heard.hear(jotting) }
   client = night.clients.first_where(
-    one => one.name == heard.owner and not one.has_mistake and not one.has_overlap()
+    one => one.name == heard.owner
+      and not one.has_mistake
+      and not one.covers.any(cover => cover.has_overlap())
   )
   var gauges = List<Gauge>()
   for is_fix in [false, true] {

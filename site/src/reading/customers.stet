@@ -2,14 +2,16 @@
 //
 //     hours Mon-Fri 08:00-18:00
 //     closed 2027-12-27
+//     P1 hours 24/7
 //     P1 respond 15m fix 4h
 import time
 import ../rules/clock { Target }
 import ../rules/customer { Customer, Term }
 import ../rules/hours { Hours, Span, first_overlap, overlap_on }
+import ../rules/note { Priority }
 import ../rules/schedule { Schedule }
 import ../rules/wall { Day, Weekday }
-import ./listing { Listing, listings_of, read_goal }
+import ./listing { Listing, Row, Setting, listings_of, read_goal }
 import ./service_hours { HoursMistake, read_spans }
 import ./shorthand { read_priority }
 import ./times { read_length, weekday_names }
@@ -29,12 +31,14 @@ type Draft {
   line: Size,
   name: Text,
   handle: Text,
-  spans: List<Span> = [],
-  hours_texts: List<Text> = [],
-  holidays: List<Day> = [],
+  ordinary: DraftHours = DraftHours {},
+  own: Map<Priority, DraftHours> = Map(),
   terms: List<Term> = [],
   mistakes: List<Mistake> = [],
 }
+
+// The ordinary hours, or one priority's.
+type DraftHours { spans: List<Span> = [], texts: List<Text> = [], holidays: List<Day> = [] }
   // Hours that overlap never reach a customer, since the shorter would be ignored.
   claim every day: Weekday { not overlap_on(day, @spans) }
 
@@ -58,8 +62,9 @@ pub fn read_customers(text: Str) -> Directory {
 
 fn read_listing(listing: Listing) -> Draft {
   var draft = named(listing.name.line, listing.name.text, listing.name.words)
+  all_settings = Set.of(listing.settings.map(row => row.setting()))
   for row in listing.settings {
-    draft.read_setting(row.text, row.words) catch e {
+    draft.read_setting(row, all_settings) catch e {
       draft.mistakes.push(Mistake { line: row.line, text: e.why })
     }
   }
@@ -78,30 +83,51 @@ fn named(line: Size, text: Str, words: [Word]) -> Draft {
   Draft { line, name: text, handle: first.key }
 }
 
-fn Draft.read_setting(edit self, line: Str, words: [Word]) {
-  match words[0].key {
-    "hours" => {
-      typed = line[(words.get(1)?.start else line.size)..]
-      added = read_spans(typed) catch e { fail Unreadable { why: hours_advice(e) } }
-      spans = @spans + added
-      if first_overlap(spans, @spans.size) is some(day) {
-        fail Unreadable { why: overlap_advice(day) }
+// `all_settings` are those of the whole entry, since its lines can come in any order.
+fn Draft.read_setting(edit self, row: Row, all_settings: Set<Setting>) {
+  match row.setting() {
+    :hours(none) => @ordinary.read_hours(row)
+    :closed(none) => @ordinary.read_closed(row)
+    :hours(some(priority)) => @own.get_or_insert(priority, DraftHours {}).read_hours(row)
+    :closed(some(priority)) => {
+      if not all_settings.has(:hours(priority)) {
+        fail Unreadable {
+          why: "P{priority} has no hours of its own. Add a line such as: P{priority} hours 24/7",
+        }
       }
 
-      @spans = spans
-      @hours_texts.push(typed)
+      @own.get_or_insert(priority, DraftHours {}).read_closed(row)
     }
-    "closed" => for i in 1..words.size {
-      if i > 1 and may_start_range(line, words[i - 1], words[i]) {
-        fail Unreadable { why: "List each closed day, as in 2027-12-27 2027-12-28." }
-      }
-
-      date = time.Date.parse(words[i].key)
-        else fail Unreadable { why: "Write a closed day as 2027-12-27." }
-      @holidays.push(date.day_number())
-    }
-    else => @read_terms(line, words)
+    :targets => @read_terms(row.text, row.words)
   }
+}
+
+fn DraftHours.read_hours(edit self, row: Row) {
+  typed = row.text[(row.values().first()?.start else row.text.size)..]
+  added = read_spans(typed) catch e { fail Unreadable { why: hours_advice(e) } }
+  spans = @spans + added
+  if first_overlap(spans, @spans.size) is some(day) { fail Unreadable { why: overlap_advice(day) } }
+
+  @spans = spans
+  @texts.push(typed)
+}
+
+fn DraftHours.read_closed(edit self, row: Row) {
+  words = row.values()
+  for i, word in words {
+    if i > 0 and may_start_range(row.text, words[i - 1], word) {
+      fail Unreadable { why: "List each closed day, as in 2027-12-27 2027-12-28." }
+    }
+
+    date = time.Date.parse(word.key)
+      else fail Unreadable { why: "Write a closed day as 2027-12-27." }
+    @holidays.push(date.day_number())
+  }
+}
+
+fn DraftHours.hours(self) -> Hours {
+  openings = @spans.flat_map(span => span.openings())
+  Hours { openings, holidays: @holidays, text: @texts.join(", ") }
 }
 
 table hours_advice(mistake: HoursMistake) -> Str {
@@ -136,14 +162,15 @@ fn Draft.read_terms(edit self, line: Str, words: [Word]) {
 fn Directory.add(edit self, draft: Draft) {
   // Only a sound entry makes a customer, who has just what the entry says. Any other is pointed
   // out.
-  spec is_sound =
-    draft.mistakes.is_empty() and not draft.spans.is_empty() and not old @handles.has(draft.handle)
+  spec is_sound = draft.mistakes.is_empty()
+    and not draft.ordinary.spans.is_empty()
+    and not old @handles.has(draft.handle)
   claim if is_sound {
     @customers.last() is some(added)
       and @customers == old @customers + [added]
       and added.handle == draft.handle
-      and added.schedule.ordinary.openings == draft.spans.flat_map(span => span.openings())
-      and added.schedule.ordinary.holidays == draft.holidays
+      and added.schedule.ordinary.openings == draft.ordinary.spans.flat_map(span => span.openings())
+      and added.schedule.ordinary.holidays == draft.ordinary.holidays
       and added.terms == draft.terms
   } else {
     @mistakes.size > old @mistakes.size and every one in @customers { old @customers.has(one) }
@@ -161,11 +188,11 @@ fn Directory.add(edit self, draft: Draft) {
   @handles.push(handle)
   if not draft.mistakes.is_empty() {
     @mistakes.extend(draft.mistakes)
-  } else if draft.spans.is_empty() {
+  } else if draft.ordinary.spans.is_empty() {
     @mistakes.push(Mistake { line: draft.line, text: "{name} needs a line such as: hours 24/7" })
   } else {
-    openings = draft.spans.flat_map(span => span.openings())
-    ordinary = Hours { openings, holidays: draft.holidays, text: draft.hours_texts.join(", ") }
-    @customers.push(Customer { name, handle, schedule: Schedule { ordinary }, terms: draft.terms })
+    var schedule = Schedule { ordinary: draft.ordinary.hours() }
+    for priority, own in draft.own { schedule.own[priority] = own.hours() }
+    @customers.push(Customer { name, handle, schedule, terms: draft.terms })
   }
 }

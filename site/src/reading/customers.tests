@@ -40,7 +40,43 @@ test "neither of two customers with one short name is used" {
   expect directory.customers.is_empty() and directory.mistakes.map(one => one.line) == [3]
 }
 
-test "any text can be read" (text: Text) { _ = read_customers("Acme\n {text}\n{text}") }
+test "a priority's hours add up, and it has only its own closed days, in any order" {
+  directory = read_customers("""
+    Acme
+      p1 closed 1970-01-06
+      P1: hours Mon 09:00-17:00
+      hours Mon 08:00-18:00
+      closed 1970-01-05
+      P5 hours 24/7
+      P1 hours Tue 9am-5pm
+    """)
+  expect directory.mistakes.is_empty()
+
+  schedule = directory.customers[0].schedule
+  expect schedule.own.map((priority, one) => (Int(priority), one.text, one.holidays))
+    == [(1, "Mon 09:00-17:00, Tue 9am-5pm", [5]), (5, "24/7", [])]
+  expect (schedule.ordinary.text, schedule.ordinary.holidays) == ("Mon 08:00-18:00", [4])
+}
+
+test "a mistake in a priority's line is on that line alone" {
+  bad = each(
+    "P1 hours",
+    "P1 hours 9-5",
+    "P1 hours Sun 10:00-14:00",
+    "P6 hours 24/7",
+    "P1 closed Xmas",
+    "P1 closed 2027-12-24 - 2027-12-28",
+    "P2 closed 2027-12-25",
+    "P2 closed Xmas",
+    "P3 hours 9:00-5:00\n  P3 closed 2027-12-25",
+  )
+  directory = read_customers("Acme\n  hours 24/7\n  P1 hours 24/7\n  {bad}")
+  expect directory.customers.is_empty() and directory.mistakes.map(one => one.line) == [4]
+}
+
+test "any text can be read" (text: Text) {
+  _ = read_customers("Acme\n {text}\n{text}\nP1 hours {text}\nP1 closed {text}")
+}
 
 test "a target with no length is a mistake, even after a whole one" {
   directory = read_customers("Acme\n  hours 24/7\n  P1 respond 15m fix")

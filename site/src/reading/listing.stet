@@ -1,4 +1,5 @@
 // Cuts the typed list of customers into entries. Each is a name, followed by its settings.
+import ../rules/note { Priority }
 import ../rules/status { Goal }
 import ./shorthand { read_priority }
 import ./words { Word, tidy, words_of }
@@ -7,6 +8,9 @@ import ./words { Word, tidy, words_of }
 pub data Row { line: Size, text: Text, words: List<Word>, is_after_gap: Bool, is_indented: Bool }
 
 pub data Listing { name: Row, settings: List<Row> = [] }
+
+// What a line of an entry sets. Hours and closed days without a priority are the ordinary ones.
+pub type Setting = hours(Priority?) | closed(Priority?) | targets
 
 pub fn listings_of(text: Str) -> List<Listing> {
   var listings = List<Listing>()
@@ -38,6 +42,18 @@ fn rows_of(text: Str) -> List<Row> {
 
   rows
 }
+
+pub fn Row.setting(self) -> Setting {
+  priority = read_priority(@words[0].key)
+  match @words.get(Int(priority is not none))?.key else "" {
+    "hours" => :hours(priority)
+    "closed" => :closed(priority)
+    else => :targets
+  }
+}
+
+// The words after "hours" or "P1 closed", say.
+pub fn Row.values(self) -> [Word] { @words[1 + Int(read_priority(@words[0].key) is not none)..] }
 
 fn Row.looks_like_name(self) -> Bool {
   if is_setting(@words[0]) {
