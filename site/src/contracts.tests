@@ -47,6 +47,26 @@ test "a P1 counts round the clock, and a P2 waits for the office to open" {
   expect card(open_night(server_down("P2"))) == waiting_p2
 }
 
+// The only card's hours, which the copy and the download have to give straight before its story.
+fn hours(tab: BrowserTab) -> Text {
+  [shown] = tab.texts(css(".hours")) else panic("there isn't just one line of hours")
+  tab.click("Copy")
+  tab.click("Download")
+  expect (tab.copied() else "").contains("\n  {shown}\n  {tab.texts(css(".story time"))[0]} ")
+  expect tab.downloads().last()?.text() == tab.copied()
+  shown
+}
+
+test "the card and the text give the hours that apply, and name a priority if they're its own" {
+  (notes, wanted) = each(
+    (server_down("P1"), "Hours: 24/7 (P1)"),
+    (server_down("P2"), "Hours: Mon-Fri 08:00-18:00"),
+    (server_down(""), "Hours: Mon-Fri 08:00-18:00"),
+    ("{server_down("P2")}\n23:00 #1 fixed\n01:00 #1 P1", "Hours: 24/7 (P1)"),
+  )
+  expect hours(open_night(notes)) == wanted
+}
+
 const raised = "Thu 16:40 #2 opened @harbour P2\nThu 17:05 #2 responded\n05:00 #2 raised to P1"
 
 test "one that's raised to P1 counts the night only from then on" {
@@ -66,6 +86,7 @@ test "one that's raised to P1 counts the night only from then on" {
 test "the slider goes by the priority of its own minute" {
   tab = open_night(raised)
   tab.type("As of", "{10 * 60}")
+  expect hours(tab) == "Hours: Mon-Fri 08:00-18:00"
   expect card(tab) == [
     "Fix due Fri 14:40, in 10h 40m",
     "25m of 1h, met",

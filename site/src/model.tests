@@ -4,6 +4,7 @@ import random
 import ./drawn_night { Client, Cover, DrawnNight, Jotting }
 import ./logbook { Logbook }
 import ./rules/report { Report }
+import ./wording/verdict { hours_text }
 
 pub data Gauge { is_fix: Bool, target: Int, used: Int, runs_out: Int?, is_stopped: Bool }
 
@@ -18,6 +19,7 @@ fn spelled(minutes: Int) -> Text {
 pub data Card {
   tag: Text,
   customer: Text?,
+  hours: Text?,
   priority: Int,
   standing: Text,
   gauges: List<Gauge>,
@@ -88,6 +90,12 @@ fn cover_of(client: Client, priority: Int) -> Cover {
   }
 
   panic("a client has no ordinary hours")
+}
+
+fn hours_line(client: Client, priority: Int) -> Text {
+  cover = cover_of(client, priority)
+  spans = cover.spans.map(span => span.typed()).join(", ")
+  if cover.priority == 0 { "Hours: {spans}" } else { "Hours: {spans} (P{priority})" }
 }
 
 fn serves(cover: Cover, on_wall: Int) -> Bool {
@@ -163,6 +171,7 @@ fn card_for(night: DrawnNight, own: [Jotting], now: Int) -> Card {
   var card = Card {
     tag,
     customer: client?.name,
+    hours: client.map(known => hours_line(known, heard.priority)),
     priority: heard.priority,
     standing: "",
     gauges,
@@ -213,6 +222,7 @@ pub fn card_of(report: Report) -> Card {
   Card {
     tag: report.incident.tag,
     customer: report.customer?.handle,
+    hours: report.customer.map(known => hours_text(known, report.priority)),
     priority: report.priority else 0,
     standing: report.standing.name,
     gauges: report.readings.map(reading => Gauge {

@@ -3,7 +3,7 @@ import ../rules/report { Reading, Report }
 import ../state/desk
 import ../wording/format { time_text }
 import ../wording/statements { Statement, next_step_of, story_of, title_of }
-import ../wording/verdict { goal_label, remainder_text, used_text, verdict_of }
+import ../wording/verdict { goal_label, hours_text, remainder_text, used_text, verdict_of }
 import ./citation { Citation }
 
 pub view Card(report: Report) {
@@ -23,7 +23,7 @@ pub view Card(report: Report) {
       if report.customer is some(customer) {
         <div class="clocks">
           for reading in report.readings key reading.goal { <Gauge reading={reading}/> }
-          <small class="hours">"Hours: {customer.schedule.ordinary.text}"</small>
+          <small class="hours">{hours_text(customer, report.priority)}</small>
         </div>
       }
     </div>

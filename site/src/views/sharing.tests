@@ -30,6 +30,7 @@ test "the copy and the download have the whole handover, with its notes" {
       Fix overdue by 1h (ran out 08:00)
       Response: 10m of 30m, met
       Fix: 5h of 4h, 1h over
+      Hours: daily 04:00-14:00
       02:00 Opened as P2 [1]
       04:10 Responded. next: call Sam [2]
       Next: Call Sam [2]

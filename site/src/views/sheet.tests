@@ -19,6 +19,7 @@ test "a drawn night's cards show the model's order, figures and deadlines" {
     within = "#incident-{card.tag}"
     expect tab.attribute(css(within), "data-standing") == card.standing
     expect tab.texts(css("{within} .used")) == card.gauges.map(gauge => gauge.shown())
+    expect tab.texts(css("{within} .hours")).first() == card.hours
     if card.deadline() is some(due) {
       wall = night.on_wall(due)
       clock = "{(wall % 1440 / 60).zero_pad(2)}:{(wall % 60).zero_pad(2)}"

@@ -7,7 +7,7 @@ import ../rules/report { Report }
 import ../rules/steps { Minute }
 import ./format { capitalized, night_text, time_text }
 import ./statements { Statement, next_step_of, story_of, title_of }
-import ./verdict { goal_label, remainder_text, summary_text, used_text, verdict_of }
+import ./verdict { goal_label, hours_text, remainder_text, summary_text, used_text, verdict_of }
 
 pub fn handover_text(book: Logbook, now: Minute) -> Text {
   handover = book.handover(now)
@@ -49,6 +49,7 @@ fn report_text(report: Report, night: Night) -> Text {
     lines.push("{goal_label(reading.goal)}: {used_text(reading)}, {remainder_text(reading)}")
   }
 
+  if report.customer is some(customer) { lines.push(hours_text(customer, report.priority)) }
   for statement in story_of(report.incident) {
     lines.push("{time_text(statement.note.at, night)} {cited(statement)}")
   }

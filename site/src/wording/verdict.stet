@@ -1,6 +1,8 @@
 // Puts an incident's standing and its clocks into words.
+import ../rules/customer { Customer }
 import ../rules/handover { Handover }
 import ../rules/night { Night }
+import ../rules/note { Priority }
 import ../rules/report { Reading, Report, Standing }
 import ../rules/status { Goal }
 import ./format { length_text, time_text }
@@ -85,6 +87,12 @@ pub fn remainder_text(reading: Reading) -> Text {
     :out_of_hours => "{amount}, out of hours"
     :stopped => if left < 0 { "missed by {length_text(-left)}" } else { "met" }
   }
+}
+
+// The hours that apply to a priority, which is named if they're its own.
+pub fn hours_text(customer: Customer, priority: Priority?) -> Text {
+  whose = if priority is some(given) and customer.schedule.own.has(given) { " (P{given})" } else { "" }
+  "Hours: {customer.schedule.hours_for(priority).text}{whose}"
 }
 
 pub fn summary_text(handover: Handover) -> Text {
