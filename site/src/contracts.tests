@@ -1,6 +1,7 @@
-// Hours for a priority, read back from the page. The device is in London, and it's 07:00 after the
-// night of Thursday, January 7, 2027.
+// Hours for a priority and customers' time zones, read back from the page. The device is in London,
+// and it's 07:00 after the night of Thursday, January 7, 2027.
 import test_tabs { BrowserTab, css }
+import time
 import ./example { example_shift }
 import ./helpers { add_note, open_shift, verdicts }
 import ./shift { Shift }
@@ -15,7 +16,16 @@ const harbour = """
     P2 respond 1h fix 8h
   """
 
-fn open_night(notes: Str, customers: Str = harbour) -> BrowserTab {
+const wattle = """
+  Wattle Mining
+    zone Australia/Sydney
+    hours Mon-Fri 09:00-17:00
+    respond 1h fix 12h
+  """
+
+const both = "{harbour}\n\n{wattle}"
+
+fn open_night(notes: Str, customers: Str = both) -> BrowserTab {
   open_shift(Shift { ..example_shift, notes, customers, is_example: false }, zone: "Europe/London")
 }
 
@@ -137,6 +147,58 @@ test "a priority's closed day leaves the ordinary hours alone" {
   expect card(open_night(server_down("P2"), customers: customers)) == waiting_p2
 }
 
+const overseas = "21:00 #5 opened @wattle P2\n22:20 #5 responded"
+
+test "a customer's hours are in their zone, and the times that are shown are in the device's" {
+  tab = open_night(overseas)
+  expect card(tab)
+    == ["Fix due Mon 02:00, in 67h", "20m of 1h, met", "8h of 12h, 4h left, out of hours"]
+  expect tab.attribute(css(".bar[data-paint=counted]"), "data-tip") == "22:00 to 06:00: 8h counted"
+  expect hours(tab) == "Hours: Mon-Fri 09:00-17:00 (Australia/Sydney)"
+}
+
+test "a closed day is the customer's own" {
+  expect card(open_night(overseas, customers: "{wattle}\n  closed 2027-01-08"))
+    == ["Fix due Tue 12 Jan 02:00, in 91h", "0m of 1h, met", "0m of 12h, 12h left, out of hours"]
+}
+
+test "a priority's hours and closed days are in the zone too" {
+  customers = "{wattle}\n  P1 hours 24/7\n  P1 closed 2027-01-07"
+  tab = open_night("Thu 12:00 #5 opened @wattle P1, responded", customers: customers)
+  expect card(tab)[0] == "Fix overdue by 6h, ran out 01:00"
+  expect hours(tab) == "Hours: 24/7 (P1, Australia/Sydney)"
+}
+
+test "a deadline follows the customer's change of clocks, when the device has none" {
+  shift = Shift {
+    date: time.Date { year: 2027, month: 3, day: 12 },
+    notes: "21:00 #6 opened @wattle P2\n21:10 #6 responded",
+    customers: wattle.replace("Australia/Sydney", "america/new_york").replace("12h", "4h"),
+  }
+
+  tab = open_shift(shift, zone: "Europe/London")
+  expect card(tab)
+    == ["Fix due Mon 16:00, in 57h", "10m of 1h, met", "1h of 4h, 3h left, out of hours"]
+  expect hours(tab) == "Hours: Mon-Fri 09:00-17:00 (america/new_york)"
+}
+
+test "after a move, every minute goes by the new customer's entry and its own priority" {
+  tab = open_night("21:00 #7 opened @wattle P1\n22:20 #7 responded\n03:00 #7 P2\n04:00 #7 @harbour")
+  expect card(tab)
+    == ["Fix due 10:00, in 3h", "1h 20m of 30m, missed by 50m", "6h of 8h, 2h left, out of hours"]
+}
+
+test "a zone is looked up as it's typed" {
+  tab = open_night(overseas)
+  tab.click("Customers")
+  for (name, verdict) in [
+    ("Asia/Tok", "No clock"), ("Asia/Tokyo", "Fix due Mon 04:00"), ("utc", "Fix due Mon 13:00"),
+  ] {
+    tab.type("Customers' hours and targets", wattle.replace("Australia/Sydney", name))
+    expect verdicts(tab) == [verdict]
+  }
+}
+
 // What's said of a mistake in Harbour's entry, which has to leave both its incidents with no clock.
 fn mistakes_in(customers: Str) -> List<Text> {
   tab = open_night("22:00 #1 opened @harbour P1\n22:00 #2 opened @harbour P2", customers: customers)
@@ -156,6 +218,16 @@ test "a mistake in a priority's line is shown there, and leaves every priority w
     ("P1 hours Sun 10:00-14:00", "Two spans overlap on Sunday. Give its hours once."),
   )
   expect mistakes_in("{harbour}\n  {line}") == ["Line 6: {why}"]
+}
+
+test "a zone that's no place the browser knows is a mistake, and the message has an example" {
+  expect mistakes_in("{harbour}\n  zone {each("EST", "+11:00", "Europe/Lundon", "é/\u{0}")}")
+    == ["Line 6: Write a zone that this browser knows, such as Australia/Sydney or UTC."]
+}
+
+test "a second zone is a mistake, even if it's the same" {
+  expect mistakes_in("{harbour}\n  zone UTC\n  zone UTC")
+    == ["Line 7: Harbour Dental already has a zone."]
 }
 
 test "the ordinary hours are still required" {

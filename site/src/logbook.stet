@@ -13,9 +13,10 @@ import ./shift { Shift }
 
 pub data Logbook { night: Night, directory: Directory, lines: List<Line>, warning: Int }
 
-pub fn Logbook.new(shift: Shift, zone: Zone) -> Logbook {
+// `zone` is the device's, and `zones` are the customers', by their names in lower case.
+pub fn Logbook.new(shift: Shift, zone: Zone, zones: Map<Text, Zone> = Map()) -> Logbook {
   claim result.night.day == shift.date.day_number() and result.night.zone == zone
-  claim result.warning == shift.warning and result.directory == read_customers(shift.customers)
+  claim result.warning == shift.warning and result.directory == read_customers(shift.customers, zones: zones)
 
   // Cautions are added to the lines, and nothing else about them changes.
   spec as_read = read_lines(shift.notes, result.night, result.directory.handles)
@@ -23,7 +24,7 @@ pub fn Logbook.new(shift: Shift, zone: Zone) -> Logbook {
   claim every i, typed in result.lines { typed == Line { ..as_read[i], cautions: typed.cautions } }
 
   night = Night { day: shift.date.day_number(), zone }
-  directory = read_customers(shift.customers)
+  directory = read_customers(shift.customers, zones: zones)
   var lines = read_lines(shift.notes, night, directory.handles)
   cautions = sequence_cautions(lines.filter_map(line => line.note()), directory.customers)
   for edit typed in lines {

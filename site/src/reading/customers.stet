@@ -1,16 +1,18 @@
 // Reads the typed list of customers. Each is a name, followed by lines such as these:
 //
+//     zone Australia/Sydney
 //     hours Mon-Fri 08:00-18:00
 //     closed 2027-12-27
 //     P1 hours 24/7
 //     P1 respond 15m fix 4h
 import time
 import ../rules/clock { Target }
-import ../rules/customer { Customer, Term }
+import ../rules/customer { Customer, NamedZone, Term }
 import ../rules/hours { Hours, Span, first_overlap, overlap_on }
 import ../rules/note { Priority }
 import ../rules/schedule { Schedule }
 import ../rules/wall { Day, Weekday }
+import ../rules/zone { Zone }
 import ./listing { Listing, Row, Setting, listings_of, read_goal }
 import ./service_hours { HoursMistake, read_spans }
 import ./shorthand { read_priority }
@@ -33,6 +35,8 @@ type Draft {
   handle: Text,
   ordinary: DraftHours = DraftHours {},
   own: Map<Priority, DraftHours> = Map(),
+  zone: NamedZone? = none,
+  has_zone_line: Bool = false,
   terms: List<Term> = [],
   mistakes: List<Mistake> = [],
 }
@@ -44,7 +48,8 @@ type DraftHours { spans: List<Span> = [], texts: List<Text> = [], holidays: List
 
 type Unreadable { why: Text }
 
-pub fn read_customers(text: Str) -> Directory {
+// `zones` has those of the text's `zone_names` that the browser knows.
+pub fn read_customers(text: Str, zones: Map<Text, Zone> = Map()) -> Directory {
   // A short name never has two customers' hours and targets to choose from.
   claim every handle: Text { result.customers.count(one => one.handle == handle) <= 1 }
 
@@ -54,17 +59,17 @@ pub fn read_customers(text: Str) -> Directory {
       directory.customers.count(one => one.handle == handle) <= Int(directory.handles.has(handle))
     }
 
-    directory.add(read_listing(listing))
+    directory.add(read_listing(listing, zones))
   }
 
   directory
 }
 
-fn read_listing(listing: Listing) -> Draft {
+fn read_listing(listing: Listing, zones: Map<Text, Zone>) -> Draft {
   var draft = named(listing.name.line, listing.name.text, listing.name.words)
   all_settings = Set.of(listing.settings.map(row => row.setting()))
   for row in listing.settings {
-    draft.read_setting(row, all_settings) catch e {
+    draft.read_setting(row, all_settings, zones) catch e {
       draft.mistakes.push(Mistake { line: row.line, text: e.why })
     }
   }
@@ -84,7 +89,7 @@ fn named(line: Size, text: Str, words: [Word]) -> Draft {
 }
 
 // `all_settings` are those of the whole entry, since its lines can come in any order.
-fn Draft.read_setting(edit self, row: Row, all_settings: Set<Setting>) {
+fn Draft.read_setting(edit self, row: Row, all_settings: Set<Setting>, zones: Map<Text, Zone>) {
   match row.setting() {
     :hours(none) => @ordinary.read_hours(row)
     :closed(none) => @ordinary.read_closed(row)
@@ -98,7 +103,20 @@ fn Draft.read_setting(edit self, row: Row, all_settings: Set<Setting>) {
 
       @own.get_or_insert(priority, DraftHours {}).read_closed(row)
     }
+    :zone => @read_zone(row, zones)
     :targets => @read_terms(row.text, row.words)
+  }
+}
+
+fn Draft.read_zone(edit self, row: Row, zones: Map<Text, Zone>) {
+  if @has_zone_line { fail Unreadable { why: "{@name} already has a zone." } }
+  @has_zone_line = true
+
+  how = Unreadable { why: "Write a zone that this browser knows, such as Australia/Sydney or UTC." }
+  name = row.zone_name() else fail how
+  @zone = NamedZone {
+    name: row.text[name.start..name.end],
+    zone: zones.get(name.key) else fail how,
   }
 }
 
@@ -193,6 +211,6 @@ fn Directory.add(edit self, draft: Draft) {
   } else {
     var schedule = Schedule { ordinary: draft.ordinary.hours() }
     for priority, own in draft.own { schedule.own[priority] = own.hours() }
-    @customers.push(Customer { name, handle, schedule, terms: draft.terms })
+    @customers.push(Customer { name, handle, schedule, zone: draft.zone, terms: draft.terms })
   }
 }

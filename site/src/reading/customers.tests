@@ -74,8 +74,27 @@ test "a mistake in a priority's line is on that line alone" {
   expect directory.customers.is_empty() and directory.mistakes.map(one => one.line) == [4]
 }
 
+// A browser knows EST and +11:00 too.
+fn with_zones(text: Str) -> Directory {
+  names: List<Text> = ["utc", "etc/gmt-5", "australia/sydney", "est", "+11:00"]
+  read_customers(text, zones: Map.of(names, name => (name, Zone.fixed(name.size))))
+}
+
+test "a zone is found in either case, and keeps its name as typed" {
+  name = each("UTC", "utc", "Etc/GMT-5", "AUSTRALIA/sydney")
+  directory = with_zones("Acme\n  hours 24/7\n  Zone: {name}\nBolt\n  hours 24/7")
+  expect directory.customers.map(one => one.zone)
+    == [some(NamedZone { name, zone: Zone.fixed(name.size) }), none]
+}
+
+test "any other zone is a mistake" {
+  bad = each("zone", "zone EST", "zone +11:00", "zone Europe/Lundon", "zone UTC -5", "P1 zone UTC")
+  directory = with_zones("Acme\n  hours 24/7\n  {bad}")
+  expect directory.customers.is_empty() and directory.mistakes.map(one => one.line) == [3]
+}
+
 test "any text can be read" (text: Text) {
-  _ = read_customers("Acme\n {text}\n{text}\nP1 hours {text}\nP1 closed {text}")
+  _ = read_customers("Acme\n {text}\n{text}\nP1 hours {text}\nP1 closed {text}\nzone {text}")
 }
 
 test "a target with no length is a mistake, even after a whole one" {

@@ -10,7 +10,7 @@ pub data Row { line: Size, text: Text, words: List<Word>, is_after_gap: Bool, is
 pub data Listing { name: Row, settings: List<Row> = [] }
 
 // What a line of an entry sets. Hours and closed days without a priority are the ordinary ones.
-pub type Setting = hours(Priority?) | closed(Priority?) | targets
+pub type Setting = hours(Priority?) | closed(Priority?) | zone | targets
 
 pub fn listings_of(text: Str) -> List<Listing> {
   var listings = List<Listing>()
@@ -48,12 +48,26 @@ pub fn Row.setting(self) -> Setting {
   match @words.get(Int(priority is not none))?.key else "" {
     "hours" => :hours(priority)
     "closed" => :closed(priority)
+    "zone" if priority is none => :zone
     else => :targets
   }
 }
 
 // The words after "hours" or "P1 closed", say.
 pub fn Row.values(self) -> [Word] { @words[1 + Int(read_priority(@words[0].key) is not none)..] }
+
+// The name in a line such as "zone Australia/Sydney". A browser knows some without a slash, but EST
+// could be in Australia or America, and wouldn't follow the clocks of either.
+pub fn Row.zone_name(self) -> Word? {
+  if @setting() != :zone { return none }
+  [name] = @values() else return none
+  if name.key == "utc" or name.key.has('/') { name } else { none }
+}
+
+// The time zones to ask the browser about, in lower case and once each.
+pub fn zone_names(text: Str) -> List<Text> {
+  Set.of(rows_of(text).filter_map(row => row.zone_name()?.key)).keys()
+}
 
 fn Row.looks_like_name(self) -> Bool {
   if is_setting(@words[0]) {

@@ -2,12 +2,16 @@ import ./clock { Target }
 import ./note { Priority }
 import ./schedule { Schedule }
 import ./status { Goal }
+import ./zone { Zone }
 
 // One target of a customer's. Without a priority, it's for any that has none of its own.
 pub data Term { priority: Priority?, goal: Goal, target: Target }
 
-// `handle` is the short name that notes use.
-pub data Customer { name: Text, handle: Text, schedule: Schedule, terms: List<Term> }
+// `name` is as it was typed.
+pub data NamedZone { name: Text, zone: Zone }
+
+// `handle` is the short name that notes use. With no `zone`, the hours are in the device's.
+pub data Customer { name: Text, handle: Text, schedule: Schedule, zone: NamedZone? = none, terms: List<Term> }
 
 pub fn Customer.target(self, priority: Priority?, goal: Goal) -> Target? {
   // It's the one for that priority, and only if there's none is it the one for any other.

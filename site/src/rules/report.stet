@@ -10,7 +10,8 @@ import ./steps { Minute }
 import ./target { latest_priority, priorities_in, target_for }
 import ./zone { Zone }
 
-// What an incident is judged by. A deadline within `warning` minutes of `now` is due soon.
+// What an incident is judged by. `zone` is the device's, and a deadline within `warning` minutes of
+// `now` is due soon.
 pub data Context { customers: List<Customer>, zone: Zone, now: Minute, warning: Int }
 
 // A clock, as read at `now`. Its figures can't be anything but the true counts.
@@ -77,7 +78,7 @@ pub fn Report.new(incident: Incident, context: Context) -> Report {
   // Each clock keeps the customer's own hours and target, and each target that applies has one.
   claim if result.customer is some(known) {
     (every reading in result.readings {
-      reading.clock.calendar == Calendar { schedule: known.schedule, priorities: incident.priorities(), zone: context.zone }
+      reading.clock.calendar == Calendar { schedule: known.schedule, priorities: incident.priorities(), zone: known.zone?.zone else context.zone }
         and target_for(known, incident.notes, reading.goal) == reading.clock.target
     })
       and every goal: Goal {
@@ -95,7 +96,7 @@ pub fn Report.new(incident: Incident, context: Context) -> Report {
   for goal in Goal.all {
     known = customer else break
     target = target_for(known, incident.notes, goal) else continue
-    calendar = Calendar { schedule: known.schedule, priorities: incident.priorities(), zone: context.zone }
+    calendar = Calendar { schedule: known.schedule, priorities: incident.priorities(), zone: known.zone?.zone else context.zone }
     clock = Clock { calendar, states: incident.states(goal), started: incident.started(), target }
     readings.push(Reading(goal, clock, context.now))
   }

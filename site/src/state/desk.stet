@@ -4,6 +4,7 @@ import time
 import extra/undo
 import ../example { example_shift }
 import ../logbook { Logbook }
+import ../reading/listing { zone_names }
 import ../shift { MorningTime, Shift, WarningMinutes }
 import ./device
 
@@ -18,11 +19,14 @@ live store =
 
 pub live shift = @store.value
 
-// This is apart from the shift so that the zone isn't looked up again at each key.
+// These are apart from the shift so that the zones aren't looked up again at each key.
 live day = @shift.date.day_number()
 live zone = device.zone_around(@day)
+live typed_customers = @shift.customers
+live known_zones = zone_names(@typed_customers).filter(name => device.knows_zone(name))
+live customer_zones = Map.of(@known_zones, name => (name, device.zone_around(@day, name: name)))
 
-pub live book = Logbook(@shift, @zone)
+pub live book = Logbook(@shift, @zone, zones: @customer_zones)
 pub live night = @book.night
 
 pub live can_undo = @history.can_undo()

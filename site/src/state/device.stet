@@ -1,4 +1,4 @@
-// What the page asks of the device: the time, and the rules of its time zone.
+// What the page asks of the device: the time, and the rules of time zones.
 import locale
 import ../reading/stamp { max_days_away }
 import ../rules/steps { Minute, Step, Steps }
@@ -10,16 +10,18 @@ const minutes_per_week = 7 * minutes_per_day
 
 pub fn current_minute() -> Minute { Clock.now().ms().floor_div(ms_per_minute) }
 
+pub fn knows_zone(name: Str) -> Bool { locale.utc_offset(Moment.from_ms(0), zone: name) is not none }
+
 // The browser only gives the offset at a given moment, so this looks once a week for changes, as
-// far each way as a note's date can reach.
-pub fn zone_around(day: Day) -> Zone {
+// far each way as a note's date can reach. With no `name`, it's the device's own zone.
+pub fn zone_around(day: Day, name: Str = "") -> Zone {
   var at = (day - max_days_away - 2) * minutes_per_day
-  var offsets = Steps { first: offset_at(at) }
+  var offsets = Steps { first: offset_at(at, name) }
   while at < (day + max_days_away + 2) * minutes_per_day {
-    offset = offset_at(at + minutes_per_week)
+    offset = offset_at(at + minutes_per_week, name)
     if offset != offsets.at(at) {
       offsets.changes.push(Step {
-        at: first_with(offset, at, at + minutes_per_week),
+        at: first_with(offset, at, at + minutes_per_week, name),
         value: offset,
       })
     }
@@ -31,18 +33,18 @@ pub fn zone_around(day: Day) -> Zone {
 }
 
 // Bisects for the first minute that has `offset`, which `after` has and `before` doesn't.
-fn first_with(offset: Int, before: Minute, after: Minute) -> Minute {
+fn first_with(offset: Int, before: Minute, after: Minute, name: Str) -> Minute {
   var low = before, high = after
   while high - low > 1 {
     middle = low + (high - low) / 2
-    if offset_at(middle) == offset { high = middle } else { low = middle }
+    if offset_at(middle, name) == offset { high = middle } else { low = middle }
   }
 
   high
 }
 
-fn offset_at(minute: Minute) -> Int {
-  offset = locale.utc_offset(Moment.from_ms(minute * ms_per_minute))
-    else panic("the browser doesn't know its own time zone")
+fn offset_at(minute: Minute, name: Str) -> Int {
+  offset = locale.utc_offset(Moment.from_ms(minute * ms_per_minute), zone: name)
+    else panic("the browser doesn't know the time zone")
   offset.ms() / ms_per_minute
 }

@@ -89,10 +89,13 @@ pub fn remainder_text(reading: Reading) -> Text {
   }
 }
 
-// The hours that apply to a priority, which is named if they're its own.
+// The hours that apply to a priority, which is named if they're its own, and any zone they're in.
 pub fn hours_text(customer: Customer, priority: Priority?) -> Text {
-  whose = if priority is some(given) and customer.schedule.own.has(given) { " (P{given})" } else { "" }
-  "Hours: {customer.schedule.hours_for(priority).text}{whose}"
+  var details = List<Text>()
+  if priority is some(given) and customer.schedule.own.has(given) { details.push("P{given}") }
+  if customer.zone is some(zone) { details.push(zone.name) }
+  hours = "Hours: {customer.schedule.hours_for(priority).text}"
+  if details.is_empty() { hours } else { "{hours} ({details.join(", ")})" }
 }
 
 pub fn summary_text(handover: Handover) -> Text {
