@@ -60,6 +60,10 @@ unless you clear its box, which starts cleared in the example night.
   that's shown stay in the device's zone.
 - **A zone's name is `UTC`, or one with a slash that the browser knows,** in upper or lower case.
   Anything else is a mistake, including `EST` and `+11:00`, and so is a second `zone` line.
+- **A customer's name can still begin with "Zone".** Where a name could stand, such a line is a zone if
+  it names a known one, or has a small z and one word with a slash. Otherwise it's a name if it has an
+  @name, or if it and the entry above each have their `hours`. So is a `Zone Fitness` with no hours yet,
+  if it follows a blank line with no indent. An indented line straight under another is never a name.
 - **A card gives the hours that apply at the handover's minute,** and so does the copied text. It adds
   the priority if they're its own, and the zone as typed: `Hours: 24/7 (P1, Australia/Sydney)`.
 

@@ -234,3 +234,9 @@ test "the ordinary hours are still required" {
   expect mistakes_in(harbour.replace("  hours Mon-Fri 08:00-18:00\n", ""))
     == ["Line 1: Harbour Dental needs a line such as: hours 24/7"]
 }
+
+test "Zone 5 Gyms is still a customer" {
+  customers = "{harbour}\n\nZone 5 Gyms @gyms\n  hours 24/7\n  fix 10h"
+  tab = open_night("{server_down("P1")}\n22:00 #2 opened @gyms", customers: customers)
+  expect verdicts(tab) == ["Fix overdue by 5h", "Fix due 08:00"]
+}

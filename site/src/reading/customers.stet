@@ -54,7 +54,7 @@ pub fn read_customers(text: Str, zones: Map<Text, Zone> = Map()) -> Directory {
   claim every handle: Text { result.customers.count(one => one.handle == handle) <= 1 }
 
   var directory = Directory {}
-  for listing in listings_of(text) {
+  for listing in listings_of(text, zones) {
     invariant every handle: Text {
       directory.customers.count(one => one.handle == handle) <= Int(directory.handles.has(handle))
     }

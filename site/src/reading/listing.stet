@@ -1,6 +1,7 @@
 // Cuts the typed list of customers into entries. Each is a name, followed by its settings.
 import ../rules/note { Priority }
 import ../rules/status { Goal }
+import ../rules/zone { Zone }
 import ./shorthand { read_priority }
 import ./words { Word, tidy, words_of }
 
@@ -12,10 +13,11 @@ pub data Listing { name: Row, settings: List<Row> = [] }
 // What a line of an entry sets. Hours and closed days without a priority are the ordinary ones.
 pub type Setting = hours(Priority?) | closed(Priority?) | zone | targets
 
-pub fn listings_of(text: Str) -> List<Listing> {
+pub fn listings_of(text: Str, zones: Map<Text, Zone>) -> List<Listing> {
+  rows = rows_of(text)
   var listings = List<Listing>()
-  for row in rows_of(text) {
-    if listings.is_empty() or row.looks_like_name() {
+  for i, row in rows {
+    if listings.is_empty() or is_name(row, listings[listings.size - 1], rows[i + 1..], zones) {
       listings.push(Listing { name: row })
     } else {
       listings[listings.size - 1].settings.push(row)
@@ -69,7 +71,24 @@ pub fn zone_names(text: Str) -> List<Text> {
   Set.of(rows_of(text).filter_map(row => row.zone_name()?.key)).keys()
 }
 
-fn Row.looks_like_name(self) -> Bool {
+// "Zone" can begin a name, so the lines around it have to tell Zone Fitness from a mistaken zone
+// EST.
+fn is_name(row: Row, above: Listing, below: [Row], zones: Map<Text, Zone>) -> Bool {
+  if not row.looks_like_name(zones) { return false }
+  if row.setting() != :zone or row.words.any(word => word.key.starts_with("@")) { return true }
+
+  stands_apart = row.is_after_gap and not row.is_indented
+  if stands_apart and row.text.starts_with("Z") and row.zone_name() is none { return true }
+
+  end = below.find_where(next => next.looks_like_name(zones)) else below.size
+  has_hours(above.settings) and has_hours(below[..end])
+}
+
+fn has_hours(rows: [Row]) -> Bool { rows.any(row => row.setting() == :hours(none)) }
+
+fn Row.looks_like_name(self, zones: Map<Text, Zone>) -> Bool {
+  if @zone_name() is some(name) and (zones.has(name.key) or @text.starts_with("z")) { return false }
+
   if is_setting(@words[0]) {
     @is_after_gap and not @is_indented and not @text.bytes.any(byte => byte.is_digit())
   } else {
