@@ -1,5 +1,5 @@
 import random
-import ./drawn_night { DrawnNight, date_on }
+import ./drawn_night { DrawnNight, date_on, far_zones }
 import ./model { Card, card_of, model_cards }
 import ./rules/zone { Zone }
 import ./shift { Shift }
@@ -8,7 +8,8 @@ import ./example { example_shift }
 // The night that's so many days on, started at `now` with what's unfinished.
 fn carried(shift: Shift, zone: Zone, now: Minute, days_on: Int) -> Shift {
   night = Night { day: shift.date.day_number() + days_on, zone }
-  texts = unfinished_lines(Logbook(shift, zone), now).map(typed => redated(typed, night))
+  texts = unfinished_lines(Logbook(shift, zone, zones: far_zones()), now)
+    .map(typed => redated(typed, night))
   Shift { ..shift, date: date_on(night.day), notes: texts.join("\n") }
 }
 
@@ -33,7 +34,7 @@ test "each unfinished incident arrives once, and goes on as if the night never c
   next = carried(night.shift(), night.zone(), now, each(1, 0, -1, 7, 365))
   after_that = carried(next, night.zone(), now, 1)
   for shift in [next, after_that] {
-    book = Logbook(shift, night.zone())
+    book = Logbook(shift, night.zone(), zones: far_zones())
     for minute in [now, now + 1440] {
       expect book.handover(minute).all().map(card_of) == cards_for(night, unfinished, minute)
     }

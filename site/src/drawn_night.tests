@@ -18,6 +18,29 @@ pub table Place    | zone: Str             | utc: Str               | before: In
   no_change        | "Asia/Kathmandu"      | "2026-06-06T20:00:00Z" | 345         | 345
 }
 
+// The zones that a customer may be in, with the minutes ahead of UTC in January. For the middle of
+// 2026 they're `shift` further ahead, from `from` until `to`.
+pub table Abroad | zone: Str | january: Int | shift: Int | from: Str | to: Str {
+  london | "Europe/London" | 0 | 60 | "2026-03-29T01:00:00Z" | "2026-10-25T01:00:00Z"
+  new_york | "america/new_york" | -300 | 60 | "2026-03-08T07:00:00Z" | "2026-11-01T06:00:00Z"
+  sydney | "Australia/Sydney" | 660 | -60 | "2026-04-04T16:00:00Z" | "2026-10-03T16:00:00Z"
+  santiago | "America/Santiago" | -180 | -60 | "2026-04-05T03:00:00Z" | "2026-09-06T04:00:00Z"
+  kathmandu | "ASIA/KATHMANDU" | 345 | 0 | "2026-01-01T00:00:00Z" | "2026-01-01T00:00:00Z"
+}
+
+fn minute_of(utc: Str) -> Int { (time.parse(utc) else panic("that's not a time")).ms() / 60_000 }
+
+// A customer's own clock, which is `ahead` of UTC, and `shift` more from `from` until `to`.
+pub data FarClock { zone: Text, ahead: Int, shift: Int, from: Int, to: Int }
+
+fn Abroad.clock(self) -> FarClock {
+  FarClock { zone: @zone, ahead: @january, shift: @shift, from: minute_of(@from), to: minute_of(@to) }
+}
+
+pub fn FarClock.on_wall(self, minute: Int) -> Int {
+  minute + @ahead + if @from <= minute < @to { @shift } else { 0 }
+}
+
 // Service for `length` minutes from `from`, on each of `days` weekdays. Monday is 0.
 pub data Span { first_day: Int, days: Int, from: Int, length: Int }
 
@@ -30,6 +53,7 @@ pub data Cover { priority: Int, spans: List<Span> = [], closed: List<Int> = [] }
 pub data Client {
   name: Text,
   covers: List<Cover>,
+  clock: FarClock? = none,
   promises: List<Promise>,
   has_mistake: Bool,
 }
@@ -78,9 +102,9 @@ fn pick<T: Copy>(edit rng: Rng, items: [T]) -> T { items[rng.below(items.size)] 
 pub fn DrawnNight.new(seed: Int) -> DrawnNight {
   var rng = random.new(seed)
   place = pick(edit rng, Place.all)
-  change = (time.parse(place.utc) else panic("that's not a time")).ms() / 60_000
+  change = minute_of(place.utc)
   day = (change + place.before - 720) / 1440 + pick(edit rng, [0, 0, 0, 0, -1, -2, -3, 1, 2, 3])
-  var night = DrawnNight { place, change, day, warning: pick(edit rng, [15, 60, 240]) }
+  var night = DrawnNight { place, change, day, warning: pick(edit rng, [15, 60, 240, 720]) }
   for name in names { night.clients.push(draw_client(edit rng, name, day)) }
   for i in 0..rng.below(25) {
     var jotting = night.draw_jotting(edit rng, i + 1)
@@ -104,7 +128,7 @@ pub fn night_of_change(place: Place) -> DrawnNight {
 
 fn draw_cover(edit rng: Rng, priority: Int, day: Int) -> Cover {
   var cover = Cover { priority }
-  (span_count, may_overlap) = (1 + rng.below(3), rng.chance(0.15))
+  (span_count, may_overlap) = (1 + rng.below(3), rng.chance(if priority == 0 { 0.15 } else { 0.05 }))
   for _ in 0..20 {
     if cover.spans.size == span_count { break }
     (from, length) = (rng.below(48) * 30, min(1440, (6 + rng.below(50)) * 30))
@@ -128,6 +152,7 @@ fn draw_client(edit rng: Rng, name: Text, day: Int) -> Client {
     }
   }
 
+  if rng.chance(0.5) { client.clock = pick(edit rng, Abroad.all).clock() }
   rng.shuffle(edit client.covers)
   rng.shuffle(edit client.promises)
   client
@@ -236,6 +261,7 @@ fn Client.typed(self) -> Text {
     lines.push("{priority}{goal} {promise.minutes / 60}h{promise.minutes % 60}m")
   }
 
+  if @clock is some(clock) { lines.insert(1 + @promises.size % lines.size, "zone {clock.zone}") }
   lines.join("\n  ")
 }
 
@@ -251,6 +277,17 @@ pub fn DrawnNight.shift(self) -> Shift {
 pub fn DrawnNight.zone(self) -> Zone {
   changes: List<Step<Int>> = [Step { at: @change, value: @place.after }]
   Zone { offsets: Steps { first: @place.before, changes } }
+}
+
+// What the browser would say of the customers' zones.
+pub fn far_zones() -> Map<Text, Zone> {
+  Map.of(Abroad.all.map(one => one.clock()), clock => {
+    changes: List<Step<Int>> = [
+      Step { at: clock.from, value: clock.ahead + clock.shift },
+      Step { at: clock.to, value: clock.ahead },
+    ]
+    (clock.zone.lower_ascii(), Zone { offsets: Steps { first: clock.ahead, changes } })
+  })
 }
 
 // A night that's over is shown at 07:00, or at its last note if that's later.

@@ -1,9 +1,10 @@
 // A slow model of the whole handover, written from README.md. It ticks through a drawn night a
 // minute at a time, and shares no code with the page.
 import random
-import ./drawn_night { Client, Cover, DrawnNight, Jotting }
+import ./drawn_night { Client, Cover, DrawnNight, Jotting, far_zones }
 import ./logbook { Logbook }
 import ./rules/report { Report }
+import ./wording/format { stamp_text }
 import ./wording/verdict { hours_text }
 
 pub data Gauge { is_fix: Bool, target: Int, used: Int, runs_out: Int?, is_stopped: Bool }
@@ -95,7 +96,12 @@ fn cover_of(client: Client, priority: Int) -> Cover {
 fn hours_line(client: Client, priority: Int) -> Text {
   cover = cover_of(client, priority)
   spans = cover.spans.map(span => span.typed()).join(", ")
-  if cover.priority == 0 { "Hours: {spans}" } else { "Hours: {spans} (P{priority})" }
+  match (cover.priority, client.clock) {
+    (0, none) => "Hours: {spans}"
+    (0, some(clock)) => "Hours: {spans} ({clock.zone})"
+    (_, none) => "Hours: {spans} (P{priority})"
+    (_, some(clock)) => "Hours: {spans} (P{priority}, {clock.zone})"
+  }
 }
 
 fn serves(cover: Cover, on_wall: Int) -> Bool {
@@ -136,7 +142,13 @@ fn tick(
       return Gauge { is_fix, target, used, runs_out, is_stopped }
     }
 
-    if is_running and serves(cover, night.on_wall(minute)) {
+    on_wall = if client.clock is some(own_clock) {
+      own_clock.on_wall(minute)
+    } else {
+      night.on_wall(minute)
+    }
+
+    if is_running and serves(cover, on_wall) {
       counted += 1
       if minute < now { used += 1 }
       if counted == target { runs_out = minute + 1 }
@@ -238,7 +250,7 @@ pub fn card_of(report: Report) -> Card {
 
 test "a drawn night's handover agrees with the model" (seed: Int) {
   night = DrawnNight(seed)
-  book = Logbook(night.shift(), night.zone())
+  book = Logbook(night.shift(), night.zone(), zones: far_zones())
   var rng = random.stream(seed, 1)
   for _ in 0..3 {
     now = night.draw_minute(edit rng)
@@ -260,6 +272,47 @@ test "the drawn nights reach every standing, and the minutes that the clocks rep
   expect repeated >= 5
 }
 
+test "the drawn nights have clocks that a priority's hours or a customer's zone make a difference to" {
+  var by_priority = 0, by_zone = 0
+  for seed in 0..50 {
+    night = DrawnNight(seed)
+    var ordinary = copy night, local = copy night
+    for edit client in ordinary.clients {
+      client.covers.retain(cover => cover.priority == 0 or cover.has_overlap())
+    }
+
+    for edit client in local.clients { client.clock = none }
+    by_priority += Int(all_gauges(ordinary) != all_gauges(night))
+    by_zone += Int(all_gauges(local) != all_gauges(night))
+  }
+
+  expect by_priority >= 10 and by_zone >= 10
+}
+
+fn all_gauges(night: DrawnNight) -> List<Gauge> {
+  model_cards(night, night.end()).flat_map(card => card.gauges)
+}
+
+test "a note with only a priority never changes the time that was used before it" (seed: Int) {
+  night = DrawnNight(seed)
+  var rng = random.stream(seed, 1), shift = night.shift()
+  before = Logbook(shift, night.zone(), zones: far_zones())
+  at = night.draw_minute(edit rng)
+  shift.add_notes(
+    List.filled_by(5, i => "{stamp_text(at, before.night)} INC-{i + 1} P{1 + rng.below(3)}")
+  )
+  after = Logbook(shift, night.zone(), zones: far_zones()).handover(at).all()
+
+  // A priority can have no target, and so no clock to compare.
+  for was in before.handover(at).all().map(card_of) {
+    now = after.map(card_of).first_where(card => card.tag == was.tag)
+      else panic("an incident has gone")
+    for gauge in was.gauges {
+      expect now.gauges.all(other => other.is_fix != gauge.is_fix or other.used == gauge.used)
+    }
+  }
+}
+
 test "just the notes since the fix of an incident to check are told to say which it is" (
   seed: Int,
 ) {
@@ -272,7 +325,7 @@ test "just the notes since the fix of an incident to check are told to say which
     }
   }
 
-  told = Logbook(night.shift(), night.zone()).lines.filter(
+  told = Logbook(night.shift(), night.zone(), zones: far_zones()).lines.filter(
     line => line.cautions.any(text => text.contains("“reopened” if it's back, and “closed”"))
   )
   expect told.map(line => line.number) == wanted.sorted()
