@@ -15,7 +15,10 @@ pub const note_examples: List<(Text, Text)> = [
     "Pauses the clocks. So does woc, or on hold by itself. Waiting on anyone else doesn't.",
   ),
   ("00:05 #41 customer replied", "Starts them again. So does resumed."),
-  ("00:30 #41 raised to P1", "Changes the targets, and keeps the time that's been used."),
+  (
+    "00:30 #41 raised to P1",
+    "Changes the targets, and the hours from then on. It keeps the time that's been used.",
+  ),
   (
     "01:10 #41 new cable, fixed",
     "Stops the clocks. A status word counts after the tag or a comma, so “not fixed” is safe.",
@@ -33,11 +36,26 @@ pub const customer_examples: List<(Text, Text)> = [
   ("Acme Freight @acme", "A name starts a customer. With no @, its first word is the short name."),
   (
     "hours Mon-Fri 08:00-18:00, Sat 9am-1pm",
-    "In this device's time zone. 24/7 and daily 22:00-06:00 work too.",
+    "In this device's time zone, unless the entry has a zone. 24/7 and daily 22:00-06:00 work too.",
   ),
   ("closed 2027-12-27 2027-12-28", "Days with no service, from midnight to midnight."),
   ("P1 respond 15m fix 1h30m", "Targets for one priority, from P1 to P5."),
   ("respond 1h fix 8h", "Targets for any other."),
+]
+
+pub const contract_examples: List<(Text, Text)> = [
+  (
+    "P1 hours 24/7",
+    "One priority's own hours. The ordinary ones are still needed, for every other priority and for the minutes before an incident has one.",
+  ),
+  (
+    "P1 closed 2027-12-25",
+    "Closed days for a priority that has its own hours. A plain closed is only for the ordinary hours.",
+  ),
+  (
+    "zone Australia/Sydney",
+    "Puts all of this customer's hours and closed days in that zone. Give one name with a slash, or UTC, and not EST or +11:00.",
+  ),
 ]
 
 pub view Guide() {
@@ -107,5 +125,18 @@ pub view Guide() {
       "Two spans that are given for the same weekday and share a minute are a mistake too. For a "
       "shorter Sunday, write " <b>"Mon-Sat 08:00-18:00, Sun 10:00-14:00"</b> ", and not daily."
     </p>
+    <h2>"Hours for a priority, and time zones"</h2>
+    <dl>
+      for (example, meaning) in contract_examples key example {
+        <dt>{example}</dt>
+        <dd>{meaning}</dd>
+      }
+    </dl>
+    <p>
+      "Each minute is judged by the hours of the priority that the incident had then, from its "
+      "note's stated time. A coming deadline assumes that the priority will stay. A priority's "
+      "hours may overlap the ordinary ones, but not each other."
+    </p>
+    <p>"Notes, and every time that's shown, stay in this device's time zone."</p>
   </div>
 }

@@ -3,6 +3,7 @@ import ../example { example_shift }
 import ../logbook { Logbook }
 import ../rules/zone { Zone }
 import ../shift { Shift }
+import ../wording/verdict { hours_text }
 
 test "the guide's own examples can be read, and do what it says" {
   notes = note_examples.map(example => example.0).join("\n")
@@ -13,6 +14,15 @@ test "the guide's own examples can be read, and do what it says" {
   open = book.handover(book.night.minute_at(7 * 60)).open
   expect open.map(report => report.readings.map(reading => (reading.used, reading.clock.target)))
     == [[(715, 60), (715, 480)], [(0, 60), (0, 90)]]
+}
+
+test "its examples of a priority's hours and a zone can be added to its customer" {
+  customers = (customer_examples + contract_examples).map(example => example.0).join("\n")
+  zones = Map.of_pairs([(Text("australia/sydney"), Zone.fixed(660))])
+  book = Logbook(Shift { ..example_shift, customers }, Zone.fixed(0), zones: zones)
+  expect book.directory.mistakes.is_empty()
+  expect book.directory.customers.map(one => hours_text(one, 1))
+    == ["Hours: 24/7 (P1, Australia/Sydney)"]
 }
 
 test "the Shorthand tab gives the rules for everyday wording" with test_tabs {
@@ -28,7 +38,12 @@ test "the Shorthand tab gives the rules for everyday wording" with test_tabs {
     "An incident belongs to the first customer that its notes name",
     "So write 09:00-17:00 or 9am-5pm, and not 9:00-5:00.",
     "Two spans that are given for the same weekday and share a minute are a mistake",
+    "Each minute is judged by the hours of the priority that the incident had then",
+    "Notes, and every time that's shown, stay in this device's time zone.",
   ] {
     expect shown.contains(rule)
   }
+
+  expect tab.texts(css(".guide dt")).last_items(3)
+    == ["P1 hours 24/7", "P1 closed 2027-12-25", "zone Australia/Sydney"]
 }
