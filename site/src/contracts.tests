@@ -1,9 +1,9 @@
 // Hours for a priority and customers' time zones, read back from the page. The device is in London,
 // and it's 07:00 after the night of Thursday, January 7, 2027.
-import test_tabs { BrowserTab, css }
+import test_tabs { BrowserTab, css, wait }
 import time
 import ./example { example_shift }
-import ./helpers { add_note, open_shift, verdicts }
+import ./helpers { add_note, open_shift, open_tags, verdicts }
 import ./shift { Shift }
 
 with test_tabs
@@ -197,6 +197,20 @@ test "a zone is looked up as it's typed" {
     tab.type("Customers' hours and targets", wattle.replace("Australia/Sydney", name))
     expect verdicts(tab) == [verdict]
   }
+}
+
+// A test's clock starts at 09:00 on Monday, March 1, when Sunday's night is still being worked.
+test "the order and the notices follow a priority's hours" {
+  notes = "04:00 #1 opened @harbour P2, responded\n06:02 #2 opened @harbour P1, responded"
+  tab = open_shift(Shift {
+    date: time.Date { year: 2027, month: 2, day: 28 },
+    notes,
+    customers: harbour,
+  })
+
+  expect open_tags(tab) == ["#2", "#1"] and tab.count(css(".toast")) == 0
+  wait(2m + 5s)
+  expect tab.count(css(".toast"), showing: "#2: Fix due 10:02") == 1
 }
 
 // What's said of a mistake in Harbour's entry, which has to leave both its incidents with no clock.
