@@ -20,21 +20,29 @@ pub table Place    | zone: Str             | utc: Str               | before: In
 
 // The zones that a customer may be in, with the minutes ahead of UTC in January. For the middle of
 // 2026 they're `shift` further ahead, from `from` until `to`.
-pub table Abroad | zone: Str | january: Int | shift: Int | from: Str | to: Str {
-  london | "Europe/London" | 0 | 60 | "2026-03-29T01:00:00Z" | "2026-10-25T01:00:00Z"
-  new_york | "america/new_york" | -300 | 60 | "2026-03-08T07:00:00Z" | "2026-11-01T06:00:00Z"
-  sydney | "Australia/Sydney" | 660 | -60 | "2026-04-04T16:00:00Z" | "2026-10-03T16:00:00Z"
-  santiago | "America/Santiago" | -180 | -60 | "2026-04-05T03:00:00Z" | "2026-09-06T04:00:00Z"
-  kathmandu | "ASIA/KATHMANDU" | 345 | 0 | "2026-01-01T00:00:00Z" | "2026-01-01T00:00:00Z"
+pub table Abroad | zone: Str          | january: Int | shift: Int | from: Str              | to: Str {
+  london         | "Europe/London"    | 0            | 60         | "2026-03-29T01:00:00Z" | "2026-10-25T01:00:00Z"
+  new_york       | "america/new_york" | -300         | 60         | "2026-03-08T07:00:00Z" | "2026-11-01T06:00:00Z"
+  sydney         | "Australia/Sydney" | 660          | -60        | "2026-04-04T16:00:00Z" | "2026-10-03T16:00:00Z"
+  santiago       | "America/Santiago" | -180         | -60        | "2026-04-05T03:00:00Z" | "2026-09-06T04:00:00Z"
+  kathmandu      | "ASIA/KATHMANDU"   | 345          | 0          | "2026-01-01T00:00:00Z" | "2026-01-01T00:00:00Z"
 }
 
-fn minute_of(utc: Str) -> Int { (time.parse(utc) else panic("that's not a time")).ms() / 60_000 }
+fn minute_of(utc: Str) -> Int {
+  (time.parse(utc) else panic("that's not a time")).ms() / 60_000
+}
 
 // A customer's own clock, which is `ahead` of UTC, and `shift` more from `from` until `to`.
 pub data FarClock { zone: Text, ahead: Int, shift: Int, from: Int, to: Int }
 
 fn Abroad.clock(self) -> FarClock {
-  FarClock { zone: @zone, ahead: @january, shift: @shift, from: minute_of(@from), to: minute_of(@to) }
+  FarClock {
+    zone: @zone,
+    ahead: @january,
+    shift: @shift,
+    from: minute_of(@from),
+    to: minute_of(@to),
+  }
 }
 
 pub fn FarClock.on_wall(self, minute: Int) -> Int {
@@ -128,7 +136,8 @@ pub fn night_of_change(place: Place) -> DrawnNight {
 
 fn draw_cover(edit rng: Rng, priority: Int, day: Int) -> Cover {
   var cover = Cover { priority }
-  (span_count, may_overlap) = (1 + rng.below(3), rng.chance(if priority == 0 { 0.15 } else { 0.05 }))
+  (span_count, may_overlap) =
+    (1 + rng.below(3), rng.chance(if priority == 0 { 0.15 } else { 0.05 }))
   for _ in 0..20 {
     if cover.spans.size == span_count { break }
     (from, length) = (rng.below(48) * 30, min(1440, (6 + rng.below(50)) * 30))
@@ -245,13 +254,20 @@ pub fn Span.typed(self) -> Text {
   "{days} {padded(@from)}-{padded(@from + @length)}"
 }
 
-fn prefix_for(priority: Int) -> Text { if priority == 0 { "" } else { "P{priority} " } }
+fn prefix_for(priority: Int) -> Text {
+  if priority == 0 { "" } else { "P{priority} " }
+}
 
 fn Client.typed(self) -> Text {
   var lines: List<Text> = ["{@name} Ltd"]
   for cover in @covers {
-    for span in cover.spans { lines.push("{prefix_for(cover.priority)}hours {span.typed()}") }
-    for day in cover.closed { lines.push("{prefix_for(cover.priority)}closed {date_on(day)}") }
+    for span in cover.spans {
+      lines.push("{prefix_for(cover.priority)}hours {span.typed()}")
+    }
+
+    for day in cover.closed {
+      lines.push("{prefix_for(cover.priority)}closed {date_on(day)}")
+    }
   }
 
   if @has_mistake { lines.push("hours Sat 9:00-5:00") }
@@ -261,7 +277,10 @@ fn Client.typed(self) -> Text {
     lines.push("{priority}{goal} {promise.minutes / 60}h{promise.minutes % 60}m")
   }
 
-  if @clock is some(clock) { lines.insert(1 + @promises.size % lines.size, "zone {clock.zone}") }
+  if @clock is some(clock) {
+    lines.insert(1 + @promises.size % lines.size, "zone {clock.zone}")
+  }
+
   lines.join("\n  ")
 }
 

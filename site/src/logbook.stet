@@ -16,7 +16,8 @@ pub data Logbook { night: Night, directory: Directory, lines: List<Line>, warnin
 // `zone` is the device's, and `zones` are the customers', by their names in lower case.
 pub fn Logbook.new(shift: Shift, zone: Zone, zones: Map<Text, Zone> = Map()) -> Logbook {
   claim result.night.day == shift.date.day_number() and result.night.zone == zone
-  claim result.warning == shift.warning and result.directory == read_customers(shift.customers, zones: zones)
+  claim result.warning == shift.warning
+    and result.directory == read_customers(shift.customers, zones: zones)
 
   // Cautions are added to the lines, and nothing else about them changes.
   spec as_read = read_lines(shift.notes, result.night, result.directory.handles)

@@ -10,7 +10,9 @@ const minutes_per_week = 7 * minutes_per_day
 
 pub fn current_minute() -> Minute { Clock.now().ms().floor_div(ms_per_minute) }
 
-pub fn knows_zone(name: Str) -> Bool { locale.utc_offset(Moment.from_ms(0), zone: name) is not none }
+pub fn knows_zone(name: Str) -> Bool {
+  locale.utc_offset(Moment.from_ms(0), zone: name) is not none
+}
 
 // The browser only gives the offset at a given moment, so this looks once a week for changes, as
 // far each way as a note's date can reach. With no `name`, it's the device's own zone.
