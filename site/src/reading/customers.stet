@@ -144,6 +144,8 @@ fn DraftHours.read_closed(edit self, row: Row) {
 }
 
 fn DraftHours.hours(self) -> Hours {
+  claim result.openings == @spans.flat_map(span => span.openings()) and result.holidays == @holidays
+
   openings = @spans.flat_map(span => span.openings())
   Hours { openings, holidays: @holidays, text: @texts.join(", ") }
 }
@@ -189,9 +191,17 @@ fn Directory.add(edit self, draft: Draft) {
       and added.handle == draft.handle
       and added.schedule.ordinary.openings == draft.ordinary.spans.flat_map(span => span.openings())
       and added.schedule.ordinary.holidays == draft.ordinary.holidays
+      and added.zone == draft.zone
       and added.terms == draft.terms
   } else {
     @mistakes.size > old @mistakes.size and every one in @customers { old @customers.has(one) }
+  }
+
+  // Each priority has the hours and closed days that were given for it, and no others.
+  claim if is_sound and @customers.last() is some(added) {
+    every priority: Priority {
+      added.schedule.own.get(priority) == draft.own.get(priority).map(given => given.hours())
+    }
   }
 
   (name, handle) = (draft.name, draft.handle)

@@ -2,6 +2,7 @@ import ./clock { Target }
 import ./note { Priority }
 import ./schedule { Schedule }
 import ./status { Goal }
+import ./wall { minutes_per_day }
 import ./zone { Zone }
 
 // One target of a customer's. Without a priority, it's for any that has none of its own.
@@ -11,7 +12,27 @@ pub data Term { priority: Priority?, goal: Goal, target: Target }
 pub data NamedZone { name: Text, zone: Zone }
 
 // `handle` is the short name that notes use. With no `zone`, the hours are in the device's.
-pub data Customer { name: Text, handle: Text, schedule: Schedule, zone: NamedZone? = none, terms: List<Term> }
+pub data Customer {
+  name: Text,
+  handle: Text,
+  schedule: Schedule,
+  zone: NamedZone? = none,
+  terms: List<Term>,
+}
+
+// The contract, for the claims: by the customer's own clock, the minute is within the hours of this
+// priority. It's written out here so that it shares no slip with the code that picks hours or a
+// zone.
+pub spec fn Customer.covers(self, priority: Priority?, minute: Int, device: Zone) -> Bool {
+  ahead = if @zone is some(own) { own.zone.offsets.at(minute) } else { device.offsets.at(minute) }
+  (day, time) =
+    ((minute + ahead).floor_div(minutes_per_day), (minute + ahead).floor_mod(minutes_per_day))
+  if priority is some(given) and @schedule.own.get(given) is some(hours) {
+    return hours.includes(day, time)
+  }
+
+  @schedule.ordinary.includes(day, time)
+}
 
 pub fn Customer.target(self, priority: Priority?, goal: Goal) -> Target? {
   // It's the one for that priority, and only if there's none is it the one for any other.

@@ -82,8 +82,15 @@ pub fn Incident.states(self, goal: Goal) -> Steps<State> {
   Steps { first: :stopped, changes }
 }
 
+// The priority of the last note up to this minute that gives one, whatever else was going on.
+pub spec fn Incident.priority_at(self, minute: Int) -> Priority? {
+  @notes.last_where(note => note.at <= minute and note.priority is not none)?.priority
+}
+
 // Its priority at every minute. The last stays for good, which is what a coming deadline assumes.
 pub fn Incident.priorities(self) -> Steps<Priority?> {
+  claim every minute: Minute { result.at(minute) == @priority_at(minute) }
+
   changes = @notes
     .filter(note => note.priority is not none)
     .map(note => Step { at: note.at, value: note.priority })

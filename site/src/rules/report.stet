@@ -68,6 +68,10 @@ pub fn Report.new(incident: Incident, context: Context) -> Report {
   }
 
   // No other customer stands in for one that's missing, as one with a mistake is.
+  claim identical(
+    result.customer,
+    context.customers.first_where(known => known.handle == owner_of(incident.notes)),
+  )
   claim if result.customer is some(known) {
     context.customers.has(known) and known.handle == owner_of(incident.notes)
   } else {
@@ -78,13 +82,34 @@ pub fn Report.new(incident: Incident, context: Context) -> Report {
   // Each clock keeps the customer's own hours and target, and each target that applies has one.
   claim if result.customer is some(known) {
     (every reading in result.readings {
-      reading.clock.calendar == Calendar { schedule: known.schedule, priorities: incident.priorities(), zone: known.zone?.zone else context.zone }
-        and target_for(known, incident.notes, reading.goal) == reading.clock.target
+      reading.clock.calendar == Calendar {
+        schedule: known.schedule,
+        priorities: incident.priorities(),
+        zone: known.zone?.zone else context.zone,
+      } and target_for(known, incident.notes, reading.goal) == reading.clock.target
     })
       and every goal: Goal {
         result.readings.count(reading => reading.goal == goal)
           == Int(target_for(known, incident.notes, goal) is not none)
       }
+  }
+
+  // A minute counts just when the clock is running, and the contract covers that minute's priority.
+  claim if result.customer is some(known) {
+    every reading in result.readings {
+      every minute: Minute {
+        reading.clock.counts(minute)
+          == (reading.clock.states.at(minute) == :running
+            and known.covers(incident.priority_at(minute), minute, context.zone))
+      }
+    }
+  }
+
+  // The priority that a card's hours go by is the one that a coming deadline assumes.
+  claim every minute: Minute {
+    if incident.notes.all(note => note.at <= minute) {
+      incident.priority_at(minute) == result.priority
+    }
   }
 
   claim result.standing is :to_check | :fixed
@@ -96,7 +121,12 @@ pub fn Report.new(incident: Incident, context: Context) -> Report {
   for goal in Goal.all {
     known = customer else break
     target = target_for(known, incident.notes, goal) else continue
-    calendar = Calendar { schedule: known.schedule, priorities: incident.priorities(), zone: known.zone?.zone else context.zone }
+    calendar = Calendar {
+      schedule: known.schedule,
+      priorities: incident.priorities(),
+      zone: known.zone?.zone else context.zone,
+    }
+
     clock = Clock { calendar, states: incident.states(goal), started: incident.started(), target }
     readings.push(Reading(goal, clock, context.now))
   }
