@@ -64,6 +64,10 @@ pub fn Handover.new(notes: [Note], context: Context) -> Handover {
         == incidents[..i].count(seen => seen.tag == tag)
     }
 
+    invariant every made in open + to_check + fixed {
+      identical(made, Report(made.incident, context))
+    }
+
     report = Report(incident, context)
     match report.standing {
       :fixed => fixed.push(report)
