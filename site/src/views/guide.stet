@@ -134,8 +134,8 @@ pub view Guide() {
     </dl>
     <p>
       "Each minute is judged by the hours of the priority that the incident had then, from its "
-      "note's stated time. A coming deadline assumes that the priority will stay. A priority's "
-      "hours may overlap the ordinary ones, but not each other."
+      "note's stated time. A coming deadline assumes that the priority will stay. Overlaps are "
+      "a mistake within one priority's hours, but not between different sets."
     </p>
     <p>"Notes, and every time that's shown, stay in this device's time zone."</p>
   </div>
