@@ -162,16 +162,19 @@ Wording can't settle everything, and these rules have limits:
 - `#1 23.40, woc` gets the present, since after a tag a bare number isn't a time. On Thursday night,
   `Fri 16:05` is tomorrow and not last week.
 - `DC-01 rebooted` still makes an incident, and so does a server whose name begins with INC.
+- With no indent, a mistaken `zone EST` between two `hours` lines is read as a new customer.
 - `09:00-05:00` still runs overnight, and `00:00-00:00` is all day.
 
 ## The rules, and what's proved
 
 The proofs cover every call that returns, and none says that a call can't panic. They take the time
-zone as given, and don't say that a line's words, or a customer's, were read rightly.
+zones as given, and don't say that a line's words, or a customer's, were read rightly.
 
 | Rule | What's proved | Where the proof stops |
 |-|-|-|
 | Paused minutes, and minutes outside service hours, never count. | A clock's time used is exactly the number of minutes in which it was running and its customer was in service. Its deadline is the end of the minute that uses up the target. From each note to the next, a clock does what the notes so far say, and it never runs while an incident is waiting or fixed. A span of hours covers just the minutes from its start to its end, past midnight too. | Reading the hours and closed days is only tested. |
+| A minute counts only within the hours of its own priority, by the customer's clock. | On both clocks, a minute counts just when the clock is running and it's within the hours of the last priority noted up to then. Those are that priority's own hours and closed days if it has any hours, and otherwise the ordinary ones, in the customer's zone or else the device's. From the last note on, the priority is the one on the card. A customer with no zone and no hours for a priority goes by the ordinary hours and the device's clock alone. | Reading those lines, asking the browser about a zone, and wording the card's hours are only tested. |
+| Changing only the priority never changes the time used before that note. | Changing a note's priority, or adding a note that names nobody, leaves the time that each clock had used before that note as it was. A priority with no target has no clock to compare. | That a typed line is read as such a note is only tested. |
 | The notes say when an incident is fixed or waiting. | It's fixed just when a "fixed" has no "opened" or "reopened" after it, so a last "fixed" closes it. It's waiting just when it was put on hold while open, and hasn't been resumed, fixed or reopened since. Its response clock stops at the first "responded" or "fixed". | Finding the status words in a line is only tested. |
 | Each clock has its customer's target. | There's one clock for each target that applies. It's the customer's target for the latest priority, or else the one for any priority. A response that's been made is judged by the priority it had then (for none, see below), and once it has a target no later priority changes that. | Reading targets and priorities is only tested. |
 | A late note takes its place by its stated time, across midnight too. | Each incident has all of its own notes and no others, in order of time, and its clocks start at the earliest. A time before noon falls on the day after a time from noon on. | Reading a time, giving the present to a note with none, and finding the real minute when the clocks change are only tested. |
@@ -182,15 +185,17 @@ zone as given, and don't say that a line's words, or a customer's, were read rig
 | Each statement is linked to its note. | Each one quotes the note that it carries, or says that this note opened the incident, with its priority, or has no words. That note is one of its own incident's, and has the number of the line it was read from. Every note with a status word gets a statement, and "Next" is the latest next step. | Cutting a note's words, title and next step out of its line, and putting the number beside the words, are only tested. |
 | Open incidents, and those to check, are carried over. | The lines picked for a new night have all of each such incident's notes, once each and in order. So it is for an incident with a note still to come, and any other that's fixed is left behind. No note is left behind unless it, or a later one, is a fix of its incident. Lines that couldn't be placed are picked too. | Telling that a line couldn't be placed, and giving the lines their dates, are only tested. So is that each incident then has the same customer and time used. |
 | Naming another customer doesn't take an incident over. | The latest move holds. With none, it's the first customer named, unless an @name that's no customer's comes earlier. Once an incident has a customer, no later note but a move changes that. Its clocks are that customer's. | Finding a note's names, and telling whether it's a move, are only tested. So is that a name in passing leaves its clocks and its place alone. |
-| Hours that are refused never give a deadline. | An entry with a mistake or no hours makes no customer, and is pointed out. No two customers have one short name. An incident whose customer was left out has no clock. No customer's hours come from two spans that share a minute of the weekday they're given for, and the search for such spans finds the first weekday that has them, and no false one. | Cutting the text into entries and spans, finding their other mistakes, and wording the message are only tested. |
+| Hours that are refused never give a deadline. | An entry with a mistake or no hours makes no customer, and is pointed out. No two customers have one short name. An incident whose customer was left out has no clock. No set of hours, ordinary or a priority's, comes from two spans that share a minute of the weekday they're given for, and the search for such spans finds the first weekday that has them, and no false one. | Cutting the text into entries and spans, finding their other mistakes, and wording the message are only tested. |
 | A qualified "fixed" doesn't close an incident. | No word is read as a fix if an ordinary word follows it in its clause, even past a bracket or a quote. No word is read as "opened" after a fix in its note. A note has just the status words that were found to count. | Where clauses end and which words are ordinary are only tested. So is that "not fixed" doesn't count, and that a plain "fixed" does. |
 
 Most of what's only tested is checked against a model, in site/src/model.tests, that shares no code
 with the page and ticks through every minute. It's given drawn nights, typed out as text, with three
 customers, their hours, closed days and targets, and five incidents with priorities, pauses and moves.
-Most are near a real change of the clocks.
+Some priorities have their own hours, and half the customers their own zone. Most nights are near a
+real change of the clocks.
 
-- Each incident's customer, priority, targets, time used, deadlines, standing and place must be the model's.
+- Each incident's customer, priority, hours, targets, time used, deadlines, standing and place must be
+  the model's.
 - After being carried over once or twice, each must still be the model's, as if the night had never changed.
 - A few such nights are read back from the page in Chromium, in their real time zones.
 
@@ -208,7 +213,8 @@ has a guard, which panics if it fails.
   15 minutes ahead, it's as of the handover time or the last note, and no notices are raised.
 - **A closed day runs from midnight to midnight,** even where the hours run overnight.
 - **Times are in the device's time zone,** and so are service hours unless their entry has a `zone`. A
-  night when the clocks change is counted in real minutes, and `01:30*` is the second 01:30.
+  night when the clocks change is counted in real minutes, and `01:30*` is the second 01:30. Clock
+  changes are followed for two years each way, so a deadline beyond that can be an hour out.
 - **There are two clocks,** to respond and to fix. Both start at the incident's earliest note. Only
   waiting on the customer, or a bare "on hold" or "paused", pauses them. Time between a fix and a
   reopening doesn't count.
@@ -231,7 +237,8 @@ has a guard, which panics if it fails.
 ## The code
 
 In site/src, rules/ has the clocks and the handover, reading/ reads typed text, and wording/ writes
-the answers. None of those has vars or views, and each claim is beside the code that it's about.
+the answers. None of those has vars or views, and each claim is beside the code that it's about,
+apart from those in rules/promises.stet, which span several files.
 state/ has what's saved and what's showing, and views/ draws it.
 
 The page uses Stet's look, icons, panes, code field, undo, tabs, dialog, toasts, tooltips and combobox.
