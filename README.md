@@ -75,6 +75,35 @@ A mistake is shown on its line, and gives all the customer's incidents "No clock
 - An entry with no `zone` line, and no hours or closed days for a priority, is counted by its one set of
   hours in the device's zone, whatever the priority.
 
+## A pause that ends at a stated time
+
+    22:30 #1 waiting on customer until 02:00
+    22:30 #2 on hold until Mon 08:00, site is locked
+
+- **Any words that pause the clocks may have `until` and a time straight after them, ending the
+  clause.** At that time the clocks start again by themselves, and nothing is added to the notes. "On
+  hold" and "paused" still need no ordinary word before them.
+- **The time is written as `02:00`, `2am`, `2:30 pm` or `Mon 08:00`.** It's the first such time after
+  the note's stated time, in the device's zone, so `22:30 #1 woc until 22:30` lasts a day. One that the
+  clocks skip is read as an hour on, as a note's own time is.
+- **With anything else after that `until`, the pause has no end,** and "on hold" or "paused" doesn't
+  pause at all. The note gets a caution that shows how to write the time. That goes for `until morning`,
+  `until 02:00 or so`, a date, a bare number such as `0200`, and punctuation round the `until`.
+- **Before that time the incident is listed as any paused one is,** however near its deadline will be.
+  Its headline adds the end: "Fix clock paused until 02:00". One that's overdue stays overdue. From that
+  minute on, the order, the notices, the chart and Timelines follow the running clocks.
+- **`customer replied` or `resumed` still ends the pause sooner,** and so does a fix or a reopening. One
+  that comes after the end gets the usual caution, that the incident wasn't waiting.
+- **The latest note that pauses the clocks says when they start again.** So a later `until` moves the
+  end, either way. A later pause with no `until` takes the end away, and gets a caution that says so.
+  Within one note, `on hold until 02:00, waiting on customer for logs` keeps its end.
+
+These must always hold:
+
+- A pause's end is the same real minute after New night as before it.
+- An incident with no `until` in its notes is paused from a note that says so until one that resumes,
+  fixes or reopens it, just as if pauses couldn't have ends.
+
 ## Incidents to check
 
 Words can't settle whether an incident has come back, so there's one rule: **a fixed incident is *to
@@ -111,7 +140,9 @@ and a status word that counts. So a colleague's @name is ordinary, and so are th
   fixed`, `fixed (one of three)` and `ISP says "resolved"` leave an incident open.
 - **"On hold", "paused" and "closed" count only as a whole clause, with no ordinary word before them
   in the note.** `responded, on hold` and `on hold, site is locked` pause the clocks. `called ISP, on
-  hold` doesn't, and `checked port 443: closed` doesn't close the incident.
+  hold` doesn't, and `checked port 443: closed` doesn't close the incident. A pause's clause may also
+  have its `until` and time. To any other status word those are ordinary words, so `on hold until Mon
+  08:00, closed` doesn't close the incident either.
 - **After a fix in the same note, "opened" is passed over.** So `fixed, opened port 443` closes an
   incident. `fixed, reopened` leaves it open, and "opened" in a later note opens it again.
 - **A priority counts at the start of a clause, or anywhere after "opened".** Only words such as
@@ -157,6 +188,7 @@ Wording can't settle everything, and these rules have limits:
 
 - `DNS: resolved`, `fixed, but only one till` and `fixed... maybe` still close an incident, and so does
   `checking. #2: fixed` on #1. `ISP says "waiting on customer"` still pauses one.
+- An `until` further along is only a remark, so `waiting on customer for logs until 02:00` has no end.
 - A short name that's an everyday word needs no @. With a customer called New Forest Vets, `opened new
   laptop for kestrel` is theirs. Giving them a name such as `@nfv` avoids that.
 - `#1 23.40, woc` gets the present, since after a tag a bare number isn't a time. On Thursday night,
