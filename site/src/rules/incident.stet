@@ -1,7 +1,7 @@
 // Untangles the night's notes into one timeline for each incident.
 import ./clock { State }
 import ./note { Note, Priority }
-import ./status { Goal, Status, ends_fixed, events_of, status_after }
+import ./status { Goal, Status, ends_fixed, events_of, pause_end, status_after, status_at }
 import ./steps { Minute, Step, Steps }
 
 pub type Incident { pub readonly tag: Text, pub readonly notes: List<Note> }
@@ -63,21 +63,28 @@ pub spec fn Incident.is_unchecked(self, place: Size) -> Bool {
     and every later in place..@notes.size { not @notes[later].events.has(:fixed) }
 }
 
-// What one of the clocks is doing at every minute.
-pub fn Incident.states(self, goal: Goal) -> Steps<State> {
-  // From each note until the next, the clock is as the notes so far have left it.
+// What one of the clocks is doing at every minute. A pause's end that's after `now` hasn't happened
+// yet, any more than a later note has, so until then the clock is like any other that's paused.
+pub fn Incident.states(self, goal: Goal, now: Minute) -> Steps<State> {
+  // From each note until the next, the clock is as the notes so far and the time have left it.
   claim every i in 0..@notes.size {
     every minute: Minute {
       if @notes[i].at <= minute and (i == @notes.size - 1 or minute < @notes[i + 1].at) {
-        result.at(minute) == status_after(@notes[..i + 1]).state_of(goal)
+        result.at(minute) == status_at(@notes[..i + 1], min(minute, now)).state_of(goal)
       }
     }
   }
 
-  changes = List.filled_by(@notes.size, i => Step {
-    at: @notes[i].at,
-    value: status_after(@notes[..i + 1]).state_of(goal),
-  })
+  var changes = List<Step<State>>()
+  for i, note in @notes {
+    so_far = @notes[..i + 1]
+    changes.push(Step { at: note.at, value: status_at(so_far, min(note.at, now)).state_of(goal) })
+
+    end = pause_end(so_far) else continue
+    if note.at < end <= now and (i == @notes.size - 1 or end < @notes[i + 1].at) {
+      changes.push(Step { at: end, value: status_at(so_far, end).state_of(goal) })
+    }
+  }
 
   Steps { first: :stopped, changes }
 }
@@ -102,15 +109,16 @@ pub proof fn unchecked_notes_start_no_clock(
   incident: Incident,
   fix: Size,
   goal: Goal,
+  now: Minute,
   minute: Minute,
 ) {
   require fix < incident.notes.size and incident.is_unchecked(fix + 1)
   require incident.notes[fix].at <= minute
-  claim incident.states(goal).at(minute) == :stopped
+  claim incident.states(goal, now).at(minute) == :stopped
 
   notes = incident.notes
   if fix + 1 < notes.size and notes[fix + 1].at <= minute {
-    unchecked_notes_start_no_clock(incident, fix + 1, goal, minute)
+    unchecked_notes_start_no_clock(incident, fix + 1, goal, now, minute)
   } else {
     prove ends_fixed(events_of(notes[..fix + 1]))
   }

@@ -11,6 +11,8 @@ pub data Note {
   at: Minute,
   tag: Text,
   events: List<Event> = [],
+  // When the pause that it asks for ends, if it says.
+  until: Minute? = none,
   // The short names of the customers that it names with an @, in lower case and as they come.
   customers: List<Text> = [],
   // The first customer whose short name is just one of the note's words, before any @name.

@@ -61,12 +61,12 @@ pub proof fn a_priority_leaves_the_past_alone(
 
   a_priority_keeps_the_owner(was.incident.notes, changed.incident.notes, place)
   prove identical(was.customer, changed.customer)
-  prove before.clock.states == was.incident.states(before.goal)
-  prove after.clock.states == changed.incident.states(before.goal)
+  prove before.clock.states == was.incident.states(before.goal, context.now)
+  prove after.clock.states == changed.incident.states(before.goal, context.now)
   prove every minute in before.clock.started..at {
     before.clock.counts(minute) == after.clock.counts(minute)
   } by {
-    the_past_is_set_by_earlier_notes(was.incident, changed.incident, place, before.goal, minute)
+    the_past_is_set_by_earlier_notes(was.incident, changed.incident, place, before.goal, context.now, minute)
     counts_by_the_contract(was, context, before, minute)
     counts_by_the_contract(changed, context, after, minute)
   }
@@ -81,7 +81,7 @@ proof fn counts_by_the_contract(
   require identical(report, Report(report.incident, context)) and report.readings.has(reading)
   claim report.customer is some(known)
     and reading.clock.counts(minute)
-      == (report.incident.states(reading.goal).at(minute) == :running
+      == (report.incident.states(reading.goal, context.now).at(minute) == :running
         and known.covers(report.incident.priority_at(minute), minute, context.zone))
 }
 
@@ -95,6 +95,7 @@ proof fn the_past_is_set_by_earlier_notes(
   other: Incident,
   shared: Size,
   goal: Goal,
+  now: Minute,
   minute: Minute,
 ) {
   require shared <= one.notes.size
@@ -103,5 +104,5 @@ proof fn the_past_is_set_by_earlier_notes(
   require one.notes[shared..].all(note => minute < note.at)
     and other.notes[shared..].all(note => minute < note.at)
   claim one.priority_at(minute) == other.priority_at(minute)
-  claim one.states(goal).at(minute) == other.states(goal).at(minute)
+  claim one.states(goal, now).at(minute) == other.states(goal, now).at(minute)
 }

@@ -64,7 +64,7 @@ pub fn Report.new(incident: Incident, context: Context) -> Report {
   claim every reading in result.readings {
     reading.now == context.now
       and reading.clock.started == incident.started()
-      and reading.clock.states == incident.states(reading.goal)
+      and reading.clock.states == incident.states(reading.goal, context.now)
   }
 
   // No other customer stands in for one that's missing, as one with a mistake is.
@@ -127,7 +127,8 @@ pub fn Report.new(incident: Incident, context: Context) -> Report {
       zone: known.zone?.zone else context.zone,
     }
 
-    clock = Clock { calendar, states: incident.states(goal), started: incident.started(), target }
+    states = incident.states(goal, context.now)
+    clock = Clock { calendar, states, started: incident.started(), target }
     readings.push(Reading(goal, clock, context.now))
   }
 

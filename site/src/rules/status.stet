@@ -1,6 +1,7 @@
 // How an incident's notes move it along, and what that does to its clocks.
 import ./clock { State }
 import ./note { Event, Note }
+import ./steps { Minute }
 
 pub type Phase = active | waiting | fixed
 
@@ -44,7 +45,7 @@ pub spec fn ends_waiting(events: [Event]) -> Bool {
   }
 }
 
-// The status once these notes have been taken in order.
+// The status once these notes have been taken in order, before any pause has reached its end.
 pub fn status_after(notes: [Note]) -> Status {
   claim (result.phase == :fixed) == ends_fixed(events_of(notes))
   claim (result.phase == :waiting) == ends_waiting(events_of(notes))
@@ -81,6 +82,18 @@ spec fn follows(status: Status, events: [Event]) -> Bool {
   opaque
   (status.phase == :fixed) == ends_fixed(events)
     and (status.phase == :waiting) == ends_waiting(events)
+}
+
+// The latest note that asks for a pause says when it ends, or that it has no end.
+pub fn pause_end(notes: [Note]) -> Minute? {
+  notes.last_where(note => note.events.has(:waiting))?.until
+}
+
+// The status at `minute`, if there's been no note since these.
+pub fn status_at(notes: [Note], minute: Minute) -> Status {
+  status = status_after(notes)
+  has_ended = status.phase == :waiting and pause_end(notes) is some(end) and end <= minute
+  if has_ended { Status { ..status, phase: :active } } else { status }
 }
 
 pub fn Status.state_of(self, goal: Goal) -> State {
