@@ -5,6 +5,7 @@ import ../rules/night { Night }
 import ../rules/note { Event, Note }
 import ../rules/owner { outsiders_at }
 import ../rules/steps { Minute }
+import ../rules/zone { Zone }
 import ./shorthand {
   Role, is_bare_name, is_name_of, passed_over, read_priority, read_tag, roles_of,
 }
@@ -118,7 +119,7 @@ pub fn read_line(
 
   var roles = roles_of(words[..lead] + words[lead + stamp.size..], handles, outsiders: outsiders)
   for _ in 0..stamp.size { roles.insert(lead, :time) }
-  meaning = meaning_of(number, stamp.at, text, words, roles, handles)
+  meaning = meaning_of(number, stamp.at, night.zone, text, words, roles, handles)
   var cautions = cautions_for(words, roles, meaning, handles)
   if stamp.caution is some(caution) { cautions.push(caution) }
   Line { number, text, pieces: pieces_of(text, words, roles), meaning, cautions }
@@ -136,6 +137,7 @@ fn find_stamp(words: [Word], night: Night) -> (Size, Stamp)? {
 fn meaning_of(
   line: Int,
   at: Minute,
+  zone: Zone,
   text: Str,
   words: [Word],
   roles: [Role],
@@ -154,7 +156,12 @@ fn meaning_of(
   for i, role in roles {
     match role {
       :tag(tag) => note.tag = tag
-      :event(event) => if note.events.last() != event { note.events.push(event) }
+      :event(event) => {
+        if note.events.last() != event { note.events.push(event) }
+        if event is :resumed | :fixed | :reopened { note.until = none }
+      }
+      // This goes by the note's own time and not by its night, so New night doesn't move it.
+      :until(end) => note.until = zone.next_showing(at, end.weekday, end.time)
       :priority(priority) => note.priority = priority
       :next => if i + 1 < words.size { note.next_step = text_from(text, words, i + 1) }
       :plain | :time | :doubtful(_) | :customer(_) | :mention(_) => continue

@@ -70,7 +70,7 @@ test "blank lines keep their numbers" {
 
 const fragments: List<Text> = [
   " ", " ", ", ", " — ", "(", ")", "?", "#7", "@acme", "acme", "P1", "opened", "fixed", "next:",
-  "waiting on customer", "é", "İ", "pm", "-", "\"", "now",
+  "waiting on customer", "é", "İ", "pm", "-", "\"", "now", " until ", "2am", "Mon ",
 ]
 
 test "any line's pieces join up to make it again" (choices: [u8], tail: Text) {
@@ -92,4 +92,65 @@ test "letters and digits are a tag only with a hyphen, a # or INC" (letters: Let
   expect line_of(each("22:00 {word} opened", "{word} 22:00 opened")).note()?.tag == as_first
   expect line_of("22:00 {word} down, opened #5").note()?.tag == (as_first else "#5")
   expect line_of("22:00 rebooted {word}").note()?.tag == if is_marked { as_first } else { none }
+}
+
+// The first night begins on a Thursday, and these are minutes from its start.
+test "a pause ends at the first such time after its note" {
+  pause = each("waiting on customer", "woc", "waiting for @acme", "on hold", "ack, now paused")
+  (typed, end) = each(
+    ("02:00", 1440 + 120),
+    ("2AM, backup is running", 1440 + 120),
+    ("2:30 pm", 1440 + 870),
+    ("2 p.m.", 1440 + 840),
+    ("22:31", 1351),
+    ("22:30", 1440 + 1350),
+    ("24:00", 1440),
+    ("Mon 08:00", 4 * 1440 + 480),
+    ("monday 8 am (their backup)", 4 * 1440 + 480),
+    ("Thu 23:00", 1380),
+    ("Thu 22:30", 7 * 1440 + 1350),
+    ("Sun 24:00", 4 * 1440),
+  )
+  read = line_of("22:30 #7 {pause} until {typed}")
+  expect read.note()?.events.last() == Event.waiting and read.note()?.until == end
+  expect read.cautions.is_empty()
+}
+
+test "a pause's end follows its note's stated day, and not the night" {
+  expect line_of("Tue 22:30 #7 woc until 02:00").note()?.until == -1440 + 120
+  expect line_of("11:00 #7 woc until 13:00").note()?.until == 1440 + 780
+}
+
+test "only a pause that counts has an end" {
+  text = each(
+    "called ISP, on hold until 02:00",
+    "not waiting on customer until 02:00",
+    "woc until 02:00?",
+    "next: woc until 02:00",
+  )
+  read = line_of("22:30 #7 {text}")
+  expect read.note()?.events.is_empty() == true and read.note()?.until is none
+  expect read.cautions == [not_read_as("waiting on customer")]
+  expect line_of("22:30 #7 {each("ack", "woc for logs")} until 02:00").note()?.until is none
+}
+
+test "within a note, a pause keeps its end unless something ends it first" {
+  (text, end) = each(
+    ("on hold until 02:00, waiting on customer for logs", some(1560)),
+    ("resumed, woc until 02:00, ack", some(1560)),
+    ("woc until 02:00, woc until 03:00", some(1620)),
+    ("woc until 02:00, resumed, woc", none),
+  )
+  expect line_of("22:30 #7 {text}").note()?.until == end
+}
+
+test "a pause's end doesn't turn the words round it into a fix" {
+  text = each("on hold until Mon 08:00, closed", "fixed (woc until 2am)", "woc until 2am (fixed)")
+  read = line_of("22:30 #7 {text}")
+  expect read.note()?.events.has(:fixed) == false and read.cautions == [not_read_as("fixed")]
+}
+
+test "a pause's end is no customer's name, and no part of a title" {
+  note = read_line(1, "22:30 #7 woc until Sun 2 pm, VPN down", first_night, ["sun", "pm"]).note()
+  expect note?.mention is none and note?.subject == "VPN down"
 }

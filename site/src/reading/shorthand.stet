@@ -1,6 +1,7 @@
 // Works out what each word after a note's time means. A status word only counts at the start of a
 // clause, so "not fixed yet" and "should be fixed by 6" leave an incident open.
 import ../rules/note { Event, Priority }
+import ./stamp { Until, read_until }
 import ./words { Word, words_of }
 
 pub type Role =
@@ -8,6 +9,8 @@ pub type Role =
   | time
   | tag(Text)
   | event(Event)
+  // One of the words that give the end of a pause that counts.
+  | until(Until)
   // A status word that was passed over, which the person is told about.
   | doubtful(Event)
   | customer(Text)
@@ -131,13 +134,15 @@ fn roles_in_order(words: [Word], handles: [Text], outsiders: [Text]) -> List<Rol
     rest = words[roles.size..]
     if phrase_at(rest, handles) is some(phrase) {
       size = phrase.size()
+      until = if phrase.event == :waiting { until_after(rest[size - 1..]) } else { none }
       counts = (if phrase.event == :fixed { follows_stop } else { is_clause_start })
         and not rest[..size].any(word => is_name_of(word, outsiders))
-        and is_meant(phrase, rest[size - 1..], roles)
+        and is_meant(phrase, rest[size + (until?.size else 0) - 1..], roles)
         and not (phrase.stands_alone and has_ordinary_word(words, roles, handles))
         and not (phrase.event == :opened and has_fix(words[..roles.size], roles, handles))
       roles.grow_by(size, if counts { :event(phrase.event) } else { :doubtful(phrase.event) })
-      if not counts { (is_clause_start, follows_stop) = (false, false) }
+      if counts and until is some(end) { roles.grow_by(end.size, :until(end)) }
+      if not counts or until is not none { (is_clause_start, follows_stop) = (false, false) }
     } else {
       role = if is_name_of(rest[0], outsiders) {
         Role.plain
@@ -158,6 +163,11 @@ fn roles_in_order(words: [Word], handles: [Text], outsiders: [Text]) -> List<Rol
 
   roles.grow_by(words.size - roles.size, :plain)
   roles
+}
+
+// The end that's given straight after a pause's last word, which is the first of these.
+pub fn until_after(from_last: [Word]) -> Until? {
+  if from_last[0].ends_clause { none } else { read_until(from_last[1..]) }
 }
 
 // Each fix that has an "opened" after it is qualified.
@@ -201,12 +211,13 @@ fn has_ordinary_word(words: [Word], roles: [Role], handles: [Text]) -> Bool {
 }
 
 // An @name that's no customer's is an ordinary word, and so is a status word that was passed over.
+// So is a pause's end, or "on hold until Mon 08:00, closed" would be a fix.
 fn is_ordinary(word: Word, role: Role, handles: [Text]) -> Bool {
   match role {
     :time | :tag(_) | :mention(_) | :priority(_) | :event(_) => false
     :customer(handle) => not handles.has(handle)
     :plain => word.key != "now"
-    :doubtful(_) | :next => true
+    :doubtful(_) | :until(_) | :next => true
   }
 }
 
@@ -328,8 +339,9 @@ fn is_phrase_word(key: Str) -> Bool {
   is_customer(key, []) or phrases.any(phrase => phrase.words.words().list().has(key))
 }
 
-// `from_last` has the phrase's last word and all those after it. A wrong fix would take an open
-// incident out of the handover, so a fix gets the least benefit of the doubt.
+// `from_last` has the last word of the phrase, or of its `until`, and all those after it. A wrong
+// fix would take an open incident out of the handover, so a fix gets the least benefit of the
+// doubt.
 fn is_meant(phrase: Phrase, from_last: [Word], before: [Role]) -> Bool {
   clause_end = from_last.find_where(word => if phrase.event == :fixed {
     word.has_stop

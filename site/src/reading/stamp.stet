@@ -1,8 +1,9 @@
-// Reads the time at the start of a note, with the day before it if there is one.
+// Reads the time at the start of a note, with the day before it if there is one, and the time at
+// which a pause ends.
 import time
 import ../rules/night { Night }
 import ../rules/steps { Minute }
-import ../rules/wall { Day, WallTime }
+import ../rules/wall { Day, TimeOfDay, WallTime, Weekday }
 import ./times { ends_day, read_time, read_weekday }
 import ./words { Word, words_of }
 
@@ -35,6 +36,27 @@ pub fn read_stamp(words: [Word], night: Night) -> Stamp? {
     [_, _] => Stamp { at, size, caution: "{digits} comes twice. For the second, write {digits}*." }
     else => Stamp { at, size, caution: none }
   }
+}
+
+// When a pause ends, as it was typed. `size` is how many words it took, with its "until".
+pub data Until { weekday: Weekday?, time: TimeOfDay, size: Size }
+
+// Reads "until 02:00" or "until Mon 2:30 pm", if that's all there is to the end of the clause.
+pub fn read_until(words: [Word]) -> Until? {
+  size = 1 + try words.find_where(word => word.ends_clause)
+  if words[0].key != "until" or size == 1 { return none }
+  named = read_weekday(words[1].key)
+  clock = words[1 + Int(named is not none)..size]
+  typed: Text = match clock {
+    [whole] => whole.key
+    [digits, _] => "{digits.key}{try half_day_in(clock[1..])}"
+    else => return none
+  }
+
+  // A bare number such as 2027 or 12.01 could be a year or a date.
+  if typed.to_float() is not none { return none }
+  weekday: Weekday? = named.map(day => (day + Int(ends_day(typed))) % 7)
+  Until { weekday, time: try read_time(typed), size }
 }
 
 // Puts a time before the rest of a note. A comma keeps the "PM" of "PM called" out of the time.

@@ -66,7 +66,9 @@ pub proof fn a_priority_leaves_the_past_alone(
   prove every minute in before.clock.started..at {
     before.clock.counts(minute) == after.clock.counts(minute)
   } by {
-    the_past_is_set_by_earlier_notes(was.incident, changed.incident, place, before.goal, context.now, minute)
+    the_past_is_set_by_earlier_notes(
+      was.incident, changed.incident, place, before.goal, context.now, minute,
+    )
     counts_by_the_contract(was, context, before, minute)
     counts_by_the_contract(changed, context, after, minute)
   }

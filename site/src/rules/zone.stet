@@ -1,7 +1,7 @@
 // Converts between real minutes and the wall clock. The clocks change at night, so twice a year a
 // night shift is an hour longer or shorter than its notes make it look.
 import ./steps { Minute, Steps }
-import ./wall { WallTime, minutes_per_day }
+import ./wall { TimeOfDay, WallTime, Weekday, minutes_per_day, weekday_of }
 
 // How many minutes the wall clock is ahead of UTC.
 pub data Zone { offsets: Steps<Int> }
@@ -34,4 +34,19 @@ pub fn Zone.minute_at(self, at: WallTime) -> Minute {
   claim @minutes_showing(at).is_empty() or @wall_time(result) == at
 
   @minutes_showing(at).first() else (at.minutes() - @offsets.at(at.minutes() - minutes_per_day))
+}
+
+// The first minute after `after` that shows this time, on this weekday if one is given. A skipped
+// time is read as `minute_at` reads it.
+pub fn Zone.next_showing(self, after: Minute, weekday: Weekday?, time: TimeOfDay) -> Minute {
+  var day = @wall_time(after).day
+  loop {
+    if weekday is none or weekday == weekday_of(day) {
+      at = WallTime { day, time }
+      if @minute_at(at) > after { return @minute_at(at) }
+      if @minutes_showing(at) is [_, second] and second > after { return second }
+    }
+
+    day += 1
+  }
 }

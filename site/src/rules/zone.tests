@@ -27,3 +27,14 @@ test "every minute near a change is found again from its wall time" (
   minute = change + Int(distance)
   expect zone.minutes_showing(zone.wall_time(minute)).has(minute)
 }
+
+test "the next 01:30 in autumn can be either of the two" {
+  afters = [change - 31, change - 30, change + 29, change + 30]
+  expect afters.map(after => changing(60, 0).next_showing(after, none, 90) - change)
+    == [-30, 30, 30, 1440 + 30]
+}
+
+test "in spring the next 03:00 comes an hour sooner, and the next 01:30 isn't put off for a day" {
+  expect changing(0, 60).next_showing(change - 180, none, 180) == change + 60
+  expect changing(0, 60).next_showing(change - 180, none, 90) == change + 30
+}

@@ -119,7 +119,7 @@ fn class_of(piece: Piece) -> Literal {
     :plain => "as-plain"
     :time => "as-time"
     :tag(_) => "as-tag"
-    :event(:waiting) => "as-pause"
+    :event(:waiting) | :until(_) => "as-pause"
     :event(:fixed) => "as-fix"
     :event(_) | :next => "as-event"
     :doubtful(_) => "as-doubtful"
