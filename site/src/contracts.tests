@@ -8,7 +8,7 @@ import ./shift { Shift }
 
 with test_tabs
 
-const harbour = """
+pub const harbour = """
   Harbour Dental
     hours Mon-Fri 08:00-18:00
     P1 hours 24/7
@@ -25,18 +25,18 @@ const wattle = """
 
 const both = "{harbour}\n\n{wattle}"
 
-fn open_night(notes: Str, customers: Str = both) -> BrowserTab {
+pub fn open_night(notes: Str, customers: Str = both) -> BrowserTab {
   open_shift(Shift { ..example_shift, notes, customers, is_example: false }, zone: "Europe/London")
 }
 
 // The only card's verdict, and then its clocks.
-fn card(tab: BrowserTab) -> List<Text> {
+pub fn card(tab: BrowserTab) -> List<Text> {
   (used, remainders) = (tab.texts(css(".gauge .used")), tab.texts(css(".gauge .remainder")))
   ["{verdicts(tab).join("")}, {tab.texts(css(".verdict span")).join("")}"]
     + List.filled_by(used.size, i => "{used[i]}, {remainders[i]}")
 }
 
-fn server_down(priority: Str) -> Text {
+pub fn server_down(priority: Str) -> Text {
   "22:00 #1 opened @harbour {priority} Server down\n22:10 #1 responded"
 }
 

@@ -4,7 +4,7 @@ import ../rules/handover { Handover }
 import ../rules/night { Night }
 import ../rules/note { Priority }
 import ../rules/report { Reading, Report, Standing }
-import ../rules/status { Goal }
+import ../rules/status { Goal, pause_end }
 import ./format { length_text, time_text }
 
 pub data Verdict { headline: Text, detail: Text }
@@ -34,9 +34,12 @@ pub fn verdict_of(report: Report, night: Night) -> Verdict {
   reading = report.pressing()
     else return Verdict { headline: "No clock", detail: why_untimed(report) }
   goal = goal_label(reading.goal)
-  due = reading.deadline() else return Verdict {
-    headline: "{goal} clock paused",
-    detail: "{length_text(reading.left())} left",
+  due = reading.deadline() else {
+    until = pause_end(report.incident.notes).map(end => " until {time_text(end, night)}") else ""
+    return Verdict {
+      headline: "{goal} clock paused{until}",
+      detail: "{length_text(reading.left())} left",
+    }
   }
 
   when = time_text(due, night)

@@ -1,0 +1,130 @@
+// Pauses that end at a stated time, read back from the page. The device is in London, and it's
+// 07:00 after the night of Thursday, January 7, 2027.
+import test_tabs { BrowserTab, css, wait }
+import time
+import ./contracts { card, harbour, open_night, server_down }
+import ./helpers { notes, open_shift, open_tags, verdicts }
+import ./shift { Shift }
+
+with test_tabs
+
+// A P1 with a fix target of 4h, which has used 30m by the note at 22:30.
+fn open_paused(words: Str) -> BrowserTab { open_night("{server_down("P1")}\n22:30 #1 {words}") }
+
+fn cautions(tab: BrowserTab) -> List<Text> { tab.texts(css(".log .caution")) }
+
+// The slider begins at 18:00.
+fn slide_to(tab: BrowserTab, hour: Int, minute: Int) {
+  tab.type("As of", "{(hour + 6) * 60 + minute}")
+}
+
+fn bars(tab: BrowserTab) -> List<Text> {
+  List.filled_by(tab.count(css(".bar")), i => {
+    tab.attribute(css(".bar:nth-child({i + 1})"), "data-tip") else ""
+  })
+}
+
+test "the clocks start again by themselves, and nothing is added to the notes" {
+  words = each("waiting on customer until 02:00", "on hold until 2am, backup is running")
+  tab = open_paused(words)
+  expect card(tab)
+    == ["Fix overdue by 1h 30m, ran out 05:30", "10m of 30m, met", "5h 30m of 4h, 1h 30m over"]
+  expect notes(tab)[2..] == ["22:30 #1 {words}"] and cautions(tab).is_empty()
+  expect bars(tab) == [
+    "22:00 to 22:30: 30m counted",
+    "22:30 to 02:00: 3h 30m paused",
+    "02:00 to 05:30: 3h 30m counted",
+    "05:30 to 07:00: 1h 30m overdue",
+  ]
+
+  tab.click("Timelines")
+  expect tab.texts(css(".then")) == ["10m counted", "20m counted", "3h 30m paused, 5h counted"]
+}
+
+test "it's paused up to the stated minute, and on track from then on" {
+  tab = open_paused(each("waiting on customer until 02:00", "on hold until 2am, backup is running"))
+  for minute in [0, 59] {
+    slide_to(tab, 1, minute)
+    expect tab.texts(css(".summary")) == ["1 open: 1 paused."]
+    expect card(tab)[0] == "Fix clock paused until 02:00, 3h 30m left"
+  }
+
+  slide_to(tab, 2, 0)
+  expect tab.texts(css(".summary")) == ["1 open: 1 on track."]
+  expect card(tab) == ["Fix due 05:30, in 3h 30m", "10m of 30m, met", "30m of 4h, 3h 30m left"]
+}
+
+test "a later end leaves it due soon" {
+  tab = open_paused("paused until 03:45")
+  expect tab.texts(css(".summary")) == ["1 open: 1 due soon."]
+  expect card(tab) == ["Fix due 07:15, in 15m", "10m of 30m, met", "3h 45m of 4h, 15m left"]
+}
+
+test "the customer's reply ends the pause sooner" {
+  tab = open_paused("waiting on customer until 02:00\n00:30 #1 customer replied")
+  expect card(tab) == ["Fix overdue by 3h, ran out 04:00", "10m of 30m, met", "7h of 4h, 3h over"]
+  expect cautions(tab).is_empty()
+}
+
+test "the card and the text give an end that's still to come, and New night keeps it" {
+  tab = open_paused("on hold until 09:00")
+  expect card(tab)[0] == "Fix clock paused until 09:00, 3h 30m left"
+  tab.click("Copy")
+  expect (tab.copied() else "").contains("\n  Fix clock paused until 09:00 (3h 30m left)\n")
+
+  tab.click("New night")
+  tab.type("Evening of", "2027-01-08")
+  tab.click("Start")
+  expect card(tab)[0] == "Fix overdue by 18h 30m, ran out Fri 12:30"
+}
+
+const afternoon = "Thu 17:00 #2 opened @harbour P2\nThu 17:30 #2 woc until"
+
+test "a pause that ends out of hours waits for the office to open" {
+  expect card(open_night("{afternoon} 02:00"))[..2]
+    == ["Response due 08:30, in 1h 30m", "30m of 1h, 30m left, out of hours"]
+}
+
+test "a pause can last until another day" {
+  expect card(open_night("{afternoon} Mon 08:00"))[..2]
+    == ["Response clock paused until Mon 08:00, 30m left", "30m of 1h, 30m left, paused"]
+}
+
+test "being on hold with someone else pauses nothing, even with an end" {
+  tab = open_paused("called ISP, on hold until 02:00")
+  expect card(tab)[0] == "Fix overdue by 5h, ran out 02:00"
+  expect cautions(tab)
+    == ["This wasn't read as “waiting on customer”. If you meant that, give it a note of its own."]
+}
+
+test "the end is in the device's zone, and not the customer's" {
+  customers = "{harbour}\n  zone Australia/Sydney"
+  tab = open_night("{server_down("P1")}\n22:30 #1 woc until 02:00", customers: customers)
+  expect card(tab)[0] == "Fix overdue by 1h 30m, ran out 05:30"
+}
+
+test "one that ran out before its pause is still overdue" {
+  tab = open_night("{server_down("P1")}\n03:00 #1 woc until 09:00")
+  expect card(tab)
+    == ["Fix overdue by 1h, ran out 02:00", "10m of 30m, met", "5h of 4h, 1h over, paused"]
+}
+
+// A test's clock starts at 09:00 on Monday, March 1, when Sunday's night is still being worked.
+test "it's listed among the paused by its time left, and raises a notice once the pause ends" {
+  typed = """
+    05:00 #1 opened @harbour P1, responded
+    08:50 #1 woc until 09:02
+    05:00 #2 opened @harbour P1, responded
+    08:55 #2 woc
+    08:00 #3 opened @harbour P1, responded
+    """
+  date = time.Date { year: 2027, month: 2, day: 28 }
+  tab = open_shift(Shift { date, notes: typed, customers: harbour })
+  wait(1m + 5s)
+  expect open_tags(tab) == ["#3", "#2", "#1"] and tab.count(css(".toast")) == 0
+  expect verdicts(tab)[1..] == ["Fix clock paused", "Fix clock paused until 09:02"]
+
+  wait(1m)
+  expect open_tags(tab) == ["#1", "#3", "#2"]
+  expect tab.count(css(".toast"), showing: "#1: Fix due 09:12") == 1
+}
