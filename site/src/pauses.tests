@@ -3,7 +3,7 @@
 import test_tabs { BrowserTab, css, wait }
 import time
 import ./contracts { card, harbour, open_night, server_down }
-import ./helpers { notes, open_shift, open_tags, verdicts }
+import ./helpers { add_note, notes, open_shift, open_tags, verdicts }
 import ./shift { Shift }
 
 with test_tabs
@@ -88,6 +88,40 @@ test "a pause that ends out of hours waits for the office to open" {
 test "a pause can last until another day" {
   expect card(open_night("{afternoon} Mon 08:00"))[..2]
     == ["Response clock paused until Mon 08:00, 30m left", "30m of 1h, 30m left, paused"]
+}
+
+test "an end that isn't a time leaves the pause with none, and the note says how to write one" {
+  tab = open_night(server_down("P1"))
+  tab.type("New note", "22:30 #1 waiting on customer until morning")
+  [caution] = tab.texts(css(".preview .caution")) else panic("there isn't just one caution")
+  expect ["until 02:00", "2am", "2:30 pm", "Mon 08:00"].all(form => caution.contains(form))
+
+  tab.press("enter")
+  expect card(tab)[0] == "Fix clock paused, 3h 30m left" and cautions(tab) == [caution]
+}
+
+test "a later pause moves the end, or takes it away and says so" {
+  tab = open_paused("woc until 02:00\n01:00 #1 on hold until 08:00")
+  expect verdicts(tab) == ["Fix clock paused until 08:00"] and cautions(tab).is_empty()
+
+  add_note(tab, "06:00 #1 woc")
+  expect verdicts(tab) == ["Fix clock paused"]
+  expect cautions(tab)
+    == ["#1's pause had an end, and this takes it away. To keep one, add “until” and the time."]
+}
+
+test "a new pause isn't cautioned once the last is over" {
+  later = each("02:00 #1 woc", "01:00 #1 resumed, woc", "00:30 #1 resumed\n01:00 #1 woc")
+  tab = open_paused("woc until 02:00\n{later}")
+  expect verdicts(tab) == ["Fix clock paused"] and cautions(tab).is_empty()
+}
+
+test "a reply that comes after the end changes no clock, and is cautioned" {
+  (at, is_late) = each(("02:00", false), ("02:01", true))
+  tab = open_paused("woc until 02:00\n{at} #1 customer replied")
+  expect card(tab)[0] == "Fix overdue by 1h 30m, ran out 05:30"
+  expect cautions(tab)
+    == List.filled(Int(is_late), Text("#1 wasn't waiting on the customer at this time."))
 }
 
 test "being on hold with someone else pauses nothing, even with an end" {

@@ -7,7 +7,7 @@ import ../rules/owner { outsiders_at }
 import ../rules/steps { Minute }
 import ../rules/zone { Zone }
 import ./shorthand {
-  Role, is_bare_name, is_name_of, passed_over, read_priority, read_tag, roles_of,
+  Role, is_bare_name, is_name_of, passed_over, read_priority, read_tag, roles_of, until_after,
 }
 import ./stamp { Stamp, read_stamp }
 import ./words { Word, tidy, words_of }
@@ -221,6 +221,8 @@ fn cautions_for(words: [Word], roles: [Role], meaning: Meaning, handles: [Text])
       priority = read_priority(word.key) else continue
       if roles[i] is :plain and priority != note.priority { found.push(not_read_as("P{priority}")) }
     }
+
+    if has_unread_end(words, roles) { found.push(how_to_end_a_pause) }
   }
 
   var cautions = List<Text>()
@@ -229,6 +231,21 @@ fn cautions_for(words: [Word], roles: [Role], meaning: Meaning, handles: [Text])
   }
 
   cautions
+}
+
+const how_to_end_a_pause = "This “until” wasn't read. Write it as “on hold until 02:00”, with "
+  + "nothing more in its clause. The time can also be 2am, 2:30 pm or Mon 08:00."
+
+// Whether the words for a pause, even passed over, are followed by an "until" that gives no end.
+fn has_unread_end(words: [Word], roles: [Role]) -> Bool {
+  for i in 1..words.size {
+    follows_pause = roles[i - 1] is :event(:waiting) | :doubtful(:waiting)
+    if follows_pause and words[i].key == "until" and until_after(words[i - 1..]) is none {
+      return true
+    }
+  }
+
+  false
 }
 
 fn not_read_as(words: Str) -> Text {

@@ -134,6 +134,31 @@ test "only a pause that counts has an end" {
   expect line_of("22:30 #7 {each("ack", "woc for logs")} until 02:00").note()?.until is none
 }
 
+test "with anything else after its until, a note is read as it would be with another word there" {
+  pause = each("woc", "on hold", "ack, paused")
+  rest = each(
+    " until morning",
+    " until",
+    " until 2",
+    " until 0200",
+    " until 12.01",
+    " until 25:00",
+    " until 14:30 pm",
+    " until 01:30*",
+    " until Mon",
+    " until Mon, 08:00",
+    " until 2027-01-11 08:00",
+    " until 02:00 or so",
+    " until: 02:00",
+    ", until 02:00",
+    " (until 02:00)",
+  )
+  read = line_of("22:30 #7 {pause}{rest}")
+  other = line_of("22:30 #7 {pause}{rest.replace("until", "about")}")
+  expect read.note()?.events == other.note()?.events and read.note()?.until is none
+  expect read.cautions == other.cautions + [Text(how_to_end_a_pause)]
+}
+
 test "within a note, a pause keeps its end unless something ends it first" {
   (text, end) = each(
     ("on hold until 02:00, waiting on customer for logs", some(1560)),

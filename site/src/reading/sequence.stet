@@ -4,7 +4,7 @@ import ../rules/customer { Customer }
 import ../rules/incident { Incident, untangle }
 import ../rules/note { Note }
 import ../rules/owner { outsiders_at, owner_of }
-import ../rules/status { status_after }
+import ../rules/status { pause_end, status_at }
 
 // The cautions for each such note, by its line number.
 pub fn sequence_cautions(notes: [Note], customers: [Customer]) -> Map<Int, List<Text>> {
@@ -48,10 +48,25 @@ fn caution_for(note: Note, earlier: [Note]) -> Text? {
     return "Nothing earlier opens {tag}, so its clocks start here. Check the tag and the time."
   }
 
-  match (status_after(earlier).phase, try first_event) {
+  // This looks at the minute before, since a reply just as a pause ends is no slip.
+  phase = status_at(earlier, note.at - 1).phase
+  if phase == :waiting and takes_end_away(note, earlier) {
+    return "{tag}'s pause had an end, and this takes it away. To keep one, add “until” and the time."
+  }
+
+  match (phase, try first_event) {
     (:fixed, :waiting | :resumed) => "{tag} was fixed before this. If it's back, write “reopened”."
     (:active, :resumed) => "{tag} wasn't waiting on the customer at this time."
     (:active | :waiting, :opened) => "{tag} was open already, from note {earlier[0].line}."
     else => none
   }
+}
+
+// Whether a note just pauses the clocks again, with no end, before an earlier pause's end has come.
+fn takes_end_away(note: Note, earlier: [Note]) -> Bool {
+  pause_end(earlier) is some(end)
+    and end > note.at
+    and note.events.has(:waiting)
+    and note.until is none
+    and not note.events.any(event => event is :resumed | :fixed | :reopened)
 }
