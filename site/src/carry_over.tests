@@ -1,5 +1,5 @@
 import random
-import ./drawn_night { DrawnNight, date_on, far_zones }
+import ./drawn_night { DrawnNight, Place, date_on, far_zones, night_of_change }
 import ./model { Card, card_of, model_cards }
 import ./rules/zone { Zone }
 import ./shift { Shift }
@@ -39,6 +39,24 @@ test "each unfinished incident arrives once, and goes on as if the night never c
       expect book.handover(minute).all().map(card_of) == cards_for(night, unfinished, minute)
     }
   }
+}
+
+fn pause_ends(shift: Shift, zone: Zone) -> List<Minute?> {
+  Logbook(shift, zone).lines.map(typed => typed.note()?.until)
+}
+
+test "a pause's end is the same real minute in any new night, even where the clocks change" {
+  night = night_of_change(each(Place.all))
+  times = ["Wed 13:00", "13:00", "23:30", "23:30*", "00:30", "1:15", "1:45*", "2:15", "11:59"]
+  ends = ["11:30pm", "24:00", "00:30", "01:30", "01:45", "2:30 am", "1 pm", "Sun 01:30", "Mon 8am"]
+  notes = times.flat_map(at => ends.map(end => "{at} #1 woc until {end}")).join("\n")
+  (shift, zone) = (Shift { ..night.shift(), notes }, night.zone())
+
+  before = pause_ends(shift, zone)
+  expect before.size == 81 and before.all(end => end is not none)
+  next = carried(shift, zone, night.end(), each(1, 0, -1, 7, 365))
+  expect pause_ends(next, zone) == before
+  expect pause_ends(carried(next, zone, night.end(), 1), zone) == before
 }
 
 // What each line was read as, apart from its number.

@@ -81,7 +81,10 @@ pub fn Cover.has_overlap(self) -> Bool {
 pub type Word = opened | responded | woc | resumed | fixed | reopened
 pub type Naming = nobody | at(Text) | bare(Text) | move(Text)
 
-// `at` is a real minute.
+// The time on the wall at which a pause ends, in minutes since midnight, and perhaps its weekday.
+pub data Ending { weekday: Int?, time: Int }
+
+// `at` is a real minute. An `ending` is typed after the note's every "woc".
 pub data Jotting {
   line: Int,
   at: Int,
@@ -89,6 +92,7 @@ pub data Jotting {
   words: List<Word>,
   priority: Int,
   naming: Naming,
+  ending: Ending? = none,
   text: Text = "",
 }
 
@@ -108,7 +112,7 @@ const weekdays: List<Text> = ["Mon", "Tue", "Wed", "Thu", "Fri", "Sat", "Sun"]
 fn pick<T: Copy>(edit rng: Rng, items: [T]) -> T { items[rng.below(items.size)] }
 
 pub fn DrawnNight.new(seed: Int) -> DrawnNight {
-  var rng = random.new(seed)
+  var rng = random.new(seed), endings = random.stream(seed, 2)
   place = pick(edit rng, Place.all)
   change = minute_of(place.utc)
   day = (change + place.before - 720) / 1440 + pick(edit rng, [0, 0, 0, 0, -1, -2, -3, 1, 2, 3])
@@ -116,6 +120,10 @@ pub fn DrawnNight.new(seed: Int) -> DrawnNight {
   for name in names { night.clients.push(draw_client(edit rng, name, day)) }
   for i in 0..rng.below(25) {
     var jotting = night.draw_jotting(edit rng, i + 1)
+    if jotting.words.has(:woc) and endings.chance(0.6) {
+      jotting.ending = night.draw_ending(edit endings, jotting.at)
+    }
+
     jotting.text = night.typed(edit rng, jotting)
     night.jottings.push(jotting)
   }
@@ -200,6 +208,27 @@ fn DrawnNight.draw_jotting(self, edit rng: Rng, line: Int) -> Jotting {
   Jotting { line, at, tag, words, priority: pick(edit rng, [0, 0, 0, 0, 1, 2, 3]), naming }
 }
 
+// Most are a little after the note, or at another minute of the night. Some are by a watch that
+// hasn't been changed, which can show a time that the clocks skip.
+fn DrawnNight.draw_ending(self, edit rng: Rng, at: Int) -> Ending {
+  minute = if rng.chance(0.5) { at + 15 * rng.below(16) } else { @draw_minute(edit rng) }
+  wall = if rng.chance(0.5) { minute + @place.before } else { @on_wall(minute) }
+  weekday: Int? = if rng.chance(0.25) { (wall / 1440 + 3) % 7 } else { none }
+  Ending { weekday, time: wall % 1440 }
+}
+
+fn Ending.typed(self) -> Text {
+  (hour, minutes) = (@time / 60, @time % 60)
+  (on_dial, half) = ((hour + 11) % 12 + 1, if hour < 12 { "am" } else { "pm" })
+  clock = match minutes {
+    0 => "{on_dial}{half}"
+    30 => "{on_dial}:30 {half}"
+    else => padded(@time)
+  }
+
+  if @weekday is some(day) { "until {weekdays[day]} {clock}" } else { "until {clock}" }
+}
+
 // Minutes on the wall clock since 1970 began.
 pub fn DrawnNight.on_wall(self, minute: Int) -> Int {
   minute + if minute < @change { @place.before } else { @place.after }
@@ -207,7 +236,8 @@ pub fn DrawnNight.on_wall(self, minute: Int) -> Int {
 
 // Every note but a move ends with its line's number, so that a test can tell whose words are whose.
 fn DrawnNight.typed(self, edit rng: Rng, jotting: Jotting) -> Text {
-  var clauses = jotting.words.map(word => Text(word.name))
+  pause = if jotting.ending is some(ending) { "woc {ending.typed()}" } else { "woc" }
+  var clauses = jotting.words.map(word => Text(word.name).replace("woc", pause))
   if jotting.priority > 0 { clauses.push("P{jotting.priority}") }
   match jotting.naming {
     :nobody => {}

@@ -1,9 +1,10 @@
 // A slow model of the whole handover, written from README.md. It ticks through a drawn night a
 // minute at a time, and shares no code with the page.
 import random
-import ./drawn_night { Client, Cover, DrawnNight, Jotting, far_zones }
+import ./drawn_night { Client, Cover, DrawnNight, Ending, Jotting, far_zones }
 import ./logbook { Logbook }
 import ./rules/report { Report }
+import ./rules/status { pause_end }
 import ./wording/format { stamp_text }
 import ./wording/verdict { hours_text }
 
@@ -23,6 +24,7 @@ pub data Card {
   hours: Text?,
   priority: Int,
   standing: Text,
+  paused_until: Int? = none,
   gauges: List<Gauge>,
   lines: List<Int>,
 }
@@ -34,10 +36,28 @@ data Heard {
   first_priority: Int = 0,
   priority_when_answered: Int? = none,
   is_waiting: Bool = false,
+  wakes_at: Int? = none,
   is_fixed: Bool = false,
 }
 
-fn Heard.hear(edit self, jotting: Jotting) {
+// Watches the wall clock from the minute after a note. For as long as the clocks have just skipped,
+// a watch that hasn't been put forward counts too.
+fn watch_for(night: DrawnNight, ending: Ending, noted: Int) -> Int {
+  var minute = noted
+  loop {
+    minute += 1
+    is_just_skipped = 0 <= minute - night.change < night.place.after - night.place.before
+    if shows(night.on_wall(minute), ending) { return minute }
+    if is_just_skipped and shows(minute + night.place.before, ending) { return minute }
+  }
+}
+
+fn shows(on_wall: Int, ending: Ending) -> Bool {
+  on_wall % 1440 == ending.time
+    and (ending.weekday is none or ending.weekday == (on_wall / 1440 + 3) % 7)
+}
+
+fn Heard.hear(edit self, night: DrawnNight, jotting: Jotting) {
   match jotting.naming {
     :move(name) => @owner = name
     :at(name) | :bare(name) => if @owner is none { @owner = name }
@@ -54,7 +74,10 @@ fn Heard.hear(edit self, jotting: Jotting) {
     match word {
       :opened => if not jotting.words[..i].has(:fixed) { @is_fixed = false }
       :responded => {}
-      :woc => @is_waiting = not @is_fixed
+      :woc => {
+        @is_waiting = not @is_fixed
+        @wakes_at = jotting.ending.map(ending => watch_for(night, ending, jotting.at))
+      }
       :resumed => @is_waiting = false
       :fixed => (@is_fixed, @is_waiting) = (true, false)
       :reopened => (@is_fixed, @is_waiting) = (false, false)
@@ -130,8 +153,9 @@ fn tick(
   var heard = Heard {}, next = 0, minute = own[0].at, counted = 0, used = 0
   var runs_out: Int? = none, cover = cover_of(client, 0)
   loop {
+    if heard.wakes_at == minute { heard.is_waiting = false }
     while next < own.size and own[next].at == minute {
-      heard.hear(own[next])
+      heard.hear(night, own[next])
       cover = cover_of(client, heard.priority)
       next += 1
     }
@@ -166,7 +190,7 @@ pub fn Card.deadline(self) -> Int? {
 
 fn card_for(night: DrawnNight, own: [Jotting], now: Int) -> Card {
   var heard = Heard {}
-  for jotting in own { heard.hear(jotting) }
+  for jotting in own { heard.hear(night, jotting) }
   client = night.clients.first_where(
     one => one.name == heard.owner
       and not one.has_mistake
@@ -198,6 +222,7 @@ fn card_for(night: DrawnNight, own: [Jotting], now: Int) -> Card {
     none => if gauges.all(gauge => gauge.is_stopped) { "untimed" } else { "paused" }
   }
 
+  if card.standing == "paused" { card.paused_until = heard.wakes_at }
   card
 }
 
@@ -237,6 +262,7 @@ pub fn card_of(report: Report) -> Card {
     hours: report.customer.map(known => hours_text(known, report.priority)),
     priority: report.priority else 0,
     standing: report.standing.name,
+    paused_until: if report.standing == :paused { pause_end(report.incident.notes) } else { none },
     gauges: report.readings.map(reading => Gauge {
       is_fix: reading.goal == :fix,
       target: reading.clock.target,
@@ -258,7 +284,22 @@ test "a drawn night's handover agrees with the model" (seed: Int) {
   }
 }
 
-// The test above would pass just as well if the nights were all empty.
+// The last minute of each pause that's given an end, and the minute after it.
+fn minutes_round_ends(night: DrawnNight) -> List<Int> {
+  night.jottings
+    .filter_map(jotting => jotting.ending.map(ending => watch_for(night, ending, jotting.at)))
+    .flat_map(end => [end - 1, end])
+}
+
+test "it agrees on either side of each pause's end" (seed: Int) {
+  night = DrawnNight(seed)
+  book = Logbook(night.shift(), night.zone(), zones: far_zones())
+  for now in minutes_round_ends(night) {
+    expect book.handover(now).all().map(card_of) == model_cards(night, now)
+  }
+}
+
+// The tests above would pass just as well if the nights were all empty.
 test "the drawn nights reach every standing, and the minutes that the clocks repeat" {
   var standings = List<Text>(), repeated = 0
   for seed in 0..100 {
@@ -287,6 +328,20 @@ test "the drawn nights have clocks that a priority's hours or a customer's zone 
   }
 
   expect by_priority >= 10 and by_zone >= 10
+}
+
+test "the drawn nights have pauses that have ended, and others whose end is still to come" {
+  var ended = 0, to_come = 0
+  for seed in 0..100 {
+    night = DrawnNight(seed)
+    var endless = copy night
+    for edit jotting in endless.jottings { jotting.ending = none }
+    ended += Int(all_gauges(endless) != all_gauges(night))
+    cards = minutes_round_ends(night).flat_map(now => model_cards(night, now))
+    to_come += Int(cards.any(card => card.paused_until is not none))
+  }
+
+  expect ended >= 10 and to_come >= 10
 }
 
 fn all_gauges(night: DrawnNight) -> List<Gauge> {
