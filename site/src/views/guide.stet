@@ -15,6 +15,7 @@ pub const note_examples: List<(Text, Text)> = [
     "Pauses the clocks. So does woc, or on hold by itself. Waiting on anyone else doesn't.",
   ),
   ("00:05 #41 customer replied", "Starts them again. So does resumed."),
+  ("00:10 #41 on hold until 00:25", "Pauses them until that time, when they start by themselves."),
   (
     "00:30 #41 raised to P1",
     "Changes the targets, and the hours from then on. It keeps the time that's been used.",
@@ -90,6 +91,17 @@ pub view Guide() {
       <b>"On hold"</b> ", " <b>"paused"</b> " and " <b>"closed"</b>
       " count only as a whole clause, with no ordinary word before them in the note. So “on hold, "
       "site is locked” pauses the clocks, and “called ISP, on hold” doesn't."
+    </p>
+    <h2>"A pause with an end"</h2>
+    <p>
+      "Any words that pause the clocks may have " <b>"until"</b>
+      " and a time straight after them, ending the clause. Write it as 02:00, 2am, 2:30 pm or Mon "
+      "08:00. It's the first such time after the note's own, in this device's time zone."
+    </p>
+    <p>
+      "“Customer replied” still ends the pause sooner. A later pause replaces the end with its own, "
+      "or with none. Anything else after “until” gets a caution: “woc until morning” pauses with no "
+      "end, and “on hold until morning” doesn't pause."
     </p>
     <h2>"After a fix"</h2>
     <p>
