@@ -3,7 +3,7 @@
 .overview .legend { grid-column: 1 / -1; margin-top: .6rem }
 .lane { display: grid; grid-column: 1 / -1; grid-template-columns: subgrid; align-items: center }
 .lane button { display: block; min-height: 0; overflow: hidden; color: var(--foreground); font: 600 .8rem var(--font-code); text-align: start; text-decoration: none; text-overflow: ellipsis; white-space: nowrap }
-.headline { color: var(--tone); font-size: .8rem; font-weight: 600; line-height: 1.15 }
+.headline { padding-block: .2rem; color: var(--tone); font-size: .8rem; font-weight: 600; line-height: 1.15 }
 
 .hour-marks { container-type: inline-size; position: relative; height: 1.3rem; color: var(--muted-foreground); font: .7rem var(--font-code) }
 .hour-marks span { position: absolute; bottom: 0; padding: 0 0 .25rem .2rem; border-left: 1px solid var(--border) }
