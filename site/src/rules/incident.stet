@@ -75,6 +75,9 @@ pub fn Incident.states(self, goal: Goal, now: Minute) -> Steps<State> {
     }
   }
 
+  claim every minute: Minute { minute >= @notes[0].at or result.at(minute) == :stopped }
+  claim every minute: Minute { result.at(minute) == @state_at(goal, now, minute) }
+
   var changes = List<Step<State>>()
   for i, note in @notes {
     so_far = @notes[..i + 1]
@@ -87,6 +90,12 @@ pub fn Incident.states(self, goal: Goal, now: Minute) -> Steps<State> {
   }
 
   Steps { first: :stopped, changes }
+}
+
+// The same for one minute, from the notes up to then.
+pub spec fn Incident.state_at(self, goal: Goal, now: Minute, minute: Minute) -> State {
+  latest = @notes.find_last_where(note => note.at <= minute) else return :stopped
+  status_at(@notes[..latest + 1], min(minute, now)).state_of(goal)
 }
 
 // The priority of the last note up to this minute that gives one, whatever else was going on.

@@ -1,9 +1,10 @@
-// What hours for a priority, and a customer's zone, must never do to an incident's clocks.
+// What hours for a priority, a customer's zone and a pause's end must never do to an incident's
+// clocks.
 import ./incident { Incident }
 import ./note { Note }
 import ./owner { owner_of }
 import ./report { Context, Reading, Report }
-import ./status { Goal }
+import ./status { Goal, is_last_pause, pause_end, status_after }
 import ./steps { Minute }
 import ./wall { minutes_per_day }
 
@@ -61,8 +62,6 @@ pub proof fn a_priority_leaves_the_past_alone(
 
   a_priority_keeps_the_owner(was.incident.notes, changed.incident.notes, place)
   prove identical(was.customer, changed.customer)
-  prove before.clock.states == was.incident.states(before.goal, context.now)
-  prove after.clock.states == changed.incident.states(before.goal, context.now)
   prove every minute in before.clock.started..at {
     before.clock.counts(minute) == after.clock.counts(minute)
   } by {
@@ -83,7 +82,7 @@ proof fn counts_by_the_contract(
   require identical(report, Report(report.incident, context)) and report.readings.has(reading)
   claim report.customer is some(known)
     and reading.clock.counts(minute)
-      == (report.incident.states(reading.goal, context.now).at(minute) == :running
+      == (report.incident.state_at(reading.goal, context.now, minute) == :running
         and known.covers(report.incident.priority_at(minute), minute, context.zone))
 }
 
@@ -106,5 +105,55 @@ proof fn the_past_is_set_by_earlier_notes(
   require one.notes[shared..].all(note => minute < note.at)
     and other.notes[shared..].all(note => minute < note.at)
   claim one.priority_at(minute) == other.priority_at(minute)
-  claim one.states(goal, now).at(minute) == other.states(goal, now).at(minute)
+  claim one.state_at(goal, now, minute) == other.state_at(goal, now, minute)
+}
+
+// The notes up to and including the one at `place` are all that there have been by `minute`.
+spec fn is_latest_by(notes: [Note], place: Size, minute: Minute) -> Bool {
+  place < notes.size
+    and notes[place].at <= minute
+    and (place == notes.size - 1 or minute < notes[place + 1].at)
+}
+
+// Where no note gives an end, the clocks go by the status words alone, whatever the time.
+pub proof fn with_no_end_only_notes_move_a_clock(
+  incident: Incident,
+  goal: Goal,
+  now: Minute,
+  latest: Size,
+  minute: Minute,
+) {
+  require incident.notes.all(note => note.until is none)
+  require is_latest_by(incident.notes, latest, minute)
+  claim incident.states(goal, now).at(minute)
+    == status_after(incident.notes[..latest + 1]).state_of(goal)
+}
+
+// No minute before a pause's end is charged, unless a note has ended the wait. No minute from its
+// end up to the handover is let off as paused, unless a later note has paused the clocks again.
+pub proof fn a_pause_lasts_just_until_its_end(
+  incident: Incident,
+  goal: Goal,
+  now: Minute,
+  pause: Size,
+  latest: Size,
+  minute: Minute,
+) {
+  require is_latest_by(incident.notes, latest, minute) and minute <= now
+  require is_last_pause(incident.notes[..latest + 1], pause)
+
+  spec state = incident.states(goal, now).at(minute)
+  spec is_waiting = status_after(incident.notes[..latest + 1]).phase == :waiting
+  claim if incident.notes[pause].until is some(end) {
+    if minute >= end { state != :paused } else { not is_waiting or state != :running }
+  }
+}
+
+// A card never says that a clock is paused until a time that has come.
+pub proof fn a_paused_clock_has_its_end_ahead(report: Report, context: Context, reading: Reading) {
+  require identical(report, Report(report.incident, context)) and report.readings.has(reading)
+  require report.incident.notes.all(note => note.at <= context.now)
+  claim if reading.state() == :paused and pause_end(report.incident.notes) is some(end) {
+    end > context.now
+  }
 }

@@ -67,6 +67,12 @@ pub fn Report.new(incident: Incident, context: Context) -> Report {
       and reading.clock.states == incident.states(reading.goal, context.now)
   }
 
+  claim every reading in result.readings {
+    every minute: Minute {
+      reading.clock.states.at(minute) == incident.state_at(reading.goal, context.now, minute)
+    }
+  }
+
   // No other customer stands in for one that's missing, as one with a mistake is.
   claim identical(
     result.customer,

@@ -86,11 +86,32 @@ spec fn follows(status: Status, events: [Event]) -> Bool {
 
 // The latest note that asks for a pause says when it ends, or that it has no end.
 pub fn pause_end(notes: [Note]) -> Minute? {
+  claim every i in 0..notes.size {
+    if is_last_pause(notes, i) { result == notes[i].until }
+  }
+
   notes.last_where(note => note.events.has(:waiting))?.until
+}
+
+pub spec fn is_last_pause(notes: [Note], place: Size) -> Bool {
+  place < notes.size
+    and notes[place].events.has(:waiting)
+    and every later in place + 1..notes.size { not notes[later].events.has(:waiting) }
 }
 
 // The status at `minute`, if there's been no note since these.
 pub fn status_at(notes: [Note], minute: Minute) -> Status {
+  // It's waiting just when the notes leave it so, and the latest pause's end hasn't come.
+  spec has_come = any i in 0..notes.size {
+    is_last_pause(notes, i) and notes[i].until is some(end) and end <= minute
+  }
+
+  claim (result.phase == :waiting) == (ends_waiting(events_of(notes)) and not has_come)
+
+  // An end never reopens an incident, or starts a response clock that has stopped.
+  claim (result.phase == :fixed) == ends_fixed(events_of(notes))
+  claim result.is_answered == status_after(notes).is_answered
+
   status = status_after(notes)
   has_ended = status.phase == :waiting and pause_end(notes) is some(end) and end <= minute
   if has_ended { Status { ..status, phase: :active } } else { status }

@@ -39,8 +39,23 @@ pub fn Zone.minute_at(self, at: WallTime) -> Minute {
 // The first minute after `after` that shows this time, on this weekday if one is given. A skipped
 // time is read as `minute_at` reads it.
 pub fn Zone.next_showing(self, after: Minute, weekday: Weekday?, time: TimeOfDay) -> Minute {
+  claim result > after
+
+  // Where the clocks never change, it's the very first. Changes of the clocks are only tested.
+  claim if @offsets.changes.is_empty() {
+    every minute in after + 1..=result { @shows(minute, weekday, time) == (minute == result) }
+  }
+
   var day = @wall_time(after).day
   loop {
+    invariant if @offsets.changes.is_empty() {
+      every minute: Minute {
+        if minute > after and @shows(minute, weekday, time) {
+          minute + @offsets.first >= day * minutes_per_day
+        }
+      }
+    }
+
     if weekday is none or weekday == weekday_of(day) {
       at = WallTime { day, time }
       if @minute_at(at) > after { return @minute_at(at) }
@@ -49,4 +64,12 @@ pub fn Zone.next_showing(self, after: Minute, weekday: Weekday?, time: TimeOfDay
 
     day += 1
   }
+}
+
+spec fn Zone.shows(self, minute: Int, weekday: Weekday?, time: TimeOfDay) -> Bool {
+  on_wall = minute + @offsets.at(minute)
+  on_wall.floor_mod(minutes_per_day) == time
+    and if weekday is some(named) {
+      (on_wall.floor_div(minutes_per_day) + 3).floor_mod(7) == named
+    }
 }
