@@ -204,15 +204,16 @@ zones as given, and don't say that a line's words, or a customer's, were read ri
 
 | Rule | What's proved | Where the proof stops |
 |-|-|-|
-| Paused minutes, and minutes outside service hours, never count. | A clock's time used is exactly the number of minutes in which it was running and its customer was in service. Its deadline is the end of the minute that uses up the target. From each note to the next, a clock does what the notes so far say, and it never runs while an incident is waiting or fixed. A span of hours covers just the minutes from its start to its end, past midnight too. | Reading the hours and closed days is only tested. |
+| Paused minutes, and minutes outside service hours, never count. | A clock's time used is exactly the number of minutes in which it was running and its customer was in service. Its deadline is the end of the minute that uses up the target. From each note to the next, a clock does what the notes so far say, with any end that they give a pause, and it never runs while an incident is waiting or fixed. A span of hours covers just the minutes from its start to its end, past midnight too. | Reading the hours and closed days is only tested. |
 | A minute counts only within the hours of its own priority, by the customer's clock. | On both clocks, a minute counts just when the clock is running and it's within the hours of the last priority noted up to then. Those are that priority's own hours and closed days if it has any hours, and otherwise the ordinary ones, in the customer's zone or else the device's. From the last note on, the priority is the one on the card. A customer with no zone and no hours for a priority goes by the ordinary hours and the device's clock alone. | Reading those lines, asking the browser about a zone, and wording the card's hours are only tested. |
 | Changing only the priority never changes the time used before that note. | Changing a note's priority, or adding a note that names nobody, leaves the time that each clock had used before that note as it was. A priority with no target has no clock to compare. | That a typed line is read as such a note is only tested. |
-| The notes say when an incident is fixed or waiting. | It's fixed just when a "fixed" has no "opened" or "reopened" after it, so a last "fixed" closes it. It's waiting just when it was put on hold while open, and hasn't been resumed, fixed or reopened since. Its response clock stops at the first "responded" or "fixed". | Finding the status words in a line is only tested. |
+| The notes say when an incident is fixed or waiting. | It's fixed just when a "fixed" has no "opened" or "reopened" after it, so a last "fixed" closes it. It's waiting just when it was put on hold while open, hasn't been resumed, fixed or reopened since, and its latest pause hasn't reached an end. Its response clock stops at the first "responded" or "fixed". | Finding the status words in a line is only tested. |
+| A pause ends at its stated time. | No clock runs before the latest pause's end, unless a note has ended the wait. From that end up to the handover's minute, no clock is paused unless a later note pauses it. An end never reopens an incident or restarts a response that's been made, and a clock that's still paused has no end that has come. If no note gives an end, the clocks go by the status words alone. In a zone whose clocks never change, the minute that's found for a time is the first after the note that shows it, and in any zone it's after the note. | Reading `until` and its time, giving that minute to the note, finding it where the clocks change, the cautions and the headline are only tested. So is that the end is the same minute after New night. |
 | Each clock has its customer's target. | There's one clock for each target that applies. It's the customer's target for the latest priority, or else the one for any priority. A response that's been made is judged by the priority it had then (for none, see below), and once it has a target no later priority changes that. | Reading targets and priorities is only tested. |
 | A late note takes its place by its stated time, across midnight too. | Each incident has all of its own notes and no others, in order of time, and its clocks start at the earliest. A time before noon falls on the day after a time from noon on. | Reading a time, giving the present to a note with none, and finding the real minute when the clocks change are only tested. |
 | Every incident is in the handover exactly once. | Each line that isn't blank is kept once, under its own number. Each tag with a note up to the handover's minute is listed once: as open unless it's fixed, and then as to check unless its latest note is a fix. A line that's in no incident is listed as not counted, or among the other notes. | Trimming a line, reading its tag and drawing the lists are only tested. |
 | An incident that may be back isn't lost. | None is listed as fixed if a note up to the handover's minute has followed its last fix. One that's to check has a statement for each such note, its clocks are stopped from that fix on, and it's never picked for a notice. | Its cautions, the summary, and drawing, printing and copying its card are only tested. |
-| Deadlines are warned of. | An open incident is overdue just when a clock that hasn't stopped has used up its target, and otherwise due soon just when one will within the warning time. Failing that it's on track if one ever will, or else paused if one is paused, or else has no clock. The clock chosen for its headline has its earliest deadline. Those picked for a notice are the ones that have become due soon or overdue. Once any incident has begun, the night counts as under way until it's over. | The headline's words, and showing a notice while the night is under way, are only tested. |
+| Deadlines are warned of. | An open incident is overdue just when a clock that hasn't stopped has used up its target, and otherwise due soon just when one will within the warning time. For this, a pause whose end is still to come is taken to have none. Failing that it's on track if one ever will, or else paused if one is paused, or else has no clock. The clock chosen for its headline has its earliest deadline. Those picked for a notice are the ones that have become due soon or overdue. Once any incident has begun, the night counts as under way until it's over. | The headline's words, and showing a notice while the night is under way, are only tested. |
 | The most urgent come first. | The order is overdue, due soon, no clock, on track and paused. Within each it's by deadline, or for paused ones by the least time left. None that has run out of time is below one that hasn't. | The order of ties, by priority and then age, and of those that are fixed or to check is only tested. |
 | Each statement is linked to its note. | Each one quotes the note that it carries, or says that this note opened the incident, with its priority, or has no words. That note is one of its own incident's, and has the number of the line it was read from. Every note with a status word gets a statement, and "Next" is the latest next step. | Cutting a note's words, title and next step out of its line, and putting the number beside the words, are only tested. |
 | Open incidents, and those to check, are carried over. | The lines picked for a new night have all of each such incident's notes, once each and in order. So it is for an incident with a note still to come, and any other that's fixed is left behind. No note is left behind unless it, or a later one, is a fix of its incident. Lines that couldn't be placed are picked too. | Telling that a line couldn't be placed, and giving the lines their dates, are only tested. So is that each incident then has the same customer and time used. |
@@ -223,11 +224,11 @@ zones as given, and don't say that a line's words, or a customer's, were read ri
 Most of what's only tested is checked against a model, in site/src/model.tests, that shares no code
 with the page and ticks through every minute. It's given drawn nights, typed out as text, with three
 customers, their hours, closed days and targets, and five incidents with priorities, pauses and moves.
-Some priorities have their own hours, and half the customers their own zone. Most nights are near a
-real change of the clocks.
+Over half the pauses have an end, some priorities have their own hours, and half the customers their
+own zone. Most nights are near a real change of the clocks.
 
 - Each incident's customer, priority, hours, targets, time used, deadlines, standing and place must be
-  the model's.
+  the model's, and so must the end of its pause.
 - After being carried over once or twice, each must still be the model's, as if the night had never changed.
 - A few such nights are read back from the page in Chromium, in their real time zones.
 
