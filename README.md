@@ -30,7 +30,7 @@ minute that's showing. **Shorthand** has all the words.
 The **Handover** can be copied, downloaded or printed, and the number after each statement leads to
 its note. **Timelines** accounts for the minutes between notes, and the slider shows any minute of
 the night. While the page is open during the night, the clocks run and each incident raises a notice
-as it becomes due soon or overdue. **New night** carries over the open incidents and those to check,
+as time makes it due soon or overdue. **New night** carries over the open incidents and those to check,
 unless you clear its box, which starts cleared in the example night.
 
 ## Hours for a priority, and a customer's time zone
@@ -199,44 +199,100 @@ Wording can't settle everything, and these rules have limits:
 
 ## The rules, and what's proved
 
-The proofs cover every call that returns, and none says that a call can't panic. They take the time
-zones as given, and don't say that a line's words, or a customer's, were read rightly.
+The proofs start from notes and customers that have already been read, and end with the handover's
+figures and lists. So for every rule below, these parts are only tested:
 
-| Rule | What's proved | Where the proof stops |
-|-|-|-|
-| Paused minutes, and minutes outside service hours, never count. | A clock's time used is exactly the number of minutes in which it was running and its customer was in service. Its deadline is the end of the minute that uses up the target. From each note to the next, a clock does what the notes so far say, with any end that they give a pause, and it never runs while an incident is waiting or fixed. A span of hours covers just the minutes from its start to its end, past midnight too. | Reading the hours and closed days is only tested. |
-| A minute counts only within the hours of its own priority, by the customer's clock. | On both clocks, a minute counts just when the clock is running and it's within the hours of the last priority noted up to then. Those are that priority's own hours and closed days if it has any hours, and otherwise the ordinary ones, in the customer's zone or else the device's. From the last note on, the priority is the one on the card. A customer with no zone and no hours for a priority goes by the ordinary hours and the device's clock alone. | Reading those lines, asking the browser about a zone, and wording the card's hours are only tested. |
-| Changing only the priority never changes the time used before that note. | Changing a note's priority, or adding a note that names nobody, leaves the time that each clock had used before that note as it was. A priority with no target has no clock to compare. | That a typed line is read as such a note is only tested. |
-| The notes say when an incident is fixed or waiting. | It's fixed just when a "fixed" has no "opened" or "reopened" after it, so a last "fixed" closes it. It's waiting just when it was put on hold while open, hasn't been resumed, fixed or reopened since, and its latest pause hasn't reached an end. Its response clock stops at the first "responded" or "fixed". | Finding the status words in a line is only tested. |
-| A pause ends at its stated time. | No clock runs before the latest pause's end, unless a note has ended the wait. From that end up to the handover's minute, no clock is paused unless a later note pauses it. An end never reopens an incident or restarts a response that's been made, and a clock that's still paused has no end that has come. If no note gives an end, the clocks go by the status words alone. In a zone whose clocks never change, the minute that's found for a time is the first after the note that shows it, and in any zone it's after the note. | Reading `until` and its time, giving that minute to the note, finding it where the clocks change, the cautions and the headline are only tested. So is that the end is the same minute after New night. |
-| Each clock has its customer's target. | There's one clock for each target that applies. It's the customer's target for the latest priority, or else the one for any priority. A response that's been made is judged by the priority it had then (for none, see below), and once it has a target no later priority changes that. | Reading targets and priorities is only tested. |
-| A late note takes its place by its stated time, across midnight too. | Each incident has all of its own notes and no others, in order of time, and its clocks start at the earliest. A time before noon falls on the day after a time from noon on. | Reading a time, giving the present to a note with none, and finding the real minute when the clocks change are only tested. |
-| Every incident is in the handover exactly once. | Each line that isn't blank is kept once, under its own number. Each tag with a note up to the handover's minute is listed once: as open unless it's fixed, and then as to check unless its latest note is a fix. A line that's in no incident is listed as not counted, or among the other notes. | Trimming a line, reading its tag and drawing the lists are only tested. |
-| An incident that may be back isn't lost. | None is listed as fixed if a note up to the handover's minute has followed its last fix. One that's to check has a statement for each such note, its clocks are stopped from that fix on, and it's never picked for a notice. | Its cautions, the summary, and drawing, printing and copying its card are only tested. |
-| Deadlines are warned of. | An open incident is overdue just when a clock that hasn't stopped has used up its target, and otherwise due soon just when one will within the warning time. For this, a pause whose end is still to come is taken to have none. Failing that it's on track if one ever will, or else paused if one is paused, or else has no clock. The clock chosen for its headline has its earliest deadline. Those picked for a notice are the ones that have become due soon or overdue. Once any incident has begun, the night counts as under way until it's over. | The headline's words, and showing a notice while the night is under way, are only tested. |
-| The most urgent come first. | The order is overdue, due soon, no clock, on track and paused. Within each it's by deadline, or for paused ones by the least time left. None that has run out of time is below one that hasn't. | The order of ties, by priority and then age, and of those that are fixed or to check is only tested. |
-| Each statement is linked to its note. | Each one quotes the note that it carries, or says that this note opened the incident, with its priority, or has no words. That note is one of its own incident's, and has the number of the line it was read from. Every note with a status word gets a statement, and "Next" is the latest next step. | Cutting a note's words, title and next step out of its line, and putting the number beside the words, are only tested. |
-| Open incidents, and those to check, are carried over. | The lines picked for a new night have all of each such incident's notes, once each and in order. So it is for an incident with a note still to come, and any other that's fixed is left behind. No note is left behind unless it, or a later one, is a fix of its incident. Lines that couldn't be placed are picked too. | Telling that a line couldn't be placed, and giving the lines their dates, are only tested. So is that each incident then has the same customer and time used. |
-| Naming another customer doesn't take an incident over. | The latest move holds. With none, it's the first customer named, unless an @name that's no customer's comes earlier. Once an incident has a customer, no later note but a move changes that. Its clocks are that customer's. | Finding a note's names, and telling whether it's a move, are only tested. So is that a name in passing leaves its clocks and its place alone. |
-| Hours that are refused never give a deadline. | An entry with a mistake or no hours makes no customer, and is pointed out. No two customers have one short name. An incident whose customer was left out has no clock. No set of hours, ordinary or a priority's, comes from two spans that share a minute of the weekday they're given for, and the search for such spans finds the first weekday that has them, and no false one. | Cutting the text into entries and spans, finding their other mistakes, and wording the message are only tested. |
-| A qualified "fixed" doesn't close an incident. | No word is read as a fix if an ordinary word follows it in its clause, even past a bracket or a quote. No word is read as "opened" after a fix in its note. A note has just the status words that were found to count. | Where clauses end and which words are ordinary are only tested. So is that "not fixed" doesn't count, and that a plain "fixed" does. |
+- **Reading what's typed.** That's a note's time, tag, status words, `until`, priority and names, and a
+  customer's hours, closed days, zone and targets. A note that's misread gives a wrong handover, and no
+  proof will notice. REVIEWS.md has some that are.
+- **Asking the browser** for the time and about time zones, and finding the real minute for a typed
+  time when the clocks change.
+- **Showing the answers.** That's the words and figures on a card, including "met" and "missed", and the
+  summary, the cautions, the chart, the minutes in Timelines, and all that's copied, printed or saved.
 
-Most of what's only tested is checked against a model, in site/src/model.tests, that shares no code
-with the page and ticks through every minute. It's given drawn nights, typed out as text, with three
-customers, their hours, closed days and targets, and five incidents with priorities, pauses and moves.
-Over half the pauses have an end, some priorities have their own hours, and half the customers their
-own zone. Most nights are near a real change of the clocks.
+What follows is proved, except where it says "only tested".
+
+- **Paused minutes, and minutes outside service hours, never count.** The time used is exactly the
+  minutes in which the clock was running and the customer was in service, even if their hours pass
+  midnight. The deadline is the end of the minute that uses up the target. A clock runs or stops as the
+  notes up to each minute say, and never runs while its incident is waiting or fixed.
+- **A minute counts only within the hours of its own priority, by the customer's clock.** The priority is
+  the last one noted by that minute. If it has no hours of its own, the ordinary hours and closed days
+  apply, and a customer with no zone goes by the device's. A coming deadline goes by the card's priority.
+- **Changing only the priority never changes the time used before that note.** That's so whether you edit
+  a note's priority or add a note that names nobody, as long as the clock has a target before and after.
+- **The notes say when an incident is fixed or waiting.** It's fixed from a "fixed" until an "opened" or
+  "reopened". An open one is waiting from a pause until it's resumed, fixed or reopened, or its latest
+  pause ends. The response clock stops at the first "responded" or "fixed".
+- **A pause ends at its stated time.** The clocks stay paused until then, unless a note ends the wait
+  sooner or pauses them afresh. Once the end has come they run again, but it never reopens an incident
+  or restarts a response that's been made. If no note gives an end, only status words move the clocks.
+  The end is always after its note. That it's the *first* such time is proved only in a zone whose
+  clocks never change, so not in London. That New night keeps the same end is only tested.
+- **Each clock has its customer's target.** Each target that applies has one clock. It's the target for
+  the latest priority, or else the one for any priority. A response that's been made keeps the target
+  that it had then (if it had none, see "Where the brief was silent").
+- **A late note takes its place by its stated time, across midnight too.** An incident has all of its own
+  notes and no others, in order of time, and its clocks start at the earliest. A morning time with no
+  day comes after every evening time.
+- **Every incident is in the handover exactly once,** from the time of its first note. It's open unless
+  it's fixed, and a fixed one is to check unless its latest note is a fix. Every other line that isn't
+  blank is listed as not counted, or among the other notes.
+- **An incident that may be back isn't lost.** If any note has followed its last fix by the handover's
+  minute, it isn't listed as fixed. One that's to check has a statement for each such note, its clocks
+  stay stopped, and it's never picked for a notice.
+- **Deadlines are warned of.** An open incident is overdue just when a running or paused clock has used
+  up its target. Failing that, it's due soon just when a running clock will do so within the warning
+  time. So a paused incident is never due soon, even if its pause is about to end. Any other is on
+  track if it has a deadline, paused if a clock is paused, and otherwise has no clock. Its headline is
+  about the clock that runs out first.
+- **An incident gets a notice when time makes it due soon or overdue.** Picking those incidents is
+  proved, and so is that the night counts as under way from its first incident until noon. Showing the
+  notice is only tested. One that's made urgent by a new or edited note gets no notice for that.
+- **The most urgent come first.** The order is overdue, due soon, no clock, on track and paused. Within
+  each it's by deadline, or for paused ones by the least time left. A response that was made late
+  doesn't move an incident up, since that clock has stopped. The order of ties, and of those that are
+  fixed or to check, is only tested.
+- **Each statement is linked to its note.** It has the line number of one of its own incident's notes. It
+  quotes that note, or says that it opened the incident, or that it has no words or description. Every
+  note with a status word that counts gets a statement, and "Next" is the latest next step. A statement
+  can leave out part of its note, and a card doesn't show every remark.
+- **Open incidents, and those to check, are carried over.** New night picks all their notes, once each
+  and in order. It also picks any incident with a note still to come, and the lines that lack a time, or
+  have a status word and no tag. It leaves the other fixed incidents behind. Giving the lines their
+  dates is only tested, and so is that each incident then has the same customer and time used. Lines
+  under "Other notes" are no part of this rule, and are cleared.
+- **Naming another customer doesn't take an incident over.** The latest move holds. With none, the
+  incident is the first named customer's, unless an @name that's no customer's comes earlier. After
+  that, no note with a later time changes its customer except a move. That a name in passing leaves its
+  clocks and its place alone is only tested.
+- **Hours that are refused never give a deadline.** An entry with no hours, or in which a mistake is
+  found, is pointed out, and its incidents have no clock. No two customers share a short name. Two spans
+  for one weekday in the same set of hours are found to overlap just when they share a minute. Finding
+  the other mistakes is only tested.
+- **A qualified "fixed" doesn't close an incident.** No word counts as a fix if an ordinary word follows
+  it in its clause, and "opened" never counts after a fix in the same note. But where a clause ends is
+  only tested, including that it goes on past a bracket or a quote. So is which words are ordinary, that
+  "not fixed" doesn't count, and that a plain "fixed" does.
+
+No rule above rests on a check at run time, but no proof says that the page can't panic. An index or a
+sum that the compiler couldn't prove safe is checked as it runs, and panics if it's wrong.
+
+### How the rest is tested
+
+Most of it is checked against a model, in site/src/model.tests, that shares no code with the page and
+ticks through every minute. It's given random nights, typed out as text. Each has three customers, with
+their hours, closed days and targets, and five incidents with priorities, pauses and moves. Over half
+the pauses have an end, some priorities have their own hours, and half the customers their own zone.
+Most nights are near a real change of the clocks.
 
 - Each incident's customer, priority, hours, targets, time used, deadlines, standing and place must be
   the model's, and so must the end of its pause.
 - After being carried over once or twice, each must still be the model's, as if the night had never changed.
 - A few such nights are read back from the page in Chromium, in their real time zones.
 
-Everyday wording, and the cautions about it, have drawn tests of their own. The other cautions, and
-the rest of what's drawn, worded, saved, copied or printed, have example tests.
-
-No rule above rests on a check at run time. An index or a sum that the compiler couldn't prove safe
-has a guard, which panics if it fails.
+Everyday wording, and the cautions about it, have random tests of their own. The other cautions, and
+the rest of what's shown, saved, copied or printed, are tested on examples.
 
 ## Where the brief was silent
 
