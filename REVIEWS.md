@@ -105,3 +105,112 @@ These limits, which you've already accepted, still give a wrong handover with no
 only one till`, `fixed... maybe`, `DNS: resolved`, `checking. #2: fixed`, `ISP says "waiting on
 customer"`, `#1 23.40, woc`, `opened new laptop for harbour` with New Forest Vets, and a `zone EST`
 with no indent between two `hours` lines.
+
+## 9 January 2027, at ddcb427
+
+This is a second look at the same code, so the seven bugs above still stand. I went where that review
+didn't, in Chromium: the list of customers, how a note finds its incident and its customer, the field
+for new notes, and a note's editor. I also tried the clock passing the handover and noon, New night at
+different hours, notices, a phone's width, and printing to PDF.
+
+5,000 jumbled lists of customers and 5,000 jumbled drafts gave no panic. With 1,000 customers, 1,000
+notes on one incident or a note of 5,000 words, loading and each key took under a second. I too found
+no fault in the clocks' sums or the order.
+
+The night, Harbour Dental and the two notes are as above, unless a case says otherwise.
+
+### Bugs, worst first
+
+**1. A tag after "next:" or "todo" isn't seen, so an incident that's back stays fixed.**
+
+- Input: `23:00 #1 fixed` and `06:30 next: call Sam, #1 is down again`.
+- Right: #1 is to check and is carried over, as it is without the `next:`. README.md says that a tag
+  with # can come later in the note, and that even a next step makes an incident one to check.
+- Seen: "Nothing is open." and "Fixed, within target", with no caution. The line is under "Other
+  notes", and New night drops all four. While #1 is open, `06:30 todo #1 chase the ISP` and `06:30
+  next: chase the ISP about #1` give its card no "Next" line, and New night drops them too.
+
+**2. A mistaken line after a blank line leaves its customer with a wrong deadline.**
+
+- Input: this entry, in place of Harbour Dental's.
+
+      Harbour Dental
+        hours Mon-Fri 08:00-18:00
+        respond 1h fix 8h
+
+        P1/P2 hours 24/7
+        P1 respond 30m fix 4h
+
+- Right: "No clock", as it is without the blank line. README.md says that a mistake gives all the
+  customer's incidents that. The blank line itself is allowed: with `P1 hours`, it's "Fix overdue by 5h".
+- Seen: on track, "Fix due Fri 16:00", with no warning in the handover. The sound P1 targets are
+  ignored too. Customers says only "P1/P2 hours 24/7 needs a line such as: hours 24/7". A `P0 hours
+  24/7` or a `timezone Australia/Sydney` after a blank line also leaves a deadline.
+
+**3. A customer's full name can give the incident to another customer.**
+
+- Input: add `Harbour Vets @vets`, with `hours 24/7` and `respond 30m fix 4h`. The first note is `22:00
+  #1 opened Harbour Vets P2 Server down`.
+- Right: it's Harbour Vets', and overdue by 5h, as it is with just `Vets`. At the least it needs a
+  caution. README.md says that an incident belongs to the first customer that its notes name.
+- Seen: it's Harbour Dental's, and on track, "Fix due Fri 16:00", with no caution.
+
+**4. After a mistyped @name within a clause, a customer named in passing takes the incident.**
+
+- Input: add `Northgate Logistics`, with `hours 24/7` and `respond 30m fix 4h`. The first note is `22:00
+  #1 opened P2 VPN down at @nortgate, same as harbour`.
+- Right: "No clock", as it is for `opened @nortgate P2`. README.md says that a bare name isn't taken
+  after an @name that's no customer's. Spelled correctly, it's Northgate's, and overdue by 5h.
+- Seen: it's Harbour Dental's, and on track, "Fix due Fri 16:00", with no caution. The same happens
+  when `same as harbour last week` is a later note.
+
+**5. Delete can remove the wrong note.**
+
+- Input: add `22:20 #1 typo`, `22:30 #1 woc` and `23:00 #1 customer replied`. Edit note 3 and clear its
+  text. With its editor still open, click once on Delete for note 4.
+- Right: the cleared note goes, and so does the `woc`, or else the click does nothing more.
+- Seen: the cleared note and `customer replied` go, and the `woc` stays. The overdue P1 becomes "Fix
+  clock paused, 3h 30m left", with no message.
+
+**6. A customer whose name begins with "Fix" or "Response" stops the clocks of the one above.**
+
+- Input: at the end of Harbour Dental's last line, press Enter twice and type `Fix Auto`, then `hours
+  24/7` and `respond 1h fix 8h`. The field indents each of these lines by itself.
+- Right: a second customer, as `Kestrel Hotels` is when it's typed that way. #1 is still overdue.
+- Seen: there are no customers, and #1 has "No clock". The messages are about targets and overlapping
+  hours, and not the name. So it is for `Response Logistics`, and for `P3 Charity @charity` even with
+  no indent.
+
+**7. A note with no time is refused if an address and port follow its tag.**
+
+- Input: type `#1 10.0.0.5:443 is refusing` as a new note.
+- Right: it gets the present, as README.md says of a note with no time.
+- Seen: "Not added, since its time can't be read."
+
+**8. A long link is cut off in the printed notes.**
+
+- Input: a note with a link that has about 140 characters before its `?`, printed on A4.
+- Right: the link wraps, as it does in the list of notes.
+- Seen: under "The notes as typed", it runs off the right edge, and the end of that line is lost.
+
+### For the owner to decide
+
+I saw each of these. They follow today's rules, and none gets a caution unless it says so.
+
+- **Should a # in the middle of a sentence be a tag?** `23:00 nightly backup job #1 rerun, resolved` and
+  `23:00 SQL01 disk #1 replaced, fixed` each close the overdue P1, though they aren't about it.
+- **Should a time further along a note get a caution?** After a `woc` at 22:30, `#1 customer replied at
+  23:40` is typed at 03:00 and stamped 03:00. The P1 is then on track for 06:30, when it's due at 03:10.
+- **Should "till" be read as "until"?** `22:30 #1 woc till 02:00` is paused for good.
+- **Should a vendor's priority count?** `23:00 #1 opened a P2 ticket with Microsoft` turns the overdue
+  P1 into a P2 that's on track. Its only caution is that #1 was open already.
+- **Should an @name in passing beat a bare name before it?** `opened harbour P1 Server down, same as
+  @northgate last week` is Northgate's.
+- **Should a line with a customer and a priority, but no tag, be listed as not counted?** `23:00
+  @harbour P1 tills are down` is only under "Other notes", which New night clears.
+- **Should a note with a time be cautioned once its night is over?** If New night is forgotten, `23:00
+  #1 fixed` on Friday evening goes to Thursday, and it's "Fixed, within target". The only sign is the
+  banner that says the night has ended.
+- **Should a dated reminder move the handover?** With `2027-01-20 22:00 planned firewall upgrade`, the
+  handover jumps to 20 January at noon on Friday, and a P2 goes from 3h overdue to 89h. New night
+  drops that reminder, even while it's listed as "Not counted yet".
