@@ -1,0 +1,42 @@
+// Notes with a next step, read back from the page. The device is in London, and it's 07:00 after
+// the night of Thursday, January 7, 2027.
+import test_tabs { BrowserTab, css }
+import ./contracts { card, open_night, server_down }
+import ./helpers { notes, open_tags }
+
+with test_tabs
+
+const overdue = "Fix overdue by 5h, ran out 02:00"
+
+fn next_steps(tab: BrowserTab) -> List<Text> { tab.texts(css(".next-step .statement")) }
+
+fn count_carried_over(tab: BrowserTab) -> Int {
+  tab.click("New night")
+  tab.click("Start")
+  notes(tab).size
+}
+
+test "a next step that says a fixed incident is back makes it one to check" {
+  tab = open_night("{server_down("P1")}\n23:00 #1 fixed\n06:30 next: call Sam, #1 is down again")
+  expect tab.texts(css(".sheet h2, .sheet .tag"))
+    == ["Nothing is open. 1 to check.", "To check", "#1"]
+  expect tab.texts(css(".gauge .used")) == ["10m of 30m", "1h of 4h"]
+  expect not tab.is_visible("Other notes") and count_carried_over(tab) == 4
+}
+
+test "a next step that has the tag is on its incident's card, and is carried over" {
+  (typed, step) = each(
+    ("todo #1 chase the ISP", "Chase the ISP"),
+    ("next: chase the ISP about #1", "Chase the ISP about #1"),
+    ("#1 next: compare with #2", "Compare with #2"),
+  )
+  tab = open_night("{server_down("P1")}\n06:30 {typed}")
+  expect open_tags(tab) == ["#1"] and card(tab)[0] == overdue and next_steps(tab) == [step]
+  expect count_carried_over(tab) == 3
+}
+
+test "a next step with no tag is among the other notes" {
+  tab = open_night("{server_down("P1")}\n06:30 next: reboot DC-01")
+  expect tab.is_visible("Other notes") and next_steps(tab).is_empty()
+  expect count_carried_over(tab) == 2
+}
