@@ -7,7 +7,8 @@ import ../rules/owner { outsiders_at }
 import ../rules/steps { Minute }
 import ../rules/zone { Zone }
 import ./shorthand {
-  Role, is_bare_name, is_name_of, passed_over, read_priority, read_tag, roles_of, until_after,
+  Role, is_bare_name, is_name_of, marked_tag, passed_over, read_priority, read_tag, roles_of,
+  until_after,
 }
 import ./stamp { Stamp, read_stamp }
 import ./words { Word, tidy, words_of }
@@ -108,6 +109,13 @@ pub fn read_line(
 ) -> Line {
   claim result.number == number and result.text == text
   claim if result.meaning is :note(note) { note.line == number }
+
+  // A line with a # or INC tag anywhere after its time belongs to an incident.
+  claim if find_stamp(words_of(text), night) is some((lead, stamp)) {
+    every word in words_of(text)[lead + stamp.size..] {
+      marked_tag(word, handles) is none or result.meaning is :note(_)
+    }
+  }
 
   words = words_of(text)
   (lead, stamp) = find_stamp(words, night) else {

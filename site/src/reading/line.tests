@@ -94,6 +94,24 @@ test "letters and digits are a tag only with a hyphen, a # or INC" (letters: Let
   expect line_of("22:00 rebooted {word}").note()?.tag == if is_marked { as_first } else { none }
 }
 
+const wording: List<Text> = [
+  "next:", "todo", "next -", "rang Sam", "rang Sam,", "fixed,", "waiting on", "woc until 02:00,",
+  "@acme", "@sam", "P1", "(again)", "#8", "INC-9",
+]
+
+type Choices = List<u8> where it.size <= 4
+
+fn worded(choices: Choices) -> List<Text> { choices.map(n => wording[Int(n) % wording.size]) }
+
+test "a note is on its first # or INC tag, whatever comes before it" (
+  earlier: Choices,
+  later: Choices,
+) {
+  parts = worded(earlier) + [Text(each("#7", "INC-7"))] + worded(later)
+  first = parts.first_where(part => part.starts_with("#") or part.starts_with("INC"))
+  expect line_of("22:00 {parts.join(" ")}").note()?.tag == first
+}
+
 // The first night begins on a Thursday, and these are minutes from its start.
 test "a pause ends at the first such time after its note" {
   pause = each("waiting on customer", "woc", "waiting for @acme", "on hold", "ack, now paused")

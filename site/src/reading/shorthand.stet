@@ -67,6 +67,11 @@ pub fn read_tag(key: Str) -> Text? {
   if name != key and not name.is_empty() { key.upper_ascii() } else { none }
 }
 
+// A tag that begins with # or INC can stand anywhere in a note, unless it's a customer's name.
+pub fn marked_tag(word: Word, handles: [Text]) -> Text? {
+  if is_marked_as_tag(word.key) and not handles.has(word.key) { read_tag(word.key) } else { none }
+}
+
 fn is_marked_as_tag(key: Str) -> Bool { key.starts_with("#") or key.starts_with("inc") }
 
 fn split_letters(name: Str) -> (Str, Str) {
