@@ -131,7 +131,7 @@ and a status word that counts. So a colleague's @name is ordinary, and so are th
 - **A first word of letters and digits is a tag only if it has a hyphen,** as `TKT-55` does. So `SQL01
   rebooted` is among the other notes, and `TKT55 opened` is listed as not counted. So is `SQL01 23:00
   rebooted`, since only a tag may come before the time. A tag that begins with # or INC needs no hyphen,
-  and can come later in the note.
+  and can come anywhere after the time, even after "next:" or "todo". A note's first tag wins.
 - **"Fixed" and "resolved" count only when no ordinary word follows in their clause.** `new cable,
   fixed` and `fixed, renewed the certificate` close an incident. `fixed one of the three tills`, `fixed
   by a restart`, `not fixed`, `fixed?` and `fixed, still slow` don't. After a remark, a "now" or
@@ -175,6 +175,7 @@ and a status word that counts. So a colleague's @name is ordinary, and so are th
 
 So these must always hold:
 
+- A note with a # or INC tag belongs to an incident, wherever the tag stands after its time.
 - A "fixed" or "resolved" that its clause goes on to qualify never takes an incident out of the open list.
 - Mentioning another customer in passing never changes an incident's customer, clocks or place in the
   handover. After a fix, the note that has the name makes it one to check, as it would without the name.

@@ -7,8 +7,8 @@ import ../rules/owner { outsiders_at }
 import ../rules/steps { Minute }
 import ../rules/zone { Zone }
 import ./shorthand {
-  Role, is_bare_name, is_name_of, marked_tag, passed_over, read_priority, read_tag, roles_of,
-  until_after,
+  Role, has_tag, is_bare_name, is_name_of, marked_tag, passed_over, read_priority, read_tag,
+  roles_of, until_after,
 }
 import ./stamp { Stamp, read_stamp }
 import ./words { Word, tidy, words_of }
@@ -126,7 +126,14 @@ pub fn read_line(
   }
 
   var roles = roles_of(words[..lead] + words[lead + stamp.size..], handles, outsiders: outsiders)
-  for _ in 0..stamp.size { roles.insert(lead, :time) }
+  spec had_tag = has_tag(roles)
+  prove every word in words[lead + stamp.size..] { marked_tag(word, handles) is none or had_tag }
+  for _ in 0..stamp.size {
+    invariant has_tag(roles) == had_tag
+
+    roles.insert(lead, :time)
+  }
+
   meaning = meaning_of(number, stamp.at, night.zone, text, words, roles, handles)
   var cautions = cautions_for(words, roles, meaning, handles)
   if stamp.caution is some(caution) { cautions.push(caution) }
@@ -152,6 +159,7 @@ fn meaning_of(
   handles: [Text],
 ) -> Meaning {
   claim if result is :note(note) { note.line == line and note.at == at }
+  claim (result is :note(_)) == has_tag(roles)
 
   // A status word that was passed over never reaches the note, and one that counts always does.
   claim if result is :note(note) {
@@ -171,14 +179,17 @@ fn meaning_of(
       // This goes by the note's own time and not by its night, so New night doesn't move it.
       :until(end) => note.until = zone.next_showing(at, end.weekday, end.time)
       :priority(priority) => note.priority = priority
-      :next => if i + 1 < words.size { note.next_step = text_from(text, words, i + 1) }
+      :next => {
+        first = i + 1 + Int(roles.get(i + 1) is some(:tag(_)))
+        if first < words.size { note.next_step = text_from(text, words, first) }
+      }
       :plain | :time | :doubtful(_) | :customer(_) | :mention(_) => continue
     }
   }
 
   add_names(edit note, words, roles, handles)
   note.moves_to = move_in(words, roles, handles)
-  if note.tag.is_empty() { :aside(at, body) } else { :note(note) }
+  if has_tag(roles) { :note(note) } else { :aside(at, body) }
 }
 
 // A customer can be named anywhere, even in a phrase such as "waiting on @acme" or in a next step.
@@ -260,9 +271,9 @@ fn not_read_as(words: Str) -> Text {
   "This wasn't read as “{words}”. If you meant that, give it a note of its own."
 }
 
-fn caution_for(role: Role, has_tag: Bool, handles: [Text]) -> Text? {
+fn caution_for(role: Role, is_note: Bool, handles: [Text]) -> Text? {
   match role {
-    :event(_) | :doubtful(_) if not has_tag =>
+    :event(_) | :doubtful(_) if not is_note =>
       "This has no tag, such as #4812 or INC-4812, so it moves no clock."
     :doubtful(event) => not_read_as(usual_words(event))
     :customer(handle) if not handles.has(handle) => "There's no customer called @{handle}."

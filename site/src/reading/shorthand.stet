@@ -87,6 +87,7 @@ fn is_number(text: Str) -> Bool {
 // `outsiders` have no part in the note's incident, so theirs are ordinary words.
 pub fn roles_of(words: [Word], handles: [Text], outsiders: [Text] = []) -> List<Role> {
   claim result.size == words.size
+  claim every word in words { marked_tag(word, handles) is none or has_tag(result) }
 
   // No fix counts if its clause goes on to qualify it, even in brackets.
   claim every fix in 0..words.size {
@@ -114,8 +115,19 @@ pub fn roles_of(words: [Word], handles: [Text], outsiders: [Text] = []) -> List<
     }
   }
 
+  // A tag is the only shorthand that counts within a next step.
+  if not has_tag(roles) {
+    for i, word in words {
+      tag = marked_tag(word, handles) else continue
+      roles[i] = :tag(tag)
+      break
+    }
+  }
+
   roles
 }
+
+pub fn has_tag(roles: [Role]) -> Bool { roles.any(role => role is :tag(_)) }
 
 // Whether an ordinary word follows the one at `at`, before the next stop.
 fn is_qualified(at: Size, words: [Word], roles: [Role], handles: [Text]) -> Bool {
@@ -234,7 +246,7 @@ fn role_of(words: [Word], before: [Role], handles: [Text], is_clause_start: Bool
 
   // Further along a note, a word such as DC-01 is more likely a server than a tag.
   may_be_tag = before.is_empty() or is_marked_as_tag(word.key)
-  if may_be_tag and not before.any(role => role is :tag(_)) and not handles.has(word.key) {
+  if may_be_tag and not has_tag(before) and not handles.has(word.key) {
     if read_tag(word.key) is some(tag) { return :tag(tag) }
   }
 
