@@ -1,5 +1,6 @@
 // Everyday wording must not close, pause, move or mistime an incident. These tests go from typed
 // text to the words of the handover, as of 07:00 after the night of Thursday, January 7, 2027.
+import ./contracts { harbour, server_down }
 import ./example { example_shift }
 import ./logbook { Logbook }
 import ./reading/line { usual_words }
@@ -66,6 +67,39 @@ test "a bracket or a quote doesn't hide what qualifies a fix" {
     )
   )
   expect card(book) == still_overdue and cautions(book) == [(3, not_fixed)]
+}
+
+// A P1 with a fix target of 4h, which has used 30m by this note.
+fn p1_with(text: Str) -> Logbook {
+  notes = "{server_down("P1")}\n22:30 #1 {text}"
+  Logbook(Shift { ..example_shift, notes, customers: harbour }, Zone.fixed(0))
+}
+
+const p1_overdue = "Harbour Dental: Fix overdue by 5h, 9h of 4h"
+
+test "punctuation that begins a word doesn't hide what qualifies a status word" {
+  (text, caution) = each(
+    ("fixed .NET error on one of the three tills", not_fixed),
+    ("resolved >50% of the mailboxes", not_fixed),
+    ("resolved (>50% of the mailboxes)", not_fixed),
+    ("closed .ost file and retried", not_fixed),
+    ("paused .pst export", not_paused),
+  )
+  book = p1_with(text)
+  expect card(book) == p1_overdue and cautions(book) == [(3, caution)]
+}
+
+test "punctuation that has a space after it still ends a fix's clause, as any comma does" {
+  book = p1_with(
+    each(
+      "fixed. Renewed the certificate",
+      "fixed - new cable",
+      "fixed. .NET was out of date",
+      "fixed ,new cable",
+      "fixed;.NET was out of date",
+    )
+  )
+  expect card(book) == "Harbour Dental: Fixed, 30m of 4h" and cautions(book).is_empty()
 }
 
 test "a plain fix closes the incident" {
