@@ -396,6 +396,26 @@ test "brackets or quotes never change whether a note is a fix" (earlier: Parts, 
   }
 }
 
+test "punctuation at the start of a word never changes what a note does" (
+  earlier: Parts,
+  later: Parts,
+) {
+  status = each("fixed", "closed", "on hold", "waiting on customer", "reopened")
+  words = "{spelled(earlier)} {status} {spelled(later)}".words().list().map(word => Text(word))
+  (open, close) = each(("", ""), ("(", ")"))
+
+  for i, word in words {
+    var typed = copy words
+    typed[i] = "{open}{word}{close}"
+    bare = with_third(typed.join(" "))
+    for mark in [".", ">", "-", ":", "!", "|", "...", "->"] {
+      typed[i] = "{open}{mark}{word}{close}"
+      book = with_third(typed.join(" "))
+      expect figures(book) == figures(bare) and cautions(book) == cautions(bare)
+    }
+  }
+}
+
 test "a lone word counts unless an ordinary one is before it" (earlier: Parts, later: Parts) {
   (word, usual_words, standing) = each(
     ("on hold", "waiting on customer", Standing.paused),
