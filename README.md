@@ -120,9 +120,12 @@ later is the one that's typed further down. Any note will do it, even a next ste
 ## How the wording is read
 
 A status word only counts at the start of a clause. A clause ends at a comma, or at punctuation such as
-a colon, a dash or a bracket that has a space beside it. No status word counts after "next:", or inside
-a longer word such as `reopened/escalated`. One that's passed over gets a caution, in the preview and
-in the list of notes.
+a colon, a dash or a bracket that has a space beside it. But punctuation with a space before it and a
+word straight after it, as in `.NET` or `>50%`, ends no clause unless it's a comma, a semicolon, a
+bracket or a quote. So `fixed - new cable` closes an incident, and `fixed -new cable` doesn't.
+
+No status word counts after "next:", or inside a longer word such as `reopened/escalated`. One that's
+passed over gets a caution, in the preview and in the list of notes.
 
 Every word is *ordinary* except the tag, the short name of the incident's customer, a priority, "now"
 and a status word that counts. So a colleague's @name is ordinary, and so are the first two words of

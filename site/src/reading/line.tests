@@ -63,6 +63,14 @@ test "only one customer's @name, with at most a priority, is a move" {
   expect line_of("22:00 #7 {text}").note()?.moves_to is none
 }
 
+test "punctuation that ends no clause still parts a time from a pm, asks, or begins a step" {
+  expect line_of("09:00 .pm files restored #7").at() == 1440 + 540
+  expect line_of("09:00 #7 {each("woc ?not sure", "fixed ?now", "next -ping it, resolved")}")
+      .note()?.events
+      .is_empty()
+    == true
+}
+
 test "blank lines keep their numbers" {
   lines = read_lines("22:00 #1 opened\r\n\r\n  22:05\u{a0}#1 fixed\n", first_night, [])
   expect lines.map(line => line.note()?.line) == [some(1), some(3)]
@@ -170,6 +178,9 @@ test "with anything else after its until, a note is read as it would be with ano
     " until: 02:00",
     ", until 02:00",
     " (until 02:00)",
+    " -until 02:00",
+    " until >02:00",
+    " until 02:00 -ish",
   )
   read = line_of("22:30 #7 {pause}{rest}")
   other = line_of("22:30 #7 {pause}{rest.replace("until", "about")}")

@@ -184,7 +184,7 @@ fn roles_in_order(words: [Word], handles: [Text], outsiders: [Text]) -> List<Rol
 
 // The end that's given straight after a pause's last word, which is the first of these.
 pub fn until_after(from_last: [Word]) -> Until? {
-  if from_last[0].ends_clause { none } else { read_until(from_last[1..]) }
+  if from_last[0].is_punctuated { none } else { read_until(from_last[1..]) }
 }
 
 // Each fix that has an "opened" after it is qualified.
@@ -266,7 +266,7 @@ fn role_of(words: [Word], before: [Role], handles: [Text], is_clause_start: Bool
     if counts { return :priority(priority) }
   }
 
-  if word.key == "todo" or (word.key == "next" and word.ends_clause) {
+  if word.key == "todo" or (word.key == "next" and (word.ends_clause or word.is_punctuated)) {
     if is_clause_start { return :next }
   }
 
@@ -366,7 +366,7 @@ fn is_meant(phrase: Phrase, from_last: [Word], before: [Role]) -> Bool {
     word.ends_clause
   }) else 0
 
-  if from_last[clause_end].is_asked { return false }
+  if from_last[..=clause_end].any(word => word.is_asked) { return false }
   if phrase.stands_alone and clause_end > 0 { return false }
   if phrase.event != :fixed { return true }
 

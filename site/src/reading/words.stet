@@ -4,15 +4,18 @@ import unicode
 const separators = ascii_set(" \t,;")
 const punctuation = ascii_set(".:!?()[]\"-|>")
 const wrapping = ascii_set(" \t()[]\"")
+const marks = ascii_set(".:!?-|>")
 
 // `start` and `end` are offsets in the line, and `key` is the word in lower case. A word
 // `has_stop` if more than a bracket or a quote ends its clause, since a sentence can go past those.
+// It `is_punctuated` if any punctuation follows it, even some that ends no clause.
 pub data Word {
   key: Text,
   start: Size,
   end: Size,
   ends_clause: Bool,
   has_stop: Bool,
+  is_punctuated: Bool,
   is_asked: Bool,
 }
 
@@ -21,12 +24,20 @@ pub fn words_of(line: Str) -> List<Word> {
   List.filled_by(bounds.size, i => {
     (start, end) = bounds[i]
     gap = line[end..(bounds.get(i + 1)?.0 else line.size)]
+
+    // A mark between a gap's last space and the next word is that word's own, as in .NET or >50%.
+    lead = gap.bytes.find_last_where(byte => byte.is_space()) else 0
+    (trailing, leading) = (gap.bytes[..lead], gap.bytes[lead..])
+    has_stop = i == bounds.size - 1
+      or trailing.any(byte => not wrapping.has(byte))
+      or leading.any(byte => not wrapping.has(byte) and not marks.has(byte))
     Word {
       key: unicode.lower(line[start..end]),
       start,
       end,
-      ends_clause: i == bounds.size - 1 or not gap.is_blank(),
-      has_stop: i == bounds.size - 1 or not gap.bytes.all(byte => wrapping.has(byte)),
+      ends_clause: has_stop or gap.bytes.any(byte => wrapping.has(byte) and not byte.is_space()),
+      has_stop,
+      is_punctuated: not gap.is_blank(),
       is_asked: gap.has('?'),
     }
   })
@@ -62,5 +73,6 @@ expect words_of("[22:14] INC-7: Café down,fixed?").map(word => word.key)
 
 expect words_of("a b, c — d e").map(word => word.ends_clause) == [false, true, true, false, true]
 expect words_of("a (b), c [d] e").map(word => word.has_stop) == [false, true, false, false, true]
+expect words_of("a .b. >c ,d e").map(word => word.ends_clause) == [false, true, true, false, true]
 expect words_of("fixed? yes").map(word => word.is_asked) == [true, false]
 expect words_of(" - ... ").is_empty()
