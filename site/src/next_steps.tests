@@ -1,7 +1,7 @@
 // Notes with a next step, read back from the page. The device is in London, and it's 07:00 after
 // the night of Thursday, January 7, 2027.
 import test_tabs { BrowserTab, css }
-import ./contracts { card, open_night, server_down }
+import ./contracts { card, harbour, open_night, server_down }
 import ./helpers { notes, open_tags }
 
 with test_tabs
@@ -39,4 +39,19 @@ test "a next step with no tag is among the other notes" {
   tab = open_night("{server_down("P1")}\n06:30 next: reboot DC-01")
   expect tab.is_visible("Other notes") and next_steps(tab).is_empty()
   expect count_carried_over(tab) == 2
+}
+
+const next_step_recruitment = "Next Step Recruitment\n  hours 24/7\n  respond 30m fix 4h"
+
+test "a plan doesn't close the incident, even with a customer called Next" {
+  (typed, step) = each(
+    ("rebooted it next: if stable, resolved", "If stable, resolved"),
+    ("next:ping it, resolved", "Ping it, resolved"),
+    ("next: if the ping holds, resolved", "If the ping holds, resolved"),
+  )
+  customers = each(Text(harbour), "{harbour}\n\n{next_step_recruitment}")
+  tab = open_night("{server_down("P1")}\n22:30 #1 {typed}", customers: customers)
+  expect card(tab)[0] == overdue and next_steps(tab) == [step]
+  expect tab.texts(css(".log .caution"))
+    == ["This wasn't read as “fixed”. If you meant that, give it a note of its own."]
 }
