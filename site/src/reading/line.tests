@@ -120,6 +120,26 @@ test "a note is on its first # or INC tag, whatever comes before it" (
   expect line_of("22:00 {parts.join(" ")}").note()?.tag == first
 }
 
+test "whatever is round it, “next:” begins a step in which no status word counts" (
+  earlier: Choices,
+  event: Event,
+) {
+  lead = "22:00 #7 {worded(earlier).join(" ")}"
+  (label, step) = (each("next:", "NEXT:", "todo:"), "{each("", "ping it, ")}{usual_words(event)}")
+  handles: List<Text> = ["acme", each("other", "next", "todo")]
+  for opening in [" ", ", ", " (", " -", ".", ":", "/", "—", " “"] {
+    bare = read_line(1, "{lead}{opening}{label} wait", first_night, ["acme"]).note()
+    for space in ["", " "] {
+      read = read_line(1, "{lead}{opening}{label}{space}{step}", first_night, handles)
+      note = read.note() else panic("it's not a note")
+      expect note.events == bare?.events and note.next_step?.ends_with(step) == true
+      expect read.cautions.has(not_read_as(usual_words(event)))
+    }
+  }
+
+  expect read_line(1, "22:00 #7 {label} {step}", first_night, handles).note()?.mention is none
+}
+
 // The first night begins on a Thursday, and these are minutes from its start.
 test "a pause ends at the first such time after its note" {
   pause = each("waiting on customer", "woc", "waiting for @acme", "on hold", "ack, now paused")
