@@ -135,6 +135,9 @@ and a status word that counts. So a colleague's @name is ordinary, and so are th
   rebooted` is among the other notes, and `TKT55 opened` is listed as not counted. So is `SQL01 23:00
   rebooted`, since only a tag may come before the time. A tag that begins with # or INC needs no hyphen,
   and can come anywhere after the time, even after "next:" or "todo". A note's first tag wins.
+- **"next:" begins a next step wherever it stands,** with or without spaces round it, and so does
+  "todo:". Neither ever names a customer, though `@next:` does. Without its colon, "todo" begins one at
+  the start of a clause. The step runs to the end of the note.
 - **"Fixed" and "resolved" count only when no ordinary word follows in their clause.** `new cable,
   fixed` and `fixed, renewed the certificate` close an incident. `fixed one of the three tills`, `fixed
   by a restart`, `not fixed`, `fixed?` and `fixed, still slow` don't. After a remark, a "now" or
@@ -179,7 +182,7 @@ and a status word that counts. So a colleague's @name is ordinary, and so are th
 So these must always hold:
 
 - A note with a # or INC tag belongs to an incident, wherever the tag stands after its time.
-- A "fixed" or "resolved" that its clause goes on to qualify never takes an incident out of the open list.
+- Neither a fix that its clause goes on to qualify, nor anything after "next:", ever closes an incident.
 - Mentioning another customer in passing never changes an incident's customer, clocks or place in the
   handover. After a fix, the note that has the name makes it one to check, as it would without the name.
 - Hours that are refused never give a deadline.

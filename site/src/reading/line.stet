@@ -11,7 +11,7 @@ import ./shorthand {
   roles_of, until_after,
 }
 import ./stamp { Stamp, read_stamp }
-import ./words { Word, tidy, words_of }
+import ./words { Word, note_words, tidy }
 
 // An aside has a time but no tag, such as a note about the backups.
 pub type Meaning = note(Note) | aside(at: Minute, text: Text) | untimed
@@ -87,7 +87,7 @@ pub fn Line.read_among(self, incidents: [Incident], night: Night, handles: [Text
   claim result == self or if result.meaning is :note(note) { note.line == @number }
 
   note = @note() else return self
-  words = words_of(@text)
+  words = note_words(@text)
   named = handles.filter(handle => words.any(word => is_name_of(word, [handle])))
   if named.is_empty() { return self }
 
@@ -111,13 +111,13 @@ pub fn read_line(
   claim if result.meaning is :note(note) { note.line == number }
 
   // A line with a # or INC tag anywhere after its time belongs to an incident.
-  claim if find_stamp(words_of(text), night) is some((lead, stamp)) {
-    every word in words_of(text)[lead + stamp.size..] {
+  claim if find_stamp(note_words(text), night) is some((lead, stamp)) {
+    every word in note_words(text)[lead + stamp.size..] {
       marked_tag(word, handles) is none or result.meaning is :note(_)
     }
   }
 
-  words = words_of(text)
+  words = note_words(text)
   (lead, stamp) = find_stamp(words, night) else {
     caution =
       "This needs a time at its start, such as 23:40 or Thu 16:05. Until then it isn't counted."

@@ -128,7 +128,7 @@ test "whatever is round it, “next:” begins a step in which no status word co
   (label, step) = (each("next:", "NEXT:", "todo:"), "{each("", "ping it, ")}{usual_words(event)}")
   handles: List<Text> = ["acme", each("other", "next", "todo")]
   for opening in [" ", ", ", " (", " -", ".", ":", "/", "—", " “"] {
-    bare = read_line(1, "{lead}{opening}{label} wait", first_night, ["acme"]).note()
+    bare = read_line(1, "{lead}{opening}{label} wait", first_night, handles).note()
     for space in ["", " "] {
       read = read_line(1, "{lead}{opening}{label}{space}{step}", first_night, handles)
       note = read.note() else panic("it's not a note")
@@ -138,6 +138,33 @@ test "whatever is round it, “next:” begins a step in which no status word co
   }
 
   expect read_line(1, "22:00 #7 {label} {step}", first_night, handles).note()?.mention is none
+}
+
+test "a “next:” that's run into a status word doesn't end its clause" {
+  read = line_of("22:00 #7 fixed{each(".", "-", " ", " -")}next: the other two")
+  expect read.note()?.events.is_empty() == true and read.cautions == [not_read_as("fixed")]
+  expect read.note()?.next_step == "the other two"
+}
+
+test "a customer called Next is named by anything but “next:”" {
+  (text, is_named) = each(
+    ("opened next P1", true),
+    ("opened @next: tills down", true),
+    ("waiting on next: ring them", false),
+    ("next: ring them, next: wait", false),
+  )
+  expect read_line(1, "22:00 #7 {text}", first_night, ["next"]).note()?.has_name() == is_named
+}
+
+test "another customer's name doesn't hide a step that has no colon" {
+  notes = "22:00 #7 opened @acme\n22:30 #7 {each("todo", "next -")} if stable, resolved"
+  note = read_lines(notes, first_night, ["acme", "next", "todo"])[1].note()
+  expect note?.events.is_empty() == true and note?.next_step == "if stable, resolved"
+}
+
+test "a tag counts straight after “next:”" {
+  note = line_of("22:00 {each("next", "todo")}:#7 chase the ISP").note()
+  expect note?.tag == "#7" and note?.next_step == "chase the ISP"
 }
 
 // The first night begins on a Thursday, and these are minutes from its start.

@@ -145,16 +145,17 @@ fn roles_in_order(words: [Word], handles: [Text], outsiders: [Text]) -> List<Rol
 
   // A fix has to follow a stop, or "not (yet) fixed" would count.
   var roles = List<Role>(), is_clause_start = true, follows_stop = true
-  while roles.size < words.size and not roles.has(:next) {
+  step = words.find_where(word => word.begins_step()) else words.size
+  while roles.size < step and not roles.has(:next) {
     invariant roles.size <= words.size and opens_after_no_fix(words, roles, handles)
 
-    rest = words[roles.size..]
+    rest = words[roles.size..step]
     if phrase_at(rest, handles) is some(phrase) {
       size = phrase.size()
       until = if phrase.event == :waiting { until_after(rest[size - 1..]) } else { none }
       counts = (if phrase.event == :fixed { follows_stop } else { is_clause_start })
         and not rest[..size].any(word => is_name_of(word, outsiders))
-        and is_meant(phrase, rest[size + (until?.size else 0) - 1..], roles)
+        and is_meant(phrase, words[roles.size + size + (until?.size else 0) - 1..], roles)
         and not (phrase.stands_alone and has_ordinary_word(words, roles, handles))
         and not (phrase.event == :opened and has_fix(words[..roles.size], roles, handles))
       roles.grow_by(size, if counts { :event(phrase.event) } else { :doubtful(phrase.event) })
@@ -162,7 +163,7 @@ fn roles_in_order(words: [Word], handles: [Text], outsiders: [Text]) -> List<Rol
       if not counts or until is not none { (is_clause_start, follows_stop) = (false, false) }
     } else {
       role = if is_name_of(rest[0], outsiders) {
-        Role.plain
+        plain_or_next(rest[0], is_clause_start)
       } else {
         role_of(words, roles, handles, is_clause_start)
       }
@@ -178,6 +179,7 @@ fn roles_in_order(words: [Word], handles: [Text], outsiders: [Text]) -> List<Rol
     if words[roles.size - 1].has_stop { follows_stop = true }
   }
 
+  if step < words.size and not roles.has(:next) { roles.push(:next) }
   roles.grow_by(words.size - roles.size, :plain)
   roles
 }
@@ -266,11 +268,13 @@ fn role_of(words: [Word], before: [Role], handles: [Text], is_clause_start: Bool
     if counts { return :priority(priority) }
   }
 
-  if word.key == "todo" or (word.key == "next" and (word.ends_clause or word.is_punctuated)) {
-    if is_clause_start { return :next }
-  }
+  plain_or_next(word, is_clause_start)
+}
 
-  :plain
+// Without its colon, as in "todo call Sam" or "next - call Sam", a step has to begin a clause.
+fn plain_or_next(word: Word, is_clause_start: Bool) -> Role {
+  is_next = word.key == "next" and (word.ends_clause or word.is_punctuated)
+  if is_clause_start and (is_next or word.key == "todo") { :next } else { :plain }
 }
 
 // The words that begin "now fixed" or "raised to P1" don't end a clause's shorthand.

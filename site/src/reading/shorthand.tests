@@ -1,6 +1,6 @@
-import ./words { words_of }
+import ./words { note_words }
 
-fn roles(text: Str) -> List<Role> { roles_of(words_of(text), ["acme"]) }
+fn roles(text: Str) -> List<Role> { roles_of(note_words(text), ["acme"]) }
 
 fn events(text: Str) -> List<Event> {
   var found = List<Event>()

@@ -81,7 +81,8 @@ pub view Guide() {
     <p>
       <b>"Fixed"</b> " and " <b>"resolved"</b>
       " count only when no ordinary word follows in their clause. So write “fixed, restarted it”, "
-      "and not “fixed by a restart” or “fixed (restarted it)”."
+      "and not “fixed by a restart” or “fixed (restarted it)”. Punctuation that begins a word, as "
+      "in “.NET” or “>50%”, ends no clause."
     </p>
     <p>
       <b>"Opened"</b>
@@ -91,6 +92,10 @@ pub view Guide() {
       <b>"On hold"</b> ", " <b>"paused"</b> " and " <b>"closed"</b>
       " count only as a whole clause, with no ordinary word before them in the note. So “on hold, "
       "site is locked” pauses the clocks, and “called ISP, on hold” doesn't."
+    </p>
+    <p>
+      <b>"Next:"</b>
+      " begins a next step wherever it stands. A tag counts after it, but a status word doesn't."
     </p>
     <h2>"A pause with an end"</h2>
     <p>

@@ -34,6 +34,7 @@ test "the Shorthand tab gives the rules for everyday wording" with test_tabs {
     "Fixed and resolved count only when no ordinary word follows in their clause.",
     "Opened is passed over after a fix in the same note",
     "On hold, paused and closed count only as a whole clause, with no ordinary word before them",
+    "Next: begins a next step wherever it stands.",
     "may have until and a time straight after them, ending the clause.",
     "Write it as 02:00, 2am, 2:30 pm or Mon 08:00.",
     "A fixed incident is listed under To check when its latest note, by stated time, has no fix",
