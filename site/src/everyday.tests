@@ -152,6 +152,31 @@ test "a plain pause stops the clock" {
   expect cautions(book).is_empty()
 }
 
+test "waiting on a vendor or a machine doesn't pause the clocks" {
+  book = p1_with(
+    each(
+      "waiting for customer service at BT to call back",
+      "waiting for the client PC to reboot",
+      "waiting on user sync to finish",
+    )
+  )
+  expect card(book) == p1_overdue and cautions(book) == [(3, not_paused)]
+}
+
+test "waiting on the customer for something does" {
+  book = p1_with(
+    each(
+      "waiting on customer to restart the router",
+      "waiting on customer for logs",
+      "awaiting customer reply",
+      "waiting on customer, Sam has the key",
+      "waiting on Harbour Dental",
+    )
+  )
+  expect card(book) == "Harbour Dental: Fix clock paused, 30m of 4h" and cautions(book).is_empty()
+  expect verdict_of(morning(book).open[0], book.night).detail == "3h 30m left"
+}
+
 fn not_read_as(words: Str) -> Text {
   "This wasn't read as “{words}”. If you meant that, give it a note of its own."
 }
