@@ -458,6 +458,28 @@ test "a lone word counts unless an ordinary one is before it" (earlier: Parts, l
   expect is_passed_over(book, usual_words) == not counts
 }
 
+test "pause words that end in “customer” count unless the next word is ordinary" (rest: Parts) {
+  verb = each("waiting on", "waiting for the", "Awaiting")
+  gap = each(" ", ", ")
+  is_run_on = gap == " " and rest.first()?.is_ordinary == true
+
+  for noun in ["customer", "cust", "Client", "user"] {
+    book = with_third("{verb} {noun}{gap}{spelled(rest)}")
+    expect book.lines[2].note()?.events.has(:waiting) == not is_run_on
+    expect is_passed_over(book, "waiting on customer") == is_run_on
+
+    for link in ["to", "for", "about", "until", "till", "reply", "response", "Approval"] {
+      expect with_third("{verb} {noun} {link} {spelled(rest)}").lines[2].note()?.events.first()
+        == Event.waiting
+    }
+  }
+}
+
+test "“woc”, and waiting on a customer by name, count whatever word is next" (rest: Parts) {
+  words = each("woc", "waiting on Northgate", "awaiting @northgate", "woc waiting on user sync")
+  expect with_third("{words} {spelled(rest)}").lines[2].note()?.events.first() == Event.waiting
+}
+
 test "after a fix, “opened” does no more than any other verb" (between: Parts, rest: Parts) {
   lead = "{each("fixed", "closed", "new cable, resolved")}, {spelled(between)}{each(",", "")}"
   tail = "{spelled(rest)} {each("", "P1 ticket", "woc")}"
