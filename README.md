@@ -149,6 +149,10 @@ and a status word that counts. So a colleague's @name is ordinary, and so are th
   hold` doesn't, and `checked port 443: closed` doesn't close the incident. A pause's clause may also
   have its `until` and time. To any other status word those are ordinary words, so `on hold until Mon
   08:00, closed` doesn't close the incident either.
+- **Pause words that end in "customer", "cust", "client" or "user" don't count if the next word in
+  their clause is ordinary,** unless it's `to`, `for`, `about`, `until`, `till`, `reply`, `response` or
+  `approval`. So `waiting for customer service at BT` gets a caution, and `waiting on customer for logs`
+  pauses the clocks. Any word may follow `woc`, or a customer's name as in `waiting on Harbour Dental`.
 - **After a fix in the same note, "opened" is passed over.** So `fixed, opened port 443` closes an
   incident. `fixed, reopened` leaves it open, and "opened" in a later note opens it again.
 - **A priority counts at the start of a clause, or anywhere after "opened".** Only words such as
@@ -195,6 +199,9 @@ Wording can't settle everything, and these rules have limits:
 
 - `DNS: resolved`, `fixed, but only one till` and `fixed... maybe` still close an incident, and so does
   `checking. #2: fixed` on #1. `ISP says "waiting on customer"` still pauses one.
+- Only one word after "customer" is looked at. So `waiting for the client to reboot` and `waiting for
+  user response from the API` still pause the clocks when they're about a machine, and so does `waiting
+  for the client (PC)`. A real wait such as `waiting on customer confirmation` doesn't, and is cautioned.
 - An `until` further along is only a remark, so `waiting on customer for logs until 02:00` has no end.
 - A short name that's an everyday word needs no @. With a customer called New Forest Vets, `opened new
   laptop for kestrel` is theirs. Giving them a name such as `@nfv` avoids that.

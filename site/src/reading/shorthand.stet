@@ -105,13 +105,17 @@ pub fn roles_of(words: [Word], handles: [Text], outsiders: [Text] = []) -> List<
     }
   }
 
-  // This goes backward, since a fix that's passed over qualifies any before it in its clause.
+  // This goes backward, since a status word that's passed over is ordinary to those before it.
   var roles = roles_in_order(words, handles, outsiders)
   for i in reverse 0..words.size {
     invariant roles.size == words.size and opens_after_no_fix(words, roles, handles)
 
     if roles[i] == :event(:fixed) and is_qualified(i, words, roles, handles) {
       roles[i] = :doubtful(:fixed)
+    } else if roles[i] == :event(:waiting) and runs_on(i, words, roles, handles) {
+      first = words[..i].find_last_where(word => word.key is "waiting" | "awaiting")
+        else panic("a pause ends in “customer” and has no “waiting”")
+      roles[first..=i].fill(:doubtful(:waiting))
     }
   }
 
@@ -139,7 +143,16 @@ fn is_qualified(at: Size, words: [Word], roles: [Role], handles: [Text]) -> Bool
   false
 }
 
-// The roles as they're read from left to right, before any fix is found to be qualified.
+// Whether the word at `at` is a "customer" that may begin something else's name, as in "customer
+// service" or "client PC".
+fn runs_on(at: Size, words: [Word], roles: [Role], handles: [Text]) -> Bool {
+  if words[at].ends_clause or not is_customer(words[at].key) { return false }
+  next = words.get(at + 1) else return false
+  next.key is not "to" | "for" | "about" | "until" | "till" | "reply" | "response" | "approval"
+    and is_ordinary(next, roles[at + 1], handles)
+}
+
+// The roles as they're read from left to right, before the words after a fix or a pause undo it.
 fn roles_in_order(words: [Word], handles: [Text], outsiders: [Text]) -> List<Role> {
   claim result.size == words.size and opens_after_no_fix(words, result, handles)
 
@@ -298,7 +311,7 @@ fn phrase_at(words: [Word], handles: [Text]) -> Phrase? {
     for i, part in wanted {
       word = words.get(i) else return false
       if word.ends_clause and i < wanted.size - 1 { return false }
-      if word.key != part and not (part == "customer" and is_customer(word.key, handles)) {
+      if word.key != part and not (part == "customer" and stands_for_customer(word.key, handles)) {
         return false
       }
     }
@@ -336,8 +349,10 @@ pub fn passed_over(words: [Word], roles: [Role], handles: [Text]) -> List<Event>
   events
 }
 
-fn is_customer(key: Str, handles: [Text]) -> Bool {
-  key is "cust" | "client" | "user" or handles.has(key.strip_prefix("@") else key)
+fn is_customer(key: Str) -> Bool { key is "customer" | "cust" | "client" | "user" }
+
+fn stands_for_customer(key: Str, handles: [Text]) -> Bool {
+  is_customer(key) or handles.has(key.strip_prefix("@") else key)
 }
 
 // Whether a word is a customer's name without its @. In "waiting on acme" only the last word is,
@@ -357,7 +372,7 @@ pub fn is_name_of(word: Word, handles: [Text]) -> Bool {
 }
 
 fn is_phrase_word(key: Str) -> Bool {
-  is_customer(key, []) or phrases.any(phrase => phrase.words.words().list().has(key))
+  is_customer(key) or phrases.any(phrase => phrase.words.words().list().has(key))
 }
 
 // `from_last` has the last word of the phrase, or of its `until`, and all those after it. A wrong

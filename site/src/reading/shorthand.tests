@@ -79,6 +79,16 @@ test "these only look like a pause" {
   expect events("#7 {text}").is_empty()
 }
 
+test "a pause and a fix that's beside it are passed over together" {
+  text = each("fixed waiting on customer service", "waiting on customer fixed the printer")
+  expect events("#7 {text}").is_empty()
+}
+
+test "a customer's name can be one of a pause's own words" {
+  words = note_words("#7 waiting on {each("client", "user")} PC")
+  expect not roles_of(words, ["client", "waiting", "on"]).has(:event(:waiting))
+}
+
 test "a priority in passing doesn't change anything" {
   expect roles("#7 raised to P1").last() == Role.priority(1)
   expect roles(each("#7 moved the cable to P2", "#7 to be P1", "#7 not a P1", "#7 P1?")).last()

@@ -94,6 +94,12 @@ pub view Guide() {
       "site is locked” pauses the clocks, and “called ISP, on hold” doesn't."
     </p>
     <p>
+      <b>"Waiting on customer"</b>
+      ", cust, client or user doesn't count if the next word in its clause is ordinary, unless it's "
+      "to, for, about, until, till, reply, response or approval. So “waiting for customer service at "
+      "BT” doesn't pause the clocks. Any word may follow “woc” or the customer's name."
+    </p>
+    <p>
       <b>"Next:"</b>
       " begins a next step wherever it stands. A tag counts after it, but a status word doesn't."
     </p>

@@ -34,6 +34,8 @@ test "the Shorthand tab gives the rules for everyday wording" with test_tabs {
     "Fixed and resolved count only when no ordinary word follows in their clause.",
     "Opened is passed over after a fix in the same note",
     "On hold, paused and closed count only as a whole clause, with no ordinary word before them",
+    "cust, client or user doesn't count if the next word in its clause is ordinary, unless it's to,",
+    "for, about, until, till, reply, response or approval.",
     "Next: begins a next step wherever it stands.",
     "may have until and a time straight after them, ending the clause.",
     "Write it as 02:00, 2am, 2:30 pm or Mon 08:00.",
