@@ -89,6 +89,9 @@ A mistake is shown on its line, and gives all the customer's incidents "No clock
 - **With anything else after that `until`, the pause has no end,** and "on hold" or "paused" doesn't
   pause at all. The note gets a caution that shows how to write the time. That goes for `until morning`,
   `until 02:00 or so`, a date, a bare number such as `0200`, and punctuation round the `until`.
+- **Any other `until` in a pause's clause gets that caution too, and so does a `till` with a time
+  straight after it.** So `woc till 02:00` and `waiting on customer for logs until 02:00` pause with no
+  end, and say so. `waiting on customer to restart the till` isn't cautioned.
 - **Before that time the incident is listed as any paused one is,** however near its deadline will be.
   Its headline adds the end: "Fix clock paused until 02:00". One that's overdue stays overdue. From that
   minute on, the order, the notices, the chart and Timelines follow the running clocks.
@@ -202,7 +205,8 @@ Wording can't settle everything, and these rules have limits:
 - Only one word after "customer" is looked at. So `waiting for the client to reboot` and `waiting for
   user response from the API` still pause the clocks when they're about a machine, and so does `waiting
   for the client (PC)`. A real wait such as `waiting on customer confirmation` doesn't, and is cautioned.
-- An `until` further along is only a remark, so `waiting on customer for logs until 02:00` has no end.
+- `woc till morning` has no end and no caution, and nor has an `until` in a later clause, as in `woc,
+  site is shut until 08:00`.
 - A short name that's an everyday word needs no @. With a customer called New Forest Vets, `opened new
   laptop for kestrel` is theirs. Giving them a name such as `@nfv` avoids that.
 - `#1 23.40, woc` gets the present, since after a tag a bare number isn't a time. On Thursday night,

@@ -100,6 +100,27 @@ test "an end that isn't a time leaves the pause with none, and the note says how
   expect card(tab)[0] == "Fix clock paused, 3h 30m left" and cautions(tab) == [caution]
 }
 
+test "a till and a time, or an until that's further along, gives no end and is cautioned" {
+  words = each(
+    "woc till 02:00",
+    "waiting on customer till 02:00",
+    "waiting on customer for logs until 02:00",
+  )
+  tab = open_paused(words)
+  expect card(tab)[0] == "Fix clock paused, 3h 30m left"
+  expect cautions(tab).map(caution => caution.contains("Write it as “on hold until 02:00”"))
+    == [true]
+}
+
+test "a shop's till isn't cautioned, and nor is an until that's read" {
+  (words, verdict) = each(
+    ("waiting on customer to restart the till", "Fix clock paused, 3h 30m left"),
+    ("woc until 02:00", "Fix overdue by 1h 30m, ran out 05:30"),
+  )
+  tab = open_paused(words)
+  expect card(tab)[0] == verdict and cautions(tab).is_empty()
+}
+
 test "a later pause moves the end, or takes it away and says so" {
   tab = open_paused("woc until 02:00\n01:00 #1 on hold until 08:00")
   expect verdicts(tab) == ["Fix clock paused until 08:00"] and cautions(tab).is_empty()

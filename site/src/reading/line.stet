@@ -135,7 +135,7 @@ pub fn read_line(
   }
 
   meaning = meaning_of(number, stamp.at, night.zone, text, words, roles, handles)
-  var cautions = cautions_for(words, roles, meaning, handles)
+  var cautions = cautions_for(words, roles, meaning, night, handles)
   if stamp.caution is some(caution) { cautions.push(caution) }
   Line { number, text, pieces: pieces_of(text, words, roles), meaning, cautions }
 }
@@ -232,7 +232,13 @@ fn subject_of(text: Str, words: [Word], roles: [Role]) -> Text {
   rest[..end]
 }
 
-fn cautions_for(words: [Word], roles: [Role], meaning: Meaning, handles: [Text]) -> List<Text> {
+fn cautions_for(
+  words: [Word],
+  roles: [Role],
+  meaning: Meaning,
+  night: Night,
+  handles: [Text],
+) -> List<Text> {
   var found = roles.filter_map(role => caution_for(role, meaning is :note(_), handles))
   if meaning is :note(note) {
     for event in passed_over(words, roles, handles) { found.push(not_read_as(usual_words(event))) }
@@ -241,7 +247,7 @@ fn cautions_for(words: [Word], roles: [Role], meaning: Meaning, handles: [Text])
       if roles[i] is :plain and priority != note.priority { found.push(not_read_as("P{priority}")) }
     }
 
-    if has_unread_end(words, roles) { found.push(how_to_end_a_pause) }
+    if has_unread_end(words, roles, night) { found.push(how_to_end_a_pause) }
   }
 
   var cautions = List<Text>()
@@ -255,16 +261,31 @@ fn cautions_for(words: [Word], roles: [Role], meaning: Meaning, handles: [Text])
 const how_to_end_a_pause = "This “until” wasn't read. Write it as “on hold until 02:00”, with "
   + "nothing more in its clause. The time can also be 2am, 2:30 pm or Mon 08:00."
 
-// Whether the words for a pause, even passed over, are followed by an "until" that gives no end.
-fn has_unread_end(words: [Word], roles: [Role]) -> Bool {
+// Whether a pause's clause has an "until", or a "till" and a time, that gives no end. Straight
+// after the words for a pause it needn't be in their clause, and they needn't have counted.
+fn has_unread_end(words: [Word], roles: [Role], night: Night) -> Bool {
+  var is_in_pause = false
   for i in 1..words.size {
-    follows_pause = roles[i - 1] is :event(:waiting) | :doubtful(:waiting)
-    if follows_pause and words[i].key == "until" and until_after(words[i - 1..]) is none {
-      return true
+    is_in_pause = (is_in_pause or roles[i - 1] is :event(:waiting)) and not words[i - 1].ends_clause
+    is_unread = if roles[i - 1] is :event(:waiting) | :doubtful(:waiting) {
+      until_after(words[i - 1..]) is none
+    } else {
+      is_in_pause
     }
+
+    if is_unread and may_give_end(words[i..], night) { return true }
   }
 
   false
+}
+
+// Without a time, a "till" may be a shop's.
+fn may_give_end(words: [Word], night: Night) -> Bool {
+  match words[0].key {
+    "until" => true
+    "till" => not words[0].ends_clause and read_stamp(words[1..], night) is not none
+    else => false
+  }
 }
 
 fn not_read_as(words: Str) -> Text {

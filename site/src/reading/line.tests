@@ -235,6 +235,33 @@ test "with anything else after its until, a note is read as it would be with ano
   expect read.cautions == other.cautions + [Text(how_to_end_a_pause)]
 }
 
+test "an until, or a till and a time, that's in a pause's clause and gives no end is cautioned" {
+  pause = each("woc", "ack, waiting on customer", "waiting on @acme")
+  between = each("", " for logs", " to fix the till", " for .pst files")
+  (rest, is_cautioned) = each(
+    (" until morning", true),
+    (" until 02:00 or so", true),
+    (" till 02:00", true),
+    (" TILL 2 pm, site is locked", true),
+    (" till Mon 08:00 or so", true),
+    (" till 0200", true),
+    (" till 2", false),
+    (" till morning", false),
+    (" till, 02:00 is their slot", false),
+    (", shut until 08:00", false),
+    (", shut till 08:00", false),
+  )
+  read = line_of("22:30 #7 {pause}{between}{rest}")
+  expect read.note()?.events.last() == Event.waiting and read.note()?.until is none
+  expect read.cautions == List.filled(Int(is_cautioned), Text(how_to_end_a_pause))
+}
+
+test "words that don't pause are told how to give an end only if they try to straight away" {
+  not_paused = not_read_as("waiting on customer")
+  expect line_of("22:30 #7 on hold till 02:00").cautions == [not_paused, how_to_end_a_pause]
+  expect line_of("22:30 #7 paused the backup until 02:00").cautions == [not_paused]
+}
+
 test "within a note, a pause keeps its end unless something ends it first" {
   (text, end) = each(
     ("on hold until 02:00, waiting on customer for logs", some(1560)),

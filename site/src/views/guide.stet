@@ -112,7 +112,8 @@ pub view Guide() {
     <p>
       "“Customer replied” still ends the pause sooner. A later pause replaces the end with its own, "
       "or with none. Anything else after “until” gets a caution: “woc until morning” pauses with no "
-      "end, and “on hold until morning” doesn't pause."
+      "end, and “on hold until morning” doesn't pause. “Woc till 02:00” and “woc for logs until "
+      "02:00” are cautioned too, and have no end."
     </p>
     <h2>"After a fix"</h2>
     <p>
