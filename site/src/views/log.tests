@@ -1,5 +1,6 @@
 import test_tabs { css, open_tab }
-import ../helpers { add_note, notes, open_live, open_tags }
+import ../contracts { open_night, server_down }
+import ../helpers { add_note, notes, open_live, open_tags, verdicts }
 
 with test_tabs
 
@@ -30,6 +31,33 @@ test "a deleted note can be brought back, and deleted again" {
   expect notes(tab).join("\n") == two_notes
   tab.click("Redo")
   expect notes(tab) == ["02:00 #1 fixed"]
+}
+
+const pause_and_reply = "22:30 #1 woc\n23:00 #1 customer replied"
+
+test "a double click on Delete removes one note, and one Undo brings it back" {
+  tab = open_night("{server_down("P1")}\n{pause_and_reply}")
+  tab.double_click("Delete note 3")
+  expect notes(tab).join("\n") == "{server_down("P1")}\n23:00 #1 customer replied"
+  expect verdicts(tab) == ["Fix overdue by 5h"]
+
+  tab.click("Undo")
+  expect notes(tab).size == 4 and verdicts(tab) == ["Fix overdue by 4h 30m"]
+}
+
+test "separate clicks on Delete remove a note each" {
+  tab = open_night("{server_down("P1")}\n{pause_and_reply}")
+  tab.click("Delete note 3")
+  tab.click("Delete note 3")
+  expect notes(tab).join("\n") == server_down("P1")
+}
+
+test "Delete removes its own note when the click also closes a cleared one's editor" {
+  tab = open_night("{server_down("P1")}\n22:20 #1 typo\n{pause_and_reply}")
+  tab.click("Edit note 3")
+  tab.type("Text of note 3", "")
+  tab.click("Delete note 4")
+  expect notes(tab)[2..] == ["23:00 #1 customer replied"]
 }
 
 test "Undo never erases another tab's note" {
