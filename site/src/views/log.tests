@@ -1,6 +1,9 @@
-import test_tabs { css, open_tab }
+import json
+import test_tabs { BrowserTab, css, open_tab }
 import ../contracts { open_night, server_down }
-import ../helpers { add_note, notes, open_live, open_tags, verdicts }
+import ../example { example_shift }
+import ../helpers { add_note, notes, open_live, open_shift, open_tags, verdicts }
+import ../shift { Shift }
 
 with test_tabs
 
@@ -58,6 +61,45 @@ test "Delete removes its own note when the click also closes a cleared one's edi
   tab.type("Text of note 3", "")
   tab.click("Delete note 4")
   expect notes(tab)[2..] == ["23:00 #1 customer replied"]
+}
+
+const four_notes: List<Text> = ["01:00 #1 a", "02:00 #1 b", "03:00 #1 c", "04:00 #1 d"]
+
+type Gesture = click | double_click | double_tap | enter | held_enter | held_space
+
+test "however Delete is pressed, just its own note goes" {
+  tab = open_live(four_notes.join("\n"))
+  aimed = each(0, 2)
+  delete = "Delete note {aimed + 1}"
+  match each(Gesture.all) {
+    :click => tab.click(delete)
+    :double_click => tab.double_click(delete)
+    :double_tap => for _ in 0..2 { tab.tap(delete) }
+    :enter => tab.press_in(delete, "enter")
+    :held_enter => hold_key(tab, delete, "enter")
+    :held_space => hold_key(tab, delete, "space")
+  }
+
+  expect notes(tab) == four_notes.filter(text => text != four_notes[aimed])
+}
+
+fn hold_key(tab: BrowserTab, target: Str, key: Str) {
+  tab.focus(target)
+  tab.key_down(key)
+  for _ in 0..3 { tab.key_repeat(key) }
+  tab.key_up(key)
+}
+
+test "however the notes move while Delete is down, no other note goes" {
+  tab = open_shift(Shift { ..example_shift, notes: four_notes.join("\n") })
+  moved = each("123", "013", "3012").bytes.map(digit => four_notes[digit - '0'])
+  tab.hover("Delete note 3")
+  tab.pointer_down()
+
+  // This is another tab's change.
+  tab.store(:unsent, "shift", json.encode(Shift { ..example_shift, notes: moved.join("\n") }))
+  tab.pointer_up()
+  expect notes(tab) == moved.filter(text => text != four_notes[2])
 }
 
 test "Undo never erases another tab's note" {
