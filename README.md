@@ -33,6 +33,9 @@ the night. While the page is open during the night, the clocks run and each inci
 as time makes it due soon or overdue. **New night** carries over the open incidents and those to check,
 unless you clear its box, which starts cleared in the example night.
 
+**Delete** must never remove any note but the one that you aimed at, which is the one that was there as
+you pressed it. A double click, a double tap or a held key removes one note, and Undo brings it back.
+
 ## Hours for a priority, and a customer's time zone
 
     Wattle Mining

@@ -26,10 +26,14 @@ pub fn Shift.add_notes(edit self, texts: List<Text>) {
 }
 
 // Replaces the line that read `was`, or removes it if `text` is empty. Another tab may have moved
-// that line, or removed it, in which case the new text goes at the end.
+// that line, or removed it, in which case the new text goes at the end. If it has moved and another
+// reads the same, there's no telling which it is, so neither is removed.
 pub fn Shift.rewrite_note(edit self, number: Int, was: Text, text: Text) {
   var lines = @notes.lines().map(typed => tidy(typed))
-  found = if lines.get(number - 1) == was { number - 1 } else { lines.find(was) }
+  has_moved = lines.get(number - 1) != was
+  if has_moved and text.is_empty() and lines.count(typed => typed == was) > 1 { return }
+
+  found = if has_moved { lines.find(was) } else { number - 1 }
   if found is some(i) {
     if text.is_empty() { _ = lines.remove(i) } else { lines[i] = text }
   } else if not text.is_empty() {

@@ -76,14 +76,31 @@ view Row(typed: Line, on.edit) {
     <button class="ghost icon small" aria-label="Edit note {typed.number}" on.click={on.edit()}>
       <Icon name={icons.pencil}/>
     </button>
-    <button
-      class="ghost icon small"
-      aria-label="Delete note {typed.number}"
-      on.click={desk.rewrite_note(typed.number, typed.text, "")}
-    >
-      <Icon name={icons.trash_2}/>
-    </button>
+    <DeleteButton typed={typed}/>
   </div>
+}
+
+// When a note goes, the next one takes over its row and this button. So a click is for the note
+// that was here when it began, and the rest of a double click or a held key does nothing.
+view DeleteButton(typed: Line) {
+  var pressed_on: Line? = none
+
+  fn delete(click: PointerEvent) {
+    if click.click_count > 1 { return }
+    aimed = if click.click_count == 0 { typed } else { @pressed_on else typed }
+    @pressed_on = none
+    desk.rewrite_note(aimed.number, aimed.text, "")
+  }
+
+  <button
+    class="ghost icon small"
+    aria-label="Delete note {typed.number}"
+    on.pointerdown={@pressed_on = typed}
+    on.keydown={if event.repeat and event.key == "Enter" { event.prevent_default() }}
+    on.click={delete(event)}
+  >
+    <Icon name={icons.trash_2}/>
+  </button>
 }
 
 // Enter or leaving the field keeps the change, and Escape drops it.

@@ -65,22 +65,26 @@ test "Delete removes its own note when the click also closes a cleared one's edi
 
 const four_notes: List<Text> = ["01:00 #1 a", "02:00 #1 b", "03:00 #1 c", "04:00 #1 d"]
 
-type Gesture = click | double_click | double_tap | enter | held_enter | held_space
+type Gesture = click | double_click | tap | enter | held_enter | held_space
 
-test "however Delete is pressed, just its own note goes" {
+test "however Delete is pressed, just its own note goes, and one Undo brings it back" {
   tab = open_live(four_notes.join("\n"))
   aimed = each(0, 2)
   delete = "Delete note {aimed + 1}"
-  match each(Gesture.all) {
-    :click => tab.click(delete)
-    :double_click => tab.double_click(delete)
-    :double_tap => for _ in 0..2 { tab.tap(delete) }
-    :enter => tab.press_in(delete, "enter")
-    :held_enter => hold_key(tab, delete, "enter")
-    :held_space => hold_key(tab, delete, "space")
-  }
+  for gesture in Gesture.all {
+    match gesture {
+      :click => tab.click(delete)
+      :double_click => tab.double_click(delete)
+      :tap => tab.tap(delete)
+      :enter => tab.press_in(delete, "enter")
+      :held_enter => hold_key(tab, delete, "enter")
+      :held_space => hold_key(tab, delete, "space")
+    }
 
-  expect notes(tab) == four_notes.filter(text => text != four_notes[aimed])
+    expect notes(tab) == four_notes.filter(text => text != four_notes[aimed])
+    tab.click("Undo")
+    expect notes(tab) == four_notes
+  }
 }
 
 fn hold_key(tab: BrowserTab, target: Str, key: Str) {
