@@ -98,6 +98,14 @@ pub fn roles_of(words: [Word], handles: [Text], outsiders: [Text] = []) -> List<
     }
   }
 
+  // No status word counts after "next:".
+  claim has_no_planned_event(words, result)
+
+  // No pause ends in a "customer" that an ordinary word runs on from, as in "customer service".
+  claim every at in 0..words.size {
+    if result[at] == :event(:waiting) { not runs_on(at, words, result, handles) }
+  }
+
   // Nothing but "reopened" undoes a fix in its own note.
   claim every fix in 0..words.size {
     every later in fix + 1..words.size {
@@ -155,19 +163,21 @@ fn runs_on(at: Size, words: [Word], roles: [Role], handles: [Text]) -> Bool {
 // The roles as they're read from left to right, before the words after a fix or a pause undo it.
 fn roles_in_order(words: [Word], handles: [Text], outsiders: [Text]) -> List<Role> {
   claim result.size == words.size and opens_after_no_fix(words, result, handles)
+  claim has_no_planned_event(words, result)
 
   // A fix has to follow a stop, or "not (yet) fixed" would count.
   var roles = List<Role>(), is_clause_start = true, follows_stop = true
   step = words.find_where(word => word.begins_step()) else words.size
   while roles.size < step and not roles.has(:next) {
-    invariant roles.size <= words.size and opens_after_no_fix(words, roles, handles)
+    invariant roles.size <= step and opens_after_no_fix(words, roles, handles)
 
     rest = words[roles.size..step]
     if phrase_at(rest, handles) is some(phrase) {
       size = phrase.size()
+      said = rest[..size]
       until = if phrase.event == :waiting { until_after(rest[size - 1..]) } else { none }
       counts = (if phrase.event == :fixed { follows_stop } else { is_clause_start })
-        and not rest[..size].any(word => is_name_of(word, outsiders))
+        and not said.any(word => is_name_of(word, outsiders))
         and is_meant(phrase, words[roles.size + size + (until?.size else 0) - 1..], roles)
         and not (phrase.stands_alone and has_ordinary_word(words, roles, handles))
         and not (phrase.event == :opened and has_fix(words[..roles.size], roles, handles))
@@ -199,7 +209,17 @@ fn roles_in_order(words: [Word], handles: [Text], outsiders: [Text]) -> List<Rol
 
 // The end that's given straight after a pause's last word, which is the first of these.
 pub fn until_after(from_last: [Word]) -> Until? {
+  claim if result is some(end) { end.size < from_last.size }
+
   if from_last[0].is_punctuated { none } else { read_until(from_last[1..]) }
+}
+
+spec fn has_no_planned_event(words: [Word], roles: [Role]) -> Bool {
+  every step in 0..words.size {
+    every later in step..roles.size {
+      if words[step].begins_step() { roles[later] is not :event(_) }
+    }
+  }
 }
 
 // Each fix that has an "opened" after it is qualified.
