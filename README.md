@@ -143,7 +143,7 @@ and a status word that counts. So a colleague's @name is ordinary, and so are th
   and can come anywhere after the time, even after "next:" or "todo". A note's first tag wins.
 - **"next:" begins a next step wherever it stands,** with or without spaces round it, and so does
   "todo:". Neither ever names a customer, though `@next:` does. Without its colon, "todo" begins one at
-  the start of a clause. The step runs to the end of the note.
+  the start of a clause or after punctuation. The step runs to the end of the note.
 - **"Fixed" and "resolved" count only when no ordinary word follows in their clause.** `new cable,
   fixed` and `fixed, renewed the certificate` close an incident. `fixed one of the three tills`, `fixed
   by a restart`, `not fixed`, `fixed?` and `fixed, still slow` don't. After a remark, a "now" or

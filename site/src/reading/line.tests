@@ -65,10 +65,8 @@ test "only one customer's @name, with at most a priority, is a move" {
 
 test "punctuation that ends no clause still parts a time from a pm, asks, or begins a step" {
   expect line_of("09:00 .pm files restored #7").at() == 1440 + 540
-  expect line_of("09:00 #7 {each("woc ?not sure", "fixed ?now", "next -ping it, resolved")}")
-      .note()?.events
-      .is_empty()
-    == true
+  text = each("woc ?not sure", "fixed ?now", "next -ping it, resolved", "up ->todo ping, resolved")
+  expect line_of("09:00 #7 {text}").note()?.events.is_empty() == true
 }
 
 test "blank lines keep their numbers" {

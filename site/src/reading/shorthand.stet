@@ -186,7 +186,7 @@ fn roles_in_order(words: [Word], handles: [Text], outsiders: [Text]) -> List<Rol
       if not counts or until is not none { (is_clause_start, follows_stop) = (false, false) }
     } else {
       role = if is_name_of(rest[0], outsiders) {
-        plain_or_next(rest[0], is_clause_start)
+        plain_or_next(words, roles.size, is_clause_start)
       } else {
         role_of(words, roles, handles, is_clause_start)
       }
@@ -301,13 +301,16 @@ fn role_of(words: [Word], before: [Role], handles: [Text], is_clause_start: Bool
     if counts { return :priority(priority) }
   }
 
-  plain_or_next(word, is_clause_start)
+  plain_or_next(words, before.size, is_clause_start)
 }
 
-// Without its colon, as in "todo call Sam" or "next - call Sam", a step has to begin a clause.
-fn plain_or_next(word: Word, is_clause_start: Bool) -> Role {
+// Without its colon, as in "todo call Sam" or "next - call Sam", a step has to begin a clause or
+// follow punctuation.
+fn plain_or_next(words: [Word], at: Size, is_clause_start: Bool) -> Role {
+  word = words[at]
   is_next = word.key == "next" and (word.ends_clause or word.is_punctuated)
-  if is_clause_start and (is_next or word.key == "todo") { :next } else { :plain }
+  is_placed = is_clause_start or (at > 0 and words[at - 1].is_punctuated)
+  if is_placed and (is_next or word.key == "todo") { :next } else { :plain }
 }
 
 // The words that begin "now fixed" or "raised to P1" don't end a clause's shorthand.
