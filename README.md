@@ -21,7 +21,8 @@ The first visit shows an example night. Choose **Start your own**, and type your
       P1 respond 30m fix 4h
 
 Then add **Notes**, in any order. One with no time gets the present, or in the example night the
-minute that's showing. **Shorthand** has all the words.
+minute that's showing. **Shorthand** has all the words. The rules below have their exceptions, which
+are under [Limits](#limits).
 
     22:14 INC-4812 opened @harbour P1 X-ray viewer won't load
     22:21 INC-4812 responded, waiting on customer for a screenshot
@@ -70,7 +71,8 @@ you pressed it. A double click, a double tap or a held key removes one note, and
 - **A card gives the hours that apply at the handover's minute,** and so does the copied text. It adds
   the priority if they're its own, and the zone as typed: `Hours: 24/7 (P1, Australia/Sydney)`.
 
-A mistake is shown on its line, and gives all the customer's incidents "No clock". These must always hold:
+A mistake is shown on its line, and gives all the customer's incidents "No clock", unless it follows a
+blank line and is taken for a name (see Limits). These must always hold:
 
 - A minute counts only if, by the customer's own clock, it's within the hours of the priority that the
   incident had then.
@@ -91,7 +93,8 @@ A mistake is shown on its line, and gives all the customer's incidents "No clock
   clocks skip is read as an hour on, as a note's own time is.
 - **With anything else after that `until`, the pause has no end,** and "on hold" or "paused" doesn't
   pause at all. The note gets a caution that shows how to write the time. That goes for `until morning`,
-  `until 02:00 or so`, a date, a bare number such as `0200`, and punctuation round the `until`.
+  `until 02:00 or so`, a date, a bare number such as `0200`, and punctuation round the `until`. But the
+  last dot of `a.m.` or `p.m.` ends the clause (see Limits).
 - **Any other `until` in a pause's clause gets that caution too, and so does a `till` with a time
   straight after it.** So `woc till 02:00` and `waiting on customer for logs until 02:00` pause with no
   end, and say so. `waiting on customer to restart the till` isn't cautioned.
@@ -165,6 +168,7 @@ and a status word that counts. So a colleague's @name is ordinary, and so are th
   `raised to P1` replace one in the same note. Any other, as in `upgraded to P1`, gets a caution.
 - **An incident belongs to the first customer that its notes name,** by stated time, even one whose
   entry has a mistake. Within a note the first customer's @name wins, or else the first bare name.
+  Only a short name is looked for, and not a full one.
 - **A later note moves it only if it has nothing but its time, the tag, one customer's @name and
   perhaps a priority,** as in `23:00 #1 @harbour`, with no question mark. The latest such note holds,
   for all the time used. Any other note with a different customer's @name gets a caution that says who
@@ -173,8 +177,8 @@ and a status word that counts. So a colleague's @name is ordinary, and so are th
 - **Another customer's name is an ordinary word.** On Northgate's incident, `harbour fixed`, `waiting on
   @harbour` and `@harbour P1 was the same` change nothing.
 - **An @name that's no customer's** never takes an incident, and at the start of a clause it gets a
-  caution. It may be a slip for a customer, so a bare name that comes after it isn't taken instead.
-  Both `opened @nortgate, same as harbour` and `@sam opened kestrel` have "No clock".
+  caution. There it may be a slip for a customer, so a bare name that comes after it isn't taken
+  instead. Both `opened @nortgate, same as harbour` and `@sam opened kestrel` have "No clock".
 - **A span of hours is a mistake if either time has a one-digit hour without am or pm,** unless the
   other is written with an hour from 13 to 24. So `9:00-5:00` is refused, and the customer's incidents
   show "No clock" until it's `09:00-17:00` or `9am-5pm`. `9:00-17:00` and `22:00-6:00` are fine. In a
@@ -185,9 +189,9 @@ and a status word that counts. So a colleague's @name is ordinary, and so are th
   A span that runs past midnight may overlap the next day's. `Mon-Fri, Wed 08:00-18:00` is only one span.
 - **A range of weekdays is written `Mon-Fri`, and closed days are listed one by one.** `Mon -> Fri` and
   `closed 2027-12-24 - 2027-12-28` are mistakes, and so is a target of `.5h`.
-- **An am or pm straight after a note's time is part of it,** as in `10:14 pm` or `10:14 p.m.`, unless
-  punctuation comes between. So `09:00, PM called` is at nine in the morning. The page adds that comma
-  when it writes a time before such a word.
+- **An am or pm straight after a note's time is part of it,** as in `10:14 pm` or `10:14 p.m.`, if the hour
+  is from 1 to 12 and no punctuation comes between. So `09:00, PM called` is at nine in the morning. The
+  page adds that comma when it writes a time before such a word.
 
 So these must always hold:
 
@@ -201,10 +205,14 @@ So these must always hold:
 - Every incident appears in the handover exactly once: open, to check or fixed.
 - Being to check never changes an incident's time used.
 
-Wording can't settle everything, and these rules have limits:
+## Limits
+
+Wording can't settle everything:
 
 - `DNS: resolved`, `fixed, but only one till` and `fixed... maybe` still close an incident, and so does
   `checking. #2: fixed` on #1. `ISP says "waiting on customer"` still pauses one.
+- A tag in a next step takes the whole note, so `backup rerun, resolved. next: look at #1` closes #1.
+  A tag that's run into other text, as in `re:#1` or `'#1'`, isn't one, and nor is a customer's short name.
 - Only one word after "customer" is looked at. So `waiting for the client to reboot` and `waiting for
   user response from the API` still pause the clocks when they're about a machine, and so does `waiting
   for the client (PC)`. A real wait such as `waiting on customer confirmation` doesn't, and is cautioned.
@@ -218,18 +226,42 @@ Wording can't settle everything, and these rules have limits:
 - With no indent, a mistaken `zone EST` between two `hours` lines is read as a new customer.
 - `09:00-05:00` still runs overnight, and `00:00-00:00` is all day.
 
+These are bugs that the reviews in REVIEWS.md found, and that remain. The first four can give a wrong
+deadline with no warning in the handover.
+
+- **A mistaken line after a blank line in a customer's entry can be read as a new customer.** After a
+  blank line, `P1/P2 hours 24/7`, `P0 hours 24/7` or `timezone Australia/Sydney` cuts the entry short.
+  The customer keeps a clock from the lines above, and only Customers says that anything is wrong.
+- **A full name can give an incident to another customer.** With Harbour Dental and `Harbour Vets @vets`,
+  `opened Harbour Vets P2` is Harbour Dental's. Write `@vets`.
+- **A mistyped @name within a clause is only an ordinary word.** So `VPN down at @nortgate, same as
+  harbour` is Harbour Dental's.
+- **What follows `a.m.` or `p.m.` isn't part of a pause's end.** `woc until 2 a.m. Monday` ends at the
+  first 02:00, with no caution, and so does `until 2 a.m. or so`. Write `until Mon 2am`.
+- **A customer's name that begins like a target can be read as one.** With an indent, `Fix Auto` or
+  `Response Logistics` becomes a mistake in the entry above, whose incidents get "No clock". So does `P3
+  Charity @charity`, even with no indent.
+- **A card can leave out what the incident is.** `Sam called, opened @harbour P1 Server down` has the
+  title "Sam called", and its statement is just "Opened as P1".
+- **`00:30 am` isn't read as one time.** The "am" is an ordinary word, so a status word in its clause is
+  passed over, with a caution.
+- **A new note with no time is refused if its first or second word looks like one,** as in `#1
+  10.0.0.5:443 is refusing`. Give it a time.
+- **A very long link is cut off** in the printed notes.
+
 ## The rules, and what's proved
 
-The proofs start from notes and customers that have already been read, and end with the handover's
-figures and lists. So for every rule below, these parts are only tested:
+Most proofs start from notes and customers that have already been read, and end with the handover's
+figures and lists. So unless a rule below says otherwise, these parts are only tested:
 
 - **Reading what's typed.** That's a note's time, tag, status words, `until`, priority and names, and a
   customer's hours, closed days, zone and targets. A note that's misread gives a wrong handover, and no
-  proof will notice. REVIEWS.md has some that are.
+  proof will notice. Some that are misread are under Limits.
 - **Asking the browser** for the time and about time zones, and finding the real minute for a typed
   time when the clocks change.
 - **Showing the answers.** That's the words and figures on a card, including "met" and "missed", and the
   summary, the cautions, the chart, the minutes in Timelines, and all that's copied, printed or saved.
+- **Changing the notes,** including that Delete removes only the one that you aimed at.
 
 What follows is proved, except where it says "only tested".
 
@@ -284,17 +316,23 @@ What follows is proved, except where it says "only tested".
   dates is only tested, and so is that each incident then has the same customer and time used. Lines
   under "Other notes" are no part of this rule, and are cleared.
 - **Naming another customer doesn't take an incident over.** The latest move holds. With none, the
-  incident is the first named customer's, unless an @name that's no customer's comes earlier. After
-  that, no note with a later time changes its customer except a move. That a name in passing leaves its
-  clocks and its place alone is only tested.
+  incident is the first named customer's, unless an @name that's no customer's began an earlier clause.
+  After that, no note with a later time changes its customer except a move. Finding the names is only
+  tested, and so is that a name in passing leaves its clocks and its place alone.
 - **Hours that are refused never give a deadline.** An entry with no hours, or in which a mistake is
   found, is pointed out, and its incidents have no clock. No two customers share a short name. Two spans
   for one weekday in the same set of hours are found to overlap just when they share a minute. Finding
-  the other mistakes is only tested.
+  the other mistakes is only tested, and so is which entry a line is in.
 - **A qualified "fixed" doesn't close an incident.** No word counts as a fix if an ordinary word follows
   it in its clause, and "opened" never counts after a fix in the same note. But where a clause ends is
   only tested, including that it goes on past a bracket or a quote. So is which words are ordinary, that
   "not fixed" doesn't count, and that a plain "fixed" does.
+- **A line with a # or INC tag anywhere after its time is a note on an incident.** Cutting the line into
+  words and telling which are tags is only tested, and so is that the first tag wins.
+- **No status word counts after "next:".** Finding that word in the line is only tested.
+- **A pause doesn't count if an ordinary word runs on from its "customer",** apart from the eight that
+  may. The claim uses the code's own check for such a word, so that check is only tested. So are the
+  caution, and that other pauses do count.
 
 No rule above rests on a check at run time, but no proof says that the page can't panic. An index or a
 sum that the compiler couldn't prove safe is checked as it runs, and panics if it's wrong.

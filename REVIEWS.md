@@ -1,5 +1,7 @@
 # Reviews
 
+Each review is of the commit that it names. The bugs that remain today are under Limits in README.md.
+
 ## 9 January 2027, at afbed97
 
 I read the code and its claims, and tried the page in Chromium. That covered everyday wording that

@@ -122,6 +122,9 @@ test "wording that README.md gives as a limit still counts" {
     ("fixed, but only one till", "Fixed"),
     ("fixed... maybe", "Fixed"),
     ("checking. #2: fixed", "Fixed"),
+    ("waiting for the client to reboot", "Fix clock paused"),
+    ("waiting for user response from the API", "Fix clock paused"),
+    ("waiting for the client (PC)", "Fix clock paused"),
     ("ISP says \"waiting on customer\"", "Fix clock paused"),
   )
   expect card(with_third(third)) == "Northgate Logistics: {verdict}, 1h of 8h"

@@ -12,7 +12,7 @@ pub const note_examples: List<(Text, Text)> = [
   ("22:20 #41 responded", "Stops the response clock. So do replied and ack."),
   (
     "23:40 #41 waiting on customer",
-    "Pauses the clocks. So does woc, or on hold by itself. Waiting on anyone else doesn't.",
+    "Pauses the clocks. So does woc, or on hold by itself. Waiting on the ISP doesn't.",
   ),
   ("00:05 #41 customer replied", "Starts them again. So does resumed."),
   ("00:10 #41 on hold until 00:25", "Pauses them until that time, when they start by themselves."),
