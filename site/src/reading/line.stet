@@ -279,13 +279,11 @@ fn has_unread_end(words: [Word], roles: [Role], night: Night) -> Bool {
   false
 }
 
-// Without a time, a "till" may be a shop's.
+// An "until" may be run into its time, as in "until:02:00". Without a time, a "till" may be a
+// shop's.
 fn may_give_end(words: [Word], night: Night) -> Bool {
-  match words[0].key {
-    "until" => true
-    "till" => not words[0].ends_clause and read_stamp(words[1..], night) is not none
-    else => false
-  }
+  if words[0].key.starts_with("until") { return true }
+  words[0].key == "till" and not words[0].ends_clause and read_stamp(words[1..], night) is not none
 }
 
 fn not_read_as(words: Str) -> Text {

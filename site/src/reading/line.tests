@@ -254,6 +254,12 @@ test "an until, or a till and a time, that's in a pause's clause and gives no en
   expect read.cautions == List.filled(Int(is_cautioned), Text(how_to_end_a_pause))
 }
 
+test "an until that's run into its time is cautioned, and is an ordinary word after “customer”" {
+  expect line_of("22:30 #7 woc until:02:00").cautions == [Text(how_to_end_a_pause)]
+  expect line_of("22:30 #7 waiting on customer until:02:00").cautions
+    == [not_read_as("waiting on customer"), how_to_end_a_pause]
+}
+
 test "words that don't pause are told how to give an end only if they try to straight away" {
   not_paused = not_read_as("waiting on customer")
   expect line_of("22:30 #7 on hold till 02:00").cautions == [not_paused, how_to_end_a_pause]
