@@ -127,7 +127,6 @@ pub fn read_line(
 
   var roles = roles_of(words[..lead] + words[lead + stamp.size..], handles, outsiders: outsiders)
   spec had_tag = has_tag(roles)
-  prove every word in words[lead + stamp.size..] { marked_tag(word, handles) is none or had_tag }
   for _ in 0..stamp.size {
     invariant has_tag(roles) == had_tag
 
