@@ -2,43 +2,13 @@
 // and it's 07:00 after the night of Thursday, January 7, 2027.
 import test_tabs { BrowserTab, css, wait }
 import time
-import ./example { example_shift }
-import ./helpers { add_note, open_shift, open_tags, verdicts }
+import ./helpers {
+  add_note, bars, card, harbour, open_live, open_night, open_shift, open_tags, server_down,
+  start_new_night, verdicts, wattle,
+}
 import ./shift { Shift }
 
 with test_tabs
-
-pub const harbour = """
-  Harbour Dental
-    hours Mon-Fri 08:00-18:00
-    P1 hours 24/7
-    P1 respond 30m fix 4h
-    P2 respond 1h fix 8h
-  """
-
-const wattle = """
-  Wattle Mining
-    zone Australia/Sydney
-    hours Mon-Fri 09:00-17:00
-    respond 1h fix 12h
-  """
-
-const both = "{harbour}\n\n{wattle}"
-
-pub fn open_night(notes: Str, customers: Str = both) -> BrowserTab {
-  open_shift(Shift { ..example_shift, notes, customers, is_example: false }, zone: "Europe/London")
-}
-
-// The only card's verdict, and then its clocks.
-pub fn card(tab: BrowserTab) -> List<Text> {
-  (used, remainders) = (tab.texts(css(".gauge .used")), tab.texts(css(".gauge .remainder")))
-  ["{verdicts(tab).join("")}, {tab.texts(css(".verdict span")).join("")}"]
-    + List.filled_by(used.size, i => "{used[i]}, {remainders[i]}")
-}
-
-pub fn server_down(priority: Str) -> Text {
-  "22:00 #1 opened @harbour {priority} Server down\n22:10 #1 responded"
-}
 
 const overdue_p1: List<Text> = [
   "Fix overdue by 5h, ran out 02:00",
@@ -83,7 +53,7 @@ test "one that's raised to P1 counts the night only from then on" {
   tab = open_night(raised)
   expect card(tab) == ["Fix due 07:40, in 40m", "25m of 1h, met", "3h 20m of 4h, 40m left"]
   expect tab.texts(css(".summary")) == ["1 open: 1 due soon."]
-  expect [1, 2, 3].map(i => tab.attribute(css(".bar:nth-child({i})"), "data-tip") else "") == [
+  expect bars(tab)[..3] == [
     "Thu 16:40 to 18:00: 1h 20m counted",
     "18:00 to 05:00: 11h out of hours",
     "05:00 to 07:00: 2h counted",
@@ -128,9 +98,7 @@ test "one that's lowered keeps the time that it used as a P1, in a new night too
   expect card(tab)
     == ["Fix due Fri 15:00, in 8h", "10m of 30m, met", "1h of 8h, 7h left, out of hours"]
 
-  tab.click("New night")
-  tab.type("Evening of", "2027-01-08")
-  tab.click("Start")
+  start_new_night(tab, evening: "2027-01-08")
   expect card(tab)[0] == "Fix overdue by 3h, ran out Fri 15:00"
 }
 
@@ -199,15 +167,9 @@ test "a zone is looked up as it's typed" {
   }
 }
 
-// A test's clock starts at 09:00 on Monday, March 1, when Sunday's night is still being worked.
 test "the order and the notices follow a priority's hours" {
   notes = "04:00 #1 opened @harbour P2, responded\n06:02 #2 opened @harbour P1, responded"
-  tab = open_shift(Shift {
-    date: time.Date { year: 2027, month: 2, day: 28 },
-    notes,
-    customers: harbour,
-  })
-
+  tab = open_live(notes, customers: harbour)
   expect open_tags(tab) == ["#2", "#1"] and tab.count(css(".toast")) == 0
   wait(2m + 5s)
   expect tab.count(css(".toast"), showing: "#2: Fix due 10:02") == 1

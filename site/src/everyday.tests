@@ -1,34 +1,25 @@
 // Everyday wording must not close, pause, move or mistime an incident. These tests go from typed
 // text to the words of the handover, as of 07:00 after the night of Thursday, January 7, 2027.
-import ./contracts { harbour, server_down }
 import ./example { example_shift }
+import ./helpers { book_of, harbour, morning, not_read_as, say_if_back, server_down }
 import ./logbook { Logbook }
 import ./reading/line { usual_words }
-import ./rules/handover { Handover }
 import ./rules/note { Event }
 import ./rules/report { Standing }
-import ./rules/zone { Zone }
-import ./shift { Shift }
 import ./wording/verdict { summary_text, used_text, verdict_of }
 
 const tills = "22:00 #1 opened @northgate P2 Tills down\n22:10 #1 responded"
-const not_fixed = "This wasn't read as “fixed”. If you meant that, give it a note of its own."
-
-const not_paused =
-  "This wasn't read as “waiting on customer”. If you meant that, give it a note of its own."
 
 // The example's customers, and Acme, whose entry has a mistake unless it's given some hours.
-fn book_of(notes: Str, acme_hours: Str = "unknown") -> Logbook {
+fn with_acme(notes: Str, acme_hours: Str = "unknown") -> Logbook {
   customers = "{example_shift.customers}\n\nAcme\n  hours {acme_hours}\n  respond 1h fix 4h"
-  Logbook(Shift { ..example_shift, notes, customers }, Zone.fixed(0))
+  book_of(notes, customers: customers)
 }
 
-fn with_third(text: Str) -> Logbook { book_of("{tills}\n23:00 #1 {text}") }
-
-fn morning(book: Logbook) -> Handover { book.handover(book.night.minute_at(7 * 60)) }
+fn with_third(text: Str) -> Logbook { with_acme("{tills}\n23:00 #1 {text}") }
 
 // The only incident's customer, its verdict, and what its fix clock has used.
-fn card(book: Logbook) -> Text {
+fn gist(book: Logbook) -> Text {
   [report] = morning(book).all() else panic("there isn't just one incident")
   verdict = verdict_of(report, book.night)
   used = report.readings.last().map(reading => used_text(reading)) else verdict.detail
@@ -36,7 +27,7 @@ fn card(book: Logbook) -> Text {
 }
 
 // Each caution, with the number of its line.
-fn cautions(book: Logbook) -> List<(Int, Text)> {
+fn numbered_cautions(book: Logbook) -> List<(Int, Text)> {
   book.lines.flat_map(line => line.cautions.map(caution => (line.number, caution)))
 }
 
@@ -52,7 +43,7 @@ test "a fix that its clause goes on to qualify leaves the incident open" {
     )
   )
   expect summary_text(morning(book)) == "1 open: 1 overdue."
-  expect card(book) == still_overdue and cautions(book) == [(3, not_fixed)]
+  expect gist(book) == still_overdue and numbered_cautions(book) == [(3, not_read_as("fixed"))]
 }
 
 test "a bracket or a quote doesn't hide what qualifies a fix" {
@@ -66,27 +57,26 @@ test "a bracket or a quote doesn't hide what qualifies a fix" {
       "closed (the port)",
     )
   )
-  expect card(book) == still_overdue and cautions(book) == [(3, not_fixed)]
+  expect gist(book) == still_overdue and numbered_cautions(book) == [(3, not_read_as("fixed"))]
 }
 
 // A P1 with a fix target of 4h, which has used 30m by this note.
 fn p1_with(text: Str) -> Logbook {
-  notes = "{server_down("P1")}\n22:30 #1 {text}"
-  Logbook(Shift { ..example_shift, notes, customers: harbour }, Zone.fixed(0))
+  book_of("{server_down("P1")}\n22:30 #1 {text}", customers: harbour)
 }
 
 const p1_overdue = "Harbour Dental: Fix overdue by 5h, 9h of 4h"
 
 test "punctuation that begins a word doesn't hide what qualifies a status word" {
   (text, caution) = each(
-    ("fixed .NET error on one of the three tills", not_fixed),
-    ("resolved >50% of the mailboxes", not_fixed),
-    ("resolved (>50% of the mailboxes)", not_fixed),
-    ("closed .ost file and retried", not_fixed),
-    ("paused .pst export", not_paused),
+    ("fixed .NET error on one of the three tills", not_read_as("fixed")),
+    ("resolved >50% of the mailboxes", not_read_as("fixed")),
+    ("resolved (>50% of the mailboxes)", not_read_as("fixed")),
+    ("closed .ost file and retried", not_read_as("fixed")),
+    ("paused .pst export", not_read_as("waiting on customer")),
   )
   book = p1_with(text)
-  expect card(book) == p1_overdue and cautions(book) == [(3, caution)]
+  expect gist(book) == p1_overdue and numbered_cautions(book) == [(3, caution)]
 }
 
 test "punctuation that has a space after it still ends a fix's clause, as any comma does" {
@@ -99,7 +89,7 @@ test "punctuation that has a space after it still ends a fix's clause, as any co
       "fixed;.NET was out of date",
     )
   )
-  expect card(book) == "Harbour Dental: Fixed, 30m of 4h" and cautions(book).is_empty()
+  expect gist(book) == "Harbour Dental: Fixed, 30m of 4h" and numbered_cautions(book).is_empty()
 }
 
 test "a plain fix closes the incident" {
@@ -112,9 +102,9 @@ test "a plain fix closes the incident" {
     "#1 closed",
     "fixed #1",
   )
-  book = book_of("{tills}\n23:00 {third}")
+  book = with_acme("{tills}\n23:00 {third}")
   expect summary_text(morning(book)) == "Nothing is open."
-  expect card(book) == "Northgate Logistics: Fixed, 1h of 8h" and cautions(book).is_empty()
+  expect gist(book) == "Northgate Logistics: Fixed, 1h of 8h" and numbered_cautions(book).is_empty()
 }
 
 test "wording that README.md gives as a limit still counts" {
@@ -127,18 +117,18 @@ test "wording that README.md gives as a limit still counts" {
     ("waiting for the client (PC)", "Fix clock paused"),
     ("ISP says \"waiting on customer\"", "Fix clock paused"),
   )
-  expect card(with_third(third)) == "Northgate Logistics: {verdict}, 1h of 8h"
+  expect gist(with_third(third)) == "Northgate Logistics: {verdict}, 1h of 8h"
 }
 
 test "a remark about something else doesn't stop the clock" {
   (third, caution) = each(
-    ("called ISP, on hold", not_paused),
-    ("backup job: paused", not_paused),
-    ("checked port 443: closed", not_fixed),
+    ("called ISP, on hold", not_read_as("waiting on customer")),
+    ("backup job: paused", not_read_as("waiting on customer")),
+    ("checked port 443: closed", not_read_as("fixed")),
   )
   book = with_third(third)
   expect summary_text(morning(book)) == "1 open: 1 overdue."
-  expect card(book) == still_overdue and cautions(book) == [(3, caution)]
+  expect gist(book) == still_overdue and numbered_cautions(book) == [(3, caution)]
 }
 
 test "a plain pause stops the clock" {
@@ -150,9 +140,9 @@ test "a plain pause stops the clock" {
       "asked for logs, waiting on customer",
     )
   )
-  expect card(book) == "Northgate Logistics: Fix clock paused, 1h of 8h"
+  expect gist(book) == "Northgate Logistics: Fix clock paused, 1h of 8h"
   expect verdict_of(morning(book).open[0], book.night).detail == "7h left"
-  expect cautions(book).is_empty()
+  expect numbered_cautions(book).is_empty()
 }
 
 test "waiting on a vendor or a machine doesn't pause the clocks" {
@@ -163,7 +153,8 @@ test "waiting on a vendor or a machine doesn't pause the clocks" {
       "waiting on user sync to finish",
     )
   )
-  expect card(book) == p1_overdue and cautions(book) == [(3, not_paused)]
+  expect gist(book) == p1_overdue
+    and numbered_cautions(book) == [(3, not_read_as("waiting on customer"))]
 }
 
 test "waiting on the customer for something does" {
@@ -176,12 +167,9 @@ test "waiting on the customer for something does" {
       "waiting on Harbour Dental",
     )
   )
-  expect card(book) == "Harbour Dental: Fix clock paused, 30m of 4h" and cautions(book).is_empty()
+  expect gist(book) == "Harbour Dental: Fix clock paused, 30m of 4h"
+    and numbered_cautions(book).is_empty()
   expect verdict_of(morning(book).open[0], book.night).detail == "3h 30m left"
-}
-
-fn not_read_as(words: Str) -> Text {
-  "This wasn't read as “{words}”. If you meant that, give it a note of its own."
 }
 
 test "a status word that's run into other text, or is in a next step, gets a caution" {
@@ -191,55 +179,54 @@ test "a status word that's run into other text, or is in a next step, gets a cau
     ("waiting on customer's reply", "waiting on customer"),
     ("next: check logs, waiting on customer", "waiting on customer"),
   )
-  book = book_of("{tills}\n23:00 #1 fixed\n23:30 #1 {fourth}")
-  expect card(book) == "Northgate Logistics: To check, 1h of 8h"
-  say_which = "#1 was fixed before this. Write “reopened” if it's back, and “closed” if not."
-  expect cautions(book) == [(4, not_read_as(words)), (4, say_which)]
+  book = with_acme("{tills}\n23:00 #1 fixed\n23:30 #1 {fourth}")
+  expect gist(book) == "Northgate Logistics: To check, 1h of 8h"
+  expect numbered_cautions(book) == [(4, not_read_as(words)), (4, say_if_back)]
 }
 
 test "what was opened to fix an incident doesn't open the incident again" {
   notes =
     "22:00 #1 opened @northgate P1 Tills down\n22:10 #1 responded\n23:00 #1 fixed, opened port 443"
-  book = book_of(notes)
-  expect card(book) == "Northgate Logistics: Fixed, 1h of 4h"
-  expect cautions(book) == [(3, not_read_as("opened"))]
-  expect card(book_of("{notes}\n01:00 #1 opened"))
+  book = with_acme(notes)
+  expect gist(book) == "Northgate Logistics: Fixed, 1h of 4h"
+  expect numbered_cautions(book) == [(3, not_read_as("opened"))]
+  expect gist(with_acme("{notes}\n01:00 #1 opened"))
     == "Northgate Logistics: Fix overdue by 3h, 7h of 4h"
 }
 
 test "a priority that's raised in the note that gives it is the new one" {
-  book = book_of("22:00 #1 opened @northgate P2{each(",", "")} raised to P1")
-  expect card(book) == "Northgate Logistics: Response overdue by 8h 45m, 9h of 4h"
-  expect cautions(book).is_empty()
+  book = with_acme("22:00 #1 opened @northgate P2{each(",", "")} raised to P1")
+  expect gist(book) == "Northgate Logistics: Response overdue by 8h 45m, 9h of 4h"
+  expect numbered_cautions(book).is_empty()
 }
 
 test "a priority that's passed over gets a caution" {
   book = with_third(each("raised from P2 to P1", "upgraded to P1", "P2 -> P1", "P1?"))
-  expect card(book) == still_overdue and cautions(book).has((3, not_read_as("P1")))
+  expect gist(book) == still_overdue and numbered_cautions(book).has((3, not_read_as("P1")))
 }
 
 test "a server or a product doesn't become an incident" {
-  book = book_of("""
+  book = with_acme("""
     22:00 office365 down, opened #5 @northgate P1
     22:10 #5 responded
     23:00 #5 fixed
     23:30 SQL01 rebooted
     """)
   expect morning(book).all().map(report => report.incident.tag) == ["#5"]
-  expect card(book) == "Northgate Logistics: Fixed, 1h of 4h" and cautions(book).is_empty()
+  expect gist(book) == "Northgate Logistics: Fixed, 1h of 4h" and numbered_cautions(book).is_empty()
   expect book.asides(book.night.minute_at(7 * 60)).map(aside => aside.text) == ["SQL01 rebooted"]
 }
 
 test "a ticket's number with no hyphen isn't counted, and is cautioned" {
-  book = book_of("23:00 TKT55 opened @kestrel P1")
+  book = with_acme("23:00 TKT55 opened @kestrel P1")
   expect morning(book).all().is_empty() and book.unplaced().size == 1
-  expect cautions(book)
+  expect numbered_cautions(book)
     == [(1, "This has no tag, such as #4812 or INC-4812, so it moves no clock.")]
 }
 
 test "a ticket's number with a hyphen, a # or INC opens an incident" {
-  book = book_of("23:00 {each("TKT-55", "#TKT55", "inc55")} opened @kestrel P1")
-  expect card(book) == "Kestrel Hotels: Response overdue by 7h 45m, 8h of 3h"
+  book = with_acme("23:00 {each("TKT-55", "#TKT55", "inc55")} opened @kestrel P1")
+  expect gist(book) == "Kestrel Hotels: Response overdue by 7h 45m, 8h of 3h"
   expect verdict_of(morning(book).open[0], book.night).detail == "ran out 23:15"
 }
 
@@ -257,8 +244,8 @@ test "another customer in passing doesn't take the incident" {
       "next: ask @harbour what they did",
     )
   )
-  expect card(book) == still_overdue
-  expect cautions(book) == [(3, stays("#1", "Northgate Logistics", "harbour"))]
+  expect gist(book) == still_overdue
+  expect numbered_cautions(book) == [(3, stays("#1", "Northgate Logistics", "harbour"))]
 }
 
 test "what another customer did doesn't close, pause or raise the incident" {
@@ -271,50 +258,50 @@ test "what another customer did doesn't close, pause or raise the incident" {
       "@harbour P1 was the same",
     )
   )
-  expect card(book) == still_overdue and not cautions(book).is_empty()
+  expect gist(book) == still_overdue and not numbered_cautions(book).is_empty()
 }
 
 test "another customer's reply doesn't end the wait" {
-  book = book_of("{tills}\n22:30 #1 woc\n23:00 #1 harbour replied")
-  expect card(book) == "Northgate Logistics: Fix clock paused, 30m of 8h"
-  expect cautions(book) == [
-    (4, "This wasn't read as “customer replied”. If you meant that, give it a note of its own."),
-  ]
+  book = with_acme("{tills}\n22:30 #1 woc\n23:00 #1 harbour replied")
+  expect gist(book) == "Northgate Logistics: Fix clock paused, 30m of 8h"
+  expect numbered_cautions(book) == [(4, not_read_as("customer replied"))]
 }
 
 test "a note with only an @name moves the incident, for all the time used" {
   book = with_third(each("@harbour", "@harbour P2", "P2 @Harbour."))
-  expect card(book) == "Harbour Dental: Fix due Fri 16:00, 0m of 8h" and cautions(book).is_empty()
+  expect gist(book) == "Harbour Dental: Fix due Fri 16:00, 0m of 8h"
+    and numbered_cautions(book).is_empty()
 }
 
 test "the first @name in a note wins" {
-  book = book_of("22:00 #2 opened @kestrel P1 same fault as @northgate")
-  expect card(book) == "Kestrel Hotels: Response overdue by 8h 45m, 9h of 3h"
-  expect cautions(book) == [(1, stays("#2", "Kestrel Hotels", "northgate"))]
+  book = with_acme("22:00 #2 opened @kestrel P1 same fault as @northgate")
+  expect gist(book) == "Kestrel Hotels: Response overdue by 8h 45m, 9h of 3h"
+  expect numbered_cautions(book) == [(1, stays("#2", "Kestrel Hotels", "northgate"))]
 }
 
 test "the first customer goes by stated time, and can be a bare name" {
-  book = book_of("23:00 #3 like the @harbour outage\n22:00 #3 opened kestrel P1")
-  expect card(book) == "Kestrel Hotels: Response overdue by 8h 45m, 9h of 3h"
-  expect cautions(book) == [(1, stays("#3", "Kestrel Hotels", "harbour"))]
+  book = with_acme("23:00 #3 like the @harbour outage\n22:00 #3 opened kestrel P1")
+  expect gist(book) == "Kestrel Hotels: Response overdue by 8h 45m, 9h of 3h"
+  expect numbered_cautions(book) == [(1, stays("#3", "Kestrel Hotels", "harbour"))]
 }
 
 test "a customer whose entry has a mistake keeps its incident" {
-  book = book_of("22:00 #1 opened @acme P2\n23:00 #1 like the @harbour outage")
-  expect card(book) == "Nobody: No clock, check the list of customers"
-  expect cautions(book) == [(2, stays("#1", "@acme", "harbour"))]
+  book = with_acme("22:00 #1 opened @acme P2\n23:00 #1 like the @harbour outage")
+  expect gist(book) == "Nobody: No clock, check the list of customers"
+  expect numbered_cautions(book) == [(2, stays("#1", "@acme", "harbour"))]
 }
 
 test "an @name that's no customer's is pointed out, and takes no incident" {
-  book = book_of(
+  book = with_acme(
     "22:00 #1 opened {each("@", "")}northgate P2, ack\n23:00 #1 @sam{each("", " is on it")}"
   )
-  expect card(book) == still_overdue and cautions(book) == [(2, "There's no customer called @sam.")]
+  expect gist(book) == still_overdue
+    and numbered_cautions(book) == [(2, "There's no customer called @sam.")]
 }
 
 test "a bare name in passing isn't taken in place of a mistyped @name" {
-  book = book_of("22:00 #1 opened @nortgate P2{each(", ", "\n23:00 #1 ")}same as harbour")
-  expect card(book) == "Nobody: No clock, check the list of customers"
+  book = with_acme("22:00 #1 opened @nortgate P2{each(", ", "\n23:00 #1 ")}same as harbour")
+  expect gist(book) == "Nobody: No clock, check the list of customers"
 }
 
 const acme_opened = "22:00 #4 opened @acme"
@@ -327,8 +314,8 @@ fn is_refused_as_unclear(book: Logbook) -> Bool {
 
 test "hours that could be morning or evening are a mistake, and give no clock" {
   hours = each("Mon-Fri 9:00-5:00", "Mon-Fri 09:00-12:00, 1:00-5:00")
-  book = book_of(acme_opened, acme_hours: hours)
-  expect card(book) == "Nobody: No clock, check the list of customers"
+  book = with_acme(acme_opened, acme_hours: hours)
+  expect gist(book) == "Nobody: No clock, check the list of customers"
   expect is_refused_as_unclear(book)
 }
 
@@ -340,15 +327,15 @@ test "hours that can only mean one thing are counted" {
     ("Fri 00:00-00:00", "Response overdue by 6h, 7h of 4h"),
     ("daily 09:00-05:00", "Response overdue by 6h, 7h of 4h"),
   )
-  expect card(book_of(acme_opened, acme_hours: hours)) == "Acme: {verdict}"
+  expect gist(with_acme(acme_opened, acme_hours: hours)) == "Acme: {verdict}"
 }
 
 fn given_twice(weekday: Str) -> Text { "Two spans overlap on {weekday}. Give its hours once." }
 
 test "shorter hours for one day are a mistake, and give no clock" {
   hours = "daily 08:00-18:00{each(",", "\n  hours")} Sun 10:00-14:00"
-  book = book_of(acme_opened, acme_hours: hours)
-  expect card(book) == "Nobody: No clock, check the list of customers"
+  book = with_acme(acme_opened, acme_hours: hours)
+  expect gist(book) == "Nobody: No clock, check the list of customers"
   expect book.directory.mistakes.map(mistake => mistake.text) == [given_twice("Sunday")]
 }
 
@@ -360,7 +347,7 @@ test "spans that only meet, or that run into the next day's, are no mistake" {
     "Mon 22:00-06:00, 04:00-08:00",
     "Mon-Fri, Wed 08:00-18:00",
   )
-  book = book_of(acme_opened, acme_hours: hours)
+  book = with_acme(acme_opened, acme_hours: hours)
   expect book.directory.mistakes.is_empty() and morning(book).open[0].deadline() is not none
 }
 
@@ -399,7 +386,7 @@ test "a fix counts unless an ordinary word follows in its clause" (rest: Parts, 
     ("#1 now {word}", false),
     ("#1 new cable, {word}", false),
   )
-  book = book_of("{tills}\n23:00 {lead} {spelled(rest)}, {spelled(later)}")
+  book = with_acme("{tills}\n23:00 {lead} {spelled(rest)}, {spelled(later)}")
 
   // Further along a note, only "now" may come straight after it.
   is_placed = is_first or rest.is_empty() or rest[0] == :now
@@ -439,7 +426,7 @@ test "punctuation at the start of a word never changes what a note does" (
     for mark in [".", ">", "-", ":", "!", "|", "...", "->"] {
       typed[i] = "{open}{mark}{word}{close}"
       book = with_third(typed.join(" "))
-      expect figures(book) == figures(bare) and cautions(book) == cautions(bare)
+      expect figures(book) == figures(bare) and numbered_cautions(book) == numbered_cautions(bare)
     }
   }
 }
@@ -517,13 +504,13 @@ test "each priority in a note holds, is raised from, or is cautioned" (levels: L
     :next => "next: P{level}"
   })
 
-  book = book_of("22:00 #1 {each("opened", "checked")}, {clauses.join(", ")}")
+  book = with_acme("22:00 #1 {each("opened", "checked")}, {clauses.join(", ")}")
   held = morning(book).open[0].priority
   before_next = levels[..(levels.find_where(one => one.0 == :next) else levels.size)]
   last_raise = before_next.find_last_where(one => one.0 == :raised_to)
   if last_raise is some(i) { expect held == levels[i].1 }
   for (_, level) in levels[(last_raise else 0)..] {
-    expect held == level or cautions(book).has((1, not_read_as("P{level}")))
+    expect held == level or numbered_cautions(book).has((1, not_read_as("P{level}")))
   }
 }
 
@@ -578,7 +565,7 @@ fn model_owner(notes: [Drawn]) -> Client? {
 }
 
 test "an incident's customer and cautions agree with a plain model" (drawn: DrawnNotes) {
-  book = book_of(drawn.map(note => note.typed()).join("\n"))
+  book = with_acme(drawn.map(note => note.typed()).join("\n"))
   order = List.filled_by(drawn.size, i => i).sorted_by(i => drawn[i].hour)
   by_time = order.map(i => drawn[i])
   owner = model_owner(by_time)
@@ -613,8 +600,8 @@ test "a customer in passing changes nothing in the example night's handover" {
 
   // INC-4813 was fixed earlier, so any note makes it one to check, even with no name in it.
   nameless = if tag == "INC-4813" { "06:50 INC-4813 slow\n" } else { "" }
-  expect figures(book_of("06:50 {tag} {remark}\n{example_shift.notes}"))
-    == figures(book_of("{nameless}{example_shift.notes}"))
+  expect figures(with_acme("06:50 {tag} {remark}\n{example_shift.notes}"))
+    == figures(with_acme("{nameless}{example_shift.notes}"))
 }
 
 // What may stand on either side of a name.
@@ -640,7 +627,7 @@ test "another customer's name does no more than a vendor's" (earlier: Besides, l
 
   // The remark keeps the note from being a move.
   rest = "{later.map(one => one.text).join(" ")}, see above"
-  expect figures(book_of("{lead} {name} {rest}")) == figures(book_of("{lead} Cisco {rest}"))
+  expect figures(with_acme("{lead} {name} {rest}")) == figures(with_acme("{lead} Cisco {rest}"))
 }
 
 // A way to write a time. `hour` is the number as it's written.
@@ -673,7 +660,7 @@ test "hours are refused just when they need a guess, or overlap" (
     ("Mon-Fri 00:00-24:00\n  hours Sat 9am-1pm, Sun {start.text} to {end.text}", false),
     ("24/7\n  hours Sat 9am-1pm, {start.text} to {end.text}", true),
   )
-  book = book_of(acme_opened, acme_hours: hours)
+  book = with_acme(acme_opened, acme_hours: hours)
 
   needs_guess = (start.is_short and end.hour < 13) or (end.is_short and start.hour < 13)
   is_refused = needs_guess or overlaps

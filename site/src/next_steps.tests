@@ -1,8 +1,10 @@
 // Notes with a next step, read back from the page. The device is in London, and it's 07:00 after
 // the night of Thursday, January 7, 2027.
 import test_tabs { BrowserTab, css }
-import ./contracts { card, harbour, open_night, server_down }
-import ./helpers { notes, open_tags }
+import ./helpers {
+  card, cautions, harbour, not_read_as, notes, open_night, open_tags, outline, server_down,
+  start_new_night,
+}
 
 with test_tabs
 
@@ -11,15 +13,13 @@ const overdue = "Fix overdue by 5h, ran out 02:00"
 fn next_steps(tab: BrowserTab) -> List<Text> { tab.texts(css(".next-step .statement")) }
 
 fn count_carried_over(tab: BrowserTab) -> Int {
-  tab.click("New night")
-  tab.click("Start")
+  start_new_night(tab)
   notes(tab).size
 }
 
 test "a next step that says a fixed incident is back makes it one to check" {
   tab = open_night("{server_down("P1")}\n23:00 #1 fixed\n06:30 next: call Sam, #1 is down again")
-  expect tab.texts(css(".sheet h2, .sheet .tag"))
-    == ["Nothing is open. 1 to check.", "To check", "#1"]
+  expect outline(tab) == ["Nothing is open. 1 to check.", "To check", "#1"]
   expect tab.texts(css(".gauge .used")) == ["10m of 30m", "1h of 4h"]
   expect not tab.is_visible("Other notes") and count_carried_over(tab) == 4
 }
@@ -52,6 +52,5 @@ test "a plan doesn't close the incident, even with a customer called Next" {
   customers = each(Text(harbour), "{harbour}\n\n{next_step_recruitment}")
   tab = open_night("{server_down("P1")}\n22:30 #1 {typed}", customers: customers)
   expect card(tab)[0] == overdue and next_steps(tab) == [step]
-  expect tab.texts(css(".log .caution"))
-    == ["This wasn't read as “fixed”. If you meant that, give it a note of its own."]
+  expect cautions(tab) == [not_read_as("fixed")]
 }

@@ -1,27 +1,19 @@
 // Pauses that end at a stated time, read back from the page. The device is in London, and it's
 // 07:00 after the night of Thursday, January 7, 2027.
 import test_tabs { BrowserTab, css, wait }
-import time
-import ./contracts { card, harbour, open_night, server_down }
-import ./helpers { add_note, notes, open_shift, open_tags, verdicts }
-import ./shift { Shift }
+import ./helpers {
+  add_note, bars, card, cautions, harbour, not_read_as, notes, open_live, open_night, open_tags,
+  server_down, start_new_night, verdicts,
+}
 
 with test_tabs
 
 // A P1 with a fix target of 4h, which has used 30m by the note at 22:30.
 fn open_paused(words: Str) -> BrowserTab { open_night("{server_down("P1")}\n22:30 #1 {words}") }
 
-fn cautions(tab: BrowserTab) -> List<Text> { tab.texts(css(".log .caution")) }
-
 // The slider begins at 18:00.
 fn slide_to(tab: BrowserTab, hour: Int, minute: Int) {
   tab.type("As of", "{(hour + 6) * 60 + minute}")
-}
-
-fn bars(tab: BrowserTab) -> List<Text> {
-  List.filled_by(tab.count(css(".bar")), i => {
-    tab.attribute(css(".bar:nth-child({i + 1})"), "data-tip") else ""
-  })
 }
 
 test "the clocks start again by themselves, and nothing is added to the notes" {
@@ -72,9 +64,7 @@ test "the card and the text give an end that's still to come, and New night keep
   tab.click("Copy")
   expect (tab.copied() else "").contains("\n  Fix clock paused until 09:00 (3h 30m left)\n")
 
-  tab.click("New night")
-  tab.type("Evening of", "2027-01-08")
-  tab.click("Start")
+  start_new_night(tab, evening: "2027-01-08")
   expect card(tab)[0] == "Fix overdue by 18h 30m, ran out Fri 12:30"
 }
 
@@ -148,8 +138,7 @@ test "a reply that comes after the end changes no clock, and is cautioned" {
 test "being on hold with someone else pauses nothing, even with an end" {
   tab = open_paused("called ISP, on hold until 02:00")
   expect card(tab)[0] == "Fix overdue by 5h, ran out 02:00"
-  expect cautions(tab)
-    == ["This wasn't read as “waiting on customer”. If you meant that, give it a note of its own."]
+  expect cautions(tab) == [not_read_as("waiting on customer")]
 }
 
 test "the end is in the device's zone, and not the customer's" {
@@ -164,7 +153,6 @@ test "one that ran out before its pause is still overdue" {
     == ["Fix overdue by 1h, ran out 02:00", "10m of 30m, met", "5h of 4h, 1h over, paused"]
 }
 
-// A test's clock starts at 09:00 on Monday, March 1, when Sunday's night is still being worked.
 test "it's listed among the paused by its time left, and raises a notice once the pause ends" {
   typed = """
     05:00 #1 opened @harbour P1, responded
@@ -173,8 +161,7 @@ test "it's listed among the paused by its time left, and raises a notice once th
     08:55 #2 woc
     08:00 #3 opened @harbour P1, responded
     """
-  date = time.Date { year: 2027, month: 2, day: 28 }
-  tab = open_shift(Shift { date, notes: typed, customers: harbour })
+  tab = open_live(typed, customers: harbour)
   wait(1m + 5s)
   expect open_tags(tab) == ["#3", "#2", "#1"] and tab.count(css(".toast")) == 0
   expect verdicts(tab)[1..] == ["Fix clock paused", "Fix clock paused until 09:02"]

@@ -1,28 +1,14 @@
 // An incident that has a note after its fix may be back, so it mustn't be lost. These tests read
 // the page as of 07:00 after the night of Thursday, January 7, 2027.
-import test_tabs { BrowserTab, css, wait }
-import ./example { example_shift }
-import ./helpers { add_note, notes, open_live, open_shift, verdicts }
-import ./shift { Shift }
+import test_tabs { css, wait }
+import ./helpers {
+  add_note, notes, open_live, open_night, outline, say_if_back, start_new_night, verdicts,
+}
 
 with test_tabs
 
 const fixed_tills = "22:00 #1 opened @northgate P1 Tills down\n22:10 #1 responded\n23:00 #1 fixed"
 const down_again = "{fixed_tills}\n01:00 #1 down again\n02:00 #1 called ISP, ref 88213"
-
-const say_which = "#1 was fixed before this. Write “reopened” if it's back, and “closed” if not."
-
-fn open_night(typed: Str) -> BrowserTab {
-  open_shift(Shift { ..example_shift, notes: typed, is_example: false })
-}
-
-// The summary, and then the headings and the cards' tags as they come.
-fn outline(tab: BrowserTab) -> List<Text> { tab.texts(css(".sheet h2, .sheet .tag")) }
-
-fn start_new_night(tab: BrowserTab) {
-  tab.click("New night")
-  tab.click("Start")
-}
 
 test "an outage that came back is handed over to be checked, with its clocks stopped" {
   tab = open_night(down_again)
@@ -126,11 +112,11 @@ test "each note since the fix is cautioned, in the preview too, until one says w
   tab = open_night(fixed_tills)
   for text in ["01:00 #1 down again", "02:00 #1 called ISP, ref 88213"] {
     tab.type("New note", text)
-    expect tab.texts(css(".preview .caution")) == [say_which]
+    expect tab.texts(css(".preview .caution")) == [say_if_back]
     tab.press("enter")
   }
 
-  expect tab.texts(css("#line-4 .caution, #line-5 .caution")) == [say_which, say_which]
+  expect tab.texts(css("#line-4 .caution, #line-5 .caution")) == [say_if_back, say_if_back]
   tab.type("New note", "22:30 #1 swapped the switch")
   expect tab.count(css(".preview .caution")) == 0
 

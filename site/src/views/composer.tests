@@ -1,6 +1,6 @@
 import test_tabs { css, open_tab, wait }
 import time
-import ../helpers { add_note, notes, open_live, open_shift, open_tags, verdicts }
+import ../helpers { add_note, cautions, notes, open_live, open_shift, open_tags, verdicts }
 import ../shift { Shift }
 
 with test_tabs
@@ -68,7 +68,7 @@ test "a note's caution is in the preview, and then in the list" {
   expect shown.size == 1 and shown[0].starts_with(caution)
 
   tab.press("enter")
-  expect tab.texts(css(".log .caution")) == shown and verdicts(tab) == ["Fix overdue by 1h"]
+  expect cautions(tab) == shown and verdicts(tab) == ["Fix overdue by 1h"]
 }
 
 test "a mistyped time is refused, and stays to be mended" {

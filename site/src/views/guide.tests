@@ -1,5 +1,6 @@
 import test_tabs { css, open_tab }
 import ../example { example_shift }
+import ../helpers { book_of, morning }
 import ../logbook { Logbook }
 import ../rules/zone { Zone }
 import ../shift { Shift }
@@ -8,10 +9,10 @@ import ../wording/verdict { hours_text }
 test "the guide's own examples can be read, and do what it says" {
   notes = note_examples.map(example => example.0).join("\n")
   customers = customer_examples.map(example => example.0).join("\n")
-  book = Logbook(Shift { ..example_shift, notes, customers }, Zone.fixed(0))
+  book = book_of(notes, customers: customers)
   expect book.directory.mistakes.is_empty() and book.lines.all(one => one.cautions.is_empty())
 
-  open = book.handover(book.night.minute_at(7 * 60)).open
+  open = morning(book).open
   expect open.map(report => report.readings.map(reading => (reading.used, reading.clock.target)))
     == [[(715, 60), (715, 480)], [(0, 60), (0, 90)]]
 }

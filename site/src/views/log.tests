@@ -1,8 +1,9 @@
 import json
 import test_tabs { BrowserTab, css, open_tab }
-import ../contracts { open_night, server_down }
 import ../example { example_shift }
-import ../helpers { add_note, notes, open_live, open_shift, open_tags, verdicts }
+import ../helpers {
+  add_note, cautions, notes, open_live, open_night, open_shift, open_tags, server_down, verdicts,
+}
 import ../shift { Shift }
 
 with test_tabs
@@ -20,7 +21,7 @@ test "a correction is kept at Enter or on leaving the field, and dropped at Esca
   tab.type("Text of note 2", "02:00 #1 not fixed")
   if each(true, false) { tab.press("enter") } else { tab.focus("New note") }
   expect notes(tab) == ["01:00 #1 opened", "02:00 #1 not fixed"] and open_tags(tab) == ["#1"]
-  expect tab.count(css(".log .caution")) == 1
+  expect cautions(tab).size == 1
 
   tab.click("Undo")
   expect notes(tab).join("\n") == two_notes and tab.is_disabled("Undo")

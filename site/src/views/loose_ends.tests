@@ -1,5 +1,5 @@
 import test_tabs { css, wait }
-import ../helpers { open_live, open_tags }
+import ../helpers { cautions, open_live, open_tags }
 
 with test_tabs
 
@@ -44,7 +44,7 @@ test "notes that don't fit their timeline get a caution" {
     01:47 #1 waiting on customer
     01:50 #11 fixed
     """)
-  expect tab.texts(css(".log .caution")) == [
+  expect cautions(tab) == [
     "#1 wasn't waiting on the customer at this time.",
     "#1 was open already, from note 1.",
     "#1 was fixed before this. If it's back, write “reopened”.",

@@ -1,7 +1,7 @@
 import test_tabs { css, open_tab }
 import ../drawn_night { DrawnNight, Place, date_on, night_of_change }
 import ../example { example_shift }
-import ../helpers { notes, open_live, open_shift, open_tags, verdicts }
+import ../helpers { notes, open_live, open_shift, open_tags, start_new_night, verdicts }
 import ../model { model_cards }
 import ../shift { Shift }
 
@@ -69,8 +69,7 @@ test "a form that's canceled, half filled or out of range changes nothing" {
 
 test "a fixed incident is carried over if it has a note still to come" {
   tab = open_live("01:00 #1 opened\n02:00 #1 fixed\n09:05 #1 reopened")
-  tab.click("New night")
-  tab.click("Start")
+  start_new_night(tab)
   expect notes(tab).size == 3
 }
 
@@ -78,9 +77,7 @@ test "incidents from a night when the clocks changed show the model's figures th
   set_time_limit(120s)
   night = night_of_change(each(Place.london_autumn, Place.london_spring))
   tab = open_shift(night.shift(), zone: night.place.zone)
-  tab.click("New night")
-  tab.type("Evening of", "{date_on(night.day + 1)}")
-  tab.click("Start")
+  start_new_night(tab, evening: "{date_on(night.day + 1)}")
 
   next_morning = DrawnNight { ..night, day: night.day + 1 }.end()
   kept = model_cards(night, next_morning).filter(card => card.standing != "fixed")

@@ -1,12 +1,6 @@
-import ../example { example_shift }
-import ../logbook { Logbook }
-import ../rules/zone { Zone }
-import ../shift { Shift }
+import ../helpers { book_of, morning }
 
-fn incident_in(notes: Str) -> Incident {
-  book = Logbook(Shift { ..example_shift, notes }, Zone.fixed(0))
-  book.handover(book.night.minute_at(7 * 60)).all()[0].incident
-}
+fn incident_in(notes: Str) -> Incident { morning(book_of(notes)).all()[0].incident }
 
 test "the story has what moved the clocks, the latest remark and the latest next step" {
   incident = incident_in("""

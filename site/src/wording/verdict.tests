@@ -1,12 +1,9 @@
-import ../example { example_shift }
-import ../logbook { Logbook }
-import ../rules/zone { Zone }
-import ../shift { Shift }
+import ../helpers { book_of, morning }
 
 // The only incident in these notes, at 07:00 on Friday, with the example's customers.
 fn words_for(notes: Str) -> List<Text> {
-  book = Logbook(Shift { ..example_shift, notes }, Zone.fixed(0))
-  report = book.handover(book.night.minute_at(7 * 60)).all()[0]
+  book = book_of(notes)
+  report = morning(book).all()[0]
   verdict = verdict_of(report, book.night)
   var words: List<Text> = ["{verdict.headline}, {verdict.detail}"]
   for reading in report.readings {
