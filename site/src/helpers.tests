@@ -1,13 +1,15 @@
-// What tests in several files share: customers and notes, ways to open and work the page, and ways
-// to read it back.
+// All that tests in several files share. First come customers, notes and cautions, then helpers for
+// a logbook, which need no page, and then those that work the page and read it back.
 import json
 import test_tabs { BrowserTab, css, open_blank_tab }
 import time
 import ./example { example_shift }
 import ./logbook { Logbook }
 import ./rules/handover { Handover }
+import ./rules/report { Standing }
 import ./rules/zone { Zone }
 import ./shift { Shift }
+import ./wording/verdict { used_text, verdict_of }
 
 pub const harbour = """
   Harbour Dental
@@ -37,6 +39,11 @@ pub fn server_down(priority: Str) -> Text {
   "22:00 #1 opened @harbour {priority} Server down\n22:10 #1 responded"
 }
 
+pub const tills = "22:00 #1 opened @northgate P2 Tills down\n22:10 #1 responded"
+
+// The `gist` of `tills`, if no later note changes it.
+pub const tills_overdue = "Northgate Logistics: Fix overdue by 1h, 9h of 8h"
+
 pub fn not_read_as(words: Str) -> Text {
   "This wasn't read as “{words}”. If you meant that, give it a note of its own."
 }
@@ -44,12 +51,42 @@ pub fn not_read_as(words: Str) -> Text {
 pub const say_if_back =
   "#1 was fixed before this. Write “reopened” if it's back, and “closed” if not."
 
-// The night of Thursday, January 7, 2027, in UTC, for a test that needs no page.
+// The night of Thursday, January 7, 2027, in UTC.
 pub fn book_of(notes: Str, customers: Str = example_shift.customers) -> Logbook {
   Logbook(Shift { ..example_shift, notes, customers }, Zone.fixed(0))
 }
 
+// The example's customers, and Acme, whose entry has a mistake unless it's given some hours.
+pub fn with_acme(notes: Str, acme_hours: Str = "unknown") -> Logbook {
+  customers = "{example_shift.customers}\n\nAcme\n  hours {acme_hours}\n  respond 1h fix 4h"
+  book_of(notes, customers: customers)
+}
+
+// `tills`, and a third note at 23:00.
+pub fn with_third(text: Str) -> Logbook { with_acme("{tills}\n23:00 #1 {text}") }
+
 pub fn morning(book: Logbook) -> Handover { book.handover(book.night.minute_at(7 * 60)) }
+
+// The only incident's customer, its verdict, and what its fix clock has used.
+pub fn gist(book: Logbook) -> Text {
+  [report] = morning(book).all() else panic("there isn't just one incident")
+  verdict = verdict_of(report, book.night)
+  used = report.readings.last().map(reading => used_text(reading)) else verdict.detail
+  "{report.customer?.name else "Nobody"}: {verdict.headline}, {used}"
+}
+
+// Each caution, with the number of its line.
+pub fn numbered_cautions(book: Logbook) -> List<(Int, Text)> {
+  book.lines.flat_map(line => line.cautions.map(caution => (line.number, caution)))
+}
+
+// The order of the handover, with each incident's customer and clocks.
+pub fn figures(book: Logbook) -> List<(Text, Text?, Standing, List<(Int, Int?)>)> {
+  morning(book).all().map(report => {
+    clocks = report.readings.map(reading => (reading.used, reading.runs_out))
+    (report.incident.tag, report.customer?.name, report.standing, clocks)
+  })
+}
 
 pub fn open_shift(shift: Shift, zone: Str = "UTC") -> BrowserTab {
   tab = open_blank_tab()
