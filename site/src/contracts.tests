@@ -49,7 +49,7 @@ test "the card and the text give the hours that apply, and name a priority if th
 
 const raised = "Thu 16:40 #2 opened @harbour P2\nThu 17:05 #2 responded\n05:00 #2 raised to P1"
 
-test "one that's raised to P1 counts the night only from then on" {
+test "an incident that's raised to P1 counts the night only from then on" {
   tab = open_night(raised)
   expect card(tab) == ["Fix due 07:40, in 40m", "25m of 1h, met", "3h 20m of 4h, 40m left"]
   expect tab.texts(css(".summary")) == ["1 open: 1 due soon."]
@@ -87,7 +87,7 @@ test "a priority that's given in a pause, or after a fix, applies when the clock
   expect card(tab)[2] == "2h 30m of 4h, 1h 30m left"
 }
 
-test "one that's lowered keeps the time that it used as a P1, in a new night too" {
+test "an incident that's lowered keeps the time that it used as a P1, in a new night too" {
   tab = open_night("""
     22:00 #3 opened @harbour P1
     22:10 #3 responded
@@ -125,12 +125,12 @@ test "a customer's hours are in their zone, and the times that are shown are in 
   expect hours(tab) == "Hours: Mon-Fri 09:00-17:00 (Australia/Sydney)"
 }
 
-test "a closed day is the customer's own" {
+test "a closed day goes by the customer's own clock" {
   expect card(open_night(overseas, customers: "{wattle}\n  closed 2027-01-08"))
     == ["Fix due Tue 12 Jan 02:00, in 91h", "0m of 1h, met", "0m of 12h, 12h left, out of hours"]
 }
 
-test "a priority's hours and closed days are in the zone too" {
+test "a priority's hours and closed days are in the customer's zone" {
   customers = "{wattle}\n  P1 hours 24/7\n  P1 closed 2027-01-07"
   tab = open_night("Thu 12:00 #5 opened @wattle P1, responded", customers: customers)
   expect card(tab)[0] == "Fix overdue by 6h, ran out 01:00"
@@ -206,12 +206,12 @@ test "a second zone is a mistake, even if it's the same" {
     == ["Line 7: Harbour Dental already has a zone."]
 }
 
-test "the ordinary hours are still required" {
+test "a customer needs ordinary hours, even if a priority has its own" {
   expect mistakes_in(harbour.replace("  hours Mon-Fri 08:00-18:00\n", ""))
     == ["Line 1: Harbour Dental needs a line such as: hours 24/7"]
 }
 
-test "Zone 5 Gyms is still a customer" {
+test "Zone 5 Gyms is a customer, and not a zone" {
   customers = "{harbour}\n\nZone 5 Gyms @gyms\n  hours 24/7\n  fix 10h"
   tab = open_night("{server_down("P1")}\n22:00 #2 opened @gyms", customers: customers)
   expect verdicts(tab) == ["Fix overdue by 5h", "Fix due 08:00"]

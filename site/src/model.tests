@@ -291,7 +291,7 @@ fn minutes_round_ends(night: DrawnNight) -> List<Int> {
     .flat_map(end => [end - 1, end])
 }
 
-test "it agrees on either side of each pause's end" (seed: Int) {
+test "the handover agrees with the model on either side of each pause's end" (seed: Int) {
   night = DrawnNight(seed)
   book = Logbook(night.shift(), night.zone(), zones: far_zones())
   for now in minutes_round_ends(night) {
@@ -368,7 +368,7 @@ test "a note with only a priority never changes the time that was used before it
   }
 }
 
-test "just the notes since the fix of an incident to check are told to say which it is" (
+test "just the notes since the fix of an incident to check are told to say if it's back" (
   seed: Int,
 ) {
   night = DrawnNight(seed)

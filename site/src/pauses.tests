@@ -16,7 +16,7 @@ fn slide_to(tab: BrowserTab, hour: Int, minute: Int) {
   tab.type("As of", "{(hour + 6) * 60 + minute}")
 }
 
-test "the clocks start again by themselves, and nothing is added to the notes" {
+test "at a pause's end the clocks start again by themselves, and nothing is added to the notes" {
   words = each("waiting on customer until 02:00", "on hold until 2am, backup is running")
   tab = open_paused(words)
   expect card(tab)
@@ -33,7 +33,7 @@ test "the clocks start again by themselves, and nothing is added to the notes" {
   expect tab.texts(css(".then")) == ["10m counted", "20m counted", "3h 30m paused, 5h counted"]
 }
 
-test "it's paused up to the stated minute, and on track from then on" {
+test "an incident is paused up to its pause's end, and on track from then on" {
   tab = open_paused(each("waiting on customer until 02:00", "on hold until 2am, backup is running"))
   for minute in [0, 59] {
     slide_to(tab, 1, minute)
@@ -46,7 +46,7 @@ test "it's paused up to the stated minute, and on track from then on" {
   expect card(tab) == ["Fix due 05:30, in 3h 30m", "10m of 30m, met", "30m of 4h, 3h 30m left"]
 }
 
-test "a later end leaves it due soon" {
+test "a pause that ends late in the night leaves its incident due soon" {
   tab = open_paused("paused until 03:45")
   expect tab.texts(css(".summary")) == ["1 open: 1 due soon."]
   expect card(tab) == ["Fix due 07:15, in 15m", "10m of 30m, met", "3h 45m of 4h, 15m left"]
@@ -141,19 +141,19 @@ test "being on hold with someone else pauses nothing, even with an end" {
   expect cautions(tab) == [not_read_as("waiting on customer")]
 }
 
-test "the end is in the device's zone, and not the customer's" {
+test "a pause's end is in the device's zone, and not the customer's" {
   customers = "{harbour}\n  zone Australia/Sydney"
   tab = open_night("{server_down("P1")}\n22:30 #1 woc until 02:00", customers: customers)
   expect card(tab)[0] == "Fix overdue by 1h 30m, ran out 05:30"
 }
 
-test "one that ran out before its pause is still overdue" {
+test "an incident that ran out before its pause is still overdue" {
   tab = open_night("{server_down("P1")}\n03:00 #1 woc until 09:00")
   expect card(tab)
     == ["Fix overdue by 1h, ran out 02:00", "10m of 30m, met", "5h of 4h, 1h over, paused"]
 }
 
-test "it's listed among the paused by its time left, and raises a notice once the pause ends" {
+test "an incident whose pause has an end is listed by its time left, and raises a notice after it" {
   typed = """
     05:00 #1 opened @harbour P1, responded
     08:50 #1 woc until 09:02

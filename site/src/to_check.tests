@@ -35,7 +35,7 @@ test "the form for a new night says that those to check are carried over" {
   expect tab.is_checked("Carry over the open incidents, and those to check")
 }
 
-test "once it's closed it's fixed, and a new night leaves it behind" {
+test "an incident to check is fixed once it's closed, and a new night leaves it behind" {
   tab = open_night("{down_again}\n03:00 #1 closed")
   expect outline(tab) == ["Nothing is open.", "Fixed", "#1"]
   expect tab.texts(css(".gauge .used")) == ["10m of 15m", "1h of 4h"]
@@ -43,23 +43,23 @@ test "once it's closed it's fixed, and a new night leaves it behind" {
   expect notes(tab).is_empty()
 }
 
-test "once it's reopened it's open, and its fix clock goes on from then" {
+test "an incident to check is open once it's reopened, and its fix clock goes on from then" {
   tab = open_night("{down_again}\n01:00 #1 reopened")
   expect outline(tab) == ["1 open: 1 overdue.", "#1"]
   expect tab.texts(css(".verdict > *")) == ["Fix overdue by 3h", "ran out 04:00"]
 }
 
-test "a note that's typed last but comes before the fix leaves it fixed" {
+test "a note that's typed last but comes before the fix leaves its incident fixed" {
   tab = open_night("{fixed_tills}\n22:30 #1 swapped the switch")
   expect outline(tab) == ["Nothing is open.", "Fixed", "#1"] and tab.count(css(".caution")) == 0
 }
 
-test "in the minute of the fix, the order of typing decides" {
+test "in the minute of a fix, the order of typing decides whether an incident is to check" {
   tab = open_night("23:00 #1 fixed\n23:00 #1 down again\n23:00 #2 testing\n23:00 #2 fixed")
   expect outline(tab) == ["Nothing is open. 1 to check.", "To check", "#1", "Fixed", "#2"]
 }
 
-test "those to check come between the open and the fixed, oldest first, on paper and as text" {
+test "incidents to check come between the open and the fixed, oldest first, on paper and as text" {
   tab = open_night("""
     20:00 #4 opened, fixed
     {fixed_tills}
@@ -99,7 +99,7 @@ test "an incident to check raises no notice, even if it was fixed with a minute 
   expect tab.texts(css(".gauge .used")) == ["0m of 15m", "3h 59m of 4h"]
 }
 
-test "its card has every note since the fix" {
+test "the card of an incident to check has every note since the fix" {
   tab = open_night(down_again)
   expect tab.texts(css(".story .statement"))
     == ["Opened as P1", "Responded", "Fixed", "Down again", "Called ISP, ref 88213"]
@@ -108,7 +108,7 @@ test "its card has every note since the fix" {
   expect (tab.copied() else "").contains("01:00 Down again [4]\n  02:00 Called ISP, ref 88213 [5]")
 }
 
-test "each note since the fix is cautioned, in the preview too, until one says which it is" {
+test "each note since a fix is cautioned, in the preview too, until one reopens or closes it" {
   tab = open_night(fixed_tills)
   for text in ["01:00 #1 down again", "02:00 #1 called ISP, ref 88213"] {
     tab.type("New note", text)

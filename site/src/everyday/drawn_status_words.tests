@@ -86,7 +86,10 @@ test "punctuation at the start of a word never changes what a note does" (
   }
 }
 
-test "a lone word counts unless an ordinary one is before it" (earlier: Parts, later: Parts) {
+test "“on hold”, “paused” and “closed” count unless an ordinary word is before them" (
+  earlier: Parts,
+  later: Parts,
+) {
   (word, usual_words, standing) = each(
     ("on hold", "waiting on customer", Standing.paused),
     ("Paused", "waiting on customer", Standing.paused),

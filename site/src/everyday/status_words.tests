@@ -131,7 +131,7 @@ test "waiting on a vendor or a machine doesn't pause the clocks" {
     and numbered_cautions(book) == [(3, not_read_as("waiting on customer"))]
 }
 
-test "waiting on the customer for something does" {
+test "waiting on the customer for something pauses the clocks" {
   book = p1_with(
     each(
       "waiting on customer to restart the router",

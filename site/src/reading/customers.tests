@@ -87,13 +87,13 @@ test "a zone is found in either case, and keeps its name as typed" {
     == [some(NamedZone { name, zone: Zone.fixed(name.size) }), none]
 }
 
-test "any other zone is a mistake" {
+test "a zone that isn't UTC or a known name with a slash is a mistake" {
   bad = each("zone", "zone EST", "zone +11:00", "zone Europe/Lundon", "zone UTC -5", "P1 zone UTC")
   directory = with_zones("Acme\n  hours 24/7\n  {bad}")
   expect directory.customers.is_empty() and directory.mistakes.map(one => one.line) == [3]
 }
 
-test "any text can be read" (text: Text) {
+test "any text can be read as customers" (text: Text) {
   _ = read_customers("Acme\n {text}\n{text}\nP1 hours {text}\nP1 closed {text}\nzone {text}")
 }
 

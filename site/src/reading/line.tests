@@ -205,7 +205,7 @@ test "only a pause that counts has an end" {
   expect line_of("22:30 #7 {each("ack", "woc for logs")} until 02:00").note()?.until is none
 }
 
-test "with anything else after its until, a note is read as it would be with another word there" {
+test "an until that gives no end is cautioned, and otherwise read as any other word is" {
   pause = each("woc", "on hold", "ack, paused")
   rest = each(
     " until morning",

@@ -39,7 +39,7 @@ test "a customer whose name begins with Zone is still a customer" {
   expect listings_of("{before}{name}\n{settings}", known_zones()).last()?.name.text == name
 }
 
-test "such a name doesn't spoil the entry above while its own is still to be typed" {
+test "a name that begins with Zone doesn't spoil the entry above before it has its own hours" {
   expect lines_of("Acme\nhours 24/7\n\nZone Fitness") == [[1, 2], [4]]
   expect lines_of("Acme\nhours 24/7\nZone 5 Gyms @gyms") == [[1, 2], [3]]
 }

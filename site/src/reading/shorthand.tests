@@ -28,12 +28,12 @@ test "a note can say several things" {
   expect events("#7 customer replied, rebooted it - fixed") == [:resumed, :fixed]
 }
 
-test "these fix an incident" {
+test "a fix that's a clause of its own counts" {
   text = each("fixed", "Fixed, replaced PSU", "now fixed", "closed.", "ack, resolved")
   expect events("#7 {text}").last() == :fixed
 }
 
-test "these only look like a fix" {
+test "a fix that's denied, asked, planned or qualified doesn't count" {
   text = each(
     "not fixed",
     "should be fixed by 6",
@@ -73,7 +73,7 @@ test "an “opened” in a fix's own clause is an ordinary word, so neither coun
   expect events(each("#7 fixed opened", "#7 fixed (opened port 443)")).is_empty()
 }
 
-test "these only look like a pause" {
+test "a pause that's denied, or is about something else, doesn't count" {
   text =
     each("paused the backup", "on hold with ISP", "waiting on vendor", "not waiting on customer")
   expect events("#7 {text}").is_empty()

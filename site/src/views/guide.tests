@@ -17,7 +17,7 @@ test "the guide's own examples can be read, and do what it says" {
     == [[(715, 60), (715, 480)], [(0, 60), (0, 90)]]
 }
 
-test "its examples of a priority's hours and a zone can be added to its customer" {
+test "the guide's examples of a priority's hours and a zone can be added to its customer" {
   customers = (customer_examples + contract_examples).map(example => example.0).join("\n")
   zones = Map.of_pairs([(Text("australia/sydney"), Zone.fixed(660))])
   book = Logbook(Shift { ..example_shift, customers }, Zone.fixed(0), zones: zones)

@@ -24,7 +24,7 @@ test "a late note is marked, in its place" {
   expect tab.texts(css("li:has(.badge) time")) == ["23:15"]
 }
 
-test "with no incidents, it says what's to come" {
+test "with no incidents, Timelines says what's to come" {
   tab = open_live("")
   tab.click("Timelines")
   expect tab.is_visible("Each incident gets a timeline here, from its first note.")
