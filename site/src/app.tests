@@ -1,7 +1,7 @@
 import test_tabs { css, open_tab }
 import time
 import ./example { example_shift }
-import ./helpers { open_shift, open_tags, verdicts }
+import ./helpers { card, harbour, open_night, open_shift, open_tags, verdicts }
 import ./shift { Shift }
 
 with test_tabs
@@ -103,4 +103,10 @@ test "what's in any field outlasts a change of layout, and the change back" {
 test "random use never breaks the page" {
   set_time_limit(120s)
   open_tab("/").run_random_steps(60)
+}
+
+test "an incident that's acknowledged and resolved too late has missed both targets" {
+  notes = "22:00 #1 opened @harbour P1 Server down\n22:45 #1 acknowledged\n02:30 #1 resolved"
+  expect card(open_night(notes, customers: harbour))
+    == ["Fixed, both targets missed", "45m of 30m, missed by 15m", "4h 30m of 4h, missed by 30m"]
 }

@@ -3,8 +3,8 @@
 import test_tabs { BrowserTab, css, wait }
 import time
 import ./helpers {
-  add_note, bars, card, harbour, open_live, open_night, open_shift, open_tags, server_down,
-  start_new_night, verdicts, wattle,
+  add_note, bars, card, cautions, harbour, open_live, open_night, open_shift, open_tags, outline,
+  server_down, start_new_night, verdicts, wattle,
 }
 import ./shift { Shift }
 
@@ -215,4 +215,26 @@ test "Zone 5 Gyms is a customer, and not a zone" {
   customers = "{harbour}\n\nZone 5 Gyms @gyms\n  hours 24/7\n  fix 10h"
   tab = open_night("{server_down("P1")}\n22:00 #2 opened @gyms", customers: customers)
   expect verdicts(tab) == ["Fix overdue by 5h", "Fix due 08:00"]
+}
+
+test "a priority that's downgraded and then escalated sets the hours and the target each time" {
+  tab = open_night("{server_down("P1")}\n23:00 #1 downgraded to P2", customers: harbour)
+  expect card(tab)
+    == ["Fix due Fri 15:00, in 8h", "10m of 30m, met", "1h of 8h, 7h left, out of hours"]
+
+  add_note(tab, "05:00 #1 escalated to P1")
+  expect card(tab) == ["Fix due 08:00, in 1h", "10m of 30m, met", "3h of 4h, 1h left"]
+  expect outline(tab) == ["1 open: 1 due soon.", "#1"] and cautions(tab).is_empty()
+}
+
+test "an entry can say 24x7, response and resolve, but can't give a target twice" {
+  customers = "Harbour Dental\n  hours 24x7\n  response 30m resolve 4h"
+  tab = open_night(server_down("P1"), customers: customers)
+  expect card(tab) == overdue_p1 and hours(tab) == "Hours: 24x7"
+
+  tab.click("Customers")
+  tab.type("Customers' hours and targets", "{customers}\n  fix 5h")
+  expect verdicts(tab) == ["No clock"]
+  expect tab.texts(css(".text-page .caution"))
+    == ["Line 4: Harbour Dental already has this fix target."]
 }

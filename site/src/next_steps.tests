@@ -54,3 +54,25 @@ test "a plan doesn't close the incident, even with a customer called Next" {
   expect card(tab)[0] == overdue and next_steps(tab) == [step]
   expect cautions(tab) == [not_read_as("fixed")]
 }
+
+test "“waiting on customer” needs a comma before “next:” to pause the clocks" {
+  tab = open_night("{server_down("P1")}\n22:30 #1 waiting on customer, next: ring them")
+  expect card(tab)[0] == "Fix clock paused, 3h 30m left" and cautions(tab).is_empty()
+  expect next_steps(tab) == ["Ring them"]
+
+  run_on = open_night("{server_down("P1")}\n22:30 #1 waiting on customer next: ring them")
+  expect card(run_on)[0] == overdue and cautions(run_on) == [not_read_as("waiting on customer")]
+  expect next_steps(run_on) == ["Ring them"]
+}
+
+test "a tag in a next step takes the whole note, status words included" {
+  tab = open_night("{server_down("P1")}\n23:00 rebooted it, fixed. next: keep an eye on #1")
+  expect card(tab) == ["Fixed, within target", "10m of 30m, met", "1h of 4h, met"]
+  expect next_steps(tab) == ["Keep an eye on #1"] and cautions(tab).is_empty()
+}
+
+test "a tag that's run into other text leaves its line among the other notes" {
+  tab = open_night("{server_down("P1")}\n23:00 re:#1 ISP called")
+  expect tab.is_visible("Other notes") and card(tab)[0] == overdue
+  expect tab.texts(css(".asides li")) == ["23:00 Re:#1 ISP called3"]
+}

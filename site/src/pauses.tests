@@ -58,6 +58,11 @@ test "the customer's reply ends the pause sooner" {
   expect cautions(tab).is_empty()
 }
 
+test "a pause can wait for the cust, and end when the client calls back" {
+  tab = open_paused("waiting for the cust\n23:30 #1 client called back")
+  expect card(tab)[0] == "Fix overdue by 4h, ran out 03:00" and cautions(tab).is_empty()
+}
+
 test "the card and the text give an end that's still to come, and New night keeps it" {
   tab = open_paused("on hold until 09:00")
   expect card(tab)[0] == "Fix clock paused until 09:00, 3h 30m left"
@@ -111,14 +116,26 @@ test "a shop's till isn't cautioned, and nor is an until that's read" {
   expect card(tab)[0] == verdict and cautions(tab).is_empty()
 }
 
+const takes_end_away =
+  "#1's pause had an end, and this takes it away. To keep one, add “until” and the time."
+
 test "a later pause moves the end, or takes it away and says so" {
   tab = open_paused("woc until 02:00\n01:00 #1 on hold until 08:00")
   expect verdicts(tab) == ["Fix clock paused until 08:00"] and cautions(tab).is_empty()
 
   add_note(tab, "06:00 #1 woc")
   expect verdicts(tab) == ["Fix clock paused"]
-  expect cautions(tab)
-    == ["#1's pause had an end, and this takes it away. To keep one, add “until” and the time."]
+  expect cautions(tab) == [takes_end_away]
+}
+
+test "the caution that a note takes a pause's end away comes only once the note is added" {
+  tab = open_paused("woc until 02:00")
+  tab.type("New note", "01:00 #1 woc")
+  expect tab.texts(css(".effect")) == ["#1: Fix clock paused, 3h 30m left"]
+  expect tab.count(css(".preview .caution")) == 0
+
+  tab.press("enter")
+  expect cautions(tab) == [takes_end_away]
 }
 
 test "a new pause isn't cautioned once the last is over" {

@@ -2,7 +2,8 @@ import json
 import test_tabs { BrowserTab, css, open_tab }
 import ../example { example_shift }
 import ../helpers {
-  add_note, cautions, notes, open_live, open_night, open_shift, open_tags, server_down, verdicts,
+  add_note, card, cautions, notes, open_live, open_night, open_shift, open_tags, server_down,
+  verdicts,
 }
 import ../shift { Shift }
 
@@ -62,6 +63,26 @@ test "Delete removes its own note when the click also closes a cleared one's edi
   tab.type("Text of note 3", "")
   tab.click("Delete note 4")
   expect notes(tab)[2..] == ["23:00 #1 customer replied"]
+}
+
+test "of two notes that read the same, Delete or clearing one removes just that one" {
+  tab = open_night("{server_down("P1")}\n23:00 #1 woc\n23:00 #1 resumed\n23:00 #1 woc")
+  (all_five, paused) = (notes(tab), "Fix clock paused, 3h left")
+  expect card(tab)[0] == paused
+
+  tab.click("Delete note 5")
+  expect notes(tab) == all_five[..4] and verdicts(tab) == ["Fix overdue by 5h"]
+  tab.click("Undo")
+  tab.click("Delete note 3")
+  expect notes(tab) == all_five[..2] + all_five[3..] and card(tab)[0] == paused
+  tab.click("Undo")
+
+  tab.click("Edit note 5")
+  tab.type("Text of note 5", "")
+  tab.press("enter")
+  expect notes(tab) == all_five[..4]
+  tab.click("Undo")
+  expect notes(tab) == all_five and tab.is_disabled("Undo")
 }
 
 const four_notes: List<Text> = ["01:00 #1 a", "02:00 #1 b", "03:00 #1 c", "04:00 #1 d"]
