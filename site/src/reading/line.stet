@@ -265,7 +265,8 @@ const how_to_end_a_pause = "This “until” wasn't read. Write it as “on hold
 fn has_unread_end(words: [Word], roles: [Role], night: Night) -> Bool {
   var is_in_pause = false
   for i in 1..words.size {
-    is_in_pause = (is_in_pause or roles[i - 1] is :event(:waiting)) and not words[i - 1].ends_clause
+    is_in_pause =
+      (is_in_pause or roles[i - 1] is :event(:waiting)) and not words[i - 1].ends_clause()
     is_unread = if roles[i - 1] is :event(:waiting) | :doubtful(:waiting) {
       until_after(words[i - 1..]) is none
     } else {
@@ -282,7 +283,9 @@ fn has_unread_end(words: [Word], roles: [Role], night: Night) -> Bool {
 // shop's.
 fn may_give_end(words: [Word], night: Night) -> Bool {
   if words[0].key.starts_with("until") { return true }
-  words[0].key == "till" and not words[0].ends_clause and read_stamp(words[1..], night) is not none
+  words[0].key == "till"
+    and not words[0].ends_clause()
+    and read_stamp(words[1..], night) is not none
 }
 
 fn not_read_as(words: Str) -> Text {

@@ -93,7 +93,7 @@ pub fn roles_of(words: [Word], handles: [Text], outsiders: [Text] = []) -> List<
   claim every fix in 0..words.size {
     every later in fix + 1..words.size {
       if result[fix] == :event(:fixed) and is_ordinary(words[later], result[later], handles) {
-        any end in fix..later { words[end].has_stop }
+        any end in fix..later { words[end].gap == :stop }
       }
     }
   }
@@ -144,7 +144,7 @@ pub fn has_tag(roles: [Role]) -> Bool { roles.any(role => role is :tag(_)) }
 // Whether an ordinary word follows the one at `at`, before the next stop.
 fn is_qualified(at: Size, words: [Word], roles: [Role], handles: [Text]) -> Bool {
   for later in at + 1..words.size {
-    if words[later - 1].has_stop { return false }
+    if words[later - 1].gap == :stop { return false }
     if is_ordinary(words[later], roles[later], handles) { return true }
   }
 
@@ -154,7 +154,7 @@ fn is_qualified(at: Size, words: [Word], roles: [Role], handles: [Text]) -> Bool
 // Whether the word at `at` is a "customer" that may begin something else's name, as in "customer
 // service" or "client PC".
 fn runs_on(at: Size, words: [Word], roles: [Role], handles: [Text]) -> Bool {
-  if words[at].ends_clause or not is_customer(words[at].key) { return false }
+  if words[at].ends_clause() or not is_customer(words[at].key) { return false }
   next = words.get(at + 1) else return false
   next.key is not "to" | "for" | "about" | "until" | "till" | "reply" | "response" | "approval"
     and is_ordinary(next, roles[at + 1], handles)
@@ -167,7 +167,7 @@ fn roles_in_order(words: [Word], handles: [Text], outsiders: [Text]) -> List<Rol
 
   // A fix has to follow a stop, or "not (yet) fixed" would count.
   var roles = List<Role>(), is_clause_start = true, follows_stop = true
-  step = words.find_where(word => word.begins_step()) else words.size
+  step = words.find_where(word => word.is_step_label()) else words.size
   while roles.size < step and not roles.has(:next) {
     invariant roles.size <= step and opens_after_no_fix(words, roles, handles)
 
@@ -198,8 +198,8 @@ fn roles_in_order(words: [Word], handles: [Text], outsiders: [Text]) -> List<Rol
       roles.push(role)
     }
 
-    if words[roles.size - 1].ends_clause { is_clause_start = true }
-    if words[roles.size - 1].has_stop { follows_stop = true }
+    if words[roles.size - 1].ends_clause() { is_clause_start = true }
+    if words[roles.size - 1].gap == :stop { follows_stop = true }
   }
 
   if step < words.size and not roles.has(:next) { roles.push(:next) }
@@ -211,13 +211,13 @@ fn roles_in_order(words: [Word], handles: [Text], outsiders: [Text]) -> List<Rol
 pub fn until_after(from_last: [Word]) -> Until? {
   claim if result is some(end) { end.size < from_last.size }
 
-  if from_last[0].is_punctuated { none } else { read_until(from_last[1..]) }
+  if from_last[0].gap != :space { none } else { read_until(from_last[1..]) }
 }
 
 spec fn has_no_planned_event(words: [Word], roles: [Role]) -> Bool {
   every step in 0..words.size {
     every later in step..roles.size {
-      if words[step].begins_step() { roles[later] is not :event(_) }
+      if words[step].is_step_label() { roles[later] is not :event(_) }
     }
   }
 }
@@ -234,7 +234,7 @@ spec fn opens_after_no_fix(words: [Word], roles: [Role], handles: [Text]) -> Boo
 }
 
 spec fn qualifies(at: Int, fix: Int, words: [Word], role: Role, handles: [Text]) -> Bool {
-  is_ordinary(words[at], role, handles) and every end in fix..at { not words[end].has_stop }
+  is_ordinary(words[at], role, handles) and every end in fix..at { words[end].gap != :stop }
 }
 
 // Whether these words have a fix that none of them qualifies.
@@ -308,8 +308,8 @@ fn role_of(words: [Word], before: [Role], handles: [Text], is_clause_start: Bool
 // follow punctuation.
 fn plain_or_next(words: [Word], at: Size, is_clause_start: Bool) -> Role {
   word = words[at]
-  is_next = word.key == "next" and (word.ends_clause or word.is_punctuated)
-  is_placed = is_clause_start or (at > 0 and words[at - 1].is_punctuated)
+  is_next = word.key == "next" and word.gap != :space
+  is_placed = is_clause_start or (at > 0 and words[at - 1].gap != :space)
   if is_placed and (is_next or word.key == "todo") { :next } else { :plain }
 }
 
@@ -333,7 +333,7 @@ fn phrase_at(words: [Word], handles: [Text]) -> Phrase? {
     wanted = phrase.words.words().list()
     for i, part in wanted {
       word = words.get(i) else return false
-      if word.ends_clause and i < wanted.size - 1 { return false }
+      if word.ends_clause() and i < wanted.size - 1 { return false }
       if word.key != part and not (part == "customer" and stands_for_customer(word.key, handles)) {
         return false
       }
@@ -358,7 +358,7 @@ pub fn passed_over(words: [Word], roles: [Role], handles: [Text]) -> List<Event>
       loosened.push(if byte is 'a'..='z' | '0'..='9' { byte } else { ' ' })
     }
 
-    loosened.add(if word.ends_clause { "," } else { " " })
+    loosened.add(if word.ends_clause() { "," } else { " " })
   }
 
   parts = words_of(loosened)
@@ -403,9 +403,9 @@ fn is_phrase_word(key: Str) -> Bool {
 // doubt.
 fn is_meant(phrase: Phrase, from_last: [Word], before: [Role]) -> Bool {
   clause_end = from_last.find_where(word => if phrase.event == :fixed {
-    word.has_stop
+    word.gap == :stop
   } else {
-    word.ends_clause
+    word.ends_clause()
   }) else 0
 
   if from_last[..=clause_end].any(word => word.is_asked) { return false }

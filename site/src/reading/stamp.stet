@@ -18,7 +18,7 @@ pub fn read_stamp(words: [Word], night: Night) -> Stamp? {
   first = Int(day is not none)
   typed = (try words.get(first)).key
   digits = typed.strip_suffix("*") else typed
-  half_day = if words[first].is_punctuated { none } else { half_day_in(words[first + 1..]) }
+  half_day = if words[first].gap != :space { none } else { half_day_in(words[first + 1..]) }
   with_half = if half_day is some(half) { read_time("{digits}{half}") } else { none }
   time_of_day = with_half else try read_time(digits)
 
@@ -43,9 +43,9 @@ pub data Until { weekday: Weekday?, time: TimeOfDay, size: Size }
 
 // Reads "until 02:00" or "until Mon 2:30 pm", if that's all there is to the end of the clause.
 pub fn read_until(words: [Word]) -> Until? {
-  size = 1 + try words.find_where(word => word.ends_clause)
+  size = 1 + try words.find_where(word => word.ends_clause())
   if words[0].key != "until" or size == 1 { return none }
-  if words[..size - 1].any(word => word.is_punctuated) { return none }
+  if words[..size - 1].any(word => word.gap != :space) { return none }
   named = read_weekday(words[1].key)
   clock = words[1 + Int(named is not none)..size]
   typed: Text = match clock {
