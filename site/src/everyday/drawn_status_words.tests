@@ -2,7 +2,7 @@
 // These tests go from everyday wording to the handover, as of 07:00 on Friday, January 8, 2027.
 import ../helpers { figures, morning, numbered_cautions, tills, with_acme, with_third }
 import ../logbook { Logbook }
-import ../reading/line { usual_words }
+import ../reading/phrases { usual_words }
 import ../rules/note { Event }
 import ../rules/report { Standing }
 

@@ -14,8 +14,8 @@ import ../rules/schedule { Schedule }
 import ../rules/wall { Day, Weekday }
 import ../rules/zone { Zone }
 import ./listing { Listing, Row, Setting, listings_of, read_goal }
+import ./priorities { read_priority }
 import ./service_hours { HoursMistake, read_spans }
-import ./shorthand { read_priority }
 import ./times { read_length, weekday_names }
 import ./words { Word, may_start_range }
 

@@ -2,9 +2,10 @@
 import ../rules/customer { Customer }
 import ../rules/night { Night }
 import ../rules/note { Event }
-import ./line { read_line, usual_words }
-import ./shorthand { read_tag }
+import ./line { read_line }
+import ./phrases { usual_words }
 import ./stamp { read_stamp, stamped }
+import ./tags { read_tag }
 import ./words { Word, words_of }
 
 // Puts `stamp` before a note that has no time. One whose time is mistyped is left to be mended.

@@ -6,11 +6,13 @@ import ../rules/note { Event, Note }
 import ../rules/owner { outsiders_at }
 import ../rules/steps { Minute }
 import ../rules/zone { Zone }
-import ./shorthand {
-  Role, has_tag, is_bare_name, is_name_of, marked_tag, passed_over, read_priority, read_tag,
-  roles_of, until_after,
-}
+import ./names { is_bare_name, is_name_of }
+import ./phrases { usual_words }
+import ./priorities { read_priority }
+import ./roles { Role, has_tag }
+import ./shorthand { passed_over, roles_of, until_after }
 import ./stamp { Stamp, read_stamp }
+import ./tags { marked_tag, read_tag }
 import ./words { Word, note_words, tidy }
 
 // An aside has a time but no tag, such as a note about the backups.
@@ -300,15 +302,6 @@ fn caution_for(role: Role, is_note: Bool, handles: [Text]) -> Text? {
     :customer(handle) if not handles.has(handle) => "There's no customer called @{handle}."
     else => none
   }
-}
-
-pub table usual_words(event: Event) -> Str {
-  :opened    => "opened"
-  :responded => "responded"
-  :waiting   => "waiting on customer"
-  :resumed   => "customer replied"
-  :fixed     => "fixed"
-  :reopened  => "reopened"
 }
 
 // The pieces join up to make the line again.

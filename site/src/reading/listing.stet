@@ -2,7 +2,7 @@
 import ../rules/note { Priority }
 import ../rules/status { Goal }
 import ../rules/zone { Zone }
-import ./shorthand { read_priority }
+import ./priorities { read_priority }
 import ./words { Word, tidy, words_of }
 
 // A line that has words. It `is_after_gap` if the line above has none.

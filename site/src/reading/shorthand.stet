@@ -1,87 +1,13 @@
 // Works out what each word after a note's time means. A status word only counts at the start of a
 // clause, so "not fixed yet" and "should be fixed by 6" leave an incident open.
-import ../rules/note { Event, Priority }
+import ../rules/note { Event }
+import ./names { is_name_of }
+import ./phrases { Phrase, is_word_for_customer, phrase_at }
+import ./priorities { ends_in_change, is_lead_in, read_priority }
+import ./roles { Role, has_tag, is_ordinary }
 import ./stamp { Until, read_until }
+import ./tags { is_marked_as_tag, marked_tag, read_tag }
 import ./words { Word, words_of }
-
-pub type Role =
-  | plain
-  | time
-  | tag(Text)
-  | event(Event)
-  // One of the words that give the end of a pause that counts.
-  | until(Until)
-  // A status word that was passed over, which the person is told about.
-  | doubtful(Event)
-  | customer(Text)
-  | mention(Text)
-  | priority(Priority)
-  | next
-
-// A phrase that `stands_alone` has other everyday uses, as in "paused the backup" or "called ISP,
-// on hold", so it has to be a whole clause with no ordinary word before it in the note.
-data Phrase { words: Text, event: Event, stands_alone: Bool = false }
-
-fn Phrase.size(self) -> Size { @words.words().list().size }
-
-const phrases: List<Phrase> = [
-  Phrase { words: "opened", event: :opened },
-  Phrase { words: "responded", event: :responded },
-  Phrase { words: "replied", event: :responded },
-  Phrase { words: "acknowledged", event: :responded },
-  Phrase { words: "acked", event: :responded },
-  Phrase { words: "ack", event: :responded },
-  Phrase { words: "waiting on customer", event: :waiting },
-  Phrase { words: "waiting for customer", event: :waiting },
-  Phrase { words: "waiting on the customer", event: :waiting },
-  Phrase { words: "waiting for the customer", event: :waiting },
-  Phrase { words: "awaiting customer", event: :waiting },
-  Phrase { words: "woc", event: :waiting },
-  Phrase { words: "on hold", event: :waiting, stands_alone: true },
-  Phrase { words: "paused", event: :waiting, stands_alone: true },
-  Phrase { words: "customer replied", event: :resumed },
-  Phrase { words: "customer responded", event: :resumed },
-  Phrase { words: "customer called back", event: :resumed },
-  Phrase { words: "resumed", event: :resumed },
-  Phrase { words: "fixed", event: :fixed },
-  Phrase { words: "resolved", event: :fixed },
-  Phrase { words: "closed", event: :fixed, stands_alone: true },
-  Phrase { words: "reopened", event: :reopened },
-  Phrase { words: "re-opened", event: :reopened },
-]
-
-pub fn read_priority(key: Str) -> Priority? {
-  Priority.of(try (try key.strip_prefix("p")).parse_digits(10))
-}
-
-// Reads #4812, #vpn, TKT-55 or inc4812, and gives it in capitals. With no #, INC or hyphen, a word
-// such as SQL01 is a server or a product.
-pub fn read_tag(key: Str) -> Text? {
-  if not is_marked_as_tag(key) and not key.has('-') { return none }
-  name = key.strip_prefix("#") else key
-  (letters, digits) = split_letters(name)
-  if not letters.is_empty() and is_number(digits) and read_priority(key) is none {
-    return "{letters.upper_ascii()}-{digits}"
-  }
-
-  if name != key and not name.is_empty() { key.upper_ascii() } else { none }
-}
-
-// A tag that begins with # or INC can stand anywhere in a note, unless it's a customer's name.
-pub fn marked_tag(word: Word, handles: [Text]) -> Text? {
-  if is_marked_as_tag(word.key) and not handles.has(word.key) { read_tag(word.key) } else { none }
-}
-
-fn is_marked_as_tag(key: Str) -> Bool { key.starts_with("#") or key.starts_with("inc") }
-
-fn split_letters(name: Str) -> (Str, Str) {
-  end = name.bytes.find_where(byte => byte is not 'a'..='z') else name.size
-  (name[..end], name[end..].strip_prefix("-") else name[end..])
-}
-
-fn is_number(text: Str) -> Bool {
-  not text.is_empty() and text.bytes.all(byte => byte.is_digit())
-}
 
 // Gives a role to each of the words. `handles` are the customers' short names. Those in
 // `outsiders` have no part in the note's incident, so theirs are ordinary words.
@@ -139,8 +65,6 @@ pub fn roles_of(words: [Word], handles: [Text], outsiders: [Text] = []) -> List<
   roles
 }
 
-pub fn has_tag(roles: [Role]) -> Bool { roles.any(role => role is :tag(_)) }
-
 // Whether an ordinary word follows the one at `at`, before the next stop.
 fn is_qualified(at: Size, words: [Word], roles: [Role], handles: [Text]) -> Bool {
   for later in at + 1..words.size {
@@ -154,7 +78,7 @@ fn is_qualified(at: Size, words: [Word], roles: [Role], handles: [Text]) -> Bool
 // Whether the word at `at` is a "customer" that may begin something else's name, as in "customer
 // service" or "client PC".
 fn runs_on(at: Size, words: [Word], roles: [Role], handles: [Text]) -> Bool {
-  if words[at].ends_clause() or not is_customer(words[at].key) { return false }
+  if words[at].ends_clause() or not is_word_for_customer(words[at].key) { return false }
   next = words.get(at + 1) else return false
   next.key is not "to" | "for" | "about" | "until" | "till" | "reply" | "response" | "approval"
     and is_ordinary(next, roles[at + 1], handles)
@@ -262,17 +186,6 @@ fn has_ordinary_word(words: [Word], roles: [Role], handles: [Text]) -> Bool {
   false
 }
 
-// An @name that's no customer's is an ordinary word, and so is a status word that was passed over.
-// So is a pause's end, or "on hold until Mon 08:00, closed" would be a fix.
-fn is_ordinary(word: Word, role: Role, handles: [Text]) -> Bool {
-  match role {
-    :time | :tag(_) | :mention(_) | :priority(_) | :event(_) => false
-    :customer(handle) => not handles.has(handle)
-    :plain => word.key != "now"
-    :doubtful(_) | :until(_) | :next => true
-  }
-}
-
 // The role of the first of the words that has none yet.
 fn role_of(words: [Word], before: [Role], handles: [Text], is_clause_start: Bool) -> Role {
   claim result is not :event(_)
@@ -313,36 +226,6 @@ fn plain_or_next(words: [Word], at: Size, is_clause_start: Bool) -> Role {
   if is_placed and (is_next or word.key == "todo") { :next } else { :plain }
 }
 
-// The words that begin "now fixed" or "raised to P1" don't end a clause's shorthand.
-fn is_lead_in(words: [Word]) -> Bool {
-  match words[0].key {
-    "now" => true
-    "raised" | "escalated" | "lowered" | "downgraded" => words.size > 1 and is_lead_in(words[1..])
-    "to" => words.size > 1 and read_priority(words[1].key) is not none
-    else => false
-  }
-}
-
-// Only words such as "raised to P1" replace a priority that their own note has given.
-fn ends_in_change(words: [Word]) -> Bool {
-  words is [.., _, to, _] and to.key == "to" and is_lead_in(words[words.size - 3..])
-}
-
-fn phrase_at(words: [Word], handles: [Text]) -> Phrase? {
-  phrases.first_where(phrase => {
-    wanted = phrase.words.words().list()
-    for i, part in wanted {
-      word = words.get(i) else return false
-      if word.ends_clause() and i < wanted.size - 1 { return false }
-      if word.key != part and not (part == "customer" and stands_for_customer(word.key, handles)) {
-        return false
-      }
-    }
-
-    true
-  })
-}
-
 // The status words that didn't count, even those in a next step or run into other text, as in
 // "reopened/escalated". Cutting words so finely is only safe for a caution, or "not-fixed" would
 // be a fix.
@@ -370,32 +253,6 @@ pub fn passed_over(words: [Word], roles: [Role], handles: [Text]) -> List<Event>
   }
 
   events
-}
-
-fn is_customer(key: Str) -> Bool { key is "customer" | "cust" | "client" | "user" }
-
-fn stands_for_customer(key: Str, handles: [Text]) -> Bool {
-  is_customer(key) or handles.has(key.strip_prefix("@") else key)
-}
-
-// Whether a word is a customer's name without its @. In "waiting on acme" only the last word is,
-// even if another customer is called On Time.
-pub fn is_bare_name(word: Word, role: Role, handles: [Text]) -> Bool {
-  match role {
-    :mention(_) | :plain => handles.has(word.key)
-    :event(_) | :doubtful(_) => handles.has(word.key) and not is_phrase_word(word.key)
-    else => false
-  }
-}
-
-// Whether a word names one of these customers, with or without an @.
-pub fn is_name_of(word: Word, handles: [Text]) -> Bool {
-  if word.key.strip_prefix("@") is some(handle) { return handles.has(handle) }
-  handles.has(word.key) and not is_phrase_word(word.key)
-}
-
-fn is_phrase_word(key: Str) -> Bool {
-  is_customer(key) or phrases.any(phrase => phrase.words.words().list().has(key))
 }
 
 // `from_last` has the last word of the phrase, or of its `until`, and all those after it. A wrong

@@ -11,12 +11,6 @@ fn events(text: Str) -> List<Event> {
   found
 }
 
-test "a tag is the same however it's spelled" {
-  expect read_tag(each("inc-4812", "inc4812", "#inc-4812")) == "INC-4812"
-  expect read_tag("#vpn") == "#VPN"
-  expect read_tag(each("p1", "#", "4812", "vpn", "e-mail", "")) is none
-}
-
 test "an opening note has its shorthand in any order" {
   expect roles("#7 opened @acme P1 VPN down")
     == [:tag("#7"), :event(:opened), :customer("acme"), :priority(1), :plain, :plain]
