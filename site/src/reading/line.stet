@@ -10,8 +10,8 @@ import ./names { is_bare_name, is_name_of }
 import ./phrases { usual_words }
 import ./priorities { read_priority }
 import ./roles { Role, has_tag }
-import ./shorthand { passed_over, roles_of, until_after }
-import ./stamp { Stamp, read_stamp }
+import ./shorthand { passed_over, roles_of }
+import ./stamp { Stamp, read_stamp, until_after }
 import ./tags { marked_tag, read_tag }
 import ./words { Word, note_words, tidy }
 

@@ -45,6 +45,8 @@ pub table usual_words(event: Event) -> Str {
 }
 
 pub fn phrase_at(words: [Word], handles: [Text]) -> Phrase? {
+  claim if result is some(phrase) { phrase.size() <= words.size }
+
   phrases.first_where(phrase => {
     wanted = phrase.words.words().list()
     for i, part in wanted {

@@ -1,12 +1,15 @@
-// Works out what each word after a note's time means. A status word only counts at the start of a
-// clause, so "not fixed yet" and "should be fixed by 6" leave an incident open.
+// Works out what each word after a note's time means. This file only takes the words in turn. The
+// rules are in tags.stet, status_words.stet, next_step.stet, names.stet and priorities.stet.
 import ../rules/note { Event }
-import ./names { is_name_of }
-import ./phrases { Phrase, is_word_for_customer, phrase_at }
-import ./priorities { ends_in_change, is_lead_in, read_priority }
+import ./cursor { Cursor }
+import ./names { name_role }
+import ./next_step { begins_step }
+import ./phrases { Phrase, phrase_at }
+import ./priorities { priority_role }
 import ./roles { Role, has_tag, is_ordinary }
-import ./stamp { Until, read_until }
-import ./tags { is_marked_as_tag, marked_tag, read_tag }
+import ./stamp { until_after }
+import ./status_words { is_taken_back, may_count, qualifies, runs_on }
+import ./tags { find_tag, marked_tag }
 import ./words { Word, words_of }
 
 // Gives a role to each of the words. `handles` are the customers' short names. Those in
@@ -39,103 +42,81 @@ pub fn roles_of(words: [Word], handles: [Text], outsiders: [Text] = []) -> List<
     }
   }
 
-  // This goes backward, since a status word that's passed over is ordinary to those before it.
-  var roles = roles_in_order(words, handles, outsiders)
-  for i in reverse 0..words.size {
+  cursor = read_in_order(words, handles, outsiders)
+  var roles = copy cursor.roles
+
+  // This goes backward, since a status word that's taken back is ordinary to those before it.
+  for last in reverse 0..words.size {
     invariant roles.size == words.size and opens_after_no_fix(words, roles, handles)
-
-    if roles[i] == :event(:fixed) and is_qualified(i, words, roles, handles) {
-      roles[i] = :doubtful(:fixed)
-    } else if roles[i] == :event(:waiting) and runs_on(i, words, roles, handles) {
-      first = words[..i].find_last_where(word => word.key is "waiting" | "awaiting")
-        else panic("a pause ends in “customer” and has no “waiting”")
-      roles[first..=i].fill(:doubtful(:waiting))
+    invariant every at, role in cursor.roles {
+      roles[at] == role or (role is :event(_) and roles[at] is :doubtful(_))
     }
-  }
 
-  // A tag is the only shorthand that counts within a next step.
-  if not has_tag(roles) {
-    for i, word in words {
-      tag = marked_tag(word, handles) else continue
-      roles[i] = :tag(tag)
-      break
+    if roles[last] is :event(event) and is_taken_back(last, words, roles, handles) {
+      roles[cursor.phrase_starts[last]..=last].fill(:doubtful(event))
     }
   }
 
   roles
 }
 
-// Whether an ordinary word follows the one at `at`, before the next stop.
-fn is_qualified(at: Size, words: [Word], roles: [Role], handles: [Text]) -> Bool {
-  for later in at + 1..words.size {
-    if words[later - 1].gap == :stop { return false }
-    if is_ordinary(words[later], roles[later], handles) { return true }
-  }
+// Gives each word its role as it's reached, before the words after a status word can take it back.
+fn read_in_order(words: [Word], handles: [Text], outsiders: [Text]) -> Cursor {
+  claim result.roles.size == words.size and opens_after_no_fix(words, result.roles, handles)
+  claim has_no_planned_event(words, result.roles)
+  claim if find_tag(words, handles) is some(tag) { result.roles[tag.place] is :tag(_) }
 
-  false
-}
+  // No phrase reaches as far as the tag or a "next:".
+  tag = find_tag(words, handles)
+  label = words.find_where(word => word.is_step_label()) else words.size
 
-// Whether the word at `at` is a "customer" that may begin something else's name, as in "customer
-// service" or "client PC".
-fn runs_on(at: Size, words: [Word], roles: [Role], handles: [Text]) -> Bool {
-  if words[at].ends_clause() or not is_word_for_customer(words[at].key) { return false }
-  next = words.get(at + 1) else return false
-  next.key is not "to" | "for" | "about" | "until" | "till" | "reply" | "response" | "approval"
-    and is_ordinary(next, roles[at + 1], handles)
-}
+  var cursor = Cursor(words, handles, outsiders)
+  while cursor.at() < words.size {
+    invariant identical(cursor.words, words) and identical(cursor.handles, handles)
+    invariant opens_after_no_fix(words, cursor.roles, handles)
+    invariant has_no_planned_event(words, cursor.roles)
+    invariant if tag is some(found) and found.place < cursor.at() {
+      cursor.roles[found.place] is :tag(_)
+    }
 
-// The roles as they're read from left to right, before the words after a fix or a pause undo it.
-fn roles_in_order(words: [Word], handles: [Text], outsiders: [Text]) -> List<Role> {
-  claim result.size == words.size and opens_after_no_fix(words, result, handles)
-  claim has_no_planned_event(words, result)
+    invariant cursor.at() <= label or cursor.roles.has(:next)
 
-  // A fix has to follow a stop, or "not (yet) fixed" would count.
-  var roles = List<Role>(), is_clause_start = true, follows_stop = true
-  step = words.find_where(word => word.is_step_label()) else words.size
-  while roles.size < step and not roles.has(:next) {
-    invariant roles.size <= step and opens_after_no_fix(words, roles, handles)
-
-    rest = words[roles.size..step]
-    if phrase_at(rest, handles) is some(phrase) {
-      size = phrase.size()
-      said = rest[..size]
-      until = if phrase.event == :waiting { until_after(rest[size - 1..]) } else { none }
-      counts = (if phrase.event == :fixed { follows_stop } else { is_clause_start })
-        and not said.any(word => is_name_of(word, outsiders))
-        and is_meant(phrase, words[roles.size + size + (until?.size else 0) - 1..], roles)
-        and not (phrase.stands_alone and has_ordinary_word(words, roles, handles))
-        and not (phrase.event == :opened and has_fix(words[..roles.size], roles, handles))
-      roles.grow_by(size, if counts { :event(phrase.event) } else { :doubtful(phrase.event) })
-      if counts and until is some(end) { roles.grow_by(end.size, :until(end)) }
-      if not counts or until is not none { (is_clause_start, follows_stop) = (false, false) }
+    at = cursor.at()
+    reach = if tag is some(ahead) and ahead.place > at { min(ahead.place, label) } else { label }
+    if tag is some(found) and found.place == at {
+      cursor.advance(:tag(found.name))
+    } else if cursor.roles.has(:next) {
+      cursor.advance(:plain)  // The tag is the only shorthand within a next step.
+    } else if phrase_at(words[at..reach], handles) is some(phrase) {
+      read_phrase(edit cursor, phrase, words[at..reach])
+    } else if begins_step(cursor) {
+      cursor.advance(:next)
     } else {
-      role = if is_name_of(rest[0], outsiders) {
-        plain_or_next(words, roles.size, is_clause_start)
-      } else {
-        role_of(words, roles, handles, is_clause_start)
-      }
-
-      if role is :plain and not is_lead_in(rest) {
-        (is_clause_start, follows_stop) = (false, false)
-      }
-
-      roles.push(role)
+      cursor.advance(name_role(cursor) else priority_role(cursor) else :plain)
     }
-
-    if words[roles.size - 1].ends_clause() { is_clause_start = true }
-    if words[roles.size - 1].gap == :stop { follows_stop = true }
   }
 
-  if step < words.size and not roles.has(:next) { roles.push(:next) }
-  roles.grow_by(words.size - roles.size, :plain)
-  roles
+  cursor
 }
 
-// The end that's given straight after a pause's last word, which is the first of these.
-pub fn until_after(from_last: [Word]) -> Until? {
-  claim if result is some(end) { end.size < from_last.size }
+// `ahead` begins with the phrase. A pause's end is only read if the pause counts.
+fn read_phrase(edit cursor: Cursor, phrase: Phrase, ahead: [Word]) {
+  proved require phrase.size() <= ahead.size
+  claim old cursor.at() <= cursor.at() <= old cursor.at() + ahead.size
+  claim cursor.roles[..old cursor.at()] == old cursor.roles
+  claim identical(cursor.words, old cursor.words) and identical(cursor.handles, old cursor.handles)
+  claim if opens_after_no_fix(cursor.words, old cursor.roles, cursor.handles) {
+    opens_after_no_fix(cursor.words, cursor.roles, cursor.handles)
+  }
 
-  if from_last[0].gap != :space { none } else { read_until(from_last[1..]) }
+  size = phrase.size()
+  until = if phrase.event == :waiting { until_after(ahead[size - 1..]) } else { none }
+  if may_count(phrase, size + (until?.size else 0), cursor) {
+    cursor.advance(:event(phrase.event), size: size)
+    if until is some(end) { cursor.advance(:until(end), size: end.size) }
+  } else {
+    cursor.advance(:doubtful(phrase.event), size: size)
+  }
 }
 
 spec fn has_no_planned_event(words: [Word], roles: [Role]) -> Bool {
@@ -155,75 +136,6 @@ spec fn opens_after_no_fix(words: [Word], roles: [Role], handles: [Text]) -> Boo
       }
     }
   }
-}
-
-spec fn qualifies(at: Int, fix: Int, words: [Word], role: Role, handles: [Text]) -> Bool {
-  is_ordinary(words[at], role, handles) and every end in fix..at { words[end].gap != :stop }
-}
-
-// Whether these words have a fix that none of them qualifies.
-fn has_fix(words: [Word], roles: [Role], handles: [Text]) -> Bool {
-  require roles.size == words.size
-  claim result or every fix in 0..roles.size {
-    if roles[fix] == :event(:fixed) {
-      any at in fix + 1..words.size { qualifies(at, fix, words, roles[at], handles) }
-    }
-  }
-
-  for i, role in roles {
-    if role == :event(:fixed) and not is_qualified(i, words, roles, handles) { return true }
-  }
-
-  false
-}
-
-// Looks at those of the words that have a role so far.
-fn has_ordinary_word(words: [Word], roles: [Role], handles: [Text]) -> Bool {
-  for i, role in roles {
-    if is_ordinary(words[i], role, handles) { return true }
-  }
-
-  false
-}
-
-// The role of the first of the words that has none yet.
-fn role_of(words: [Word], before: [Role], handles: [Text], is_clause_start: Bool) -> Role {
-  claim result is not :event(_)
-
-  word = words[before.size]
-
-  // Further along a note, a word such as DC-01 is more likely a server than a tag.
-  may_be_tag = before.is_empty() or is_marked_as_tag(word.key)
-  if may_be_tag and not has_tag(before) and not handles.has(word.key) {
-    if read_tag(word.key) is some(tag) { return :tag(tag) }
-  }
-
-  if word.key.strip_prefix("@") is some(handle) and not handle.is_empty() {
-    if is_clause_start or handles.has(handle) { return :customer(handle) }
-  }
-
-  if handles.has(word.key) { return :mention(word.key) }
-  if read_priority(word.key) is some(priority) and not word.is_asked {
-    held = before.last_where(role => role is :priority(_))
-    counts = if held is none or held == Role.priority(priority) {
-      is_clause_start or before.has(:event(:opened))
-    } else {
-      is_clause_start and ends_in_change(words[..=before.size])
-    }
-
-    if counts { return :priority(priority) }
-  }
-
-  plain_or_next(words, before.size, is_clause_start)
-}
-
-// Without its colon, as in "todo call Sam" or "next - call Sam", a step has to begin a clause or
-// follow punctuation.
-fn plain_or_next(words: [Word], at: Size, is_clause_start: Bool) -> Role {
-  word = words[at]
-  is_next = word.key == "next" and word.gap != :space
-  is_placed = is_clause_start or (at > 0 and words[at - 1].gap != :space)
-  if is_placed and (is_next or word.key == "todo") { :next } else { :plain }
 }
 
 // The status words that didn't count, even those in a next step or run into other text, as in
@@ -253,23 +165,4 @@ pub fn passed_over(words: [Word], roles: [Role], handles: [Text]) -> List<Event>
   }
 
   events
-}
-
-// `from_last` has the last word of the phrase, or of its `until`, and all those after it. A wrong
-// fix would take an open incident out of the handover, so a fix gets the least benefit of the
-// doubt.
-fn is_meant(phrase: Phrase, from_last: [Word], before: [Role]) -> Bool {
-  clause_end = from_last.find_where(word => if phrase.event == :fixed {
-    word.gap == :stop
-  } else {
-    word.ends_clause()
-  }) else 0
-
-  if from_last[..=clause_end].any(word => word.is_asked) { return false }
-  if phrase.stands_alone and clause_end > 0 { return false }
-  if phrase.event != :fixed { return true }
-
-  if from_last.any(word => word.key == "still") { return false }
-  is_first = not before.any(role => role is :plain | :event(_) | :doubtful(_))
-  is_first or clause_end == 0 or from_last[1].key == "now"
 }

@@ -41,8 +41,15 @@ pub fn read_stamp(words: [Word], night: Night) -> Stamp? {
 // When a pause ends, as it was typed. `size` is how many words it took, with its "until".
 pub data Until { weekday: Weekday?, time: TimeOfDay, size: Size }
 
+// The end that's given straight after a pause's last word, which is the first of these.
+pub fn until_after(from_last: [Word]) -> Until? {
+  claim if result is some(end) { end.size < from_last.size }
+
+  if from_last[0].gap != :space { none } else { read_until(from_last[1..]) }
+}
+
 // Reads "until 02:00" or "until Mon 2:30 pm", if that's all there is to the end of the clause.
-pub fn read_until(words: [Word]) -> Until? {
+fn read_until(words: [Word]) -> Until? {
   size = 1 + try words.find_where(word => word.ends_clause())
   if words[0].key != "until" or size == 1 { return none }
   if words[..size - 1].any(word => word.gap != :space) { return none }
