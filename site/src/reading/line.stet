@@ -6,7 +6,7 @@ import ../rules/note { Event, Note }
 import ../rules/owner { outsiders_at }
 import ../rules/steps { Minute }
 import ../rules/zone { Zone }
-import ./names { is_bare_name, is_name_of }
+import ./names { add_names, is_name_of, move_in }
 import ./phrases { usual_words }
 import ./priorities { read_priority }
 import ./roles { Role, has_tag }
@@ -191,27 +191,6 @@ fn meaning_of(
   add_names(edit note, words, roles, handles)
   note.moves_to = move_in(words, roles, handles)
   if has_tag(roles) { :note(note) } else { :aside(at, body) }
-}
-
-// A customer can be named anywhere, even in a phrase such as "waiting on @acme" or in a next step.
-fn add_names(edit note: Note, words: [Word], roles: [Role], handles: [Text]) {
-  for i, word in words {
-    if word.key.strip_prefix("@") is some(handle) {
-      if handles.has(handle) { note.customers.push(handle) }
-      if roles[i] is :customer(_) | :event(_) { note.has_at_name = true }
-    } else if note.mention is none and not note.has_at_name {
-      if is_bare_name(word, roles[i], handles) { note.mention = word.key }
-    }
-  }
-}
-
-// A question, as in "@acme?", moves nothing, just as "fixed?" fixes nothing.
-fn move_in(words: [Word], roles: [Role], handles: [Text]) -> Text? {
-  if words.any(word => word.is_asked) { return none }
-  if roles.count(role => role is :priority(_)) > 1 { return none }
-  [:customer(handle)] =
-    roles.filter(role => role is not :time | :tag(_) | :priority(_)) else return none
-  if handles.has(handle) { handle } else { none }
 }
 
 // The line from one of its words on, with any bracket or quote that opens that word.

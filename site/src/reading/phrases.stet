@@ -1,6 +1,6 @@
 // The status words, some of which are several words long.
 import ../rules/note { Event }
-import ./names { stands_for_customer }
+import ./names { handle_in }
 import ./words { Word }
 
 // A phrase that `stands_alone` has other everyday uses, as in "paused the backup" or "called ISP,
@@ -35,6 +35,7 @@ const phrases: List<Phrase> = [
   Phrase { words: "re-opened", event: :reopened },
 ]
 
+// The words that a caution or a suggestion gives for an event.
 pub table usual_words(event: Event) -> Str {
   :opened    => "opened"
   :responded => "responded"
@@ -44,6 +45,7 @@ pub table usual_words(event: Event) -> Str {
   :reopened  => "reopened"
 }
 
+// The phrase that these words begin with, within one clause.
 pub fn phrase_at(words: [Word], handles: [Text]) -> Phrase? {
   claim if result is some(phrase) { phrase.size() <= words.size }
 
@@ -52,13 +54,18 @@ pub fn phrase_at(words: [Word], handles: [Text]) -> Phrase? {
     for i, part in wanted {
       word = words.get(i) else return false
       if word.ends_clause() and i < wanted.size - 1 { return false }
-      if word.key != part and not (part == "customer" and stands_for_customer(word.key, handles)) {
+      if word.key != part and not (part == "customer" and stands_for_customer(word, handles)) {
         return false
       }
     }
 
     true
   })
+}
+
+// A phrase's "customer" can also be "client", say, or a customer's own name.
+fn stands_for_customer(word: Word, handles: [Text]) -> Bool {
+  is_word_for_customer(word.key) or handle_in(word, handles) is not none
 }
 
 pub fn is_word_for_customer(key: Str) -> Bool { key is "customer" | "cust" | "client" | "user" }

@@ -12,9 +12,12 @@ pub type Role =
   | until(Until)
   // A status word that was passed over, which the person is told about.
   | doubtful(Event)
+  // A short name with its @, even one that's no customer's.
   | customer(Text)
+  // A customer's short name with no @.
   | mention(Text)
   | priority(Priority)
+  // The word that begins a next step.
   | next
 
 pub fn has_tag(roles: [Role]) -> Bool { roles.any(role => role is :tag(_)) }
