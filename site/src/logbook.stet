@@ -1,7 +1,7 @@
 // A shift once its text has been read, from which the handover for any minute follows.
+import ./reading/cautions { timeline_cautions }
 import ./reading/customers { Directory, read_customers }
 import ./reading/line { Line, read_line, read_lines }
-import ./reading/sequence { sequence_cautions }
 import ./rules/handover { Handover, has_fix_from, times_listed }
 import ./rules/incident { untangle }
 import ./rules/night { Night, night_of }
@@ -27,7 +27,7 @@ pub fn Logbook.new(shift: Shift, zone: Zone, zones: Map<Text, Zone> = Map()) -> 
   night = Night { day: shift.date.day_number(), zone }
   directory = read_customers(shift.customers, zones: zones)
   var lines = read_lines(shift.notes, night, directory.handles)
-  cautions = sequence_cautions(lines.filter_map(line => line.note()), directory.customers)
+  cautions = timeline_cautions(lines.filter_map(line => line.note()), directory.customers)
   for edit typed in lines {
     if cautions.get(typed.number) is some(more) { typed.cautions.extend(more) }
   }

@@ -6,17 +6,20 @@ import ../rules/note { Event, Note }
 import ../rules/owner { outsiders_at }
 import ../rules/steps { Minute }
 import ../rules/zone { Zone }
+import ./cautions { line_cautions, needs_time }
 import ./names { add_names, is_name_of, move_in }
-import ./phrases { usual_words }
-import ./priorities { read_priority }
 import ./roles { Role, has_tag }
-import ./shorthand { passed_over, roles_of }
-import ./stamp { Stamp, read_stamp, until_after }
+import ./shorthand { roles_of }
+import ./stamp { Stamp, read_stamp }
 import ./tags { marked_tag, read_tag }
 import ./words { Word, note_words, tidy }
 
 // An aside has a time but no tag, such as a note about the backups.
 pub type Meaning = note(Note) | aside(at: Minute, text: Text) | untimed
+
+pub fn Meaning.as_note(self) -> Note? {
+  if self is :note(note) { note } else { none }
+}
 
 // A part of a line, to be colored by its role.
 pub data Piece { text: Text, role: Role }
@@ -30,9 +33,7 @@ pub data Line {
   cautions: List<Text>,
 }
 
-pub fn Line.note(self) -> Note? {
-  if @meaning is :note(note) { note } else { none }
-}
+pub fn Line.note(self) -> Note? { @meaning.as_note() }
 
 pub fn Line.at(self) -> Minute? {
   match @meaning {
@@ -121,10 +122,8 @@ pub fn read_line(
 
   words = note_words(text)
   (lead, stamp) = find_stamp(words, night) else {
-    caution =
-      "This needs a time at its start, such as 23:40 or Thu 16:05. Until then it isn't counted."
     pieces: List<Piece> = [Piece { text, role: :plain }]
-    return Line { number, text, pieces, meaning: :untimed, cautions: [caution] }
+    return Line { number, text, pieces, meaning: :untimed, cautions: [needs_time] }
   }
 
   var roles = roles_of(words[..lead] + words[lead + stamp.size..], handles, outsiders: outsiders)
@@ -136,8 +135,7 @@ pub fn read_line(
   }
 
   meaning = meaning_of(number, stamp.at, night.zone, text, words, roles, handles)
-  var cautions = cautions_for(words, roles, meaning, night, handles)
-  if stamp.caution is some(caution) { cautions.push(caution) }
+  cautions = line_cautions(words, roles, meaning.as_note(), stamp, night, handles)
   Line { number, text, pieces: pieces_of(text, words, roles), meaning, cautions }
 }
 
@@ -210,77 +208,6 @@ fn subject_of(text: Str, words: [Word], roles: [Role]) -> Text {
   var end = rest.size - (text.size - cut)
   while end > 0 and rest.bytes[end - 1] is ' ' | ',' | ';' | '.' | '-' { end -= 1 }
   rest[..end]
-}
-
-fn cautions_for(
-  words: [Word],
-  roles: [Role],
-  meaning: Meaning,
-  night: Night,
-  handles: [Text],
-) -> List<Text> {
-  var found = roles.filter_map(role => caution_for(role, meaning is :note(_), handles))
-  if meaning is :note(note) {
-    for event in passed_over(words, roles, handles) { found.push(not_read_as(usual_words(event))) }
-    for i, word in words {
-      priority = read_priority(word.key) else continue
-      if roles[i] is :plain and priority != note.priority { found.push(not_read_as("P{priority}")) }
-    }
-
-    if has_unread_end(words, roles, night) { found.push(how_to_end_a_pause) }
-  }
-
-  var cautions = List<Text>()
-  for caution in found {
-    if not cautions.has(caution) { cautions.push(caution) }
-  }
-
-  cautions
-}
-
-const how_to_end_a_pause = "This “until” wasn't read. Write it as “on hold until 02:00”, with "
-  + "nothing more in its clause. The time can also be 2am, 2:30 pm or Mon 08:00."
-
-// Whether a pause's clause has an "until", or a "till" and a time, that gives no end. Straight
-// after the words for a pause it needn't be in their clause, and they needn't have counted.
-fn has_unread_end(words: [Word], roles: [Role], night: Night) -> Bool {
-  var is_in_pause = false
-  for i in 1..words.size {
-    is_in_pause =
-      (is_in_pause or roles[i - 1] is :event(:waiting)) and not words[i - 1].ends_clause()
-    is_unread = if roles[i - 1] is :event(:waiting) | :doubtful(:waiting) {
-      until_after(words[i - 1..]) is none
-    } else {
-      is_in_pause
-    }
-
-    if is_unread and may_give_end(words[i..], night) { return true }
-  }
-
-  false
-}
-
-// An "until" may be run into its time, as in "until:02:00". Without a time, a "till" may be a
-// shop's.
-fn may_give_end(words: [Word], night: Night) -> Bool {
-  if words[0].key.starts_with("until") { return true }
-  words[0].key == "till"
-    and not words[0].ends_clause()
-    and read_stamp(words[1..], night) is not none
-}
-
-fn not_read_as(words: Str) -> Text {
-  "This wasn't read as “{words}”. If you meant that, give it a note of its own."
-}
-
-fn caution_for(role: Role, is_note: Bool, handles: [Text]) -> Text? {
-  match role {
-    :event(_) | :doubtful(_) if not is_note =>
-      "This has no tag, such as #4812 or INC-4812, so it moves no clock."
-    :doubtful(event) => not_read_as(usual_words(event))
-    :customer(handle) if not handles.has(handle) => "There's no customer called @{handle}."
-    else => none
-  }
 }
 
 // The pieces join up to make the line again.

@@ -1,4 +1,7 @@
+import ../helpers { not_read_as }
+import ../rules/note { Event }
 import ../rules/zone { Zone }
+import ./phrases { usual_words }
 
 const first_night = Night { day: 0, zone: Zone.fixed(0) }
 
@@ -38,10 +41,8 @@ test "a status word with no proper tag isn't passed off as an aside" {
 }
 
 test "a doubtful fix and an unknown customer each get a caution" {
-  expect line_of("02:00 #7 @acne not fixed").cautions == [
-    "There's no customer called @acne.",
-    "This wasn't read as “fixed”. If you meant that, give it a note of its own.",
-  ]
+  expect line_of("02:00 #7 @acne not fixed").cautions
+    == ["There's no customer called @acne.", not_read_as("fixed")]
 }
 
 test "a customer inside a phrase is still the note's customer" {
@@ -204,6 +205,9 @@ test "only a pause that counts has an end" {
   expect read.cautions == [not_read_as("waiting on customer")]
   expect line_of("22:30 #7 {each("ack", "woc for logs")} until 02:00").note()?.until is none
 }
+
+const how_to_end_a_pause = "This “until” wasn't read. Write it as “on hold until 02:00”, with "
+  + "nothing more in its clause. The time can also be 2am, 2:30 pm or Mon 08:00."
 
 test "an until that gives no end is cautioned, and otherwise read as any other word is" {
   pause = each("woc", "on hold", "ack, paused")

@@ -1,6 +1,5 @@
 // Works out what each word after a note's time means. This file only takes the words in turn. The
 // rules are in tags.stet, status_words.stet, next_step.stet, names.stet and priorities.stet.
-import ../rules/note { Event }
 import ./cursor { Cursor }
 import ./names { name_role }
 import ./next_step { begins_step }
@@ -10,7 +9,7 @@ import ./roles { Role, has_tag, is_ordinary }
 import ./stamp { until_after }
 import ./status_words { is_taken_back, may_count, qualifies, runs_on }
 import ./tags { find_tag, marked_tag }
-import ./words { Word, words_of }
+import ./words { Word }
 
 // Gives a role to each of the words. `handles` are the customers' short names. Those in
 // `outsiders` have no part in the note's incident, so theirs are ordinary words.
@@ -136,33 +135,4 @@ spec fn opens_after_no_fix(words: [Word], roles: [Role], handles: [Text]) -> Boo
       }
     }
   }
-}
-
-// The status words that didn't count, even those in a next step or run into other text, as in
-// "reopened/escalated". Cutting words so finely is only safe for a caution, or "not-fixed" would
-// be a fix.
-pub fn passed_over(words: [Word], roles: [Role], handles: [Text]) -> List<Event> {
-  var loosened = ""
-  for i, word in words {
-    if roles[i] is :time | :tag(_) | :event(_) {
-      loosened.add(",")
-      continue
-    }
-
-    for byte in word.key.replace("re-opened", "reopened").bytes {
-      loosened.push(if byte is 'a'..='z' | '0'..='9' { byte } else { ' ' })
-    }
-
-    loosened.add(if word.ends_clause() { "," } else { " " })
-  }
-
-  parts = words_of(loosened)
-  var events = List<Event>(), at = 0
-  while at < parts.size {
-    phrase = phrase_at(parts[at..], handles)
-    if phrase is some(found) { events.push(found.event) }
-    at += phrase?.size() else 1
-  }
-
-  events
 }

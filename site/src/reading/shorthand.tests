@@ -1,3 +1,4 @@
+import ../rules/note { Event }
 import ./words { note_words }
 
 fn roles(text: Str) -> List<Role> { roles_of(note_words(text), ["acme"]) }

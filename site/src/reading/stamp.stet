@@ -10,8 +10,11 @@ import ./words { Word, words_of }
 // A date that's further than this from the night is taken to be a slip of the finger.
 pub const max_days_away = 730
 
-// `size` is how many words it took. A `caution` is about a time that the clocks repeat or skip.
-pub data Stamp { at: Minute, size: Size, caution: Text? }
+// A time, as it was typed, that a change of the clocks leaves in doubt.
+pub type Doubt = skipped(Text) | repeated(Text)
+
+// `size` is how many words it took.
+pub data Stamp { at: Minute, size: Size, doubt: Doubt? = none }
 
 pub fn read_stamp(words: [Word], night: Night) -> Stamp? {
   day = read_day((try words.first()).key, night)
@@ -31,10 +34,10 @@ pub fn read_stamp(words: [Word], night: Night) -> Stamp? {
   size = first + 1 + Int(with_half is not none)
   at = night.zone.minute_at(on_wall)
   match night.zone.minutes_showing(on_wall) {
-    [] => Stamp { at, size, caution: "The clocks skip {digits}, so this is read as an hour on." }
-    [_, second] if typed != digits => Stamp { at: second, size, caution: none }
-    [_, _] => Stamp { at, size, caution: "{digits} comes twice. For the second, write {digits}*." }
-    else => Stamp { at, size, caution: none }
+    [] => Stamp { at, size, doubt: :skipped(digits) }
+    [_, second] if typed != digits => Stamp { at: second, size }
+    [_, _] => Stamp { at, size, doubt: :repeated(digits) }
+    else => Stamp { at, size }
   }
 }
 

@@ -1,5 +1,6 @@
 import ../rules/steps { Step, Steps }
 import ../rules/zone { Zone }
+import ./line { read_line }
 import ./words { words_of }
 
 // The night of Thursday, January 8, 1970.
@@ -39,8 +40,8 @@ test "a star picks the second of a repeated time" {
   autumn = Night { day: 7, zone: Zone { offsets } }
   expect minute_of("01:30", night: autumn) == change - 30
   expect minute_of("01:30*", night: autumn) == change + 30
-  expect read_stamp(words_of("01:30"), autumn)?.caution
-    == "01:30 comes twice. For the second, write 01:30*."
+  expect read_line(1, "01:30", autumn, []).cautions
+    == ["01:30 comes twice. For the second, write 01:30*."]
 }
 
 test "a PM after punctuation isn't part of the time" {
@@ -51,9 +52,9 @@ test "a PM after punctuation isn't part of the time" {
 test "a time that the clocks skip is read as an hour on, and says so" {
   change = 8 * 1440 + 60
   offsets = Steps { first: 0, changes: [Step { at: change, value: 60 }] }
-  expect read_stamp(words_of("01:30"), Night { day: 7, zone: Zone { offsets } }) == Stamp {
-    at: change + 30,
-    size: 1,
-    caution: "The clocks skip 01:30, so this is read as an hour on.",
-  }
+  spring = Night { day: 7, zone: Zone { offsets } }
+  expect read_stamp(words_of("01:30"), spring)
+    == Stamp { at: change + 30, size: 1, doubt: :skipped("01:30") }
+  expect read_line(1, "01:30", spring, []).cautions
+    == ["The clocks skip 01:30, so this is read as an hour on."]
 }

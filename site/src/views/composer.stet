@@ -2,9 +2,9 @@
 import icons { Icon }
 import widgets/combobox
 import widgets/floating
+import ../reading/cautions { preview_cautions }
 import ../reading/entry { Suggestion, completed, suggestions, with_time }
 import ../reading/line { Line }
-import ../reading/sequence { check_caution, customer_caution }
 import ../reading/words { tidy }
 import ../state/desk
 import ../state/moment
@@ -106,8 +106,7 @@ view Preview(typed: Line) {
     <p class="effect">
       "{if is_new { "New incident" } else { note.tag }}: {verdict.headline}, {verdict.detail}"
     </p>
-    if check_caution(note, report.incident) is some(caution) { <Caution text={caution}/> }
-    if customer_caution(note, report.incident, desk.book.directory.customers) is some(caution) {
+    for caution in preview_cautions(note, report.incident, desk.book.directory.customers) {
       <Caution text={caution}/>
     }
   }
