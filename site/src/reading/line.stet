@@ -2,27 +2,18 @@
 // incident is an aside, or else says why it couldn't be read.
 import ../rules/incident { Incident, untangle }
 import ../rules/night { Night }
-import ../rules/note { Event, Note }
+import ../rules/note { Note }
 import ../rules/owner { outsiders_at }
 import ../rules/steps { Minute }
-import ../rules/zone { Zone }
 import ./cautions { line_cautions, needs_time }
-import ./names { add_names, is_name_of, move_in }
-import ./roles { Role, has_tag }
+import ./meaning { Meaning, meaning_of }
+import ./names { is_name_of }
+import ./pieces { Piece, pieces_of }
+import ./roles { has_tag }
 import ./shorthand { roles_of }
 import ./stamp { Stamp, read_stamp }
 import ./tags { marked_tag, read_tag }
 import ./words { Word, note_words, tidy }
-
-// An aside has a time but no tag, such as a note about the backups.
-pub type Meaning = note(Note) | aside(at: Minute, text: Text) | untimed
-
-pub fn Meaning.as_note(self) -> Note? {
-  if self is :note(note) { note } else { none }
-}
-
-// A part of a line, to be colored by its role.
-pub data Piece { text: Text, role: Role }
 
 // Lines are numbered from 1. Each caution is something that the writer may want to mend.
 pub data Line {
@@ -146,88 +137,4 @@ fn find_stamp(words: [Word], night: Night) -> (Size, Stamp)? {
     words is [tag, next, ..] and read_tag(tag.key) is not none and next.key.to_float() is none
   lead: Size = if is_tag_first { 1 } else { 0 }
   (lead, try read_stamp(words[lead..], night))
-}
-
-fn meaning_of(
-  line: Int,
-  at: Minute,
-  zone: Zone,
-  text: Str,
-  words: [Word],
-  roles: [Role],
-  handles: [Text],
-) -> Meaning {
-  claim if result is :note(note) { note.line == line and note.at == at }
-  claim (result is :note(_)) == has_tag(roles)
-
-  // A status word that was passed over never reaches the note, and one that counts always does.
-  claim if result is :note(note) {
-    every event: Event { note.events.has(event) == roles.has(:event(event)) }
-  }
-
-  body_start = roles.find_where(role => role is not :time | :tag(_))
-  body = if body_start is some(i) { text_from(text, words, i) } else { "" }
-  var note = Note { line, at, tag: "", text: body, subject: subject_of(text, words, roles) }
-  for i, role in roles {
-    match role {
-      :tag(tag) => note.tag = tag
-      :event(event) => {
-        if note.events.last() != event { note.events.push(event) }
-        if event is :resumed | :fixed | :reopened { note.until = none }
-      }
-      // This goes by the note's own time and not by its night, so New night doesn't move it.
-      :until(end) => note.until = zone.next_showing(at, end.weekday, end.time)
-      :priority(priority) => note.priority = priority
-      :next => {
-        first = i + 1 + Int(roles.get(i + 1) is some(:tag(_)))
-        if first < words.size { note.next_step = text_from(text, words, first) }
-      }
-      :plain | :time | :doubtful(_) | :customer(_) | :mention(_) => continue
-    }
-  }
-
-  add_names(edit note, words, roles, handles)
-  note.moves_to = move_in(words, roles, handles)
-  if has_tag(roles) { :note(note) } else { :aside(at, body) }
-}
-
-// The line from one of its words on, with any bracket or quote that opens that word.
-fn text_from(text: Str, words: [Word], first: Size) -> Text {
-  var start = words[first].start
-  while start > 0 and text.bytes[start - 1] is '(' | '[' | '"' { start -= 1 }
-  text[start..]
-}
-
-// A title runs from the first ordinary word until any shorthand that isn't part of its sentence.
-fn subject_of(text: Str, words: [Word], roles: [Role]) -> Text {
-  first = roles.find_where(role => role is :plain | :doubtful(_) | :next) else return ""
-  size = roles[first..].find_where(role => role is :event(_) | :next) else (roles.size - first)
-  if size == 0 { return "" }
-  rest = text_from(text, words, first)
-  cut = words.get(first + size)?.start else text.size
-  var end = rest.size - (text.size - cut)
-  while end > 0 and rest.bytes[end - 1] is ' ' | ',' | ';' | '.' | '-' { end -= 1 }
-  rest[..end]
-}
-
-// The pieces join up to make the line again.
-fn pieces_of(text: Str, words: [Word], roles: [Role]) -> List<Piece> {
-  var pieces = List<Piece>(), done: Size = 0
-  for i, word in words {
-    if roles[i] is :plain { continue }
-    if i > 0 and roles[i - 1] == roles[i] {
-      pieces[pieces.size - 1].text.add(text[done..word.end])
-    } else {
-      if done < word.start {
-        pieces.push(Piece { text: text[done..word.start], role: :plain })
-      }
-
-      pieces.push(Piece { text: text[word.start..word.end], role: roles[i] })
-    }
-
-    done = word.end
-  }
-
-  if done < text.size { pieces.push(Piece { text: text[done..], role: :plain }) }
-  pieces
 }

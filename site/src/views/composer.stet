@@ -12,7 +12,8 @@ import ../state/screen
 import ../wording/format { stamp_text }
 import ../wording/statements { title_of }
 import ../wording/verdict { verdict_of }
-import ./log { Caution, Shorthand }
+import ./caution { Caution }
+import ./shorthand { Shorthand }
 
 // This is outside the view so that a half-typed note outlasts a look at another tab.
 var draft = ""

@@ -2,7 +2,7 @@
 // notes.
 import ../reading/line { read_line }
 import ../state/desk
-import ./log { Shorthand }
+import ./shorthand { Shorthand }
 
 pub const note_examples: List<(Text, Text)> = [
   (

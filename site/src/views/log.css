@@ -2,7 +2,7 @@
 li { position: relative; display: grid; grid-template-columns: 1.6rem minmax(0, 1fr); gap: .6rem; align-items: start; margin: 0; padding: .2rem .5rem; outline: none }
 li:hover { background: var(--card) }
 li.cited { background: #f7c66b26; box-shadow: inset 3px 0 #f7c66b }
-li.later .shorthand { opacity: .55 }
+li.later :global(.shorthand) { opacity: .55 }
 
 .line-number { color: var(--muted-foreground); font: .72rem/1.4rem var(--font-code); text-align: end }
 .cited .line-number { color: #f7c66b }
@@ -18,18 +18,6 @@ li:hover .row-tools, .row-tools:focus-within { opacity: 1 }
   .row-tools { position: static; background: none; color: var(--muted-foreground); opacity: 1 }
   textarea { font-size: 16px }
 }
-
-.shorthand { color: #d5d8ee; font: .84rem/1.4rem var(--font-code); overflow-wrap: anywhere; white-space: pre-wrap }
-.as-time { color: #9aa0cf }
-.as-tag { color: #fff; font-weight: 700 }
-.as-event { color: #8fc2ff }
-.as-pause { color: #f7c66b }
-.as-fix { color: #7fe0ac }
-.as-terms { color: #dcaaff }
-.as-doubtful { text-decoration: underline wavy #f7c66b; text-underline-offset: .2em }
-
-.caution { display: flex; gap: .4rem; margin: .1rem 0 .2rem; color: #f7c66b; font-size: .8rem; line-height: 1.35 }
-.caution :global(svg) { flex: none; margin-top: .1em }
 
 .notice { display: flex; gap: .75rem; align-items: center; justify-content: space-between; padding: .45rem 1rem; background: #f7c66b1c; color: #f7dca8; font-size: .85rem }
 .notice button { flex: none }

@@ -1,11 +1,13 @@
 // The night's notes in the order they were typed, colored by how they were read.
 import icons { Icon }
-import ../reading/line { Line, Piece, read_line }
+import ../reading/line { Line, read_line }
 import ../reading/words { tidy }
 import ../state/desk
 import ../state/moment
 import ../state/screen
 import ../wording/format { day_text }
+import ./caution { Caution }
+import ./shorthand { Shorthand }
 
 // These are outside the view, which is drawn afresh when the window becomes narrow or wide.
 var editing: Line? = none
@@ -119,27 +121,4 @@ view Editor(typed: Line, edit text: Text, on.close) {
     on.keydown.enter.prevent={save()}
     on.keydown.escape={on.close()}
   ></textarea>
-}
-
-pub view Shorthand(pieces: [Piece]) {
-  <p class="shorthand">
-    for i, piece in pieces key i { <span class={class_of(piece)}>{piece.text}</span> }
-  </p>
-}
-
-pub view Caution(text: Str) {
-  <p class="caution"><Icon name={icons.triangle_alert}/><span>{text}</span></p>
-}
-
-fn class_of(piece: Piece) -> Literal {
-  match piece.role {
-    :plain => "as-plain"
-    :time => "as-time"
-    :tag(_) => "as-tag"
-    :event(:waiting) | :until(_) => "as-pause"
-    :event(:fixed) => "as-fix"
-    :event(_) | :next => "as-event"
-    :doubtful(_) => "as-doubtful"
-    :customer(_) | :mention(_) | :priority(_) => "as-terms"
-  }
 }

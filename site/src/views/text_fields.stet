@@ -1,7 +1,7 @@
 // The two texts that can be edited freely: the customers, and the notes as a whole.
 import extra/code_view { CodeField, Mark }
 import ../state/desk
-import ./log { Caution }
+import ./caution { Caution }
 
 pub view Customers() {
   mistakes = desk.book.directory.mistakes
