@@ -25,20 +25,34 @@ pub fn Shift.add_notes(edit self, texts: List<Text>) {
   @notes = (@notes.lines() + texts).join("\n")
 }
 
-// Replaces the line that read `was`, or removes it if `text` is empty. Another tab may have moved
-// that line, or removed it, in which case the new text goes at the end. If it has moved and another
-// reads the same, there's no telling which it is, so neither is removed.
-pub fn Shift.rewrite_note(edit self, number: Int, was: Text, text: Text) {
-  var lines = @notes.lines().map(typed => tidy(typed))
-  has_moved = lines.get(number - 1) != was
-  if has_moved and text.is_empty() and lines.count(typed => typed == was) > 1 { return }
+// The number now of the note that read `was` on line `number`, since another tab may have moved or
+// removed it.
+pub fn Shift.find_note(self, number: Int, was: Text) -> Int? {
+  place_in(@tidy_lines(), number, was).map(place => place + 1)
+}
 
-  found = if has_moved { lines.find(was) } else { number - 1 }
-  if found is some(i) {
-    if text.is_empty() { _ = lines.remove(i) } else { lines[i] = text }
-  } else if not text.is_empty() {
-    lines.push(text)
+// If the note has gone, its new text goes at the end, so that the correction isn't lost.
+pub fn Shift.edit_note(edit self, number: Int, was: Text, text: Text) {
+  var lines = @tidy_lines()
+  if place_in(lines, number, was) is some(place) { lines[place] = text } else { lines.push(text) }
+  @notes = lines.join("\n")
+}
+
+// If the note has moved and another reads the same, there's no telling which it is, so both stay.
+pub fn Shift.delete_note(edit self, number: Int, was: Text) {
+  var lines = @tidy_lines()
+  if place_in(lines, number, was) is some(place) {
+    has_moved = place != number - 1
+    if has_moved and lines.count(typed => typed == was) > 1 { return }
+    _ = lines.remove(place)
   }
 
   @notes = lines.join("\n")
+}
+
+fn Shift.tidy_lines(self) -> List<Text> { @notes.lines().map(typed => tidy(typed)) }
+
+// A note is on its own line if that still reads the same, and otherwise on the first that does.
+fn place_in(lines: [Text], number: Int, was: Text) -> Int? {
+  if lines.get(number - 1) == was { number - 1 } else { lines.find(was) }
 }

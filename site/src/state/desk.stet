@@ -56,9 +56,11 @@ pub fn stop_typing() { @last_typed_in = none }
 
 pub fn add_notes(texts: List<Text>) { change(it => it.add_notes(texts)) }
 
-pub fn rewrite_note(number: Int, was: Text, text: Text) {
-  change(it => it.rewrite_note(number, was, text))
+pub fn edit_note(number: Int, was: Text, text: Text) {
+  change(it => it.edit_note(number, was, text))
 }
+
+pub fn delete_note(number: Int, was: Text) { change(it => it.delete_note(number, was)) }
 
 pub fn change_settings(date: time.Date, handover: MorningTime, warning: WarningMinutes) {
   change(it => it = Shift { ..it, date, handover, warning })

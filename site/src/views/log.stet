@@ -15,9 +15,11 @@ var correction = ""
 
 pub view Log() {
   // The editor follows its note if another tab moves that to a different line.
-  live edited_line = desk.book.lines
-    .filter(one => one.text == @editing?.text)
-    .min_by(one => one.number != @editing?.number)?.number
+  live edited_line: Int? = if @editing is some(typed) {
+    desk.shift.find_note(typed.number, typed.text)
+  } else {
+    none
+  }
 
   <Notice/>
   if desk.book.lines.is_empty() { <FirstSteps/> }
@@ -88,10 +90,12 @@ view DeleteButton(typed: Line) {
   var pressed_on: Line? = none
 
   fn delete(click: PointerEvent) {
+    // This counts a pointer's clicks in a row, so it's 0 for a key, which has no press to go by.
     if click.click_count > 1 { return }
-    aimed = if click.click_count == 0 { typed } else { @pressed_on else typed }
+    is_by_key = click.click_count == 0
+    aimed = if is_by_key { typed } else { @pressed_on else typed }
     @pressed_on = none
-    desk.rewrite_note(aimed.number, aimed.text, "")
+    desk.delete_note(aimed.number, aimed.text)
   }
 
   <button
@@ -105,11 +109,17 @@ view DeleteButton(typed: Line) {
   </button>
 }
 
-// Enter or leaving the field keeps the change, and Escape drops it.
+// Enter or leaving the field keeps the change, and Escape drops it. A note that's cleared is
+// deleted.
 view Editor(typed: Line, edit text: Text, on.close) {
   fn save() {
     on.close()
-    desk.rewrite_note(typed.number, typed.text, tidy(@text))
+    corrected = tidy(@text)
+    if corrected.is_empty() {
+      desk.delete_note(typed.number, typed.text)
+    } else {
+      desk.edit_note(typed.number, typed.text, corrected)
+    }
   }
 
   <textarea
