@@ -67,7 +67,7 @@ pub fn read_customers(text: Str, zones: Map<Text, Zone> = Map()) -> Directory {
 
 fn read_listing(listing: Listing, zones: Map<Text, Zone>) -> Draft {
   var draft = named(listing.name.line, listing.name.text, listing.name.words)
-  all_settings = Set.of(listing.settings.map(row => row.setting()))
+  all_settings = Set.of(listing.settings.filter_map(row => row.setting()))
   for row in listing.settings {
     draft.read_setting(row, all_settings, zones) catch e {
       draft.mistakes.push(Mistake { line: row.line, text: e.why })
@@ -90,7 +90,8 @@ fn named(line: Size, text: Str, words: [Word]) -> Draft {
 
 // `all_settings` are those of the whole entry, since its lines can come in any order.
 fn Draft.read_setting(edit self, row: Row, all_settings: Set<Setting>, zones: Map<Text, Zone>) {
-  match row.setting() {
+  // A line that sets nothing is read as targets, and so is told how to write those.
+  match row.setting() else :targets {
     :hours(none) => @ordinary.read_hours(row)
     :closed(none) => @ordinary.read_closed(row)
     :hours(some(priority)) => @own.get_or_insert(priority, DraftHours {}).read_hours(row)

@@ -45,13 +45,16 @@ fn rows_of(text: Str) -> List<Row> {
   rows
 }
 
-pub fn Row.setting(self) -> Setting {
+// What the row's first words would have it set. That's none for most names, and for a slip such as
+// "huors 24/7".
+pub fn Row.setting(self) -> Setting? {
   priority = read_priority(@words[0].key)
-  match @words.get(Int(priority is not none))?.key else "" {
-    "hours" => :hours(priority)
-    "closed" => :closed(priority)
-    "zone" if priority is none => :zone
-    else => :targets
+  key = @words.get(Int(priority is not none))?.key else ""
+  match key {
+    "hours" => Setting.hours(priority)
+    "closed" => Setting.closed(priority)
+    "zone" if priority is none => Setting.zone
+    else => if priority is not none or read_goal(key) is not none { Setting.targets } else { none }
   }
 }
 
@@ -71,14 +74,16 @@ pub fn zone_names(text: Str) -> List<Text> {
   Set.of(rows_of(text).filter_map(row => row.zone_name()?.key)).keys()
 }
 
-// "Zone" can begin a name, so the lines around it have to tell Zone Fitness from a mistaken zone
-// EST.
+// Whether a row begins a new entry. "Zone" can begin a name, so the rows around one have to tell
+// Zone Fitness from a mistaken zone EST.
 fn is_name(row: Row, above: Listing, below: [Row], zones: Map<Text, Zone>) -> Bool {
   if not row.looks_like_name(zones) { return false }
   if row.setting() != :zone or row.words.any(word => word.key.starts_with("@")) { return true }
 
-  stands_apart = row.is_after_gap and not row.is_indented
-  if stands_apart and row.text.starts_with("Z") and row.zone_name() is none { return true }
+  // People give a name a capital. So one that stands apart is taken for a name before it has any
+  // hours, and doesn't spoil the entry above while its own is being typed.
+  has_capital = row.text.starts_with("Z")
+  if row.stands_apart() and has_capital and row.zone_name() is none { return true }
 
   end = below.find_where(next => next.looks_like_name(zones)) else below.size
   has_hours(above.settings) and has_hours(below[..end])
@@ -86,20 +91,21 @@ fn is_name(row: Row, above: Listing, below: [Row], zones: Map<Text, Zone>) -> Bo
 
 fn has_hours(rows: [Row]) -> Bool { rows.any(row => row.setting() == :hours(none)) }
 
-fn Row.looks_like_name(self, zones: Map<Text, Zone>) -> Bool {
-  if @zone_name() is some(name) and (zones.has(name.key) or @text.starts_with("z")) { return false }
+fn Row.stands_apart(self) -> Bool { @is_after_gap and not @is_indented }
 
-  if is_setting(@words[0]) {
-    @is_after_gap and not @is_indented and not @text.bytes.any(byte => byte.is_digit())
+// Whether a row could be a name, going by that row alone.
+fn Row.looks_like_name(self, zones: Map<Text, Zone>) -> Bool {
+  // Settings are usually typed in small letters. So "zone Asia/Tokio" is a mistyped zone, though
+  // "Zone A/V" may be a customer.
+  is_typed_as_setting = @text.starts_with("z")
+  if @zone_name() is some(name) and (zones.has(name.key) or is_typed_as_setting) { return false }
+
+  // A name such as Fix It Ltd begins like a setting, but a real setting always has a digit.
+  if @setting() is some(:hours(_) | :closed(_) | :targets) {
+    @stands_apart() and not @text.bytes.any(byte => byte.is_digit())
   } else {
     @is_after_gap or not @is_indented
   }
-}
-
-fn is_setting(word: Word) -> Bool {
-  word.key is "hours" | "closed"
-    or read_priority(word.key) is not none
-    or read_goal(word.key) is not none
 }
 
 pub fn read_goal(word: Str) -> Goal? {
