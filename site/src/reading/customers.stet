@@ -13,7 +13,7 @@ import ../rules/note { Priority }
 import ../rules/schedule { Schedule }
 import ../rules/wall { Day, Weekday }
 import ../rules/zone { Zone }
-import ./listing { Listing, Row, Setting, listings_of, read_goal }
+import ./entries { Entry, Row, Setting, entries_of, read_goal }
 import ./priorities { read_priority }
 import ./service_hours { HoursMistake, read_spans }
 import ./times { read_length, weekday_names }
@@ -54,21 +54,21 @@ pub fn read_customers(text: Str, zones: Map<Text, Zone> = Map()) -> Directory {
   claim every handle: Text { result.customers.count(one => one.handle == handle) <= 1 }
 
   var directory = Directory {}
-  for listing in listings_of(text, zones) {
+  for entry in entries_of(text, zones) {
     invariant every handle: Text {
       directory.customers.count(one => one.handle == handle) <= Int(directory.handles.has(handle))
     }
 
-    directory.add(read_listing(listing, zones))
+    directory.add(read_entry(entry, zones))
   }
 
   directory
 }
 
-fn read_listing(listing: Listing, zones: Map<Text, Zone>) -> Draft {
-  var draft = named(listing.name.line, listing.name.text, listing.name.words)
-  all_settings = Set.of(listing.settings.filter_map(row => row.setting()))
-  for row in listing.settings {
+fn read_entry(entry: Entry, zones: Map<Text, Zone>) -> Draft {
+  var draft = named(entry.name.line, entry.name.text, entry.name.words)
+  all_settings = Set.of(entry.settings.filter_map(row => row.setting()))
+  for row in entry.settings {
     draft.read_setting(row, all_settings, zones) catch e {
       draft.mistakes.push(Mistake { line: row.line, text: e.why })
     }

@@ -6,6 +6,9 @@ import ./zone { Zone }
 
 pub const noon = 720
 
+// When a night's work usually begins, though its notes can go back to noon.
+pub const dusk = 18 * 60
+
 // `day` is the day on which the night begins.
 pub data Night { day: Day, zone: Zone }
 

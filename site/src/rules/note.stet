@@ -4,7 +4,9 @@ import ./steps { Minute }
 pub type Event = opened | responded | waiting | resumed | fixed | reopened
 
 // P1 is the most severe.
-pub type Priority = Int where 1 <= it <= 5
+pub type Priority = Int where 1 <= it <= lowest_priority
+
+pub const lowest_priority = 5
 
 pub data Note {
   line: Int,

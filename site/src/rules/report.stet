@@ -3,7 +3,7 @@ import ./calendar { Calendar }
 import ./clock { Clock, State }
 import ./customer { Customer }
 import ./incident { Incident }
-import ./note { Priority }
+import ./note { Priority, lowest_priority }
 import ./owner { owner_of }
 import ./status { Goal, ends_fixed, events_of }
 import ./steps { Minute }
@@ -231,8 +231,9 @@ pub fn Report.pressing(self) -> Reading? {
 }
 
 // Lower is more urgent. Within a standing it goes by the deadline, or for a paused clock by the
-// time that's left, and then by priority and age.
+// time that's left, and then by priority and age. An incident with no priority comes after the
+// lowest.
 pub fn Report.urgency(self) -> (Int, Int, Int, Minute) {
   pressure = @deadline() else (@pressing()?.left() else 0)
-  (Int(@standing), pressure, @priority else 6, @incident.started())
+  (Int(@standing), pressure, @priority else (lowest_priority + 1), @incident.started())
 }

@@ -4,7 +4,7 @@ import time
 import extra/undo
 import ../example { example_shift }
 import ../logbook { Logbook }
-import ../reading/listing { zone_names }
+import ../reading/entries { zone_names }
 import ../shift { MorningTime, Shift, WarningMinutes }
 import ./device
 

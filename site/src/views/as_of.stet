@@ -1,10 +1,8 @@
 // A slider through the night, to see how things stood earlier or will stand later.
-import ../rules/night { noon }
+import ../rules/night { dusk, noon }
 import ../state/desk
 import ../state/moment
 import ../wording/format { time_text }
-
-const dusk = 18 * 60
 
 live first = min(desk.night.minute_at(dusk), moment.usual)
 live last = max(desk.night.minute_at(noon - 1), moment.usual)

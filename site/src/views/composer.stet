@@ -3,8 +3,8 @@ import icons { Icon }
 import widgets/combobox
 import widgets/floating
 import ../reading/cautions { preview_cautions }
-import ../reading/entry { Suggestion, completed, suggestions, with_time }
 import ../reading/line { Line }
+import ../reading/typing { Suggestion, completed, suggestions, with_time }
 import ../reading/words { tidy }
 import ../state/desk
 import ../state/moment
@@ -24,7 +24,7 @@ live is_in_example = desk.shift.is_example and not moment.is_live
 live stamp = stamp_text(if @is_in_example { moment.now } else { moment.clock }, desk.night)
 
 // A batch of pasted lines isn't about the present, so only a single note is given the time.
-live entries: List<Line> = {
+live new_lines: List<Line> = {
   texts = @draft.lines().map(text => tidy(text)).filter(text => not text.is_empty())
   timed = if texts is [only] { [with_time(only, @stamp, desk.night)] } else { texts }
   timed.map(text => desk.book.read_added(desk.shift.next_line(), text))
@@ -35,11 +35,11 @@ live tags = moment.handover.all()
 
 fn add() {
   moment.catch_up()
-  @was_refused = @entries is [only] and only.at() is none
-  if @entries.is_empty() or @was_refused { return }
+  @was_refused = @new_lines is [only] and only.at() is none
+  if @new_lines.is_empty() or @was_refused { return }
 
-  latest = @entries.filter_map(one => one.at()).max()
-  desk.add_notes(@entries.map(one => one.text))
+  latest = @new_lines.filter_map(one => one.at()).max()
+  desk.add_notes(@new_lines.map(one => one.text))
   @draft = ""
   if (latest else moment.now) > moment.now { moment.follow_usual() }
   screen.show_added_note()
@@ -61,7 +61,7 @@ pub view Composer() {
   }
 
   <form class="composer" on.submit={add()}>
-    <div class="entry">
+    <div class="new-note">
       <textarea
         id="new-note"
         rows="1"
@@ -90,10 +90,10 @@ pub view Composer() {
       </button>
     </div>
     <div class="preview">
-      match @entries {
+      match @new_lines {
         [] => <p>"A note with no time is put at {@stamp}. To add one late, begin with its time."</p>
         [only] => <Preview typed={only}/>
-        else => <p>"{@entries.size} lines will be added."</p>
+        else => <p>"{@new_lines.size} lines will be added."</p>
       }
     </div>
   </form>

@@ -4,7 +4,7 @@ import ../state/desk
 import ../state/moment
 import ../wording/format { time_text }
 import ../wording/statements { in_full }
-import ../wording/timeline { entries_of }
+import ../wording/timeline { timeline_rows }
 import ./card { Frame, Sourced }
 import ./lanes { Hours, Legend, Track }
 
@@ -25,13 +25,13 @@ view Timeline(report: Report) {
   <Frame report={report}>
     <div><Hours/><Track report={report}/></div>
     <ol class="timeline">
-      for entry in entries_of(report) key entry.note.line {
-        <li class.turning={not entry.note.events.is_empty()}>
-          <time>{time_text(entry.note.at, desk.night)}</time>
+      for row in timeline_rows(report) key row.note.line {
+        <li class.turning={not row.note.events.is_empty()}>
+          <time>{time_text(row.note.at, desk.night)}</time>
           <div>
-            <Sourced statement={in_full(entry.note)}/>
-            if entry.is_late { <span class="badge">"added late"</span> }
-            <small class="then">{entry.then}</small>
+            <Sourced statement={in_full(row.note)}/>
+            if row.is_late { <span class="badge">"added late"</span> }
+            <small class="then">{row.then}</small>
           </div>
         </li>
       }

@@ -1,11 +1,9 @@
 // Writes times and dates. They're always on the 24-hour clock, as the notes are.
 import time
 import ../reading/times { weekday_names }
-import ../rules/night { Night, noon }
+import ../rules/night { Night, dusk, noon }
 import ../rules/steps { Minute }
 import ../rules/wall { Day, TimeOfDay, date_of, weekday_of }
-
-const evening = 18 * 60
 
 pub fn length_text(minutes: Int) -> Text {
   (hours, rest) = (minutes / 60, minutes % 60)
@@ -43,7 +41,7 @@ pub fn stamp_text(minute: Minute, night: Night) -> Text {
 pub fn time_text(minute: Minute, night: Night) -> Text {
   on_wall = night.zone.wall_time(minute)
   clock = typed_time(minute, night)
-  if night.holds(minute) and not (noon <= on_wall.time < evening) { return clock }
+  if night.holds(minute) and not (noon <= on_wall.time < dusk) { return clock }
   if -2 <= on_wall.day - night.day <= 4 { return "{weekday_text(on_wall.day)} {clock}" }
   year = date_of(on_wall.day).year
   "{day_text(on_wall.day)}{if year == date_of(night.day).year { "" } else { " {year}" }} {clock}"

@@ -6,11 +6,11 @@ import ../rules/steps { Minute }
 import ./format { length_text }
 
 // A note `is_late` if it was typed after one that it comes before.
-pub data Entry { note: Note, is_late: Bool, then: Text }
+pub data TimelineRow { note: Note, is_late: Bool, then: Text }
 
 // The account is the fix clock's, or the response clock's if that's the only one.
-pub fn entries_of(report: Report) -> List<Entry> {
-  claim result.map(entry => entry.note) == report.incident.notes
+pub fn timeline_rows(report: Report) -> List<TimelineRow> {
+  claim result.map(row => row.note) == report.incident.notes
 
   notes = report.incident.notes
   List.filled_by(notes.size, i => {
@@ -21,7 +21,7 @@ pub fn entries_of(report: Report) -> List<Entry> {
       ""
     }
 
-    Entry { note, is_late: notes[i + 1..].any(later => later.line < note.line), then }
+    TimelineRow { note, is_late: notes[i + 1..].any(later => later.line < note.line), then }
   })
 }
 

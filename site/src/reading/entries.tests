@@ -4,7 +4,7 @@ fn known_zones() -> Map<Text, Zone> {
 
 // The numbers of each entry's lines.
 fn lines_of(text: Str) -> List<List<Int>> {
-  listings_of(text, known_zones())
+  entries_of(text, known_zones())
     .map(one => [Int(one.name.line)] + one.settings.map(row => Int(row.line)))
 }
 
@@ -36,7 +36,7 @@ test "a customer whose name begins with Zone is still a customer" {
   name = each("Zone 5 Gyms @gyms", "Zone 5 Gyms", "Zone Fitness", "zone", "Zone 24/7", "Zone A/V")
   before = each("", "Acme\nhours 24/7\n", "Acme\n  hours 24/7\n\n", "  Acme\n    hours 24/7\n\n  ")
   settings = each("hours 24/7", "  fix 4h\n\n  hours 24/7", "zone Asia/Tokyo\nhours 24/7")
-  expect listings_of("{before}{name}\n{settings}", known_zones()).last()?.name.text == name
+  expect entries_of("{before}{name}\n{settings}", known_zones()).last()?.name.text == name
 }
 
 test "a name that begins with Zone doesn't spoil the entry above before it has its own hours" {

@@ -8,23 +8,24 @@ import ./words { Word, tidy, words_of }
 // A line that has words. It `is_after_gap` if the line above has none.
 pub data Row { line: Size, text: Text, words: List<Word>, is_after_gap: Bool, is_indented: Bool }
 
-pub data Listing { name: Row, settings: List<Row> = [] }
+// One customer's lines.
+pub data Entry { name: Row, settings: List<Row> = [] }
 
 // What a line of an entry sets. Hours and closed days without a priority are the ordinary ones.
 pub type Setting = hours(Priority?) | closed(Priority?) | zone | targets
 
-pub fn listings_of(text: Str, zones: Map<Text, Zone>) -> List<Listing> {
+pub fn entries_of(text: Str, zones: Map<Text, Zone>) -> List<Entry> {
   rows = rows_of(text)
-  var listings = List<Listing>()
+  var entries = List<Entry>()
   for i, row in rows {
-    if listings.is_empty() or is_name(row, listings[listings.size - 1], rows[i + 1..], zones) {
-      listings.push(Listing { name: row })
+    if entries.is_empty() or is_name(row, entries[entries.size - 1], rows[i + 1..], zones) {
+      entries.push(Entry { name: row })
     } else {
-      listings[listings.size - 1].settings.push(row)
+      entries[entries.size - 1].settings.push(row)
     }
   }
 
-  listings
+  entries
 }
 
 fn rows_of(text: Str) -> List<Row> {
@@ -76,7 +77,7 @@ pub fn zone_names(text: Str) -> List<Text> {
 
 // Whether a row begins a new entry. "Zone" can begin a name, so the rows around one have to tell
 // Zone Fitness from a mistaken zone EST.
-fn is_name(row: Row, above: Listing, below: [Row], zones: Map<Text, Zone>) -> Bool {
+fn is_name(row: Row, above: Entry, below: [Row], zones: Map<Text, Zone>) -> Bool {
   if not row.looks_like_name(zones) { return false }
   if row.setting() != :zone or row.words.any(word => word.key.starts_with("@")) { return true }
 
