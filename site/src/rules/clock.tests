@@ -1,4 +1,4 @@
-import ./hours { Hours, Opening, openings_from }
+import ./hours { Hours, Opening, Span }
 import ./note { Priority }
 import ./schedule { Schedule }
 import ./steps { Step }
@@ -13,7 +13,7 @@ fn at(day: Int, hour: Int, minute: Int = 0) -> Minute { day * 1440 + hour * 60 +
 
 fn office_clock(started: Minute, target: Target, changes: List<Step<State>> = []) -> Clock {
   var openings = List<Opening>()
-  for weekday in 0..5 { openings.append(openings_from(weekday, 8 * 60, 18 * 60)) }
+  for weekday in 0..5 { openings.append(Span(weekday, 8 * 60, 18 * 60).openings()) }
   schedule = Schedule { ordinary: Hours { openings } }
   calendar = Calendar { schedule, priorities: Steps { first: none }, zone: Zone.fixed(0) }
   Clock { calendar, states: Steps { first: :running, changes }, started, target }
@@ -48,7 +48,7 @@ test "a clock that stays paused has no deadline" {
 
 test "a priority's own hours count from the minute that it's given, until it's taken away" {
   var clock = office_clock(at(friday, 17), 180)
-  clock.calendar.schedule.own[1] = Hours { openings: openings_from(4, 20 * 60, 6 * 60) }
+  clock.calendar.schedule.own[1] = Hours { openings: Span(4, 20 * 60, 6 * 60).openings() }
   clock.calendar.priorities.changes.push(Step { at: at(friday, 23, minute: 10), value: 1 })
   expect clock.used_between(clock.started, at(friday, 23, minute: 30)) == 80
   expect clock.runs_out() == at(friday + 1, 1, minute: 10)
@@ -79,8 +79,8 @@ test "the stretches have each minute once, with its own use" (
   }
 
   offsets = Steps { first: 60, changes: [Step { at: start + zone_change, value: 0 }] }
-  var schedule = Schedule { ordinary: Hours { openings: openings_from(weekday, from, to) } }
-  schedule.own[1] = Hours { openings: openings_from(weekday, to / 2, from) }
+  var schedule = Schedule { ordinary: Hours { openings: Span(weekday, from, to).openings() } }
+  schedule.own[1] = Hours { openings: Span(weekday, to / 2, from).openings() }
   calendar = Calendar { schedule, priorities, zone: Zone { offsets } }
   clock = Clock { calendar, states: Steps { first: :running, changes }, started: start, target: 1 }
 

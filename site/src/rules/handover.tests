@@ -1,5 +1,5 @@
 import ./customer { Customer, Term }
-import ./hours { Hours, openings_from }
+import ./hours { Hours, Span }
 import ./note { Event, Priority }
 import ./report { Standing }
 import ./schedule { Schedule }
@@ -14,7 +14,7 @@ fn at_minute(now: Int) -> Context {
     Term { priority: 1, goal: :response, target: 15 },
     Term { priority: 1, goal: :fix, target: 240 },
   ]
-  schedule = Schedule { ordinary: Hours { openings: openings_from(3, 0, 0) } }
+  schedule = Schedule { ordinary: Hours { openings: Span(3, 0, 0).openings() } }
   acme = Customer { name: "Acme", handle: "acme", schedule, terms }
   Context { customers: [acme], zone: Zone.fixed(0), now, warning: 30 }
 }

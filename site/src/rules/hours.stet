@@ -1,4 +1,8 @@
 // A customer's service hours: the same each week, apart from the days when they're closed.
+//
+// They're typed as spans, and counted as openings. A span belongs to the weekday that it's given
+// for, even past midnight, since only two for the same weekday are a mistake if they overlap. An
+// opening is cut at midnight, so a minute can be judged by its own day alone.
 import ./wall { Day, TimeOfDay, WallTime, Weekday, minutes_per_day, weekday_of }
 
 // Service on one weekday, from the minute `from` up to but not including `to`.
@@ -8,28 +12,6 @@ pub data Opening { weekday: Weekday, from: TimeOfDay, to: Int } where from < to 
 // hours as they were typed.
 pub data Hours { openings: List<Opening>, holidays: List<Day> = [], text: Text = "" }
   where openings.size > 0
-
-// The openings for hours that begin on a weekday. If they end no later than they begin, as in
-// 22:00-06:00, they go on past midnight.
-pub fn openings_from(weekday: Weekday, from: TimeOfDay, to: TimeOfDay) -> List<Opening> {
-  // They cover one unbroken run of the week's minutes, from `from` until the clock next shows `to`.
-  spec length = (to - from - 1).floor_mod(minutes_per_day) + 1
-  claim every day: Weekday {
-    every time: TimeOfDay {
-      spec since = ((day - weekday) * minutes_per_day + time - from).floor_mod(7 * minutes_per_day)
-      result.any(one => one.weekday == day and one.from <= time < one.to) == (since < length)
-    }
-  }
-
-  if from < to { return [Opening { weekday, from, to }] }
-
-  evening = Opening { weekday, from, to: minutes_per_day }
-  if to == 0 {
-    [evening]
-  } else {
-    [evening, Opening { weekday: (weekday + 1) % 7, from: 0, to }]
-  }
-}
 
 // Hours as they're given for one weekday, in minutes from its start, so that they can pass
 // midnight.
@@ -44,6 +26,7 @@ pub fn Span.new(weekday: Weekday, from: Int, until: TimeOfDay) -> Span {
   Span { weekday, from, to: from + (until - from - 1).floor_mod(minutes_per_day) + 1 }
 }
 
+// One opening, or two if the span goes on past midnight, as 22:00-06:00 does.
 pub fn Span.openings(self) -> List<Opening> {
   // They cover just the span's own minutes of the week.
   claim every day: Weekday {
@@ -54,8 +37,16 @@ pub fn Span.openings(self) -> List<Opening> {
     }
   }
 
-  weekday = (@weekday + @from / minutes_per_day) % 7
-  openings_from(weekday, @from % minutes_per_day, @to % minutes_per_day)
+  // A span from 24:00 begins on the next day.
+  weekday: Weekday = (@weekday + @from / minutes_per_day) % 7
+  from: TimeOfDay = @from % minutes_per_day
+  to = from + (@to - @from)
+  if to <= minutes_per_day { return [Opening { weekday, from, to }] }
+
+  [
+    Opening { weekday, from, to: minutes_per_day },
+    Opening { weekday: (weekday + 1) % 7, from: 0, to: to - minutes_per_day },
+  ]
 }
 
 // Two of the spans are given for this weekday, and share a minute.
