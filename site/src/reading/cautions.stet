@@ -104,15 +104,29 @@ fn passed_over(words: [Word], roles: [Role], handles: [Text]) -> List<Event> {
 
 // Whether a note tries to give a pause an end, in a way that gives none.
 fn has_unread_end(words: [Word], roles: [Role], night: Night) -> Bool {
+  for at, role in roles {
+    if is_pause_word(role) and has_miswritten_end(words[at..], night) { return true }
+    if role is :event(:waiting) and has_distant_end(words[at..], roles[at..], night) { return true }
+  }
+
+  false
+}
+
+// The words needn't have counted.
+fn is_pause_word(role: Role) -> Bool { role is :event(:waiting) | :doubtful(:waiting) }
+
+// An end that's straight after a pause's word, which is the first of these, but can't be read. It
+// needn't be in the pause's clause.
+fn has_miswritten_end(words: [Word], night: Night) -> Bool {
+  words.size > 1 and tries_to_give_end(words[1..], night) and until_after(words) is none
+}
+
+// An end that's further along the clause of a pause that counts, where it's never read. This looks
+// from one of the pause's words as far as the next such word.
+fn has_distant_end(words: [Word], roles: [Role], night: Night) -> Bool {
   for at in 1..words.size {
-    if not tries_to_give_end(words[at..], night) { continue }
-    if roles[at - 1] is :event(:waiting) | :doubtful(:waiting) {
-      // Straight after the words for a pause, even ones that didn't count, it may be miswritten.
-      if until_after(words[at - 1..]) is none { return true }
-    } else if is_in_pause_clause(at, words, roles) {
-      // Further along the clause of a pause that counts, it's never read.
-      return true
-    }
+    if words[at - 1].ends_clause() or roles[at] is :event(:waiting) { break }
+    if not is_pause_word(roles[at - 1]) and tries_to_give_end(words[at..], night) { return true }
   }
 
   false
@@ -125,11 +139,6 @@ fn tries_to_give_end(words: [Word], night: Night) -> Bool {
   words[0].key == "till"
     and not words[0].ends_clause()
     and read_stamp(words[1..], night) is not none
-}
-
-fn is_in_pause_clause(at: Size, words: [Word], roles: [Role]) -> Bool {
-  start = words[..at].find_last_where(word => word.ends_clause()).map(end => end + 1) else 0
-  roles[start..at].has(:event(:waiting))
 }
 
 // For notes that read well alone but make little sense in their timeline, by line number. That's

@@ -69,7 +69,7 @@ fn read_in_order(words: [Word], handles: [Text], outsiders: [Text]) -> Cursor {
   tag = find_tag(words, handles)
   label = words.find_where(word => word.is_step_label()) else words.size
 
-  var cursor = Cursor(words, handles, outsiders)
+  var cursor = Cursor(words, handles, outsiders), is_in_step = false
   while cursor.at() < words.size {
     invariant identical(cursor.words, words) and identical(cursor.handles, handles)
     invariant opens_after_no_fix(words, cursor.roles, handles)
@@ -78,18 +78,19 @@ fn read_in_order(words: [Word], handles: [Text], outsiders: [Text]) -> Cursor {
       cursor.roles[found.place] is :tag(_)
     }
 
-    invariant cursor.at() <= label or cursor.roles.has(:next)
+    invariant cursor.at() <= label or is_in_step
 
     at = cursor.at()
     reach = if tag is some(ahead) and ahead.place > at { min(ahead.place, label) } else { label }
     if tag is some(found) and found.place == at {
       cursor.advance(:tag(found.name))
-    } else if cursor.roles.has(:next) {
+    } else if is_in_step {
       cursor.advance(:plain)  // The tag is the only shorthand within a next step.
     } else if phrase_at(words[at..reach], handles) is some(phrase) {
       read_phrase(edit cursor, phrase, words[at..reach])
     } else if begins_step(cursor) {
       cursor.advance(:next)
+      is_in_step = true
     } else {
       cursor.advance(name_role(cursor) else priority_role(cursor) else :plain)
     }
