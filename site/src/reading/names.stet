@@ -21,6 +21,8 @@ pub fn is_name_of(word: Word, handles: [Text]) -> Bool {
 // The role of the word at the cursor, if it's a name. Another customer's is an ordinary word. An
 // @name that's no customer's may be a slip for one, but only at the start of a clause.
 pub fn name_role(cursor: Cursor) -> Role? {
+  claim result is not some(:event(_))
+
   word = cursor.word()
   if is_name_of(word, cursor.outsiders) { return Role.plain }
   if word.key.strip_prefix("@") is some(handle) and not handle.is_empty() {

@@ -11,6 +11,8 @@ pub fn read_priority(key: Str) -> Priority? {
 // A priority counts at the start of a clause, or anywhere after "opened", unless it's a question.
 // Only words such as "raised to P1" replace another that their own note has given.
 pub fn priority_role(cursor: Cursor) -> Role? {
+  claim result is not some(:event(_))
+
   given = Role.priority(try read_priority(cursor.word().key))
   held = cursor.roles.last_where(role => role is :priority(_))
   counts = if held is none or held == given {
